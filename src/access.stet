@@ -1,30 +1,57 @@
 // Who is calling, and which tables they may change. A statement takes each table from one of these
 // functions, so a handler can't write to one without a caller who may.
 
+import json { Json }
 import keys
-import sql
+import sql { Row }
 import server/auth
-import server/http { SignedIn }
+import server/http { SignedIn, Staff }
 import server/row_ids
 import server/tables
+import server/verbs
 
 // ## Callers
 
+// In order of rank, since the library knows a role by its number. Each may do all that the ones
+// before it may.
+pub type Role = driver | operator | admin
+pub Role is Json
+pub Role is Row
+
+pub type Driver = SignedIn<Text>
+pub type Operator = verbs.HasRole<Text, 1>
+pub type Admin = Staff<Text>
+
+// A migration adds this account.
 const admin_id: Str = "1"
 
-// The admin's token is a setting.
+data TokenOwner is Row { id: Int, role: Role }
+
+// The first admin's token is a setting. Every other is stored, as its hash.
 pub fn sign_in(request: http.SignInRequest, admin_token: keys.Key) -> auth.SignIn<Text> {
   proof = auth.verify_key("ADMIN_TOKEN", request.bearer(), admin_token) catch e {
     return auth.key_unavailable(e)
   }
 
-  auth.by_proof_lookup(proof, _ => :found(copy admin_id, 0))
+  if proof is not none {
+    return auth.by_proof_lookup(proof, _ => :found(copy admin_id, Int(Role.admin)))
+  }
+
+  auth.by_hash(request.bearer(), hash => {
+    owner = Accounts.whole().find_by_token<TokenOwner>("token_hash", hash) else return :unknown
+    :found("{owner.id}", Int(owner.role))
+  })
 }
 
 // ## Tables
 // The service is for one telecom, so no row has an owner.
 
 type Editable<T> = sql.Writable<T, sql.Everyone>
+
+pub type Accounts {}
+Accounts is tables.Shared { name = "account" }
+
+pub fn accounts_for(_: Admin) -> Editable<Accounts> { Accounts.rows() }
 
 pub type Sites {}
 Sites is tables.Shared { name = "site" }
@@ -34,4 +61,4 @@ pub Sites is row_ids.Table {
   fn column() -> row_ids.Column { Sites.whole().ids_in("id") }
 }
 
-pub fn sites_for(_: SignedIn<Text>) -> Editable<Sites> { Sites.rows() }
+pub fn sites_for(_: Operator) -> Editable<Sites> { Sites.rows() }

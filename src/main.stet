@@ -8,11 +8,13 @@ import system
 import server/config
 import server/db { Db }
 import server/http
-import ./access
+import ./access { Role }
+import ./accounts
 import ./database
 import ./sites
 
 fn add_routes(edit router: http.Router<Text>) {
+  accounts.add_routes(edit router)
   sites.add_routes(edit router)
   router.health("/healthz", () => true)
 }
@@ -27,7 +29,7 @@ fn main() {
     fail config.invalid("ADMIN_TOKEN", "it's under 16 bytes, so it could be guessed")
   }
 
-  http_config = http.Config { max_body: 65_536 }
+  http_config = http.Config { max_body: 65_536, staff_role: Int(Role.admin) }
 
   // Check the settings first, since a migration can't be undone.
   http_config.validate(host)

@@ -21,6 +21,34 @@ fn with_token(name: Str, token: Str) -> TestClient {
 
 fn admin() -> TestClient { with_token("admin", admin_token) }
 
+// ## Accounts
+
+fn add_account(name: Str, role: Role) -> TestClient {
+  id = admin()
+    .post("/accounts", json.object().put("name", name).put("role", role).finish())
+    .int_at("id")
+  with_token(name, admin().post("/accounts/{id}/token", "").text_at("token"))
+}
+
+test "only admins hand out tokens, and a new token ends the last one" {
+  with_server(() => {
+    olu = add_account("olu", :operator)
+    expect olu.post("/accounts", `{"name":"eve","role":"admin"}`).status() == 403
+    expect olu.post("/accounts/1/token", "").status() == 403
+    expect olu.post("/sites", site_json("Ridge")).status() == 201
+
+    expect admin().post("/accounts/2/token", "").status() == 201
+    expect olu.post("/sites", site_json("Ford")).status() == 401
+  })
+}
+
+test "a driver can't do an operator's work" {
+  with_server(() => {
+    dee = add_account("dee", :driver)
+    expect dee.post("/sites", site_json("Ridge")).status() == 403
+  })
+}
+
 // ## Sites
 
 // A site on the equator whose tank holds 1,000 liters, and whose generator is rated at 8 an hour.

@@ -3,10 +3,10 @@ import error
 import json { Json }
 import sql { Row }
 import server/db { Tx }
-import server/http { Created, SignedIn }
+import server/http { Created }
 import server/row_ids { Id }
 import server/verbs { Verbs }
-import ./access { Sites }
+import ./access { Operator, Sites }
 import ./units { BurnRate, Latitude, Longitude, Name, PositiveLiters }
 
 pub fn add_routes(edit router: http.Router<Text>) { router.change("POST /sites", add_site) }
@@ -31,10 +31,10 @@ data Site is Json, Row {
   has_grid_power: Bool,
 }
 
-fn add_site(caller: SignedIn<Text>, edit tx: Tx, new: Details) -> Created<Site> {
+fn add_site(operator: Operator, edit tx: Tx, new: Details) -> Created<Site> {
   Created(
     tx.execute_one<Site>("""
-      insert into {access.sites_for(caller)}
+      insert into {access.sites_for(operator)}
         (name, latitude, longitude, tank_liters, rated_liters_per_hour, has_grid_power)
       values ({new.name}, {new.latitude}, {new.longitude}, {new.tank_liters},
         {new.rated_liters_per_hour}, {new.has_grid_power})
