@@ -31,3 +31,11 @@ pub type Drops = Int where 0 <= it <= max_liters * drops_per_liter
 
 // Drops per second.
 pub type Flow = Int where it >= 1
+
+// A generator's load in percent, where 0 means that it's off.
+pub type Load = Int where 0 <= it <= 100
+pub type RunningLoad = Int where 1 <= it <= 100
+
+// A diesel generator burns about a quarter of its full rate just to turn, and the rest in
+// proportion to its load.
+pub fn effort(load: RunningLoad) -> Int { 100 + 3 * load }
