@@ -1,0 +1,63 @@
+import ./sample_history { delivered, dipped, logged }
+import ./units { hour }
+
+// The tank holds 1,000 liters, and the generator is rated at 8 an hour, so it's 6 to 10 at first.
+fn dry_hours(periods: [Period], reports: [Report]) -> (Int, Int) {
+  estimate = of(periods, reports, 1000, 8, 0).estimate
+  (estimate.earliest_dry / hour, estimate.latest_dry / hour)
+}
+
+test "with no logs, the load could be anything" {
+  expect dry_hours([], [dipped(0, 120)]) == (12, 77)
+}
+
+test "unlogged time is like the last runs, and a stop isn't one of those" {
+  expect dry_hours([logged(0, 1, 100)], [dipped(0, 120)]) == (12, 20)
+  expect dry_hours([logged(0, 1, 20), logged(1, 2, 100)], [dipped(2, 120)]) == (14, 52)
+  expect dry_hours([logged(0, 1, 100), logged(1, 31, 0)], [dipped(0, 120)]) == (42, 50)
+}
+
+test "a heavy load is forgotten after ten lighter runs" {
+  periods = List.filled_by(11, i => logged(i, i + 1, if i == 0 { 100 } else { 20 }))
+  expect dry_hours(periods[..10], [dipped(11, 120)]) == (23, 61)
+  expect dry_hours(periods, [dipped(11, 120)]) == (41, 61)
+}
+
+test "a delivery to a tank that was never dipped is the least that it has" {
+  expect dry_hours([logged(0, 1, 100)], [delivered(1, 120)]) == (13, 167)
+}
+
+// A generator that really burns 10 liters an hour at full load.
+table TrueLoad | percent: Int | liters_per_hour: Int {
+  off          | 0            | 0
+  light        | 20           | 4
+  medium       | 60           | 7
+  full         | 100          | 10
+}
+
+type Hours = Int where 1 <= it <= 20
+type Rating = Int where 8 <= it <= 13
+type Pumped = Int where 1 <= it <= 300
+data Shift { hours: Hours, load: TrueLoad, ends_with: Pumped? }
+
+test "the range holds the true level of a simulated tank" (
+  shifts: List<(Shift, Bool)>,
+  rating: Rating,
+) {
+  var level = 300, now = 0, periods = List<Period>(), reports = [dipped(0, 300)] + List<Report>()
+  for (shift, is_dipped) in shifts {
+    load = if shift.hours * shift.load.liters_per_hour <= level { shift.load } else { TrueLoad.off }
+    periods.push(logged(now, now + shift.hours, load.percent))
+    now += shift.hours
+    level -= shift.hours * load.liters_per_hour
+    if shift.ends_with is some(liters) and level + liters <= 400 {
+      level += liters
+      reports.push(delivered(now, liters))
+    }
+
+    estimate = of(periods, reports, 400, units.LitersPerHour.units(rating * 100), 0).estimate
+    (least, most) = estimate.liters_at(now * hour)
+    expect least <= level <= most
+    if is_dipped { reports.push(dipped(now, level)) }
+  }
+}
