@@ -6,6 +6,7 @@ import keys
 import sql { Row }
 import server/auth
 import server/http { SignedIn, Staff }
+import server/owned
 import server/row_ids
 import server/tables
 import server/verbs
@@ -21,6 +22,10 @@ pub Role is Row
 pub type Driver = SignedIn<Text>
 pub type Operator = verbs.HasRole<Text, 1>
 pub type Admin = Staff<Text>
+
+pub fn account_id(caller: Driver) -> Int {
+  caller.id.to_int() else panic("sign_in only returns the ids of accounts")
+}
 
 // A migration adds this account.
 const admin_id: Str = "1"
@@ -44,7 +49,11 @@ pub fn sign_in(request: http.SignInRequest, admin_token: keys.Key) -> auth.SignI
 }
 
 // ## Tables
-// The service is for one telecom, so no row has an owner.
+// The service is for one telecom, so no row has an owner, and whoever is signed in may read all
+// but the accounts.
+
+// Reads a list's `after` and `limit` from the query string.
+pub type Paging = owned.Wanted<100>
 
 type Editable<T> = sql.Writable<T, sql.Everyone>
 
@@ -61,4 +70,19 @@ pub Sites is row_ids.Table {
   fn column() -> row_ids.Column { Sites.whole().ids_in("id") }
 }
 
+pub fn sites() -> sql.Rows<Sites> { Sites.rows().read_only() }
 pub fn sites_for(_: Operator) -> Editable<Sites> { Sites.rows() }
+
+pub type Forecasts {}
+Forecasts is tables.Shared { name = "forecast" }
+
+pub fn forecasts() -> sql.Rows<Forecasts> { Forecasts.rows().read_only() }
+
+// package.stet lets only fuel.stet call this.
+pub fn forecasts_to_refresh() -> Editable<Forecasts> { Forecasts.rows() }
+
+pub type Readings {}
+Readings is tables.Shared { name = "reading" }
+
+pub fn readings() -> sql.Rows<Readings> { Readings.rows().read_only() }
+pub fn readings_for(_: Driver) -> Editable<Readings> { Readings.rows() }

@@ -1,5 +1,6 @@
 // Learns a generator's burn rate, by setting the fuel that went between two dipstick readings
 // against the work that was logged between them.
+import sql { Row }
 import ./history { Span }
 import ./units {
   BurnRate, Liters, LitersPerHour, PositiveLiters, Seconds, drops_per_liter, full_effort, hour,
@@ -8,6 +9,11 @@ import ./units {
 // What a generator burns at full load, and how many samples that comes from.
 pub data Rates { slowest: LitersPerHour, fastest: LitersPerHour, samples: Size }
   where 0 < slowest <= fastest
+
+pub Rates is Row {
+  slowest as "slowest_rate"
+  fastest as "fastest_rate"
+}
 
 // A dipstick is too coarse to measure a shorter run, or a smaller share of the tank.
 const min_running: Seconds = 6 * hour

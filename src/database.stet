@@ -1,5 +1,6 @@
 // The tables, and the rules that the database keeps about them.
 import server/db
+import server/db_rules
 import server/idempotency_sql
 
 pub type Migrations {}
@@ -35,5 +36,39 @@ pub Migrations is db.Schema {
         insert into account (name, role) values ('admin', 'admin')
         """,
     ),
+    db.step(
+      "create_forecast",
+      """
+        create table forecast (
+          site_id bigint primary key references site,
+          slowest_rate numeric(6, 2) not null,
+          fastest_rate numeric(6, 2) not null,
+          samples bigint not null,
+          as_of bigint not null,
+          least_drops bigint not null,
+          most_drops bigint not null,
+          slowest_flow bigint not null,
+          fastest_flow bigint not null,
+          earliest_dry bigint not null,
+          latest_dry bigint not null)
+        """,
+    ),
+    db.step(
+      "create_reading",
+      """
+        create table reading (
+          id bigserial primary key,
+          site_id bigint not null references site,
+          at timestamptz not null,
+          liters bigint not null,
+          expected_least_liters bigint not null,
+          expected_most_liters bigint not null,
+          difference_liters bigint not null,
+          reported_by bigint not null references account,
+          unique (site_id, at))
+        """,
+    ),
+    db_rules.on_update("reading_is_never_changed", "reading", "false"),
+    db_rules.on_delete("reading_is_never_deleted", "reading", "false"),
   ]
 }

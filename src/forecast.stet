@@ -1,10 +1,12 @@
 // Runs a site's history through a gauge, to say what's left and when it runs dry.
+import sql { Row }
 import ./burn { Rates }
 import ./gauge { Estimate, Flows, Gauge }
 import ./history { Period, Report, Span }
 import ./units { BurnRate, PositiveLiters, RunningLoad, Seconds, drops_per_liter }
 
 pub data Forecast { rates: Rates, estimate: Estimate }
+pub Forecast is Row
 
 // Unlogged time, which includes the future, is taken to be like this many of the last runs.
 const runs_remembered = 10

@@ -1,8 +1,14 @@
 // The gauge that a tank doesn't have. It follows the least and the most fuel that could be left.
+import sql { Row }
 import ./units { Drops, Flow, Liters, PositiveLiters, Seconds, drops_per_liter }
 
 // The slowest and the fastest that a generator could be burning its fuel.
 pub data Flows { slowest: Flow, fastest: Flow } where slowest <= fastest
+
+pub Flows is Row {
+  slowest as "slowest_flow"
+  fastest as "fastest_flow"
+}
 
 // What's known of a tank at `as_of`, and when it runs dry if its generator goes on from there.
 pub data Estimate {
@@ -12,6 +18,11 @@ pub data Estimate {
   flows: Flows,
   earliest_dry: Seconds,
   latest_dry: Seconds,
+}
+
+pub Estimate is Row {
+  least as "least_drops"
+  most as "most_drops"
 }
 
 // One end of the range. `emptied_at` only means something while there are no drops.

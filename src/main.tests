@@ -1,8 +1,10 @@
 // These tests run the real server beside an empty database, on a simulated network and clock.
 import json
 import keys { FakeKeys }
+import sql
+import time
 import server/db { Schema }
-import server/scenarios { TestClient, anonymous, as_user }
+import server/scenarios { Reply, TestClient, anonymous, as_user, wait }
 import server/test_db
 
 with scenarios
@@ -69,5 +71,93 @@ test "a site needs a token, a name of its own and numbers in range" {
     expect admin().post("/sites", site_json("Ridge")).text_at("code") == "name_taken"
     expect admin().post("/sites", site_json("Far", 181.0)).text_at("field") == "longitude"
     expect admin().post("/sites", site_json("Dry").replace("1000", "0")).status() == 400
+  })
+}
+
+fn add_site(name: Str, longitude: F64 = 0.0) -> Int {
+  admin().post("/sites", site_json(name, longitude)).int_at("id")
+}
+
+fn site(id: Int) -> Reply { admin().get("/sites/{id}") }
+
+fn liters_left(id: Int) -> (Int, Int) {
+  found = site(id)
+  (found.int_at("least_liters"), found.int_at("most_liters"))
+}
+
+// ## Readings
+
+// A scene starts just after this.
+fn start_plus(hours: Int) -> Moment {
+  (time.parse("2027-03-01T09:00:00Z") else panic("that's a time")) + 1h * hours
+}
+
+fn dip(site_id: Int, liters: Int, at: Moment? = none) -> Reply {
+  admin()
+    .post("/sites/{site_id}/readings", json.object().put("liters", liters).put("at", at).finish())
+}
+
+test "a reading resets the estimate, and the difference stays on record" {
+  with_server(() => {
+    id = add_site("Ridge")
+    expect liters_left(id) == (0, 1000)
+    _ = dip(id, 500, start_plus(-10))
+    expect site(id).text_at("earliest_dry_at") == "{start_plus(40)}"
+
+    stolen = dip(id, 300, start_plus(0))
+    expect stolen.int_at("expected_least_liters") == 400
+    expect stolen.int_at("expected_most_liters") == 485
+    expect stolen.int_at("difference_liters") == -142
+    expect site(id).text_at("earliest_dry_at") == "{start_plus(30)}"
+
+    // One that was taken earlier, but is reported later, changes neither.
+    expect dip(id, 100, start_plus(-5)).int_at("expected_least_liters") == 450
+    expect site(id).text_at("earliest_dry_at") == "{start_plus(30)}"
+    expect admin().get("/sites/{id}/readings").json_at("items.0") == stolen.body
+
+    wait(10h)
+    expect liters_left(id) == (200, 285)
+  })
+}
+
+test "a reading that can't be true is refused" {
+  with_server(() => {
+    id = add_site("Ridge")
+    expect dip(id + 1, 5).status() == 404
+    expect dip(id, 1001).text_at("field") == "liters" and dip(id, -1).status() == 400
+    expect dip(id, 5, start_plus(1)).text_at("field") == "at"
+    expect dip(id, 5, Moment.epoch()).text_at("field") == "at"
+    expect dip(id, 5, start_plus(0)).status() == 201
+    expect dip(id, 6, start_plus(0)).text_at("code") == "time_taken"
+  })
+}
+
+// Sends a statement past the server, straight to its database.
+fn is_refused(statement: Sql) -> Bool {
+  with db.Pool = db.new_pool(), db.Db = test_db.of_scene() {
+    _ = db.execute(db.unchecked(statement)) catch _ { return true }
+  }
+
+  false
+}
+
+test "the database won't change or delete a reading" {
+  with_server(() => {
+    _ = dip(add_site("Ridge"), 500)
+    expect not is_refused("update site set name = 'Crest'")
+    expect is_refused("update reading set difference_liters = 0")
+    expect is_refused("delete from reading")
+  })
+}
+
+test "sites are listed by their earliest dry time" {
+  with_server(() => {
+    for (name, liters) in [("Ridge", 300), ("Ford", 100), ("Mill", 200)] {
+      _ = dip(add_site(name), liters)
+    }
+
+    first = admin().get("/sites?limit=2")
+    expect first.text_at("items.0.name") == "Ford" and first.text_at("items.1.name") == "Mill"
+    expect admin().get("/sites?after={first.text_at("next")}").text_at("items.0.name") == "Ridge"
   })
 }

@@ -1,0 +1,69 @@
+// Keeps each site's forecast in step with its history. Whatever changes that history, or the site's
+// tank or rating, has to call `refresh` in the same transaction.
+import error
+import sql { Row }
+import server/db { Tx }
+import ./access
+import ./forecast { Forecast }
+import ./history { Report }
+import ./units { BurnRate, Liters, PositiveLiters }
+
+// What a forecast needs to know about a site.
+pub data Tank is Row { id: Int, tank_liters: PositiveLiters, rated_liters_per_hour: BurnRate }
+
+pub fn find_tank(edit tx: Tx, site_id: Int) -> Tank {
+  error.found(tx.find<Tank>(access.sites(), site_id))
+}
+
+pub fn Tank.check_holds(self, liters: Liters) {
+  if liters > @tank_liters {
+    fail error.with_field(error.bad_request("is more than the tank holds"), "liters")
+  }
+}
+
+// Times before 2000 are taken for a device whose clock was never set.
+const oldest = Moment.from_seconds(946_684_800)
+const end_of_history = Moment.from_seconds(253_402_300_799)
+
+pub fn check_past(field: Str, at: Moment) {
+  if not (oldest <= at <= Clock.now()) {
+    fail error.with_field(error.bad_request("must be between the year 2000 and now"), field)
+  }
+}
+
+// Returns the time of a new reading or delivery. Two at one instant would have no order, and are
+// most likely one that was sent twice.
+pub fn report_time(edit tx: Tx, tank: Tank, given: Moment?) -> Moment {
+  at = given else Clock.now()
+  check_past("at", at)
+  twins = tx.all<Int>("select id from {access.readings()} where site_id = {tank.id} and at = {at}")
+  if not twins.is_empty() {
+    fail error.conflict("this site has another report at that instant", code: "time_taken")
+  }
+
+  at
+}
+
+// A forecast starts from this many readings ago, so that it doesn't slow as the years go by.
+const readings_used = 50
+
+data Amount is Row { at: Moment, liters: Liters }
+
+// The forecast that the site's history gives, leaving out all that happened after `until`.
+pub fn forecast_at(edit tx: Tx, tank: Tank, until: Moment) -> Forecast {
+  readings = tx.all<Amount>("""
+    select at, liters from {access.readings()} where site_id = {tank.id} and at <= {until}
+    order by at desc limit {readings_used}
+    """)
+  reports = readings.map(each => Report { at: each.at, fuel: :reading(each.liters) })
+  start = min(until, Clock.now()).seconds()
+  forecast.of([], reports, tank.tank_liters, tank.rated_liters_per_hour, start)
+}
+
+data Saved is Row { site_id: Int, forecast: Forecast }
+
+pub fn refresh(edit tx: Tx, tank: Tank) {
+  saved = Saved { site_id: tank.id, forecast: forecast_at(edit tx, tank, end_of_history) }
+  tx.execute("delete from {access.forecasts_to_refresh()} where site_id = {tank.id}")
+  tx.insert(access.forecasts_to_refresh(), saved)
+}

@@ -1,0 +1,49 @@
+// Dipstick readings. Each resets its site's estimate, and keeps what that estimate had been.
+import json { Json }
+import sql { Row }
+import server/db { Page, Tx }
+import server/http { Created }
+import server/row
+import server/verbs { Verbs }
+import ./access { Driver, Paging }
+import ./fuel
+import ./units { Liters }
+
+pub fn add_routes(edit router: http.Router<Text>) {
+  router.change("POST /sites/:site_id/readings", add_reading)
+  router.query("GET /sites/:site_id/readings", list_readings)
+}
+
+data NewReading is Json { liters: Liters, at: Moment? }
+
+data Reading is Json, Row {
+  id: Int,
+  at: Moment,
+  liters: Int,
+  expected_least_liters: Int,
+  expected_most_liters: Int,
+  difference_liters: Int,  // From the middle of that range. It's negative if fuel is missing.
+  reported_by: Int,
+}
+
+fn add_reading(driver: Driver, edit tx: Tx, site_id: Int, new: NewReading) -> Created<Reading> {
+  tank = fuel.find_tank(edit tx, site_id)
+  tank.check_holds(new.liters)
+  at = fuel.report_time(edit tx, tank, new.at)
+  (least, most) = fuel.forecast_at(edit tx, tank, at).estimate.liters_at(at.seconds())
+  difference = new.liters - (least + most) / 2
+
+  reading = row.required(tx.execute_one<Reading>("""
+    insert into {access.readings_for(driver)} (site_id, at, liters, expected_least_liters,
+      expected_most_liters, difference_liters, reported_by)
+    values ({site_id}, {at}, {new.liters}, {least}, {most}, {difference}, {access.account_id(driver)})
+    returning *
+    """))
+  fuel.refresh(edit tx, tank)
+  Created(reading)
+}
+
+fn list_readings(_: Driver, edit tx: Tx, site_id: Int, paging: Paging) -> Page<Reading> {
+  tank = fuel.find_tank(edit tx, site_id)
+  tx.page<Reading>(access.readings().where("site_id = {tank.id}"), "at desc", paging.page())
+}
