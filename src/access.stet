@@ -86,3 +86,9 @@ Readings is tables.Shared { name = "reading" }
 
 pub fn readings() -> sql.Rows<Readings> { Readings.rows().read_only() }
 pub fn readings_for(_: Driver) -> Editable<Readings> { Readings.rows() }
+
+pub type Deliveries {}
+Deliveries is tables.Shared { name = "delivery" }
+
+pub fn deliveries() -> sql.Rows<Deliveries> { Deliveries.rows().read_only() }
+pub fn deliveries_for(_: Driver) -> Editable<Deliveries> { Deliveries.rows() }

@@ -70,5 +70,17 @@ pub Migrations is db.Schema {
     ),
     db_rules.on_update("reading_is_never_changed", "reading", "false"),
     db_rules.on_delete("reading_is_never_deleted", "reading", "false"),
+    db.step(
+      "create_delivery",
+      """
+        create table delivery (
+          id bigserial primary key,
+          site_id bigint not null references site,
+          at timestamptz not null,
+          liters bigint not null check (liters > 0),
+          reported_by bigint not null references account,
+          unique (site_id, at))
+        """,
+    ),
   ]
 }

@@ -36,7 +36,11 @@ pub fn check_past(field: Str, at: Moment) {
 pub fn report_time(edit tx: Tx, tank: Tank, given: Moment?) -> Moment {
   at = given else Clock.now()
   check_past("at", at)
-  twins = tx.all<Int>("select id from {access.readings()} where site_id = {tank.id} and at = {at}")
+  twins = tx.all<Int>("""
+    select id from {access.readings()} where site_id = {tank.id} and at = {at}
+    union all
+    select id from {access.deliveries()} where site_id = {tank.id} and at = {at}
+    """)
   if not twins.is_empty() {
     fail error.conflict("this site has another report at that instant", code: "time_taken")
   }
@@ -55,7 +59,14 @@ pub fn forecast_at(edit tx: Tx, tank: Tank, until: Moment) -> Forecast {
     select at, liters from {access.readings()} where site_id = {tank.id} and at <= {until}
     order by at desc limit {readings_used}
     """)
+  since = if readings.size == readings_used { readings[readings_used - 1].at } else { oldest }
+  deliveries = tx.all<Amount>("""
+    select at, liters from {access.deliveries()}
+    where site_id = {tank.id} and at between {since} and {until}
+    """)
+
   reports = readings.map(each => Report { at: each.at, fuel: :reading(each.liters) })
+    + deliveries.map(each => Report { at: each.at, fuel: :delivery(each.liters) })
   start = min(until, Clock.now()).seconds()
   forecast.of([], reports, tank.tank_liters, tank.rated_liters_per_hour, start)
 }

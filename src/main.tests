@@ -2,9 +2,10 @@
 import json
 import keys { FakeKeys }
 import sql
+import tasks
 import time
 import server/db { Schema }
-import server/scenarios { Reply, TestClient, anonymous, as_user, wait }
+import server/scenarios { Reply, TestClient, anonymous, as_user, kill, start, wait }
 import server/test_db
 
 with scenarios
@@ -159,5 +160,57 @@ test "sites are listed by their earliest dry time" {
     first = admin().get("/sites?limit=2")
     expect first.text_at("items.0.name") == "Ford" and first.text_at("items.1.name") == "Mill"
     expect admin().get("/sites?after={first.text_at("next")}").text_at("items.0.name") == "Ridge"
+  })
+}
+
+// ## Deliveries
+
+fn deliver(site_id: Int, liters: Int, at: Moment? = none) -> Reply {
+  admin()
+    .post("/sites/{site_id}/deliveries", json.object().put("liters", liters).put("at", at).finish())
+}
+
+test "a delivery adds to the estimate, unless a later reading has seen it" {
+  with_server(() => {
+    id = add_site("Ridge")
+    _ = dip(id, 100, start_plus(-2))
+    expect deliver(id, 400, start_plus(-1)).status() == 201
+    expect deliver(id, 50, start_plus(-3)).status() == 201
+    expect deliver(id, 50, start_plus(-2)).text_at("code") == "time_taken"
+    expect deliver(id, 1001).status() == 400 and deliver(id, 0).status() == 400
+
+    kill()
+    start([])
+    expect site(id).text_at("earliest_dry_at") == "{start_plus(48)}"
+    expect admin().get("/sites/{id}/deliveries").int_at("items.size") == 2
+  })
+}
+
+test "deliveries that are reported at once are all counted" {
+  with_server(() => {
+    id = add_site("Ridge")
+    _ = dip(id, 100, start_plus(-5))
+    statuses = tasks.map_index(4, i => deliver(id, 100, start_plus(-i)).status())
+    expect statuses == [201, 201, 201, 201]
+    expect site(id).text_at("earliest_dry_at") == "{start_plus(45)}"
+  })
+}
+
+test "a retried delivery is counted once, even if its reply was lost" {
+  with_server(() => {
+    (id, dee) = (add_site("Ridge"), add_account("dee", :driver).with_header("idempotency-key", "k"))
+    _ = dip(id, 100, start_plus(0))
+    _ = simulate(only: [:lost_reply], () => dee.post("/sites/{id}/deliveries", `{"liters":100}`))
+    expect dee.post("/sites/{id}/deliveries", `{"liters":100}`).int_at("reported_by") == 2
+    expect site(id).text_at("earliest_dry_at") == "{start_plus(20)}"
+  })
+}
+
+test "a forecast over many readings starts from the fiftieth last" {
+  with_server(() => {
+    id = add_site("Ridge")
+    for hours in -51..=-1 { _ = dip(id, 100, start_plus(hours)) }
+    _ = deliver(id, 100, start_plus(0))
+    expect site(id).text_at("earliest_dry_at") == "{start_plus(19)}"
   })
 }
