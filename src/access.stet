@@ -92,3 +92,9 @@ Deliveries is tables.Shared { name = "delivery" }
 
 pub fn deliveries() -> sql.Rows<Deliveries> { Deliveries.rows().read_only() }
 pub fn deliveries_for(_: Driver) -> Editable<Deliveries> { Deliveries.rows() }
+
+pub type Logs {}
+Logs is tables.Shared { name = "generator_log" }
+
+pub fn logs() -> sql.Rows<Logs> { Logs.rows().read_only() }
+pub fn logs_for(_: Operator) -> Editable<Logs> { Logs.rows() }

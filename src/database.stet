@@ -82,5 +82,20 @@ pub Migrations is db.Schema {
           unique (site_id, at))
         """,
     ),
+    // The range of one id stands in for `site_id with =`, which would need an extension.
+    db.step(
+      "create_generator_log",
+      """
+        create table generator_log (
+          id bigserial primary key,
+          site_id bigint not null references site,
+          started_at timestamptz not null,
+          ended_at timestamptz not null check (ended_at > started_at),
+          load_percent bigint not null,
+          constraint logged_once exclude using gist (
+            int8range(site_id, site_id, '[]') with &&, tstzrange(started_at, ended_at) with &&));
+        create index generator_log_by_site on generator_log (site_id, ended_at)
+        """,
+    ),
   ]
 }

@@ -5,7 +5,7 @@ import sql { Row }
 import server/db { Tx }
 import ./access
 import ./forecast { Forecast }
-import ./history { Report }
+import ./history { Period, Report }
 import ./units { BurnRate, Liters, PositiveLiters }
 
 // What a forecast needs to know about a site.
@@ -64,11 +64,15 @@ pub fn forecast_at(edit tx: Tx, tank: Tank, until: Moment) -> Forecast {
     select at, liters from {access.deliveries()}
     where site_id = {tank.id} and at between {since} and {until}
     """)
+  periods = tx.all<Period>("""
+    select started_at, least(ended_at, {until}) as ended_at, load_percent from {access.logs()}
+    where site_id = {tank.id} and ended_at > {since} and started_at < {until}
+    """)
 
   reports = readings.map(each => Report { at: each.at, fuel: :reading(each.liters) })
     + deliveries.map(each => Report { at: each.at, fuel: :delivery(each.liters) })
   start = min(until, Clock.now()).seconds()
-  forecast.of([], reports, tank.tank_liters, tank.rated_liters_per_hour, start)
+  forecast.of(periods, reports, tank.tank_liters, tank.rated_liters_per_hour, start)
 }
 
 data Saved is Row { site_id: Int, forecast: Forecast }

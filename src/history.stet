@@ -1,8 +1,12 @@
 // Puts what was logged and reported about one site in the order that it happened.
+import json { Json }
+import sql { Row }
 import ./units { Liters, Load, PositiveLiters, RunningLoad, Seconds }
 
 // A stretch of time that an operator has logged.
 pub data Period { started_at: Moment, ended_at: Moment, load_percent: Load }
+pub Period is Json
+pub Period is Row
 
 pub type Fuel = reading(Liters) | delivery(PositiveLiters)
 pub data Report { at: Moment, fuel: Fuel }

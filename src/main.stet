@@ -12,6 +12,7 @@ import ./access { Role }
 import ./accounts
 import ./database
 import ./deliveries
+import ./logs
 import ./readings
 import ./sites
 
@@ -20,6 +21,7 @@ fn add_routes(edit router: http.Router<Text>) {
   sites.add_routes(edit router)
   readings.add_routes(edit router)
   deliveries.add_routes(edit router)
+  logs.add_routes(edit router)
   router.health("/healthz", () => true)
 }
 

@@ -49,6 +49,8 @@ test "a driver can't do an operator's work" {
   with_server(() => {
     dee = add_account("dee", :driver)
     expect dee.post("/sites", site_json("Ridge")).status() == 403
+    expect dee.post("/sites/1/logs", "\{}").status() == 403
+    expect dee.delete("/sites/1/logs/1").status() == 403
   })
 }
 
@@ -212,5 +214,61 @@ test "a forecast over many readings starts from the fiftieth last" {
     for hours in -51..=-1 { _ = dip(id, 100, start_plus(hours)) }
     _ = deliver(id, 100, start_plus(0))
     expect site(id).text_at("earliest_dry_at") == "{start_plus(19)}"
+  })
+}
+
+// ## Generator logs
+
+fn log_hours(site_id: Int, from: Int, until: Int, load_percent: Int) -> Reply {
+  body = json.object()
+    .put("started_at", start_plus(from))
+    .put("ended_at", start_plus(until))
+    .put("load_percent", load_percent)
+  admin().post("/sites/{site_id}/logs", body.finish())
+}
+
+test "logs and readings teach the burn rate, which narrows the dry times" {
+  with_server(() => {
+    id = add_site("Ridge")
+    for (hours, liters) in [(-20, 298), (-10, 198), (0, 99)] {
+      _ = dip(id, liters, start_plus(hours))
+    }
+
+    expect site(id).int_at("burn_samples") == 0
+
+    entry = log_hours(id, -20, 0, 100).int_at("id")
+    learned = site(id)
+    expect learned.int_at("burn_samples") == 2
+    expect learned.json_at("slowest_liters_per_hour") == "8.91"
+    expect learned.json_at("fastest_liters_per_hour") == "11.00"
+    expect learned.text_at("earliest_dry_at") == "{start_plus(9)}"
+    expect learned.text_at("latest_dry_at") == "{start_plus(11) + 6m + 40s}"
+
+    expect admin().delete("/sites/{add_site("Ford")}/logs/{entry}").status() == 404
+    expect admin().delete("/sites/{id}/logs/{entry}").status() == 204
+    expect site(id).int_at("burn_samples") == 0
+  })
+}
+
+test "a reading in the middle of a logged period is compared with that moment's estimate" {
+  with_server(() => {
+    id = add_site("Ridge")
+    _ = dip(id, 500, start_plus(-10))
+    _ = log_hours(id, -10, 0, 20)
+    reading = dip(id, 484, start_plus(-5))
+    expect reading.int_at("expected_least_liters") == 480
+    expect reading.int_at("expected_most_liters") == 488
+    expect reading.int_at("difference_liters") == 0
+  })
+}
+
+test "no hour is logged twice, even by two operators at once" {
+  with_server(() => {
+    (id, other) = (add_site("Ridge"), add_site("Ford"))
+    statuses = tasks.map_index(2, i => log_hours(id, -10 + i, -5, 50).status())
+    expect statuses.sorted() == [201, 409]
+    expect log_hours(id, -5, -4, 0).status() == 201 and log_hours(other, -9, -4, 50).status() == 201
+    expect log_hours(id, -2, -2, 50).status() == 400 and log_hours(id, -2, 1, 50).status() == 400
+    expect admin().get("/sites/{id}/logs").int_at("items.size") == 2
   })
 }
