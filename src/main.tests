@@ -49,6 +49,7 @@ test "a driver can't do an operator's work" {
   with_server(() => {
     dee = add_account("dee", :driver)
     expect dee.post("/sites", site_json("Ridge")).status() == 403
+    expect dee.patch("/sites/1", "\{}").status() == 403
     expect dee.post("/sites/1/logs", "\{}").status() == 403
     expect dee.delete("/sites/1/logs/1").status() == 403
   })
@@ -150,6 +151,18 @@ test "the database won't change or delete a reading" {
     expect not is_refused("update site set name = 'Crest'")
     expect is_refused("update reading set difference_liters = 0")
     expect is_refused("delete from reading")
+  })
+}
+
+test "mending a site's rating or tank mends its forecast" {
+  with_server(() => {
+    (id, _) = (add_site("Ridge"), add_site("Ford"))
+    _ = dip(id, 500, start_plus(0))
+    mended = admin().patch("/sites/{id}", `{"rated_liters_per_hour":16}`)
+    expect mended.text_at("earliest_dry_at") == "{start_plus(25)}"
+    expect admin().patch("/sites/{id}", `{"tank_liters":400}`).int_at("most_liters") == 400
+    expect admin().patch("/sites/{id}", `{"name":"Ford"}`).text_at("code") == "name_taken"
+    expect admin().patch("/sites/{id}", `{"tank_liters":0}`).status() == 400
   })
 }
 

@@ -16,6 +16,7 @@ pub fn add_routes(edit router: http.Router<Text>) {
   router.change("POST /sites", add_site)
   router.read("GET /sites", list_sites)
   router.query("GET /sites/:id", show_site)
+  router.change("PATCH /sites/:id", change_site)
 }
 
 // What an operator says about a site.
@@ -71,6 +72,10 @@ fn find_view(edit tx: Tx, id: Int) -> SiteView {
   error.found(tx.find<Site>(rows(), id)).view(Clock.now())
 }
 
+fn name_taken() -> error.Error {
+  error.conflict("another site has that name", code: "name_taken")
+}
+
 fn add_site(operator: Operator, edit tx: Tx, new: Details) -> Created<SiteView> {
   tank = tx.execute_one<fuel.Tank>("""
     insert into {access.sites_for(operator)}
@@ -79,10 +84,24 @@ fn add_site(operator: Operator, edit tx: Tx, new: Details) -> Created<SiteView> 
       {new.rated_liters_per_hour}, {new.has_grid_power})
     on conflict (name) do nothing returning *
     """)
-    else fail error.conflict("another site has that name", code: "name_taken")
+    else fail name_taken()
 
   fuel.refresh(edit tx, tank)
   Created(find_view(edit tx, tank.id))
+}
+
+data Editable is Row { id: Int, details: Details }
+
+fn change_site(operator: Operator, edit tx: Tx, id: Int, patch: http.Patch<Details>) -> SiteView {
+  before = error.found(tx.find<Editable>(access.sites(), id))
+  details = patch.applied_to(before.details)
+  namesake =
+    tx.one<Int>("select id from {access.sites()} where name = {details.name} and id <> {id}")
+  if namesake is not none { fail name_taken() }
+
+  tx.save(access.sites_for(operator), before, Editable { id, details })
+  fuel.refresh(edit tx, fuel.find_tank(edit tx, id))
+  find_view(edit tx, id)
 }
 
 fn show_site(_: Driver, edit tx: Tx, id: Int) -> SiteView { find_view(edit tx, id) }
