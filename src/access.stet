@@ -98,3 +98,9 @@ Logs is tables.Shared { name = "generator_log" }
 
 pub fn logs() -> sql.Rows<Logs> { Logs.rows().read_only() }
 pub fn logs_for(_: Operator) -> Editable<Logs> { Logs.rows() }
+
+pub type Links {}
+Links is tables.Shared { name = "relay_link" }
+
+pub fn links() -> sql.Rows<Links> { Links.rows().read_only() }
+pub fn links_for(_: Operator) -> Editable<Links> { Links.rows() }

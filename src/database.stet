@@ -97,5 +97,14 @@ pub Migrations is db.Schema {
         create index generator_log_by_site on generator_log (site_id, ended_at)
         """,
     ),
+    db.step(
+      "create_relay_link",
+      """
+        create table relay_link (
+          site_id bigint not null references site,
+          uplink_id bigint not null references site check (uplink_id <> site_id),
+          primary key (site_id, uplink_id))
+        """,
+    ),
   ]
 }

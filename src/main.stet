@@ -12,6 +12,7 @@ import ./access { Role }
 import ./accounts
 import ./database
 import ./deliveries
+import ./links
 import ./logs
 import ./readings
 import ./sites
@@ -19,6 +20,7 @@ import ./sites
 fn add_routes(edit router: http.Router<Text>) {
   accounts.add_routes(edit router)
   sites.add_routes(edit router)
+  links.add_routes(edit router)
   readings.add_routes(edit router)
   deliveries.add_routes(edit router)
   logs.add_routes(edit router)

@@ -50,6 +50,7 @@ test "a driver can't do an operator's work" {
     dee = add_account("dee", :driver)
     expect dee.post("/sites", site_json("Ridge")).status() == 403
     expect dee.patch("/sites/1", "\{}").status() == 403
+    expect dee.put("/sites/1/relays", "\{}").status() == 403
     expect dee.post("/sites/1/logs", "\{}").status() == 403
     expect dee.delete("/sites/1/logs/1").status() == 403
   })
@@ -283,5 +284,29 @@ test "no hour is logged twice, even by two operators at once" {
     expect log_hours(id, -5, -4, 0).status() == 201 and log_hours(other, -9, -4, 50).status() == 201
     expect log_hours(id, -2, -2, 50).status() == 400 and log_hours(id, -2, 1, 50).status() == 400
     expect admin().get("/sites/{id}/logs").int_at("items.size") == 2
+  })
+}
+
+// ## Relays
+
+fn relay(site_id: Int, uplink_ids: [Int]) -> Reply {
+  admin().put("/sites/{site_id}/relays", json.object().put("relays_through", uplink_ids).finish())
+}
+
+test "a tower with two ways to a hub is counted once in its importance" {
+  with_server(() => {
+    (hub, east, west, leaf) =
+      (add_site("Hub"), add_site("East"), add_site("West"), add_site("Leaf"))
+    for id in [east, west] { _ = relay(id, [hub]) }
+    expect relay(leaf, [west, east, west]).status() == 204
+    expect admin().get("/sites/{hub}/relays").body
+      == `{"relays_through":[],"dependents":[2,3,4],"importance":4}`
+    expect admin().get("/sites/{leaf}/relays").body
+      == `{"relays_through":[2,3],"dependents":[],"importance":1}`
+
+    expect relay(leaf, [leaf]).status() == 400 and relay(leaf, [99]).status() == 400
+    expect relay(99, []).status() == 404 and admin().get("/sites/99/relays").status() == 404
+    expect relay(leaf, []).status() == 204
+    expect admin().get("/sites/{hub}/relays").int_at("importance") == 3
   })
 }

@@ -1,0 +1,78 @@
+// The relay links between sites, and the importance that they give each one.
+import error
+import json { Json }
+import sql { Row }
+import server/db { Tx }
+import server/http
+import server/verbs { Verbs }
+import ./access { Driver, Operator }
+import ./relays { Relays }
+
+pub fn add_routes(edit router: http.Router<Text>) {
+  router.change("PUT /sites/:id/relays", set_uplinks)
+  router.query("GET /sites/:id/relays", show_relays)
+}
+
+data Link is Row { site_id: Int, uplink_id: Int }
+
+// A tower's number in `relays` is its site's position in `site_ids`.
+pub type Network { site_ids: List<Int>, numbers: Map<Int, Int>, relays: Relays }
+
+pub fn load(edit tx: Tx) -> Network {
+  site_ids = tx.all<Int>("select id from {access.sites()} order by id")
+  var numbers = Map<Int, Int>()
+  for number, id in site_ids { numbers[id] = number }
+
+  links = tx.all<Link>("select * from {access.links()}")
+  pairs = links.map(link => (number_of(numbers, link.uplink_id), number_of(numbers, link.site_id)))
+  Network { relays: Relays.new(site_ids.size, pairs), site_ids, numbers }
+}
+
+fn number_of(numbers: Map<Int, Int>, site_id: Int) -> Int {
+  numbers.get(site_id) else panic("the site was read in the same transaction as the network")
+}
+
+pub fn Network.importance(self, site_id: Int) -> Size {
+  @relays.importance(number_of(@numbers, site_id))
+}
+
+fn Network.dependents(self, site_id: Int) -> List<Int> {
+  served = @relays.served_by(number_of(@numbers, site_id)).map(tower => @site_ids[tower])
+  served.filter(id => id != site_id).sorted()
+}
+
+data Uplinks is Json { relays_through: List<Int> }
+data RelaysView is Json { relays_through: List<Int>, dependents: List<Int>, importance: Int }
+
+fn show_relays(_: Driver, edit tx: Tx, id: Int) -> RelaysView {
+  check_exists(edit tx, id)
+  network = load(edit tx)
+  RelaysView {
+    relays_through: tx.all<Int>(
+      "select uplink_id from {access.links()} where site_id = {id} order by 1"
+    ),
+    dependents: network.dependents(id),
+    importance: network.importance(id),
+  }
+}
+
+fn check_exists(edit tx: Tx, id: Int) {
+  _ = error.found(tx.one<Int>("select id from {access.sites()} where id = {id}"))
+}
+
+// This replies with nothing, since reading the whole network would conflict with every other change
+// to it.
+fn set_uplinks(operator: Operator, edit tx: Tx, id: Int, new: Uplinks) {
+  check_exists(edit tx, id)
+  wanted = Set.of(new.relays_through).keys()
+  found = tx.all<Int>("select id from {access.sites()} where id = any({wanted}) and id <> {id}")
+  if found.size != wanted.size {
+    fail error.with_field(error.bad_request("must be the ids of other sites"), "relays_through")
+  }
+
+  tx.execute("delete from {access.links_for(operator)} where site_id = {id}")
+  _ = tx.insert_all(
+    access.links_for(operator),
+    found.map(uplink_id => Link { site_id: id, uplink_id }),
+  )
+}
