@@ -104,3 +104,18 @@ Links is tables.Shared { name = "relay_link" }
 
 pub fn links() -> sql.Rows<Links> { Links.rows().read_only() }
 pub fn links_for(_: Operator) -> Editable<Links> { Links.rows() }
+
+pub type Tankers {}
+
+Tankers is tables.Shared {
+  name = "tanker"
+  fixed = ["capacity_liters"]
+}
+
+pub Tankers is row_ids.Table {
+  Key = Int
+  fn column() -> row_ids.Column { Tankers.whole().ids_in("id") }
+}
+
+pub fn tankers() -> sql.Rows<Tankers> { Tankers.rows().read_only() }
+pub fn tankers_for(_: Operator) -> Editable<Tankers> { Tankers.rows() }

@@ -106,5 +106,18 @@ pub Migrations is db.Schema {
           primary key (site_id, uplink_id))
         """,
     ),
+    db.step(
+      "create_tanker",
+      """
+        create table tanker (
+          id bigserial primary key,
+          name text not null,
+          capacity_liters bigint not null,
+          depot_latitude float8 not null,
+          depot_longitude float8 not null,
+          speed_kmh bigint not null,
+          is_in_service boolean not null)
+        """,
+    ),
   ]
 }

@@ -16,6 +16,7 @@ import ./links
 import ./logs
 import ./readings
 import ./sites
+import ./tankers
 
 fn add_routes(edit router: http.Router<Text>) {
   accounts.add_routes(edit router)
@@ -24,6 +25,7 @@ fn add_routes(edit router: http.Router<Text>) {
   readings.add_routes(edit router)
   deliveries.add_routes(edit router)
   logs.add_routes(edit router)
+  tankers.add_routes(edit router)
   router.health("/healthz", () => true)
 }
 

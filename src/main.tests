@@ -51,6 +51,8 @@ test "a driver can't do an operator's work" {
     expect dee.post("/sites", site_json("Ridge")).status() == 403
     expect dee.patch("/sites/1", "\{}").status() == 403
     expect dee.put("/sites/1/relays", "\{}").status() == 403
+    expect dee.post("/tankers", "\{}").status() == 403
+    expect dee.patch("/tankers/1", "\{}").status() == 403
     expect dee.post("/sites/1/logs", "\{}").status() == 403
     expect dee.delete("/sites/1/logs/1").status() == 403
   })
@@ -308,5 +310,30 @@ test "a tower with two ways to a hub is counted once in its importance" {
     expect relay(99, []).status() == 404 and admin().get("/sites/99/relays").status() == 404
     expect relay(leaf, []).status() == 204
     expect admin().get("/sites/{hub}/relays").int_at("importance") == 3
+  })
+}
+
+// ## Tankers
+
+// Its depot is on the equator, at longitude 0.
+fn add_tanker(capacity_liters: Int) -> Int {
+  body = json.object()
+    .put("name", "Tanker")
+    .put("capacity_liters", capacity_liters)
+    .put("depot_latitude", 0.0)
+    .put("depot_longitude", 0.0)
+  admin().post("/tankers", body.finish()).int_at("id")
+}
+
+test "a tanker's details can change, but not its capacity" {
+  with_server(() => {
+    id = add_tanker(2000)
+    expect admin().patch("/tankers/{id}", `{"speed_kmh":25}`).status() == 200
+    expect admin().patch("/tankers/{id}", `{"speed_kmh":0}`).status() == 400
+    expect admin().patch("/tankers/{id}", `{"capacity_liters":10}`).status() == 400
+
+    listed = admin().get("/tankers")
+    expect listed.int_at("items.0.speed_kmh") == 25
+    expect listed.int_at("items.0.capacity_liters") == 2000
   })
 }

@@ -5,6 +5,9 @@ pub type Name = Text where 1 <= it.char_count() <= 100
 pub type Latitude = F64 where -90.0 <= it <= 90.0
 pub type Longitude = F64 where -180.0 <= it <= 180.0
 
+// In kilometers an hour.
+pub type Speed = Int where 1 <= it <= 150
+
 pub const max_liters = 100_000
 
 pub type Liters = Int where 0 <= it <= max_liters
