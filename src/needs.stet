@@ -1,0 +1,110 @@
+// How badly a site needs fuel. All of it goes by the worst case, in which the tank has the least
+// that it could and burns it as fast as it could.
+import ./gauge { Estimate }
+import ./places { Place }
+import ./units { Flow, Liters, PositiveLiters, Seconds, drops_per_liter, hour }
+
+// The time that a plan covers.
+pub data Horizon { now: Seconds, end: Seconds } where now < end
+
+// A site is given enough to last this long after the plan ends, so that the next can reach it.
+const reserve: Seconds = 6 * hour
+
+// This has no latest dry time, so the planner can't use one.
+pub type Need {
+  pub readonly site_id: Int,
+  pub readonly place: Place,
+  pub readonly importance: Size,
+  pub readonly dry_at: Seconds,
+  tank: PositiveLiters,
+  flow: Flow,
+}
+
+pub fn Need.new(
+  site_id: Int,
+  place: Place,
+  importance: Size,
+  tank: PositiveLiters,
+  estimate: Estimate,
+) -> Need {
+  claim result.dry_at == estimate.earliest_dry and result.flow == estimate.flows.fastest
+
+  Need {
+    site_id,
+    place,
+    importance,
+    tank,
+    dry_at: estimate.earliest_dry,
+    flow: estimate.flows.fastest,
+  }
+}
+
+// The seconds of service, over all its towers, that are lost by the plan's end if no fuel comes.
+pub fn Need.urgency(self, horizon: Horizon) -> Int {
+  @importance * max(horizon.end - max(@dry_at, horizon.now), 0)
+}
+
+// Neither running dry sooner nor carrying more towers ever makes a site less urgent.
+pub proof fn urgency_follows_time_and_towers(a: Need, b: Need, horizon: Horizon) {
+  require a.dry_at <= b.dry_at and a.importance >= b.importance
+
+  claim a.urgency(horizon) >= b.urgency(horizon)
+}
+
+fn Need.lasts(self, liters: Liters) -> Seconds { liters * drops_per_liter / @flow }
+
+pub fn Need.room_at(self, at: Seconds) -> Liters {
+  if at >= @dry_at { return @tank }
+  max(@tank - ((@dry_at - at) * @flow).ceil_div(drops_per_liter), 0)
+}
+
+// What it takes to get through the plan, which may be more than the tank holds.
+pub fn Need.wanted(self, horizon: Horizon) -> Int {
+  require @dry_at < horizon.end
+
+  ((horizon.end + reserve - max(@dry_at, horizon.now)) * @flow).ceil_div(drops_per_liter)
+}
+
+// A visit isn't worth making until there's room for what's wanted, or for half the tank.
+pub fn Need.worth_visiting_from(self, horizon: Horizon) -> Seconds {
+  require @dry_at < horizon.end
+
+  @dry_at - @lasts(@tank - min(@wanted(horizon), @tank.ceil_div(2)))
+}
+
+// Fuel that a tanker is to bring.
+pub data Arrival { site_id: Int, at: Seconds, liters: PositiveLiters }
+
+pub fn Need.receive(edit self, at: Seconds, liters: Liters) {
+  // Fuel never brings the dry time forward.
+  claim @dry_at >= old @dry_at and @site_id == old @site_id
+
+  @dry_at = max(@dry_at, min(max(@dry_at, at) + @lasts(liters), at + @lasts(@tank)))
+}
+
+// A site may be dark from `dry_at` until a tanker arrives, if one does.
+pub data Shortfall { site_id: Int, importance: Size, dry_at: Seconds, arrives_at: Seconds? }
+
+// The first time within the horizon that the site may run dry, given all that's on its way.
+pub fn Need.shortfall(self, arrivals: [Arrival], horizon: Horizon) -> Shortfall? {
+  claim if @dry_at < horizon.end
+      and not arrivals.any(each => each.site_id == @site_id and each.at <= @dry_at) {
+    result is some(found) and found.site_id == @site_id and found.dry_at == @dry_at
+  }
+
+  // There's no alarm for a site whose own fuel will last.
+  claim if @dry_at >= horizon.end { result is none }
+
+  var fueled = self, arrives_at: Seconds? = none
+  for arrival in arrivals.filter(each => each.site_id == @site_id).sorted_by(each => each.at) {
+    if arrival.at > fueled.dry_at {
+      arrives_at = arrival.at
+      break
+    }
+
+    fueled.receive(arrival.at, arrival.liters)
+  }
+
+  if fueled.dry_at >= horizon.end { return none }
+  Shortfall { site_id: @site_id, importance: @importance, dry_at: fueled.dry_at, arrives_at }
+}
