@@ -2,6 +2,7 @@
 import ./gauge { Flows, Gauge }
 import ./needs { Horizon, Need }
 import ./places { Place }
+import ./runs { Tanker }
 import ./units { Liters, PositiveLiters, drops_per_liter, hour }
 
 pub const one_day = Horizon { now: 0, end: 24 * hour }
@@ -21,4 +22,8 @@ pub fn need(
   level.dip(liters)
   flows = Flows { slowest: 5 * drops_per_liter / hour, fastest: 10 * drops_per_liter / hour }
   Need(site_id, minutes_away(minutes), importance, tank, level.estimate(flows))
+}
+
+pub fn tanker(id: Int, capacity: PositiveLiters, minutes: Int = 0) -> Tanker {
+  Tanker { id, capacity, depot: minutes_away(minutes), speed: 60, free_at: 0 }
 }
