@@ -1,0 +1,171 @@
+// One tanker's runs, one after another, and where a new stop would fit without making any of the
+// others late.
+import ./needs { Horizon, Need }
+import ./places { Place }
+import ./runs { Run, Stop, Tanker, Timetable, loading_time, stop_time }
+import ./units { Liters, PositiveLiters, Seconds }
+
+pub data Trip { run: Run, soonest: Timetable }
+
+// `latest` has a timetable for each trip.
+pub type Itinerary {
+  pub readonly tanker: Tanker,
+  pub readonly trips: List<Trip> = [],
+  latest: List<Timetable> = [],
+}
+
+pub fn Itinerary.new(tanker: Tanker) -> Itinerary { Itinerary { tanker } }
+
+type Position = new_trip(before: Size) | in_trip(trip: Size, before: Size)
+
+pub type Slot {
+  position: Position,
+  pub readonly arrives_at: Seconds,
+  pub readonly stop: Stop,
+  lateness: Seconds,
+  is_short: Bool,  // The run can't spare all that the site would take.
+  cost: Seconds,   // The tanker's time that it takes up.
+}
+
+pub fn Slot.is_better_than(self, other: Slot) -> Bool {
+  (@lateness, @is_short, @cost) < (other.lateness, other.is_short, other.cost)
+}
+
+// A leg of the itinerary, into which a stop might go.
+type Gap {
+  position: Position,
+  from: Place,
+  leaves_at: Seconds,
+  to: Place,
+  due_at: Seconds,
+  spare: Liters,
+}
+
+// What's asked of every gap.
+type Request { need: Need, opens_at: Seconds, wanted: Int, end: Seconds }
+
+// A run isn't sent out of its way with less than this share of what a site would take.
+const min_share_percent = 25
+
+fn Itinerary.try_gap(self, gap: Gap, request: Request) -> Slot? {
+  need = request.need
+  speed = @tanker.speed
+  there = gap.from.drive_to(need.place, speed)
+  arrives_at = max(gap.leaves_at + there, request.opens_at)
+  if arrives_at >= request.end { return none }
+
+  onward = need.place.drive_to(gap.to, speed)
+  if arrives_at + stop_time + onward > gap.due_at { return none }
+
+  would_take = min(min(request.wanted, need.room_at(arrives_at)), @tanker.capacity)
+  if gap.spare * 100 < would_take * min_share_percent { return none }
+
+  cost = match gap.position {
+    :new_trip(_) => loading_time + there + onward
+    :in_trip(_, _) => arrives_at - gap.leaves_at + onward - gap.from.drive_to(gap.to, speed)
+  }
+
+  // A stop that's late already mustn't be made any later.
+  stop = Stop {
+    site_id: need.site_id,
+    place: need.place,
+    liters: min(would_take, gap.spare),
+    opens_at: request.opens_at,
+    due_at: max(need.dry_at, arrives_at),
+  }
+
+  lateness = max(arrives_at - need.dry_at, 0)
+  Slot {
+    position: gap.position,
+    arrives_at,
+    stop,
+    lateness,
+    is_short: gap.spare < would_take,
+    cost,
+  }
+}
+
+// When the tanker is at its depot before trip `index`, or after its last.
+fn Itinerary.ready_at(self, index: Size) -> Seconds {
+  if index == 0 { @tanker.free_at } else { @trips[index - 1].soonest.returns_at }
+}
+
+// Nothing waits for the tanker after its last trip.
+const no_deadline: Seconds = 1 << 40
+
+fn Itinerary.gap_before_trip(self, index: Size) -> Gap {
+  Gap {
+    position: :new_trip(index),
+    from: @tanker.depot,
+    leaves_at: @ready_at(index) + loading_time,
+    to: @tanker.depot,
+    due_at: if index == @trips.size { no_deadline } else { @latest[index].loads_at },
+    spare: @tanker.capacity,
+  }
+}
+
+fn Itinerary.gap_in_trip(self, index: Size, before: Size) -> Gap {
+  (trip, latest) = (@trips[index], @latest[index])
+  (is_first, is_last) = (before == 0, before == trip.run.stops.size)
+  Gap {
+    position: :in_trip(index, before),
+    from: if is_first { @tanker.depot } else { trip.run.stops[before - 1].place },
+    leaves_at: if is_first {
+      @ready_at(index) + loading_time
+    } else {
+      trip.soonest.arrivals[before - 1] + stop_time
+    },
+    to: if is_last { @tanker.depot } else { trip.run.stops[before].place },
+    due_at: if is_last { latest.returns_at } else { latest.arrivals[before] },
+    spare: trip.run.spare(),
+  }
+}
+
+fn keep_better(edit best: Slot?, candidate: Slot?) {
+  slot = candidate else return
+  if best is not some(other) or slot.is_better_than(other) { best = slot }
+}
+
+// A tie goes to the later place, since the stops that are there already are more urgent.
+pub fn Itinerary.best_slot(self, need: Need, horizon: Horizon) -> Slot? {
+  request = Request {
+    need,
+    opens_at: need.worth_visiting_from(horizon),
+    wanted: need.wanted(horizon),
+    end: horizon.end,
+  }
+
+  var best = @try_gap(@gap_before_trip(@trips.size), request)
+  for index in reverse 0..@trips.size {
+    for before in reverse 0..@trips[index].run.stops.size + 1 {
+      keep_better(edit best, @try_gap(@gap_in_trip(index, before), request))
+    }
+
+    keep_better(edit best, @try_gap(@gap_before_trip(index), request))
+  }
+
+  best
+}
+
+// The slot has to be one that `best_slot` has just found.
+pub fn Itinerary.book(edit self, slot: Slot) {
+  match slot.position {
+    :in_trip(index, before) => @trips[index].run.insert(before, slot.stop)
+    :new_trip(index) => {
+      var run = Run(@tanker)
+      run.insert(0, slot.stop)
+      @trips.insert(index, Trip { soonest: run.soonest(@tanker, @ready_at(index)), run })
+    }
+  }
+
+  for index in 0..@trips.size {
+    @trips[index].soonest = @trips[index].run.soonest(@tanker, @ready_at(index))
+  }
+
+  @latest.clear()
+  for trip in reverse @trips {
+    @latest.push(trip.run.latest(@tanker, @latest.last()?.loads_at else no_deadline))
+  }
+
+  @latest.reverse()
+}
