@@ -1,6 +1,6 @@
 // One tanker's runs, one after another, and where a new stop would fit without making any of the
 // others late.
-import ./needs { Horizon, Need }
+import ./needs { Arrival, Horizon, Need }
 import ./places { Place }
 import ./runs { Run, Stop, Tanker, Timetable, loading_time, stop_time }
 import ./units { Liters, PositiveLiters, Seconds }
@@ -168,4 +168,36 @@ pub fn Itinerary.book(edit self, slot: Slot) {
   }
 
   @latest.reverse()
+}
+
+// Shares each run's spare room among its stops, so that the sites can wait longer for the next.
+// `sites` has each site by its id, as it will be once all that's booked has arrived.
+pub fn Itinerary.top_up(edit self, edit sites: Map<Int, Need>) {
+  for edit trip in @trips {
+    // What a nearly full tank leaves of its even share goes to the others the second time.
+    for is_even in [true, false] {
+      for position, arrives_at in trip.soonest.arrivals {
+        edit site = sites.get(trip.run.stops[position].site_id)
+          else panic("every stop is at one of the sites")
+        sharing = if is_even { trip.run.stops.size - position } else { 1 }
+        added = trip.run.top_up(position, min(site.room_at(arrives_at), trip.run.spare() / sharing))
+        site.receive(arrives_at, added)
+      }
+    }
+  }
+}
+
+pub fn Itinerary.arrivals(self) -> List<Arrival> {
+  var found = List<Arrival>()
+  for trip in @trips {
+    for position, stop in trip.run.stops {
+      found.push(Arrival {
+        site_id: stop.site_id,
+        at: trip.soonest.arrivals[position],
+        liters: stop.liters,
+      })
+    }
+  }
+
+  found
 }

@@ -1,0 +1,93 @@
+// Sends the tankers where they keep the most service running. The most urgent site is booked first,
+// and nothing that's booked after it may make it late. That's a good plan, but not always the best.
+import ./itineraries { Itinerary, Slot }
+import ./needs { Arrival, Horizon, Need, Shortfall }
+import ./runs { Tanker }
+
+pub data Plan { itineraries: List<Itinerary>, unreached: List<Shortfall> }
+
+// `promised` is the fuel that's on the road already.
+pub fn plan(sites: [Need], tankers: [Tanker], promised: [Arrival], horizon: Horizon) -> Plan {
+  // Each site lasts by itself, or gets fuel by its earliest dry time, or is listed.
+  claim every site in sites {
+    site.dry_at >= horizon.end
+      or all_arrivals(result.itineraries, promised)
+        .any(each => each.site_id == site.site_id and each.at <= site.dry_at)
+      or result.unreached.any(each => each.site_id == site.site_id)
+  }
+
+  booked = book_all(sites, tankers, promised, horizon)
+
+  // This goes by the finished runs, and not by what the booking believed as it went.
+  arrivals = all_arrivals(booked, promised)
+  Plan {
+    itineraries: booked,
+    unreached: sites.filter_map(site => site.shortfall(arrivals, horizon)),
+  }
+}
+
+fn all_arrivals(booked: [Itinerary], promised: [Arrival]) -> List<Arrival> {
+  promised + booked.flat_map(itinerary => itinerary.arrivals())
+}
+
+// A site as it will be with the fuel that's been counted so far. `promised` hasn't been counted
+// yet, and has the soonest last.
+type Waiting { need: Need, promised: List<Arrival> }
+
+fn is_more_urgent(a: Need, b: Need, horizon: Horizon) -> Bool {
+  (-a.urgency(horizon), a.dry_at, a.site_id) < (-b.urgency(horizon), b.dry_at, b.site_id)
+}
+
+fn book_all(
+  sites: [Need],
+  tankers: [Tanker],
+  promised: [Arrival],
+  horizon: Horizon,
+) -> List<Itinerary> {
+  var fleet = tankers.map(tanker => Itinerary(tanker))
+  var queue = Heap<Waiting>(), settled = Map<Int, Need>()
+  for need in sites {
+    own = promised.filter(each => each.site_id == need.site_id).sorted_by(each => -each.at)
+    queue.push(Waiting { need, promised: own }, (a, b) => is_more_urgent(a.need, b.need, horizon))
+  }
+
+  // A site with a small tank comes round again, for another visit.
+  loop {
+    var site = queue.pop((a, b) => is_more_urgent(a.need, b.need, horizon)) else break
+    if site.add_fuel(edit fleet, horizon) {
+      queue.push(site, (a, b) => is_more_urgent(a.need, b.need, horizon))
+    } else {
+      settled[site.need.site_id] = site.need
+    }
+  }
+
+  for edit itinerary in fleet { itinerary.top_up(edit settled) }
+  fleet
+}
+
+// Counts on a tanker that's on its way, or books another if the site would be dry before that one
+// came and the other is sooner. Returns false if no more fuel is needed, or none can be had.
+fn Waiting.add_fuel(edit self, edit fleet: List<Itinerary>, horizon: Horizon) -> Bool {
+  promised_at = @promised.last()?.at else horizon.end
+  if @need.dry_at < min(promised_at, horizon.end)
+      and best_offer(fleet, @need, horizon) is some((index, slot))
+      and slot.arrives_at < promised_at {
+    fleet[index].book(slot)
+    @need.receive(slot.arrives_at, slot.stop.liters)
+    return true
+  }
+
+  arrival = @promised.pop() else return false
+  @need.receive(arrival.at, arrival.liters)
+  true
+}
+
+fn best_offer(fleet: [Itinerary], need: Need, horizon: Horizon) -> (Int, Slot)? {
+  var best: (Int, Slot)? = none
+  for index, itinerary in fleet {
+    slot = itinerary.best_slot(need, horizon) else continue
+    if best is not some((_, other)) or slot.is_better_than(other) { best = (index, slot) }
+  }
+
+  best
+}
