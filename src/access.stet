@@ -119,3 +119,27 @@ pub Tankers is row_ids.Table {
 
 pub fn tankers() -> sql.Rows<Tankers> { Tankers.rows().read_only() }
 pub fn tankers_for(_: Operator) -> Editable<Tankers> { Tankers.rows() }
+
+pub type Plans {}
+Plans is tables.Shared { name = "plan" }
+
+pub fn plans() -> sql.Rows<Plans> { Plans.rows().read_only() }
+pub fn plans_for(_: Operator) -> Editable<Plans> { Plans.rows() }
+
+pub type Unreached {}
+Unreached is tables.Shared { name = "unreached" }
+
+pub fn unreached() -> sql.Rows<Unreached> { Unreached.rows().read_only() }
+pub fn unreached_for(_: Operator) -> Editable<Unreached> { Unreached.rows() }
+
+pub type Runs {}
+Runs is tables.Shared { name = "run" }
+
+pub fn runs() -> sql.Rows<Runs> { Runs.rows().read_only() }
+pub fn runs_to_plan(_: Operator) -> Editable<Runs> { Runs.rows() }
+
+pub type Stops {}
+Stops is tables.Shared { name = "stop" }
+
+pub fn stops() -> sql.Rows<Stops> { Stops.rows().read_only() }
+pub fn stops_to_plan(_: Operator) -> Editable<Stops> { Stops.rows() }

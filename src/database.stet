@@ -119,5 +119,44 @@ pub Migrations is db.Schema {
           is_in_service boolean not null)
         """,
     ),
+    db.step(
+      "create_plan",
+      """
+        create table plan (
+          id bigserial primary key,
+          made_at timestamptz not null,
+          ends_at timestamptz not null);
+        create table unreached (
+          plan_id bigint not null references plan,
+          site_id bigint not null references site,
+          importance bigint not null,
+          dry_at timestamptz not null,
+          arrives_at timestamptz,
+          primary key (plan_id, site_id));
+        create table run (
+          id bigserial primary key,
+          plan_id bigint not null references plan,
+          tanker_id bigint not null references tanker,
+          status text not null,
+          loaded_liters bigint not null,
+          loads_at timestamptz not null,
+          returns_at timestamptz not null);
+        create index run_by_plan on run (plan_id);
+        create index run_by_tanker on run (tanker_id, id);
+        create index run_by_status on run (status, id);
+        create table stop (
+          run_id bigint not null references run,
+          position bigint not null,
+          site_id bigint not null references site,
+          arrives_at timestamptz not null,
+          liters bigint not null check (liters >= 0),
+          primary key (run_id, position))
+        """,
+    ),
+    db_rules.always(
+      "load_fits_tanker",
+      "run",
+      "loaded_liters <= (select capacity_liters from tanker where tanker.id = run.tanker_id)",
+    ),
   ]
 }

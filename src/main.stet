@@ -12,8 +12,10 @@ import ./access { Role }
 import ./accounts
 import ./database
 import ./deliveries
+import ./dispatch
 import ./links
 import ./logs
+import ./plans
 import ./readings
 import ./sites
 import ./tankers
@@ -26,6 +28,8 @@ fn add_routes(edit router: http.Router<Text>) {
   deliveries.add_routes(edit router)
   logs.add_routes(edit router)
   tankers.add_routes(edit router)
+  plans.add_routes(edit router)
+  dispatch.add_routes(edit router)
   router.health("/healthz", () => true)
 }
 

@@ -53,6 +53,7 @@ test "a driver can't do an operator's work" {
     expect dee.put("/sites/1/relays", "\{}").status() == 403
     expect dee.post("/tankers", "\{}").status() == 403
     expect dee.patch("/tankers/1", "\{}").status() == 403
+    expect dee.post("/plans", "\{}").status() == 403
     expect dee.post("/sites/1/logs", "\{}").status() == 403
     expect dee.delete("/sites/1/logs/1").status() == 403
   })
@@ -335,5 +336,66 @@ test "a tanker's details can change, but not its capacity" {
     listed = admin().get("/tankers")
     expect listed.int_at("items.0.speed_kmh") == 25
     expect listed.int_at("items.0.capacity_liters") == 2000
+  })
+}
+
+// ## Plans
+
+// A tanker takes just under an hour to drive this far along the equator.
+const an_hour_east = 0.2767
+
+fn dipped_site(name: Str, longitude: F64, liters: Int) -> Int {
+  id = add_site(name, longitude)
+  expect dip(id, liters, start_plus(0)).status() == 201
+  id
+}
+
+fn make_plan() -> Reply { admin().post("/plans", "\{}") }
+
+test "the only tanker goes to the hub first, and the site that it's late for is listed" {
+  with_server(() => {
+    (lone, hub) = (dipped_site("Lone", an_hour_east, 20), dipped_site("Hub", -an_hour_east, 25))
+    leaf = add_site("Leaf")
+    _ = admin().patch("/sites/{leaf}", `{"has_grid_power":true}`)
+    _ = relay(leaf, [hub])
+    _ = add_tanker(1000)
+    expect admin().get("/plans/latest").status() == 404
+
+    plan = make_plan()
+    expect plan.status() == 201 and plan.text_at("ends_at") == "{start_plus(24)}"
+    expect plan.int_at("runs.size") == 1 and plan.int_at("runs.0.loaded_liters") == 1000
+    expect plan.int_at("runs.0.stops.0.site_id") == hub
+    expect plan.text_at("runs.0.stops.0.arrives_at") == "{start_plus(1) + 30m}"
+    expect plan.int_at("unreached.size") == 1 and plan.int_at("unreached.0.site_id") == lone
+    expect plan.text_at("unreached.0.dry_at") == "{start_plus(2)}"
+    expect plan.text_at("unreached.0.arrives_at") == plan.text_at("runs.0.stops.1.arrives_at")
+    expect admin().get("/plans/latest").body == plan.body
+    expect is_refused("update run set loaded_liters = 1001")
+  })
+}
+
+test "a site is planned for if its earliest dry time is in the plan's hours" {
+  with_server(() => {
+    id = dipped_site("Ridge", an_hour_east, 200)  // It lasts from 20 to 129 hours.
+    tanker = add_tanker(1000)
+    expect make_plan().int_at("runs.size") == 1
+    expect admin().post("/plans", `{"hours":20}`).int_at("runs.size") == 0
+    expect admin().post("/plans", `{"hours":73}`).status() == 400
+
+    _ = admin().patch("/tankers/{tanker}", `{"is_in_service":false}`)
+    expect make_plan().json_at("unreached")
+      == "[\{\"site_id\":{id},\"importance\":1,\"dry_at\":\"{start_plus(20)}\",\"arrives_at\":null}]"
+  })
+}
+
+test "of plans that are made at once, only the last one's runs stand" {
+  with_server(() => {
+    _ = dipped_site("Ridge", an_hour_east, 100)
+    tanker = add_tanker(1000)
+    expect tasks.map_index(3, _ => make_plan().status()) == [201, 201, 201]
+
+    standing = admin().get("/runs?tanker_id={tanker}&status=planned")
+    expect standing.json_at("items") == admin().get("/plans/latest").json_at("runs")
+    expect admin().get("/runs?status=canceled").int_at("items.size") == 2
   })
 }

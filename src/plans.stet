@@ -1,0 +1,170 @@
+// Makes a plan from the sites and the fleet as they are now, and saves it in place of the last.
+import error
+import format { Flat }
+import json { Json }
+import sql { Row }
+import server/db { Tx }
+import server/http { Created }
+import server/row
+import server/verbs { Verbs }
+import ./access { Driver, Operator }
+import ./dispatch { RunView, StopRow }
+import ./itineraries { Trip }
+import ./links { Network }
+import ./needs { Horizon, Need }
+import ./places { Place }
+import ./planner { Plan }
+import ./runs
+import ./sites { Site }
+import ./tankers
+import ./units { hour }
+
+pub fn add_routes(edit router: http.Router<Text>) {
+  router.with(
+    http.Options { time_limit: 120s },
+    group => group.change_after("POST /plans", draft_plan, save_plan),
+  )
+  router.query("GET /plans/latest", show_latest)
+  router.query("GET /plans/:id", show_plan)
+}
+
+// ## Drafting
+
+type Hours = Int where 1 <= it <= 72
+data NewPlan is Json { hours: Hours = 24 }
+
+type Situation { sites: List<Site>, network: Network, tankers: List<tankers.Tanker> }
+
+fn read_situation(edit tx: Tx) -> Situation {
+  Situation {
+    sites: tx.all<Site>("select * from {sites.rows()} where not has_grid_power order by id"),
+    network: links.load(edit tx),
+    tankers: tx.all<tankers.Tanker>(
+      "select * from {access.tankers()} where is_in_service order by id"
+    ),
+  }
+}
+
+fn need_of(site: Site, network: Network) -> Need {
+  // Urgency uses the earliest dry time, and the importance of this very site.
+  claim result.dry_at == site.forecast.estimate.earliest_dry
+  claim result.importance == network.importance(site.id)
+
+  place = Place(site.details.latitude, site.details.longitude)
+  Need(
+    site.id,
+    place,
+    network.importance(site.id),
+    site.details.tank_liters,
+    site.forecast.estimate,
+  )
+}
+
+fn Situation.plan(self, horizon: Horizon) -> Plan {
+  fleet = @tankers.map(tanker => runs.Tanker {
+    id: tanker.id,
+    capacity: tanker.capacity_liters,
+    depot: Place(tanker.details.depot_latitude, tanker.details.depot_longitude),
+    speed: tanker.details.speed_kmh,
+    free_at: horizon.now,
+  })
+
+  planner.plan(@sites.map(site => need_of(site, @network)), fleet, [], horizon)
+}
+
+type Draft { plan: Plan, horizon: Horizon }
+
+// This comes before the transaction that saves it, since a large plan takes seconds, and drivers go
+// on reporting meanwhile.
+fn draft_plan(_: Operator, take _key: http.CallKey, request: http.Request, new: NewPlan) -> Draft {
+  situation = db.snapshot(tx => read_situation(edit tx))
+  now = Clock.now().seconds()
+  horizon = Horizon { now, end: now + new.hours * hour }
+  Draft { plan: request.compute(() => situation.plan(horizon)), horizon }
+}
+
+// ## Saving
+
+data PlanRow is Row { id: Int, made_at: Moment, ends_at: Moment }
+
+data Unreached { site_id: Int, importance: Int, dry_at: Moment, arrives_at: Moment? }
+Unreached is Json { writes_null = true }
+
+data UnreachedRow is Row { plan_id: Int, site: Unreached }
+
+fn save_plan(operator: Operator, edit tx: Tx, draft: Draft) -> Created<PlanView> {
+  tx.execute(
+    "update {access.runs_to_plan(operator)} set status = 'canceled' where status = 'planned'"
+  )
+  plan = row.required(tx.execute_one<PlanRow>("""
+    insert into {access.plans_for(operator)} (made_at, ends_at)
+    values ({Moment.from_seconds(draft.horizon.now)}, {Moment.from_seconds(draft.horizon.end)})
+    returning *
+    """))
+
+  for itinerary in draft.plan.itineraries {
+    for trip in itinerary.trips {
+      save_run(operator, edit tx, plan.id, itinerary.tanker.id, trip)
+    }
+  }
+
+  unreached = draft.plan.unreached.map(each => UnreachedRow {
+    plan_id: plan.id,
+    site: Unreached {
+      site_id: each.site_id,
+      importance: each.importance,
+      dry_at: Moment.from_seconds(each.dry_at),
+      arrives_at: each.arrives_at.map(at => Moment.from_seconds(at)),
+    },
+  })
+
+  _ = tx.insert_all(access.unreached_for(operator), unreached)
+  Created(view(edit tx, plan))
+}
+
+fn save_run(operator: Operator, edit tx: Tx, plan_id: Int, tanker_id: Int, trip: Trip) {
+  run_id = row.required(tx.execute_one<Int>("""
+    insert into {access.runs_to_plan(operator)} (plan_id, tanker_id, status, loaded_liters, loads_at, returns_at)
+    values ({plan_id}, {tanker_id}, 'planned', {trip.run.loaded},
+      {Moment.from_seconds(trip.soonest.loads_at)}, {Moment.from_seconds(trip.soonest.returns_at)})
+    returning id
+    """))
+
+  stops = List.filled_by(trip.run.stops.size, position => StopRow {
+    run_id,
+    position,
+    stop: dispatch.Stop {
+      site_id: trip.run.stops[position].site_id,
+      arrives_at: Moment.from_seconds(trip.soonest.arrivals[position]),
+      liters: trip.run.stops[position].liters,
+    },
+  })
+
+  _ = tx.insert_all(access.stops_to_plan(operator), stops)
+}
+
+// ## Showing
+
+data PlanView is Json { plan: Flat<PlanRow>, runs: List<RunView>, unreached: List<Unreached> }
+
+fn view(edit tx: Tx, plan: PlanRow) -> PlanView {
+  unreached = tx.all<UnreachedRow>("""
+    select * from {access.unreached()} where plan_id = {plan.id}
+    order by importance desc, dry_at, site_id
+    """)
+  PlanView {
+    plan: Flat(plan),
+    runs: dispatch.runs_of_plan(edit tx, plan.id),
+    unreached: unreached.map(each => each.site),
+  }
+}
+
+fn show_plan(_: Driver, edit tx: Tx, id: Int) -> PlanView {
+  plan = error.found(tx.find<PlanRow>(access.plans(), id))
+  view(edit tx, plan)
+}
+
+fn show_latest(_: Driver, edit tx: Tx) -> PlanView {
+  plan = error.found(tx.one<PlanRow>("select * from {access.plans()} order by id desc limit 1"))
+  view(edit tx, plan)
+}
