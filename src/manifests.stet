@@ -1,0 +1,57 @@
+// A run once it has left the plan: what's really aboard, and what its stops can still be promised.
+import ./units { Liters, PositiveLiters }
+
+pub data Stop { site_id: Int, arrives_at: Moment, liters: Liters, is_done: Bool = false }
+
+fn Stop.owed(self) -> Liters {
+  if @is_done { 0 } else { @liters }
+}
+
+pub type Manifest { pub readonly aboard: Liters, pub readonly stops: List<Stop> }
+  // The stops that are still to come are never promised more than is aboard.
+  claim @stops.sum(stop => if stop.is_done { 0 } else { stop.liters }) <= @aboard
+
+// If there's too little aboard, each stop loses the same share, so that none is left with nothing
+// for being last.
+pub fn Manifest.new(aboard: Liters, stops: [Stop]) -> Manifest {
+  claim result.aboard == aboard and result.stops.size == stops.size
+
+  // No more is cut than has to be.
+  claim result.stops.sum(stop => stop.owed()) == min(stops.sum(stop => stop.owed()), aboard)
+
+  var owed = stops.sum(stop => stop.owed())
+  var left = min(owed, aboard), shared = List<Stop>()
+  for at, stop in stops {
+    invariant owed == stops[at..].sum(each => each.owed()) and 0 <= left <= owed
+    invariant shared.sum(each => each.owed()) + left == min(stops.sum(each => each.owed()), aboard)
+
+    if stop.owed() == 0 {
+      shared.push(stop)
+      continue
+    }
+
+    liters = stop.liters * left / owed
+    shared.push(Stop { ..stop, liters })
+    left -= liters
+    owed -= stop.liters
+  }
+
+  Manifest { aboard, stops: shared }
+}
+
+// The stop that a delivery at this site would be, if the run has one there still to make.
+pub fn Manifest.next_stop_at(self, site_id: Int) -> Int? {
+  @stops.find_where(stop => stop.site_id == site_id and not stop.is_done)
+}
+
+// A driver may pump more than was scheduled, or stop at a site that wasn't. Returns none if that
+// much isn't aboard.
+pub fn Manifest.after_delivery(self, site_id: Int, liters: PositiveLiters) -> Manifest? {
+  claim (result is none) == (liters > @aboard)
+  claim if result is some(after) { after.aboard == @aboard - liters }
+
+  if liters > @aboard { return none }
+  var stops = copy @stops
+  if @next_stop_at(site_id) is some(position) { stops[position].is_done = true }
+  Manifest(@aboard - liters, stops)
+}
