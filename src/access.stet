@@ -137,9 +137,11 @@ Runs is tables.Shared { name = "run" }
 
 pub fn runs() -> sql.Rows<Runs> { Runs.rows().read_only() }
 pub fn runs_to_plan(_: Operator) -> Editable<Runs> { Runs.rows() }
+pub fn runs_to_drive(_: Driver) -> Editable<Runs> { Runs.rows() }
 
 pub type Stops {}
 Stops is tables.Shared { name = "stop" }
 
 pub fn stops() -> sql.Rows<Stops> { Stops.rows().read_only() }
 pub fn stops_to_plan(_: Operator) -> Editable<Stops> { Stops.rows() }
+pub fn stops_to_drive(_: Driver) -> Editable<Stops> { Stops.rows() }

@@ -158,5 +158,23 @@ pub Migrations is db.Schema {
       "run",
       "loaded_liters <= (select capacity_liters from tanker where tanker.id = run.tanker_id)",
     ),
+    db.step(
+      "track_runs",
+      """
+        alter table stop add is_done boolean not null default false;
+        alter table delivery add run_id bigint references run;
+        create index delivery_by_run on delivery (run_id);
+        create unique index one_run_underway on run (tanker_id) where status = 'underway'
+        """,
+    ),
+    db_rules.always(
+      "run_delivers_what_it_loaded",
+      "run",
+      """
+        loaded_liters >=
+          (select coalesce(sum(liters), 0) from delivery where run_id = run.id)
+          + (select coalesce(sum(liters), 0) from stop where run_id = run.id and not is_done)
+        """,
+    ),
   ]
 }

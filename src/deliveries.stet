@@ -6,6 +6,7 @@ import server/http { Created }
 import server/row
 import server/verbs { Verbs }
 import ./access { Driver, Paging }
+import ./dispatch
 import ./fuel
 import ./units { PositiveLiters }
 
@@ -14,17 +15,21 @@ pub fn add_routes(edit router: http.Router<Text>) {
   router.query("GET /sites/:site_id/deliveries", list_deliveries)
 }
 
-data NewDelivery is Json { liters: PositiveLiters, at: Moment? }
-data Delivery is Json, Row { id: Int, at: Moment, liters: Int, reported_by: Int }
+// Fuel that didn't come on one of the plans' runs has no `run_id`.
+data NewDelivery is Json { liters: PositiveLiters, at: Moment?, run_id: Int? }
+data Delivery is Json, Row { id: Int, at: Moment, liters: Int, run_id: Int?, reported_by: Int }
 
 fn add_delivery(driver: Driver, edit tx: Tx, site_id: Int, new: NewDelivery) -> Created<Delivery> {
   tank = fuel.find_tank(edit tx, site_id)
   tank.check_holds(new.liters)
   at = fuel.report_time(edit tx, tank, new.at)
+  if new.run_id is some(run_id) {
+    dispatch.take_from_run(driver, edit tx, run_id, site_id, new.liters, at)
+  }
 
   delivery = row.required(tx.execute_one<Delivery>("""
-    insert into {access.deliveries_for(driver)} (site_id, at, liters, reported_by)
-    values ({site_id}, {at}, {new.liters}, {access.account_id(driver)})
+    insert into {access.deliveries_for(driver)} (site_id, at, liters, run_id, reported_by)
+    values ({site_id}, {at}, {new.liters}, {new.run_id}, {access.account_id(driver)})
     returning *
     """))
   fuel.refresh(edit tx, tank)

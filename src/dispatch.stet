@@ -1,20 +1,25 @@
-// The runs that plans have saved.
+// The runs that plans have saved, as drivers load them, deliver from them and finish them.
 import error
 import format
 import json { Json }
 import sql { Row }
 import server/db { Page, Tx }
 import server/http
+import server/row
 import server/verbs { Verbs }
 import ./access { Driver, Paging }
-import ./units { Liters, PositiveLiters }
+import ./manifests { Manifest, Stop }
+import ./runs { loading_time, stop_time }
+import ./units { PositiveLiters }
 
 pub fn add_routes(edit router: http.Router<Text>) {
   router.query("GET /runs", list_runs)
   router.query("GET /runs/:id", show_run)
+  router.change("POST /runs/:id/load", load)
+  router.change("POST /runs/:id/finish", finish)
 }
 
-pub type Status = planned | canceled
+pub type Status = planned | underway | finished | canceled
 pub Status is Row
 
 pub data RunRow is Row {
@@ -27,32 +32,30 @@ pub data RunRow is Row {
   returns_at: Moment,
 }
 
-pub data Stop { site_id: Int, arrives_at: Moment, liters: Liters }
-
 pub data StopRow { run_id: Int, position: Int, stop: Stop }
-pub StopRow is Row
+pub StopRow is Row { keyed_by = ["run_id", "position"] }
 
 pub data RunView { run: format.Flat<RunRow>, stops: List<Stop> }
 pub RunView is Json
 
-fn with_stops(edit tx: Tx, runs: [RunRow]) -> List<RunView> {
+fn with_stops(edit tx: Tx, rows: [RunRow]) -> List<RunView> {
   var stops = Map<Int, List<Stop>>()
-  ids = runs.map(run => run.id)
+  ids = rows.map(run => run.id)
   for found in tx.all<StopRow>(
     "select * from {access.stops()} where run_id = any({ids}) order by run_id, position"
   ) {
     stops.get_or_insert(found.run_id, []).push(found.stop)
   }
 
-  runs.map(run => RunView {
+  rows.map(run => RunView {
     run: format.Flat(run),
     stops: stops.get(run.id) else panic("every run has a stop"),
   })
 }
 
 pub fn runs_of_plan(edit tx: Tx, plan_id: Int) -> List<RunView> {
-  runs = tx.all<RunRow>("select * from {access.runs()} where plan_id = {plan_id} order by id")
-  with_stops(edit tx, runs)
+  rows = tx.all<RunRow>("select * from {access.runs()} where plan_id = {plan_id} order by id")
+  with_stops(edit tx, rows)
 }
 
 fn find(edit tx: Tx, id: Int) -> RunView {
@@ -71,4 +74,105 @@ fn list_runs(_: Driver, edit tx: Tx, filter: Filter, paging: Paging) -> Page<Run
   if filter.status is some(status) { rows = rows.where("status = {status}") }
   page = tx.page<RunRow>(rows, "id", paging.page())
   Page { items: with_stops(edit tx, page.items), next: page.next }
+}
+
+// ## On the road
+
+fn find_with_status(edit tx: Tx, id: Int, status: Status) -> RunView {
+  found = find(edit tx, id)
+  actual = found.run.value.status
+  if actual != status {
+    fail error.conflict("the run is {actual}, and not {status}", code: "wrong_status")
+  }
+
+  found
+}
+
+// Saves the manifest's stops. Those that are still to come, and the return, are put off by `delay`.
+fn save_progress(
+  driver: Driver,
+  edit tx: Tx,
+  before: RunView,
+  manifest: Manifest,
+  delay: Duration,
+) {
+  run_id = before.run.value.id
+  tx.must_change(
+    "update {access.runs_to_drive(driver)} set returns_at = returns_at + {delay} where id = {run_id}"
+  )
+  for position, stop in manifest.stops {
+    arrives_at = if stop.is_done { stop.arrives_at } else { stop.arrives_at + delay }
+    tx.save(
+      access.stops_to_drive(driver),
+      StopRow { run_id, position, stop: before.stops[position] },
+      StopRow { run_id, position, stop: Stop { ..stop, arrives_at } },
+    )
+  }
+}
+
+// How far `at` is past the end of a job that was to begin at `start`.
+fn overrun(start: Moment, length: units.Seconds, at: Moment) -> Duration {
+  Duration.from_seconds(max(at.seconds() - (start.seconds() + length), 0))
+}
+
+data Loaded is Json { liters: PositiveLiters }
+
+fn load(driver: Driver, edit tx: Tx, id: Int, loaded: Loaded) -> RunView {
+  before = find_with_status(edit tx, id, :planned)
+  run = before.run.value
+  capacity = row.required(
+    tx.one<Int>("select capacity_liters from {access.tankers()} where id = {run.tanker_id}")
+  )
+  if loaded.liters > capacity {
+    fail error.with_field(error.bad_request("is more than the tanker holds"), "liters")
+  }
+
+  other = tx.one<Int>(
+    "select id from {access.runs()} where tanker_id = {run.tanker_id} and status = 'underway'"
+  )
+  if other is some(other_id) {
+    fail error.conflict("the tanker hasn't finished run {other_id}", code: "tanker_busy")
+  }
+
+  tx.must_change("""
+    update {access.runs_to_drive(driver)} set status = 'underway', loaded_liters = {loaded.liters}
+    where id = {id}
+    """)
+  delay = overrun(run.loads_at, loading_time, Clock.now())
+  save_progress(driver, edit tx, before, Manifest(loaded.liters, before.stops), delay)
+  find(edit tx, id)
+}
+
+// Call this before the delivery itself is saved.
+pub fn take_from_run(
+  driver: Driver,
+  edit tx: Tx,
+  id: Int,
+  site_id: Int,
+  liters: PositiveLiters,
+  at: Moment,
+) {
+  before = find_with_status(edit tx, id, :underway)
+  delivered = row.required(
+    tx.one<Int>(
+      "select coalesce(sum(liters), 0)::bigint from {access.deliveries()} where run_id = {id}"
+    )
+  )
+  manifest = Manifest(before.run.value.loaded_liters - delivered, before.stops)
+  after = manifest.after_delivery(site_id, liters) else fail error.conflict(
+    "the tanker has only {manifest.aboard} liters left",
+    code: "not_aboard",
+  )
+
+  delay = manifest.next_stop_at(site_id)
+      .map(position => overrun(manifest.stops[position].arrives_at, stop_time, at))
+    else 0s
+  save_progress(driver, edit tx, before, after, delay)
+}
+
+// Any stops that weren't made are given up, and the next plan sees to their sites.
+fn finish(driver: Driver, edit tx: Tx, id: Int) -> RunView {
+  _ = find_with_status(edit tx, id, :underway)
+  tx.must_change("update {access.runs_to_drive(driver)} set status = 'finished' where id = {id}")
+  find(edit tx, id)
 }

@@ -399,3 +399,80 @@ test "of plans that are made at once, only the last one's runs stand" {
     expect admin().get("/runs?status=canceled").int_at("items.size") == 2
   })
 }
+
+// ## Runs
+
+// Plans run 1, which takes 500 liters each to sites 1 and 2, at 10:30 and 10:50.
+fn plan_two_stops() {
+  for name in ["Ridge", "Ford"] { _ = dipped_site(name, an_hour_east, 100) }
+  _ = add_tanker(1000)
+  _ = make_plan()
+  expect scheduled(1) == [500, 500]
+}
+
+fn scheduled(run_id: Int) -> List<Int> {
+  run = admin().get("/runs/{run_id}")
+  List.filled_by(run.int_at("stops.size"), at => run.int_at("stops.{at}.liters"))
+}
+
+fn load(run_id: Int, liters: Int) -> Reply {
+  admin().post("/runs/{run_id}/load", json.object().put("liters", liters).finish())
+}
+
+fn pump(run_id: Int, site_id: Int, liters: Int) -> Reply {
+  admin().post(
+    "/sites/{site_id}/deliveries",
+    json.object().put("liters", liters).put("run_id", run_id).finish(),
+  )
+}
+
+test "a run is never scheduled for more than it loaded, or has left" {
+  with_server(() => {
+    plan_two_stops()
+    expect pump(1, 1, 100).text_at("code") == "wrong_status"
+    expect load(1, 1001).text_at("field") == "liters"
+    expect load(1, 600).text_at("status") == "underway" and scheduled(1) == [300, 300]
+    expect load(1, 600).text_at("code") == "wrong_status"
+
+    expect pump(1, 1, 450).status() == 201 and scheduled(1) == [300, 150]
+    expect pump(1, 2, 151).text_at("code") == "not_aboard"
+    expect is_refused("update stop set liters = 151 where position = 1")
+    expect is_refused("update delivery set liters = 451")
+    expect is_refused("update run set loaded_liters = 599")
+
+    expect admin().post("/runs/1/finish", "").text_at("status") == "finished"
+    expect pump(1, 2, 100).text_at("code") == "wrong_status" and pump(9, 2, 100).status() == 404
+  })
+}
+
+test "two deliveries at once can't take the same fuel" {
+  with_server(() => {
+    plan_two_stops()
+    _ = load(1, 1000)
+    expect tasks.map_index(2, i => pump(1, i + 1, 600).status()).sorted() == [201, 409]
+  })
+}
+
+test "a run that's behind puts off its other stops" {
+  with_server(() => {
+    plan_two_stops()
+    wait(1h + 30m)
+    expect load(1, 1000).text_at("stops.0.arrives_at") == "{start_plus(2) + 30m}"
+
+    wait(2h)
+    _ = pump(1, 1, 500)
+    run = admin().get("/runs/1")
+    expect run.text_at("stops.1.arrives_at") == "{start_plus(3) + 30m}"
+    expect run.text_at("returns_at") == "{start_plus(4) + 50m}"
+  })
+}
+
+test "a tanker is on one run at a time" {
+  with_server(() => {
+    for name in ["Ridge", "Ford"] { _ = dipped_site(name, an_hour_east, 100) }
+    _ = add_tanker(200)
+    expect make_plan().int_at("runs.size") == 2
+    expect tasks.map_index(2, i => load(i + 1, 200).status()).sorted() == [200, 409]
+    expect is_refused("update run set status = 'underway'")
+  })
+}

@@ -1,7 +1,11 @@
 // A run once it has left the plan: what's really aboard, and what its stops can still be promised.
+import json { Json }
+import sql { Row }
 import ./units { Liters, PositiveLiters }
 
 pub data Stop { site_id: Int, arrives_at: Moment, liters: Liters, is_done: Bool = false }
+pub Stop is Json
+pub Stop is Row
 
 fn Stop.owed(self) -> Liters {
   if @is_done { 0 } else { @liters }

@@ -11,6 +11,7 @@ import ./access { Driver, Operator }
 import ./dispatch { RunView, StopRow }
 import ./itineraries { Trip }
 import ./links { Network }
+import ./manifests
 import ./needs { Horizon, Need }
 import ./places { Place }
 import ./planner { Plan }
@@ -133,7 +134,7 @@ fn save_run(operator: Operator, edit tx: Tx, plan_id: Int, tanker_id: Int, trip:
   stops = List.filled_by(trip.run.stops.size, position => StopRow {
     run_id,
     position,
-    stop: dispatch.Stop {
+    stop: manifests.Stop {
       site_id: trip.run.stops[position].site_id,
       arrives_at: Moment.from_seconds(trip.soonest.arrivals[position]),
       liters: trip.run.stops[position].liters,
