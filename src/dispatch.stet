@@ -58,6 +58,11 @@ pub fn runs_of_plan(edit tx: Tx, plan_id: Int) -> List<RunView> {
   with_stops(edit tx, rows)
 }
 
+pub fn runs_underway(edit tx: Tx) -> List<RunView> {
+  rows = tx.all<RunRow>("select * from {access.runs()} where status = 'underway' order by id")
+  with_stops(edit tx, rows)
+}
+
 fn find(edit tx: Tx, id: Int) -> RunView {
   run = error.found(tx.find<RunRow>(access.runs(), id))
   with_stops(edit tx, [run])[0]

@@ -476,3 +476,51 @@ test "a tanker is on one run at a time" {
     expect is_refused("update run set status = 'underway'")
   })
 }
+
+// ## Planning again
+
+test "a new plan counts on a run that's underway, and has its tanker once it's back" {
+  with_server(() => {
+    plan_two_stops()
+    back_at = load(1, 1000).text_at("returns_at")
+    mill = dipped_site("Mill", an_hour_east, 100)
+
+    plan = make_plan()
+    expect plan.int_at("runs.size") == 1 and plan.text_at("runs.0.loads_at") == back_at
+    expect plan.int_at("runs.0.stops.size") == 1 and plan.int_at("runs.0.stops.0.site_id") == mill
+    expect plan.int_at("unreached.size") == 0
+    expect admin().get("/runs/1").text_at("status") == "underway"
+  })
+}
+
+test "a run that's long overdue, or whose tanker is out of service, isn't counted on" {
+  with_server(() => {
+    plan_two_stops()
+    _ = load(1, 1000)
+    if each(true, false) {
+      wait(3h)
+    } else {
+      _ = admin().patch("/tankers/1", `{"is_in_service":false}`)
+    }
+
+    plan = make_plan()
+    expect plan.int_at("runs.size") == 0 and plan.int_at("unreached.size") == 2
+  })
+}
+
+test "a tanker that's loaded during planning isn't booked twice" {
+  with_server(() => {
+    plan_two_stops()
+    statuses = simulate(
+      only: [],
+      () => tasks.map_index(2, i => (if i == 0 { make_plan() } else { load(1, 1000) }).status()),
+    )
+    expect [[201, 409], [409, 200], [201, 200]].any(allowed => allowed == statuses)
+
+    // Either the old run was loaded, or a new one took its place.
+    standing = ["planned", "underway"].sum(
+      status => admin().get("/runs?status={status}").int_at("items.size")
+    )
+    expect standing == 1
+  })
+}

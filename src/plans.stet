@@ -12,12 +12,13 @@ import ./dispatch { RunView, StopRow }
 import ./itineraries { Trip }
 import ./links { Network }
 import ./manifests
-import ./needs { Horizon, Need }
+import ./needs { Arrival, Horizon, Need }
 import ./places { Place }
 import ./planner { Plan }
 import ./runs
 import ./sites { Site }
 import ./tankers
+import ./underway
 import ./units { hour }
 
 pub fn add_routes(edit router: http.Router<Text>) {
@@ -34,7 +35,12 @@ pub fn add_routes(edit router: http.Router<Text>) {
 type Hours = Int where 1 <= it <= 72
 data NewPlan is Json { hours: Hours = 24 }
 
-type Situation { sites: List<Site>, network: Network, tankers: List<tankers.Tanker> }
+type Situation {
+  sites: List<Site>,
+  network: Network,
+  tankers: List<tankers.Tanker>,
+  underway: List<RunView>,
+}
 
 fn read_situation(edit tx: Tx) -> Situation {
   Situation {
@@ -43,6 +49,7 @@ fn read_situation(edit tx: Tx) -> Situation {
     tankers: tx.all<tankers.Tanker>(
       "select * from {access.tankers()} where is_in_service order by id"
     ),
+    underway: dispatch.runs_underway(edit tx),
   }
 }
 
@@ -62,18 +69,30 @@ fn need_of(site: Site, network: Network) -> Need {
 }
 
 fn Situation.plan(self, horizon: Horizon) -> Plan {
-  fleet = @tankers.map(tanker => runs.Tanker {
-    id: tanker.id,
-    capacity: tanker.capacity_liters,
-    depot: Place(tanker.details.depot_latitude, tanker.details.depot_longitude),
-    speed: tanker.details.speed_kmh,
-    free_at: horizon.now,
-  })
+  var fleet = List<runs.Tanker>(), promised = List<Arrival>()
+  for tanker in @tankers {
+    var free_at = horizon.now
+    if @underway.first_where(each => each.run.value.tanker_id == tanker.id) is some(out) {
+      outlook = underway.outlook(out.stops, out.run.value.returns_at, horizon.now) else continue
+      promised.extend(outlook.arrivals)
+      free_at = outlook.back_at
+    }
 
-  planner.plan(@sites.map(site => need_of(site, @network)), fleet, [], horizon)
+    fleet.push(runs.Tanker {
+      id: tanker.id,
+      capacity: tanker.capacity_liters,
+      depot: Place(tanker.details.depot_latitude, tanker.details.depot_longitude),
+      speed: tanker.details.speed_kmh,
+      free_at,
+    })
+  }
+
+  planner.plan(@sites.map(site => need_of(site, @network)), fleet, promised, horizon)
 }
 
-type Draft { plan: Plan, horizon: Horizon }
+fn ids_of(found: [RunView]) -> List<Int> { found.map(each => each.run.value.id) }
+
+type Draft { plan: Plan, horizon: Horizon, underway_ids: List<Int> }
 
 // This comes before the transaction that saves it, since a large plan takes seconds, and drivers go
 // on reporting meanwhile.
@@ -81,7 +100,11 @@ fn draft_plan(_: Operator, take _key: http.CallKey, request: http.Request, new: 
   situation = db.snapshot(tx => read_situation(edit tx))
   now = Clock.now().seconds()
   horizon = Horizon { now, end: now + new.hours * hour }
-  Draft { plan: request.compute(() => situation.plan(horizon)), horizon }
+  Draft {
+    plan: request.compute(() => situation.plan(horizon)),
+    horizon,
+    underway_ids: ids_of(situation.underway),
+  }
 }
 
 // ## Saving
@@ -94,6 +117,11 @@ Unreached is Json { writes_null = true }
 data UnreachedRow is Row { plan_id: Int, site: Unreached }
 
 fn save_plan(operator: Operator, edit tx: Tx, draft: Draft) -> Created<PlanView> {
+  // The draft would book a tanker that has since left, or count on stops that were given up.
+  if ids_of(dispatch.runs_underway(edit tx)) != draft.underway_ids {
+    fail error.conflict("a run began or ended during planning, so ask again", code: "fleet_changed")
+  }
+
   tx.execute(
     "update {access.runs_to_plan(operator)} set status = 'canceled' where status = 'planned'"
   )
