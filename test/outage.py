@@ -1,0 +1,146 @@
+#!/usr/bin/env python3
+"""Runs the built server through a regional outage, and checks its plan from the outside.
+
+SITES, TANKERS and HOURS set the size.
+"""
+import http.client
+import json
+import os
+import random
+import subprocess
+import threading
+import time
+from concurrent.futures import ThreadPoolExecutor
+
+SITES = int(os.environ.get("SITES", 1000))
+TANKERS = int(os.environ.get("TANKERS", 20))
+HOURS = int(os.environ.get("HOURS", 72))
+TOKEN = "the-admin-token-for-this-script"
+
+local = threading.local()
+
+
+def call(method, path, body=None):
+    if not hasattr(local, "connection"):
+        local.connection = http.client.HTTPConnection("127.0.0.1", os.environ["PORT"], timeout=150)
+    headers = {"authorization": f"Bearer {TOKEN}", "content-type": "application/json"}
+    local.connection.request(method, path, None if body is None else json.dumps(body), headers)
+    reply = local.connection.getresponse()
+    text = reply.read()
+    assert reply.status < 300, (method, path, reply.status, text)
+    return json.loads(text) if text else None
+
+
+def wait_until_up():
+    for _ in range(300):
+        try:
+            return call("GET", "/sites")
+        except OSError:
+            del local.connection
+            time.sleep(0.1)
+    raise SystemExit("the server didn't start")
+
+
+def every_site():
+    page = call("GET", "/sites")
+    yield from page["items"]
+    while page.get("next"):
+        page = call("GET", f"/sites?after={page['next']}")
+        yield from page["items"]
+
+
+def add_site(number):
+    rng = random.Random(number)
+    tank = rng.choice([200, 500, 1000, 2000])
+    site = call("POST", "/sites", {
+        "name": f"Tower {number}",
+        "latitude": rng.uniform(18.0, 18.5),
+        "longitude": rng.uniform(-67.2, -65.7),
+        "tank_liters": tank,
+        "rated_liters_per_hour": rng.randint(3, 12),
+    })
+    call("POST", f"/sites/{site['id']}/readings", {"liters": rng.randint(0, tank)})
+    return site["id"]
+
+
+def set_up():
+    rng = random.Random(1)
+    with ThreadPoolExecutor(8) as pool:
+        ids = list(pool.map(add_site, range(SITES)))
+
+    for at in range(1, SITES):
+        uplinks = [ids[rng.randrange(at)] for _ in range(rng.choice([1, 1, 2]))]
+        call("PUT", f"/sites/{ids[at]}/relays", {"relays_through": uplinks})
+    assert call("GET", f"/sites/{ids[0]}/relays")["importance"] == SITES
+
+    tankers = [
+        call("POST", "/tankers", {
+            "name": f"Tanker {number}",
+            "capacity_liters": rng.choice([3000, 8000]),
+            "depot_latitude": 18.25,
+            "depot_longitude": rng.choice([-67.0, -66.5, -66.0]),
+        })
+        for number in range(TANKERS)
+    ]
+    return {tanker["id"]: tanker["capacity_liters"] for tanker in tankers}
+
+
+# Times are all in one format, so they compare as text.
+def check_plan(plan, capacities):
+    first_arrival, free_at = {}, {}
+    for run in plan["runs"]:
+        tanker = run["tanker_id"]
+        assert sum(stop["liters"] for stop in run["stops"]) == run["loaded_liters"] <= capacities[tanker]
+        times = [run["loads_at"], *(stop["arrives_at"] for stop in run["stops"]), run["returns_at"]]
+        assert times == sorted(set(times)) and times[0] >= free_at.get(tanker, plan["made_at"])
+        free_at[tanker] = run["returns_at"]
+        for stop in run["stops"]:
+            site = stop["site_id"]
+            first_arrival[site] = min(stop["arrives_at"], first_arrival.get(site, plan["ends_at"]))
+
+    unreached = {site["site_id"] for site in plan["unreached"]}
+    for site in every_site():
+        if site["earliest_dry_at"] < first_arrival.get(site["id"], plan["ends_at"]):
+            assert site["id"] in unreached, site
+
+
+def drive_short_loaded(run):
+    loaded = call("POST", f"/runs/{run['id']}/load", {"liters": run["loaded_liters"] // 2 + 1})
+    assert sum(stop["liters"] for stop in loaded["stops"]) == loaded["loaded_liters"]
+    for stop in loaded["stops"]:
+        if stop["liters"] > 0:
+            delivery = {"liters": stop["liters"], "run_id": run["id"]}
+            call("POST", f"/sites/{stop['site_id']}/deliveries", delivery)
+    call("POST", f"/runs/{run['id']}/finish")
+
+
+def plan_and_check(capacities):
+    started = time.monotonic()
+    plan = call("POST", "/plans", {"hours": HOURS})
+    stops = sum(len(run["stops"]) for run in plan["runs"])
+    print(f"{len(plan['runs'])} runs, {stops} stops and {len(plan['unreached'])} unreached",
+          f"in {time.monotonic() - started:.1f} s")
+    assert stops > 0
+    check_plan(plan, capacities)
+    return plan
+
+
+def main():
+    wait_until_up()
+    capacities = set_up()
+    plan = plan_and_check(capacities)
+
+    first_runs = {run["tanker_id"]: run for run in reversed(plan["runs"])}
+    with ThreadPoolExecutor(8) as pool:
+        list(pool.map(drive_short_loaded, first_runs.values()))
+    plan_and_check(capacities)
+
+
+with open("server.log", "w") as log:
+    environment = {**os.environ, "ADMIN_TOKEN": TOKEN}
+    server = subprocess.Popen([os.environ["PROGRAM"]], env=environment, stdout=log, stderr=log)
+    try:
+        main()
+    finally:
+        server.terminate()
+        server.wait()
