@@ -22,13 +22,13 @@ pub type Slot {
   position: Position,
   pub readonly arrives_at: Seconds,
   pub readonly stop: Stop,
-  lateness: Seconds,
-  is_short: Bool,  // The run can't spare all that the site would take.
-  cost: Seconds,   // The tanker's time that it takes up.
+  lost_service: Int,  // In seconds of one tower.
+  is_short: Bool,     // The run can't spare all that the site would take.
+  cost: Seconds,      // The tanker's time that it takes up.
 }
 
 pub fn Slot.is_better_than(self, other: Slot) -> Bool {
-  (@lateness, @is_short, @cost) < (other.lateness, other.is_short, other.cost)
+  (@lost_service, @is_short, @cost) < (other.lost_service, other.is_short, other.cost)
 }
 
 // A leg of the itinerary, into which a stop might go.
@@ -74,12 +74,15 @@ fn Itinerary.try_gap(self, gap: Gap, request: Request) -> Slot? {
     due_at: max(need.dry_at, arrives_at),
   }
 
-  lateness = max(arrives_at - need.dry_at, 0)
+  // When stops are late, the fleet is short of time, and what this one takes is lost to other
+  // towers.
+  lateness = arrives_at - need.dry_at
+  lost_service = if lateness > 0 { lateness * need.importance + cost } else { 0 }
   Slot {
     position: gap.position,
     arrives_at,
     stop,
-    lateness,
+    lost_service,
     is_short: gap.spare < would_take,
     cost,
   }

@@ -26,6 +26,14 @@ test "a hub that's dark already comes before a lone tower that isn't" {
   expect plan(sites, [tanker(1, 1000)], [], one_day).stops()[0].0 == 2
 }
 
+test "a second tanker makes the same long trip to save a hub a few minutes, but not a lone tower" {
+  fleet = [tanker(1, 1000), tanker(2, 1000)]
+  first = need(1, 0, importance: 30)
+  expect plan([first, need(2, 0)], fleet, [], one_day).stops() == [(1, 90, 500), (2, 110, 500)]
+  expect plan([first, need(2, 0, importance: 20)], fleet, [], one_day).stops()
+    == [(1, 90, 1000), (2, 90, 1000)]
+}
+
 test "a site that will last is left alone, and spare fuel fills the others to the brim" {
   expect plan([need(1, 240), need(2, 115)], [tanker(1, 5000)], [], one_day).stops()
     == [(2, 90, 900)]
