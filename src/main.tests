@@ -4,7 +4,9 @@ import keys { FakeKeys }
 import sql
 import tasks
 import time
+import server/access_test { Customer }
 import server/db { Schema }
+import server/request_search
 import server/scenarios { Reply, TestClient, anonymous, as_user, kill, start, wait }
 import server/test_db
 
@@ -316,13 +318,13 @@ test "a tower with two ways to a hub is counted once in its importance" {
 
 // ## Tankers
 
-// Its depot is on the equator, at longitude 0.
-fn add_tanker(capacity_liters: Int) -> Int {
+// Its depot is on the equator.
+fn add_tanker(capacity_liters: Int, longitude: F64 = 0.0) -> Int {
   body = json.object()
     .put("name", "Tanker")
     .put("capacity_liters", capacity_liters)
     .put("depot_latitude", 0.0)
-    .put("depot_longitude", 0.0)
+    .put("depot_longitude", longitude)
   admin().post("/tankers", body.finish()).int_at("id")
 }
 
@@ -523,4 +525,45 @@ test "a tanker that's loaded during planning isn't booked twice" {
     )
     expect standing == 1
   })
+}
+
+// ## Every route
+
+// The whole team shares the data, so this is for its roles. It leaves a run underway.
+fn set_up_team(name: Str) -> Customer {
+  (olu, dee) = (add_account("{name} operator", :operator), add_account("{name} driver", :driver))
+
+  // Each team works far from the others, so that the plan has to use its tanker.
+  region = F64(name.bytes[0] - 'a') * 20.0 + 20.0
+  (hub, leaf) =
+    (dipped_site("{name} hub", region, 50), dipped_site("{name} leaf", region + 0.1, 50))
+  _ = relay(leaf, [hub])
+  _ = log_hours(hub, -2, -1, 50)
+  tanker = add_tanker(300, region)
+  _ = olu.post("/plans", "\{}")
+  run_id = dee.get("/runs?tanker_id={tanker}&status=planned").int_at("items.0.id")
+  _ = load(run_id, 300)
+  _ = pump(run_id, hub, 100)
+
+  Customer {
+    people: [olu, dee],
+    staff: [admin()],
+    staff_only: ["/accounts/*"],
+    refused: [
+      (
+        dee,
+        "POST PUT PATCH DELETE /* except /runs/* /sites/:site_id/readings /sites/:site_id/deliveries",
+      ),
+    ],
+  }
+}
+
+test "each route keeps to its roles" {
+  set_time_limit(5m)
+  access_test.run(with_server, set_up_team, [:shared("/*")])
+}
+
+test "no sequence of requests breaks a rule or gets a 500" (seed: request_search.Seed) {
+  set_time_limit(5m)
+  request_search.run(with_server, seed, set_up_team)
 }
