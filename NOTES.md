@@ -7,11 +7,49 @@
   was off could leave a tower dry. Operators log a stop as a period with a load of 0.
 - **What about a site that can't be reached in time?** It's listed, and a tanker is still sent if
   one can get there within the plan's hours.
+- **How long is a drive?** The spec gives no road map, so it's 1.3 times the straight line, at the
+  tanker's speed. Loading takes 30 minutes and a stop 20. Depots never run out, and drivers never rest.
 
 ## Rules that must always hold
 1. A tanker is never scheduled to deliver more liters than it loaded, or to load more than it holds.
 2. A new dipstick reading resets the estimate, and how far off the estimate was stays on record.
 3. A site's earliest dry time is never after its latest, and urgency always uses the earliest.
 4. No tower is counted twice in a site's importance, and none that relays through it is left out.
-5. A site that may run dry before a tanker gets there is always listed as unreached.
-6. A tanker is never in two places at once.
+5. A plan lists as unreached every site on its generator that may run dry before a tanker gets there.
+6. No plan has a tanker in two places at once, and a tanker is only ever out on one run.
+
+## Other rules
+### Reports
+- Reports and logs may come late and in any order, but not from the future or before 2000.
+- A site can't have two readings or deliveries at one instant, or one of more than its tank holds.
+- A wrong reading or delivery is put right by a new reading. Neither can be removed.
+- A reading's difference is from the middle of the range that was expected for its time. Reports that
+  come in later don't change it.
+- Any driver may report on any site or run. Readings and deliveries record who did.
+
+### Estimates
+- A tank that has never been dipped may be empty, so its site is urgent until a reading or a delivery.
+- A generator burns a quarter of its full rate just to turn, and the rest in proportion to its load.
+- Unlogged time, and the future, are between the lightest and heaviest loads of the last ten logged
+  runs. With no runs logged, the load may be anything.
+- A burn sample is the time between two readings, with at least 6 hours of running, at least 5% of the
+  tank burned, and no more unlogged time than a tenth of the running time.
+- The burn rate spans the last three samples, give or take 10%. With one sample it spans the rated burn
+  too, and with none it's the rated burn, give or take 25%. Only the last 50 readings are used.
+- A sample that ends with an empty tank can only raise the rate. One in which fuel appears from
+  nowhere, or whose rate is outside 0.1 to 1,000 liters an hour, is left out.
+- A site with grid power is left out of plans, but still counts as a dependent. Its estimate goes on
+  falling unless that time is logged with a load of 0.
+
+### Plans
+- A site's importance is 1, plus its dependents. Its urgency is its importance times the hours of the
+  plan that are left after its earliest dry time. A less urgent site never makes a more urgent one late.
+- A site is sent enough to last 6 hours past the plan's end, if that fits, and a run's spare room then
+  fills tanks further. Amounts assume the least fuel, so a tank may take less than was scheduled.
+- A new plan cancels every run that hasn't been loaded. It gets 409 if a run was loaded or finished
+  while it was being made.
+- A new plan counts on the stops ahead of a run that's underway, unless the run is over an hour behind
+  or its tanker is out of service. Then it uses neither those stops nor that tanker.
+- A short load, or a delivery that leaves too little, cuts the run's remaining stops in proportion. A
+  late one puts them off. The `unreached` list is as of planning, so plan again after either.
+- A delivery on a run is refused unless the run is underway and has that much left.
