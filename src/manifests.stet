@@ -54,6 +54,13 @@ pub fn Manifest.after_delivery(self, site_id: Int, liters: PositiveLiters) -> Ma
   claim (result is none) == (liters > @aboard)
   claim if result is some(after) { after.aboard == @aboard - liters }
 
+  // The other stops keep all that they were promised, as far as the rest of the fuel goes.
+  spec made = if @next_stop_at(site_id) is some(position) { @stops[position].liters } else { 0 }
+  claim if result is some(after) {
+    after.stops.sum(stop => stop.owed())
+      == min(@stops.sum(stop => stop.owed()) - made, after.aboard)
+  }
+
   if liters > @aboard { return none }
   var stops = copy @stops
   if @next_stop_at(site_id) is some(position) { stops[position].is_done = true }
