@@ -1,14 +1,7 @@
 # Notes
 
 ## Open questions about the spec
-- **Does a tower with a second uplink depend on the first?** The spec counts "the other towers that
-  relay through" a site, so it counts toward each of its uplinks, though it might outlast losing one.
-- **What did a generator do while nobody logged it?** It's taken to have run, since guessing that it
-  was off could leave a tower dry. Operators log a stop as a period with a load of 0.
-- **What about a site that can't be reached in time?** It's listed, and a tanker is still sent if
-  one can get there within the plan's hours.
-- **How long is a drive?** The spec gives no road map, so it's 1.3 times the straight line, at the
-  tanker's speed. Loading takes 30 minutes and a stop 20. Depots never run out, and drivers never rest.
+None.
 
 ## Rules that must always hold
 1. A tanker is never scheduled to deliver more liters than it loaded, or to load more than it holds.
@@ -30,6 +23,7 @@
 ### Estimates
 - A tank that has never been dipped may be empty, so its site is urgent until a reading or a delivery.
 - A generator burns a quarter of its full rate just to turn, and the rest in proportion to its load.
+- A generator is taken to have run while nobody logged it. Operators log a stop as a load of 0.
 - Unlogged time, and the future, are between the lightest and heaviest loads of the last ten logged
   runs. With no runs logged, the load may be anything.
 - A burn sample is the time between two readings, with at least 6 hours of running, at least 5% of the
@@ -44,6 +38,11 @@
 ### Plans
 - A site's importance is 1, plus its dependents. Its urgency is its importance times the hours of the
   plan that are left after its earliest dry time. A less urgent site never makes a more urgent one late.
+- A tower with several uplinks counts toward each of them.
+- A site that can't be reached in time is listed, and a tanker is still sent if one can get there
+  within the plan's hours.
+- A drive is 1.3 times the straight line, at the tanker's speed. Loading takes 30 minutes and a stop
+  20. Depots never run out, and drivers never rest.
 - A site is sent enough to last 6 hours past the plan's end, if that fits, and a run's spare room then
   fills tanks further. Amounts assume the least fuel, so a tank may take less than was scheduled.
 - A new plan cancels every run that hasn't been loaded. It gets 409 if a run was loaded or finished
