@@ -527,6 +527,112 @@ test "a tanker that's loaded during planning isn't booked twice" {
   })
 }
 
+// ## Late runs
+
+// A run's times of day, as it loads, stops and returns.
+fn timetable(run_id: Int) -> Text {
+  run = admin().get("/runs/{run_id}")
+  stops = List.filled_by(run.int_at("stops.size"), at => run.text_at("stops.{at}.arrives_at"))
+  ([run.text_at("loads_at")] + stops + [run.text_at("returns_at")])
+    .map(at => copy at[11..].trim_suffix(":00.000Z"))
+    .join(" ")
+}
+
+// Plans runs 1 and 3 to site 1, and run 2 to site 2, which is on the other side of the depot.
+fn plan_east_and_west() {
+  _ = dipped_site("East", an_hour_east, 20)
+  _ = dipped_site("West", -an_hour_east, 60)
+  _ = add_tanker(200)
+  _ = make_plan()
+  expect [1, 2, 3].map(timetable) == ["09:00 10:30 11:50", "11:50 13:20 14:40", "14:40 16:10 17:30"]
+}
+
+test "a late load or delivery puts off the tanker's later runs, which are then on time" {
+  with_server(() => {
+    plan_east_and_west()
+    wait(2h + 30m)
+    _ = load(1, 200)
+    expect [1, 2, 3].map(timetable)
+      == ["09:00 12:30 13:50", "13:50 15:20 16:40", "16:40 18:10 19:30"]
+    expect admin().get("/plans/1").json_at("runs") == admin().get("/runs").json_at("items")
+
+    wait(1h + 50m)
+    _ = pump(1, 1, 200)
+    put_off: List<Text> = ["09:00 12:30 14:20", "14:20 15:50 17:10", "17:10 18:40 20:00"]
+    expect [1, 2, 3].map(timetable) == put_off
+
+    _ = admin().post("/runs/1/finish", "")
+    wait(1h + 30m)
+    expect load(2, 200).status() == 200
+    expect [1, 2, 3].map(timetable) == put_off
+  })
+}
+
+test "a late run puts off a newer plan's runs, and not those that it canceled" {
+  with_server(() => {
+    plan_east_and_west()
+    _ = load(1, 200)
+    _ = make_plan()
+    as_planned: List<Text> = ["11:50 13:20 14:40", "14:40 16:10 17:30"]
+    expect [4, 5].map(timetable) == as_planned
+
+    wait(2h + 50m)
+    _ = pump(1, 1, 200)
+    expect [1, 4, 5].map(timetable)
+      == ["09:00 10:30 12:50", "12:50 14:20 15:40", "15:40 17:10 18:30"]
+    expect [2, 3].map(timetable) == as_planned
+  })
+}
+
+test "a wait at the depot takes up a late run's delay" {
+  with_server(() => {
+    id = dipped_site("East", an_hour_east, 100)
+    _ = admin().patch("/sites/{id}", `{"tank_liters":100}`)
+    _ = add_tanker(200)
+    _ = make_plan()
+    expect [1, 2, 3].map(timetable)
+      == ["12:30 14:00 15:20", "17:30 19:00 20:20", "22:30 00:00 01:20"]
+
+    wait(7h)
+    _ = load(1, 50)
+    expect [1, 2, 3].map(timetable)
+      == ["12:30 17:00 18:20", "18:20 19:50 21:10", "22:30 00:00 01:20"]
+  })
+}
+
+test "runs are put off past the plan's end, and its unreached sites stay as they were" {
+  with_server(() => {
+    plan_east_and_west()
+    unreached = admin().get("/plans/1").json_at("unreached")
+    wait(48h + 30m)
+    _ = load(1, 200)
+
+    plan = admin().get("/plans/1")
+    expect plan.text_at("runs.2.returns_at") == "{start_plus(56) + 30m}"
+    expect plan.json_at("unreached") == unreached
+  })
+}
+
+test "a run that's put off during planning is back before the new plan's runs" {
+  with_server(() => {
+    // The driver has gone past site 1, so a plan doesn't expect the time that going back takes.
+    plan_two_stops()
+    _ = load(1, 1000)
+    _ = pump(1, 2, 500)
+    _ = dip(1, 1000)
+    _ = dipped_site("Mill", an_hour_east, 100)
+    wait(2h + 50m)
+
+    statuses = simulate(
+      only: [],
+      () => tasks.map_index(2, i => (if i == 0 { make_plan() } else { pump(1, 1, 100) }).status()),
+    )
+    expect statuses == [201, 201]
+    expect timetable(1) == "09:00 10:30 10:50 13:10"
+    expect timetable(admin().get("/plans/latest").int_at("runs.0.id")) == "13:10 14:40 16:00"
+  })
+}
+
 // ## Every route
 
 // The whole team shares the data, so this is for its roles. It leaves a run underway.
