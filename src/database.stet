@@ -5,6 +5,17 @@ import server/idempotency_sql
 
 pub type Migrations {}
 
+// Of a tanker's planned and underway runs, in the order of their ids, each is back before the next
+// loads. This reads the written row again, since a transaction may go on to put it off.
+const follows_in_turn: Literal = """
+  not exists (
+    select 1 from run written join run other on other.tanker_id = written.tanker_id
+    where written.id = new.id
+      and written.status in ('planned', 'underway') and other.status in ('planned', 'underway')
+      and (other.id < written.id and written.loads_at < other.returns_at
+        or written.id < other.id and other.loads_at < written.returns_at))
+  """
+
 // At startup the server runs any of these that it hasn't run before. To change a table, add a step
 // at the end, and never edit one that has run.
 pub Migrations is db.Schema {
@@ -176,5 +187,8 @@ pub Migrations is db.Schema {
           + (select coalesce(sum(liters), 0) from stop where run_id = run.id and not is_done)
         """,
     ),
+    // These aren't one `always`, which would refuse a database that already has runs that overlap.
+    db_rules.on_insert("new_run_follows_in_turn", "run", follows_in_turn),
+    db_rules.on_update("changed_run_follows_in_turn", "run", follows_in_turn),
   ]
 }

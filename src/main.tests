@@ -1,4 +1,5 @@
 // These tests run the real server beside an empty database, on a simulated network and clock.
+import format
 import json
 import keys { FakeKeys }
 import sql
@@ -9,6 +10,8 @@ import server/db { Schema }
 import server/request_search
 import server/scenarios { Reply, TestClient, anonymous, as_user, kill, start, wait }
 import server/test_db
+import ./dispatch { RunRow, RunView }
+import ./manifests { Stop }
 
 with scenarios
 
@@ -630,6 +633,106 @@ test "a run that's put off during planning is back before the new plan's runs" {
     expect statuses == [201, 201]
     expect timetable(1) == "09:00 10:30 10:50 13:10"
     expect timetable(admin().get("/plans/latest").int_at("runs.0.id")) == "13:10 14:40 16:00"
+  })
+}
+
+test "the database won't have a tanker load before it's back" {
+  with_server(() => {
+    plan_east_and_west()
+    _ = load(1, 200)
+    expect is_refused("update run set returns_at = returns_at + interval '1 second' where id = 1")
+    expect is_refused("update run set loads_at = loads_at - interval '1 second' where id = 3")
+    expect is_refused("""
+      insert into run (plan_id, tanker_id, status, loaded_liters, loads_at, returns_at)
+      select plan_id, tanker_id, status, loaded_liters, loads_at, returns_at from run where id = 3
+      """)
+    expect not is_refused("update run set returns_at = returns_at + interval '1 hour' where id = 3")
+  })
+}
+
+fn runs_where(query: Str) -> List<RunView> {
+  json.decode<List<RunView>>(admin().get("/runs?{query}").json_at("items"))
+}
+
+// Delivers at the next stop of the tanker's run, or finishes that, or loads one. A driver who skips
+// takes the last stop or run in place of the next. Returns the run, if it was loaded or delivered
+// from.
+fn drive_on(tanker_id: Int, skips: Bool) -> Int? {
+  if runs_where("tanker_id={tanker_id}&status=underway") is [out] {
+    id = out.run.value.id
+    left = out.stops.filter(stop => not stop.is_done)
+    if (if skips { left.last() } else { left.first() }) is some(stop) {
+      expect pump(id, stop.site_id, stop.liters).status() == 201
+      return id
+    }
+
+    expect admin().post("/runs/{id}/finish", "").status() == 200
+    return none
+  }
+
+  planned = runs_where("tanker_id={tanker_id}&status=planned")
+  run = (try if skips { planned.last() } else { planned.first() }).run.value
+  expect load(run.id, run.loaded_liters).status() == 200
+  run.id
+}
+
+fn put_off(view: RunView, delay: Duration) -> RunView {
+  run = view.run.value
+  RunView {
+    run: format.Flat(RunRow {
+      ..run,
+      loads_at: run.loads_at + delay,
+      returns_at: run.returns_at + delay,
+    }),
+    stops: view.stops.map(stop => Stop { ..stop, arrives_at: stop.arrives_at + delay }),
+  }
+}
+
+type TankerId = Int where 1 <= it <= 2
+type Pause = Int where 0 <= it <= 6  // In hours.
+type Move = drive(TankerId) | skip(TankerId) | plan_again
+type Moves = [(Pause, Move); 10]
+
+test "however runs are driven, each follows the last, and moves no more than that takes" (
+  moves: Moves,
+) {
+  set_time_limit(2m)
+  with_server(() => {
+    for (name, hours_east, liters) in [("A", 1, 20), ("B", 1, 90), ("C", -1, 60), ("D", -2, 0)] {
+      _ = dipped_site(name, an_hour_east * F64(hours_east), liters)
+    }
+
+    _ = (add_tanker(200), add_tanker(400), make_plan())
+    for (hours, move) in moves {
+      wait(1h * hours)
+      before = runs_where("")
+      driven_id = match move {
+        :drive(tanker_id) => drive_on(tanker_id, false)
+        :skip(tanker_id) => drive_on(tanker_id, true)
+        :plan_again => {
+          expect make_plan().status() == 201
+          none
+        }
+      }
+
+      after = runs_where("")
+      var back_at = Map<Int, Moment>()
+      for at, view in after {
+        run = view.run.value
+        if run.status is :finished | :canceled { continue }
+        ready_at = back_at.get(run.tanker_id) else Moment.epoch()
+        expect run.loads_at >= ready_at
+        back_at[run.tanker_id] = run.returns_at
+
+        if at < before.size and driven_id != run.id {
+          expect view == put_off(before[at], max(ready_at - before[at].run.value.loads_at, 0s))
+        }
+      }
+
+      for at, view in before {
+        if view.run.value.status is :finished | :canceled { expect after[at] == view }
+      }
+    }
   })
 }
 
