@@ -9,7 +9,8 @@ None.
 3. A site's earliest dry time is never after its latest, and urgency always uses the earliest.
 4. No tower is counted twice in a site's importance, and none that relays through it is left out.
 5. A plan lists as unreached every site on its generator that may run dry before a tanker gets there.
-6. No plan has a tanker in two places at once, and a tanker is only ever out on one run.
+6. No plan has a tanker in two places at once, and a tanker is only ever out on one run. However late a
+   run is, its tanker's later planned runs never begin before the run ahead of them is back.
 
 ## Other rules
 ### Reports
@@ -51,4 +52,8 @@ None.
   or its tanker is out of service. Then it uses neither those stops nor that tanker.
 - A short load, or a delivery that leaves too little, cuts the run's remaining stops in proportion. A
   late one puts them off. The `unreached` list is as of planning, so plan again after either.
+- A run that's put off puts off its tanker's later planned runs in turn, also a newer plan's, even one
+  that was being made at the time. Each moves as a whole, only until the run before it is back, and
+  even past the plan's end. Lateness is then measured from the new times. Nothing moves earlier.
+- A driver may load a tanker's runs out of order. A run that was skipped keeps its times.
 - A delivery on a run is refused unless the run is underway and has that much left.

@@ -93,7 +93,34 @@ fn find_with_status(edit tx: Tx, id: Int, status: Status) -> RunView {
   found
 }
 
-// Saves the manifest's stops. Those that are still to come, and the return, are put off by `delay`.
+// Puts off the tanker's planned runs that come after `ahead`, whichever plan made them. Each moves
+// as a whole, and only until the run before it is back.
+pub fn put_off_runs_after(driver: Driver, edit tx: Tx, ahead: RunRow) {
+  later = tx.all<RunRow>("""
+    select * from {access.runs()}
+    where tanker_id = {ahead.tanker_id} and status = 'planned' and id > {ahead.id} order by id
+    """)
+
+  var back_at = ahead.returns_at
+  for run in later {
+    if run.loads_at >= back_at { return }
+    delay = back_at - run.loads_at
+    back_at = run.returns_at + delay
+    tx.save(access.runs_to_drive(driver), run, RunRow {
+      ..run,
+      loads_at: run.loads_at + delay,
+      returns_at: back_at,
+    })
+
+    tx.must_change("""
+      update {access.stops_to_drive(driver)} set arrives_at = arrives_at + {delay}
+      where run_id = {run.id}
+      """)
+  }
+}
+
+// Saves the manifest's stops. Those that are still to come, and the return, are put off by `delay`,
+// and the tanker's later runs make way.
 fn save_progress(
   driver: Driver,
   edit tx: Tx,
@@ -102,9 +129,11 @@ fn save_progress(
   delay: Duration,
 ) {
   run_id = before.run.value.id
-  tx.must_change(
-    "update {access.runs_to_drive(driver)} set returns_at = returns_at + {delay} where id = {run_id}"
-  )
+  run = row.required(tx.execute_one<RunRow>("""
+    update {access.runs_to_drive(driver)} set returns_at = returns_at + {delay} where id = {run_id}
+    returning *
+    """))
+  put_off_runs_after(driver, edit tx, run)
   for position, stop in manifest.stops {
     arrives_at = if stop.is_done { stop.arrives_at } else { stop.arrives_at + delay }
     tx.save(

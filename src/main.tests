@@ -424,10 +424,10 @@ fn load(run_id: Int, liters: Int) -> Reply {
   admin().post("/runs/{run_id}/load", json.object().put("liters", liters).finish())
 }
 
-fn pump(run_id: Int, site_id: Int, liters: Int) -> Reply {
+fn pump(run_id: Int, site_id: Int, liters: Int, at: Moment? = none) -> Reply {
   admin().post(
     "/sites/{site_id}/deliveries",
-    json.object().put("liters", liters).put("run_id", run_id).finish(),
+    json.object().put("liters", liters).put("run_id", run_id).put("at", at).finish(),
   )
 }
 
@@ -532,6 +532,8 @@ test "a tanker that's loaded during planning isn't booked twice" {
 
 // ## Late runs
 
+fn wait_until(at: Moment) { wait(at - Clock.now()) }
+
 // A run's times of day, as it loads, stops and returns.
 fn timetable(run_id: Int) -> Text {
   run = admin().get("/runs/{run_id}")
@@ -553,19 +555,19 @@ fn plan_east_and_west() {
 test "a late load or delivery puts off the tanker's later runs, which are then on time" {
   with_server(() => {
     plan_east_and_west()
-    wait(2h + 30m)
+    wait_until(start_plus(2) + 30m)
     _ = load(1, 200)
     expect [1, 2, 3].map(timetable)
       == ["09:00 12:30 13:50", "13:50 15:20 16:40", "16:40 18:10 19:30"]
     expect admin().get("/plans/1").json_at("runs") == admin().get("/runs").json_at("items")
 
-    wait(1h + 50m)
+    wait_until(start_plus(4) + 20m)
     _ = pump(1, 1, 200)
     put_off: List<Text> = ["09:00 12:30 14:20", "14:20 15:50 17:10", "17:10 18:40 20:00"]
     expect [1, 2, 3].map(timetable) == put_off
 
     _ = admin().post("/runs/1/finish", "")
-    wait(1h + 30m)
+    wait_until(start_plus(5) + 50m)
     expect load(2, 200).status() == 200
     expect [1, 2, 3].map(timetable) == put_off
   })
@@ -579,7 +581,7 @@ test "a late run puts off a newer plan's runs, and not those that it canceled" {
     as_planned: List<Text> = ["11:50 13:20 14:40", "14:40 16:10 17:30"]
     expect [4, 5].map(timetable) == as_planned
 
-    wait(2h + 50m)
+    wait_until(start_plus(2) + 50m)
     _ = pump(1, 1, 200)
     expect [1, 4, 5].map(timetable)
       == ["09:00 10:30 12:50", "12:50 14:20 15:40", "15:40 17:10 18:30"]
@@ -596,7 +598,7 @@ test "a wait at the depot takes up a late run's delay" {
     expect [1, 2, 3].map(timetable)
       == ["12:30 14:00 15:20", "17:30 19:00 20:20", "22:30 00:00 01:20"]
 
-    wait(7h)
+    wait_until(start_plus(7))
     _ = load(1, 50)
     expect [1, 2, 3].map(timetable)
       == ["12:30 17:00 18:20", "18:20 19:50 21:10", "22:30 00:00 01:20"]
@@ -607,7 +609,7 @@ test "runs are put off past the plan's end, and its unreached sites stay as they
   with_server(() => {
     plan_east_and_west()
     unreached = admin().get("/plans/1").json_at("unreached")
-    wait(48h + 30m)
+    wait_until(start_plus(48) + 30m)
     _ = load(1, 200)
 
     plan = admin().get("/plans/1")
@@ -624,11 +626,15 @@ test "a run that's put off during planning is back before the new plan's runs" {
     _ = pump(1, 2, 500)
     _ = dip(1, 1000)
     _ = dipped_site("Mill", an_hour_east, 100)
-    wait(2h + 50m)
+    late = start_plus(2) + 50m
+    wait_until(late)
 
     statuses = simulate(
       only: [],
-      () => tasks.map_index(2, i => (if i == 0 { make_plan() } else { pump(1, 1, 100) }).status()),
+      () => tasks.map_index(
+        2,
+        i => (if i == 0 { make_plan() } else { pump(1, 1, 100, late) }).status(),
+      ),
     )
     expect statuses == [201, 201]
     expect timetable(1) == "09:00 10:30 10:50 13:10"

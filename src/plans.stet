@@ -118,7 +118,8 @@ data UnreachedRow is Row { plan_id: Int, site: Unreached }
 
 fn save_plan(operator: Operator, edit tx: Tx, draft: Draft) -> Created<PlanView> {
   // The draft would book a tanker that has since left, or count on stops that were given up.
-  if ids_of(dispatch.runs_underway(edit tx)) != draft.underway_ids {
+  on_the_road = dispatch.runs_underway(edit tx)
+  if ids_of(on_the_road) != draft.underway_ids {
     fail error.conflict("a run began or ended during planning, so ask again", code: "fleet_changed")
   }
 
@@ -135,6 +136,11 @@ fn save_plan(operator: Operator, edit tx: Tx, draft: Draft) -> Created<PlanView>
     for trip in itinerary.trips {
       save_run(operator, edit tx, plan.id, itinerary.tanker.id, trip)
     }
+  }
+
+  // A late delivery may have put off a tanker's return since the draft was begun.
+  for out in on_the_road {
+    dispatch.put_off_runs_after(operator.caller, edit tx, out.run.value)
   }
 
   unreached = draft.plan.unreached.map(each => UnreachedRow {
