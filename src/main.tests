@@ -295,6 +295,86 @@ test "no hour is logged twice, even by two operators at once" {
   })
 }
 
+// ## Corrected readings
+
+// Its generator has burned 10 liters an hour at full load for two days, and it's due to read 700.
+fn steady_site() -> Int {
+  id = admin().post("/sites", site_json("Ridge").replace(":8", ":10")).int_at("id")
+  _ = log_hours(id, -48, 0, 50)
+  for (hours, liters) in [(-48, 1000), (-36, 925), (-24, 850), (-12, 775)] {
+    _ = dip(id, liters, start_plus(hours))
+  }
+
+  id
+}
+
+fn burn_rates(id: Int) -> Text {
+  found = site(id)
+  slowest = found.json_at("slowest_liters_per_hour")
+  "{slowest} to {found.json_at("fastest_liters_per_hour")} from {found.int_at("burn_samples")}"
+}
+
+test "a corrected reading teaches nothing, but stays on record and sets the level until the next" {
+  with_server(() => {
+    id = steady_site()
+    typo = dip(id, 70, start_plus(0) - 1m)
+    expect dip(id, 700, start_plus(0)).int_at("expected_most_liters") == 70
+    expect burn_rates(id) == "9.00 to 11.00 from 3"
+    expect site(id).text_at("earliest_dry_at") == "{start_plus(101) + 49m + 5s}"
+
+    listed = admin().get("/sites/{id}/readings")
+    expect listed.int_at("items.size") == 6 and listed.json_at("items.1") == typo.body
+    expect typo.int_at("difference_liters") == -630
+    expect dip(id, 700, start_plus(0) - 30s).int_at("expected_most_liters") == 70
+  })
+}
+
+test "a reading is corrected by one that's dated up to ten minutes later, whichever is sent first" {
+  (gap, rates) = each(
+    (10m, "9.00 to 11.00 from 3"),
+    (10m + 1ms, "9.00 to 104.87 from 3"),
+    (10m + 1s, "9.00 to 104.87 from 3"),
+  )
+  with_server(() => {
+    id = steady_site()
+    _ = dip(id, 700, start_plus(0))
+    _ = dip(id, 70, start_plus(0) - gap)
+    expect burn_rates(id) == rates
+  })
+}
+
+test "a correction can be corrected" {
+  with_server(() => {
+    id = steady_site()
+    for (early, liters) in [(15m, 70), (8m, 7), (0m, 700)] {
+      _ = dip(id, liters, start_plus(0) - early)
+    }
+
+    expect burn_rates(id) == "9.00 to 11.00 from 3"
+  })
+}
+
+test "a reading isn't corrected across a delivery, even one that's reported later" {
+  with_server(() => {
+    id = steady_site()
+    _ = dip(id, 70, start_plus(0) - 5m)
+    _ = dip(id, 700, start_plus(0))
+    expect burn_rates(id) == "9.00 to 11.00 from 3"
+
+    _ = deliver(id, 630, start_plus(0) - 3m)
+    expect burn_rates(id) == "9.00 to 104.13 from 3"
+  })
+}
+
+test "corrected readings don't crowd the others out of the last fifty" {
+  with_server(() => {
+    id = steady_site()
+    for minutes in 1..=50 { _ = dip(id, 70, start_plus(0) - 1m * minutes) }
+    _ = dip(id, 700, start_plus(0))
+    expect burn_rates(id) == "9.00 to 11.00 from 3"
+  })
+}
+
 // ## Relays
 
 fn relay(site_id: Int, uplink_ids: [Int]) -> Reply {
