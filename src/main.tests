@@ -11,6 +11,8 @@ import server/request_search
 import server/scenarios { Reply, TestClient, anonymous, as_user, kill, start, wait }
 import server/test_db
 import ./dispatch { RunRow, RunView }
+import ./forecast { Forecast }
+import ./history { Period, Report }
 import ./manifests { Stop }
 
 with scenarios
@@ -372,6 +374,64 @@ test "corrected readings don't crowd the others out of the last fifty" {
     for minutes in 1..=50 { _ = dip(id, 70, start_plus(0) - 1m * minutes) }
     _ = dip(id, 700, start_plus(0))
     expect burn_rates(id) == "9.00 to 11.00 from 3"
+  })
+}
+
+table Gap    | length: Duration {
+  half_a_day | 12h
+  a_minute   | 1m
+  just_in    | 10m
+  just_out   | 10m + 1ms
+}
+
+type Slip = Int where -3 <= it <= 3  // In hundreds of liters.
+type Kind = reading(Slip) | delivery
+type Turn = Int where 0 <= it <= 3
+data Sent { after: Gap, kind: Kind, turn: Turn }  // A report with a lower turn is sent sooner.
+
+fn is_corrected(report: Report, next: Report?) -> Bool {
+  following = next else return false
+  report.fuel is :reading(_) and following.fuel is :reading(_) and following.at <= report.at + 10m
+}
+
+test "a site's forecast is that of its history without the corrected readings" (sent: [Sent; 8]) {
+  set_time_limit(2m)
+
+  // The generator burns 3 liters an hour, and a delivery is of 10.
+  period = Period { started_at: start_plus(-100), ended_at: start_plus(0), load_percent: 100 }
+  var reports = List<Report>(), at = period.started_at, supplied = 600
+  for each in sent {
+    at += each.after.length
+    level = supplied - 3 * (at - period.started_at).seconds() / 3600
+    match each.kind {
+      :reading(slip) => reports.push(Report { at, fuel: :reading(level + 100 * slip) })
+      :delivery => {
+        supplied += 10
+        reports.push(Report { at, fuel: :delivery(10) })
+      }
+    }
+  }
+
+  indexes = List.filled_by(reports.size, i => i)
+  kept = indexes.filter(i => not is_corrected(reports[i], reports.get(i + 1))).map(i => reports[i])
+  Forecast { rates, estimate } = forecast.of([period], kept, 1000, 8, 0)
+
+  with_server(() => {
+    id = add_site("Ridge")
+    _ = log_hours(id, -100, 0, 100)
+    for i in indexes.sorted_by(i => sent[i].turn) {
+      reply = match reports[i].fuel {
+        :reading(liters) => dip(id, liters, reports[i].at)
+        :delivery(liters) => deliver(id, liters, reports[i].at)
+      }
+
+      expect reply.status() == 201
+    }
+
+    expect burn_rates(id) == "{rates.slowest} to {rates.fastest} from {rates.samples}"
+    expect site(id).text_at("earliest_dry_at") == "{Moment.from_seconds(estimate.earliest_dry)}"
+    expect admin().get("/sites/{id}/readings").int_at("items.size")
+      == reports.count(report => report.fuel is :reading(_))
   })
 }
 
