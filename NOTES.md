@@ -11,14 +11,18 @@ None.
 5. A plan lists as unreached every site on its generator that may run dry before a tanker gets there.
 6. No plan has a tanker in two places at once, and a tanker is only ever out on one run. However late a
    run is, its tanker's later planned runs never begin before the run ahead of them is back.
+7. A site's burn rates and sample count are those that it would have if its corrected readings had
+   never been sent.
+8. A corrected reading and its difference stay on record.
 
 ## Other rules
 ### Reports
 - Reports and logs may come late and in any order, but not from the future or before 2000.
 - A site can't have two readings or deliveries at one instant, or one of more than its tank holds.
-- A wrong reading or delivery is put right by a new reading. Neither can be removed.
+- A reading or a delivery can't be removed. README.md says what a new reading puts right.
 - A reading's difference is from the middle of the range that was expected for its time. Reports that
-  come in later don't change it.
+  come in later don't change it. That range goes by the earlier-dated reports alone, so a reading is
+  compared with the estimate that it corrects.
 - Any driver may report on any site or run. Readings and deliveries record who did.
 
 ### Estimates
@@ -30,9 +34,11 @@ None.
 - A burn sample is the time between two readings, with at least 6 hours of running, at least 5% of the
   tank burned, and no more unlogged time than a tenth of the running time.
 - The burn rate spans the last three samples, give or take 10%. With one sample it spans the rated burn
-  too, and with none it's the rated burn, give or take 25%. Only the last 50 readings are used.
+  too, and with none it's the rated burn, give or take 25%. Only the last 50 readings are used,
+  not counting those that were corrected.
 - A sample that ends with an empty tank can only raise the rate. One in which fuel appears from
   nowhere, or whose rate is outside 0.1 to 1,000 liters an hour, is left out.
+- A forecast that an older build saved may count corrected readings, until the site's next report or log.
 - A site with grid power is left out of plans, but still counts as a dependent. Its estimate goes on
   falling unless that time is logged with a load of 0.
 

@@ -51,14 +51,29 @@ pub fn report_time(edit tx: Tx, tank: Tank, given: Moment?) -> Moment {
 // A forecast starts from this many readings ago, so that it doesn't slow as the years go by.
 const readings_used = 50
 
+// A reading is corrected if the next is at most this long after it, with no delivery between them.
+const correction_time = 10m
+
 data Amount is Row { at: Moment, liters: Liters }
+
+// The last readings up to `until` that hadn't been corrected by then, with the latest first. The
+// level loses nothing by the others, since the reading that corrects one also resets it.
+fn standing_readings(edit tx: Tx, tank: Tank, until: Moment) -> List<Amount> {
+  tx.all<Amount>("""
+    select at, liters from (
+      select at, liters, lag(at) over (order by at desc) as next_at
+      from {access.readings()} where site_id = {tank.id} and at <= {until}
+    ) dip
+    where next_at is null or next_at > at + {correction_time} or exists (
+      select 1 from {access.deliveries()}
+      where site_id = {tank.id} and delivery.at between dip.at and dip.next_at)
+    order by at desc limit {readings_used}
+    """)
+}
 
 // The forecast that the site's history gives, leaving out all that happened after `until`.
 pub fn forecast_at(edit tx: Tx, tank: Tank, until: Moment) -> Forecast {
-  readings = tx.all<Amount>("""
-    select at, liters from {access.readings()} where site_id = {tank.id} and at <= {until}
-    order by at desc limit {readings_used}
-    """)
+  readings = standing_readings(edit tx, tank, until)
   since = if readings.size == readings_used { readings[readings_used - 1].at } else { oldest }
   deliveries = tx.all<Amount>("""
     select at, liters from {access.deliveries()}
