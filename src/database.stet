@@ -187,8 +187,28 @@ pub Migrations is db.Schema {
           + (select coalesce(sum(liters), 0) from stop where run_id = run.id and not is_done)
         """,
     ),
-    // These aren't one `always`, which would refuse a database that already has runs that overlap.
+    // These aren't one `always`, which would check all of a tanker's past runs at each write.
     db_rules.on_insert("new_run_follows_in_turn", "run", follows_in_turn),
     db_rules.on_update("changed_run_follows_in_turn", "run", follows_in_turn),
+    // Older builds left a late run's followers where they were. A run is back no sooner than any
+    // earlier one is, plus the length of the runs since that one.
+    db.step(
+      "put_off_overlapping_runs",
+      """
+        with live as (
+          select id, tanker_id, extract(epoch from returns_at) as back,
+            sum(extract(epoch from returns_at - loads_at)) over (partition by tanker_id order by id) as busy
+          from run where status in ('planned', 'underway')
+        ), late as (
+          select id, interval '1 second'
+            * (max(back - busy) over (partition by tanker_id order by id) + busy - back) as delay
+          from live
+        ), moved as (
+          update run set loads_at = loads_at + delay, returns_at = returns_at + delay
+          from late where late.id = run.id and delay > interval '0' returning run.id, delay
+        )
+        update stop set arrives_at = arrives_at + delay from moved where moved.id = stop.run_id
+        """,
+    ),
   ]
 }

@@ -796,6 +796,35 @@ test "the database won't have a tanker load before it's back" {
   })
 }
 
+// Run 1 was late, and the runs after it weren't put off. Each takes two hours, and stops after one.
+const overlapping_runs: Sql = """
+  insert into site values (1, 'East', 0, 0, 1000, 8, false);
+  insert into tanker select id, 'Tanker', 200, 0, 0, 40, true from generate_series(1, 2) id;
+  insert into plan values (1, '2027-03-01 09:00Z', '2027-03-02 09:00Z');
+  insert into run
+    select id, 1, tanker_id, status, 200, at::timestamptz, at::timestamptz + interval '2 hours'
+    from (values
+      (1, 1, 'underway', '2027-03-01 09:00Z'), (2, 1, 'canceled', '2027-03-01 11:00Z'),
+      (3, 1, 'planned', '2027-03-01 11:00Z'), (4, 1, 'planned', '2027-03-01 14:00Z'),
+      (5, 1, 'planned', '2027-03-01 20:00Z'), (6, 2, 'planned', '2027-03-01 11:00Z')
+    ) given (id, tanker_id, status, at);
+  insert into stop select id, 0, 1, loads_at + interval '1 hour', 200 from run;
+  update run set returns_at = '2027-03-01 13:30Z' where id = 1
+  """
+
+test "runs that an older build left overlapping are put off at startup" {
+  test_db.run(main, database.Migrations.steps[..16], inserts: [overlapping_runs], () => {
+    expect [1, 2, 3, 4, 5, 6].map(timetable) == [
+      "09:00 10:00 13:30",
+      "11:00 12:00 13:00",
+      "13:30 14:30 15:30",
+      "15:30 16:30 17:30",
+      "20:00 21:00 22:00",
+      "11:00 12:00 13:00",
+    ]
+  })
+}
+
 fn runs_where(query: Str) -> List<RunView> {
   json.decode<List<RunView>>(admin().get("/runs?{query}").json_at("items"))
 }
