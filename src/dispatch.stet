@@ -129,11 +129,14 @@ fn save_progress(
   delay: Duration,
 ) {
   run_id = before.run.value.id
-  run = row.required(tx.execute_one<RunRow>("""
-    update {access.runs_to_drive(driver)} set returns_at = returns_at + {delay} where id = {run_id}
-    returning *
-    """))
-  put_off_runs_after(driver, edit tx, run)
+  if delay > 0s {
+    run = row.required(tx.execute_one<RunRow>("""
+      update {access.runs_to_drive(driver)} set returns_at = returns_at + {delay} where id = {run_id}
+      returning *
+      """))
+    put_off_runs_after(driver, edit tx, run)
+  }
+
   for position, stop in manifest.stops {
     arrives_at = if stop.is_done { stop.arrives_at } else { stop.arrives_at + delay }
     tx.save(
