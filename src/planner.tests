@@ -1,5 +1,5 @@
 import ./sample_needs { minutes_away, need, one_day, tanker }
-import ./units { hour, minute }
+import ./units { Seconds, hour, minute }
 
 // Each stop as (site, minute of arrival, liters).
 fn Plan.stops(self) -> List<(Int, Int, Int)> {
@@ -63,41 +63,101 @@ test "fuel that's on its way is only sent again if it would be late and another 
 // These check a plan by the minute and the liter, with none of the planner's own sums.
 
 type Minutes = Int where -300 <= it <= 300
+type MinutesFromNow = Int where 0 <= it <= 1500  // The plan ends at 1,440.
 type Volume = Int where 1 <= it <= 1500
 type Percent = Int where 0 <= it <= 100
 type Towers = Int where 1 <= it <= 9
-data SampleSite { minutes: Minutes, tank: Volume, percent_full: Percent, towers: Towers }
-data SampleTanker { minutes: Minutes, capacity: Volume }
 
-fn SampleSite.liters(self) -> Int { @tank * @percent_full / 100 }
-
-fn plan_for(sites: [SampleSite], tankers: [SampleTanker]) -> Plan {
-  plan(
-    List.filled_by(
-      sites.size,
-      id => need(id, sites[id].liters(), sites[id].minutes, sites[id].towers, sites[id].tank),
-    ),
-    List.filled_by(tankers.size, id => tanker(id, tankers[id].capacity, tankers[id].minutes)),
-    [],
-    one_day,
-  )
+data SampleSite {
+  minutes: Minutes,
+  tank: Volume,
+  percent_full: Percent,
+  towers: Towers,
+  on_the_road: [(MinutesFromNow, Volume)?; 2],
 }
 
-test "a tanker can drive its runs with the fuel that it holds" (
-  sites: List<SampleSite>,
-  tankers: List<SampleTanker>,
-) {
-  for id, itinerary in plan_for(sites, tankers).itineraries {
-    depot = minutes_away(tankers[id].minutes)
-    var clock = 0
+data SampleTanker { minutes: Minutes, capacity: Volume, free_in: MinutesFromNow? }
+
+// A site's id, or a tanker's, is its position.
+data Outage { sites: List<SampleSite>, tankers: List<SampleTanker> }
+
+fn SampleSite.liters(self) -> Int { @tank * @percent_full / 100 }
+fn SampleTanker.free_at(self) -> Seconds { (@free_in else 0) * minute }
+
+fn Outage.promised(self, id: Int) -> List<Arrival> {
+  @sites[id].on_the_road.filter_map(each => each.map(((minutes, liters)) => Arrival {
+    site_id: id,
+    at: minutes * minute,
+    liters,
+  }))
+}
+
+fn Outage.ids(self) -> List<Int> { List.filled_by(@sites.size, id => id) }
+
+fn Outage.plan_for(self, ids: [Int]) -> Plan {
+  needs = ids.map(id => {
+    site = @sites[id]
+    need(id, site.liters(), site.minutes, site.towers, site.tank)
+  })
+
+  fleet = List.filled_by(@tankers.size, id => Tanker {
+    ..tanker(id, @tankers[id].capacity, @tankers[id].minutes),
+    free_at: @tankers[id].free_at(),
+  })
+
+  plan(needs, fleet, ids.flat_map(id => @promised(id)), one_day)
+}
+
+fn Plan.visits_to(self, id: Int) -> List<Arrival> {
+  var visits = List<Arrival>()
+  for itinerary in @itineraries {
     for trip in itinerary.trips {
-      expect trip.run.stops.sum(stop => stop.liters) <= tankers[id].capacity
+      for position, stop in trip.run.stops {
+        at = trip.soonest.arrivals[position]
+        if stop.site_id == id {
+          visits.push(Arrival { site_id: id, at, liters: stop.liters })
+        }
+      }
+    }
+  }
+
+  visits
+}
+
+// At 10 liters an hour, a liter lasts this many seconds. So a tank's level is kept in seconds.
+const liter: Seconds = 360
+
+// When a site first runs dry, and when fuel next comes. It also checks that each of the plan's
+// stops fits in the tank. Fuel that was on the road already may not.
+fn Outage.first_dark(self, id: Int, visits: [Arrival]) -> (Seconds, Seconds?) {
+  site = @sites[id]
+  arrivals = @promised(id).map(each => (each, false)) + visits.map(each => (each, true))
+  var level = site.liters() * liter, clock = 0, dark: (Seconds, Seconds?)? = none
+  for (arrival, is_planned) in arrivals.sorted_by(((each, _)) => each.at) {
+    if dark is none and clock + level < arrival.at { dark = (clock + level, some(arrival.at)) }
+    level = max(level - (arrival.at - clock), 0) + arrival.liters * liter
+    if is_planned { expect level <= site.tank * liter }
+    level = min(level, site.tank * liter)
+    clock = arrival.at
+  }
+
+  dark else (clock + level, none)
+}
+
+test "a tanker can drive its runs once it's free, with the fuel that it holds" (outage: Outage) {
+  found = outage.plan_for(outage.ids())
+  expect found.itineraries.size == outage.tankers.size
+  for id, itinerary in found.itineraries {
+    depot = minutes_away(outage.tankers[id].minutes)
+    var clock = outage.tankers[id].free_at()
+    for trip in itinerary.trips {
+      expect trip.run.stops.sum(stop => stop.liters) <= outage.tankers[id].capacity
       expect trip.soonest.loads_at >= clock
       clock = trip.soonest.loads_at + 30 * minute
 
       var place = depot
       for position, stop in trip.run.stops {
-        next = minutes_away(sites[stop.site_id].minutes)
+        next = minutes_away(outage.sites[stop.site_id].minutes)
         arrives_at = trip.soonest.arrivals[position]
         expect clock + place.drive_to(next, 60) <= arrives_at <= min(stop.due_at, one_day.end)
         clock = arrives_at + 20 * minute
@@ -110,37 +170,57 @@ test "a tanker can drive its runs with the fuel that it holds" (
   }
 }
 
-test "exactly the sites that run dry are listed, and no tank overflows" (
-  sites: List<SampleSite>,
-  tankers: List<SampleTanker>,
+test "exactly the sites that run dry are listed, with their times, and no tank overflows" (
+  outage: Outage,
 ) {
-  found = plan_for(sites, tankers)
-  arrivals = all_arrivals(found.itineraries, []).sorted_by(each => each.at)
+  found = outage.plan_for(outage.ids())
+  expect found.unreached == outage.ids().filter_map(id => {
+    (dry_at, arrives_at) = outage.first_dark(id, found.visits_to(id))
+    if dry_at >= one_day.end { return none }
+    Shortfall { site_id: id, importance: outage.sites[id].towers, dry_at, arrives_at }
+  })
+}
 
-  // At 10 liters an hour, a liter lasts 360 seconds, so the level is kept in seconds.
-  for id, site in sites {
-    var level = site.liters() * 360, clock = 0, runs_dry = false
-    for arrival in arrivals.filter(each => each.site_id == id) {
-      if level < arrival.at - clock { runs_dry = true }
-      level = max(level - (arrival.at - clock), 0) + arrival.liters * 360
-      clock = arrival.at
-      expect level <= site.tank * 360
-    }
-
-    expect found.unreached_ids().has(id) == (runs_dry or clock + level < one_day.end)
+test "no tanker is sent to a site that lasts on its own fuel and what's on the road" (
+  outage: Outage,
+) {
+  found = outage.plan_for(outage.ids())
+  for id in outage.ids() {
+    if outage.first_dark(id, []).0 >= one_day.end { expect found.visits_to(id).is_empty() }
   }
 }
 
-test "the most urgent site gets fuel in time if any tanker could bring it" (
-  sites: List<SampleSite>,
-  tankers: List<SampleTanker>,
+// The soonest that each tanker could get to a site, if it went nowhere else.
+fn Outage.direct_arrivals(self, id: Int) -> List<Seconds> {
+  place = minutes_away(@sites[id].minutes)
+  @tankers.map(
+    each => each.free_at() + 30 * minute + minutes_away(each.minutes).drive_to(place, 60)
+  )
+}
+
+test "the most urgent site gets fuel in time if any tanker could bring it" (outage: Outage) {
+  id = outage.sites.find_min_by(site => (-site.towers * (240 - site.liters()), site.liters()))
+    else return
+  dry_at = outage.sites[id].liters() * liter
+  if dry_at < one_day.end and outage.direct_arrivals(id).any(at => at <= dry_at) {
+    arrivals = outage.promised(id) + outage.plan_for(outage.ids()).visits_to(id)
+    expect arrivals.any(each => each.at <= dry_at)
+  }
+}
+
+// If fuel is on the road but late, a long trip that would be late as well may not be worth making.
+test "a tanker isn't left idle if it could save a site, or reach one that no fuel is coming to" (
+  outage: Outage,
 ) {
-  id = sites.find_min_by(site => (-site.towers * (240 - site.liters()), site.liters())) else return
-  (dry_at, place) = (sites[id].liters() * 360, minutes_away(sites[id].minutes))
-  can_be_reached =
-    tankers.any(each => 30 * minute + minutes_away(each.minutes).drive_to(place, 60) <= dry_at)
-  if dry_at < one_day.end and can_be_reached {
-    expect all_arrivals(plan_for(sites, tankers).itineraries, [])
-      .any(each => each.site_id == id and each.at <= dry_at)
+  found = outage.plan_for(outage.ids())
+  for id in outage.ids() {
+    (dry_at, next_at) = outage.first_dark(id, [])
+    if dry_at >= one_day.end or not found.visits_to(id).is_empty() { continue }
+    is_fuel_coming = next_at is some(at) and at < one_day.end
+    for tanker_id, direct_at in outage.direct_arrivals(id) {
+      if found.itineraries[tanker_id].trips.is_empty() {
+        expect if is_fuel_coming { direct_at > dry_at } else { direct_at >= one_day.end }
+      }
+    }
   }
 }
