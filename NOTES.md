@@ -1,7 +1,10 @@
 # Notes
 
 ## Open questions about the spec
-None.
+- Does "a less urgent site never makes a more urgent one late" cover all of a site's visits? Today a
+  site is ranked afresh after each load that's booked for it or on the road, by when it would then run
+  dry. So a hub's second visit can give way to a lone tower that by then has more service to lose, and
+  the hub is listed as unreached. Booking all of the hub's visits first would lose more service in all.
 
 ## Rules that must always hold
 1. A tanker is never scheduled to deliver more liters than it loaded, or to load more than it holds.
@@ -45,6 +48,7 @@ None.
 ### Plans
 - A site's importance is 1, plus its dependents. Its urgency is its importance times the hours of the
   plan that are left after its earliest dry time. A less urgent site never makes a more urgent one late.
+  For a later visit, the dry time counts the fuel that's booked or on the road.
 - A tower with several uplinks counts toward each of them.
 - A site that can't be reached in time is listed, and a tanker is still sent if one can get there
   within the plan's hours.

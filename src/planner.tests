@@ -1,3 +1,4 @@
+import random
 import ./sample_needs { minutes_away, need, one_day, tanker }
 import ./units { Seconds, hour, minute }
 
@@ -59,6 +60,15 @@ test "fuel that's on its way is only sent again if it would be late and another 
   expect too_far.stops().is_empty() and too_far.unreached[0].arrives_at == 5 * hour
 }
 
+test "a site's next visit is ranked by when it runs dry after the last" {
+  // The hub's first visit lasts it to hour 23, and the tanker can't be back from site 2 by then.
+  (hub, lone) = (need(1, 20, importance: 5, tank: 215), need(2, 150, minutes: -600))
+  expect plan([hub], [tanker(1, 1000)], [], one_day).unreached.is_empty()
+
+  found = plan([hub, lone], [tanker(1, 1000)], [], one_day)
+  expect found.unreached_ids() == [1] and found.unreached[0].dry_at == 23 * hour
+}
+
 // ## Generated outages
 // These check a plan by the minute and the liter, with none of the planner's own sums.
 
@@ -80,6 +90,38 @@ data SampleTanker { minutes: Minutes, capacity: Volume, free_in: MinutesFromNow?
 
 // A site's id, or a tanker's, is its position.
 data Outage { sites: List<SampleSite>, tankers: List<SampleTanker> }
+
+// Values that are drawn by type are good at extremes, but their sites seldom compete for a tanker.
+type Drawn = by_type(Outage) | crowded(seed: u64)
+
+fn Drawn.outage(self) -> Outage {
+  match self {
+    :by_type(outage) => outage
+    :crowded(seed) => crowded_outage(seed)
+  }
+}
+
+fn crowded_outage(seed: u64) -> Outage {
+  var rng = random.new(seed)
+  sites = List.filled_by(rng.between(4, 10), _ => SampleSite {
+    minutes: rng.between(-150, 150),
+    tank: rng.between(50, 400),
+    percent_full: rng.between(0, 70),
+    towers: rng.between(1, 4),
+    on_the_road: [
+      if rng.chance(0.3) { (rng.between(0, 900), rng.between(1, 200)) } else { none },
+      if rng.chance(0.1) { (rng.between(0, 1500), rng.between(1, 200)) } else { none },
+    ],
+  })
+
+  tankers = List.filled_by(rng.between(1, 3), _ => SampleTanker {
+    minutes: rng.between(-100, 100),
+    capacity: rng.between(100, 1000),
+    free_in: if rng.chance(0.5) { rng.between(0, 600) } else { none },
+  })
+
+  Outage { sites, tankers }
+}
 
 fn SampleSite.liters(self) -> Int { @tank * @percent_full / 100 }
 fn SampleTanker.free_at(self) -> Seconds { (@free_in else 0) * minute }
@@ -144,7 +186,8 @@ fn Outage.first_dark(self, id: Int, visits: [Arrival]) -> (Seconds, Seconds?) {
   dark else (clock + level, none)
 }
 
-test "a tanker can drive its runs once it's free, with the fuel that it holds" (outage: Outage) {
+test "a tanker can drive its runs once it's free, with the fuel that it holds" (drawn: Drawn) {
+  outage = drawn.outage()
   found = outage.plan_for(outage.ids())
   expect found.itineraries.size == outage.tankers.size
   for id, itinerary in found.itineraries {
@@ -171,8 +214,9 @@ test "a tanker can drive its runs once it's free, with the fuel that it holds" (
 }
 
 test "exactly the sites that run dry are listed, with their times, and no tank overflows" (
-  outage: Outage,
+  drawn: Drawn,
 ) {
+  outage = drawn.outage()
   found = outage.plan_for(outage.ids())
   expect found.unreached == outage.ids().filter_map(id => {
     (dry_at, arrives_at) = outage.first_dark(id, found.visits_to(id))
@@ -182,8 +226,9 @@ test "exactly the sites that run dry are listed, with their times, and no tank o
 }
 
 test "no tanker is sent to a site that lasts on its own fuel and what's on the road" (
-  outage: Outage,
+  drawn: Drawn,
 ) {
+  outage = drawn.outage()
   found = outage.plan_for(outage.ids())
   for id in outage.ids() {
     if outage.first_dark(id, []).0 >= one_day.end { expect found.visits_to(id).is_empty() }
@@ -198,7 +243,8 @@ fn Outage.direct_arrivals(self, id: Int) -> List<Seconds> {
   )
 }
 
-test "the most urgent site gets fuel in time if any tanker could bring it" (outage: Outage) {
+test "the most urgent site gets fuel in time if any tanker could bring it" (drawn: Drawn) {
+  outage = drawn.outage()
   id = outage.sites.find_min_by(site => (-site.towers * (240 - site.liters()), site.liters()))
     else return
   dry_at = outage.sites[id].liters() * liter
@@ -210,8 +256,9 @@ test "the most urgent site gets fuel in time if any tanker could bring it" (outa
 
 // If fuel is on the road but late, a long trip that would be late as well may not be worth making.
 test "a tanker isn't left idle if it could save a site, or reach one that no fuel is coming to" (
-  outage: Outage,
+  drawn: Drawn,
 ) {
+  outage = drawn.outage()
   found = outage.plan_for(outage.ids())
   for id in outage.ids() {
     (dry_at, next_at) = outage.first_dark(id, [])
@@ -220,6 +267,69 @@ test "a tanker isn't left idle if it could save a site, or reach one that no fue
     for tanker_id, direct_at in outage.direct_arrivals(id) {
       if found.itineraries[tanker_id].trips.is_empty() {
         expect if is_fuel_coming { direct_at > dry_at } else { direct_at >= one_day.end }
+      }
+    }
+  }
+}
+
+// ## Urgency
+// These plan for the most urgent sites alone, and see what those lose once the others are added.
+
+// That takes a plan for each site, so there can't be hundreds.
+fn Drawn.small_outage(self) -> Outage {
+  outage = @outage()
+  Outage { sites: outage.sites.first_items(10), tankers: outage.tankers.first_items(3) }
+}
+
+fn SampleSite.service_lost_from(self, dry_at: Seconds) -> Int {
+  @towers * max(one_day.end - dry_at, 0)
+}
+
+fn SampleSite.urgency(self) -> Int { @service_lost_from(@liters() * liter) }
+
+fn Outage.by_urgency(self) -> List<Int> {
+  @ids().sorted_by(id => (-@sites[id].urgency(), @sites[id].liters()))
+}
+
+test "a less urgent site never makes a more urgent one late" (drawn: Drawn) {
+  outage = drawn.small_outage()
+  ranked = outage.by_urgency()
+  whole = outage.plan_for(outage.ids())
+  largest_load = outage.tankers.map(each => each.capacity).max() else return
+  for rank, id in ranked {
+    site = outage.sites[id]
+    dry_at = site.liters() * liter
+
+    // A site wants 300 liters in all. Under a quarter of a load can only come as a later visit.
+    load = min(min(300 - site.liters(), site.tank), largest_load)
+    alone = outage.plan_for(ranked[..=rank]).visits_to(id)
+    if alone.any(each => each.at <= dry_at and each.liters * 4 >= load) {
+      expect (outage.promised(id) + whole.visits_to(id)).any(each => each.at <= dry_at)
+    }
+  }
+}
+
+// Each stop as its site, the time by which it was booked to be there, and its arrival.
+fn Plan.bookings(self) -> List<(Int, Seconds, Seconds)> {
+  @itineraries.flat_map(itinerary => itinerary.trips.flat_map(trip => {
+    stops = trip.run.stops
+    List.filled_by(
+      stops.size,
+      at => (stops[at].site_id, stops[at].due_at, trip.soonest.arrivals[at]),
+    )
+  }))
+}
+
+test "a later visit, or one that's late already, only gives way to a site with more to lose" (
+  drawn: Drawn,
+) {
+  outage = drawn.small_outage()
+  ranked = outage.by_urgency()
+  whole = outage.plan_for(outage.ids()).bookings()
+  for rank, next in ranked {
+    for (id, due_at, _) in outage.plan_for(ranked[..rank]).bookings() {
+      if outage.sites[id].service_lost_from(due_at) > outage.sites[next].urgency() {
+        expect whole.any(((site_id, due, at)) => site_id == id and due == due_at and at <= due_at)
       }
     }
   }
