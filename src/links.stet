@@ -16,24 +16,84 @@ pub fn add_routes(edit router: http.Router<Text>) {
 data Link is Row { site_id: Int, uplink_id: Int }
 
 // A tower's number in `relays` is its site's position in `site_ids`.
-pub type Network { site_ids: List<Int>, numbers: Map<Int, Int>, relays: Relays }
+pub type Network {
+  site_ids: List<Int>,
+  numbers: Map<Int, Int>,
+  relays: Relays,
+  links: ProofOnly<List<Link>>,
+}
+  claim every id, number in @numbers { 0 <= number < @site_ids.size and @site_ids[number] == id }
 
-pub fn load(edit tx: Tx) -> Network {
-  site_ids = tx.all<Int>("select id from {access.sites()} order by id")
+  // `relays` has exactly those links, the right way round.
+  claim every link in @links {
+    @numbers.get(link.uplink_id) is some(uplink)
+      and @numbers.get(link.site_id) is some(tower)
+      and @relays.has_link(uplink, tower)
+  }
+  claim every uplink: Int, tower: Int {
+    if @relays.has_link(uplink, tower) {
+      any link in @links {
+        @numbers.get(link.uplink_id) == uplink and @numbers.get(link.site_id) == tower
+      }
+    }
+  }
+
+fn Network.new(take site_ids: List<Int>, links: [Link]) -> Network {
+  claim result.links == links
+
   var numbers = Map<Int, Int>()
   for number, id in site_ids { numbers[id] = number }
 
-  links = tx.all<Link>("select * from {access.links()}")
   pairs = links.map(link => (number_of(numbers, link.uplink_id), number_of(numbers, link.site_id)))
-  Network { relays: Relays.new(site_ids.size, pairs), site_ids, numbers }
+  Network { relays: Relays.new(site_ids.size, pairs), site_ids, numbers, links: proof_only(links) }
+}
+
+pub fn load(edit tx: Tx) -> Network {
+  Network(
+    tx.all<Int>("select id from {access.sites()} order by id"),
+    tx.all<Link>("select * from {access.links()}"),
+  )
 }
 
 fn number_of(numbers: Map<Int, Int>, site_id: Int) -> Int {
   numbers.get(site_id) else panic("the site was read in the same transaction as the network")
 }
 
+spec fn Network.site_at(self, tower: Int) -> Int? {
+  if @site_ids.get(tower) is some(id) and @numbers.get(id) == tower { id } else { none }
+}
+
+// Whether `dark` has the id of every site that goes down with this one.
+pub spec fn Network.is_outage(self, site_id: Int, dark: [Int]) -> Bool {
+  dark.has(site_id) and every link in @links {
+    if dark.has(link.uplink_id) { dark.has(link.site_id) }
+  }
+}
+
 pub fn Network.importance(self, site_id: Int) -> Size {
-  @relays.importance(number_of(@numbers, site_id))
+  // It's the length of the shortest such list, so no tower is left out, and none is counted twice.
+  claim any dark: List<Int> { @is_outage(site_id, dark) and dark.size == result }
+  claim every dark: List<Int> {
+    if @is_outage(site_id, dark) { result <= dark.size }
+  }
+
+  tower = number_of(@numbers, site_id)
+  count = @relays.importance(tower)
+  prove every dark: List<Int> {
+    if @is_outage(site_id, dark) { count <= dark.size }
+  } by {
+    prove @relays.is_outage(tower, dark.map(id => @numbers.get(id) else -1))
+  }
+
+  prove every towers: List<Int> {
+    if @relays.is_outage(tower, towers) {
+      any dark: List<Int> { @is_outage(site_id, dark) and dark.size == towers.size }
+    }
+  } by {
+    prove @is_outage(site_id, towers.map(each => @site_at(each) else site_id))
+  }
+
+  count
 }
 
 fn Network.dependents(self, site_id: Int) -> List<Int> {

@@ -459,6 +459,55 @@ test "a tower with two ways to a hub is counted once in its importance" {
   })
 }
 
+type Tower = Int where 0 <= it < 5
+type Uplinks = List<Tower> where it.size <= 3
+
+test "plans and replies count the towers that an outage spreads to" (
+  changes: [(Tower, Uplinks); 7],
+  on_grid: Tower,
+) {
+  set_time_limit(2m)
+  with_server(() => {
+    // A site that's refused uses up an id, so that no id is its site's position.
+    ids = List.filled_by(5, tower => {
+      id = add_site("Tower {tower}")
+      expect admin().post("/sites", site_json("Tower {tower}")).status() == 409
+      id
+    })
+
+    _ = admin().patch("/sites/{ids[on_grid]}", `{"has_grid_power":true}`)
+    var uplinks = Map<Int, List<Int>>()
+    for (tower, through) in changes {
+      uplinks[ids[tower]] = through.filter(other => other != tower).map(other => ids[other])
+      expect relay(ids[tower], uplinks[ids[tower]]).status() == 204
+    }
+
+    var expected = List<(Int, Int)>()
+    for id in ids {
+      var dark = Set.of([id])
+      for _ in ids {
+        for other, through in uplinks {
+          if through.any(uplink => dark.has(uplink)) { dark.add(other) }
+        }
+      }
+
+      shown = admin().get("/sites/{id}/relays")
+      expect shown.int_at("importance") == dark.size
+      expect shown.json_at("dependents")
+        == json.encode(dark.keys().filter(other => other != id).sorted())
+      if id != ids[on_grid] { expected.push((id, dark.size)) }
+    }
+
+    // No tank has been dipped, and there's no tanker, so the plan lists each site on its generator.
+    plan = make_plan()
+    listed = List.filled_by(plan.int_at("unreached.size"), at => {
+      (plan.int_at("unreached.{at}.site_id"), plan.int_at("unreached.{at}.importance"))
+    })
+
+    expect listed.sorted() == expected
+  })
+}
+
 // ## Tankers
 
 // Its depot is on the equator.

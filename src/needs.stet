@@ -77,7 +77,7 @@ pub data Arrival { site_id: Int, at: Seconds, liters: PositiveLiters }
 
 pub fn Need.receive(edit self, at: Seconds, liters: Liters) {
   // Fuel never brings the dry time forward.
-  claim @dry_at >= old @dry_at and @site_id == old @site_id
+  claim @dry_at >= old @dry_at and @site_id == old @site_id and @importance == old @importance
 
   @dry_at = max(@dry_at, min(max(@dry_at, at) + @lasts(liters), at + @lasts(@tank)))
 }
@@ -94,6 +94,9 @@ pub fn Need.shortfall(self, arrivals: [Arrival], horizon: Horizon) -> Shortfall?
 
   // There's no alarm for a site whose own fuel will last.
   claim if @dry_at >= horizon.end { result is none }
+  claim if result is some(found) {
+    found.site_id == @site_id and found.importance == @importance
+  }
 
   var fueled = self, arrives_at: Seconds? = none
   for arrival in arrivals.filter(each => each.site_id == @site_id).sorted_by(each => each.at) {

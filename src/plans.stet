@@ -69,6 +69,15 @@ fn need_of(site: Site, network: Network) -> Need {
 }
 
 fn Situation.plan(self, horizon: Horizon) -> Plan {
+  // The planner is given every site, with its own earliest dry time and importance.
+  claim before planner.plan(given, _, _, _) {
+    given.size == @sites.size and every at, site in @sites {
+      given[at].site_id == site.id
+        and given[at].dry_at == site.forecast.estimate.earliest_dry
+        and given[at].importance == @network.importance(site.id)
+    }
+  }
+
   var fleet = List<runs.Tanker>(), promised = List<Arrival>()
   for tanker in @tankers {
     var free_at = horizon.now
