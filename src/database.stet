@@ -210,5 +210,13 @@ pub Migrations is db.Schema {
         update stop set arrives_at = arrives_at + delay from moved where moved.id = stop.run_id
         """,
     ),
+    db.step(
+      "check_differences",
+      """
+        alter table reading add constraint difference_is_from_the_middle check (
+          0 <= expected_least_liters and expected_least_liters <= expected_most_liters
+          and difference_liters = liters - (expected_least_liters + expected_most_liters) / 2)
+        """,
+    ),
   ]
 }

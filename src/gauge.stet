@@ -129,11 +129,44 @@ pub fn Gauge.estimate(self, flows: Flows) -> Estimate {
   }
 }
 
+// What's left at `now`, if the tank had `level` and has burned at `flow` since.
+pub spec fn Estimate.drops_left(self, level: Int, flow: Int, now: Int) -> Int {
+  max(level - flow * max(now - @as_of, 0), 0)
+}
+
 // The least and the most that's left at `now`, rounded outward.
 pub fn Estimate.liters_at(self, now: Seconds) -> (Liters, Liters) {
+  // The range holds every level that the estimate allows.
+  claim every level: Int, flow: Int {
+    if @least <= level <= @most and @flows.slowest <= flow <= @flows.fastest {
+      result.0 * drops_per_liter <= @drops_left(level, flow, now) <= result.1 * drops_per_liter
+    }
+  }
+
+  // Neither end is a whole liter wider than that takes.
+  claim (result.0 + 1) * drops_per_liter > @drops_left(@least, @flows.fastest, now)
+  claim (result.1 - 1) * drops_per_liter < @drops_left(@most, @flows.slowest, now)
+
   // Another copy of the server, whose clock is ahead, may have made the estimate.
   elapsed = max(now - @as_of, 0)
   least = max(@least - @flows.fastest * elapsed, 0)
   most = max(@most - @flows.slowest * elapsed, 0)
   (least / drops_per_liter, most.ceil_div(drops_per_liter))
+}
+
+// How a reading stands beside the estimate that it replaces.
+pub data Comparison { least: Liters, most: Liters, difference: Int }
+
+pub fn Estimate.compare(self, liters: Liters, at: Seconds) -> Comparison {
+  claim (result.least, result.most) == @liters_at(at)
+
+  // The difference is from the middle of the range, to half a liter.
+  claim 0 <= 2 * result.difference - (2 * liters - result.least - result.most) <= 1
+
+  // Missing fuel never shows as none missing, and nor does a surplus.
+  claim if liters < result.least <= result.most { result.difference < 0 }
+  claim if result.least <= result.most < liters { result.difference > 0 }
+
+  (least, most) = @liters_at(at)
+  Comparison { least, most, difference: liters - (least + most) / 2 }
 }

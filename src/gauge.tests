@@ -59,3 +59,9 @@ test "later liters are rounded outward, and stop at empty" {
   expect estimate.liters_at(1) == (99, 100)
   expect estimate.liters_at(15 * hour) == (0, 25)
 }
+
+test "a reading is compared with the middle of the range for its time" {
+  estimate = dipped(100).estimate(usual)
+  expect estimate.compare(50, 4 * hour) == Comparison { least: 60, most: 80, difference: -20 }
+  expect estimate.compare(99, 1) == Comparison { least: 99, most: 100, difference: 0 }
+}

@@ -165,6 +165,24 @@ test "the database won't change or delete a reading" {
   })
 }
 
+// Whether the database refuses a reading of 500 liters with these figures.
+fn refuses_reading(least: Int, most: Int, difference: Int) -> Bool {
+  is_refused("""
+    insert into reading (site_id, at, liters, expected_least_liters, expected_most_liters,
+      difference_liters, reported_by)
+    values (1, {start_plus(0)}, 500, {least}, {most}, {difference}, 1)
+    """)
+}
+
+test "the database won't take a difference that isn't from the middle of the range" {
+  with_server(() => {
+    _ = add_site("Ridge")
+    expect refuses_reading(600, 701, 150) and refuses_reading(600, 701, -151)
+    expect refuses_reading(701, 600, -150) and refuses_reading(-100, 100, 500)
+    expect not refuses_reading(600, 701, -150)
+  })
+}
+
 test "mending a site's rating or tank mends its forecast" {
   with_server(() => {
     (id, _) = (add_site("Ridge"), add_site("Ford"))

@@ -7,6 +7,7 @@ import server/row
 import server/verbs { Verbs }
 import ./access { Driver, Paging }
 import ./fuel
+import ./gauge { Comparison }
 import ./units { Liters }
 
 pub fn add_routes(edit router: http.Router<Text>) {
@@ -30,8 +31,8 @@ fn add_reading(driver: Driver, edit tx: Tx, site_id: Int, new: NewReading) -> Cr
   tank = fuel.find_tank(edit tx, site_id)
   tank.check_holds(new.liters)
   at = fuel.report_time(edit tx, tank, new.at)
-  (least, most) = fuel.forecast_at(edit tx, tank, at).estimate.liters_at(at.seconds())
-  difference = new.liters - (least + most) / 2
+  estimate = fuel.forecast_at(edit tx, tank, at).estimate
+  Comparison { least, most, difference } = estimate.compare(new.liters, at.seconds())
 
   reading = row.required(tx.execute_one<Reading>("""
     insert into {access.readings_for(driver)} (site_id, at, liters, expected_least_liters,
