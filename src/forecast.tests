@@ -1,4 +1,6 @@
-import ./sample_history { delivered, dipped, logged }
+import random
+import ./plain_fuel
+import ./sample_history { at_hour, delivered, dipped, logged }
 import ./units { hour }
 
 // The tank holds 1,000 liters, and the generator is rated at 8 an hour, so it's 6 to 10 at first.
@@ -60,4 +62,50 @@ test "the range holds the true level of a simulated tank" (
     expect least <= level <= most
     if is_dipped { reports.push(dipped(now, level)) }
   }
+}
+
+// Four days of logs with a few gaps, and of reports that are mostly true.
+fn drawn_site(seed: u64) -> plain_fuel.Site {
+  var rng = random.new(seed)
+  tank = rng.between(100, 1500)
+  var site = plain_fuel.Site { tank, rated: rng.between(200, 1500) }, hours = rng.below(3)
+  while hours < 80 {
+    until = hours + rng.between(1, 16)
+    site.logs.push(logged(hours, until, if rng.chance(0.2) { 0 } else { rng.between(1, 100) }))
+    hours = until + if rng.chance(0.3) { rng.between(1, 3) } else { 0 }
+  }
+
+  var level = rng.between(0, tank), at = at_hour(rng.below(3))
+  for _ in 0..rng.below(12) {
+    if rng.chance(0.25) {
+      liters = rng.between(1, tank)
+      site.reports.push(Report { at, fuel: :delivery(liters) })
+      level = min(level + liters, tank)
+    } else {
+      // A reading is above the brim if the tank's size has been lowered since.
+      level = if rng.chance(0.1) { rng.below(tank + 50) } else { max(level - rng.below(120), 0) }
+      site.reports.push(Report { at, fuel: :reading(level) })
+    }
+
+    at += if rng.chance(0.2) { 5m * rng.between(1, 3) } else { 1h * rng.between(1, 9) }
+  }
+
+  rng.shuffle(edit site.logs)
+  site
+}
+
+test "a forecast agrees with following the tank five minutes at a time" (seed: u64) {
+  (site, now) = (drawn_site(seed), at_hour(110))
+  rated = units.LitersPerHour.units(site.rated)
+  Forecast { rates, estimate } = of(site.logs, site.standing_reports(), site.tank, rated, 0)
+  expect site.rates() == plain_fuel.Rates {
+    slowest: rates.slowest.units,
+    fastest: rates.fastest.units,
+    samples: rates.samples,
+  }
+
+  (earliest, latest) = site.dry_times(now)
+  expect (estimate.earliest_dry, estimate.latest_dry) == (earliest.seconds(), latest.seconds())
+  (least, most) = estimate.liters_at(now.seconds())
+  expect site.liters_at(now) == (least, most)
 }

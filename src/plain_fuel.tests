@@ -1,0 +1,143 @@
+// A slow, plain version of the estimates, written from NOTES.md. It uses none of the code that it
+// checks, so keep the two apart. Every time in a history has to be a whole number of ticks.
+import ./history { Period, Report }
+
+const tick = 5m
+
+// A liter, in the fuel that 0.01 liters an hour burns in a second at a 400th of full effort.
+const liter = 100 * 3600 * 400
+
+// A rate is in hundredths of a liter an hour.
+pub data Site { tank: Int, rated: Int, logs: List<Period> = [], reports: List<Report> = [] }
+
+pub data Rates { slowest: Int, fastest: Int, samples: Int }
+
+fn effort(load_percent: Int) -> Int {
+  if load_percent == 0 { 0 } else { 100 + 300 * load_percent / 100 }
+}
+
+fn Site.load_at(self, at: Moment) -> Int? {
+  @logs.first_where(log => log.started_at <= at < log.ended_at).map(log => Int(log.load_percent))
+}
+
+// The site as it was known just before `at`.
+pub fn Site.before(self, at: Moment) -> Site {
+  Site {
+    ..self,
+    logs: @logs
+      .filter(log => log.started_at < at)
+      .map(log => Period { ..log, ended_at: min(log.ended_at, at) }),
+    reports: @reports.filter(report => report.at < at),
+  }
+}
+
+// ## The burn rate
+
+// The reports in order, without the readings that were corrected.
+pub fn Site.standing_reports(self) -> List<Report> {
+  sorted = @reports.sorted_by(report => report.at)
+  sorted.filter(report => {
+    next = sorted.first_where(other => other.at > report.at) else return true
+    not (report.fuel is :reading(_) and next.fuel is :reading(_) and next.at <= report.at + 10m)
+  })
+}
+
+fn Site.rates_from(self, samples: [(Int, Int)]) -> Rates {
+  last = samples.last_items(3)
+  ends = last.flat_map(((a, b)) => [a, b]) + if last.size < 2 { [@rated] } else { [] }
+  margin = if last.is_empty() { 25 } else { 10 }
+  Rates {
+    slowest: ends.sorted()[0] * (100 - margin) / 100,
+    fastest: (ends.sorted()[ends.size - 1] * (100 + margin)).ceil_div(100),
+    samples: last.size,
+  }
+}
+
+// The effort times seconds, the seconds of running, and the seconds that nobody logged.
+fn Site.work_between(self, from: Moment, until: Moment) -> (Int, Int, Int) {
+  var work = 0, running = 0, unlogged = 0, at = from
+  while at < until {
+    match @load_at(at) {
+      some(load) => {
+        work += effort(load) * tick.seconds()
+        if load > 0 { running += tick.seconds() }
+      }
+      none => unlogged += tick.seconds()
+    }
+
+    at += tick
+  }
+
+  (work, running, unlogged)
+}
+
+pub fn Site.rates(self) -> Rates {
+  dips = @standing_reports().filter_map(report => match report.fuel {
+    :reading(liters) => some((report.at, Int(liters)))
+    :delivery(_) => none
+  })
+
+  used = dips.last_items(50)
+  var samples = List<(Int, Int)>(), start = used.first() else return @rates_from([])
+  for (at, left) in used[1..] {
+    burned = start.1 - left + @reports.sum(report => {
+      if report.fuel is :delivery(liters) and start.0 < report.at < at { Int(liters) } else { 0 }
+    })
+
+    (work, running, unlogged) = @work_between(start.0, at)
+    is_sound = burned >= 0 and unlogged * 10 <= running
+    is_long = running >= 6 * 3600 and burned * 20 >= @tank
+
+    // A stretch that's only too short goes on to the next reading.
+    if is_sound and not is_long and left > 0 { continue }
+    start = (at, left)
+    if not (is_sound and is_long) { continue }
+
+    (slowest, fastest) = (burned * liter / (work + unlogged * 400), (burned * liter).ceil_div(work))
+    if slowest < 10 or fastest > 100_000 { continue }
+    if left > 0 or slowest > @rates_from(samples).fastest { samples.push((slowest, fastest)) }
+  }
+
+  @rates_from(samples)
+}
+
+// ## The level
+
+// One end of the range: the fuel at `until`, and when it runs dry, or last did.
+fn Site.follow(self, until: Moment, is_worst: Bool) -> (Int, Moment) {
+  rates = @rates()
+  rate = if is_worst { rates.fastest } else { rates.slowest }
+  runs = @logs.filter(log => log.load_percent > 0).sorted_by(log => log.started_at)
+  loads = runs.last_items(10).map(log => Int(log.load_percent))
+  usual_load = if is_worst { loads.max() else 100 } else { loads.min() else 1 }
+
+  var at = (@logs.map(log => log.started_at) + @reports.map(report => report.at)).min() else until
+  var level = if is_worst { 0 } else { @tank * liter }, emptied_at = at
+  loop {
+    if @reports.first_where(report => report.at == at) is some(report) {
+      level = min(@tank * liter, match report.fuel {
+        :reading(liters) => liters * liter
+        :delivery(liters) => level + liters * liter
+      })
+      emptied_at = at
+    }
+
+    if at >= until { break }
+    flow = rate * effort(@load_at(at) else usual_load)
+    if 0 < level <= flow * tick.seconds() { emptied_at = at + 1s * (level / flow) }
+    level = max(level - flow * tick.seconds(), 0)
+    at += tick
+  }
+
+  (level, if level == 0 { emptied_at } else { until + 1s * (level / (rate * effort(usual_load))) })
+}
+
+// The least and the most that's left. `now` mustn't be before any log or report.
+pub fn Site.liters_at(self, now: Moment) -> (Int, Int) {
+  (@follow(now, true).0 / liter, @follow(now, false).0.ceil_div(liter))
+}
+
+// The earliest and the latest.
+pub fn Site.dry_times(self, now: Moment) -> (Moment, Moment) {
+  (@follow(now, true).1, @follow(now, false).1)
+}
