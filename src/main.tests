@@ -14,6 +14,8 @@ import ./dispatch { RunRow, RunView }
 import ./forecast { Forecast }
 import ./history { Period, Report }
 import ./manifests { Stop }
+import ./plain_fuel
+import ./units
 
 with scenarios
 
@@ -451,6 +453,136 @@ test "a site's forecast is that of its history without the corrected readings" (
     expect admin().get("/sites/{id}/readings").int_at("items.size")
       == reports.count(report => report.fuel is :reading(_))
   })
+}
+
+// ## Every change to a site's history
+// Each is made to the server and to the plain version, and the two have to go on agreeing.
+
+// `log_ids` has the id of each of the plain site's logs.
+type Twin { id: Int, plain: plain_fuel.Site, log_ids: List<Int> = [] }
+
+fn Twin.new(name: Str) -> Twin {
+  Twin { id: add_site(name), plain: plain_fuel.Site { tank: 1000, rated: 800 } }
+}
+
+fn Twin.report(edit self, report: Report) {
+  (reply, liters) = match report.fuel {
+    :reading(liters) => (dip(@id, liters, report.at), Int(liters))
+    :delivery(liters) => (deliver(@id, liters, report.at), Int(liters))
+  }
+
+  is_taken = @plain.reports.any(other => other.at == report.at)
+  expect reply.status() == if liters > @plain.tank { 400 } else if is_taken { 409 } else { 201 }
+  if reply.status() != 201 { return }
+
+  if report.fuel is :reading(_) {
+    (least, most) = @plain.before(report.at).liters_at(report.at)
+    expect reply.int_at("expected_least_liters") == least
+    expect reply.int_at("expected_most_liters") == most
+    expect reply.int_at("difference_liters") == liters - (least + most) / 2
+  }
+
+  @plain.reports.push(report)
+}
+
+fn Twin.log(edit self, from: Int, until: Int, load_percent: units.Load) {
+  new = Period { started_at: start_plus(from), ended_at: start_plus(until), load_percent }
+  reply = log_hours(@id, from, until, load_percent)
+  overlaps = @plain.logs.any(log => log.started_at < new.ended_at and new.started_at < log.ended_at)
+  expect reply.status() == if overlaps { 409 } else { 201 }
+  if overlaps { return }
+  @plain.logs.push(new)
+  @log_ids.push(reply.int_at("id"))
+}
+
+fn Twin.check_forecast(self) {
+  // Requests take time, so this waits for one of the plain version's ticks.
+  now = Moment.from_seconds((Clock.now().seconds() / 300 + 1) * 300)
+  wait_until(now)
+  shown = site(@id)
+  rates = @plain.rates()
+  expect shown.int_at("burn_samples") == rates.samples
+  expect shown.json_at("slowest_liters_per_hour") == "{units.LitersPerHour.units(rates.slowest)}"
+  expect shown.json_at("fastest_liters_per_hour") == "{units.LitersPerHour.units(rates.fastest)}"
+
+  if @plain.logs.is_empty() and @plain.reports.is_empty() {
+    expect shown.int_at("least_liters") == 0
+      and time.parse(shown.text_at("earliest_dry_at")) is some(at)
+      and at <= now
+    return
+  }
+
+  (earliest, latest) = @plain.dry_times(now)
+  expect shown.text_at("earliest_dry_at") == "{earliest}"
+  expect shown.text_at("latest_dry_at") == "{latest}"
+  expect (shown.int_at("least_liters"), shown.int_at("most_liters")) == @plain.liters_at(now)
+}
+
+// A time in the last three days, which may be a few minutes from another.
+type Shifts = Int where 0 <= it <= 8
+type Ticks = Int where 0 <= it <= 3
+data Ago { shifts: Shifts, ticks: Ticks }
+
+fn Ago.at(self) -> Moment { start_plus(-8 * @shifts) - 5m * @ticks }
+
+type Tenths = Int where 1 <= it <= 10
+type Entry = Int where 0 <= it <= 3
+
+type Edit =
+  | dip(Ago, Slip)
+  | deliver(Ago, Tenths)
+  | log(ended: Shifts, load: units.Load)
+  | remove_log(Entry)
+  | resize(Tenths)
+  | rerate(Tenths)
+
+fn Twin.apply(edit self, change: Edit) {
+  match change {
+    :dip(ago, slip) =>
+      @report(Report { at: ago.at(), fuel: :reading(300 + 40 * ago.shifts + 100 * slip) })
+    :deliver(ago, tenths) => @report(Report { at: ago.at(), fuel: :delivery(30 * tenths) })
+    :log(ended, load) => @log(-8 * (ended + 1), -8 * ended, load)
+    :remove_log(at) => if at < @log_ids.size {
+      expect admin().delete("/sites/{@id}/logs/{@log_ids.remove(at)}").status() == 204
+      _ = @plain.logs.remove(at)
+    }
+    :resize(tenths) => {
+      @plain.tank = 200 * tenths
+      expect admin().patch("/sites/{@id}", "\{\"tank_liters\":{@plain.tank}}").status() == 200
+    }
+    :rerate(tenths) => {
+      @plain.rated = 200 * tenths
+      expect admin().patch("/sites/{@id}", "\{\"rated_liters_per_hour\":{2 * tenths}}").status()
+        == 200
+    }
+  }
+}
+
+test "every change reaches the forecast, and each reading keeps what was expected for its time" (
+  changes: [(Edit, Bool); 12],
+) {
+  set_time_limit(2m)
+  with_server(() => {
+    // One site has learned its burn rate already, and the other has no history.
+    var twins = [Twin("Ridge"), Twin("Ford")]
+    for (from, load) in [(-64, 50), (-48, 100), (-32, 20)] { twins[0].log(from, from + 16, load) }
+    for shifts in [8, 6, 4, 2] { twins[0].apply(:dip(Ago { shifts, ticks: 0 }, 0)) }
+
+    for (change, is_second) in changes {
+      edit twin = twins[Int(is_second)]
+      before = readings_of(twin.id)
+      twin.apply(change)
+      after = readings_of(twin.id)
+      expect before.all(reading => after.has(reading))
+      expect after.size == twin.plain.reports.count(report => report.fuel is :reading(_))
+      for each in twins { each.check_forecast() }
+    }
+  })
+}
+
+fn readings_of(site_id: Int) -> List<Text> {
+  listed = admin().get("/sites/{site_id}/readings")
+  List.filled_by(listed.int_at("items.size"), at => listed.json_at("items.{at}"))
 }
 
 // ## Relays

@@ -119,6 +119,7 @@ fn Site.follow(self, until: Moment, is_worst: Bool) -> (Int, Moment) {
         :reading(liters) => liters * liter
         :delivery(liters) => level + liters * liter
       })
+
       emptied_at = at
     }
 
