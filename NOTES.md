@@ -41,7 +41,8 @@
   not counting those that were corrected.
 - A sample that ends with an empty tank can only raise the rate. One in which fuel appears from
   nowhere, or whose rate is outside 0.1 to 1,000 liters an hour, is left out.
-- A forecast that an older build saved may count corrected readings, until the site's next report or log.
+- A forecast that an older build saved may count corrected readings, or miss runs from before the last
+  50 readings, until the site's next report or log.
 - A site with grid power is left out of plans, but still counts as a dependent. Its estimate goes on
   falling unless that time is logged with a load of 0.
 

@@ -9,7 +9,7 @@ pub data Forecast { rates: Rates, estimate: Estimate }
 pub Forecast is Row
 
 // Unlogged time, which includes the future, is taken to be like this many of the last runs.
-const runs_remembered = 10
+pub const runs_remembered = 10
 
 // With no history at all, the forecast starts at `now`.
 pub fn of(

@@ -79,9 +79,16 @@ pub fn forecast_at(edit tx: Tx, tank: Tank, until: Moment) -> Forecast {
     select at, liters from {access.deliveries()}
     where site_id = {tank.id} and at between {since} and {until}
     """)
+
+  // Runs from before `since` don't bear on the level, but may be among those that set the usual
+  // load.
   periods = tx.all<Period>("""
     select started_at, least(ended_at, {until}) as ended_at, load_percent from {access.logs()}
     where site_id = {tank.id} and ended_at > {since} and started_at < {until}
+    union all (
+      select started_at, ended_at, load_percent from {access.logs()}
+      where site_id = {tank.id} and ended_at <= {since} and load_percent > 0
+      order by ended_at desc limit {forecast.runs_remembered})
     """)
 
   reports = readings.map(each => Report { at: each.at, fuel: :reading(each.liters) })

@@ -580,6 +580,21 @@ test "every change reaches the forecast, and each reading keeps what was expecte
   })
 }
 
+test "a long history has the last ten runs, however many readings came after them" {
+  recent_runs = each(0, 1, 9, 10)
+  with_server(() => {
+    var twin = Twin("Ridge")
+    twin.log(-90, -80, 90)
+    twin.log(-80, -70, 0)
+    for hours in -recent_runs..0 { twin.log(hours, hours + 1, 20) }
+    for hours in -52..0 {
+      twin.report(Report { at: start_plus(hours), fuel: :reading(500) })
+    }
+
+    twin.check_forecast()
+  })
+}
+
 fn readings_of(site_id: Int) -> List<Text> {
   listed = admin().get("/sites/{site_id}/readings")
   List.filled_by(listed.int_at("items.size"), at => listed.json_at("items.{at}"))
