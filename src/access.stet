@@ -10,6 +10,7 @@ import server/owned
 import server/row_ids
 import server/tables
 import server/verbs
+import ./fuel { Change }
 
 // ## Callers
 
@@ -71,7 +72,13 @@ pub Sites is row_ids.Table {
 }
 
 pub fn sites() -> sql.Rows<Sites> { Sites.rows().read_only() }
-pub fn sites_for(_: Operator) -> Editable<Sites> { Sites.rows() }
+
+// This is for adding a site, so it reaches none that's there already.
+pub fn new_sites_for(_: Operator) -> Editable<Sites> { Sites.rows().where("false") }
+
+pub fn site_for(_: Operator, change: Change) -> Editable<Sites> {
+  Sites.rows().where("id = {change.tank.id}")
+}
 
 pub type Forecasts {}
 Forecasts is tables.Shared { name = "forecast" }
@@ -85,19 +92,28 @@ pub type Readings {}
 Readings is tables.Shared { name = "reading" }
 
 pub fn readings() -> sql.Rows<Readings> { Readings.rows().read_only() }
-pub fn readings_for(_: Driver) -> Editable<Readings> { Readings.rows() }
+
+pub fn readings_for(_: Driver, change: Change) -> Editable<Readings> {
+  Readings.rows().restrict_to("site_id = {change.tank.id}")
+}
 
 pub type Deliveries {}
 Deliveries is tables.Shared { name = "delivery" }
 
 pub fn deliveries() -> sql.Rows<Deliveries> { Deliveries.rows().read_only() }
-pub fn deliveries_for(_: Driver) -> Editable<Deliveries> { Deliveries.rows() }
+
+pub fn deliveries_for(_: Driver, change: Change) -> Editable<Deliveries> {
+  Deliveries.rows().restrict_to("site_id = {change.tank.id}")
+}
 
 pub type Logs {}
 Logs is tables.Shared { name = "generator_log" }
 
 pub fn logs() -> sql.Rows<Logs> { Logs.rows().read_only() }
-pub fn logs_for(_: Operator) -> Editable<Logs> { Logs.rows() }
+
+pub fn logs_for(_: Operator, change: Change) -> Editable<Logs> {
+  Logs.rows().restrict_to("site_id = {change.tank.id}")
+}
 
 pub type Links {}
 Links is tables.Shared { name = "relay_link" }

@@ -20,20 +20,24 @@ data NewDelivery is Json { liters: PositiveLiters, at: Moment?, run_id: Int? }
 data Delivery is Json, Row { id: Int, at: Moment, liters: Int, run_id: Int?, reported_by: Int }
 
 fn add_delivery(driver: Driver, edit tx: Tx, site_id: Int, new: NewDelivery) -> Created<Delivery> {
-  tank = fuel.find_tank(edit tx, site_id)
+  Created(fuel.change_site(edit tx, site_id, (edit within, change) => {
+    save_delivery(driver, edit within, change, new)
+  }))
+}
+
+fn save_delivery(driver: Driver, edit tx: Tx, change: fuel.Change, new: NewDelivery) -> Delivery {
+  tank = change.tank
   tank.check_holds(new.liters)
   at = fuel.report_time(edit tx, tank, new.at)
   if new.run_id is some(run_id) {
-    dispatch.take_from_run(driver, edit tx, run_id, site_id, new.liters, at)
+    dispatch.take_from_run(driver, edit tx, run_id, tank.id, new.liters, at)
   }
 
-  delivery = row.required(tx.execute_one<Delivery>("""
-    insert into {access.deliveries_for(driver)} (site_id, at, liters, run_id, reported_by)
-    values ({site_id}, {at}, {new.liters}, {new.run_id}, {access.account_id(driver)})
+  row.required(tx.execute_one<Delivery>("""
+    insert into {access.deliveries_for(driver, change)} (site_id, at, liters, run_id, reported_by)
+    values ({tank.id}, {at}, {new.liters}, {new.run_id}, {access.account_id(driver)})
     returning *
     """))
-  fuel.refresh(edit tx, tank)
-  Created(delivery)
 }
 
 fn list_deliveries(_: Driver, edit tx: Tx, site_id: Int, paging: Paging) -> Page<Delivery> {

@@ -1,5 +1,4 @@
-// Keeps each site's forecast in step with its history. Whatever changes that history, or the site's
-// tank or rating, has to call `refresh` in the same transaction.
+// Keeps each site's forecast in step with its history, its tank and its rating.
 import error
 import sql { Row }
 import server/db { Tx }
@@ -103,4 +102,20 @@ pub fn refresh(edit tx: Tx, tank: Tank) {
   saved = Saved { site_id: tank.id, forecast: forecast_at(edit tx, tank, end_of_history) }
   tx.execute("delete from {access.forecasts_to_refresh()} where site_id = {tank.id}")
   tx.insert(access.forecasts_to_refresh(), saved)
+}
+
+// Permission to write one site's rows. access.stet asks for it before it gives out a table that a
+// forecast is made from, and only `change_site` can lend one. So no write can forget to refresh.
+pub unique type Change { pub readonly tank: Tank }
+
+pub fn change_site<T: Owned>(
+  edit tx: Tx,
+  site_id: Int,
+  write: fn(edit Tx, Change) -> T fails error.Error,
+) -> T {
+  written = write(edit tx, Change { tank: find_tank(edit tx, site_id) })
+
+  // The write may have been to the tank or the rating, so they're read again.
+  refresh(edit tx, find_tank(edit tx, site_id))
+  written
 }

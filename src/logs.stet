@@ -18,22 +18,24 @@ pub fn add_routes(edit router: http.Router<Text>) {
 data Entry is Json, Row { id: Int, started_at: Moment, ended_at: Moment, load_percent: Int }
 
 fn add_entry(operator: Operator, edit tx: Tx, site_id: Int, new: Period) -> Created<Entry> {
-  tank = fuel.find_tank(edit tx, site_id)
+  Created(fuel.change_site(edit tx, site_id, (edit within, change) => {
+    save_entry(operator, edit within, change, new)
+  }))
+}
+
+fn save_entry(operator: Operator, edit tx: Tx, change: fuel.Change, new: Period) -> Entry {
   fuel.check_past("started_at", new.started_at)
   fuel.check_past("ended_at", new.ended_at)
   if new.ended_at <= new.started_at {
     fail error.with_field(error.bad_request("must be after started_at"), "ended_at")
   }
 
-  entry = tx.execute_one<Entry>("""
-    insert into {access.logs_for(operator)} (site_id, started_at, ended_at, load_percent)
-    values ({site_id}, {new.started_at}, {new.ended_at}, {new.load_percent})
+  tx.execute_one<Entry>("""
+    insert into {access.logs_for(operator, change)} (site_id, started_at, ended_at, load_percent)
+    values ({change.tank.id}, {new.started_at}, {new.ended_at}, {new.load_percent})
     on conflict do nothing returning *
     """)
     else fail error.conflict("some of that time is already logged", code: "overlap")
-
-  fuel.refresh(edit tx, tank)
-  Created(entry)
 }
 
 fn list_entries(_: Driver, edit tx: Tx, site_id: Int, paging: Paging) -> Page<Entry> {
@@ -47,7 +49,7 @@ fn list_entries(_: Driver, edit tx: Tx, site_id: Int, paging: Paging) -> Page<En
 
 // A wrong entry is mended by removing it and logging that time again.
 fn remove_entry(operator: Operator, edit tx: Tx, site_id: Int, id: Int) {
-  tank = fuel.find_tank(edit tx, site_id)
-  tx.must_change("delete from {access.logs_for(operator)} where site_id = {site_id} and id = {id}")
-  fuel.refresh(edit tx, tank)
+  fuel.change_site(edit tx, site_id, (edit within, change) => {
+    within.must_change("delete from {access.logs_for(operator, change)} where id = {id}")
+  })
 }

@@ -580,6 +580,53 @@ test "every change reaches the forecast, and each reading keeps what was expecte
   })
 }
 
+test "changes of every kind that are made at once all reach the forecast" {
+  with_server(() => {
+    var twin = Twin("Ridge")
+    twin.log(-9, -8, 100)
+    statuses = simulate(
+      only: [],
+      () => tasks.map_index(
+        5,
+        i => (match i {
+          0 => dip(twin.id, 500, start_plus(-10))
+          1 => deliver(twin.id, 200, start_plus(-5))
+          2 => log_hours(twin.id, -8, 0, 40)
+          3 => admin().delete("/sites/{twin.id}/logs/{twin.log_ids[0]}")
+          else => admin().patch("/sites/{twin.id}", `{"tank_liters":600}`)
+        }).status(),
+      ),
+    )
+    expect statuses == [201, 201, 201, 204, 200]
+
+    twin.plain = plain_fuel.Site {
+      ..twin.plain,
+      tank: 600,
+      logs: [Period { started_at: start_plus(-8), ended_at: start_plus(0), load_percent: 40 }],
+      reports: [
+        Report { at: start_plus(-10), fuel: :reading(500) },
+        Report { at: start_plus(-5), fuel: :delivery(200) },
+      ],
+    }
+
+    twin.check_forecast()
+  })
+}
+
+test "a reading and a delivery that are sent at once can't share an instant" {
+  with_server(() => {
+    (id, at) = (add_site("Ridge"), start_plus(0))
+    statuses = simulate(
+      only: [],
+      () => tasks.map_index(
+        2,
+        i => (if i == 0 { dip(id, 5, at) } else { deliver(id, 5, at) }).status(),
+      ),
+    )
+    expect statuses.sorted() == [201, 409]
+  })
+}
+
 test "a long history has the last ten runs, however many readings came after them" {
   recent_runs = each(0, 1, 9, 10)
   with_server(() => {

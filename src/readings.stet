@@ -28,20 +28,24 @@ data Reading is Json, Row {
 }
 
 fn add_reading(driver: Driver, edit tx: Tx, site_id: Int, new: NewReading) -> Created<Reading> {
-  tank = fuel.find_tank(edit tx, site_id)
+  Created(fuel.change_site(edit tx, site_id, (edit within, change) => {
+    save_reading(driver, edit within, change, new)
+  }))
+}
+
+fn save_reading(driver: Driver, edit tx: Tx, change: fuel.Change, new: NewReading) -> Reading {
+  tank = change.tank
   tank.check_holds(new.liters)
   at = fuel.report_time(edit tx, tank, new.at)
   estimate = fuel.forecast_at(edit tx, tank, at).estimate
   Comparison { least, most, difference } = estimate.compare(new.liters, at.seconds())
 
-  reading = row.required(tx.execute_one<Reading>("""
-    insert into {access.readings_for(driver)} (site_id, at, liters, expected_least_liters,
+  row.required(tx.execute_one<Reading>("""
+    insert into {access.readings_for(driver, change)} (site_id, at, liters, expected_least_liters,
       expected_most_liters, difference_liters, reported_by)
-    values ({site_id}, {at}, {new.liters}, {least}, {most}, {difference}, {access.account_id(driver)})
+    values ({tank.id}, {at}, {new.liters}, {least}, {most}, {difference}, {access.account_id(driver)})
     returning *
     """))
-  fuel.refresh(edit tx, tank)
-  Created(reading)
 }
 
 fn list_readings(_: Driver, edit tx: Tx, site_id: Int, paging: Paging) -> Page<Reading> {

@@ -78,7 +78,7 @@ fn name_taken() -> error.Error {
 
 fn add_site(operator: Operator, edit tx: Tx, new: Details) -> Created<SiteView> {
   tank = tx.execute_one<fuel.Tank>("""
-    insert into {access.sites_for(operator)}
+    insert into {access.new_sites_for(operator)}
       (name, latitude, longitude, tank_liters, rated_liters_per_hour, has_grid_power)
     values ({new.name}, {new.latitude}, {new.longitude}, {new.tank_liters},
       {new.rated_liters_per_hour}, {new.has_grid_power})
@@ -99,8 +99,10 @@ fn change_site(operator: Operator, edit tx: Tx, id: Int, patch: http.Patch<Detai
     tx.one<Int>("select id from {access.sites()} where name = {details.name} and id <> {id}")
   if namesake is not none { fail name_taken() }
 
-  tx.save(access.sites_for(operator), before, Editable { id, details })
-  fuel.refresh(edit tx, fuel.find_tank(edit tx, id))
+  fuel.change_site(edit tx, id, (edit within, change) => {
+    within.save(access.site_for(operator, change), before, Editable { id, details })
+  })
+
   find_view(edit tx, id)
 }
 
