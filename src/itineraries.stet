@@ -1,5 +1,7 @@
 // One tanker's runs, one after another, and where a new stop would fit without making any of the
 // others late.
+part proofs/itineraries
+
 import ./needs { Arrival, Horizon, Need }
 import ./places { Place }
 import ./runs { Run, Stop, Tanker, Timetable, loading_time, stop_time }
@@ -12,6 +14,31 @@ pub type Itinerary {
   pub readonly tanker: Tanker,
   pub readonly trips: List<Trip> = [],
   latest: List<Timetable> = [],
+}
+  // However many stops are booked, the tanker can make each by its due time.
+  claim can_keep_in_turn(@tanker, @trips, @trips.map(trip => trip.soonest))
+  claim can_keep_in_turn(@tanker, @trips, @latest)
+  claim every trip in @trips { trip.run.capacity == @tanker.capacity }
+
+  // No stop is ever dropped, or given a later due time.
+  claim every method {
+    identical(@tanker, old @tanker) and every site_id: Int, due_at: Int {
+      if (old self).is_due(site_id, due_at) { @is_due(site_id, due_at) }
+    }
+  }
+
+pub spec fn Itinerary.is_due(self, site_id: Int, due_at: Int) -> Bool {
+  any trip in @trips, stop in trip.run.stops { stop.site_id == site_id and stop.due_at == due_at }
+}
+
+// Each trip can keep to its timetable, which begins once the tanker is free and back from the last.
+pub spec fn can_keep_in_turn(tanker: Tanker, trips: [Trip], times: [Timetable]) -> Bool {
+  times.size == trips.size
+    and (every index, trip in trips {
+      tanker.can_keep(trip.run.stops, times[index])
+        and (times.get(index - 1)?.returns_at else tanker.free_at) <= times[index].loads_at
+    })
+    and (times.last()?.returns_at else 0) <= no_deadline
 }
 
 pub fn Itinerary.new(tanker: Tanker) -> Itinerary { Itinerary { tanker } }
@@ -131,6 +158,15 @@ fn keep_better(edit best: Slot?, candidate: Slot?) {
 
 // A tie goes to the later place, since the stops that are there already are more urgent.
 pub fn Itinerary.best_slot(self, need: Need, horizon: Horizon) -> Slot? {
+  claim if result is some(slot) { @has_room_for(slot) }
+
+  // The stop is due before the site runs dry, or if it's late already, as soon as it can be made.
+  claim if result is some(slot) {
+    slot.stop.site_id == need.site_id
+      and identical(slot.stop.place, need.place)
+      and slot.stop.due_at == max(need.dry_at, slot.arrives_at)
+  }
+
   request = Request {
     need,
     opens_at: need.worth_visiting_from(horizon),
@@ -152,25 +188,95 @@ pub fn Itinerary.best_slot(self, need: Need, horizon: Horizon) -> Slot? {
 
 // The slot has to be one that `best_slot` has just found.
 pub fn Itinerary.book(edit self, slot: Slot) {
+  proved require @has_room_for(slot)
+
+  claim @is_due(slot.stop.site_id, slot.stop.due_at)
+
+  // One way to make all the stops is at the soonest times up to the new one, and the latest after
+  // it.
+  spec soonest = @trips.map(trip => trip.soonest)
+  spec var times = soonest
   match slot.position {
-    :in_trip(index, before) => @trips[index].run.insert(before, slot.stop)
+    :in_trip(index, before) => {
+      spec spliced = Timetable {
+        loads_at: if before == 0 { @back_before(index) } else { soonest[index].loads_at },
+        arrivals: soonest[index].arrivals[..before]
+          + [slot.arrives_at]
+          + @latest[index].arrivals[before..],
+        returns_at: @latest[index].returns_at,
+      }
+
+      spec times = soonest[..index] + [spliced] + @latest[index + 1..]
+      @trips[index].run.insert(before, slot.stop)
+      prove @tanker.can_keep(@trips[index].run.stops, spliced)
+      prove can_keep_in_turn(@tanker, @trips, times)
+    }
     :new_trip(index) => {
       var run = Run(@tanker)
       run.insert(0, slot.stop)
+      spec alone = Timetable {
+        loads_at: @back_before(index),
+        arrivals: [slot.arrives_at],
+        returns_at: @latest.get(index)?.loads_at else no_deadline,
+      }
+
+      prove @tanker.can_keep(run.stops, alone)
+      spec times = soonest[..index] + [alone] + @latest[index..]
       @trips.insert(index, Trip { soonest: run.soonest(@tanker, @ready_at(index)), run })
+      prove can_keep_in_turn(@tanker, @trips, times)
     }
   }
 
-  for index in 0..@trips.size {
-    @trips[index].soonest = @trips[index].run.soonest(@tanker, @ready_at(index))
+  time_soonest(edit @trips, @tanker, proof_only(times))
+  @latest = latest_times(@trips, @tanker)
+}
+
+// `known` is one way to make the trips, which shows that the soonest is one too.
+fn time_soonest(edit trips: List<Trip>, tanker: Tanker, known: ProofOnly<List<Timetable>>) {
+  proved require can_keep_in_turn(tanker, trips, known)
+
+  claim can_keep_in_turn(tanker, trips, trips.map(trip => trip.soonest))
+  claim trips.size == old trips.size
+    and every index, trip in trips { identical(trip.run, (old trips)[index].run) }
+
+  var ready_at = tanker.free_at
+  for index in 0..trips.size {
+    invariant trips.size == old trips.size
+      and every i, trip in trips { identical(trip.run, (old trips)[i].run) }
+    invariant ready_at == (trips.get(index - 1)?.soonest.returns_at else tanker.free_at)
+    invariant ready_at <= (known.get(index - 1)?.returns_at else tanker.free_at)
+    invariant every i in 0..index {
+      tanker.can_keep(trips[i].run.stops, trips[i].soonest)
+        and (trips.get(i - 1)?.soonest.returns_at else tanker.free_at) <= trips[i].soonest.loads_at
+    }
+
+    prove tanker.can_keep(trips[index].run.stops, known[index])
+    trips[index].soonest = trips[index].run.soonest(tanker, ready_at)
+    ready_at = trips[index].soonest.returns_at
+  }
+}
+
+fn latest_times(trips: [Trip], tanker: Tanker) -> List<Timetable> {
+  proved require can_keep_in_turn(tanker, trips, trips.map(trip => trip.soonest))
+
+  claim can_keep_in_turn(tanker, trips, result)
+
+  var latest = List<Timetable>()
+  for index, trip in reverse trips {
+    invariant latest.size == trips.size - index
+    invariant every i in index..trips.size {
+      times = latest[trips.size - 1 - i]
+      tanker.can_keep(trips[i].run.stops, times)
+        and times.loads_at >= trips[i].soonest.loads_at
+        and times.returns_at == (latest.get(trips.size - 2 - i)?.loads_at else no_deadline)
+    }
+
+    prove tanker.can_keep(trip.run.stops, trip.soonest)
+    latest.push(trip.run.latest(tanker, latest.last()?.loads_at else no_deadline))
   }
 
-  @latest.clear()
-  for trip in reverse @trips {
-    @latest.push(trip.run.latest(@tanker, @latest.last()?.loads_at else no_deadline))
-  }
-
-  @latest.reverse()
+  latest.reverse()
+  latest
 }
 
 // Shares each run's spare room among its stops, so that the sites can wait longer for the next.

@@ -20,6 +20,8 @@ pub fn Place.new(latitude: Latitude, longitude: Longitude) -> Place {
 
 // The line goes through the earth, which shortens it by 0.1% at 1,000 km.
 pub fn Place.drive_to(self, other: Place, speed: Speed) -> Seconds {
+  claim result >= 0
+
   (dx, dy, dz) = (@x - other.x, @y - other.y, @z - other.z)
   km = (dx * dx + dy * dy + dz * dz).sqrt() * road_factor
   (km * F64(hour) / F64(speed)).ceil().to_int() else panic("a distance on earth is finite")

@@ -16,6 +16,10 @@ pub fn plan(sites: [Need], tankers: [Tanker], promised: [Arrival], horizon: Hori
       or result.unreached.any(each => each.site_id == site.site_id)
   }
 
+  // Each itinerary is for one of the tankers, just as it was given.
+  claim result.itineraries.size == tankers.size
+    and every index, tanker in tankers { identical(result.itineraries[index].tanker, tanker) }
+
   booked = book_all(sites, tankers, promised, horizon)
 
   // This goes by the finished runs, and not by what the booking believed as it went.
@@ -83,6 +87,10 @@ fn Waiting.add_fuel(edit self, edit fleet: List<Itinerary>, horizon: Horizon) ->
 }
 
 fn best_offer(fleet: [Itinerary], need: Need, horizon: Horizon) -> (Int, Slot)? {
+  claim if result is some((index, slot)) {
+    0 <= index < fleet.size and fleet[index].has_room_for(slot)
+  }
+
   var best: (Int, Slot)? = none
   for index, itinerary in fleet {
     slot = itinerary.best_slot(need, horizon) else continue
