@@ -296,7 +296,24 @@ pub fn Itinerary.top_up(edit self, edit sites: Map<Int, Need>) {
   }
 }
 
+pub spec fn Trip.makes(self, position: Int, arrival: Arrival) -> Bool {
+  @run.stops.get(position) is some(stop)
+    and stop.site_id == arrival.site_id
+    and stop.liters == arrival.liters
+    and @soonest.arrivals.get(position) == arrival.at
+}
+
 pub fn Itinerary.arrivals(self) -> List<Arrival> {
+  // There's one for each stop, and no other.
+  claim result.size == @trips.sum(trip => trip.run.stops.size)
+  claim every trip in @trips, position in 0..trip.run.stops.size {
+    any arrival in result { trip.makes(position, arrival) }
+  }
+
+  claim every arrival in result {
+    any trip in @trips, position in 0..trip.run.stops.size { trip.makes(position, arrival) }
+  }
+
   var found = List<Arrival>()
   for trip in @trips {
     for position, stop in trip.run.stops {

@@ -85,6 +85,23 @@ pub fn Need.receive(edit self, at: Seconds, liters: Liters) {
 // A site may be dark from `dry_at` until a tanker arrives, if one does.
 pub data Shortfall { site_id: Int, importance: Size, dry_at: Seconds, arrives_at: Seconds? }
 
+// How long the liters that have come by `time` would last, if the tank took them all.
+spec fn Need.supplied_by(self, arrivals: [Arrival], time: Int) -> Int {
+  arrivals.sum(each => if each.site_id == @site_id and each.at <= time {
+    each.liters * drops_per_liter / @flow
+  } else {
+    0
+  })
+}
+
+// For a site whose own fuel is gone: it hasn't burned all that it's been brought, and hasn't gone
+// as long without a delivery as a full tank lasts.
+pub spec fn Need.is_supplied_at(self, arrivals: [Arrival], time: Int) -> Bool {
+  time < @dry_at + @supplied_by(arrivals, time) and any each in arrivals {
+    each.site_id == @site_id and each.at <= time < each.at + @tank * drops_per_liter / @flow
+  }
+}
+
 // The first time within the horizon that the site may run dry, given all that's on its way.
 pub fn Need.shortfall(self, arrivals: [Arrival], horizon: Horizon) -> Shortfall? {
   claim if @dry_at < horizon.end
@@ -98,15 +115,36 @@ pub fn Need.shortfall(self, arrivals: [Arrival], horizon: Horizon) -> Shortfall?
     found.site_id == @site_id and found.importance == @importance
   }
 
+  // Nor is a later dry spell missed: the site is supplied right up to the time that's given.
+  claim every time in @dry_at..min(result?.dry_at else horizon.end, horizon.end) {
+    @is_supplied_at(arrivals, time)
+  }
+
   var fueled = self, arrives_at: Seconds? = none
-  for arrival in arrivals.filter(each => each.site_id == @site_id).sorted_by(each => each.at) {
+  own = arrivals.filter(each => each.site_id == @site_id).sorted_by(each => each.at)
+  prove every time: Int { @supplied_by(own, time) == @supplied_by(arrivals, time) }
+  for at, arrival in own {
+    invariant identical(fueled, Need { ..self, dry_at: fueled.dry_at })
+    invariant every time: Int {
+      min(time + 1, fueled.dry_at) <= @dry_at + @supplied_by(own[..at], time)
+    }
+
+    invariant every time in @dry_at..fueled.dry_at {
+      any each in own { each.at <= time < each.at + @tank * drops_per_liter / @flow }
+    }
+
     if arrival.at > fueled.dry_at {
       arrives_at = arrival.at
+      prove every time: Int { @supplied_by(own[..at], time) <= @supplied_by(own, time) }
       break
     }
 
     fueled.receive(arrival.at, arrival.liters)
   }
+
+  prove every time in @dry_at..fueled.dry_at { time < @dry_at + @supplied_by(own, time) }
+  prove every each in own { each.site_id == @site_id and arrivals.has(each) }
+  prove every time in @dry_at..fueled.dry_at { @is_supplied_at(arrivals, time) }
 
   if fueled.dry_at >= horizon.end { return none }
   Shortfall { site_id: @site_id, importance: @importance, dry_at: fueled.dry_at, arrives_at }

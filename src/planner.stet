@@ -16,6 +16,12 @@ pub fn plan(sites: [Need], tankers: [Tanker], promised: [Arrival], horizon: Hori
       or result.unreached.any(each => each.site_id == site.site_id)
   }
 
+  // A site that isn't listed stays supplied from then until the plan ends.
+  claim every site in sites, time in site.dry_at..horizon.end {
+    site.is_supplied_at(all_arrivals(result.itineraries, promised), time)
+      or result.unreached.any(each => each.site_id == site.site_id)
+  }
+
   // Each itinerary is for one of the tankers, just as it was given.
   claim result.itineraries.size == tankers.size
     and every index, tanker in tankers { identical(result.itineraries[index].tanker, tanker) }
@@ -31,6 +37,17 @@ pub fn plan(sites: [Need], tankers: [Tanker], promised: [Arrival], horizon: Hori
 }
 
 fn all_arrivals(booked: [Itinerary], promised: [Arrival]) -> List<Arrival> {
+  // No fuel is counted on but a booked stop's, and what's on the road.
+  claim every arrival in result {
+    promised.has(arrival)
+      or any itinerary in booked, trip in itinerary.trips, position in 0..trip.run.stops.size {
+        trip.makes(position, arrival)
+      }
+  }
+
+  claim result.size
+    == promised.size + booked.sum(itinerary => itinerary.trips.sum(trip => trip.run.stops.size))
+
   promised + booked.flat_map(itinerary => itinerary.arrivals())
 }
 
