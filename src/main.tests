@@ -1172,6 +1172,99 @@ test "however runs are driven, each follows the last, and moves no more than tha
   })
 }
 
+// ## Planning in the middle of an outage
+
+// The stops that NOTES.md says a plan counts on, and when the tanker is back. It's none if the run
+// is too far behind.
+fn still_to_come(out: RunView, now: Moment) -> (List<Stop>, Moment)? {
+  var ahead = List<Stop>()
+  for stop in out.stops {
+    if stop.is_done { ahead.clear() } else if stop.liters > 0 { ahead.push(stop) }
+  }
+
+  behind = max(now - (ahead.first()?.arrives_at else out.run.value.returns_at), 0s)
+  if behind > 1h { return none }
+  (
+    ahead.map(stop => Stop { ..stop, arrives_at: stop.arrives_at + behind }),
+    out.run.value.returns_at + behind,
+  )
+}
+
+// When a site that burns a liter in six minutes first runs dry, with these stops to come.
+fn runs_dry_at(site_id: Int, stops: [Stop]) -> Moment {
+  shown = site(site_id)
+  var dry_at = json.decode<Moment>(shown.json_at("earliest_dry_at"))
+  for stop in stops.filter(each => each.site_id == site_id).sorted_by(each => each.arrives_at) {
+    if stop.arrives_at > dry_at { break }
+    dry_at = min(dry_at + 6m * stop.liters, stop.arrives_at + 6m * shown.int_at("tank_liters"))
+  }
+
+  dry_at
+}
+
+fn plan_and_check(site_ids: [Int], is_in_service: [Bool]) {
+  plan = make_plan()
+  now = json.decode<Moment>(plan.json_at("made_at"))
+  planned = json.decode<List<RunView>>(plan.json_at("runs"))
+  var stops = planned.flat_map(run => run.stops)
+  for at, is_usable in is_in_service {
+    var free_at: Moment? = if is_usable { now } else { none }
+    if is_usable and runs_where("tanker_id={at + 1}&status=underway") is [out] {
+      free_at = still_to_come(out, now)?.1
+      stops.append(still_to_come(out, now)?.0 else [])
+    }
+
+    for run in planned.filter(each => each.run.value.tanker_id == at + 1) {
+      expect free_at is some(ready_at) and ready_at <= run.run.value.loads_at
+    }
+  }
+
+  listed = List.filled_by(plan.int_at("unreached.size"), at => {
+    (
+      plan.int_at("unreached.{at}.site_id"),
+      json.decode<Moment>(plan.json_at("unreached.{at}.dry_at")),
+    )
+  })
+
+  expect listed.sorted_by(((id, _)) => id)
+    == site_ids.map(id => (id, runs_dry_at(id, stops))).filter(((_, dry_at)) => dry_at < now + 24h)
+}
+
+type HalfHours = Int where 0 <= it <= 5
+type Event = drive(TankerId) | skip(TankerId) | change_service(TankerId)
+
+test "a new plan lists just the sites that run dry, whatever is on the road" (
+  events: [(HalfHours, Event); 5],
+) {
+  set_time_limit(2m)
+  with_server(() => {
+    site_ids = [(1, 20), (1, 90), (-1, 60), (-2, 0), (2, 45)].map(((hours_east, liters)) => {
+      dipped_site("{hours_east} {liters}", an_hour_east * F64(hours_east), liters)
+    })
+
+    _ = (add_tanker(300), add_tanker(600))
+    var is_in_service = [true, true]
+    plan_and_check(site_ids, is_in_service)
+    _ = drive_on(2, false)
+    for (half_hours, event) in events {
+      wait(30m * half_hours)
+      match event {
+        :drive(tanker_id) => _ = drive_on(tanker_id, false)
+        :skip(tanker_id) => _ = drive_on(tanker_id, true)
+        :change_service(id) => {
+          is_in_service[id - 1] = not is_in_service[id - 1]
+          _ = admin().patch(
+            "/tankers/{id}",
+            json.object().put("is_in_service", is_in_service[id - 1]).finish(),
+          )
+        }
+      }
+
+      plan_and_check(site_ids, is_in_service)
+    }
+  })
+}
+
 // ## Every route
 
 // The whole team shares the data, so this is for its roles. It leaves a run underway.
