@@ -218,5 +218,6 @@ pub Migrations is db.Schema {
           and difference_liters = liters - (expected_least_liters + expected_most_liters) / 2)
         """,
     ),
+    db_rules.on_delete("delivery_is_never_deleted", "delivery", "false"),
   ]
 }

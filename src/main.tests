@@ -232,6 +232,13 @@ test "a delivery adds to the estimate, unless a later reading has seen it" {
   })
 }
 
+test "the database won't delete a delivery" {
+  with_server(() => {
+    expect deliver(add_site("Ridge"), 100).status() == 201
+    expect is_refused("delete from delivery")
+  })
+}
+
 test "deliveries that are reported at once are all counted" {
   with_server(() => {
     id = add_site("Ridge")
