@@ -220,7 +220,6 @@ pub fn Itinerary.book(edit self, slot: Slot) {
         returns_at: @latest.get(index)?.loads_at else no_deadline,
       }
 
-      prove @tanker.can_keep(run.stops, alone)
       spec times = soonest[..index] + [alone] + @latest[index..]
       @trips.insert(index, Trip { soonest: run.soonest(@tanker, @ready_at(index)), run })
       prove can_keep_in_turn(@tanker, @trips, times)
@@ -241,8 +240,6 @@ fn time_soonest(edit trips: List<Trip>, tanker: Tanker, known: ProofOnly<List<Ti
 
   var ready_at = tanker.free_at
   for index in 0..trips.size {
-    invariant trips.size == old trips.size
-      and every i, trip in trips { identical(trip.run, (old trips)[i].run) }
     invariant ready_at == (trips.get(index - 1)?.soonest.returns_at else tanker.free_at)
     invariant ready_at <= (known.get(index - 1)?.returns_at else tanker.free_at)
     invariant every i in 0..index {
@@ -271,7 +268,6 @@ fn latest_times(trips: [Trip], tanker: Tanker) -> List<Timetable> {
         and times.returns_at == (latest.get(trips.size - 2 - i)?.loads_at else no_deadline)
     }
 
-    prove tanker.can_keep(trip.run.stops, trip.soonest)
     latest.push(trip.run.latest(tanker, latest.last()?.loads_at else no_deadline))
   }
 

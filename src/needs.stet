@@ -124,7 +124,6 @@ pub fn Need.shortfall(self, arrivals: [Arrival], horizon: Horizon) -> Shortfall?
   own = arrivals.filter(each => each.site_id == @site_id).sorted_by(each => each.at)
   prove every time: Int { @supplied_by(own, time) == @supplied_by(arrivals, time) }
   for at, arrival in own {
-    invariant identical(fueled, Need { ..self, dry_at: fueled.dry_at })
     invariant every time: Int {
       min(time + 1, fueled.dry_at) <= @dry_at + @supplied_by(own[..at], time)
     }
@@ -135,7 +134,6 @@ pub fn Need.shortfall(self, arrivals: [Arrival], horizon: Horizon) -> Shortfall?
 
     if arrival.at > fueled.dry_at {
       arrives_at = arrival.at
-      prove every time: Int { @supplied_by(own[..at], time) <= @supplied_by(own, time) }
       break
     }
 

@@ -63,7 +63,6 @@ pub fn Relays.importance(self, tower: Size) -> Size {
   }
 
   served = @served_by(tower)
-  prove @is_outage(tower, served.map(each => Int(each)))
   prove every dark: List<Int> {
     if @is_outage(tower, dark) { served.size <= dark.size }
   } by {
