@@ -890,6 +890,48 @@ test "a tanker is on one run at a time" {
   })
 }
 
+// ## Runs that come back to a site
+
+const shuttle: Str = "09:30 14:00 14:20 19:00 19:20 00:00 00:20 04:40"
+
+// Loads run 1, which stays out all day and goes to and fro between two small tanks, at sites 1 and
+// 2.
+fn load_shuttle() {
+  for name in ["Ridge", "Ford"] {
+    id = dipped_site(name, 4.0 * an_hour_east, 100)
+    _ = admin().patch("/sites/{id}", `{"tank_liters":100}`)
+  }
+
+  _ = add_tanker(1000)
+  expect load(1, make_plan().int_at("runs.0.loaded_liters")).status() == 200
+  expect timetable(1) == shuttle
+}
+
+fn stops_made(run_id: Int) -> List<Int> {
+  stops = json.decode<List<Stop>>(admin().get("/runs/{run_id}").json_at("stops"))
+  List.filled_by(stops.size, at => at).filter(at => stops[at].is_done)
+}
+
+test "a driver who missed a site's first visit is on time for its second" {
+  with_server(() => {
+    load_shuttle()
+    wait_until(start_plus(10) + 10m)
+    _ = pump(1, 2, 50, start_plus(5) + 30m)
+    _ = pump(1, 1, 50)
+    expect timetable(1) == shuttle and stops_made(1) == [1, 2]
+  })
+}
+
+test "a first visit that's reported after the next stop is still the first" {
+  with_server(() => {
+    load_shuttle()
+    wait_until(start_plus(10) + 10m)
+    _ = pump(1, 2, 50, start_plus(5) + 30m)
+    _ = pump(1, 1, 50, start_plus(5) + 10m)
+    expect timetable(1) == shuttle and stops_made(1) == [0, 1]
+  })
+}
+
 // ## Planning again
 
 test "a new plan counts on a run that's underway, and has its tanker once it's back" {
