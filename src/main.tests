@@ -907,8 +907,12 @@ fn load_shuttle() {
   expect timetable(1) == shuttle
 }
 
+fn stops_of(run_id: Int) -> List<Stop> {
+  json.decode<List<Stop>>(admin().get("/runs/{run_id}").json_at("stops"))
+}
+
 fn stops_made(run_id: Int) -> List<Int> {
-  stops = json.decode<List<Stop>>(admin().get("/runs/{run_id}").json_at("stops"))
+  stops = stops_of(run_id)
   List.filled_by(stops.size, at => at).filter(at => stops[at].is_done)
 }
 
@@ -929,6 +933,24 @@ test "a first visit that's reported after the next stop is still the first" {
     _ = pump(1, 2, 50, start_plus(5) + 30m)
     _ = pump(1, 1, 50, start_plus(5) + 10m)
     expect timetable(1) == shuttle and stops_made(1) == [0, 1]
+  })
+}
+
+// A driver who misses two in a row can't be told from one who's late for the first of them.
+test "a driver who keeps to the timetable is never late, whichever stops are missed" (
+  misses: [Bool; 6],
+) {
+  set_time_limit(2m)
+  with_server(() => {
+    load_shuttle()
+    var made = List<Int>()
+    for at, stop in stops_of(1) {
+      if misses[at] and (made.last() else -1) == at - 1 { continue }
+      wait_until(stop.arrives_at + 10m)
+      expect pump(1, stop.site_id, stop.liters).status() == 201
+      made.push(at)
+      expect timetable(1) == shuttle and stops_made(1) == made
+    }
   })
 }
 
