@@ -196,12 +196,12 @@ pub fn take_from_run(
     )
   )
   manifest = Manifest(before.run.value.loaded_liters - delivered, before.stops)
-  after = manifest.after_delivery(site_id, liters) else fail error.conflict(
+  after = manifest.after_delivery(site_id, liters, at) else fail error.conflict(
     "the tanker has only {manifest.aboard} liters left",
     code: "not_aboard",
   )
 
-  delay = manifest.next_stop_at(site_id)
+  delay = manifest.stop_for(site_id, at)
       .map(position => overrun(manifest.stops[position].arrives_at, stop_time, at))
     else 0s
   save_progress(driver, edit tx, before, after, delay)

@@ -11,6 +11,17 @@ fn Stop.owed(self) -> Liters {
   if @is_done { 0 } else { @liters }
 }
 
+// A stop that the driver has gone past may never be made, and nor may one that was cut to nothing.
+fn is_ahead(stops: [Stop], position: Size) -> Bool {
+  stops[position].liters > 0 and stops[position..].all(stop => not stop.is_done)
+}
+
+// The stops that the driver is still expected to make.
+pub fn ahead(stops: [Stop]) -> List<Stop> {
+  positions = List.filled_by(stops.size, position => position)
+  positions.filter(position => is_ahead(stops, position)).map(position => stops[position])
+}
+
 pub type Manifest { pub readonly aboard: Liters, pub readonly stops: List<Stop> }
   // The stops that are still to come are never promised more than is aboard.
   claim @stops.sum(stop => if stop.is_done { 0 } else { stop.liters }) <= @aboard
@@ -43,19 +54,42 @@ pub fn Manifest.new(aboard: Liters, stops: [Stop]) -> Manifest {
   Manifest { aboard, stops: shared }
 }
 
-// The stop that a delivery at this site would be, if the run has one there still to make.
-pub fn Manifest.next_stop_at(self, site_id: Int) -> Int? {
-  @stops.find_where(stop => stop.site_id == site_id and not stop.is_done)
+fn Stop.time_from(self, at: Moment) -> Duration { max(@arrives_at - at, at - @arrives_at) }
+
+// The stop that a delivery would be, if the run has one at its site still to make. That's the next
+// one that's ahead of the driver, unless an earlier one is nearer to the delivery's time.
+pub fn Manifest.stop_for(self, site_id: Int, at: Moment) -> Int? {
+  claim (result is none) == @stops.all(stop => stop.site_id != site_id or stop.is_done)
+  claim if result is some(position) {
+    @stops.get(position) is some(stop) and stop.site_id == site_id and not stop.is_done
+  }
+
+  var nearest: Int? = none
+  for position, stop in @stops {
+    if stop.site_id != site_id or stop.is_done { continue }
+    if nearest is not some(other) or stop.time_from(at) < @stops[other].time_from(at) {
+      nearest = position
+    }
+
+    if is_ahead(@stops, position) { break }
+  }
+
+  nearest
 }
 
 // A driver may pump more than was scheduled, or stop at a site that wasn't. Returns none if that
 // much isn't aboard.
-pub fn Manifest.after_delivery(self, site_id: Int, liters: PositiveLiters) -> Manifest? {
+pub fn Manifest.after_delivery(
+  self,
+  site_id: Int,
+  liters: PositiveLiters,
+  at: Moment,
+) -> Manifest? {
   claim (result is none) == (liters > @aboard)
   claim if result is some(after) { after.aboard == @aboard - liters }
 
   // The other stops keep all that they were promised, as far as the rest of the fuel goes.
-  spec made = if @next_stop_at(site_id) is some(position) { @stops[position].liters } else { 0 }
+  spec made = if @stop_for(site_id, at) is some(position) { @stops[position].liters } else { 0 }
   claim if result is some(after) {
     after.stops.sum(stop => stop.owed())
       == min(@stops.sum(stop => stop.owed()) - made, after.aboard)
@@ -63,6 +97,6 @@ pub fn Manifest.after_delivery(self, site_id: Int, liters: PositiveLiters) -> Ma
 
   if liters > @aboard { return none }
   var stops = copy @stops
-  if @next_stop_at(site_id) is some(position) { stops[position].is_done = true }
+  if @stop_for(site_id, at) is some(position) { stops[position].is_done = true }
   Manifest(@aboard - liters, stops)
 }

@@ -10,10 +10,7 @@ pub data Outlook { arrivals: List<Arrival>, back_at: Seconds }
 
 // Returns none if the run is too far behind to count on.
 pub fn outlook(stops: [Stop], returns_at: Moment, now: Seconds) -> Outlook? {
-  // A stop that the driver has gone past may never be made.
-  next = stops.find_last_where(stop => stop.is_done).map(at => at + 1) else 0
-  ahead = stops[next..].filter(stop => stop.liters > 0)
-
+  ahead = manifests.ahead(stops)
   due_at = ahead.first()?.arrives_at else returns_at
   delay = max(now - due_at.seconds(), 0)
   if delay > max_delay { return none }
