@@ -1045,6 +1045,34 @@ test "a late load or delivery puts off the tanker's later runs, which are then o
   })
 }
 
+test "a delivery that's none of a run's stops puts it off until it can drive on from there" {
+  with_server(() => {
+    plan_east_and_west()
+    _ = load(1, 200)
+
+    // West is two hours from East, where the run is due at 10:30.
+    wait_until(start_plus(1) + 50m)
+    _ = pump(1, 2, 50, start_plus(1) + 50m)
+    expect [1, 2, 3].map(timetable)
+      == ["09:00 12:50 14:10", "14:10 15:40 17:00", "17:00 18:30 19:50"]
+  })
+}
+
+test "a delivery after a run's last stop puts off its return, and the tanker's later runs" {
+  with_server(() => {
+    plan_east_and_west()
+    _ = load(1, 200)
+    wait_until(start_plus(5))
+    _ = pump(1, 1, 100, start_plus(1) + 40m)
+    _ = pump(1, 1, 50, start_plus(1) + 50m)
+    expect timetable(1) == "09:00 10:30 11:50"
+
+    _ = pump(1, 1, 50, start_plus(5))
+    expect [1, 2, 3].map(timetable)
+      == ["09:00 10:30 15:00", "15:00 16:30 17:50", "17:50 19:20 20:40"]
+  })
+}
+
 test "a late run puts off a newer plan's runs, and not those that it canceled" {
   with_server(() => {
     plan_east_and_west()
