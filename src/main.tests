@@ -14,6 +14,7 @@ import ./dispatch { RunRow, RunView }
 import ./forecast { Forecast }
 import ./history { Period, Report }
 import ./manifests { Stop }
+import ./places { Place }
 import ./plain_fuel
 import ./units
 
@@ -1360,6 +1361,40 @@ test "a new plan lists just the sites that run dry, whatever is on the road" (
       }
 
       plan_and_check(site_ids, is_in_service)
+    }
+  })
+}
+
+type Call = Int where 0 <= it <= 3
+
+test "wherever a driver delivers, the run has time to drive on from there" (
+  calls: [(HalfHours, Call); 5],
+) {
+  set_time_limit(2m)
+  with_server(() => {
+    // The run calls at the first two, and the others have fuel.
+    spots = [(1.0, 100), (2.0, 100), (-1.0, 900), (3.0, 900)].map(((hours_east, liters)) => {
+      longitude = an_hour_east * hours_east
+      (dipped_site("{hours_east}", longitude, liters), Place(0.0, longitude))
+    })
+
+    _ = (add_tanker(1000), make_plan(), load(1, 1000))
+    for (half_hours, call) in calls {
+      wait(30m * half_hours)
+      (site_id, place) = spots[call]
+      before = runs_where("")[0]
+      at = Moment.from_seconds(json.decode<Moment>(pump(1, site_id, 10).json_at("at")).seconds())
+
+      after = runs_where("")[0]
+      (ahead, back_at) = still_to_come(after, Moment.epoch()) else panic("it isn't due yet")
+      next = ahead.first().map(stop => spots[stop.site_id - 1].1) else Place(0.0, 0.0)
+      to_spare = (ahead.first()?.arrives_at else back_at) - at - 1s * place.drive_to(next, 40)
+      expect to_spare >= 0s
+
+      // Nor does a call that's none of its stops put it off any more than that.
+      if before.stops.all(stop => stop.is_done or stop.site_id != site_id) {
+        expect to_spare == 0s or back_at == before.run.value.returns_at
+      }
     }
   })
 }
