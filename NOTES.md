@@ -67,6 +67,8 @@
   that was being made at the time. Each moves as a whole, only until the run before it is back, and
   even past the plan's end. Lateness is then measured from the new times. Nothing moves earlier.
 - A driver may load a tanker's runs out of order. A run that was skipped keeps its times.
+- A delivery that's none of a run's remaining stops puts the run off until there's time to drive from
+  there to its next stop, or to its depot.
 - If a run has several stops at a site, a delivery is the next one that's ahead of the driver, unless
   one that was gone past or cut to nothing is nearer to its time.
 - A delivery on a run is refused unless the run is underway and has that much left.

@@ -10,6 +10,8 @@ import server/verbs { Verbs }
 import ./access { Driver, Paging }
 import ./manifests { Manifest, Stop }
 import ./runs { loading_time, stop_time }
+import ./sites
+import ./tankers
 import ./units { PositiveLiters }
 
 pub fn add_routes(edit router: http.Router<Text>) {
@@ -180,6 +182,18 @@ fn load(driver: Driver, edit tx: Tx, id: Int, loaded: Loaded) -> RunView {
   find(edit tx, id)
 }
 
+// How late a tanker is for its next stop, or back at its depot, if it leaves this site at `at`.
+fn detour_delay(edit tx: Tx, run: RunRow, left: Manifest, site_id: Int, at: Moment) -> Duration {
+  tanker = row.required(tx.find<tankers.Tanker>(access.tankers(), run.tanker_id)).details
+  (next, due_at) = match manifests.ahead(left.stops).first() {
+    some(stop) => (sites.place_of(edit tx, stop.site_id), stop.arrives_at)
+    none => (tanker.depot(), run.returns_at)
+  }
+
+  drive = sites.place_of(edit tx, site_id).drive_to(next, tanker.speed_kmh)
+  overrun(due_at, 0, at + Duration.from_seconds(drive))
+}
+
 // Call this before the delivery itself is saved.
 pub fn take_from_run(
   driver: Driver,
@@ -201,9 +215,11 @@ pub fn take_from_run(
     code: "not_aboard",
   )
 
-  delay = manifest.stop_for(site_id, at)
-      .map(position => overrun(manifest.stops[position].arrives_at, stop_time, at))
-    else 0s
+  delay = match manifest.stop_for(site_id, at) {
+    some(position) => overrun(manifest.stops[position].arrives_at, stop_time, at)
+    none => detour_delay(edit tx, before.run.value, after, site_id, at)
+  }
+
   save_progress(driver, edit tx, before, after, delay)
 }
 

@@ -13,7 +13,6 @@ import ./itineraries { Trip }
 import ./links { Network }
 import ./manifests
 import ./needs { Arrival, Horizon, Need }
-import ./places { Place }
 import ./planner { Plan }
 import ./runs
 import ./sites { Site }
@@ -58,10 +57,9 @@ fn need_of(site: Site, network: Network) -> Need {
   claim result.dry_at == site.forecast.estimate.earliest_dry
   claim result.importance == network.importance(site.id)
 
-  place = Place(site.details.latitude, site.details.longitude)
   Need(
     site.id,
-    place,
+    site.details.place(),
     network.importance(site.id),
     site.details.tank_liters,
     site.forecast.estimate,
@@ -90,7 +88,7 @@ fn Situation.plan(self, horizon: Horizon) -> Plan {
     fleet.push(runs.Tanker {
       id: tanker.id,
       capacity: tanker.capacity_liters,
-      depot: Place(tanker.details.depot_latitude, tanker.details.depot_longitude),
+      depot: tanker.details.depot(),
       speed: tanker.details.speed_kmh,
       free_at,
     })

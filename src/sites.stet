@@ -5,11 +5,13 @@ import json { Json }
 import sql { Row }
 import server/db { Page, Tx }
 import server/http { Created }
+import server/row
 import server/row_ids { Id }
 import server/verbs { Verbs }
 import ./access { Driver, Operator, Paging, Sites }
 import ./forecast { Forecast }
 import ./fuel
+import ./places { Place }
 import ./units { BurnRate, Latitude, Liters, LitersPerHour, Longitude, Name, PositiveLiters }
 
 pub fn add_routes(edit router: http.Router<Text>) {
@@ -31,11 +33,18 @@ pub data Details {
 
 Details is Json
 
+pub fn Details.place(self) -> Place { Place(@latitude, @longitude) }
+
 pub data Site { id: Int, details: Details, forecast: Forecast }
 pub Site is Row
 
 pub fn rows() -> sql.Rows<Site> {
   "select site.*, forecast.* from {access.sites()} join {access.forecasts()} on site_id = id"
+}
+
+// The site has to exist.
+pub fn place_of(edit tx: Tx, id: Int) -> Place {
+  row.required(tx.find<Editable>(access.sites(), id)).details.place()
 }
 
 data SiteView is Json {

@@ -9,6 +9,7 @@ import server/row
 import server/row_ids { Id }
 import server/verbs { Verbs }
 import ./access { Driver, Operator, Paging, Tankers }
+import ./places { Place }
 import ./units { Latitude, Longitude, Name, PositiveLiters, Speed }
 
 pub fn add_routes(edit router: http.Router<Text>) {
@@ -27,6 +28,8 @@ pub data Details {
 }
 
 Details is Json
+
+pub fn Details.depot(self) -> Place { Place(@depot_latitude, @depot_longitude) }
 
 data NewTanker is Json { capacity_liters: PositiveLiters, details: Flat<Details> }
 
