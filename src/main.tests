@@ -8,7 +8,7 @@ import time
 import server/access_test { Customer }
 import server/db { Schema }
 import server/request_search
-import server/scenarios { Reply, TestClient, anonymous, as_user, kill, start, wait }
+import server/scenarios { Reply, TestClient, anonymous, as_user, kill, set_peer, start, wait }
 import server/test_db
 import ./dispatch { RunRow, RunView }
 import ./forecast { Forecast }
@@ -1000,6 +1000,45 @@ test "a tanker that's loaded during planning isn't booked twice" {
       status => admin().get("/runs?status={status}").int_at("items.size")
     )
     expect standing == 1
+  })
+}
+
+// Makes a plan, which is held up after this many calls to the database while `meanwhile` runs.
+fn held_plan(calls: Int, meanwhile: concurrent fn()) -> Reply {
+  set_peer("sql", :slow(1s))
+  (plan, _) = tasks.all(make_plan, () => {
+    wait(1s * calls + 100ms)
+    set_peer("sql", :ok)
+    meanwhile()
+  })
+
+  plan
+}
+
+// By then a plan has begun to read, and hasn't begun to save.
+const while_reading = 4
+
+test "a slow plan doesn't replace one that knew more" {
+  with_server(() => {
+    plan_two_stops()
+    slow = held_plan(while_reading, () => {
+      expect dip(1, 1000).status() == 201 and make_plan().status() == 201
+    })
+
+    expect slow.status() == 409 and slow.text_at("code") == "plan_overtaken"
+    expect admin().get("/plans/latest").text_at("runs.0.status") == "planned"
+  })
+}
+
+test "a plan is refused if a whole run was reported while it was being made" {
+  with_server(() => {
+    plan_two_stops()
+    slow = held_plan(while_reading, () => {
+      _ = (load(1, 1000), pump(1, 1, 500), pump(1, 2, 500))
+      expect admin().post("/runs/1/finish", "").status() == 200
+    })
+
+    expect slow.status() == 409 and slow.text_at("code") == "fleet_changed"
   })
 }
 
