@@ -1004,15 +1004,13 @@ test "a tanker that's loaded during planning isn't booked twice" {
 }
 
 // Makes a plan, which is held up after this many calls to the database while `meanwhile` runs.
-fn held_plan(calls: Int, meanwhile: concurrent fn()) -> Reply {
+fn held_plan<T: Owned>(calls: Int, meanwhile: concurrent fn() -> T) -> (Reply, T) {
   set_peer("sql", :slow(1s))
-  (plan, _) = tasks.all(make_plan, () => {
+  tasks.all(make_plan, () => {
     wait(1s * calls + 100ms)
     set_peer("sql", :ok)
     meanwhile()
   })
-
-  plan
 }
 
 // By then a plan has begun to read, and hasn't begun to save.
@@ -1021,7 +1019,7 @@ const while_reading = 4
 test "a slow plan doesn't replace one that knew more" {
   with_server(() => {
     plan_two_stops()
-    slow = held_plan(while_reading, () => {
+    (slow, _) = held_plan(while_reading, () => {
       expect dip(1, 1000).status() == 201 and make_plan().status() == 201
     })
 
@@ -1033,12 +1031,83 @@ test "a slow plan doesn't replace one that knew more" {
 test "a plan is refused if a whole run was reported while it was being made" {
   with_server(() => {
     plan_two_stops()
-    slow = held_plan(while_reading, () => {
+    (slow, _) = held_plan(while_reading, () => {
       _ = (load(1, 1000), pump(1, 1, 500), pump(1, 2, 500))
       expect admin().post("/runs/1/finish", "").status() == 200
     })
 
     expect slow.status() == 409 and slow.text_at("code") == "fleet_changed"
+  })
+}
+
+type Calls = Int where 0 <= it <= 17  // A plan makes about that many.
+type Act = fill_ridge | fill_ford | plan | drive_a_run
+
+// Does it, and returns the id of the plan that it made or drove from, if any. `low` has the sites
+// that need fuel.
+fn Act.perform(self, edit low: List<Int>) -> Int? {
+  match self {
+    :fill_ridge | :fill_ford => {
+      site_id = if self is :fill_ridge { 1 } else { 2 }
+      expect dip(site_id, 1000).status() == 201
+      low.retain(id => id != site_id)
+      none
+    }
+    :plan => {
+      plan = make_plan()
+      expect [201, 409].has(plan.status())
+      if plan.status() == 201 { plan.int_at("id") } else { none }
+    }
+    :drive_a_run => {
+      view = try runs_where("status=planned").first()
+      run = view.run.value
+      if load(run.id, run.loaded_liters).status() == 409 { return none }
+      for stop in view.stops {
+        expect pump(run.id, stop.site_id, stop.liters).status() == 201
+        low.retain(id => id != stop.site_id)
+      }
+
+      expect admin().post("/runs/{run.id}/finish", "").status() == 200
+      run.plan_id
+    }
+  }
+}
+
+data AfterAct { plan_id: Int?, low: List<Int> }
+
+// The first is from before any of them.
+fn perform_all(acts: [Act]) -> List<AfterAct> {
+  var low: List<Int> = [1, 2]
+  var states: List<AfterAct> = [AfterAct { plan_id: none, low }]
+  for act in acts {
+    plan_id = act.perform(edit low)
+    states.push(AfterAct { plan_id, low })
+  }
+
+  states
+}
+
+test "wherever a plan is held up, it knows all that the plans and runs before it did" (
+  calls: Calls,
+  acts: [Act; 3],
+) {
+  set_time_limit(2m)
+  with_server(() => {
+    plan_two_stops()
+    (held, states) = held_plan(calls, () => perform_all(acts))
+
+    if held.status() == 409 {
+      // Readings alone never stop a plan, and nor do other plans alone.
+      expect states.any(state => state.plan_id is not none)
+      expect states.any(state => state.low != [1, 2])
+      return
+    }
+
+    last_before =
+      states.find_last_where(state => state.plan_id is some(id) and id < held.int_at("id"))
+    planned = json.decode<List<RunView>>(held.json_at("runs"))
+    visited = planned.flat_map(run => run.stops.map(stop => stop.site_id)).sorted()
+    expect states[(last_before else 0)..].any(state => state.low == visited)
   })
 }
 
