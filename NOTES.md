@@ -58,7 +58,7 @@
 - A site is sent enough to last 6 hours past the plan's end, if that fits, and a run's spare room then
   fills tanks further. Amounts assume the least fuel, so a tank may take less than was scheduled.
 - A new plan cancels every run that hasn't been loaded. It gets 409 if a run was loaded or finished
-  while it was being made.
+  while it was being made, or if another plan was saved in that time and any of the data has changed.
 - A new plan counts on the stops ahead of a run that's underway, unless the run is over an hour behind
   or its tanker is out of service. Then it uses neither those stops nor that tanker.
 - A short load, or a delivery that leaves too little, cuts the run's remaining stops in proportion. A

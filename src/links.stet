@@ -51,8 +51,12 @@ fn Network.new(take site_ids: List<Int>, links: [Link]) -> Network {
 pub fn load(edit tx: Tx) -> Network {
   Network(
     tx.all<Int>("select id from {access.sites()} order by id"),
-    tx.all<Link>("select * from {access.links()}"),
+    tx.all<Link>("select * from {access.links()} order by site_id, uplink_id"),
   )
+}
+
+pub fn Network.is_same_as(self, other: Network) -> Bool {
+  @site_ids == other.site_ids and @relays.is_same_as(other.relays)
 }
 
 fn number_of(numbers: Map<Int, Int>, site_id: Int) -> Int {

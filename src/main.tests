@@ -1017,10 +1017,17 @@ fn held_plan<T: Owned>(calls: Int, meanwhile: concurrent fn() -> T) -> (Reply, T
 const while_reading = 4
 
 test "a slow plan doesn't replace one that knew more" {
+  news = each("reading", "link", "tanker")
   with_server(() => {
     plan_two_stops()
     (slow, _) = held_plan(while_reading, () => {
-      expect dip(1, 1000).status() == 201 and make_plan().status() == 201
+      told = match news {
+        "reading" => dip(1, 1000)
+        "link" => relay(1, [2])
+        else => admin().patch("/tankers/1", `{"speed_kmh":25}`)
+      }
+
+      expect told.status() < 300 and make_plan().status() == 201
     })
 
     expect slow.status() == 409 and slow.text_at("code") == "plan_overtaken"
@@ -1040,7 +1047,7 @@ test "a plan is refused if a whole run was reported while it was being made" {
   })
 }
 
-type Calls = Int where 0 <= it <= 17  // A plan makes about that many.
+type Calls = Int where 0 <= it <= 19  // A plan makes about that many.
 type Act = fill_ridge | fill_ford | plan | drive_a_run
 
 // Does it, and returns the id of the plan that it made or drove from, if any. `low` has the sites

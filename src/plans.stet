@@ -52,6 +52,13 @@ fn read_situation(edit tx: Tx) -> Situation {
   }
 }
 
+fn Situation.is_same_as(self, other: Situation) -> Bool {
+  @sites == other.sites
+    and @network.is_same_as(other.network)
+    and @tankers == other.tankers
+    and @underway == other.underway
+}
+
 fn need_of(site: Site, network: Network) -> Need {
   // Urgency uses the earliest dry time, and the importance of this very site.
   claim result.dry_at == site.forecast.estimate.earliest_dry
@@ -97,21 +104,26 @@ fn Situation.plan(self, horizon: Horizon) -> Plan {
   planner.plan(@sites.map(site => need_of(site, @network)), fleet, promised, horizon)
 }
 
-fn ids_of(found: [RunView]) -> List<Int> { found.map(each => each.run.value.id) }
+// How far the plans and runs have got. Each count only ever goes up.
+data Progress is Row { plans: Int, runs_loaded: Int, runs_finished: Int }
 
-type Draft { plan: Plan, horizon: Horizon, underway_ids: List<Int> }
+fn read_progress(edit tx: Tx) -> Progress {
+  row.required(tx.one<Progress>("""
+    select (select count(*) from {access.plans()}) as plans, count(*) as runs_loaded,
+      count(*) filter (where status = 'finished') as runs_finished
+    from {access.runs()} where status in ('underway', 'finished')
+    """))
+}
+
+type Draft { plan: Plan, horizon: Horizon, situation: Situation, progress: Progress }
 
 // This comes before the transaction that saves it, since a large plan takes seconds, and drivers go
 // on reporting meanwhile.
 fn draft_plan(_: Operator, take _key: http.CallKey, request: http.Request, new: NewPlan) -> Draft {
-  situation = db.snapshot(tx => read_situation(edit tx))
+  (situation, progress) = db.snapshot(tx => (read_situation(edit tx), read_progress(edit tx)))
   now = Clock.now().seconds()
   horizon = Horizon { now, end: now + new.hours * hour }
-  Draft {
-    plan: request.compute(() => situation.plan(horizon)),
-    horizon,
-    underway_ids: ids_of(situation.underway),
-  }
+  Draft { plan: request.compute(() => situation.plan(horizon)), horizon, situation, progress }
 }
 
 // ## Saving
@@ -123,13 +135,21 @@ Unreached is Json { writes_null = true }
 
 data UnreachedRow is Row { plan_id: Int, site: Unreached }
 
-fn save_plan(operator: Operator, edit tx: Tx, draft: Draft) -> Created<PlanView> {
-  // The draft would book a tanker that has since left, or count on stops that were given up.
-  on_the_road = dispatch.runs_underway(edit tx)
-  if ids_of(on_the_road) != draft.underway_ids {
+fn Draft.check_not_overtaken(self, edit tx: Tx) {
+  // It would book a tanker that has since left, or count on stops that were given up.
+  now = read_progress(edit tx)
+  if now.runs_loaded != @progress.runs_loaded or now.runs_finished != @progress.runs_finished {
     fail error.conflict("a run began or ended during planning, so ask again", code: "fleet_changed")
   }
 
+  // It would replace a plan that may know more than it does.
+  if now.plans != @progress.plans and not read_situation(edit tx).is_same_as(@situation) {
+    fail error.conflict("another plan was saved during planning", code: "plan_overtaken")
+  }
+}
+
+fn save_plan(operator: Operator, edit tx: Tx, draft: Draft) -> Created<PlanView> {
+  draft.check_not_overtaken(edit tx)
   tx.execute(
     "update {access.runs_to_plan(operator)} set status = 'canceled' where status = 'planned'"
   )
@@ -146,7 +166,7 @@ fn save_plan(operator: Operator, edit tx: Tx, draft: Draft) -> Created<PlanView>
   }
 
   // A late delivery may have put off a tanker's return since the draft was begun.
-  for out in on_the_road {
+  for out in dispatch.runs_underway(edit tx) {
     dispatch.put_off_runs_after(operator.caller, edit tx, out.run.value)
   }
 

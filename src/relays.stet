@@ -27,6 +27,11 @@ pub fn Relays.new(tower_count: Size, links: [(Int, Int)]) -> Relays {
   }
 }
 
+// The links have to have been given in the same order.
+pub fn Relays.is_same_as(self, other: Relays) -> Bool {
+  @downstream.to_lists() == other.downstream.to_lists()
+}
+
 // The tower itself, and all that relay through it, however many hops away.
 pub fn Relays.served_by(self, tower: Size) -> List<u32> {
   require tower < @downstream.node_count
