@@ -272,6 +272,26 @@ test "a tanker isn't left idle if it could save a site, or reach one that no fue
   }
 }
 
+test "a site only waits beside an idle tanker if the trip would take longer than it saves" (
+  drawn: Drawn,
+) {
+  outage = drawn.outage()
+  found = outage.plan_for(outage.ids())
+  for id in outage.ids() {
+    (dry_at, next_at) = outage.first_dark(id, [])
+    if dry_at >= one_day.end { continue }
+    fuel_at = (found.visits_to(id).map(each => each.at) + [next_at else one_day.end]).sorted()[0]
+    for tanker_id, direct_at in outage.direct_arrivals(id) {
+      if not found.itineraries[tanker_id].trips.is_empty() { continue }
+      if direct_at <= dry_at { expect fuel_at <= dry_at }
+
+      // The trip is its loading and the drive each way, and what it saves counts for each tower.
+      trip = 2 * (direct_at - outage.tankers[tanker_id].free_at()) - 30 * minute
+      expect (fuel_at - max(direct_at, dry_at)) * outage.sites[id].towers <= trip
+    }
+  }
+}
+
 // ## Urgency
 // These plan for the most urgent sites alone, and see what those lose once the others are added.
 
