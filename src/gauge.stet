@@ -65,6 +65,8 @@ spec fn Gauge.allows(self, level: Int) -> Bool { @low.drops <= level <= @high.dr
 pub fn Gauge.run(edit self, until: Seconds, flows: Flows) {
   require until >= @at
 
+  claim @at == until
+
   // If the range held the true level, and the true flow is among `flows`, it still holds it.
   claim every level: Int, flow: Int {
     if (old self).allows(level) and flows.slowest <= flow <= flows.fastest {
@@ -83,6 +85,8 @@ pub fn Gauge.run(edit self, until: Seconds, flows: Flows) {
 // Lets time pass while the generator is off.
 pub fn Gauge.rest(edit self, until: Seconds) {
   require until >= @at
+
+  claim @at == until and every level: Int { @allows(level) == (old self).allows(level) }
 
   @at = until
 }
@@ -110,6 +114,7 @@ pub fn Gauge.dip(edit self, liters: Liters) {
 
 pub fn Gauge.estimate(self, flows: Flows) -> Estimate {
   claim result.least == @low.drops and result.most == @high.drops
+  claim result.as_of == @at and result.flows == flows
   claim result.earliest_dry <= result.latest_dry
 
   // A tank that still has fuel runs dry between the two times.

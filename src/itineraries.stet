@@ -160,7 +160,7 @@ fn keep_better(edit best: Slot?, candidate: Slot?) {
 pub fn Itinerary.best_slot(self, need: Need, horizon: Horizon) -> Slot? {
   claim if result is some(slot) { @has_room_for(slot) }
 
-  // The stop is due before the site runs dry, or if it's late already, as soon as it can be made.
+  // The stop is due before the site runs dry, or if it's late already, when the slot has it arrive.
   claim if result is some(slot) {
     slot.stop.site_id == need.site_id
       and identical(slot.stop.place, need.place)
@@ -299,6 +299,18 @@ pub spec fn Trip.makes(self, position: Int, arrival: Arrival) -> Bool {
     and @soonest.arrivals.get(position) == arrival.at
 }
 
+pub spec fn liters_to(site_id: Int, arrivals: [Arrival]) -> Int {
+  arrivals.sum(each => if each.site_id == site_id { each.liters } else { 0 })
+}
+
+pub spec fn Itinerary.liters_to(self, site_id: Int) -> Int {
+  @trips.sum(trip => trip.run.stops.sum(stop => if stop.site_id == site_id {
+    stop.liters
+  } else {
+    0
+  }))
+}
+
 pub fn Itinerary.arrivals(self) -> List<Arrival> {
   // There's one for each stop, and no other.
   claim result.size == @trips.sum(trip => trip.run.stops.size)
@@ -309,6 +321,9 @@ pub fn Itinerary.arrivals(self) -> List<Arrival> {
   claim every arrival in result {
     any trip in @trips, position in 0..trip.run.stops.size { trip.makes(position, arrival) }
   }
+
+  // So no stop's fuel is counted twice.
+  claim every site_id: Int { liters_to(site_id, result) == @liters_to(site_id) }
 
   var found = List<Arrival>()
   for trip in @trips {

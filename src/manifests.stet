@@ -11,6 +11,10 @@ fn Stop.owed(self) -> Liters {
   if @is_done { 0 } else { @liters }
 }
 
+spec fn Stop.is_cut_from(self, before: Stop) -> Bool {
+  @liters <= before.liters and Stop { ..self, liters: before.liters } == before
+}
+
 // A stop that the driver has gone past may never be made, and nor may one that was cut to nothing.
 fn is_ahead(stops: [Stop], position: Size) -> Bool {
   stops[position].liters > 0 and stops[position..].all(stop => not stop.is_done)
@@ -34,11 +38,16 @@ pub fn Manifest.new(aboard: Liters, stops: [Stop]) -> Manifest {
   // No more is cut than has to be.
   claim result.stops.sum(stop => stop.owed()) == min(stops.sum(stop => stop.owed()), aboard)
 
+  // A stop is only ever cut: none gains what another loses, or changes in any other way.
+  claim every at, stop in result.stops { stop.is_cut_from(stops[at]) }
+
   var owed = stops.sum(stop => stop.owed())
   var left = min(owed, aboard), shared = List<Stop>()
   for at, stop in stops {
     invariant owed == stops[at..].sum(each => each.owed()) and 0 <= left <= owed
     invariant shared.sum(each => each.owed()) + left == min(stops.sum(each => each.owed()), aboard)
+
+    invariant shared.size == at and every i, each in shared { each.is_cut_from(stops[i]) }
 
     if stop.owed() == 0 {
       shared.push(stop)
@@ -93,6 +102,16 @@ pub fn Manifest.after_delivery(
   claim if result is some(after) {
     after.stops.sum(stop => stop.owed())
       == min(@stops.sum(stop => stop.owed()) - made, after.aboard)
+  }
+
+  // That stop is ticked off, and the others are only ever cut.
+  claim if result is some(after) {
+    after.stops.size == @stops.size and every i, stop in @stops {
+      after.stops[i].is_cut_from(Stop {
+        ..stop,
+        is_done: stop.is_done or @stop_for(site_id, at) == i,
+      })
+    }
   }
 
   if liters > @aboard { return none }

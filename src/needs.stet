@@ -49,6 +49,13 @@ pub proof fn urgency_follows_time_and_towers(a: Need, b: Need, horizon: Horizon)
   require a.dry_at <= b.dry_at and a.importance >= b.importance
 
   claim a.urgency(horizon) >= b.urgency(horizon)
+
+  // Each of them counts, for a site that runs dry within the plan.
+  claim if horizon.now <= a.dry_at < horizon.end
+      and b.importance > 0
+      and (a.dry_at < b.dry_at or a.importance > b.importance) {
+    a.urgency(horizon) > b.urgency(horizon)
+  }
 }
 
 fn Need.lasts(self, liters: Liters) -> Seconds { liters * drops_per_liter / @flow }

@@ -1,6 +1,6 @@
 // Sends the tankers where they keep the most service running. The most urgent site is booked first,
 // and nothing that's booked after it may make it late. That's a good plan, but not always the best.
-import ./itineraries { Itinerary, Slot }
+import ./itineraries { Itinerary, Slot, liters_to }
 import ./needs { Arrival, Horizon, Need, Shortfall }
 import ./runs { Tanker }
 
@@ -47,6 +47,12 @@ fn all_arrivals(booked: [Itinerary], promised: [Arrival]) -> List<Arrival> {
 
   claim result.size
     == promised.size + booked.sum(itinerary => itinerary.trips.sum(trip => trip.run.stops.size))
+
+  // Nor is any of it counted twice.
+  claim every site_id: Int {
+    liters_to(site_id, result)
+      == liters_to(site_id, promised) + booked.sum(itinerary => itinerary.liters_to(site_id))
+  }
 
   promised + booked.flat_map(itinerary => itinerary.arrivals())
 }
