@@ -5,6 +5,23 @@
   site is ranked afresh after each load that's booked for it or on the road, by when it would then run
   dry. So a hub's second visit can give way to a lone tower that by then has more service to lose, and
   the hub is listed as unreached. Booking all of the hub's visits first would lose more service in all.
+- Should a late finish put off the tanker's later runs? Today only loads and deliveries do, since a
+  driver may report the finish long after getting back. So if a run that's due back at 11:50 is finished
+  at 15:00, the next still shows 11:50 until it's loaded.
+- Should going back to a missed stop delay a run by less? Today the run is put off by all of that stop's
+  lateness, which can be hours more than the drive back takes. It could be put off by just that drive.
+- Should a stop be moved to another tanker to make room? Today it never is. So a hub can take the only
+  tanker that could save a second site, which is then listed, while another tanker that could have
+  saved the hub stays idle. Trying such swaps would save more sites, and make planning slower.
+- Should an idle tanker always go if it would shorten a blackout? Today, where other fuel is coming, it
+  needn't go unless it's in time, or saves more tower time than its trip takes. So it stays free for
+  other sites, but a lone tower may wait for up to the length of that trip.
+- Should taking a tanker out of service cancel its planned runs? Today they stand, and can be loaded,
+  until the next plan.
+- Should a burn sample be left out if the tank may have run dry partway through it? Today the logs are
+  believed. If they have a generator running while it was dry, and the driver refills it without dipping
+  first, the learned rate is too low and the earliest dry time too late. Leaving those samples out would
+  also lose true ones, from generators that burn less than was thought.
 
 ## Rules that must always hold
 1. A tanker is never scheduled to deliver more liters than it loaded, or to load more than it holds.
@@ -42,7 +59,7 @@
 - A sample that ends with an empty tank can only raise the rate. One in which fuel appears from
   nowhere, or whose rate is outside 0.1 to 1,000 liters an hour, is left out.
 - A forecast that an older build saved may count corrected readings, or miss runs from before the last
-  50 readings, until the site's next report or log.
+  50 readings, until the site's next report, log or `PATCH`, which may be empty.
 - A site with grid power is left out of plans, but still counts as a dependent. Its estimate goes on
   falling unless that time is logged with a load of 0.
 
@@ -52,7 +69,7 @@
   For a later visit, the dry time counts the fuel that's booked or on the road.
 - A tower with several uplinks counts toward each of them.
 - A site that can't be reached in time is listed, and a tanker is still sent if one can get there
-  within the plan's hours.
+  within the plan's hours, and before any fuel that's on the road. An open question gives the exception.
 - A drive is 1.3 times the straight line, at the tanker's speed. Loading takes 30 minutes and a stop
   20. Depots never run out, and drivers never rest.
 - A site is sent enough to last 6 hours past the plan's end, if that fits, and a run's spare room then
