@@ -463,6 +463,68 @@ test "a site's forecast is that of its history without the corrected readings" (
   })
 }
 
+// ## Tanks that ran dry
+
+// It's rated at 10 liters an hour. Each time is in hours from the scene's start.
+fn site_with(
+  name: Str,
+  readings: [(Int, Int)],
+  loads: [(Int, Int, Int)] = [(-160, 0, 100)],
+) -> Int {
+  id = admin().post("/sites", site_json(name).replace(":8", ":10")).int_at("id")
+  for (from, until, load) in loads { expect log_hours(id, from, until, load).status() == 201 }
+  for (hours, liters) in readings { expect dip(id, liters, start_plus(hours)).status() == 201 }
+  id
+}
+
+fn rates_with_delivery(id: Int, liters: Int, at: Moment) -> Text {
+  expect deliver(id, liters, at).status() == 201
+  burn_rates(id)
+}
+
+const as_rated: Str = "7.50 to 12.50 from 0"
+
+test "a generator that ran dry isn't taken to burn less, and its differences stay on record" {
+  with_server(() => {
+    id = site_with("Ridge", [(-160, 200), (-80, 200), (0, 200)])
+    recorded = readings_of(id)
+    _ = deliver(id, 400, start_plus(-100))
+    expect rates_with_delivery(id, 400, start_plus(-20)) == as_rated
+    expect site(id).text_at("earliest_dry_at") == "{start_plus(16)}"
+    expect readings_of(id) == recorded
+  })
+}
+
+test "a tank didn't run dry if 5% was left at the delivery" {
+  (left, rates) = each((250, "9.00 to 11.00 from 1"), (249, as_rated))
+  with_server(() => {
+    id = site_with("Ridge", [(-80, 650), (0, left)])
+    expect rates_with_delivery(id, 400, start_plus(-20)) == rates
+  })
+}
+
+test "a sample stands if its tank was refilled in the first tenth of its running" {
+  (late, rates) = each((0s, "8.10 to 11.00 from 1"), (1s, as_rated))
+  with_server(() => {
+    id = site_with("Ridge", [(-80, 0), (0, 280)])
+    expect rates_with_delivery(id, 1000, start_plus(-72) + late) == rates
+  })
+}
+
+test "what was left at a delivery goes by the loads" {
+  with_server(() => {
+    id = site_with("Ridge", [(-80, 300), (0, 260)], loads: [(-80, -20, 20), (-20, 0, 100)])
+    expect rates_with_delivery(id, 400, start_plus(-20)) == "9.00 to 11.00 from 1"
+  })
+}
+
+test "a tank that may have run dry can still show a faster burn" {
+  with_server(() => {
+    id = site_with("Ridge", [(-80, 900), (0, 700)])
+    expect rates_with_delivery(id, 1000, start_plus(-20)) == "9.00 to 16.50 from 1"
+  })
+}
+
 // ## Every change to a site's history
 // Each is made to the server and to the plain version, and the two have to go on agreeing.
 
