@@ -64,6 +64,36 @@ test "the range holds the true level of a simulated tank" (
   }
 }
 
+type Visit = dip | pump(Pumped) | dip_and_pump(Pumped) | pump_and_dip(Pumped)
+
+// A sample stands if its tank was only dry in the first tenth of its running. That takes up to 10%
+// off its rate, and the margin of 10% then brings it back to 99%.
+test "at a steady load, no dry spell makes the fastest rate over 1% too low" (
+  visits: List<(Hours, Visit)>,
+  load: TrueLoad,
+  rating: Rating,
+) {
+  var level = 100, now = 0, reports = [dipped(0, 100)] + List<Report>()
+  for (hours, visit) in visits {
+    now += hours
+    level = max(level - hours * load.liters_per_hour, 0)
+    if visit is :dip | :dip_and_pump(_) { reports.push(dipped(now, level)) }
+    if visit is :pump(liters) | :dip_and_pump(liters) | :pump_and_dip(liters) {
+      if level + liters <= 400 {
+        level += liters
+        reports.push(delivered(now, liters))
+      }
+    }
+
+    if visit is :pump_and_dip(_) { reports.push(dipped(now, level)) }
+
+    // The log has it running, whether or not it had fuel.
+    periods = [logged(0, now, load.percent)]
+    rates = of(periods, reports, 400, units.LitersPerHour.units(rating * 100), 0).rates
+    expect rates.fastest >= 9.9
+  }
+}
+
 // Four days of logs with a few gaps, and of reports that are mostly true.
 fn drawn_site(seed: u64) -> plain_fuel.Site {
   var rng = random.new(seed)

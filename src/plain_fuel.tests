@@ -71,6 +71,25 @@ fn Site.work_between(self, from: Moment, until: Moment) -> (Int, Int, Int) {
   (work, running, unlogged)
 }
 
+fn Site.delivered_between(self, from: Moment, until: Moment) -> Int {
+  @reports.sum(report => {
+    if report.fuel is :delivery(liters) and from < report.at < until { Int(liters) } else { 0 }
+  })
+}
+
+// The sample began with `liters` in the tank.
+fn Site.may_have_run_dry(self, from: Moment, until: Moment, liters: Int, burned: Int) -> Bool {
+  (work, running, _) = @work_between(from, until)
+  @reports.any(report => {
+    if not (report.fuel is :delivery(_) and from < report.at < until) { return false }
+    (work_before, running_before, _) = @work_between(from, report.at)
+
+    // This is in liters times `work`, so that nothing is rounded.
+    left = (liters + @delivered_between(from, report.at)) * work - burned * work_before
+    left * 20 < @tank * work and running_before * 10 > running
+  })
+}
+
 pub fn Site.rates(self) -> Rates {
   dips = @standing_reports().filter_map(report => match report.fuel {
     :reading(liters) => some((report.at, Int(liters)))
@@ -80,22 +99,20 @@ pub fn Site.rates(self) -> Rates {
   used = dips.last_items(50)
   var samples = List<(Int, Int)>(), start = used.first() else return @rates_from([])
   for (at, left) in used[1..] {
-    burned = start.1 - left + @reports.sum(report => {
-      if report.fuel is :delivery(liters) and start.0 < report.at < at { Int(liters) } else { 0 }
-    })
-
+    burned = start.1 - left + @delivered_between(start.0, at)
     (work, running, unlogged) = @work_between(start.0, at)
     is_sound = burned >= 0 and unlogged * 10 <= running
     is_long = running >= 6 * 3600 and burned * 20 >= @tank
 
     // A stretch that's only too short goes on to the next reading.
     if is_sound and not is_long and left > 0 { continue }
+    can_only_raise = left == 0 or @may_have_run_dry(start.0, at, start.1, burned)
     start = (at, left)
     if not (is_sound and is_long) { continue }
 
     (slowest, fastest) = (burned * liter / (work + unlogged * 400), (burned * liter).ceil_div(work))
     if slowest < 10 or fastest > 100_000 { continue }
-    if left > 0 or slowest > @rates_from(samples).fastest { samples.push((slowest, fastest)) }
+    if not can_only_raise or slowest > @rates_from(samples).fastest { samples.push((slowest, fastest)) }
   }
 
   @rates_from(samples)
