@@ -18,10 +18,11 @@
   other sites, but a lone tower may wait for up to the length of that trip.
 - Should taking a tanker out of service cancel its planned runs? Today they stand, and can be loaded,
   until the next plan.
-- Should a burn sample be left out if the tank may have run dry partway through it? Today the logs are
-  believed. If they have a generator running while it was dry, and the driver refills it without dipping
-  first, the learned rate is too low and the earliest dry time too late. Leaving those samples out would
-  also lose true ones, from generators that burn less than was thought.
+- Should a good sample outlast the 50 readings that are used? Today it doesn't, even if every sample
+  since was left out because the tank may have run dry. The rates then go back to the rated burn, which
+  may be lower.
+- Should a dip before pumping always keep a true sample? Today it doesn't if it comes too soon after the
+  last reading to end a sample. The sample then goes on past the delivery, and the usual rule judges it.
 
 ## Rules that must always hold
 1. A tanker is never scheduled to deliver more liters than it loaded, or to load more than it holds.
@@ -34,6 +35,8 @@
 7. A site's burn rates and sample count are those that it would have if its corrected readings had
    never been sent.
 8. A corrected reading and its difference stay on record.
+9. A sample in which the tank may have run dry never lowers the fastest burn rate that was known before
+   it.
 
 ## Other rules
 ### Reports
@@ -56,10 +59,10 @@
 - The burn rate spans the last three samples, give or take 10%. With one sample it spans the rated burn
   too, and with none it's the rated burn, give or take 25%. Only the last 50 readings are used,
   not counting those that were corrected.
-- A sample that ends with an empty tank can only raise the rate. One in which fuel appears from
-  nowhere, or whose rate is outside 0.1 to 1,000 liters an hour, is left out.
-- A forecast that an older build saved may count corrected readings, or miss runs from before the last
-  50 readings, until the site's next report, log or `PATCH`, which may be empty.
+- A sample in which fuel appears from nowhere, or whose rate is outside 0.1 to 1,000 liters an hour, is
+  left out.
+- A forecast that an older build saved may count corrected readings or a tank's dry time, or miss runs
+  from before the last 50 readings, until the site's next report, log or `PATCH`, which may be empty.
 - A site with grid power is left out of plans, but still counts as a dependent. Its estimate goes on
   falling unless that time is logged with a load of 0.
 

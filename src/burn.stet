@@ -22,11 +22,20 @@ const min_percent_of_tank = 5
 // With more unlogged time than this, beside the time that it ran, a stretch says too little.
 const max_percent_unlogged = 10
 
+// A tank may have run dry if it seems to have been lower than this before a delivery. That's let
+// pass if the delivery came so early in the running that a stop before it would hardly change the
+// rate.
+const low_percent_of_tank = 5
+const early_percent_of_running = 10
+
 // Only the latest count, so that the range follows a generator that's wearing out or was repaired.
 const samples_used = 3
 
 const rated_margin_percent = 25
 const learned_margin_percent = 10
+
+// How far a stretch had got, just before a delivery.
+type Refill { supplied: Int, work: Int, running: Seconds }
 
 // The time since an earlier reading.
 type Stretch {
@@ -34,10 +43,11 @@ type Stretch {
   work: Int = 0,  // Effort times seconds.
   running: Seconds = 0,
   unlogged: Seconds = 0,
+  refills: List<Refill> = [],
 }
 
 // The rates that would explain one stretch.
-type Sample { slowest: BurnRate, fastest: BurnRate }
+type Sample { slowest: BurnRate, fastest: BurnRate } where slowest <= fastest
 
 type Finding = measured(Sample) | too_short | unusable
 
@@ -52,7 +62,21 @@ fn Stretch.add(edit self, span: Span) {
     :off => {}
   }
 
-  if span.report is some(:delivery(liters)) { @supplied += liters }
+  if span.report is some(:delivery(liters)) {
+    @refills.push(Refill { supplied: @supplied, work: @work, running: @running })
+    @supplied += liters
+  }
+}
+
+// What was burned is shared out by the work. Liters are multiplied by the whole of that, so that
+// nothing is rounded, and over years of logs the product can be too large for an Int.
+fn Stretch.may_have_run_dry(self, left: Liters, tank: PositiveLiters) -> Bool {
+  (burned, work) = (i128(@supplied - left), i128(@work))
+  left == 0 or @refills.any(before => {
+    level = before.supplied * work - burned * before.work
+    level * 100 < tank * work * low_percent_of_tank
+      and before.running * 100 > @running * early_percent_of_running
+  })
 }
 
 fn Stretch.measure(self, left: Liters, tank: PositiveLiters) -> Finding {
@@ -93,20 +117,34 @@ fn rates_from(samples: [Sample], rated: BurnRate) -> Rates {
   with_margin(range.slowest, range.fastest, learned_margin_percent, latest.size)
 }
 
+// A generator that ran dry may have stood still for a while, whatever its logs say. So its sample
+// can show that it burns faster than was thought, but never slower.
+fn add_sample(edit samples: List<Sample>, sample: Sample, may_have_run_dry: Bool, rated: BurnRate) {
+  claim if may_have_run_dry {
+    rates_from(samples, rated).fastest >= rates_from(old samples, rated).fastest
+  }
+
+  // No sample is left out unless its tank may have run dry, and it isn't faster than was thought.
+  claim if not may_have_run_dry or sample.slowest > rates_from(old samples, rated).fastest {
+    samples == old samples + [sample]
+  }
+
+  if may_have_run_dry and sample.slowest <= rates_from(samples, rated).fastest { return }
+  samples.push(sample)
+}
+
 pub fn learn(spans: [Span], tank: PositiveLiters, rated: BurnRate) -> Rates {
   var samples = List<Sample>(), open: Stretch? = none
   for span in spans {
     if edit open is some(stretch) { stretch.add(span) }
     if span.report is not some(:reading(left)) { continue }
 
-    match open.map(stretch => stretch.measure(left, tank)) else :unusable {
-      :too_short => if left > 0 { continue }
-      :unusable => {}
-
-      // An empty tank may have been empty for a while. So it can show that the generator burns
-      // faster than was thought, but never slower.
-      :measured(sample) => if left > 0 or sample.slowest > rates_from(samples, rated).fastest {
-        samples.push(sample)
+    if open is some(stretch) {
+      match stretch.measure(left, tank) {
+        :too_short => if left > 0 { continue }
+        :unusable => {}
+        :measured(sample) =>
+          add_sample(edit samples, sample, stretch.may_have_run_dry(left, tank), rated)
       }
     }
 

@@ -55,6 +55,28 @@ test "an empty tank can only raise the rate" {
   expect learned_from([200, 0]) == "7.20 to 22.00 from 1"
 }
 
+test "any one of a sample's deliveries can show that the tank may have run dry" {
+  // It burns 10 liters an hour, and has 80 or 40 left at the second delivery of three.
+  (second_at, rates) = each((22, "7.20 to 11.00 from 1"), (26, as_rated))
+  refills = [delivered(5, 100), delivered(second_at, 300), delivered(35, 100)]
+  expect learned([logged(0, 40, 100)], [dipped(0, 200), dipped(40, 300)] + refills) == rates
+}
+
+test "a dip before pumping keeps a true sample, if that dip ends one" {
+  periods = [logged(0, 40, 100)]
+  refilled = [delivered(20, 400), dipped(40, 220)]
+  expect learned(periods, [dipped(0, 220)] + refilled) == as_rated
+  expect learned(periods, [dipped(0, 220), dipped(20, 20)] + refilled) == "9.00 to 11.00 from 2"
+  expect learned(periods, [dipped(16, 60), dipped(20, 20)] + refilled) == as_rated
+}
+
+test "one sample can span decades of the largest deliveries" {
+  refills = List.filled_by(240, i => delivered(1000 * (i + 1), 90_000))
+  reports = [dipped(0, 100_000), dipped(241_000, 10_000)] + refills
+  rates = learn(history.spans([logged(0, 241_000, 100)], reports), 100_000, 90)
+  expect rates == Rates { slowest: 81, fastest: 99, samples: 1 }
+}
+
 test "a rate that no generator has is left out" {
   reports = [dipped(0, 1000), delivered(1, 100_000), dipped(10, 900)]
   expect learned([logged(0, 10, 100)], reports) == as_rated

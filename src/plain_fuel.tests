@@ -112,7 +112,9 @@ pub fn Site.rates(self) -> Rates {
 
     (slowest, fastest) = (burned * liter / (work + unlogged * 400), (burned * liter).ceil_div(work))
     if slowest < 10 or fastest > 100_000 { continue }
-    if not can_only_raise or slowest > @rates_from(samples).fastest { samples.push((slowest, fastest)) }
+    if not can_only_raise or slowest > @rates_from(samples).fastest {
+      samples.push((slowest, fastest))
+    }
   }
 
   @rates_from(samples)
