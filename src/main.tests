@@ -1449,6 +1449,87 @@ test "however runs are driven, each follows the last, and moves no more than tha
   })
 }
 
+// ## Tankers that are out of service
+
+fn set_in_service(tanker_id: Int, is_in_service: Bool) {
+  body = json.object().put("is_in_service", is_in_service).finish()
+  expect admin().patch("/tankers/{tanker_id}", body).status() == 200
+}
+
+// That of every run, in the order of their ids.
+fn run_statuses() -> Text {
+  runs_where("").map(view => "{view.run.value.status}").join(" ")
+}
+
+test "taking a tanker out of service cancels its planned runs for good" {
+  with_server(() => {
+    plan_east_and_west()
+    set_in_service(1, false)
+    expect run_statuses() == "canceled canceled canceled"
+    plan = admin().get("/plans/latest")
+    expect plan.json_at("runs") == admin().get("/runs").json_at("items")
+    expect plan.int_at("unreached.size") == 0
+    refused = load(1, 200)
+    expect refused.status() == 409 and refused.text_at("code") == "wrong_status"
+
+    set_in_service(1, true)
+    expect run_statuses() == "canceled canceled canceled"
+    expect make_plan().int_at("runs.size") == 3
+    expect run_statuses() == "canceled canceled canceled planned planned planned"
+  })
+}
+
+test "a run that's underway goes on when its tanker is taken out of service" {
+  with_server(() => {
+    plan_east_and_west()
+    _ = load(1, 200)
+    expect admin().patch("/tankers/1", `{"name":"Old Faithful"}`).status() == 200
+    expect run_statuses() == "underway planned planned"
+
+    set_in_service(1, false)
+    expect run_statuses() == "underway canceled canceled"
+    expect pump(1, 1, 200).status() == 201
+    expect admin().post("/runs/1/finish", "").status() == 200
+  })
+}
+
+test "a plan is refused if a tanker that it took to be in service no longer is" {
+  // The plan has no use for tanker 2, which is far away, and tanker 3 was never in service.
+  (tanker_id, comes_back, status) =
+    each((1, false, 409), (2, false, 409), (1, true, 201), (3, false, 201), (3, true, 201))
+  with_server(() => {
+    plan_two_stops()
+    _ = (add_tanker(1000, 90.0), add_tanker(1000))
+    set_in_service(3, false)
+    (slow, _) = held_plan(while_reading, () => {
+      set_in_service(tanker_id, false)
+      if comes_back { set_in_service(tanker_id, true) }
+    })
+
+    expect slow.status() == status
+    if status == 409 { expect slow.text_at("code") == "fleet_changed" }
+    expect admin().get("/plans/latest").int_at("id") == if status == 409 { 1 } else { 2 }
+  })
+}
+
+// Tanker 1 is out of service, and has a run of each status. Tanker 2 is in service.
+const stranded_runs: Sql = """
+  insert into site values (1, 'East', 0, 0, 1000, 8, false);
+  insert into tanker select id, 'Tanker', 200, 0, 0, 40, id = 2 from generate_series(1, 2) id;
+  insert into plan values (1, '2027-03-01 09:00Z', '2027-03-02 09:00Z');
+  insert into run
+    select id, 1, tanker_id, status, 200, now() + id * interval '2 hours', now() + (id + 1) * interval '2 hours'
+    from (values (1, 1, 'finished'), (2, 1, 'underway'), (3, 1, 'planned'), (4, 1, 'canceled'), (5, 2, 'planned'))
+      given (id, tanker_id, status);
+  insert into stop select id, 0, 1, loads_at + interval '1 hour', 200 from run
+  """
+
+test "runs that an older build left with a tanker that's out of service are canceled at startup" {
+  test_db.run(main, database.Migrations.steps[..21], inserts: [stranded_runs], () => {
+    expect run_statuses() == "finished underway canceled canceled planned"
+  })
+}
+
 // ## Planning in the middle of an outage
 
 // The stops that NOTES.md says a plan counts on, and when the tanker is back. It's none if the run
