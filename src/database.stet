@@ -219,5 +219,30 @@ pub Migrations is db.Schema {
         """,
     ),
     db_rules.on_delete("delivery_is_never_deleted", "delivery", "false"),
+    db_rules.on_insert(
+      "new_run_is_in_service",
+      "run",
+      """
+        new.status in ('finished', 'canceled')
+          or (select is_in_service from tanker where id = new.tanker_id)
+        """,
+    ),
+    // A run that's already underway goes on.
+    db_rules.on_update(
+      "changed_run_is_in_service",
+      "run",
+      """
+        new.status in ('finished', 'canceled') or old.status = 'underway' and new.status = 'underway'
+          or (select is_in_service from tanker where id = new.tanker_id)
+        """,
+    ),
+    db_rules.on_update(
+      "tanker_with_plans_is_in_service",
+      "tanker",
+      """
+        new.is_in_service
+          or not exists (select 1 from run where tanker_id = new.id and status = 'planned')
+        """,
+    ),
   ]
 }

@@ -1109,7 +1109,7 @@ test "a plan is refused if a whole run was reported while it was being made" {
   })
 }
 
-type Calls = Int where 0 <= it <= 19  // A plan makes about that many.
+type Calls = Int where 0 <= it <= 20  // A plan makes about that many.
 type Act = fill_ridge | fill_ford | plan | drive_a_run
 
 // Does it, and returns the id of the plan that it made or drove from, if any. `low` has the sites
@@ -1406,28 +1406,37 @@ type Pause = Int where 0 <= it <= 6  // In hours.
 type Move = drive(TankerId) | skip(TankerId) | plan_again
 type Moves = [(Pause, Move); 10]
 
+// Returns the run that was loaded or delivered from, if any.
+fn Move.make(self) -> Int? {
+  match self {
+    :drive(tanker_id) => drive_on(tanker_id, false)
+    :skip(tanker_id) => drive_on(tanker_id, true)
+    :plan_again => {
+      expect make_plan().status() == 201
+      none
+    }
+  }
+}
+
+// Tankers 1 and 2 each get several runs.
+fn plan_four_sites() {
+  for (name, hours_east, liters) in [("A", 1, 20), ("B", 1, 90), ("C", -1, 60), ("D", -2, 0)] {
+    _ = dipped_site(name, an_hour_east * F64(hours_east), liters)
+  }
+
+  _ = (add_tanker(200), add_tanker(400), make_plan())
+}
+
 test "however runs are driven, each follows the last, and moves no more than that takes" (
   moves: Moves,
 ) {
   set_time_limit(2m)
   with_server(() => {
-    for (name, hours_east, liters) in [("A", 1, 20), ("B", 1, 90), ("C", -1, 60), ("D", -2, 0)] {
-      _ = dipped_site(name, an_hour_east * F64(hours_east), liters)
-    }
-
-    _ = (add_tanker(200), add_tanker(400), make_plan())
+    plan_four_sites()
     for (hours, move) in moves {
       wait(1h * hours)
       before = runs_where("")
-      driven_id = match move {
-        :drive(tanker_id) => drive_on(tanker_id, false)
-        :skip(tanker_id) => drive_on(tanker_id, true)
-        :plan_again => {
-          expect make_plan().status() == 201
-          none
-        }
-      }
-
+      driven_id = move.make()
       after = runs_where("")
       var back_at = Map<Int, Moment>()
       for at, view in after {
@@ -1509,6 +1518,85 @@ test "a plan is refused if a tanker that it took to be in service no longer is" 
     expect slow.status() == status
     if status == 409 { expect slow.text_at("code") == "fleet_changed" }
     expect admin().get("/plans/latest").int_at("id") == if status == 409 { 1 } else { 2 }
+  })
+}
+
+test "the database won't have a tanker that's out of service planned or loaded" {
+  with_server(() => {
+    plan_east_and_west()
+    expect is_refused("update tanker set is_in_service = false")
+    expect not is_refused("update run set status = 'canceled'")
+    expect not is_refused("update tanker set is_in_service = false")
+    for status in ["planned", "underway"] {
+      expect is_refused("update run set status = {status} where id = 1")
+      expect is_refused("""
+        insert into run (plan_id, tanker_id, status, loaded_liters, loads_at, returns_at)
+        select plan_id, tanker_id, {status}, loaded_liters, loads_at, returns_at from run where id = 1
+        """)
+    }
+  })
+}
+
+fn canceled(view: RunView) -> RunView {
+  RunView { ..view, run: format.Flat(RunRow { ..view.run.value, status: :canceled }) }
+}
+
+test "whatever the fleet is doing, a change of service cancels just that tanker's planned runs" (
+  changes: [(Move, TankerId, Bool); 5],
+) {
+  set_time_limit(2m)
+  with_server(() => {
+    plan_four_sites()
+    var is_in_service = [true, true]
+    for (move, id, is_now_in_service) in changes {
+      _ = move.make()
+      before = runs_where("")
+      expect before.all(view => {
+        view.run.value.status is not :planned or is_in_service[view.run.value.tanker_id - 1]
+      })
+
+      unreached = admin().get("/plans/latest").json_at("unreached")
+      set_in_service(id, is_now_in_service)
+      is_in_service[id - 1] = is_now_in_service
+      expect admin().get("/plans/latest").json_at("unreached") == unreached
+      expect runs_where("") == before.map(view => {
+        run = view.run.value
+        is_lost = run.tanker_id == id and run.status is :planned and not is_now_in_service
+        if is_lost { canceled(view) } else { view }
+      })
+    }
+  })
+}
+
+test "wherever a plan is held up, it leaves no run for a tanker that's taken out of service" (
+  calls: Calls,
+) {
+  set_time_limit(2m)
+  with_server(() => {
+    plan_two_stops()
+    (held, _) = held_plan(calls, () => set_in_service(1, false))
+    expect held.status() == 201 or held.text_at("code") == "fleet_changed"
+    expect runs_where("status=planned").is_empty()
+  })
+}
+
+test "a tanker that's loaded, planned for and taken out of service at once has no planned run" {
+  with_server(() => {
+    plan_east_and_west()
+    statuses = simulate(
+      only: [],
+      () => tasks.map_index(
+        3,
+        i => (match i {
+          0 => load(1, 200)
+          1 => make_plan()
+          else => admin().patch("/tankers/1", `{"is_in_service":false}`)
+        }).status(),
+      ),
+    )
+    expect [200, 409].has(statuses[0]) and [201, 409].has(statuses[1]) and statuses[2] == 200
+    expect runs_where("status=planned").is_empty()
+    expect runs_where("status=underway").size == Int(statuses[0] == 200)
   })
 }
 
@@ -1611,10 +1699,7 @@ test "a new plan lists just the sites that run dry, whatever is on the road" (
         :skip(tanker_id) => _ = drive_on(tanker_id, true)
         :change_service(id) => {
           is_in_service[id - 1] = not is_in_service[id - 1]
-          _ = admin().patch(
-            "/tankers/{id}",
-            json.object().put("is_in_service", is_in_service[id - 1]).finish(),
-          )
+          set_in_service(id, is_in_service[id - 1])
         }
       }
 
