@@ -16,8 +16,6 @@
 - Should an idle tanker always go if it would shorten a blackout? Today, where other fuel is coming, it
   needn't go unless it's in time, or saves more tower time than its trip takes. So it stays free for
   other sites, but a lone tower may wait for up to the length of that trip.
-- Should taking a tanker out of service cancel its planned runs? Today they stand, and can be loaded,
-  until the next plan.
 - Should a good sample outlast the 50 readings that are used? Today it doesn't, even if every sample
   since was left out because the tank may have run dry. The rates then go back to the rated burn, which
   may be lower.
@@ -37,6 +35,7 @@
 8. A corrected reading and its difference stay on record.
 9. A sample in which the tank may have run dry never lowers the fastest burn rate that was known before
    it.
+10. A tanker that's out of service has no planned run, and is never loaded.
 
 ## Other rules
 ### Reports
@@ -79,6 +78,8 @@
   fills tanks further. Amounts assume the least fuel, so a tank may take less than was scheduled.
 - A new plan cancels every run that hasn't been loaded. It gets 409 if a run was loaded or finished
   while it was being made, or if another plan was saved in that time and any of the data has changed.
+- A plan also gets 409 if a tanker that it took to be in service no longer is when it's saved, even one
+  that it has no run for. The code is `fleet_changed`, as for a load or a finish.
 - A new plan counts on the stops ahead of a run that's underway, unless the run is over an hour behind
   or its tanker is out of service. Then it uses neither those stops nor that tanker.
 - A short load, or a delivery that leaves too little, cuts the run's remaining stops in proportion. A

@@ -244,5 +244,14 @@ pub Migrations is db.Schema {
           or not exists (select 1 from run where tanker_id = new.id and status = 'planned')
         """,
     ),
+    // Older builds left these standing. The rules come first, so that one that's still serving
+    // can't leave any more.
+    db.step(
+      "cancel_runs_out_of_service",
+      """
+        update run set status = 'canceled'
+        where status = 'planned' and tanker_id in (select id from tanker where not is_in_service)
+        """,
+    ),
   ]
 }

@@ -142,6 +142,19 @@ fn Draft.check_not_overtaken(self, edit tx: Tx) {
     fail error.conflict("a run began or ended during planning, so ask again", code: "fleet_changed")
   }
 
+  // It may book a tanker that's now out of service, or count on the stops of one that's on the
+  // road.
+  ids = @situation.tankers.map(tanker => tanker.id)
+  withdrawn = tx.one<Int>(
+    "select id from {access.tankers()} where id = any({ids}) and not is_in_service order by id limit 1"
+  )
+  if withdrawn is some(id) {
+    fail error.conflict(
+      "tanker {id} went out of service during planning, so ask again",
+      code: "fleet_changed",
+    )
+  }
+
   // It would replace a plan that may know more than it does.
   if now.plans != @progress.plans and not read_situation(edit tx).is_same_as(@situation) {
     fail error.conflict("another plan was saved during planning", code: "plan_overtaken")

@@ -69,5 +69,12 @@ fn change_tanker(
   before = error.found(tx.find<Tanker>(access.tankers(), id))
   after = Tanker { ..before, details: patch.applied_to(before.details) }
   tx.save(access.tankers_for(operator), before, after)
+  if not after.details.is_in_service {
+    tx.execute("""
+      update {access.runs_to_plan(operator)} set status = 'canceled'
+      where tanker_id = {id} and status = 'planned'
+      """)
+  }
+
   after.view()
 }
