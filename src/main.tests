@@ -1315,8 +1315,8 @@ test "a run that's put off during planning is back before the new plan's runs" {
       ),
     )
     expect statuses == [201, 201]
-    expect timetable(1) == "09:00 10:30 10:50 13:10"
-    expect timetable(admin().get("/plans/latest").int_at("runs.0.id")) == "13:10 14:40 16:00"
+    expect timetable(1) == "09:00 10:30 10:50 12:50"
+    expect timetable(admin().get("/plans/latest").int_at("runs.0.id")) == "12:50 14:20 15:40"
   })
 }
 
@@ -1455,6 +1455,62 @@ test "however runs are driven, each follows the last, and moves no more than tha
         if view.run.value.status is :finished | :canceled { expect after[at] == view }
       }
     }
+  })
+}
+
+// ## Missed stops
+
+// Loads run 1, for sites 1, 2 and 3, which are that many hours from the depot.
+fn load_near_mid_and_far() {
+  for at, name in ["Near", "Mid", "Far"] { _ = dipped_site(name, an_hour_east * F64(at + 1), 100) }
+  _ = (add_tanker(3000), make_plan())
+  expect load(1, 2784).status() == 200 and timetable(1) == "09:00 10:30 11:50 13:10 16:30"
+}
+
+// Delivers 500 liters from run 1 at this time of day, or reports later that it did.
+fn pump_at(site_id: Int, time_of_day: Str) {
+  at = time.parse("2027-03-01T{time_of_day}:00Z") else panic("that's a time")
+  if at > Clock.now() { wait_until(at) }
+  expect pump(1, site_id, 500, at).status() == 201
+}
+
+test "a missed stop that's made on the way home only leaves the drive to the depot" {
+  with_server(() => {
+    load_near_mid_and_far()
+    _ = (dipped_site("West", -an_hour_east, 100), make_plan())
+    expect timetable(2) == "16:30 18:00 19:20"
+
+    for (site_id, at) in [(2, "12:10"), (3, "13:30"), (1, "15:50")] { pump_at(site_id, at) }
+    expect [1, 2].map(timetable) == ["09:00 10:30 11:50 13:10 16:50", "16:50 18:20 19:40"]
+  })
+}
+
+test "going back to a missed stop only leaves the drive to the next that's ahead" {
+  with_server(() => {
+    load_near_mid_and_far()
+    pump_at(2, "12:10")
+    pump_at(1, "13:30")
+    expect timetable(1) == "09:00 10:30 11:50 15:30 18:50"
+  })
+}
+
+test "a stop that was only reported late is ticked off, and changes no time" {
+  with_server(() => {
+    load_near_mid_and_far()
+    pump_at(2, "12:40")
+    expect timetable(1) == "09:00 11:00 11:50 13:40 17:00"
+    pump_at(1, "11:20")
+    expect timetable(1) == "09:00 11:00 11:50 13:40 17:00" and stops_made(1) == [0, 1]
+  })
+}
+
+test "a stop that was cut to nothing hasn't been missed, so all of its lateness counts" {
+  with_server(() => {
+    plan_two_stops()
+    expect load(1, 1).status() == 200 and scheduled(1) == [0, 1]
+    wait_until(start_plus(2) + 50m)
+    _ = pump(1, 1, 1, start_plus(2) + 50m)
+    expect timetable(1) == "09:00 10:30 11:50 13:10"
   })
 }
 
