@@ -1514,6 +1514,49 @@ test "a stop that was cut to nothing hasn't been missed, so all of its lateness 
   })
 }
 
+type HoursOut = Int where 1 <= it <= 3  // It's also the site's id.
+data Drop { after: HalfHours, site_id: HoursOut, reported_late_by: HalfHours, is_large: Bool }
+
+test "a missed stop leaves time to drive on from there, and puts off no run further" (
+  misses_two: Bool,
+  drops: [Drop; 4],
+) {
+  set_time_limit(2m)
+  with_server(() => {
+    load_near_mid_and_far()
+    _ = (dipped_site("West", -an_hour_east, 100), make_plan())
+    if misses_two { pump_at(3, "13:30") } else { pump_at(2, "12:10") }
+    var aboard = 2784 - 500
+    for drop in drops {
+      // The odd second keeps two deliveries from sharing an instant.
+      wait(30m * drop.after + 1s)
+      at = Moment.from_seconds(Clock.now().seconds()) - 30m * drop.reported_late_by
+      liters = min(if drop.is_large { 1000 } else { 10 }, aboard)
+      if liters == 0 { break }
+      aboard -= liters
+
+      [before, next_run] = runs_where("") else panic("there are two runs")
+      expect pump(1, drop.site_id, liters, at).status() == 201
+      [after, put_off_run] = runs_where("") else panic("there are two runs")
+      delay = after.run.value.returns_at - before.run.value.returns_at
+      expect delay >= 0s and put_off_run == put_off(next_run, delay)
+      for position, stop in after.stops {
+        was = before.stops[position]
+        expect stop.is_done == (was.is_done or stop.site_id == drop.site_id)
+        expect stop.arrives_at == was.arrives_at + if stop.is_done { 0s } else { delay }
+      }
+
+      (ahead, back_at) = still_to_come(after, Moment.epoch()) else panic("it isn't due yet")
+      drive = 1h * ((ahead.first()?.site_id else 0) - drop.site_id).abs()
+      to_spare = (ahead.first()?.arrives_at else back_at) - at - drive
+      expect to_spare >= 0s
+      if before.stops[drop.site_id..].any(stop => stop.is_done) {
+        expect to_spare == 0s or delay == 0s
+      }
+    }
+  })
+}
+
 // ## Tankers that are out of service
 
 fn set_in_service(tanker_id: Int, is_in_service: Bool) {
