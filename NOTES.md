@@ -8,8 +8,6 @@
 - Should a late finish put off the tanker's later runs? Today only loads and deliveries do, since a
   driver may report the finish long after getting back. So if a run that's due back at 11:50 is finished
   at 15:00, the next still shows 11:50 until it's loaded.
-- Should going back to a missed stop delay a run by less? Today the run is put off by all of that stop's
-  lateness, which can be hours more than the drive back takes. It could be put off by just that drive.
 - Should a stop be moved to another tanker to make room? Today it never is. So a hub can take the only
   tanker that could save a second site, which is then listed, while another tanker that could have
   saved the hub stays idle. Trying such swaps would save more sites, and make planning slower.
@@ -36,6 +34,8 @@
 9. A sample in which the tank may have run dry never lowers the fastest burn rate that was known before
    it.
 10. A tanker that's out of service has no planned run, and is never loaded.
+11. Going back to a missed stop leaves time to drive on from there, and puts the run off no further than
+    that takes.
 
 ## Other rules
 ### Reports
@@ -88,8 +88,9 @@
   that was being made at the time. Each moves as a whole, only until the run before it is back, and
   even past the plan's end. Lateness is then measured from the new times. Nothing moves earlier.
 - A driver may load a tanker's runs out of order. A run that was skipped keeps its times.
-- A delivery that's none of a run's remaining stops puts the run off until there's time to drive from
-  there to its next stop, or to its depot.
+- A stop has been missed if a later stop of its run is ticked off. A delivery that ticks off a missed
+  stop, or that's none of the run's remaining stops, puts the run off only until there's time to drive
+  from there to the next stop that's ahead, or to the depot.
 - If a run has several stops at a site, a delivery is the next one that's ahead of the driver, unless
-  one that was gone past or cut to nothing is nearer to its time.
+  one that was missed or cut to nothing is nearer to its time.
 - A delivery on a run is refused unless the run is underway and has that much left.

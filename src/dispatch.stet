@@ -215,9 +215,11 @@ pub fn take_from_run(
     code: "not_aboard",
   )
 
+  // The timetable no longer goes on from a missed stop, so going back to one is a detour.
   delay = match manifest.stop_for(site_id, at) {
-    some(position) => overrun(manifest.stops[position].arrives_at, stop_time, at)
-    none => detour_delay(edit tx, before.run.value, after, site_id, at)
+    some(position) if not manifests.is_missed(manifest.stops, position) =>
+      overrun(manifest.stops[position].arrives_at, stop_time, at)
+    else => detour_delay(edit tx, before.run.value, after, site_id, at)
   }
 
   save_progress(driver, edit tx, before, after, delay)

@@ -15,7 +15,12 @@ spec fn Stop.is_cut_from(self, before: Stop) -> Bool {
   @liters <= before.liters and Stop { ..self, liters: before.liters } == before
 }
 
-// A stop that the driver has gone past may never be made, and nor may one that was cut to nothing.
+// Whether the driver has gone past this stop without making it.
+pub fn is_missed(stops: [Stop], position: Size) -> Bool {
+  not stops[position].is_done and stops[position + 1..].any(stop => stop.is_done)
+}
+
+// A stop that's been missed may never be made, and nor may one that was cut to nothing.
 fn is_ahead(stops: [Stop], position: Size) -> Bool {
   stops[position].liters > 0 and stops[position..].all(stop => not stop.is_done)
 }
