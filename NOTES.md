@@ -1,19 +1,6 @@
 # Notes
 
 ## Open questions about the spec
-- Does "a less urgent site never makes a more urgent one late" cover all of a site's visits? Today a
-  site is ranked afresh after each load that's booked for it or on the road, by when it would then run
-  dry. So a hub's second visit can give way to a lone tower that by then has more service to lose, and
-  the hub is listed as unreached. Booking all of the hub's visits first would lose more service in all.
-- Should a late finish put off the tanker's later runs? Today only loads and deliveries do, since a
-  driver may report the finish long after getting back. So if a run that's due back at 11:50 is finished
-  at 15:00, the next still shows 11:50 until it's loaded.
-- Should a stop be moved to another tanker to make room? Today it never is. So a hub can take the only
-  tanker that could save a second site, which is then listed, while another tanker that could have
-  saved the hub stays idle. Trying such swaps would save more sites, and make planning slower.
-- Should an idle tanker always go if it would shorten a blackout? Today, where other fuel is coming, it
-  needn't go unless it's in time, or saves more tower time than its trip takes. So it stays free for
-  other sites, but a lone tower may wait for up to the length of that trip.
 - Should a good sample outlast the 50 readings that are used? Today it doesn't, even if every sample
   since was left out because the tank may have run dry. The rates then go back to the rated burn, which
   may be lower.
@@ -68,10 +55,15 @@
 ### Plans
 - A site's importance is 1, plus its dependents. Its urgency is its importance times the hours of the
   plan that are left after its earliest dry time. A less urgent site never makes a more urgent one late.
-  For a later visit, the dry time counts the fuel that's booked or on the road.
+- A site is ranked afresh for each visit, by when it would run dry with the fuel that's booked or on the
+  road. So a hub's second visit can give way to a lone tower that by then has more service to lose.
+- A stop is never moved to another tanker to make room. So a hub can take the only tanker that could save
+  a second site, which is then listed, while one that could have saved the hub stays idle.
 - A tower with several uplinks counts toward each of them.
 - A site that can't be reached in time is listed, and a tanker is still sent if one can get there
-  within the plan's hours, and before any fuel that's on the road. An open question gives the exception.
+  within the plan's hours, and before any fuel that's on the road.
+- But where other fuel is coming, an idle tanker needn't go unless it's in time, or saves more tower time
+  than its trip takes. So a lone tower may wait for up to the length of that trip.
 - A drive is 1.3 times the straight line, at the tanker's speed. Loading takes 30 minutes and a stop
   20. Depots never run out, and drivers never rest.
 - A site is sent enough to last 6 hours past the plan's end, if that fits, and a run's spare room then
@@ -87,6 +79,7 @@
 - A run that's put off puts off its tanker's later planned runs in turn, also a newer plan's, even one
   that was being made at the time. Each moves as a whole, only until the run before it is back, and
   even past the plan's end. Lateness is then measured from the new times. Nothing moves earlier.
+- A late finish moves no times, since a driver may report it long after getting back.
 - A driver may load a tanker's runs out of order. A run that was skipped keeps its times.
 - A stop has been missed if a later stop of its run is ticked off. A delivery that ticks off a missed
   stop, or that's none of the run's remaining stops, puts the run off only until there's time to drive
