@@ -1,18 +1,15 @@
 # Notes
 
 ## Open questions about the spec
-- Should a good sample outlast the 50 readings that are used? Today it doesn't, even if every sample
-  since was left out because the tank may have run dry. The rates then go back to the rated burn, which
-  may be lower.
-- Should a dip before pumping always keep a true sample? Today it doesn't if it comes too soon after the
-  last reading to end a sample. The sample then goes on past the delivery, and the usual rule judges it.
+None.
 
 ## Rules that must always hold
 1. A tanker is never scheduled to deliver more liters than it loaded, or to load more than it holds.
 2. A new dipstick reading resets the estimate, and how far off the estimate was stays on record.
 3. A site's earliest dry time is never after its latest, and urgency always uses the earliest.
 4. No tower is counted twice in a site's importance, and none that relays through it is left out.
-5. A plan lists as unreached every site on its generator that may run dry before a tanker gets there.
+5. An expected return of the grid never hides a site. Each site on its generator that may run dry within
+   a plan's full hours, with the fuel that's coming, is in exactly one of `unreached` and `awaiting_grid`.
 6. No plan has a tanker in two places at once, and a tanker is only ever out on one run. However late a
    run is, its tanker's later planned runs never begin before the run ahead of them is back.
 7. A site's burn rates and sample count are those that it would have if its corrected readings had
@@ -23,6 +20,9 @@
 10. A tanker that's out of service has no planned run, and is never loaded.
 11. Going back to a missed stop leaves time to drive on from there, and puts the run off no further than
     that takes.
+12. A site's levels and burn rates are those that it would have if its unlogged time on the grid were
+    logged at a load of 0, in whatever order its grid changes came.
+13. A grid change is saved for all of its sites or for none.
 
 ## Other rules
 ### Reports
@@ -34,27 +34,50 @@
   compared with the estimate that it corrects.
 - Any driver may report on any site or run. Readings and deliveries record who did.
 
+### Grid changes
+- A change's `at` is limited like a reading's, and it may share an instant with a reading or a delivery.
+- Each holds until the site's next, by `at`, and one for the same site and instant replaces the earlier.
+  Before its first change, a site is on its generator.
+- A change names 1 to 10,000 sites, not counting repeats. An `expected_back_at` has to be after its `at`,
+  and can't come with power on.
+- A site shows its latest change's `has_grid_power` and `expected_back_at`, even once that has come due.
+- Adding a site with grid power, or a `PATCH` that alters the flag, records a change dated now. A site that
+  an older build saved with grid power has it from when this build first starts.
+- A grid change alters no run, no saved plan and no recorded difference.
+
 ### Estimates
 - A tank that has never been dipped may be empty, so its site is urgent until a reading or a delivery.
 - A generator burns a quarter of its full rate just to turn, and the rest in proportion to its load.
-- A generator is taken to have run while nobody logged it. Operators log a stop as a load of 0.
-- Unlogged time, and the future, are between the lightest and heaviest loads of the last ten logged
+- A generator is taken to have run while nobody logged it, unless its site was on the grid, which counts
+  as a logged load of 0. A log always wins. Operators log any other stop as a load of 0.
+- Other unlogged time, and the future, are between the lightest and heaviest loads of the last ten logged
   runs. With no runs logged, the load may be anything.
 - A burn sample is the time between two readings, with at least 6 hours of running, at least 5% of the
   tank burned, and no more unlogged time than a tenth of the running time.
 - The burn rate spans the last three samples, give or take 10%. With one sample it spans the rated burn
   too, and with none it's the rated burn, give or take 25%. Only the last 50 readings are used,
   not counting those that were corrected.
+- A good sample doesn't outlast those 50 readings, even if every sample since was left out. The rates then
+  go back to the rated burn, which may be lower.
+- A dip before pumping only keeps a true sample if the dip ends a sample. Otherwise the sample goes on past
+  the delivery, and the usual rule judges it.
 - A sample in which fuel appears from nowhere, or whose rate is outside 0.1 to 1,000 liters an hour, is
   left out.
 - A forecast that an older build saved may count corrected readings or a tank's dry time, or miss runs
   from before the last 50 readings, until the site's next report, log or `PATCH`, which may be empty.
-- A site with grid power is left out of plans, but still counts as a dependent. Its estimate goes on
-  falling unless that time is logged with a load of 0.
+- A site on the grid has null dry times, and is listed after all the others, by id. It's left out of plans,
+  but still counts as a dependent.
+- For any other site, neither dry time is before its grid last went from on to off. Dry times are whole
+  seconds, so that instant is rounded up. An expected return changes no estimate.
 
 ### Plans
 - A site's importance is 1, plus its dependents. Its urgency is its importance times the hours of the
   plan that are left after its earliest dry time. A less urgent site never makes a more urgent one late.
+- If a site's `expected_back_at` is after the moment of planning, the plan ends for that site 6 hours after
+  it, unless the plan itself ends sooner. That end takes the place of the plan's in the site's urgency, in
+  whether and until when a stop is booked, and in how much it's sent. One that has come due is ignored.
+- A site that would be unreached over the plan's full hours, but whose `dry_at` isn't before its own end, is
+  listed in `awaiting_grid` instead. That list is saved with the plan, and is empty for older plans.
 - A site is ranked afresh for each visit, by when it would run dry with the fuel that's booked or on the
   road. So a hub's second visit can give way to a lone tower that by then has more service to lose.
 - A stop is never moved to another tanker to make room. So a hub can take the only tanker that could save
