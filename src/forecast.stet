@@ -2,7 +2,7 @@
 import sql { Row }
 import ./burn { Rates }
 import ./gauge { Estimate, Flows, Gauge }
-import ./history { Period, Report, Span }
+import ./history { GridChange, Period, Report, Span }
 import ./units { BurnRate, PositiveLiters, RunningLoad, Seconds, drops_per_liter }
 
 pub data Forecast { rates: Rates, estimate: Estimate }
@@ -18,12 +18,28 @@ pub fn of(
   tank: PositiveLiters,
   rated: BurnRate,
   now: Seconds,
+  grid: [GridChange] = [],
 ) -> Forecast {
   claim result.estimate.earliest_dry <= result.estimate.latest_dry
 
-  spans = history.spans(periods, reports)
+  spans = history.spans(periods, reports, grid)
   rates = burn.learn(spans, tank, rated)
-  Forecast { rates, estimate: replay(spans, tank, rates, unlogged_flows(periods, rates), now) }
+  replayed = replay(spans, tank, rates, unlogged_flows(periods, rates), now)
+  Forecast { rates, estimate: since_switch(replayed, history.grid_switches(grid).last(), now) }
+}
+
+// Allows for the last time that the grid came back or was lost.
+fn since_switch(estimate: Estimate, last: GridChange?, now: Seconds) -> Estimate {
+  claim result.least == estimate.least and result.most == estimate.most
+
+  // An empty tank darkens no tower until the grid is lost.
+  claim if last is some(loss) and not loss.has_grid_power {
+    min(result.earliest_dry, result.latest_dry) * 1_000_000 >= loss.at.micros()
+  }
+
+  switch = last else return estimate
+  if switch.has_grid_power { return estimate.rested_until(now) }
+  estimate.dry_no_sooner_than(units.seconds_up(switch.at))
 }
 
 fn flows(rates: Rates, lightest: RunningLoad, heaviest: RunningLoad) -> Flows {

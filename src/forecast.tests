@@ -1,6 +1,6 @@
 import random
 import ./plain_fuel
-import ./sample_history { at_hour, delivered, dipped, logged }
+import ./sample_history { at_hour, delivered, dipped, grid_off, grid_on, logged }
 import ./units { hour }
 
 // The tank holds 1,000 liters, and the generator is rated at 8 an hour, so it's 6 to 10 at first.
@@ -27,6 +27,20 @@ test "a heavy load is forgotten after ten lighter runs" {
 
 test "a delivery to a tank that was never dipped is the least that it has" {
   expect dry_hours([logged(0, 1, 100)], [delivered(1, 120)]) == (13, 167)
+}
+
+test "a tank that was empty on the grid is dry from when that went from on to off" {
+  grid = [grid_on(0), grid_off(2), grid_on(4), grid_off(8), grid_off(9)]
+  estimate = of([], [dipped(1, 0)], 1000, 8, 0, grid).estimate
+  expect (estimate.earliest_dry, estimate.latest_dry) == (8 * hour, 8 * hour)
+
+  // A site that was never on the grid has none to lose.
+  expect of([], [dipped(1, 0)], 1000, 8, 0, [grid_off(8)]).estimate.latest_dry == hour
+}
+
+test "a dry time isn't even part of a second before the loss" {
+  grid = [grid_on(0), GridChange { at: Moment.from_ms(5001), has_grid_power: false }]
+  expect of([], [], 1000, 8, 0, grid).estimate.earliest_dry == 6
 }
 
 // A generator that really burns 10 liters an hour at full load.
@@ -120,22 +134,49 @@ fn drawn_site(seed: u64) -> plain_fuel.Site {
     at += if rng.chance(0.2) { 5m * rng.between(1, 3) } else { 1h * rng.between(1, 9) }
   }
 
+  // Half of the sites have grid changes, some of which repeat the last.
+  hours = rng.below(30)
+  for _ in 0..if rng.chance(0.5) { 0 } else { rng.between(1, 6) } {
+    site.grid.push(if rng.chance(0.5) { grid_on(hours) } else { grid_off(hours) })
+    hours += rng.between(1, 15)
+  }
+
   rng.shuffle(edit site.logs)
+  rng.shuffle(edit site.grid)
   site
 }
 
 test "a forecast agrees with following the tank five minutes at a time" (seed: u64) {
   (site, now) = (drawn_site(seed), at_hour(110))
   rated = units.LitersPerHour.units(site.rated)
-  Forecast { rates, estimate } = of(site.logs, site.standing_reports(), site.tank, rated, 0)
+  Forecast { rates, estimate } =
+    of(site.logs, site.standing_reports(), site.tank, rated, now.seconds(), site.grid)
   expect site.rates() == plain_fuel.Rates {
     slowest: rates.slowest.units,
     fastest: rates.fastest.units,
     samples: rates.samples,
   }
 
-  (earliest, latest) = site.dry_times(now)
-  expect (estimate.earliest_dry, estimate.latest_dry) == (earliest.seconds(), latest.seconds())
+  if site.dry_times(now) is some((earliest, latest)) {
+    expect (estimate.earliest_dry, estimate.latest_dry) == (earliest.seconds(), latest.seconds())
+  }
+
   (least, most) = estimate.liters_at(now.seconds())
   expect site.liters_at(now) == (least, most)
+}
+
+test "unlogged time on the grid is just as if it were logged at a load of 0" (seed: u64) {
+  (site, now) = (drawn_site(seed), 110 * hour)
+  var logs = copy site.logs
+  for hours in 0..110 {
+    if site.is_on_grid(at_hour(hours)) and site.log_at(at_hour(hours)) is none {
+      logs.push(logged(hours, hours + 1, 0))
+    }
+  }
+
+  rated = units.LitersPerHour.units(site.rated)
+  followed = of(site.logs, site.reports, site.tank, rated, now, site.grid)
+  as_logged = of(logs, site.reports, site.tank, rated, now)
+  expect followed.rates == as_logged.rates
+  expect followed.estimate.liters_at(now) == as_logged.estimate.liters_at(now)
 }

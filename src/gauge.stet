@@ -134,6 +134,23 @@ pub fn Gauge.estimate(self, flows: Flows) -> Estimate {
   }
 }
 
+// For a generator that has been off since `as_of`. The dry times mean nothing while it is, so they
+// aren't moved.
+pub fn Estimate.rested_until(self, now: Seconds) -> Estimate {
+  // The rest burns nothing.
+  claim result.liters_at(now) == @liters_at(@as_of)
+
+  Estimate { ..self, as_of: max(@as_of, now) }
+}
+
+pub fn Estimate.dry_no_sooner_than(self, at: Seconds) -> Estimate {
+  // A dry time is only ever put off as far as `at`.
+  claim result.earliest_dry == if @earliest_dry < at { at } else { @earliest_dry }
+  claim result.latest_dry == if @latest_dry < at { at } else { @latest_dry }
+
+  Estimate { ..self, earliest_dry: max(@earliest_dry, at), latest_dry: max(@latest_dry, at) }
+}
+
 // What's left at `now`, if the tank had `level` and has burned at `flow` since.
 pub spec fn Estimate.drops_left(self, level: Int, flow: Int, now: Int) -> Int {
   max(level - flow * max(now - @as_of, 0), 0)

@@ -11,15 +11,31 @@ pub Period is Row
 pub type Fuel = reading(Liters) | delivery(PositiveLiters)
 pub data Report { at: Moment, fuel: Fuel }
 
+// The grid came back or was lost. That holds until the site's next change.
+pub data GridChange { at: Moment, has_grid_power: Bool }
+pub GridChange is Row
+
+// The changes that altered anything, in order. Before the first, a site is on its generator.
+pub fn grid_switches(grid: [GridChange]) -> List<GridChange> {
+  var switches = List<GridChange>()
+  for change in grid.sorted_by(each => each.at) {
+    if change.has_grid_power != (switches.last()?.has_grid_power else false) {
+      switches.push(change)
+    }
+  }
+
+  switches
+}
+
 pub type Activity = unlogged | off | running(RunningLoad)
 
 // A generator did one thing from `from` to `until`, and at the end someone may have made a report.
 pub data Span { from: Seconds, until: Seconds, activity: Activity, report: Fuel? }
 
-type Change = switch_to(Activity) | report(Fuel)
+type Change = switch_to(Activity) | grid(has_power: Bool) | report(Fuel)
 
 // The periods mustn't overlap. Each span begins where the last one ended.
-pub fn spans(periods: [Period], reports: [Report]) -> List<Span> {
+pub fn spans(periods: [Period], reports: [Report], grid: [GridChange] = []) -> List<Span> {
   var changes = List<(Moment, Change)>()
 
   // The sort is stable, so a period's end stays before the start of one that follows at once.
@@ -29,15 +45,21 @@ pub fn spans(periods: [Period], reports: [Report]) -> List<Span> {
     changes.push((period.ended_at, :switch_to(:unlogged)))
   }
 
+  for switch in grid_switches(grid) { changes.push((switch.at, :grid(switch.has_grid_power))) }
   for report in reports { changes.push((report.at, :report(report.fuel))) }
   changes.sort_by(((at, _)) => at)
 
   (start, _) = changes.first() else return []
   var found = List<Span>(), from = start.seconds(), current = Activity.unlogged
+  var is_on_grid = false
   for (at, change) in changes {
     var span = Span { from, until: at.seconds(), activity: current, report: none }
+
+    // A log wins over the grid, since generators have test runs.
+    if is_on_grid and current is :unlogged { span.activity = :off }
     match change {
       :switch_to(activity) => current = activity
+      :grid(has_power) => is_on_grid = has_power
       :report(fuel) => span.report = fuel
     }
 

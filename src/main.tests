@@ -582,7 +582,7 @@ fn Twin.check_forecast(self) {
     return
   }
 
-  (earliest, latest) = @plain.dry_times(now)
+  (earliest, latest) = @plain.dry_times(now) else panic("it has no grid changes")
   expect shown.text_at("earliest_dry_at") == "{earliest}"
   expect shown.text_at("latest_dry_at") == "{latest}"
   expect (shown.int_at("least_liters"), shown.int_at("most_liters")) == @plain.liters_at(now)

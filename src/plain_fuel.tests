@@ -1,6 +1,6 @@
 // A slow, plain version of the estimates, written from NOTES.md. It uses none of the code that it
 // checks, so keep the two apart. Every time in a history has to be a whole number of ticks.
-import ./history { Period, Report }
+import ./history { GridChange, Period, Report }
 
 const tick = 5m
 
@@ -8,7 +8,13 @@ const tick = 5m
 const liter = 100 * 3600 * 400
 
 // A rate is in hundredths of a liter an hour.
-pub data Site { tank: Int, rated: Int, logs: List<Period> = [], reports: List<Report> = [] }
+pub data Site {
+  tank: Int,
+  rated: Int,
+  logs: List<Period> = [],
+  reports: List<Report> = [],
+  grid: List<GridChange> = [],
+}
 
 pub data Rates { slowest: Int, fastest: Int, samples: Int }
 
@@ -16,8 +22,23 @@ fn effort(load_percent: Int) -> Int {
   if load_percent == 0 { 0 } else { 100 + 300 * load_percent / 100 }
 }
 
+pub fn Site.is_on_grid(self, at: Moment) -> Bool {
+  @grid.filter(change => change.at <= at).max_by(change => change.at)?.has_grid_power else false
+}
+
+pub fn Site.log_at(self, at: Moment) -> Period? {
+  @logs.first_where(log => log.started_at <= at < log.ended_at)
+}
+
 fn Site.load_at(self, at: Moment) -> Int? {
-  @logs.first_where(log => log.started_at <= at < log.ended_at).map(log => Int(log.load_percent))
+  if @log_at(at) is some(log) { return log.load_percent }
+  if @is_on_grid(at) { 0 } else { none }
+}
+
+// The first that's known of the generator, if anything is.
+pub fn Site.first_known(self) -> Moment? {
+  on_grid = @grid.filter(change => change.has_grid_power).map(change => change.at)
+  (@logs.map(log => log.started_at) + @reports.map(report => report.at) + on_grid).min()
 }
 
 // The site as it was known just before `at`.
@@ -28,6 +49,7 @@ pub fn Site.before(self, at: Moment) -> Site {
       .filter(log => log.started_at < at)
       .map(log => Period { ..log, ended_at: min(log.ended_at, at) }),
     reports: @reports.filter(report => report.at < at),
+    grid: @grid.filter(change => change.at < at),
   }
 }
 
@@ -130,7 +152,7 @@ fn Site.follow(self, until: Moment, is_worst: Bool) -> (Int, Moment) {
   loads = runs.last_items(10).map(log => Int(log.load_percent))
   usual_load = if is_worst { loads.max() else 100 } else { loads.min() else 1 }
 
-  var at = (@logs.map(log => log.started_at) + @reports.map(report => report.at)).min() else until
+  var at = @first_known() else until
   var level = if is_worst { 0 } else { @tank * liter }, emptied_at = at
   loop {
     if @reports.first_where(report => report.at == at) is some(report) {
@@ -157,7 +179,10 @@ pub fn Site.liters_at(self, now: Moment) -> (Int, Int) {
   (@follow(now, true).0 / liter, @follow(now, false).0.ceil_div(liter))
 }
 
-// The earliest and the latest.
-pub fn Site.dry_times(self, now: Moment) -> (Moment, Moment) {
-  (@follow(now, true).1, @follow(now, false).1)
+// The earliest and the latest, or none for a site on the grid.
+pub fn Site.dry_times(self, now: Moment) -> (Moment, Moment)? {
+  if @is_on_grid(now) { return none }
+  losses = @grid.filter(change => not change.has_grid_power and @is_on_grid(change.at - tick))
+  lost_at = losses.map(change => change.at).max() else Moment.epoch()
+  (max(@follow(now, true).1, lost_at), max(@follow(now, false).1, lost_at))
 }

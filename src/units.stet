@@ -21,6 +21,9 @@ pub type BurnRate = LitersPerHour where 0.1 <= it <= 1000
 // Estimates and plans count time in whole seconds. A point in time is counted from 1970.
 pub type Seconds = Int
 
+// The first whole second that isn't before `at`.
+pub fn seconds_up(at: Moment) -> Seconds { at.micros().ceil_div(1_000_000) }
+
 pub const minute = 60
 pub const hour = 3600
 
