@@ -53,55 +53,97 @@ const readings_used = 50
 // A reading is corrected if the next is at most this long after it, with no delivery between them.
 const correction_time = 10m
 
-data Amount is Row { at: Moment, liters: Liters }
+data Amount is Row { site_id: Int, at: Moment, liters: Liters }
+data Logged is Row { site_id: Int, period: Period }
 
-// The last readings up to `until` that hadn't been corrected by then, with the latest first. The
-// level loses nothing by the others, since the reading that corrects one also resets it.
-fn standing_readings(edit tx: Tx, tank: Tank, until: Moment) -> List<Amount> {
+// Each site's last readings up to `until` that hadn't been corrected by then. The level loses
+// nothing by the others, since the reading that corrects one also resets it.
+fn standing_readings(edit tx: Tx, ids: [Int], until: Moment) -> List<Amount> {
   tx.all<Amount>("""
-    select at, liters from (
-      select at, liters, lag(at) over (order by at desc) as next_at
-      from {access.readings()} where site_id = {tank.id} and at <= {until}
-    ) dip
-    where next_at is null or next_at > at + {correction_time} or exists (
-      select 1 from {access.deliveries()}
-      where site_id = {tank.id} and delivery.at between dip.at and dip.next_at)
-    order by at desc limit {readings_used}
+    select standing.* from unnest((select {ids}::int8[])) wanted (id), lateral (
+      select site_id, at, liters from (
+        select site_id, at, liters, lag(at) over (order by at desc) as next_at
+        from {access.readings()} where site_id = wanted.id and at <= {until}
+      ) dip
+      where next_at is null or next_at > at + {correction_time} or exists (
+        select 1 from {access.deliveries()}
+        where delivery.site_id = wanted.id and delivery.at between dip.at and dip.next_at)
+      order by at desc limit {readings_used}
+    ) standing
     """)
+}
+
+// What one site's forecast is made from.
+type History { reports: List<Report> = [], periods: List<Period> = [] }
+
+// The history of each of these sites, by its id, leaving out all that happened after `until`.
+fn read_histories(edit tx: Tx, ids: [Int], until: Moment) -> Map<Int, History> {
+  var found = Map.of(ids, id => (id, History {}))
+  for each in standing_readings(edit tx, ids, until) {
+    found[each.site_id].reports.push(Report { at: each.at, fuel: :reading(each.liters) })
+  }
+
+  starts = ids.map(id => {
+    times = found[id].reports.map(reading => reading.at)
+    if times.size == readings_used { times.sorted()[0] } else { oldest }
+  })
+
+  // The order keeps the subquery from becoming a join, which may scan the whole table.
+  for each in tx.all<Amount>("""
+    select pumped.* from unnest((select {ids}::int8[]), (select {starts}::timestamptz[])) wanted (id, since),
+    lateral (
+      select site_id, at, liters from {access.deliveries()}
+      where site_id = wanted.id and at between wanted.since and {until} order by at
+    ) pumped
+    """) {
+    found[each.site_id].reports.push(Report { at: each.at, fuel: :delivery(each.liters) })
+  }
+
+  // Runs from before `since` don't bear on the level, but may be among those that set the usual
+  // load.
+  for each in tx.all<Logged>("""
+    select logged.* from unnest((select {ids}::int8[]), (select {starts}::timestamptz[])) wanted (id, since),
+    lateral (
+      select site_id, started_at, least(ended_at, {until}) as ended_at, load_percent from {access.logs()}
+      where site_id = wanted.id and ended_at > wanted.since and started_at < {until}
+      union all (
+        select site_id, started_at, ended_at, load_percent from {access.logs()}
+        where site_id = wanted.id and ended_at <= wanted.since and load_percent > 0
+        order by ended_at desc limit {forecast.runs_remembered})
+    ) logged
+    """) {
+    found[each.site_id].periods.push(each.period)
+  }
+
+  found
+}
+
+fn History.forecast(self, tank: Tank, now: Moment) -> Forecast {
+  forecast.of(@periods, @reports, tank.tank_liters, tank.rated_liters_per_hour, now.seconds())
 }
 
 // The forecast that the site's history gives, leaving out all that happened after `until`.
 pub fn forecast_at(edit tx: Tx, tank: Tank, until: Moment) -> Forecast {
-  readings = standing_readings(edit tx, tank, until)
-  since = if readings.size == readings_used { readings[readings_used - 1].at } else { oldest }
-  deliveries = tx.all<Amount>("""
-    select at, liters from {access.deliveries()}
-    where site_id = {tank.id} and at between {since} and {until}
-    """)
-
-  // Runs from before `since` don't bear on the level, but may be among those that set the usual
-  // load.
-  periods = tx.all<Period>("""
-    select started_at, least(ended_at, {until}) as ended_at, load_percent from {access.logs()}
-    where site_id = {tank.id} and ended_at > {since} and started_at < {until}
-    union all (
-      select started_at, ended_at, load_percent from {access.logs()}
-      where site_id = {tank.id} and ended_at <= {since} and load_percent > 0
-      order by ended_at desc limit {forecast.runs_remembered})
-    """)
-
-  reports = readings.map(each => Report { at: each.at, fuel: :reading(each.liters) })
-    + deliveries.map(each => Report { at: each.at, fuel: :delivery(each.liters) })
-  start = min(until, Clock.now()).seconds()
-  forecast.of(periods, reports, tank.tank_liters, tank.rated_liters_per_hour, start)
+  read_histories(edit tx, [tank.id], until)[tank.id].forecast(tank, min(until, Clock.now()))
 }
 
 data Saved is Row { site_id: Int, forecast: Forecast }
 
-pub fn refresh(edit tx: Tx, tank: Tank) {
-  saved = Saved { site_id: tank.id, forecast: forecast_at(edit tx, tank, end_of_history) }
-  tx.execute("delete from {access.forecasts_to_refresh()} where site_id = {tank.id}")
-  tx.insert(access.forecasts_to_refresh(), saved)
+// Only this many sites' histories are in memory at once.
+const sites_per_batch = 200
+
+pub fn refresh(edit tx: Tx, tanks: [Tank]) {
+  for batch in tanks.chunks(sites_per_batch) {
+    ids = batch.map(tank => tank.id)
+    (histories, now) = (read_histories(edit tx, ids, end_of_history), Clock.now())
+    saved = batch.map(tank => Saved {
+      site_id: tank.id,
+      forecast: histories[tank.id].forecast(tank, now),
+    })
+
+    tx.execute("delete from {access.forecasts_to_refresh()} where site_id = any({ids})")
+    _ = tx.insert_all(access.forecasts_to_refresh(), saved)
+  }
 }
 
 // Permission to write one site's rows. access.stet asks for it before it gives out a table that a
@@ -116,6 +158,6 @@ pub fn change_site<T: Owned>(
   written = write(edit tx, Change { tank: find_tank(edit tx, site_id) })
 
   // The write may have been to the tank or the rating, so they're read again.
-  refresh(edit tx, find_tank(edit tx, site_id))
+  refresh(edit tx, [find_tank(edit tx, site_id)])
   written
 }

@@ -95,7 +95,7 @@ fn add_site(operator: Operator, edit tx: Tx, new: Details) -> Created<SiteView> 
     """)
     else fail name_taken()
 
-  fuel.refresh(edit tx, tank)
+  fuel.refresh(edit tx, [tank])
   Created(find_view(edit tx, tank.id))
 }
 
