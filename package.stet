@@ -8,4 +8,5 @@ limits src/main.stet
   // One file says which rows a statement can reach. Plain SQL can reach any.
   only src/access may use server/tables
   only src/fuel may use src/access.forecasts_to_refresh
+  only src/grid may use src/access.grid_changes_for, src/access.sites_to_switch
   nobody may use db.unchecked

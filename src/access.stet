@@ -115,6 +115,15 @@ pub fn logs_for(_: Operator, change: Change) -> Editable<Logs> {
   Logs.rows().restrict_to("site_id = {change.tank.id}")
 }
 
+pub type GridChanges {}
+GridChanges is tables.Shared { name = "grid_change" }
+
+pub fn grid_changes() -> sql.Rows<GridChanges> { GridChanges.rows().read_only() }
+
+// package.stet lets only grid.stet call these two.
+pub fn grid_changes_for(_: Operator) -> Editable<GridChanges> { GridChanges.rows() }
+pub fn sites_to_switch(_: Operator) -> Editable<Sites> { Sites.rows() }
+
 pub type Links {}
 Links is tables.Shared { name = "relay_link" }
 

@@ -16,6 +16,16 @@ const follows_in_turn: Literal = """
         or written.id < other.id and other.loads_at < written.returns_at))
   """
 
+// A site shows its latest grid change. This too reads the written row again.
+const follows_the_grid: Literal = """
+  exists (
+    select 1 from site written left join lateral (
+      select has_grid_power, expected_back_at from grid_change
+      where site_id = written.id order by at desc limit 1) latest on true
+    where written.id = new.id and written.has_grid_power = coalesce(latest.has_grid_power, false)
+      and written.expected_back_at is not distinct from latest.expected_back_at)
+  """
+
 // At startup the server runs any of these that it hasn't run before. To change a table, add a step
 // at the end, and never edit one that has run.
 pub Migrations is db.Schema {
@@ -253,5 +263,20 @@ pub Migrations is db.Schema {
         where status = 'planned' and tanker_id in (select id from tanker where not is_in_service)
         """,
     ),
+    db.step(
+      "create_grid_change",
+      """
+        alter table site add expected_back_at timestamptz;
+        create table grid_change (
+          site_id bigint not null references site,
+          at timestamptz not null,
+          has_grid_power boolean not null,
+          expected_back_at timestamptz
+            check (expected_back_at is null or expected_back_at > at and not has_grid_power),
+          primary key (site_id, at))
+        """,
+    ),
+    db_rules.on_insert("new_site_follows_the_grid", "site", follows_the_grid),
+    db_rules.on_update("changed_site_follows_the_grid", "site", follows_the_grid),
   ]
 }

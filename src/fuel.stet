@@ -4,7 +4,7 @@ import sql { Row }
 import server/db { Tx }
 import ./access
 import ./forecast { Forecast }
-import ./history { Period, Report }
+import ./history { GridChange, Period, Report }
 import ./units { BurnRate, Liters, PositiveLiters }
 
 // What a forecast needs to know about a site.
@@ -55,6 +55,7 @@ const correction_time = 10m
 
 data Amount is Row { site_id: Int, at: Moment, liters: Liters }
 data Logged is Row { site_id: Int, period: Period }
+data Switched is Row { site_id: Int, change: GridChange }
 
 // Each site's last readings up to `until` that hadn't been corrected by then. The level loses
 // nothing by the others, since the reading that corrects one also resets it.
@@ -74,7 +75,7 @@ fn standing_readings(edit tx: Tx, ids: [Int], until: Moment) -> List<Amount> {
 }
 
 // What one site's forecast is made from.
-type History { reports: List<Report> = [], periods: List<Period> = [] }
+type History { reports: List<Report> = [], periods: List<Period> = [], grid: List<GridChange> = [] }
 
 // The history of each of these sites, by its id, leaving out all that happened after `until`.
 fn read_histories(edit tx: Tx, ids: [Int], until: Moment) -> Map<Int, History> {
@@ -115,11 +116,32 @@ fn read_histories(edit tx: Tx, ids: [Int], until: Moment) -> Map<Int, History> {
     found[each.site_id].periods.push(each.period)
   }
 
+  // The last change from before `since` says whether the site was on the grid then.
+  for each in tx.all<Switched>("""
+    select switched.* from unnest((select {ids}::int8[]), (select {starts}::timestamptz[])) wanted (id, since),
+    lateral (
+      select site_id, at, has_grid_power from {access.grid_changes()}
+      where site_id = wanted.id and at between wanted.since and {until}
+      union all (
+        select site_id, at, has_grid_power from {access.grid_changes()}
+        where site_id = wanted.id and at < wanted.since order by at desc limit 1)
+    ) switched
+    """) {
+    found[each.site_id].grid.push(each.change)
+  }
+
   found
 }
 
 fn History.forecast(self, tank: Tank, now: Moment) -> Forecast {
-  forecast.of(@periods, @reports, tank.tank_liters, tank.rated_liters_per_hour, now.seconds())
+  forecast.of(
+    @periods,
+    @reports,
+    tank.tank_liters,
+    tank.rated_liters_per_hour,
+    now.seconds(),
+    @grid,
+  )
 }
 
 // The forecast that the site's history gives, leaving out all that happened after `until`.

@@ -13,6 +13,7 @@ import ./accounts
 import ./database
 import ./deliveries
 import ./dispatch
+import ./grid
 import ./links
 import ./logs
 import ./plans
@@ -23,6 +24,7 @@ import ./tankers
 fn add_routes(edit router: http.Router<Text>) {
   accounts.add_routes(edit router)
   sites.add_routes(edit router)
+  grid.add_routes(edit router)
   links.add_routes(edit router)
   readings.add_routes(edit router)
   deliveries.add_routes(edit router)

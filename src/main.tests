@@ -525,6 +525,81 @@ test "a tank that may have run dry can still show a faster burn" {
   })
 }
 
+// ## The grid
+
+fn patch_grid(site_id: Int, has_grid_power: Bool) -> Reply {
+  admin().patch("/sites/{site_id}", json.object().put("has_grid_power", has_grid_power).finish())
+}
+
+// Latest first, each with its time to the nearest hour from the scene's start.
+fn grid_changes(site_id: Int) -> Text {
+  listed = admin().get("/sites/{site_id}/grid")
+  List
+    .filled_by(listed.int_at("items.size"), index => {
+      at = json.decode<Moment>(listed.json_at("items.{index}.at"))
+      state = if listed.json_at("items.{index}.has_grid_power") == "true" { "on" } else { "off" }
+      "{state} {(at + 30m - start_plus(0)).seconds().floor_div(3600)}"
+    })
+    .join(", ")
+}
+
+fn is_on_grid(id: Int) -> Bool {
+  shown = site(id)
+  has_power = shown.json_at("has_grid_power") == "true"
+  for field in ["earliest_dry_at", "latest_dry_at"] {
+    expect (shown.json_at(field) == "null") == has_power
+  }
+
+  has_power
+}
+
+test "a site burns nothing from when it's added with grid power until a PATCH takes that away" {
+  with_server(() => {
+    id = admin()
+      .post("/sites", site_json("Ridge").replace("}", `,"has_grid_power":true}`))
+      .int_at("id")
+    _ = dip(id, 500)
+    wait(100h)
+    expect is_on_grid(id) and liters_left(id) == (500, 500)
+    expect dip(id, 490).int_at("difference_liters") == -10
+    expect patch_grid(id, true).json_at("expected_back_at") == "null" and grid_changes(id) == "on 0"
+
+    wait_until(start_plus(200))
+    expect patch_grid(id, false).text_at("earliest_dry_at") == "{start_plus(249)}"
+    expect not is_on_grid(id) and grid_changes(id) == "off 200, on 0"
+    expect grid_changes(add_site("Ford")) == "" and admin().get("/sites/9/grid").status() == 404
+  })
+}
+
+test "sites on the grid are listed after the others, by id" {
+  limit = each(1, 3)
+  with_server(() => {
+    for liters in [300, 400, 100, 200, 0] { _ = dip(add_site("{liters}"), liters) }
+    for id in [5, 1, 3] { _ = patch_grid(id, true) }
+    expect listed_ids(limit) == [4, 2, 1, 3, 5]
+  })
+}
+
+fn listed_ids(limit: Int) -> List<Int> {
+  var ids = List<Int>(), after = ""
+  loop {
+    page = admin().get("/sites?limit={limit}&after={after}")
+    for at in 0..page.int_at("items.size") { ids.push(page.int_at("items.{at}.id")) }
+    after = json.parse(page.body).at("next").opt_text() else return ids
+  }
+}
+
+test "the database won't have a site show anything but its latest grid change" {
+  with_server(() => {
+    _ = (add_site("Ridge"), patch_grid(add_site("Ford"), true))
+    expect is_refused("update site set has_grid_power = true")
+    expect is_refused("update site set has_grid_power = false")
+    expect is_refused("update site set expected_back_at = now() where id = 1")
+    expect is_refused("insert into site values (3, 'Mill', 0, 0, 1000, 8, true)")
+    expect not is_refused("insert into site values (3, 'Mill', 0, 0, 1000, 8, false)")
+  })
+}
+
 // ## Every change to a site's history
 // Each is made to the server and to the plain version, and the two have to go on agreeing.
 

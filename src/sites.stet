@@ -11,6 +11,7 @@ import server/verbs { Verbs }
 import ./access { Driver, Operator, Paging, Sites }
 import ./forecast { Forecast }
 import ./fuel
+import ./grid
 import ./places { Place }
 import ./units { BurnRate, Latitude, Liters, LitersPerHour, Longitude, Name, PositiveLiters }
 
@@ -35,7 +36,7 @@ Details is Json
 
 pub fn Details.place(self) -> Place { Place(@latitude, @longitude) }
 
-pub data Site { id: Int, details: Details, forecast: Forecast }
+pub data Site { id: Int, details: Details, expected_back_at: Moment?, forecast: Forecast }
 pub Site is Row
 
 pub fn rows() -> sql.Rows<Site> {
@@ -47,30 +48,39 @@ pub fn place_of(edit tx: Tx, id: Int) -> Place {
   row.required(tx.find<Editable>(access.sites(), id)).details.place()
 }
 
-data SiteView is Json {
+data SiteView {
   id: Id<Sites>,
   details: Flat<Details>,
+  expected_back_at: Moment?,
   least_liters: Liters,
   most_liters: Liters,
-  earliest_dry_at: Moment,
-  latest_dry_at: Moment,
+  earliest_dry_at: Moment?,
+  latest_dry_at: Moment?,
   slowest_liters_per_hour: LitersPerHour,
   fastest_liters_per_hour: LitersPerHour,
   burn_samples: Int,
 }
 
+SiteView is Json { writes_null = true }
 SiteView is row_ids.Searchable { skip details }
 
 fn Site.view(self, now: Moment) -> SiteView {
-  Forecast { rates, estimate } = @forecast
+  (rates, is_on_grid) = (@forecast.rates, @details.has_grid_power)
+  estimate = if is_on_grid {
+    @forecast.estimate.rested_until(now.seconds())
+  } else {
+    @forecast.estimate
+  }
+
   (least_liters, most_liters) = estimate.liters_at(now.seconds())
   SiteView {
     id: Id<Sites>(@id),
     details: Flat(@details),
+    expected_back_at: @expected_back_at,
     least_liters,
     most_liters,
-    earliest_dry_at: Moment.from_seconds(estimate.earliest_dry),
-    latest_dry_at: Moment.from_seconds(estimate.latest_dry),
+    earliest_dry_at: if is_on_grid { none } else { Moment.from_seconds(estimate.earliest_dry) },
+    latest_dry_at: if is_on_grid { none } else { Moment.from_seconds(estimate.latest_dry) },
     slowest_liters_per_hour: rates.slowest,
     fastest_liters_per_hour: rates.fastest,
     burn_samples: rates.samples,
@@ -96,6 +106,7 @@ fn add_site(operator: Operator, edit tx: Tx, new: Details) -> Created<SiteView> 
     else fail name_taken()
 
   fuel.refresh(edit tx, [tank])
+  if new.has_grid_power { grid.switch_now(operator, edit tx, tank.id, true) }
   Created(find_view(edit tx, tank.id))
 }
 
@@ -112,14 +123,22 @@ fn change_site(operator: Operator, edit tx: Tx, id: Int, patch: http.Patch<Detai
     within.save(access.site_for(operator, change), before, Editable { id, details })
   })
 
+  if details.has_grid_power != before.details.has_grid_power {
+    grid.switch_now(operator, edit tx, id, details.has_grid_power)
+  }
+
   find_view(edit tx, id)
 }
 
 fn show_site(_: Driver, edit tx: Tx, id: Int) -> SiteView { find_view(edit tx, id) }
 
-// The first to run dry comes first.
+data Ranked is Row { site: Site, dry_rank: Int? }
+
+// The first to run dry comes first. A site on the grid has no rank, and so comes last.
 fn list_sites(_: Driver, paging: Paging) -> Page<SiteView> {
-  page = db.page<Site>(rows(), "earliest_dry, id", paging.page())
+  ranked: sql.Rows<Ranked> =
+    "select *, case when not has_grid_power then earliest_dry end as dry_rank from {rows()}"
+  page = db.page<Ranked>(ranked, "dry_rank, id", paging.page())
   now = Clock.now()
-  Page { items: page.items.map(site => site.view(now)), next: page.next }
+  Page { items: page.items.map(each => each.site.view(now)), next: page.next }
 }
