@@ -278,5 +278,21 @@ pub Migrations is db.Schema {
     ),
     db_rules.on_insert("new_site_follows_the_grid", "site", follows_the_grid),
     db_rules.on_update("changed_site_follows_the_grid", "site", follows_the_grid),
+    // Older builds only saved the flag, so those sites have the grid from now. Their levels are
+    // brought up to now, and stay there. One with no history could still be full.
+    db.step(
+      "date_grid_power",
+      """
+        insert into grid_change select id, now(), true, null from site where has_grid_power;
+        update forecast set as_of = started,
+          least_drops = greatest(least_drops - fastest_flow * (started - as_of), 0),
+          most_drops = greatest(most_drops - slowest_flow * (started - as_of), 0)
+        from (select floor(extract(epoch from now()))::bigint as started) clock
+        where as_of < started and site_id in (select id from site where has_grid_power)
+          and site_id in (
+            select site_id from reading union select site_id from delivery
+            union select site_id from generator_log)
+        """,
+    ),
   ]
 }

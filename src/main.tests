@@ -600,6 +600,36 @@ test "the database won't have a site show anything but its latest grid change" {
   })
 }
 
+// Ten hours before the scene, sites 1 and 2 read 500, site 3 read 10, and site 4 was added with no
+// history. Only site 2 is on its generator.
+const flagged_sites: Sql = """
+  insert into site select id, id::text, 0, 0, 1000, 8, id <> 2 from generate_series(1, 4) id;
+  insert into reading
+    select id, id, '2027-02-28 23:00Z', liters, 0, 1000, liters - 500, 1
+    from (values (1, 500), (2, 500), (3, 10)) given (id, liters);
+  insert into forecast
+    select id, 6, 10, 0, as_of, low * 144000000, high * 144000000, 61800, 400000,
+      as_of + low * 360, as_of + high * 144000000 / 61800
+    from (values (1, 500::bigint, 500::bigint), (2, 500, 500), (3, 10, 10), (4, 0, 1000)) given (id, low, high),
+      (select extract(epoch from timestamptz '2027-02-28 23:00Z')::bigint as as_of) clock
+  """
+
+test "a site that an older build saved with grid power has it from the first start" {
+  test_db.run(main, database.Migrations.steps[..25], inserts: [flagged_sites], () => {
+    wait_until(start_plus(10))
+    kill()
+    start([])
+    expect [1, 2, 3, 4].map(grid_changes) == ["on 0", "", "on 0", "on 0"]
+    expect [1, 2, 3, 4].map(is_on_grid) == [true, false, true, true]
+
+    // A forecast that's made afresh says the same.
+    levels = [1, 3, 4].map(liters_left)
+    expect levels == [(400, 485), (0, 0), (0, 1000)] and liters_left(2).1 == 470
+    for id in [1, 3, 4] { expect admin().patch("/sites/{id}", "\{}").status() == 200 }
+    expect [1, 3, 4].map(liters_left) == levels
+  })
+}
+
 // ## Every change to a site's history
 // Each is made to the server and to the plain version, and the two have to go on agreeing.
 
