@@ -1,13 +1,16 @@
 // When each site lost the grid and got it back, and when the utility expects it back.
+import error
 import json { Json }
 import sql { Row }
 import server/db { Page, Tx }
-import server/http
+import server/http { Created }
 import server/verbs { Verbs }
 import ./access { Driver, Operator, Paging }
 import ./fuel { Tank }
 
 pub fn add_routes(edit router: http.Router<Text>) {
+  // The body has room for the most sites, with the longest ids.
+  router.with(http.Options { max_body: 1 << 20 }, group => group.change("POST /grid", add_change))
   router.query("GET /sites/:site_id/grid", list_changes)
 }
 
@@ -47,6 +50,44 @@ pub fn switch_now(operator: Operator, edit tx: Tx, site_id: Int, has_grid_power:
     has_grid_power,
     expected_back_at: none,
   })
+}
+
+const max_sites = 10_000
+
+data NewChange is Json {
+  site_ids: List<Int>,
+  has_grid_power: Bool,
+  at: Moment?,
+  expected_back_at: Moment?,
+}
+
+data Saved is Json { sites: Int }
+
+fn refusal(field: Str, why: error.Sentence) -> error.Error {
+  error.with_field(error.bad_request(why), field)
+}
+
+fn add_change(operator: Operator, edit tx: Tx, new: NewChange) -> Created<Saved> {
+  ids = Set.of(new.site_ids).keys()
+  if not (1 <= ids.size <= max_sites) { fail refusal("site_ids", "must name 1 to 10,000 sites") }
+
+  at = new.at else Clock.now()
+  fuel.check_past("at", at)
+  if new.expected_back_at is some(back_at) {
+    if new.has_grid_power { fail refusal("expected_back_at", "can't come with power on") }
+    if back_at <= at { fail refusal("expected_back_at", "must be after at") }
+  }
+
+  found = tx.all<Int>("select id from {access.sites()} where id = any({ids})")
+  if found.size != ids.size { fail refusal("site_ids", "must be the ids of sites") }
+
+  save(operator, edit tx, ids, Change {
+    at,
+    has_grid_power: new.has_grid_power,
+    expected_back_at: new.expected_back_at,
+  })
+
+  Created(Saved { sites: ids.size })
 }
 
 fn list_changes(_: Driver, edit tx: Tx, site_id: Int, paging: Paging) -> Page<Change> {

@@ -12,7 +12,7 @@ import server/scenarios { Reply, TestClient, anonymous, as_user, kill, set_peer,
 import server/test_db
 import ./dispatch { RunRow, RunView }
 import ./forecast { Forecast }
-import ./history { Period, Report }
+import ./history { GridChange, Period, Report }
 import ./manifests { Stop }
 import ./places { Place }
 import ./plain_fuel
@@ -64,6 +64,7 @@ test "a driver can't do an operator's work" {
     expect dee.post("/tankers", "\{}").status() == 403
     expect dee.patch("/tankers/1", "\{}").status() == 403
     expect dee.post("/plans", "\{}").status() == 403
+    expect dee.post("/grid", "\{}").status() == 403
     expect dee.post("/sites/1/logs", "\{}").status() == 403
     expect dee.delete("/sites/1/logs/1").status() == 403
   })
@@ -597,6 +598,161 @@ test "the database won't have a site show anything but its latest grid change" {
     expect is_refused("update site set expected_back_at = now() where id = 1")
     expect is_refused("insert into site values (3, 'Mill', 0, 0, 1000, 8, true)")
     expect not is_refused("insert into site values (3, 'Mill', 0, 0, 1000, 8, false)")
+  })
+}
+
+fn grid_json(
+  ids: [Int],
+  has_grid_power: Bool,
+  at: Moment?,
+  expected_back_at: Moment? = none,
+) -> Text {
+  json.object()
+    .put("site_ids", ids)
+    .put("has_grid_power", has_grid_power)
+    .put("at", at)
+    .put("expected_back_at", expected_back_at)
+    .finish()
+}
+
+fn report_grid(
+  ids: [Int],
+  has_grid_power: Bool,
+  at: Moment?,
+  expected_back_at: Moment? = none,
+) -> Reply {
+  admin().post("/grid", grid_json(ids, has_grid_power, at, expected_back_at))
+}
+
+fn power_on(id: Int, hours: Int) {
+  expect report_grid([id], true, start_plus(hours)).status() == 201
+}
+
+fn power_off(id: Int, hours: Int, expected_back_at: Moment? = none) {
+  expect report_grid([id], false, start_plus(hours), expected_back_at).status() == 201
+}
+
+// It got the grid a month ago, and read 1,000 at that same instant.
+fn full_site_on_grid() -> Int {
+  id = add_site("Ridge")
+  power_on(id, -720)
+  expect dip(id, 1000, start_plus(-720)).status() == 201
+  id
+}
+
+test "a tank only burns from when the grid is lost" {
+  with_server(() => {
+    (ridge, ford) = (full_site_on_grid(), dipped_site("Ford", 0.0, 500))
+    expect is_on_grid(ridge) and liters_left(ridge) == (1000, 1000)
+    expect listed_ids(100) == [ford, ridge] and listed_ids(1) == [ford, ridge]
+
+    power_off(ridge, -10)
+    expect liters_left(ridge) == (900, 985)
+    expect site(ridge).text_at("earliest_dry_at") == "{start_plus(90)}"
+    expect make_plan().json_at("unreached") == "[]"
+  })
+}
+
+test "grid changes may come in any order, and one for the same instant replaces the earlier" {
+  with_server(() => {
+    ridge = full_site_on_grid()
+    power_off(ridge, -10)
+    power_on(ridge, -4)
+    expect is_on_grid(ridge) and liters_left(ridge) == (940, 991)
+    power_off(ridge, -20)
+    expect is_on_grid(ridge) and liters_left(ridge) == (840, 976)
+    power_off(ridge, -4)
+    expect not is_on_grid(ridge) and liters_left(ridge) == (800, 970)
+    expect site(ridge).text_at("earliest_dry_at") == "{start_plus(80)}"
+    expect grid_changes(ridge) == "off -4, off -10, off -20, on -720"
+  })
+}
+
+test "a burn sample can span time on the grid, with its test runs" {
+  with_server(() => {
+    id = full_site_on_grid()
+    power_off(id, -35)
+    _ = (log_hours(id, -300, -295, 100), log_hours(id, -35, 0, 100))
+    reading = dip(id, 640, start_plus(0))
+    expect reading.int_at("expected_least_liters") == 600
+    expect reading.int_at("expected_most_liters") == 760
+    expect reading.int_at("difference_liters") == -40
+    expect burn_rates(id) == "7.20 to 9.90 from 1"
+
+    power_off(id, -50)
+    expect burn_rates(id) == "6.00 to 10.00 from 0" and readings_of(id)[0] == reading.body
+  })
+}
+
+fn dry_times(id: Int) -> List<Text> {
+  shown = site(id)
+  [shown.text_at("earliest_dry_at"), shown.text_at("latest_dry_at")]
+}
+
+test "an empty tank is dry from when the grid is lost, and a site shows its latest expectation" {
+  with_server(() => {
+    id = add_site("Ridge")
+    power_on(id, -100)
+    _ = dip(id, 0, start_plus(-50))
+    power_off(id, -2)
+    expect dry_times(id) == ["{start_plus(-2)}", "{start_plus(-2)}"]
+
+    power_off(id, -1, start_plus(5))
+    expect dry_times(id) == ["{start_plus(-2)}", "{start_plus(-2)}"]
+    expect site(id).text_at("expected_back_at") == "{start_plus(5)}"
+    expect patch_grid(id, false).text_at("expected_back_at") == "{start_plus(5)}"
+    expect grid_changes(id) == "off -1, off -2, on -100"
+    expect admin().get("/sites/{id}/grid").json_at("items.0")
+      == "\{\"at\":\"{start_plus(-1)}\",\"has_grid_power\":false,\"expected_back_at\":\"{start_plus(5)}\"}"
+
+    expect patch_grid(id, true).json_at("expected_back_at") == "null"
+    expect is_on_grid(id) and grid_changes(id) == "on 0, off -1, off -2, on -100"
+  })
+}
+
+test "an expected return changes no estimate, even of a site with no history" {
+  with_server(() => {
+    id = add_site("Ridge")
+    wait(10h)
+    before = (dry_times(id), liters_left(id))
+    power_off(id, 9, start_plus(20))
+    expect (dry_times(id), liters_left(id)) == before
+  })
+}
+
+test "a grid change is saved for all of its sites or for none" {
+  with_server(() => {
+    _ = (add_site("Ridge"), add_site("Ford"))
+    saved = report_grid([1, 2, 1], false, none)
+    expect saved.status() == 201 and saved.body == `{"sites":2}`
+
+    before = admin().get("/sites").body
+    for (field, refused) in [
+      ("site_ids", report_grid([1, 2, 99], true, none)),
+      ("site_ids", report_grid([], true, none)),
+      ("at", report_grid([1, 2], true, start_plus(1))),
+      ("at", report_grid([1, 2], true, Moment.epoch())),
+      ("expected_back_at", report_grid([1, 2], true, none, start_plus(5))),
+      ("expected_back_at", report_grid([1, 2], false, start_plus(-1), start_plus(-1))),
+    ] {
+      expect refused.status() == 400 and refused.text_at("field") == field
+    }
+
+    dee = add_account("dee", :driver)
+    expect dee.post("/grid", grid_json([1, 2], true, none)).status() == 403
+    expect dee.get("/sites/1/grid").int_at("items.size") == 1
+    expect [1, 2].map(grid_changes) == ["off 0", "off 0"] and admin().get("/sites").body == before
+  })
+}
+
+test "a change that was dated by the server can be mended at the time that it shows" {
+  with_server(() => {
+    id = add_site("Ridge")
+    wait(1234567us)
+    _ = report_grid([id], true, none)
+    at = json.decode<Moment>(admin().get("/sites/{id}/grid").json_at("items.0.at"))
+    _ = report_grid([id], false, at)
+    expect grid_changes(id) == "off 0"
   })
 }
 
@@ -1958,6 +2114,7 @@ fn set_up_team(name: Str) -> Customer {
     (dipped_site("{name} hub", region, 50), dipped_site("{name} leaf", region + 0.1, 50))
   _ = relay(leaf, [hub])
   _ = log_hours(hub, -2, -1, 50)
+  _ = report_grid([hub, leaf], false, start_plus(-1), start_plus(12))
   tanker = add_tanker(300, region)
   _ = olu.post("/plans", "\{}")
   run_id = dee.get("/runs?tanker_id={tanker}&status=planned").int_at("items.0.id")
