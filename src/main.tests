@@ -789,8 +789,14 @@ test "a site that an older build saved with grid power has it from the first sta
 // ## Every change to a site's history
 // Each is made to the server and to the plain version, and the two have to go on agreeing.
 
-// `log_ids` has the id of each of the plain site's logs.
-type Twin { id: Int, plain: plain_fuel.Site, log_ids: List<Int> = [] }
+// `log_ids` has the id of each of the plain site's logs, and `expected` has what each of its grid
+// changes expected, by its time.
+type Twin {
+  id: Int,
+  plain: plain_fuel.Site,
+  log_ids: List<Int> = [],
+  expected: Map<Moment, Moment?> = Map(),
+}
 
 fn Twin.new(name: Str) -> Twin {
   Twin { id: add_site(name), plain: plain_fuel.Site { tank: 1000, rated: 800 } }
@@ -826,6 +832,13 @@ fn Twin.log(edit self, from: Int, until: Int, load_percent: units.Load) {
   @log_ids.push(reply.int_at("id"))
 }
 
+// This is only for the plain version, since one request may be for several twins.
+fn Twin.note_grid(edit self, change: GridChange, expected_back_at: Moment? = none) {
+  @plain.grid.retain(other => other.at != change.at)
+  @plain.grid.push(change)
+  @expected[change.at] = expected_back_at
+}
+
 fn Twin.check_forecast(self) {
   // Requests take time, so this waits for one of the plain version's ticks.
   now = Moment.from_seconds((Clock.now().seconds() / 300 + 1) * 300)
@@ -836,16 +849,21 @@ fn Twin.check_forecast(self) {
   expect shown.json_at("slowest_liters_per_hour") == "{units.LitersPerHour.units(rates.slowest)}"
   expect shown.json_at("fastest_liters_per_hour") == "{units.LitersPerHour.units(rates.fastest)}"
 
-  if @plain.logs.is_empty() and @plain.reports.is_empty() {
+  latest_change = @plain.grid.map(change => change.at).max()
+  expect shown.json_at("has_grid_power") == "{@plain.is_on_grid(now)}"
+  expect json.decode<Moment?>(shown.json_at("expected_back_at"))
+    == if latest_change is some(at) { @expected[at] } else { none }
+
+  if @plain.first_known() is none {
     expect shown.int_at("least_liters") == 0
       and time.parse(shown.text_at("earliest_dry_at")) is some(at)
       and at <= now
     return
   }
 
-  (earliest, latest) = @plain.dry_times(now) else panic("it has no grid changes")
-  expect shown.text_at("earliest_dry_at") == "{earliest}"
-  expect shown.text_at("latest_dry_at") == "{latest}"
+  dry_at = @plain.dry_times(now)
+  expect json.decode<Moment?>(shown.json_at("earliest_dry_at")) == dry_at?.0
+  expect json.decode<Moment?>(shown.json_at("latest_dry_at")) == dry_at?.1
   expect (shown.int_at("least_liters"), shown.int_at("most_liters")) == @plain.liters_at(now)
 }
 
@@ -908,6 +926,112 @@ test "every change reaches the forecast, and each reading keeps what was expecte
       expect after.size == twin.plain.reports.count(report => report.fuel is :reading(_))
       for each in twins { each.check_forecast() }
     }
+  })
+}
+
+type Named = first | second | both
+type GridNews = power_on | loss | loss_until(Tenths)
+data GridStep { named: Named, ago: Ago, news: GridNews, then: (Edit, Bool) }
+
+test "grid changes in any order, among other changes, count as logs of a load of 0" (
+  steps: [GridStep; 8],
+) {
+  set_time_limit(2m)
+  with_server(() => {
+    // The first has a gap in its logs, which spoils a sample unless it was on the grid.
+    var twins = [Twin("Ridge"), Twin("Ford")]
+    for (from, load) in [(-64, 50), (-40, 100), (-32, 20)] { twins[0].log(from, from + 8, load) }
+    for shifts in [8, 6, 4, 2] { twins[0].apply(:dip(Ago { shifts, ticks: 0 }, 0)) }
+
+    for step in steps {
+      change = GridChange { at: step.ago.at(), has_grid_power: step.news is :power_on }
+      back_at: Moment? = if step.news is :loss_until(hours) { change.at + 1h * hours } else { none }
+      named: List<Int> = match step.named {
+        :first => [0]
+        :second => [1]
+        :both => [1, 0]
+      }
+
+      recorded = twins.map(twin => readings_of(twin.id))
+      expect report_grid(named.map(at => twins[at].id), change.has_grid_power, change.at, back_at)
+          .status()
+        == 201
+      for at in named { twins[at].note_grid(change, back_at) }
+      expect twins.map(twin => readings_of(twin.id)) == recorded
+      for each in twins { each.check_forecast() }
+
+      edit twin = twins[Int(step.then.1)]
+      twin.apply(step.then.0)
+      twin.check_forecast()
+    }
+  })
+}
+
+test "a long history knows the grid's state from before its last fifty readings" {
+  (is_last_on, is_lost_since) = (each(true, false), each(true, false))
+  with_server(() => {
+    var twin = Twin("Ridge")
+    for hours in -60..-8 {
+      twin.report(Report { at: start_plus(hours), fuel: :reading(500) })
+    }
+
+    for (hours, has_grid_power) in [
+      (-90, not is_last_on),
+      (-80, is_last_on),
+      (-4, not is_lost_since),
+    ] {
+      expect report_grid([twin.id], has_grid_power, start_plus(hours)).status() == 201
+      twin.note_grid(GridChange { at: start_plus(hours), has_grid_power })
+      twin.check_forecast()
+    }
+  })
+}
+
+test "grid changes that are made at once with reports all reach the forecasts" {
+  with_server(() => {
+    var twins = [Twin("Ridge"), Twin("Ford")]
+    statuses = simulate(
+      only: [],
+      () => tasks.map_index(
+        5,
+        i => (match i {
+          0 => report_grid([1, 2], true, start_plus(-8))
+          1 => report_grid([2, 1], false, start_plus(-3), start_plus(4))
+          2 => dip(1, 500, start_plus(-10))
+          3 => deliver(2, 200, start_plus(-10))
+          else => log_hours(2, -6, -5, 40)
+        }).status(),
+      ),
+    )
+    expect statuses == [201, 201, 201, 201, 201]
+
+    twins[0].plain.reports = [Report { at: start_plus(-10), fuel: :reading(500) }]
+    twins[1].plain.reports = [Report { at: start_plus(-10), fuel: :delivery(200) }]
+    twins[1].plain.logs = [
+      Period { started_at: start_plus(-6), ended_at: start_plus(-5), load_percent: 40 },
+    ]
+    for edit twin in twins {
+      twin.note_grid(GridChange { at: start_plus(-8), has_grid_power: true })
+      twin.note_grid(GridChange { at: start_plus(-3), has_grid_power: false }, start_plus(4))
+      twin.check_forecast()
+    }
+  })
+}
+
+test "whatever fails, a grid change reaches all of its sites or none, and a retry is saved once" {
+  with_server(() => {
+    ids = ["Ridge", "Ford", "Mill"].map(name => dipped_site(name, 0.0, 500))
+    olu = add_account("olu", :operator).with_header("idempotency-key", "k")
+    reply = simulate(() => olu.post("/grid", grid_json(ids, true, none)))
+    wait(1m)
+    saved = ids.count(is_on_grid)
+    expect saved == 3 or (saved == 0 and reply.end is not :status(201))
+    expect ids.count(id => grid_changes(id) != "") == saved
+
+    expect olu.post("/grid", grid_json(ids, true, none)).int_at("sites") == 3
+    expect ids.all(
+      id => is_on_grid(id) and admin().get("/sites/{id}/grid").int_at("items.size") == 1
+    )
   })
 }
 
