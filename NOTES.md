@@ -43,6 +43,7 @@ None.
 - A site shows its latest change's `has_grid_power` and `expected_back_at`, even once that has come due.
 - Adding a site with grid power, or a `PATCH` that alters the flag, records a change dated now. A site that
   an older build saved with grid power has it from when this build first starts.
+- An `Idempotency-Key` on a grid change is only compared with those on other grid changes.
 - A grid change alters no run, no saved plan and no recorded difference.
 
 ### Estimates

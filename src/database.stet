@@ -294,5 +294,6 @@ pub Migrations is db.Schema {
             union select site_id from generator_log)
         """,
     ),
+    db.step("count_refreshes", "alter table forecast add revision bigint not null default 0"),
   ]
 }

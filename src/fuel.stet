@@ -154,18 +154,51 @@ data Saved is Row { site_id: Int, forecast: Forecast }
 // Only this many sites' histories are in memory at once.
 const sites_per_batch = 200
 
-pub fn refresh(edit tx: Tx, tanks: [Tank]) {
+fn draft(edit tx: Tx, tanks: [Tank]) -> List<Saved> {
+  var drafts = List<Saved>()
   for batch in tanks.chunks(sites_per_batch) {
-    ids = batch.map(tank => tank.id)
-    (histories, now) = (read_histories(edit tx, ids, end_of_history), Clock.now())
-    saved = batch.map(tank => Saved {
-      site_id: tank.id,
-      forecast: histories[tank.id].forecast(tank, now),
-    })
-
-    tx.execute("delete from {access.forecasts_to_refresh()} where site_id = any({ids})")
-    _ = tx.insert_all(access.forecasts_to_refresh(), saved)
+    histories = read_histories(edit tx, batch.map(tank => tank.id), end_of_history)
+    for tank in batch {
+      drafts.push(Saved {
+        site_id: tank.id,
+        forecast: histories[tank.id].forecast(tank, Clock.now()),
+      })
+    }
   }
+
+  drafts
+}
+
+fn save(edit tx: Tx, drafts: [Saved]) {
+  _ = tx.insert_all(access.forecasts_to_refresh(), drafts, on_conflict: """
+    (site_id) do update set revision = forecast.revision + 1,
+      slowest_rate = excluded.slowest_rate, fastest_rate = excluded.fastest_rate, samples = excluded.samples,
+      as_of = excluded.as_of, least_drops = excluded.least_drops, most_drops = excluded.most_drops,
+      slowest_flow = excluded.slowest_flow, fastest_flow = excluded.fastest_flow,
+      earliest_dry = excluded.earliest_dry, latest_dry = excluded.latest_dry
+    """)
+}
+
+// This needs a serializable transaction, or a lock on each forecast.
+pub fn refresh(edit tx: Tx, tanks: [Tank]) { save(edit tx, draft(edit tx, tanks)) }
+
+data Revision is Row { site_id: Int, revision: Int }
+
+// Like `refresh`, but safe at read committed. Drivers go on reporting while the forecasts are
+// worked out, and any that they've rewritten by then are done again. A report that commits later
+// has to write its forecast too, and so conflicts with this and is run again.
+pub fn refresh_amid_reports(edit tx: Tx, tanks: [Tank]) {
+  ids = tanks.map(tank => tank.id)
+  seen = tx.all<Revision>("select * from {access.forecasts()} where site_id = any({ids})")
+  drafts = draft(edit tx, tanks)
+  locked = tx.all<Revision>("""
+    select * from {access.forecasts_to_refresh()} where site_id = any({ids})
+    order by site_id for no key update
+    """)
+  save(edit tx, drafts)
+
+  rewritten = Set.of(Set.of(locked).difference(Set.of(seen)).keys().map(each => each.site_id))
+  refresh(edit tx, tanks.filter(tank => rewritten.has(tank.id)))
 }
 
 // Permission to write one site's rows. access.stet asks for it before it gives out a table that a

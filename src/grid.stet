@@ -4,13 +4,17 @@ import json { Json }
 import sql { Row }
 import server/db { Page, Tx }
 import server/http { Created }
+import server/repeats
 import server/verbs { Verbs }
 import ./access { Driver, Operator, Paging }
 import ./fuel { Tank }
 
 pub fn add_routes(edit router: http.Router<Text>) {
   // The body has room for the most sites, with the longest ids.
-  router.with(http.Options { max_body: 1 << 20 }, group => group.change("POST /grid", add_change))
+  router.with(
+    http.Options { max_body: 1 << 20, time_limit: 120s, cpu: 60s },
+    group => group.write("POST /grid", take_change),
+  )
   router.query("GET /sites/:site_id/grid", list_changes)
 }
 
@@ -19,6 +23,12 @@ Change is Json { writes_null = true }
 
 // This is the only way to write a grid change, so that each site's row and forecast follow it.
 fn save(operator: Operator, edit tx: Tx, ids: [Int], change: Change) {
+  // This holds off other grid changes and PATCHes of these sites, but no report.
+  found = tx.all<Int>(
+    "select id from {access.sites_to_switch(operator)} where id = any({ids}) order by id for no key update"
+  )
+  if found.size != ids.size { fail refusal("site_ids", "must be the ids of sites") }
+
   // For the other sites, it only repeats what was known, and so changes no estimate.
   switched = tx.all<Tank>("""
     select * from {access.sites()} where id = any({ids}) and {change.has_grid_power} <> coalesce((
@@ -41,7 +51,7 @@ fn save(operator: Operator, edit tx: Tx, ids: [Int], change: Change) {
       select 1 from {access.grid_changes()} later where later.site_id = site.id and later.at > {change.at})
     """)
 
-  fuel.refresh(edit tx, switched)
+  fuel.refresh_amid_reports(edit tx, switched)
 }
 
 pub fn switch_now(operator: Operator, edit tx: Tx, site_id: Int, has_grid_power: Bool) {
@@ -61,13 +71,27 @@ data NewChange is Json {
   expected_back_at: Moment?,
 }
 
-data Saved is Json { sites: Int }
+data Saved { sites: Int }
+Saved is Json { is_saved = true }
 
 fn refusal(field: Str, why: error.Sentence) -> error.Error {
   error.with_field(error.bad_request(why), field)
 }
 
-fn add_change(operator: Operator, edit tx: Tx, new: NewChange) -> Created<Saved> {
+// Over thousands of sites, a serializable transaction keeps conflicting with drivers' reports, and
+// can use up the database's room for tracking them. So this one runs at read committed, and relies
+// on its locks. `router.change` can't do that, so it also sees to its own idempotency key.
+fn take_change(operator: Operator, request: http.Request, new: NewChange) -> Created<Saved> {
+  key = request.header("idempotency-key")
+    .map(text => repeats.key(request, operator.caller.id, text, new))
+  match db.read_committed(tx => tx.once(key, same => add_change(operator, edit same, new))) {
+    :first(saved) | :repeat(saved) => Created(saved)
+    :different => fail error.conflict("that key was used for another request", code: "key_reused")
+    :running => fail repeats.still_running()
+  }
+}
+
+fn add_change(operator: Operator, edit tx: Tx, new: NewChange) -> Saved {
   ids = Set.of(new.site_ids).keys()
   if not (1 <= ids.size <= max_sites) { fail refusal("site_ids", "must name 1 to 10,000 sites") }
 
@@ -78,16 +102,13 @@ fn add_change(operator: Operator, edit tx: Tx, new: NewChange) -> Created<Saved>
     if back_at <= at { fail refusal("expected_back_at", "must be after at") }
   }
 
-  found = tx.all<Int>("select id from {access.sites()} where id = any({ids})")
-  if found.size != ids.size { fail refusal("site_ids", "must be the ids of sites") }
-
   save(operator, edit tx, ids, Change {
     at,
     has_grid_power: new.has_grid_power,
     expected_back_at: new.expected_back_at,
   })
 
-  Created(Saved { sites: ids.size })
+  Saved { sites: ids.size }
 }
 
 fn list_changes(_: Driver, edit tx: Tx, site_id: Int, paging: Paging) -> Page<Change> {

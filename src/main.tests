@@ -745,6 +745,32 @@ test "a grid change is saved for all of its sites or for none" {
   })
 }
 
+test "a grid change treats an idempotency key as other writes do" {
+  key = each("k", "", "k".repeat(300), "a b")
+  with_server(() => {
+    (id, keyed) = (add_site("Ridge"), admin().with_header("idempotency-key", key))
+    replies = [
+      keyed.post("/grid", grid_json([id], true, none)),
+      keyed.post("/grid", grid_json([id], true, none)),
+      keyed.post("/grid", grid_json([id], false, none)),
+    ]
+
+    olu = add_account("olu", :operator).with_header("idempotency-key", key)
+    usual = [
+      olu.post("/sites/{id}/readings", `{"liters":1}`),
+      olu.post("/sites/{id}/readings", `{"liters":1}`),
+      olu.post("/sites/{id}/readings", `{"liters":2}`),
+    ]
+
+    expect replies.map(reply => reply.status()) == usual.map(reply => reply.status())
+    if key == "k" {
+      expect replies.map(reply => reply.status()) == [201, 201, 409]
+      expect replies[1].body == replies[0].body and replies[2].text_at("code") == "key_reused"
+      expect grid_changes(id) == "on 0"
+    }
+  })
+}
+
 test "a change that was dated by the server can be mended at the time that it shows" {
   with_server(() => {
     id = add_site("Ridge")
@@ -1013,6 +1039,38 @@ test "grid changes that are made at once with reports all reach the forecasts" {
     for edit twin in twins {
       twin.note_grid(GridChange { at: start_plus(-8), has_grid_power: true })
       twin.note_grid(GridChange { at: start_plus(-3), has_grid_power: false }, start_plus(4))
+      twin.check_forecast()
+    }
+  })
+}
+
+test "wherever a grid change is held up, no forecast misses it or what's sent meanwhile" {
+  (calls, sent) = (each(0..16), each("reading", "tank", "loss"))
+  with_server(() => {
+    var twins = [Twin("Ridge"), Twin("Ford")]
+    for edit twin in twins {
+      twin.report(Report { at: start_plus(-20), fuel: :reading(900) })
+    }
+
+    (held, meanwhile) = held_up(
+      calls,
+      () => report_grid([1, 2], true, start_plus(-8)),
+      () => match sent {
+        "reading" => dip(2, 500, start_plus(-10))
+        "tank" => admin().patch("/sites/2", `{"tank_liters":600}`)
+        else => report_grid([2], false, start_plus(-3))
+      },
+    )
+
+    expect held.status() == 201 and meanwhile.status() < 300
+    match sent {
+      "reading" => twins[1].plain.reports.push(Report { at: start_plus(-10), fuel: :reading(500) })
+      "tank" => twins[1].plain.tank = 600
+      else => twins[1].note_grid(GridChange { at: start_plus(-3), has_grid_power: false })
+    }
+
+    for edit twin in twins {
+      twin.note_grid(GridChange { at: start_plus(-8), has_grid_power: true })
       twin.check_forecast()
     }
   })
@@ -1450,14 +1508,22 @@ test "a tanker that's loaded during planning isn't booked twice" {
   })
 }
 
-// Makes a plan, which is held up after this many calls to the database while `meanwhile` runs.
-fn held_plan<T: Owned>(calls: Int, meanwhile: concurrent fn() -> T) -> (Reply, T) {
+// Sends a request, which is held up after this many calls to the database while `meanwhile` runs.
+fn held_up<T: Owned>(
+  calls: Int,
+  send: concurrent fn() -> Reply,
+  meanwhile: concurrent fn() -> T,
+) -> (Reply, T) {
   set_peer("sql", :slow(1s))
-  tasks.all(make_plan, () => {
+  tasks.all(send, () => {
     wait(1s * calls + 100ms)
     set_peer("sql", :ok)
     meanwhile()
   })
+}
+
+fn held_plan<T: Owned>(calls: Int, meanwhile: concurrent fn() -> T) -> (Reply, T) {
+  held_up(calls, make_plan, meanwhile)
 }
 
 // By then a plan has begun to read, and hasn't begun to save.

@@ -3,50 +3,16 @@
 
 SITES, TANKERS and HOURS set the size.
 """
-import http.client
-import json
 import os
 import random
-import subprocess
-import threading
 import time
 from concurrent.futures import ThreadPoolExecutor
+
+from service import call, every_site, with_server
 
 SITES = int(os.environ.get("SITES", 1000))
 TANKERS = int(os.environ.get("TANKERS", 20))
 HOURS = int(os.environ.get("HOURS", 72))
-TOKEN = "the-admin-token-for-this-script"
-
-local = threading.local()
-
-
-def call(method, path, body=None):
-    if not hasattr(local, "connection"):
-        local.connection = http.client.HTTPConnection("127.0.0.1", os.environ["PORT"], timeout=150)
-    headers = {"authorization": f"Bearer {TOKEN}", "content-type": "application/json"}
-    local.connection.request(method, path, None if body is None else json.dumps(body), headers)
-    reply = local.connection.getresponse()
-    text = reply.read()
-    assert reply.status < 300, (method, path, reply.status, text)
-    return json.loads(text) if text else None
-
-
-def wait_until_up():
-    for _ in range(300):
-        try:
-            return call("GET", "/sites")
-        except OSError:
-            del local.connection
-            time.sleep(0.1)
-    raise SystemExit("the server didn't start")
-
-
-def every_site():
-    page = call("GET", "/sites")
-    yield from page["items"]
-    while page.get("next"):
-        page = call("GET", f"/sites?after={page['next']}")
-        yield from page["items"]
 
 
 def add_site(number):
@@ -126,7 +92,6 @@ def plan_and_check(capacities):
 
 
 def main():
-    wait_until_up()
     capacities = set_up()
     plan = plan_and_check(capacities)
 
@@ -136,11 +101,4 @@ def main():
     plan_and_check(capacities)
 
 
-with open("server.log", "w") as log:
-    environment = {**os.environ, "ADMIN_TOKEN": TOKEN}
-    server = subprocess.Popen([os.environ["PROGRAM"]], env=environment, stdout=log, stderr=log)
-    try:
-        main()
-    finally:
-        server.terminate()
-        server.wait()
+with_server(main)
