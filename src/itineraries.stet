@@ -171,7 +171,7 @@ pub fn Itinerary.best_slot(self, need: Need, horizon: Horizon) -> Slot? {
     need,
     opens_at: need.worth_visiting_from(horizon),
     wanted: need.wanted(horizon),
-    end: horizon.end,
+    end: need.end(horizon),
   }
 
   var best = @try_gap(@gap_before_trip(@trips.size), request)

@@ -1319,6 +1319,59 @@ test "of plans that are made at once, only the last one's runs stand" {
   })
 }
 
+// ## Plans that count on the grid
+
+fn expect_back(id: Int, at: Moment) { power_off(id, -1, at) }
+
+// Each stop as its site, its time of day and its liters. Requests take time, so the times are as if
+// the plan had been made at 09:00 sharp.
+fn planned_stops(plan: Reply) -> List<(Int, Text, Int)> {
+  lag = json.decode<Moment>(plan.json_at("made_at")) - start_plus(0)
+  json.decode<List<RunView>>(plan.json_at("runs")).flat_map(run => run.stops.map(stop => {
+    (stop.site_id, copy "{stop.arrives_at - lag}"[11..19], Int(stop.liters))
+  }))
+}
+
+// A site with no fuel to come, as it's shown in `unreached`.
+fn unreached_json(site_id: Int, dry_at: Moment, importance: Int = 1) -> Text {
+  "[\{\"site_id\":{site_id},\"importance\":{importance},\"dry_at\":\"{dry_at}\",\"arrives_at\":null}]"
+}
+
+test "a hub that expects the grid back soon gives way to a lone tower that doesn't" {
+  with_server(() => {
+    (east, west) = (dipped_site("East", 0.8301, 40), dipped_site("West", -0.8301, 40))
+    leaf =
+      admin().post("/sites", site_json("Leaf").replace("}", `,"has_grid_power":true}`)).int_at("id")
+    _ = (relay(leaf, [east]), add_tanker(1000))
+    first = make_plan()
+    expect planned_stops(first).map(((id, at, _)) => "{id} {at}") == ["1 12:30:00", "2 18:49:59"]
+    expect first.int_at("unreached.size") == 1 and first.int_at("unreached.0.site_id") == west
+
+    expect_back(east, start_plus(1))
+    expect admin().get("/plans/1").body == first.body
+    second = make_plan()
+    expect planned_stops(second).map(((id, at, _)) => "{id} {at}") == ["2 12:30:00"]
+    expect second.json_at("unreached") == unreached_json(east, start_plus(4), importance: 2)
+  })
+}
+
+test "a site is sent fuel if it may run dry before its own end, or its expectation has come due" {
+  back_at = each(
+    start_plus(4) + 1s,
+    start_plus(4) + 1ms,
+    start_plus(0),
+    start_plus(0) + 1ms,
+    start_plus(9000),
+  )
+  with_server(() => {
+    east = dipped_site("East", an_hour_east, 100)
+    _ = add_tanker(1000)
+    expect_back(east, back_at)
+    plan = make_plan()
+    expect planned_stops(plan) == [(east, "10:30:00", 915)] and plan.json_at("unreached") == "[]"
+  })
+}
+
 // ## Runs
 
 // Plans run 1, which takes 500 liters each to sites 1 and 2, at 10:30 and 10:50.

@@ -7,8 +7,12 @@ import ./units { Flow, Liters, PositiveLiters, Seconds, drops_per_liter, hour }
 // The time that a plan covers.
 pub data Horizon { now: Seconds, end: Seconds } where now < end
 
-// A site is given enough to last this long after the plan ends, so that the next can reach it.
+// A site is given enough to last this long after the plan ends for it, so that the next can reach
+// it.
 const reserve: Seconds = 6 * hour
+
+// Utilities run late, so a site is planned for until this long after its grid is expected back.
+const grid_margin: Seconds = 6 * hour
 
 // This has no latest dry time, so the planner can't use one.
 pub type Need {
@@ -16,6 +20,7 @@ pub type Need {
   pub readonly place: Place,
   pub readonly importance: Size,
   pub readonly dry_at: Seconds,
+  pub readonly expected_back_at: Moment?,  // It's none if that has come due.
   tank: PositiveLiters,
   flow: Flow,
 }
@@ -26,6 +31,7 @@ pub fn Need.new(
   importance: Size,
   tank: PositiveLiters,
   estimate: Estimate,
+  expected_back_at: Moment?,
 ) -> Need {
   claim result.dry_at == estimate.earliest_dry and result.flow == estimate.flows.fastest
 
@@ -35,23 +41,41 @@ pub fn Need.new(
     importance,
     tank,
     dry_at: estimate.earliest_dry,
+    expected_back_at,
     flow: estimate.flows.fastest,
   }
 }
 
-// The seconds of service, over all its towers, that are lost by the plan's end if no fuel comes.
-pub fn Need.urgency(self, horizon: Horizon) -> Int {
-  @importance * max(horizon.end - max(@dry_at, horizon.now), 0)
+// When the plan ends for this site.
+pub fn Need.end(self, horizon: Horizon) -> Seconds {
+  claim result <= horizon.end
+
+  // It's only sooner than the plan's own end from six hours after an expected return.
+  claim every time: Int {
+    (result <= time < horizon.end)
+      == (time < horizon.end
+        and @expected_back_at is some(at)
+        and (time - 21_600) * 1_000_000 >= at.micros())
+  }
+
+  back_at = @expected_back_at else return horizon.end
+  min(units.seconds_up(back_at) + grid_margin, horizon.end)
 }
 
-// Neither running dry sooner nor carrying more towers ever makes a site less urgent.
+// The seconds of service, over all its towers, that are lost by its end if no fuel comes.
+pub fn Need.urgency(self, horizon: Horizon) -> Int {
+  @importance * max(@end(horizon) - max(@dry_at, horizon.now), 0)
+}
+
+// Neither running dry sooner nor carrying more towers ever makes a site less urgent, and nor does
+// a longer wait for the grid.
 pub proof fn urgency_follows_time_and_towers(a: Need, b: Need, horizon: Horizon) {
-  require a.dry_at <= b.dry_at and a.importance >= b.importance
+  require a.dry_at <= b.dry_at and a.importance >= b.importance and a.end(horizon) >= b.end(horizon)
 
   claim a.urgency(horizon) >= b.urgency(horizon)
 
   // Each of them counts, for a site that runs dry within the plan.
-  claim if horizon.now <= a.dry_at < horizon.end
+  claim if horizon.now <= a.dry_at < a.end(horizon)
       and b.importance > 0
       and (a.dry_at < b.dry_at or a.importance > b.importance) {
     a.urgency(horizon) > b.urgency(horizon)
@@ -67,14 +91,14 @@ pub fn Need.room_at(self, at: Seconds) -> Liters {
 
 // What it takes to get through the plan, which may be more than the tank holds.
 pub fn Need.wanted(self, horizon: Horizon) -> Int {
-  require @dry_at < horizon.end
+  require @dry_at < @end(horizon)
 
-  ((horizon.end + reserve - max(@dry_at, horizon.now)) * @flow).ceil_div(drops_per_liter)
+  ((@end(horizon) + reserve - max(@dry_at, horizon.now)) * @flow).ceil_div(drops_per_liter)
 }
 
 // A visit isn't worth making until there's room for what's wanted, or for half the tank.
 pub fn Need.worth_visiting_from(self, horizon: Horizon) -> Seconds {
-  require @dry_at < horizon.end
+  require @dry_at < @end(horizon)
 
   @dry_at - @lasts(@tank - min(@wanted(horizon), @tank.ceil_div(2)))
 }

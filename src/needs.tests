@@ -11,6 +11,14 @@ test "a site wants enough for the plan and six hours more" {
   expect need(1, 40).room_at(0) == 960 and need(1, 40).room_at(9 * hour) == 1000
 }
 
+test "a plan ends for a site six hours after its grid is expected, unless it ends sooner" {
+  soon = need(1, 40, importance: 2, back_at: hour)
+  expect soon.end(one_day) == 7 * hour and soon.urgency(one_day) == 6 * hour
+  expect soon.wanted(one_day) == 90
+  expect need(1, 70, back_at: hour).urgency(one_day) == 0
+  expect need(1, 40, back_at: 19 * hour).end(one_day) == 24 * hour
+}
+
 test "a small tank is left until it's half empty" {
   expect need(1, 100, tank: 100).worth_visiting_from(one_day) == 5 * hour
   expect need(1, 100).worth_visiting_from(one_day) < 0

@@ -95,8 +95,9 @@ fn book_all(
 // Counts on a tanker that's on its way, or books another if the site would be dry before that one
 // came and the other is sooner. Returns false if no more fuel is needed, or none can be had.
 fn Waiting.add_fuel(edit self, edit fleet: List<Itinerary>, horizon: Horizon) -> Bool {
-  promised_at = @promised.last()?.at else horizon.end
-  if @need.dry_at < min(promised_at, horizon.end)
+  end = @need.end(horizon)
+  promised_at = @promised.last()?.at else end
+  if @need.dry_at < min(promised_at, end)
       and best_offer(fleet, @need, horizon) is some((index, slot))
       and slot.arrives_at < promised_at {
     fleet[index].book(slot)

@@ -69,6 +69,18 @@ test "a site's next visit is ranked by when it runs dry after the last" {
   expect found.unreached_ids() == [1] and found.unreached[0].dry_at == 23 * hour
 }
 
+test "a site is only sent what it takes to last past its own end, if fuel is short" {
+  sites = [need(1, 40, importance: 9, back_at: hour), need(2, 40)]
+  expect plan(sites, [tanker(1, 350)], [], one_day).stops() == [(1, 90, 90), (2, 110, 260)]
+}
+
+test "no stop is booked at or after a site's own end" {
+  soonest = 30 * minute + minutes_away(0).drive_to(minutes_away(390), 60)
+  (spare, stops) = each((0, 0), (1, 1))
+  site = need(1, 0, minutes: 390, back_at: soonest + spare - 6 * hour)
+  expect plan([site], [tanker(1, 350)], [], one_day).stops().size == stops
+}
+
 // ## Generated outages
 // These check a plan by the minute and the liter, with none of the planner's own sums.
 

@@ -59,10 +59,15 @@ fn Situation.is_same_as(self, other: Situation) -> Bool {
     and @underway == other.underway
 }
 
-fn need_of(site: Site, network: Network) -> Need {
+fn need_of(site: Site, network: Network, now: Moment) -> Need {
   // Urgency uses the earliest dry time, and the importance of this very site.
   claim result.dry_at == site.forecast.estimate.earliest_dry
   claim result.importance == network.importance(site.id)
+
+  // An expectation counts until it comes due.
+  claim every at: Moment {
+    (result.expected_back_at == at) == (site.expected_back_at == at and at > now)
+  }
 
   Need(
     site.id,
@@ -70,16 +75,20 @@ fn need_of(site: Site, network: Network) -> Need {
     network.importance(site.id),
     site.details.tank_liters,
     site.forecast.estimate,
+    if site.expected_back_at is some(at) and at > now { at } else { none },
   )
 }
 
-fn Situation.plan(self, horizon: Horizon) -> Plan {
+// `now` is the moment of planning, which `horizon` only has to the second.
+fn Situation.plan(self, horizon: Horizon, now: Moment) -> Plan {
   // The planner is given every site, with its own earliest dry time and importance.
   claim before planner.plan(given, _, _, _) {
     given.size == @sites.size and every at, site in @sites {
       given[at].site_id == site.id
         and given[at].dry_at == site.forecast.estimate.earliest_dry
         and given[at].importance == @network.importance(site.id)
+        and (given[at].expected_back_at is not some(back_at)
+          or (site.expected_back_at == back_at and back_at > now))
     }
   }
 
@@ -101,7 +110,7 @@ fn Situation.plan(self, horizon: Horizon) -> Plan {
     })
   }
 
-  planner.plan(@sites.map(site => need_of(site, @network)), fleet, promised, horizon)
+  planner.plan(@sites.map(site => need_of(site, @network, now)), fleet, promised, horizon)
 }
 
 // How far the plans and runs have got. Each count only ever goes up.
@@ -121,9 +130,9 @@ type Draft { plan: Plan, horizon: Horizon, situation: Situation, progress: Progr
 // on reporting meanwhile.
 fn draft_plan(_: Operator, take _key: http.CallKey, request: http.Request, new: NewPlan) -> Draft {
   (situation, progress) = db.snapshot(tx => (read_situation(edit tx), read_progress(edit tx)))
-  now = Clock.now().seconds()
-  horizon = Horizon { now, end: now + new.hours * hour }
-  Draft { plan: request.compute(() => situation.plan(horizon)), horizon, situation, progress }
+  now = Clock.now()
+  horizon = Horizon { now: now.seconds(), end: now.seconds() + new.hours * hour }
+  Draft { plan: request.compute(() => situation.plan(horizon, now)), horizon, situation, progress }
 }
 
 // ## Saving

@@ -3,7 +3,7 @@ import ./gauge { Flows, Gauge }
 import ./needs { Horizon, Need }
 import ./places { Place }
 import ./runs { Tanker }
-import ./units { Liters, PositiveLiters, drops_per_liter, hour }
+import ./units { Liters, PositiveLiters, Seconds, drops_per_liter, hour }
 
 pub const one_day = Horizon { now: 0, end: 24 * hour }
 
@@ -17,11 +17,19 @@ pub fn need(
   minutes: Int = 60,
   importance: Size = 1,
   tank: PositiveLiters = 1000,
+  back_at: Seconds? = none,
 ) -> Need {
   var level = Gauge.unknown(tank, 0)
   level.dip(liters)
   flows = Flows { slowest: 5 * drops_per_liter / hour, fastest: 10 * drops_per_liter / hour }
-  Need(site_id, minutes_away(minutes), importance, tank, level.estimate(flows))
+  Need(
+    site_id,
+    minutes_away(minutes),
+    importance,
+    tank,
+    level.estimate(flows),
+    back_at.map(at => Moment.from_seconds(at)),
+  )
 }
 
 pub fn tanker(id: Int, capacity: PositiveLiters, minutes: Int = 0) -> Tanker {
