@@ -295,5 +295,6 @@ pub Migrations is db.Schema {
         """,
     ),
     db.step("count_refreshes", "alter table forecast add revision bigint not null default 0"),
+    db.step("list_awaiting_grid", "alter table unreached add expected_back_at timestamptz"),
   ]
 }

@@ -1352,6 +1352,7 @@ test "a hub that expects the grid back soon gives way to a lone tower that doesn
     second = make_plan()
     expect planned_stops(second).map(((id, at, _)) => "{id} {at}") == ["2 12:30:00"]
     expect second.json_at("unreached") == unreached_json(east, start_plus(4), importance: 2)
+    expect second.json_at("awaiting_grid") == "[]"
   })
 }
 
@@ -1369,6 +1370,71 @@ test "a site is sent fuel if it may run dry before its own end, or its expectati
     expect_back(east, back_at)
     plan = make_plan()
     expect planned_stops(plan) == [(east, "10:30:00", 915)] and plan.json_at("unreached") == "[]"
+    expect plan.json_at("awaiting_grid") == "[]"
+  })
+}
+
+fn awaiting_json(site_id: Int, dry_at: Moment, expected_back_at: Moment) -> Text {
+  unreached_json(site_id, dry_at).replace("}", ",\"expected_back_at\":\"{expected_back_at}\"}")
+}
+
+test "a site that lasts to its own end is left to await the grid, and that's saved with the plan" {
+  with_server(() => {
+    east = dipped_site("East", an_hour_east, 100)
+    _ = add_tanker(1000)
+    expect_back(east, start_plus(4))
+    first = make_plan()
+    expect first.json_at("runs") == "[]" and first.json_at("unreached") == "[]"
+    expect first.json_at("awaiting_grid") == awaiting_json(east, start_plus(10), start_plus(4))
+
+    expect_back(east, start_plus(4) + 1s)
+    expect make_plan().json_at("awaiting_grid") == "[]"
+    expect admin().get("/plans/1").body == first.body
+  })
+}
+
+test "a site is only brought enough for its own end, and its run stays when the grid is back" {
+  with_server(() => {
+    east = dipped_site("East", an_hour_east, 20)
+    _ = add_tanker(100)
+    expect make_plan().int_at("runs.size") == 3
+    expect_back(east, start_plus(3))
+    plan = make_plan()
+    expect planned_stops(plan) == [(east, "10:30:00", 100)] and plan.json_at("unreached") == "[]"
+    expect plan.json_at("awaiting_grid") == awaiting_json(east, start_plus(12), start_plus(3))
+
+    expect report_grid([east], true, none).status() == 201
+    expect admin().get("/plans/latest").body == plan.body
+    expect run_statuses() == "canceled canceled canceled planned"
+    after = make_plan()
+    for list in ["runs", "unreached", "awaiting_grid"] { expect after.json_at(list) == "[]" }
+  })
+}
+
+test "sites that await the grid are in the order of unreached ones" {
+  with_server(() => {
+    ids = [200, 150, 100, 100, 900].map(liters => dipped_site("{Clock.now()}", 0.0, liters))
+    _ = (relay(5, [2]), report_grid(ids, false, start_plus(-1), start_plus(1)))
+    plan = make_plan()
+    listed = List.filled_by(
+      plan.int_at("awaiting_grid.size"),
+      at => plan.int_at("awaiting_grid.{at}.site_id"),
+    )
+    expect listed == [2, 3, 4, 1]
+  })
+}
+
+const older_plan: Sql = """
+  insert into site values (1, 'East', 0, 0, 1000, 8, false);
+  insert into plan values (1, '2027-03-01 09:00Z', '2027-03-02 09:00Z');
+  insert into unreached values (1, 1, 1, '2027-03-01 19:00Z', null)
+  """
+
+test "an older build's plan has no site awaiting the grid" {
+  test_db.run(main, database.Migrations.steps[..25], inserts: [older_plan], () => {
+    plan = admin().get("/plans/1")
+    expect plan.json_at("unreached") == unreached_json(1, start_plus(10))
+    expect plan.json_at("awaiting_grid") == "[]"
   })
 }
 
@@ -1583,13 +1649,14 @@ fn held_plan<T: Owned>(calls: Int, meanwhile: concurrent fn() -> T) -> (Reply, T
 const while_reading = 4
 
 test "a slow plan doesn't replace one that knew more" {
-  news = each("reading", "link", "tanker")
+  news = each("reading", "link", "expectation", "tanker")
   with_server(() => {
     plan_two_stops()
     (slow, _) = held_plan(while_reading, () => {
       told = match news {
         "reading" => dip(1, 1000)
         "link" => relay(1, [2])
+        "expectation" => report_grid([1], false, none, start_plus(1))
         else => admin().patch("/tankers/1", `{"speed_kmh":25}`)
       }
 

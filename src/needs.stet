@@ -146,6 +146,8 @@ pub fn Need.shortfall(self, arrivals: [Arrival], horizon: Horizon) -> Shortfall?
     found.site_id == @site_id and found.importance == @importance
   }
 
+  claim if result is some(found) { found.dry_at < horizon.end }
+
   // Nor is a later dry spell missed: the site is supplied right up to the time that's given.
   claim every time in @dry_at..min(result?.dry_at else horizon.end, horizon.end) {
     @is_supplied_at(arrivals, time)

@@ -4,22 +4,50 @@ import ./itineraries { Itinerary, Slot, liters_to }
 import ./needs { Arrival, Horizon, Need, Shortfall }
 import ./runs { Tanker }
 
-pub data Plan { itineraries: List<Itinerary>, unreached: List<Shortfall> }
+// A site that only falls short if the utility is later than has been allowed for.
+pub data Awaiting { shortfall: Shortfall, expected_back_at: Moment }
+
+pub data Plan {
+  itineraries: List<Itinerary>,
+  unreached: List<Shortfall>,
+  awaiting_grid: List<Awaiting>,
+}
+
+spec fn Plan.is_unreached(self, site_id: Int) -> Bool {
+  any each in @unreached { each.site_id == site_id }
+}
+
+spec fn Plan.is_awaiting(self, site_id: Int) -> Bool {
+  any each in @awaiting_grid { each.shortfall.site_id == site_id }
+}
 
 // `promised` is the fuel that's on the road already.
 pub fn plan(sites: [Need], tankers: [Tanker], promised: [Arrival], horizon: Horizon) -> Plan {
-  // Each site lasts by itself, or gets fuel by its earliest dry time, or is listed.
+  // Each site lasts by itself, or gets fuel by its earliest dry time, or is listed. It's listed
+  // as unreached unless it lasts to its own end.
   claim every site in sites {
     site.dry_at >= horizon.end
       or all_arrivals(result.itineraries, promised)
         .any(each => each.site_id == site.site_id and each.at <= site.dry_at)
-      or result.unreached.any(each => each.site_id == site.site_id)
+      or result.is_unreached(site.site_id)
+      or (site.dry_at >= site.end(horizon) and result.is_awaiting(site.site_id))
   }
 
-  // A site that isn't listed stays supplied from then until the plan ends.
+  // A site that isn't listed stays supplied from then until the plan ends, and one that's awaiting
+  // the grid does until its own end.
   claim every site in sites, time in site.dry_at..horizon.end {
     site.is_supplied_at(all_arrivals(result.itineraries, promised), time)
-      or result.unreached.any(each => each.site_id == site.site_id)
+      or result.is_unreached(site.site_id)
+      or (time >= site.end(horizon) and result.is_awaiting(site.site_id))
+  }
+
+  // No site is in both lists.
+  claim if (every a in sites, b in sites {
+    if a.site_id == b.site_id { identical(a, b) }
+  }) {
+    every site_id: Int {
+      not (result.is_unreached(site_id) and result.is_awaiting(site_id))
+    }
   }
 
   // Each itinerary is for one of the tankers, just as it was given.
@@ -32,8 +60,20 @@ pub fn plan(sites: [Need], tankers: [Tanker], promised: [Arrival], horizon: Hori
   arrivals = all_arrivals(booked, promised)
   Plan {
     itineraries: booked,
-    unreached: sites.filter_map(site => site.shortfall(arrivals, horizon)),
+    unreached: sites.filter_map(site => unreached(site, arrivals, horizon)),
+    awaiting_grid: sites.filter_map(site => awaiting(site, arrivals, horizon)),
   }
+}
+
+fn unreached(site: Need, arrivals: [Arrival], horizon: Horizon) -> Shortfall? {
+  shortfall = try site.shortfall(arrivals, horizon)
+  if shortfall.dry_at < site.end(horizon) { shortfall } else { none }
+}
+
+fn awaiting(site: Need, arrivals: [Arrival], horizon: Horizon) -> Awaiting? {
+  expected_back_at = try site.expected_back_at
+  shortfall = try site.shortfall(arrivals, horizon)
+  if shortfall.dry_at < site.end(horizon) { none } else { Awaiting { shortfall, expected_back_at } }
 }
 
 fn all_arrivals(booked: [Itinerary], promised: [Arrival]) -> List<Arrival> {

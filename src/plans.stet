@@ -12,7 +12,7 @@ import ./dispatch { RunView, StopRow }
 import ./itineraries { Trip }
 import ./links { Network }
 import ./manifests
-import ./needs { Arrival, Horizon, Need }
+import ./needs { Arrival, Horizon, Need, Shortfall }
 import ./planner { Plan }
 import ./runs
 import ./sites { Site }
@@ -142,7 +142,20 @@ data PlanRow is Row { id: Int, made_at: Moment, ends_at: Moment }
 data Unreached { site_id: Int, importance: Int, dry_at: Moment, arrives_at: Moment? }
 Unreached is Json { writes_null = true }
 
-data UnreachedRow is Row { plan_id: Int, site: Unreached }
+// Both of a plan's lists are kept in one table, whose key keeps a site from being in both. A row
+// with `expected_back_at` is one of `awaiting_grid`.
+data UnreachedRow is Row { plan_id: Int, site: Unreached, expected_back_at: Moment? }
+
+fn UnreachedRow.new(plan_id: Int, shortfall: Shortfall, expected_back_at: Moment?) -> UnreachedRow {
+  site = Unreached {
+    site_id: shortfall.site_id,
+    importance: shortfall.importance,
+    dry_at: Moment.from_seconds(shortfall.dry_at),
+    arrives_at: shortfall.arrives_at.map(at => Moment.from_seconds(at)),
+  }
+
+  UnreachedRow { plan_id, site, expected_back_at }
+}
 
 fn Draft.check_not_overtaken(self, edit tx: Tx) {
   // It would book a tanker that has since left, or count on stops that were given up.
@@ -192,17 +205,11 @@ fn save_plan(operator: Operator, edit tx: Tx, draft: Draft) -> Created<PlanView>
     dispatch.put_off_runs_after(operator.caller, edit tx, out.run.value)
   }
 
-  unreached = draft.plan.unreached.map(each => UnreachedRow {
-    plan_id: plan.id,
-    site: Unreached {
-      site_id: each.site_id,
-      importance: each.importance,
-      dry_at: Moment.from_seconds(each.dry_at),
-      arrives_at: each.arrives_at.map(at => Moment.from_seconds(at)),
-    },
-  })
-
-  _ = tx.insert_all(access.unreached_for(operator), unreached)
+  listed = draft.plan.unreached.map(each => UnreachedRow(plan.id, each, none))
+    + draft.plan.awaiting_grid.map(
+      each => UnreachedRow(plan.id, each.shortfall, each.expected_back_at)
+    )
+  _ = tx.insert_all(access.unreached_for(operator), listed)
   Created(view(edit tx, plan))
 }
 
@@ -229,17 +236,28 @@ fn save_run(operator: Operator, edit tx: Tx, plan_id: Int, tanker_id: Int, trip:
 
 // ## Showing
 
-data PlanView is Json { plan: Flat<PlanRow>, runs: List<RunView>, unreached: List<Unreached> }
+data AwaitingView is Json { site: Flat<Unreached>, expected_back_at: Moment }
+
+data PlanView is Json {
+  plan: Flat<PlanRow>,
+  runs: List<RunView>,
+  unreached: List<Unreached>,
+  awaiting_grid: List<AwaitingView>,
+}
 
 fn view(edit tx: Tx, plan: PlanRow) -> PlanView {
-  unreached = tx.all<UnreachedRow>("""
+  listed = tx.all<UnreachedRow>("""
     select * from {access.unreached()} where plan_id = {plan.id}
     order by importance desc, dry_at, site_id
     """)
   PlanView {
     plan: Flat(plan),
     runs: dispatch.runs_of_plan(edit tx, plan.id),
-    unreached: unreached.map(each => each.site),
+    unreached: listed.filter(each => each.expected_back_at is none).map(each => each.site),
+    awaiting_grid: listed.filter_map(each => AwaitingView {
+      site: Flat(each.site),
+      expected_back_at: try each.expected_back_at,
+    }),
   }
 }
 
