@@ -2335,15 +2335,26 @@ fn plan_and_check(site_ids: [Int], is_in_service: [Bool]) {
     }
   }
 
-  listed = List.filled_by(plan.int_at("unreached.size"), at => {
-    (
-      plan.int_at("unreached.{at}.site_id"),
-      json.decode<Moment>(plan.json_at("unreached.{at}.dry_at")),
-    )
+  off_grid = site_ids.filter(id => not is_on_grid(id))
+  expect planned.all(run => run.stops.all(stop => off_grid.has(stop.site_id)))
+  short =
+    off_grid.map(id => (id, runs_dry_at(id, stops))).filter(((_, dry_at)) => dry_at < now + 24h)
+  awaiting = short.filter(((id, dry_at)) => {
+    back_at = json.decode<Moment?>(site(id).json_at("expected_back_at")) else return false
+    back_at > now and dry_at >= back_at + 6h
   })
 
-  expect listed.sorted_by(((id, _)) => id)
-    == site_ids.map(id => (id, runs_dry_at(id, stops))).filter(((_, dry_at)) => dry_at < now + 24h)
+  expect dry_sites(plan, "awaiting_grid") == awaiting
+  expect dry_sites(plan, "unreached") == short.filter(each => not awaiting.has(each))
+}
+
+// Each site in one of a plan's lists, with its `dry_at`, by id.
+fn dry_sites(plan: Reply, list: Str) -> List<(Int, Moment)> {
+  List
+    .filled_by(plan.int_at("{list}.size"), at => {
+      (plan.int_at("{list}.{at}.site_id"), json.decode<Moment>(plan.json_at("{list}.{at}.dry_at")))
+    })
+    .sorted_by(((id, _)) => id)
 }
 
 type HalfHours = Int where 0 <= it <= 5
@@ -2374,6 +2385,34 @@ test "a new plan lists just the sites that run dry, whatever is on the road" (
       }
 
       plan_and_check(site_ids, is_in_service)
+    }
+  })
+}
+
+test "as the grid comes and goes, each site that may run dry is in just the right list" (
+  steps: [(HalfHours, Tower, GridNews, TankerId); 4],
+) {
+  set_time_limit(2m)
+  with_server(() => {
+    site_ids = [(1, 20), (1, 150), (-1, 100), (-2, 0), (2, 200)].map(((hours_east, liters)) => {
+      dipped_site("{hours_east} {liters}", an_hour_east * F64(hours_east), liters)
+    })
+
+    _ = (add_tanker(100), add_tanker(200), report_grid(site_ids, false, none, start_plus(2)))
+    plan_and_check(site_ids, [true, true])
+    for (half_hours, tower, news, tanker_id) in steps {
+      wait(30m * half_hours)
+      _ = drive_on(tanker_id, false)
+      before = admin().get("/plans/latest").body
+      back_at: Moment? = if news is :loss_until(hours) {
+        Clock.now() + 1h * hours + 10m
+      } else {
+        none
+      }
+
+      expect report_grid([site_ids[tower]], news is :power_on, none, back_at).status() == 201
+      expect admin().get("/plans/latest").body == before
+      plan_and_check(site_ids, [true, true])
     }
   })
 }

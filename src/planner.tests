@@ -96,6 +96,7 @@ data SampleSite {
   percent_full: Percent,
   towers: Towers,
   on_the_road: [(MinutesFromNow, Volume)?; 2],
+  grid_back_in: MinutesFromNow?,
 }
 
 data SampleTanker { minutes: Minutes, capacity: Volume, free_in: MinutesFromNow? }
@@ -124,6 +125,7 @@ fn crowded_outage(seed: u64) -> Outage {
       if rng.chance(0.3) { (rng.between(0, 900), rng.between(1, 200)) } else { none },
       if rng.chance(0.1) { (rng.between(0, 1500), rng.between(1, 200)) } else { none },
     ],
+    grid_back_in: if rng.chance(0.3) { rng.between(1, 1200) } else { none },
   })
 
   tankers = List.filled_by(rng.between(1, 3), _ => SampleTanker {
@@ -136,6 +138,11 @@ fn crowded_outage(seed: u64) -> Outage {
 }
 
 fn SampleSite.liters(self) -> Int { @tank * @percent_full / 100 }
+fn SampleSite.back_at(self) -> Seconds? { @grid_back_in.map(minutes => minutes * minute) }
+
+// When the plan ends for it.
+fn SampleSite.end(self) -> Seconds { min((@grid_back_in else 1440) + 360, 1440) * minute }
+
 fn SampleTanker.free_at(self) -> Seconds { (@free_in else 0) * minute }
 
 fn Outage.promised(self, id: Int) -> List<Arrival> {
@@ -151,7 +158,7 @@ fn Outage.ids(self) -> List<Int> { List.filled_by(@sites.size, id => id) }
 fn Outage.plan_for(self, ids: [Int]) -> Plan {
   needs = ids.map(id => {
     site = @sites[id]
-    need(id, site.liters(), site.minutes, site.towers, site.tank)
+    need(id, site.liters(), site.minutes, site.towers, site.tank, site.back_at())
   })
 
   fleet = List.filled_by(@tankers.size, id => Tanker {
@@ -214,7 +221,9 @@ test "a tanker can drive its runs once it's free, with the fuel that it holds" (
       for position, stop in trip.run.stops {
         next = minutes_away(outage.sites[stop.site_id].minutes)
         arrives_at = trip.soonest.arrivals[position]
-        expect clock + place.drive_to(next, 60) <= arrives_at <= min(stop.due_at, one_day.end)
+        expect clock + place.drive_to(next, 60)
+          <= arrives_at
+          <= min(stop.due_at, outage.sites[stop.site_id].end())
         clock = arrives_at + 20 * minute
         place = next
       }
@@ -230,11 +239,18 @@ test "exactly the sites that run dry are listed, with their times, and no tank o
 ) {
   outage = drawn.outage()
   found = outage.plan_for(outage.ids())
-  expect found.unreached == outage.ids().filter_map(id => {
+  short = outage.ids().filter_map(id => {
     (dry_at, arrives_at) = outage.first_dark(id, found.visits_to(id))
     if dry_at >= one_day.end { return none }
     Shortfall { site_id: id, importance: outage.sites[id].towers, dry_at, arrives_at }
   })
+
+  expect found.unreached == short.filter(each => each.dry_at < outage.sites[each.site_id].end())
+  expect found.awaiting_grid.map(each => each.shortfall)
+    == short.filter(each => not found.unreached.has(each))
+  for each in found.awaiting_grid {
+    expect each.expected_back_at.seconds() == outage.sites[each.shortfall.site_id].back_at()
+  }
 }
 
 test "no tanker is sent to a site that lasts on its own fuel and what's on the road" (
@@ -243,7 +259,9 @@ test "no tanker is sent to a site that lasts on its own fuel and what's on the r
   outage = drawn.outage()
   found = outage.plan_for(outage.ids())
   for id in outage.ids() {
-    if outage.first_dark(id, []).0 >= one_day.end { expect found.visits_to(id).is_empty() }
+    if outage.first_dark(id, []).0 >= outage.sites[id].end() {
+      expect found.visits_to(id).is_empty()
+    }
   }
 }
 
@@ -257,10 +275,11 @@ fn Outage.direct_arrivals(self, id: Int) -> List<Seconds> {
 
 test "the most urgent site gets fuel in time if any tanker could bring it" (drawn: Drawn) {
   outage = drawn.outage()
-  id = outage.sites.find_min_by(site => (-site.towers * (240 - site.liters()), site.liters()))
-    else return
+  id = outage.sites.find_min_by(
+    site => (-site.towers * (site.end() - site.liters() * liter), site.liters())
+  ) else return
   dry_at = outage.sites[id].liters() * liter
-  if dry_at < one_day.end and outage.direct_arrivals(id).any(at => at <= dry_at) {
+  if dry_at < outage.sites[id].end() and outage.direct_arrivals(id).any(at => at <= dry_at) {
     arrivals = outage.promised(id) + outage.plan_for(outage.ids()).visits_to(id)
     expect arrivals.any(each => each.at <= dry_at)
   }
@@ -274,11 +293,12 @@ test "a tanker isn't left idle if it could save a site, or reach one that no fue
   found = outage.plan_for(outage.ids())
   for id in outage.ids() {
     (dry_at, next_at) = outage.first_dark(id, [])
-    if dry_at >= one_day.end or not found.visits_to(id).is_empty() { continue }
-    is_fuel_coming = next_at is some(at) and at < one_day.end
+    end = outage.sites[id].end()
+    if dry_at >= end or not found.visits_to(id).is_empty() { continue }
+    is_fuel_coming = next_at is some(at) and at < end
     for tanker_id, direct_at in outage.direct_arrivals(id) {
       if found.itineraries[tanker_id].trips.is_empty() {
-        expect if is_fuel_coming { direct_at > dry_at } else { direct_at >= one_day.end }
+        expect if is_fuel_coming { direct_at > dry_at } else { direct_at >= end }
       }
     }
   }
@@ -291,8 +311,9 @@ test "a site only waits beside an idle tanker if the trip would take longer than
   found = outage.plan_for(outage.ids())
   for id in outage.ids() {
     (dry_at, next_at) = outage.first_dark(id, [])
-    if dry_at >= one_day.end { continue }
-    fuel_at = (found.visits_to(id).map(each => each.at) + [next_at else one_day.end]).sorted()[0]
+    end = outage.sites[id].end()
+    if dry_at >= end { continue }
+    fuel_at = (found.visits_to(id).map(each => each.at) + [min(next_at else end, end)]).sorted()[0]
     for tanker_id, direct_at in outage.direct_arrivals(id) {
       if not found.itineraries[tanker_id].trips.is_empty() { continue }
       if direct_at <= dry_at { expect fuel_at <= dry_at }
@@ -313,9 +334,7 @@ fn Drawn.small_outage(self) -> Outage {
   Outage { sites: outage.sites.first_items(10), tankers: outage.tankers.first_items(3) }
 }
 
-fn SampleSite.service_lost_from(self, dry_at: Seconds) -> Int {
-  @towers * max(one_day.end - dry_at, 0)
-}
+fn SampleSite.service_lost_from(self, dry_at: Seconds) -> Int { @towers * max(@end() - dry_at, 0) }
 
 fn SampleSite.urgency(self) -> Int { @service_lost_from(@liters() * liter) }
 
@@ -332,8 +351,9 @@ test "a less urgent site never makes a more urgent one late" (drawn: Drawn) {
     site = outage.sites[id]
     dry_at = site.liters() * liter
 
-    // A site wants 300 liters in all. Under a quarter of a load can only come as a later visit.
-    load = min(min(300 - site.liters(), site.tank), largest_load)
+    // A site wants enough for six hours past its end. Under a quarter of a load can only come as a
+    // later visit.
+    load = min(min((site.end() + 6 * hour) / liter - site.liters(), site.tank), largest_load)
     alone = outage.plan_for(ranked[..=rank]).visits_to(id)
     if alone.any(each => each.at <= dry_at and each.liters * 4 >= load) {
       expect (outage.promised(id) + whole.visits_to(id)).any(each => each.at <= dry_at)
