@@ -154,23 +154,27 @@ data Saved is Row { site_id: Int, forecast: Forecast }
 // Only this many sites' histories are in memory at once.
 const sites_per_batch = 200
 
-fn draft(edit tx: Tx, tanks: [Tank]) -> List<Saved> {
-  var drafts = List<Saved>()
+// What the sites' forecasts are, or would be after a grid change that hasn't been saved.
+fn forecasts(edit tx: Tx, tanks: [Tank], unsaved: GridChange? = none) -> List<Saved> {
+  var found = List<Saved>()
   for batch in tanks.chunks(sites_per_batch) {
-    histories = read_histories(edit tx, batch.map(tank => tank.id), end_of_history)
+    var histories = read_histories(edit tx, batch.map(tank => tank.id), end_of_history)
     for tank in batch {
-      drafts.push(Saved {
-        site_id: tank.id,
-        forecast: histories[tank.id].forecast(tank, Clock.now()),
-      })
+      edit known = histories[tank.id]
+      if unsaved is some(change) {
+        known.grid.retain(other => other.at != change.at)
+        known.grid.push(change)
+      }
+
+      found.push(Saved { site_id: tank.id, forecast: known.forecast(tank, Clock.now()) })
     }
   }
 
-  drafts
+  found
 }
 
-fn save(edit tx: Tx, drafts: [Saved]) {
-  _ = tx.insert_all(access.forecasts_to_refresh(), drafts, on_conflict: """
+fn save(edit tx: Tx, saved: [Saved]) {
+  _ = tx.insert_all(access.forecasts_to_refresh(), saved, on_conflict: """
     (site_id) do update set revision = forecast.revision + 1,
       slowest_rate = excluded.slowest_rate, fastest_rate = excluded.fastest_rate, samples = excluded.samples,
       as_of = excluded.as_of, least_drops = excluded.least_drops, most_drops = excluded.most_drops,
@@ -180,25 +184,54 @@ fn save(edit tx: Tx, drafts: [Saved]) {
 }
 
 // This needs a serializable transaction, or a lock on each forecast.
-pub fn refresh(edit tx: Tx, tanks: [Tank]) { save(edit tx, draft(edit tx, tanks)) }
+pub fn refresh(edit tx: Tx, tanks: [Tank]) { save(edit tx, forecasts(edit tx, tanks)) }
 
+// A forecast's revision goes up with every write to anything that it's made from.
 data Revision is Row { site_id: Int, revision: Int }
 
-// Like `refresh`, but safe at read committed. Drivers go on reporting while the forecasts are
-// worked out, and any that they've rewritten by then are done again. A report that commits later
-// has to write its forecast too, and so conflicts with this and is run again.
-pub fn refresh_amid_reports(edit tx: Tx, tanks: [Tank]) {
-  ids = tanks.map(tank => tank.id)
-  seen = tx.all<Revision>("select * from {access.forecasts()} where site_id = any({ids})")
-  drafts = draft(edit tx, tanks)
-  locked = tx.all<Revision>("""
-    select * from {access.forecasts_to_refresh()} where site_id = any({ids})
-    order by site_id for no key update
-    """)
-  save(edit tx, drafts)
+// Forecasts that were worked out ahead of a grid change, each with the revision that it's to
+// follow.
+pub type Drafts { forecasts: List<Saved> = [], revisions: List<Revision> = [] }
 
-  rewritten = Set.of(Set.of(locked).difference(Set.of(seen)).keys().map(each => each.site_id))
-  refresh(edit tx, tanks.filter(tank => rewritten.has(tank.id)))
+pub fn Drafts.new() -> Drafts { Drafts {} }
+
+// `tx` has to be a snapshot, from which the tanks were read too.
+pub fn draft(edit tx: Tx, tanks: [Tank], change: GridChange) -> Drafts {
+  ids = tanks.map(tank => tank.id)
+  Drafts {
+    forecasts: forecasts(edit tx, tanks, change),
+    revisions: tx.all<Revision>("select * from {access.forecasts()} where site_id = any({ids})"),
+  }
+}
+
+// Saves a grid change by `write`, which returns the sites whose forecasts it alters. A draft is
+// only used if nothing has been written to its site since.
+//
+// This is safe at read committed, since every report writes its site's forecast. One that hasn't
+// committed by the lock waits, conflicts with this, and is run again.
+pub fn change_grid(
+  edit tx: Tx,
+  ids: [Int],
+  drafts: Drafts,
+  write: fn(edit Tx) -> List<Tank> fails error.Error,
+) {
+  // Until this commits, Postgres can't free the predicate locks of reports that commit meanwhile,
+  // and may run out of room for them. So a large change has the other sites' reports wait too.
+  var held = access.forecasts_to_refresh()
+  if ids.size <= sites_per_batch { held = held.where("site_id = any({ids})") }
+  locked = tx.all<Revision>("select * from {held} order by site_id for no key update")
+  unchanged = Set.of(locked).intersection(Set.of(drafts.revisions))
+  drafted = Set.of(unchanged.keys().map(each => each.site_id))
+
+  altered = write(edit tx)
+  save(edit tx, drafts.forecasts.filter(each => drafted.has(each.site_id)))
+  refresh(edit tx, altered.filter(tank => not drafted.has(tank.id)))
+
+  // Even a change that alters nothing may cut short another that's being drafted.
+  others = Set.of(ids).difference(Set.of(altered.map(tank => tank.id))).keys()
+  tx.execute(
+    "update {access.forecasts_to_refresh()} set revision = revision + 1 where site_id = any({others})"
+  )
 }
 
 // Permission to write one site's rows. access.stet asks for it before it gives out a table that a

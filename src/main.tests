@@ -1045,7 +1045,7 @@ test "grid changes that are made at once with reports all reach the forecasts" {
 }
 
 test "wherever a grid change is held up, no forecast misses it or what's sent meanwhile" {
-  (calls, sent) = (each(0..16), each("reading", "tank", "loss"))
+  (calls, sent) = (each(0..20), each("reading", "tank", "loss"))
   with_server(() => {
     var twins = [Twin("Ridge"), Twin("Ford")]
     for edit twin in twins {
