@@ -771,6 +771,20 @@ test "a grid change treats an idempotency key as other writes do" {
   })
 }
 
+test "an expectation may be as far off as a time can be" {
+  (far, shown) = each(
+    ("9999-12-31T23:59:59.999999Z", "9999-12-31T23:59:59.999999Z"),
+    ("9999-12-31T23:59:59-23:59", "+010000-01-01T23:58:59.000Z"),
+  )
+  with_server(() => {
+    id = add_site("Ridge")
+    body = grid_json([id], false, none, start_plus(1)).replace("{start_plus(1)}", far)
+    expect admin().post("/grid", body).status() == 201
+    expect site(id).text_at("expected_back_at") == shown
+    expect make_plan().int_at("unreached.size") == 1
+  })
+}
+
 test "a change that was dated by the server can be mended at the time that it shows" {
   with_server(() => {
     id = add_site("Ridge")
@@ -1045,15 +1059,16 @@ test "grid changes that are made at once with reports all reach the forecasts" {
 }
 
 test "wherever a grid change is held up, no forecast misses it or what's sent meanwhile" {
-  (calls, sent) = (each(0..20), each("reading", "tank", "loss"))
+  (calls, sent) = (each(0..24), each("reading", "tank", "loss"))
   with_server(() => {
     var twins = [Twin("Ridge"), Twin("Ford")]
     for edit twin in twins {
       twin.report(Report { at: start_plus(-20), fuel: :reading(900) })
     }
 
+    // The network's own delays add up, so this aims for the middle of a call.
     (held, meanwhile) = held_up(
-      calls,
+      1s * calls + 500ms,
       () => report_grid([1, 2], true, start_plus(-8)),
       () => match sent {
         "reading" => dip(2, 500, start_plus(-10))
@@ -1627,22 +1642,24 @@ test "a tanker that's loaded during planning isn't booked twice" {
   })
 }
 
-// Sends a request, which is held up after this many calls to the database while `meanwhile` runs.
+// Sends a request whose calls to the database take a second each. After `delay`, `meanwhile` runs
+// at full speed, while the call that's under way is still held up.
 fn held_up<T: Owned>(
-  calls: Int,
+  delay: Duration,
   send: concurrent fn() -> Reply,
   meanwhile: concurrent fn() -> T,
 ) -> (Reply, T) {
   set_peer("sql", :slow(1s))
   tasks.all(send, () => {
-    wait(1s * calls + 100ms)
+    wait(delay)
     set_peer("sql", :ok)
     meanwhile()
   })
 }
 
+// Makes a plan, which is held up after this many calls to the database while `meanwhile` runs.
 fn held_plan<T: Owned>(calls: Int, meanwhile: concurrent fn() -> T) -> (Reply, T) {
-  held_up(calls, make_plan, meanwhile)
+  held_up(1s * calls + 100ms, make_plan, meanwhile)
 }
 
 // By then a plan has begun to read, and hasn't begun to save.

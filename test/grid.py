@@ -29,7 +29,7 @@ def keep_reporting(ids, done):
     for count, site in enumerate(itertools.cycle(ids)):
         if done.is_set():
             return liters, slowest
-        liters[site] = 500 + count % 500
+        liters[site] = 500 + count % 200
         at = START - timedelta(hours=30) + timedelta(microseconds=count)
         started = time.monotonic()
         call("POST", f"/sites/{site}/readings", {"liters": liters[site], "at": at.isoformat()})
@@ -46,6 +46,7 @@ def main():
     with ThreadPoolExecutor(DRIVERS + 2) as pool:
         ids = list(pool.map(add_site, range(SITES + 100)))
         named, others = ids[:SITES], ids[SITES:]
+        call("POST", "/grid", {"site_ids": ids[:SITES + 1], "has_grid_power": True}, refused_with=400)
 
         # One driver keeps to sites that the changes don't name.
         done = threading.Event()
@@ -70,6 +71,14 @@ def main():
 
         # A site has been on its generator for 8 hours since its last reading, if it has one.
         assert site["least_liters"] == read.get(site["id"], 80) - 80, site
+
+    # With no tankers, a site that was dipped has fuel for 42 hours or more, and any other has none.
+    report(named, has_grid_power=False, expected_back_at=ago(-5))
+    plan = call("POST", "/plans", {"hours": 72})
+    short = {site["id"] for site in every_site() if site["earliest_dry_at"] < plan["ends_at"]}
+    awaiting = short & set(named) & set(read)
+    assert sorted(site["site_id"] for site in plan["awaiting_grid"]) == sorted(awaiting) != []
+    assert sorted(site["site_id"] for site in plan["unreached"]) == sorted(short - awaiting)
 
 
 with_server(main)

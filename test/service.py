@@ -11,14 +11,15 @@ TOKEN = "the-admin-token-for-this-script"
 local = threading.local()
 
 
-def call(method, path, body=None):
+def call(method, path, body=None, refused_with=None):
     if not hasattr(local, "connection"):
         local.connection = http.client.HTTPConnection("127.0.0.1", os.environ["PORT"], timeout=150)
     headers = {"authorization": f"Bearer {TOKEN}", "content-type": "application/json"}
     local.connection.request(method, path, None if body is None else json.dumps(body), headers)
     reply = local.connection.getresponse()
     text = reply.read()
-    assert reply.status < 300, (method, path, reply.status, text)
+    is_expected = reply.status == refused_with if refused_with else reply.status < 300
+    assert is_expected, (method, path, reply.status, text)
     return json.loads(text) if text else None
 
 
