@@ -1,7 +1,9 @@
 # Notes
 
 ## Open questions about the spec
-None.
+- May a mend have a run deliver more than it loaded? The ticket allows any figure that the tank holds, but
+  that would break rule 1. So it gets 409 `not_aboard`, even once the run is finished. If it's the load that
+  was mistyped, nothing can mend that yet.
 
 ## Rules that must always hold
 1. A tanker is never scheduled to deliver more liters than it loaded, or to load more than it holds.
@@ -23,16 +25,29 @@ None.
 12. A site's levels and burn rates are those that it would have if its unlogged time on the grid were
     logged at a load of 0, in whatever order its grid changes came.
 13. A grid change is saved for all of its sites or for none.
+14. A site's levels and burn rates are those that it would have if each mended delivery had been reported
+    with its present figure.
+15. The figure that was first reported for a delivery is never lost.
 
 ## Other rules
 ### Reports
 - Reports and logs may come late and in any order, but not from the future or before 2000.
 - A site can't have two readings or deliveries at one instant, or one of more than its tank holds.
-- A reading or a delivery can't be removed. README.md says what a new reading puts right.
+- A reading or a delivery can't be removed. README.md says how each is put right.
 - A reading's difference is from the middle of the range that was expected for its time. Reports that
   come in later don't change it. That range goes by the earlier-dated reports alone, so a reading is
   compared with the estimate that it corrects.
 - Any driver may report on any site or run. Readings and deliveries record who did.
+
+### Mended deliveries
+- A mend is limited by what the tank holds now. One that repeats the present figure, or goes back to the first,
+  still sets `mended_by`. Figures between the first and the present one aren't kept.
+- On a run that's underway, each stop that isn't ticked off, even a missed one, gets the liters that it would
+  have if the run's deliveries had been reported with their present figures, in the order that they were sent,
+  and had ticked off the same stops. So a larger figure may cut it, and what a short load or another delivery
+  took stays taken. So does what an older build cut.
+- A mend leaves a stop that's ticked off as it is, and all of a finished run. The stops that a finished run
+  gave up are no longer scheduled, so they don't limit a mend.
 
 ### Grid changes
 - A change's `at` is limited like a reading's, and it may share an instant with a reading or a delivery.
