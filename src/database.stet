@@ -296,5 +296,22 @@ pub Migrations is db.Schema {
     ),
     db.step("count_refreshes", "alter table forecast add revision bigint not null default 0"),
     db.step("list_awaiting_grid", "alter table unreached add expected_back_at timestamptz"),
+    // Both are null until the first mend, so older builds' deliveries need nothing filled in.
+    db.step(
+      "track_mends",
+      """
+        alter table delivery add reported_liters bigint, add mended_by bigint references account,
+          add constraint mend_is_signed check ((reported_liters is null) = (mended_by is null))
+        """,
+    ),
+    db_rules.on_update(
+      "delivery_keeps_its_report",
+      "delivery",
+      """
+        coalesce(new.reported_liters, new.liters) = coalesce(old.reported_liters, old.liters)
+          and new.id = old.id and new.site_id = old.site_id and new.at = old.at
+          and new.run_id is not distinct from old.run_id and new.reported_by = old.reported_by
+        """,
+    ),
   ]
 }

@@ -17,11 +17,48 @@ pub fn add_routes(edit router: http.Router<Text>) {
 
 // Fuel that didn't come on one of the plans' runs has no `run_id`.
 data NewDelivery is Json { liters: PositiveLiters, at: Moment?, run_id: Int? }
-data Delivery is Json, Row { id: Int, at: Moment, liters: Int, run_id: Int?, reported_by: Int }
 
-fn add_delivery(driver: Driver, edit tx: Tx, site_id: Int, new: NewDelivery) -> Created<Delivery> {
+// The last two are none until it's mended.
+data Delivery is Row {
+  id: Int,
+  at: Moment,
+  liters: Int,
+  run_id: Int?,
+  reported_by: Int,
+  reported_liters: Int?,
+  mended_by: Int?,
+}
+
+data DeliveryView is Json {
+  id: Int,
+  at: Moment,
+  liters: Int,
+  run_id: Int?,
+  reported_by: Int,
+  reported_liters: Int,
+  mended_by: Int??,  // This is shown as null, where a missing `run_id` is left out.
+}
+
+fn Delivery.view(self) -> DeliveryView {
+  DeliveryView {
+    id: @id,
+    at: @at,
+    liters: @liters,
+    run_id: @run_id,
+    reported_by: @reported_by,
+    reported_liters: @reported_liters else @liters,
+    mended_by: some(@mended_by),
+  }
+}
+
+fn add_delivery(
+  driver: Driver,
+  edit tx: Tx,
+  site_id: Int,
+  new: NewDelivery,
+) -> Created<DeliveryView> {
   Created(fuel.change_site(edit tx, site_id, (edit within, change) => {
-    save_delivery(driver, edit within, change, new)
+    save_delivery(driver, edit within, change, new).view()
   }))
 }
 
@@ -40,7 +77,9 @@ fn save_delivery(driver: Driver, edit tx: Tx, change: fuel.Change, new: NewDeliv
     """))
 }
 
-fn list_deliveries(_: Driver, edit tx: Tx, site_id: Int, paging: Paging) -> Page<Delivery> {
+fn list_deliveries(_: Driver, edit tx: Tx, site_id: Int, paging: Paging) -> Page<DeliveryView> {
   tank = fuel.find_tank(edit tx, site_id)
-  tx.page<Delivery>(access.deliveries().where("site_id = {tank.id}"), "at desc", paging.page())
+  page =
+    tx.page<Delivery>(access.deliveries().where("site_id = {tank.id}"), "at desc", paging.page())
+  Page { items: page.items.map(delivery => delivery.view()), next: page.next }
 }

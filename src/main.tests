@@ -1490,7 +1490,7 @@ test "a run is never scheduled for more than it loaded, or has left" {
     expect pump(1, 1, 450).status() == 201 and scheduled(1) == [300, 150]
     expect pump(1, 2, 151).text_at("code") == "not_aboard"
     expect is_refused("update stop set liters = 151 where position = 1")
-    expect is_refused("update delivery set liters = 451")
+    expect is_refused("update delivery set liters = 451, reported_liters = 450, mended_by = 1")
     expect is_refused("update run set loaded_liters = 599")
 
     expect admin().post("/runs/1/finish", "").text_at("status") == "finished"
@@ -2465,6 +2465,57 @@ test "wherever a driver delivers, the run has time to drive on from there" (
         expect to_spare == 0s or back_at == before.run.value.returns_at
       }
     }
+  })
+}
+
+// ## Mended deliveries
+
+// A delivery on no run, as it's shown.
+fn delivery_json(at: Moment, liters: Int, reported: (Int, Int), mended_by: Int? = none) -> Text {
+  (reported_liters, reported_by) = reported
+  "\{\"id\":1,\"at\":\"{at}\",\"liters\":{liters},\"reported_by\":{reported_by},"
+    + "\"reported_liters\":{reported_liters},\"mended_by\":{json.encode(mended_by)}}"
+}
+
+fn deliveries_of(site_id: Int) -> Text {
+  admin().get("/sites/{site_id}/deliveries").json_at("items")
+}
+
+test "a delivery shows the figure that was reported, and that nobody has mended it" {
+  with_server(() => {
+    id = add_site("Ridge")
+    shown = delivery_json(start_plus(0), 900, reported: (900, 1))
+    expect deliver(id, 900, start_plus(0)).body == shown and deliveries_of(id) == "[{shown}]"
+  })
+}
+
+const older_delivery: Sql = """
+  insert into site values (1, 'East', 0, 0, 1000, 8, false);
+  insert into delivery (site_id, at, liters, reported_by) values (1, '2027-03-01 08:00Z', 900, 1)
+  """
+
+test "an older build's delivery has its reported figure too" {
+  test_db.run(main, database.Migrations.steps[..31], inserts: [older_delivery], () => {
+    expect deliveries_of(1) == "[{delivery_json(start_plus(-1), 900, reported: (900, 1))}]"
+  })
+}
+
+test "the database won't lose a delivery's first figure, or change who reported it, where or when" {
+  with_server(() => {
+    plan_two_stops()
+    _ = (add_account("dee", :driver), load(1, 1000), pump(1, 1, 400))
+    expect is_refused("update delivery set liters = 40")
+    expect is_refused("update delivery set liters = 40, reported_liters = 400")
+    expect is_refused("update delivery set liters = 40, reported_liters = 40, mended_by = 1")
+    expect not is_refused("update delivery set liters = 40, reported_liters = 400, mended_by = 1")
+
+    expect is_refused("update delivery set reported_liters = 40")
+    expect is_refused("update delivery set reported_liters = null, mended_by = null")
+    expect is_refused("update delivery set id = 2")
+    expect is_refused("update delivery set site_id = 2")
+    expect is_refused("update delivery set at = at - interval '1 second'")
+    expect is_refused("update delivery set run_id = null")
+    expect is_refused("update delivery set reported_by = 2")
   })
 }
 
