@@ -106,6 +106,10 @@ pub fn deliveries_for(_: Driver, change: Change) -> Editable<Deliveries> {
   Deliveries.rows().restrict_to("site_id = {change.tank.id}")
 }
 
+pub fn deliveries_to_mend(_: Operator, change: Change) -> Editable<Deliveries> {
+  Deliveries.rows().restrict_to("site_id = {change.tank.id}")
+}
+
 pub type Logs {}
 Logs is tables.Shared { name = "generator_log" }
 

@@ -1,11 +1,12 @@
-// The fuel that drivers report having put in a site's tank.
+// The fuel that drivers report having put in a site's tank, and operators' mends to those figures.
+import error
 import json { Json }
 import sql { Row }
 import server/db { Page, Tx }
 import server/http { Created }
 import server/row
 import server/verbs { Verbs }
-import ./access { Driver, Paging }
+import ./access { Driver, Operator, Paging }
 import ./dispatch
 import ./fuel
 import ./units { PositiveLiters }
@@ -13,6 +14,7 @@ import ./units { PositiveLiters }
 pub fn add_routes(edit router: http.Router<Text>) {
   router.change("POST /sites/:site_id/deliveries", add_delivery)
   router.query("GET /sites/:site_id/deliveries", list_deliveries)
+  router.change("PATCH /sites/:site_id/deliveries/:id", mend_delivery)
 }
 
 // Fuel that didn't come on one of the plans' runs has no `run_id`.
@@ -82,4 +84,38 @@ fn list_deliveries(_: Driver, edit tx: Tx, site_id: Int, paging: Paging) -> Page
   page =
     tx.page<Delivery>(access.deliveries().where("site_id = {tank.id}"), "at desc", paging.page())
   Page { items: page.items.map(delivery => delivery.view()), next: page.next }
+}
+
+data Mend is Json { liters: PositiveLiters }
+
+fn mend_delivery(
+  operator: Operator,
+  edit tx: Tx,
+  site_id: Int,
+  id: Int,
+  mend: Mend,
+) -> DeliveryView {
+  fuel.change_site(edit tx, site_id, (edit within, change) => {
+    save_mend(operator, edit within, change, id, mend.liters).view()
+  })
+}
+
+fn save_mend(
+  operator: Operator,
+  edit tx: Tx,
+  change: fuel.Change,
+  id: Int,
+  liters: PositiveLiters,
+) -> Delivery {
+  mended = error.found(tx.execute_one<Delivery>("""
+    update {access.deliveries_to_mend(operator, change)}
+    set liters = {liters}, reported_liters = coalesce(reported_liters, liters),
+      mended_by = {access.account_id(operator.caller)}
+    where id = {id} returning *
+    """))
+
+  // Either of these may refuse the mend, which rolls it back.
+  change.tank.check_holds(liters)
+  if mended.run_id is some(run_id) { dispatch.follow_mend(operator.caller, edit tx, run_id) }
+  mended
 }

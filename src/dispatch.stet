@@ -194,6 +194,14 @@ fn detour_delay(edit tx: Tx, run: RunRow, left: Manifest, site_id: Int, at: Mome
   overrun(due_at, 0, at + Duration.from_seconds(drive))
 }
 
+fn delivered_by(edit tx: Tx, run_id: Int) -> Int {
+  row.required(
+    tx.one<Int>(
+      "select coalesce(sum(liters), 0)::bigint from {access.deliveries()} where run_id = {run_id}"
+    )
+  )
+}
+
 // Call this before the delivery itself is saved.
 pub fn take_from_run(
   driver: Driver,
@@ -204,12 +212,7 @@ pub fn take_from_run(
   at: Moment,
 ) {
   before = find_with_status(edit tx, id, :underway)
-  delivered = row.required(
-    tx.one<Int>(
-      "select coalesce(sum(liters), 0)::bigint from {access.deliveries()} where run_id = {id}"
-    )
-  )
-  manifest = Manifest(before.run.value.loaded_liters - delivered, before.stops)
+  manifest = Manifest(before.run.value.loaded_liters - delivered_by(edit tx, id), before.stops)
   after = manifest.after_delivery(site_id, liters, at) else fail error.conflict(
     "the tanker has only {manifest.aboard} liters left",
     code: "not_aboard",
@@ -223,6 +226,20 @@ pub fn take_from_run(
   }
 
   save_progress(driver, edit tx, before, after, delay)
+}
+
+// Call this once one of the run's deliveries has its new figure.
+pub fn follow_mend(driver: Driver, edit tx: Tx, id: Int) {
+  before = find(edit tx, id)
+  run = before.run.value
+  aboard = units.Liters.of(run.loaded_liters - delivered_by(edit tx, id)) else fail error.conflict(
+    "the run would have delivered more than the {run.loaded_liters} liters that it loaded",
+    code: "not_aboard",
+  )
+
+  if run.status is :underway {
+    save_progress(driver, edit tx, before, Manifest(aboard, before.stops), 0s)
+  }
 }
 
 // Any stops that weren't made are given up, and the next plan sees to their sites.

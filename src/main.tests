@@ -2489,6 +2489,104 @@ test "a delivery shows the figure that was reported, and that nobody has mended 
   })
 }
 
+fn mend(site_id: Int, id: Int, liters: Int, client: TestClient = admin()) -> Reply {
+  client.patch("/sites/{site_id}/deliveries/{id}", json.object().put("liters", liters).finish())
+}
+
+// Site 1 read 50 an hour ago, and account 2 has just typed 900 for 90. Returns that driver.
+fn mistype_a_delivery() -> TestClient {
+  dee = add_account("dee", :driver)
+  _ = dip(add_site("Ridge"), 50, start_plus(-1))
+  body = json.object().put("liters", 900).put("at", start_plus(0)).finish()
+  expect dee.post("/sites/1/deliveries", body).body
+    == delivery_json(start_plus(0), 900, reported: (900, 2))
+  dee
+}
+
+test "a site follows a mended delivery at once, and a saved plan doesn't" {
+  with_server(() => {
+    (_, olu) = (mistype_a_delivery(), add_account("olu", :operator))
+    expect liters_left(1) == (940, 949)
+    first = make_plan()
+    expect first.json_at("unreached") == "[]" and first.json_at("awaiting_grid") == "[]"
+
+    mended = mend(1, 1, 90, olu)
+    expect mended.status() == 200
+    expect mended.body == delivery_json(start_plus(0), 90, reported: (900, 2), mended_by: 3)
+    expect liters_left(1) == (130, 139) and site(1).text_at("earliest_dry_at") == "{start_plus(13)}"
+    expect make_plan().json_at("unreached") == unreached_json(1, start_plus(13))
+    expect admin().get("/plans/1").body == first.body
+  })
+}
+
+test "a delivery can be mended again, and keeps its first figure" {
+  with_server(() => {
+    (_, olu) = (mistype_a_delivery(), add_account("olu", :operator))
+    expect mend(1, 1, 90, olu).status() == 200 and mend(1, 1, 95).status() == 200
+    expect deliveries_of(1)
+      == "[{delivery_json(start_plus(0), 95, reported: (900, 2), mended_by: 1)}]"
+    expect liters_left(1) == (135, 144)
+  })
+}
+
+test "a mend takes only liters that the tank holds, for that site's delivery, from an operator" {
+  with_server(() => {
+    dee = mistype_a_delivery()
+    _ = (mend(1, 1, 95), add_site("Ford"))
+    before = (deliveries_of(1), admin().get("/sites").body)
+    for body in [
+      `{"liters":0}`,
+      `{"liters":1001}`,
+      `{}`,
+      `{"liters":null}`,
+      `{"liters":90,"at":"2027-03-01T08:30:00Z"}`,
+      `{"liters":90,"run_id":null}`,
+    ] {
+      expect admin().patch("/sites/1/deliveries/1", body).status() == 400
+    }
+
+    expect [mend(2, 1, 90), mend(1, 99, 90), mend(99, 1, 90)].all(reply => reply.status() == 404)
+    expect mend(1, 1, 90, dee).status() == 403
+    expect (deliveries_of(1), admin().get("/sites").body) == before
+    expect mend(1, 1, 1).status() == 200 and mend(1, 1, 1000).status() == 200
+  })
+}
+
+test "a mend puts the burn rate right, and leaves a reading's record as it was" {
+  with_server(() => {
+    id = add_site("Ridge")
+    _ = (
+      log_hours(id, -20, 0, 100),
+      dip(id, 500, start_plus(-20)),
+      deliver(id, 30, start_plus(-10)),
+    )
+    reading = dip(id, 600, start_plus(0))
+    expect reading.int_at("expected_least_liters") == 330
+    expect reading.int_at("expected_most_liters") == 410
+    expect reading.int_at("difference_liters") == 230
+    expect burn_rates(id) == "6.00 to 10.00 from 0"
+
+    expect mend(id, 1, 300).status() == 200 and burn_rates(id) == "7.20 to 11.00 from 1"
+    expect liters_left(id) == (600, 600) and readings_of(id)[0] == reading.body
+  })
+}
+
+test "a driver carries on from a larger figure, which can't be more than the run loaded" {
+  with_server(() => {
+    plan_two_stops()
+    _ = (load(1, 800), pump(1, 1, 70))
+    expect mend(1, 1, 700).status() == 200 and scheduled(1) == [400, 100]
+    expect pump(1, 2, 101).text_at("code") == "not_aboard" and pump(1, 2, 60).status() == 201
+    if each(true, false) { expect admin().post("/runs/1/finish", "").status() == 200 }
+
+    before = (deliveries_of(1), dry_times(1), runs_where(""))
+    refused = mend(1, 1, 741)
+    expect refused.status() == 409 and refused.text_at("code") == "not_aboard"
+    expect (deliveries_of(1), dry_times(1), runs_where("")) == before
+    expect mend(1, 1, 740).status() == 200
+  })
+}
+
 const older_delivery: Sql = """
   insert into site values (1, 'East', 0, 0, 1000, 8, false);
   insert into delivery (site_id, at, liters, reported_by) values (1, '2027-03-01 08:00Z', 900, 1)
@@ -2497,6 +2595,8 @@ const older_delivery: Sql = """
 test "an older build's delivery has its reported figure too" {
   test_db.run(main, database.Migrations.steps[..31], inserts: [older_delivery], () => {
     expect deliveries_of(1) == "[{delivery_json(start_plus(-1), 900, reported: (900, 1))}]"
+    expect mend(1, 1, 90).body
+      == delivery_json(start_plus(-1), 90, reported: (900, 1), mended_by: 1)
   })
 }
 
