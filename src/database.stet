@@ -313,5 +313,18 @@ pub Migrations is db.Schema {
           and new.run_id is not distinct from old.run_id and new.reported_by = old.reported_by
         """,
     ),
+    // A finished run has given up the stops that were left, so a mend may show that their fuel went
+    // elsewhere. This comes before the drop, so that no write is ever without one of the two.
+    db_rules.always(
+      "run_keeps_to_its_load",
+      "run",
+      """
+        loaded_liters >= (select coalesce(sum(liters), 0) from delivery where run_id = run.id)
+          and loaded_liters >=
+            (select coalesce(sum(liters), 0) from stop where run_id = run.id and not is_done)
+            + (select coalesce(sum(liters), 0) from delivery where run_id = run.id and run.status <> 'finished')
+        """,
+    ),
+    db_rules.drop("run_delivers_what_it_loaded"),
   ]
 }

@@ -2587,6 +2587,19 @@ test "a driver carries on from a larger figure, which can't be more than the run
   })
 }
 
+test "the stops that a finished run gave up don't limit a mend, and stay as they were" {
+  with_server(() => {
+    plan_two_stops()
+    _ = (load(1, 1000), pump(1, 1, 90))
+    finished = admin().post("/runs/1/finish", "").body
+    expect mend(1, 1, 900).status() == 200 and admin().get("/runs/1").body == finished
+
+    expect is_refused("update delivery set liters = 1001")
+    expect is_refused("update stop set liters = 1001 where position = 1")
+    expect is_refused("update run set status = 'underway'")
+  })
+}
+
 const older_delivery: Sql = """
   insert into site values (1, 'East', 0, 0, 1000, 8, false);
   insert into delivery (site_id, at, liters, reported_by) values (1, '2027-03-01 08:00Z', 900, 1)
