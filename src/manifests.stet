@@ -119,8 +119,37 @@ pub fn Manifest.after_delivery(
     }
   }
 
-  if liters > @aboard { return none }
+  @after(Pumped { liters, stop_position: @stop_for(site_id, at) })
+}
+
+// A delivery as its run sees it, with the stop that it ticked off, if any.
+pub data Pumped { liters: PositiveLiters, stop_position: Int? }
+pub Pumped is Row
+
+fn Manifest.after(self, pumped: Pumped) -> Manifest? {
+  if pumped.liters > @aboard { return none }
   var stops = copy @stops
-  if @stop_for(site_id, at) is some(position) { stops[position].is_done = true }
-  Manifest(@aboard - liters, stops)
+  if pumped.stop_position is some(position) { stops[position].is_done = true }
+  Manifest(@aboard - pumped.liters, stops)
+}
+
+// A stop as it now stands, and its liters before any delivery cut it.
+pub data Promise { stop: Stop, uncut_liters: Liters }
+pub Promise is Row
+
+// Makes a run's deliveries again, in order and with their present figures. So the stops that are
+// left get back just what a wrong figure took. Returns none if that much wasn't loaded.
+pub fn after_mend(loaded: Liters, promises: [Promise], deliveries: [Pumped]) -> Manifest? {
+  ticked = deliveries.filter_map(pumped => pumped.stop_position)
+  var replayed = Manifest(loaded, List.filled_by(promises.size, position => {
+    Promise { stop, uncut_liters } = promises[position]
+    Stop { ..stop, liters: uncut_liters, is_done: stop.is_done and not ticked.has(position) }
+  }))
+
+  for pumped in deliveries { replayed = try replayed.after(pumped) }
+
+  Manifest(replayed.aboard, List.filled_by(promises.size, position => {
+    stop = promises[position].stop
+    if stop.is_done { stop } else { Stop { ..stop, liters: replayed.stops[position].liters } }
+  }))
 }
