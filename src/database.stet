@@ -326,5 +326,8 @@ pub Migrations is db.Schema {
         """,
     ),
     db_rules.drop("run_delivers_what_it_loaded"),
+    // Older builds leave these null. So a mend takes the cuts and ticks that they made as given.
+    db.step("keep_uncut_liters", "alter table stop add uncut_liters bigint"),
+    db.step("keep_ticked_stops", "alter table delivery add stop_position bigint"),
   ]
 }

@@ -68,13 +68,15 @@ fn save_delivery(driver: Driver, edit tx: Tx, change: fuel.Change, new: NewDeliv
   tank = change.tank
   tank.check_holds(new.liters)
   at = fuel.report_time(edit tx, tank, new.at)
-  if new.run_id is some(run_id) {
-    dispatch.take_from_run(driver, edit tx, run_id, tank.id, new.liters, at)
+  stop_position: Int? = match new.run_id {
+    some(run_id) => dispatch.take_from_run(driver, edit tx, run_id, tank.id, new.liters, at)
+    none => none
   }
 
   row.required(tx.execute_one<Delivery>("""
-    insert into {access.deliveries_for(driver, change)} (site_id, at, liters, run_id, reported_by)
-    values ({tank.id}, {at}, {new.liters}, {new.run_id}, {access.account_id(driver)})
+    insert into {access.deliveries_for(driver, change)}
+      (site_id, at, liters, run_id, stop_position, reported_by)
+    values ({tank.id}, {at}, {new.liters}, {new.run_id}, {stop_position}, {access.account_id(driver)})
     returning *
     """))
 }

@@ -8,7 +8,7 @@ import server/http
 import server/row
 import server/verbs { Verbs }
 import ./access { Driver, Paging }
-import ./manifests { Manifest, Stop }
+import ./manifests { Manifest, Promise, Pumped, Stop }
 import ./runs { loading_time, stop_time }
 import ./sites
 import ./tankers
@@ -194,15 +194,17 @@ fn detour_delay(edit tx: Tx, run: RunRow, left: Manifest, site_id: Int, at: Mome
   overrun(due_at, 0, at + Duration.from_seconds(drive))
 }
 
-fn delivered_by(edit tx: Tx, run_id: Int) -> Int {
-  row.required(
-    tx.one<Int>(
-      "select coalesce(sum(liters), 0)::bigint from {access.deliveries()} where run_id = {run_id}"
-    )
-  )
+// Call this before a delivery or a mend may cut the run's stops, so that a later mend can undo
+// that.
+fn keep_uncut_liters(driver: Driver, edit tx: Tx, run_id: Int) {
+  tx.execute("""
+    update {access.stops_to_drive(driver)} set uncut_liters = liters
+    where run_id = {run_id} and uncut_liters is null
+    """)
 }
 
-// Call this before the delivery itself is saved.
+// Call this before the delivery itself is saved. Returns the position of the stop that it ticks
+// off.
 pub fn take_from_run(
   driver: Driver,
   edit tx: Tx,
@@ -210,36 +212,51 @@ pub fn take_from_run(
   site_id: Int,
   liters: PositiveLiters,
   at: Moment,
-) {
+) -> Int? {
   before = find_with_status(edit tx, id, :underway)
-  manifest = Manifest(before.run.value.loaded_liters - delivered_by(edit tx, id), before.stops)
+  delivered = row.required(
+    tx.one<Int>(
+      "select coalesce(sum(liters), 0)::bigint from {access.deliveries()} where run_id = {id}"
+    )
+  )
+  manifest = Manifest(before.run.value.loaded_liters - delivered, before.stops)
   after = manifest.after_delivery(site_id, liters, at) else fail error.conflict(
     "the tanker has only {manifest.aboard} liters left",
     code: "not_aboard",
   )
 
   // The timetable no longer goes on from a missed stop, so going back to one is a detour.
-  delay = match manifest.stop_for(site_id, at) {
+  made = manifest.stop_for(site_id, at)
+  delay = match made {
     some(position) if not manifests.is_missed(manifest.stops, position) =>
       overrun(manifest.stops[position].arrives_at, stop_time, at)
     else => detour_delay(edit tx, before.run.value, after, site_id, at)
   }
 
+  keep_uncut_liters(driver, edit tx, id)
   save_progress(driver, edit tx, before, after, delay)
+  made
 }
 
 // Call this once one of the run's deliveries has its new figure.
 pub fn follow_mend(driver: Driver, edit tx: Tx, id: Int) {
   before = find(edit tx, id)
   run = before.run.value
-  aboard = units.Liters.of(run.loaded_liters - delivered_by(edit tx, id)) else fail error.conflict(
+  deliveries = tx.all<Pumped>(
+    "select liters, stop_position from {access.deliveries()} where run_id = {id} order by id"
+  )
+  promises = tx.all<Promise>("""
+    select site_id, arrives_at, liters, is_done, coalesce(uncut_liters, liters) as uncut_liters
+    from {access.stops()} where run_id = {id} order by position
+    """)
+  after = manifests.after_mend(run.loaded_liters, promises, deliveries) else fail error.conflict(
     "the run would have delivered more than the {run.loaded_liters} liters that it loaded",
     code: "not_aboard",
   )
 
-  if run.status is :underway {
-    save_progress(driver, edit tx, before, Manifest(aboard, before.stops), 0s)
-  }
+  if run.status is not :underway { return }
+  keep_uncut_liters(driver, edit tx, id)
+  save_progress(driver, edit tx, before, after, 0s)
 }
 
 // Any stops that weren't made are given up, and the next plan sees to their sites.

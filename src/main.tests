@@ -2571,6 +2571,75 @@ test "a mend puts the burn rate right, and leaves a reading's record as it was" 
   })
 }
 
+// Loads run 1 for sites 1 and 2, and has 900 typed for 90 at the first.
+fn mistype_on_a_run() {
+  _ = (dipped_site("Near", an_hour_east, 20), dipped_site("Far", 2.0 * an_hour_east, 30))
+  _ = (add_tanker(1000), make_plan(), load(1, 1000))
+  expect scheduled(1) == [505, 495] and timetable(1) == "09:00 10:30 11:50 14:10"
+  wait_until(start_plus(1) + 40m)
+  expect pump(1, 1, 900).status() == 201 and scheduled(1) == [505, 100]
+}
+
+test "a mend gives the next stop back its liters, and leaves a finished run as it is" {
+  with_server(() => {
+    mistype_on_a_run()
+    expect mend(1, 1, 90).int_at("run_id") == 1 and scheduled(1) == [505, 495]
+    expect timetable(1) == "09:00 10:30 11:50 14:10" and stops_made(1) == [0]
+    wait_until(start_plus(3))
+    expect pump(1, 2, 450).status() == 201
+
+    finished = admin().post("/runs/1/finish", "")
+    (least, most) = liters_left(2)
+    expect mend(2, 2, 405).status() == 200 and liters_left(2) == (least - 45, most - 45)
+    expect finished.text_at("status") == "finished" and admin().get("/runs/1").body == finished.body
+  })
+}
+
+test "a stop gets back no more than a short load left it, even if it was missed or cut to nothing" {
+  with_server(() => {
+    plan_two_stops()
+    _ = (load(1, 600), pump(1, 2, 600))
+    expect scheduled(1) == [0, 300]
+    expect mend(2, 1, 60).status() == 200 and scheduled(1) == [300, 300] and stops_made(1) == [1]
+  })
+}
+
+test "a stop doesn't get back what another delivery really took" {
+  with_server(() => {
+    load_near_mid_and_far()
+    _ = admin().patch("/sites/1", `{"tank_liters":2000}`)
+    expect pump(1, 1, 1784).status() == 201
+    shared = scheduled(1)
+    expect shared[1] + shared[2] == 1000
+    expect pump(1, 2, 900).status() == 201 and scheduled(1)[2] == 100
+    expect mend(2, 2, 90).status() == 200 and scheduled(1) == shared
+  })
+}
+
+// Run 1 loaded 1,000 liters for three stops, and a delivery of 600 at the first cut the others.
+const older_cut: Sql = """
+  insert into site select id, id::text, 0, 0, 1000, 8, false from generate_series(1, 3) id;
+  insert into tanker values (1, 'Tanker', 1000, 0, 0, 40, true);
+  insert into plan values (1, '2027-03-01 08:00Z', '2027-03-02 08:00Z');
+  insert into run values (1, 1, 1, 'underway', 1000, '2027-03-01 08:00Z', '2027-03-01 14:00Z');
+  insert into stop select 1, id - 1, id, now() + id * interval '1 hour', 200, id = 1 from site;
+  insert into delivery (site_id, at, liters, run_id, reported_by) values (1, now(), 600, 1, 1)
+  """
+
+test "a run that an older build cut gets back what this one has taken since" {
+  test_db.run(main, database.Migrations.steps[..31], inserts: [older_cut], () => {
+    if each(true, false) {
+      expect mend(1, 1, 800).status() == 200 and scheduled(1) == [200, 100, 100]
+      expect mend(1, 1, 60).status() == 200 and stops_made(1) == [0]
+    } else {
+      expect pump(1, 2, 390).status() == 201 and scheduled(1) == [200, 200, 10]
+      expect mend(2, 2, 39).status() == 200 and stops_made(1) == [0, 1]
+    }
+
+    expect scheduled(1) == [200, 200, 200]
+  })
+}
+
 test "a driver carries on from a larger figure, which can't be more than the run loaded" {
   with_server(() => {
     plan_two_stops()
