@@ -13,7 +13,7 @@ import server/test_db
 import ./dispatch { RunRow, RunView }
 import ./forecast { Forecast }
 import ./history { GridChange, Period, Report }
-import ./manifests { Stop }
+import ./manifests { Manifest, Stop }
 import ./places { Place }
 import ./plain_fuel
 import ./units
@@ -829,12 +829,13 @@ test "a site that an older build saved with grid power has it from the first sta
 // ## Every change to a site's history
 // Each is made to the server and to the plain version, and the two have to go on agreeing.
 
-// `log_ids` has the id of each of the plain site's logs, and `expected` has what each of its grid
-// changes expected, by its time.
+// `log_ids` has the id of each of the plain site's logs, `deliveries` has each delivery's id and
+// first report, and `expected` has what each of its grid changes expected, by its time.
 type Twin {
   id: Int,
   plain: plain_fuel.Site,
   log_ids: List<Int> = [],
+  deliveries: List<(Int, Report)> = [],
   expected: Map<Moment, Moment?> = Map(),
 }
 
@@ -857,9 +858,23 @@ fn Twin.report(edit self, report: Report) {
     expect reply.int_at("expected_least_liters") == least
     expect reply.int_at("expected_most_liters") == most
     expect reply.int_at("difference_liters") == liters - (least + most) / 2
+  } else {
+    @deliveries.push((reply.int_at("id"), report))
   }
 
   @plain.reports.push(report)
+}
+
+// The plain version knows nothing of mends. It's as if the driver had sent this figure.
+fn Twin.mend(edit self, index: Size, liters: units.PositiveLiters) {
+  (id, first) = @deliveries[index]
+  reply = mend(@id, id, liters)
+  expect reply.status() == if liters > @plain.tank { 400 } else { 200 }
+  if reply.status() != 200 { return }
+
+  expect first.fuel == :delivery(reply.int_at("reported_liters"))
+  @plain.reports.retain(report => report.at != first.at)
+  @plain.reports.push(Report { at: first.at, fuel: :delivery(liters) })
 }
 
 fn Twin.log(edit self, from: Int, until: Int, load_percent: units.Load) {
@@ -920,6 +935,7 @@ type Entry = Int where 0 <= it <= 3
 type Edit =
   | dip(Ago, Slip)
   | deliver(Ago, Tenths)
+  | mend(Entry, Tenths)
   | log(ended: Shifts, load: units.Load)
   | remove_log(Entry)
   | resize(Tenths)
@@ -930,6 +946,7 @@ fn Twin.apply(edit self, change: Edit) {
     :dip(ago, slip) =>
       @report(Report { at: ago.at(), fuel: :reading(300 + 40 * ago.shifts + 100 * slip) })
     :deliver(ago, tenths) => @report(Report { at: ago.at(), fuel: :delivery(30 * tenths) })
+    :mend(at, tenths) => if not @deliveries.is_empty() { @mend(at % @deliveries.size, 45 * tenths) }
     :log(ended, load) => @log(-8 * (ended + 1), -8 * ended, load)
     :remove_log(at) => if at < @log_ids.size {
       expect admin().delete("/sites/{@id}/logs/{@log_ids.remove(at)}").status() == 204
@@ -956,6 +973,7 @@ test "every change reaches the forecast, and each reading keeps what was expecte
     var twins = [Twin("Ridge"), Twin("Ford")]
     for (from, load) in [(-64, 50), (-48, 100), (-32, 20)] { twins[0].log(from, from + 16, load) }
     for shifts in [8, 6, 4, 2] { twins[0].apply(:dip(Ago { shifts, ticks: 0 }, 0)) }
+    twins[0].apply(:deliver(Ago { shifts: 5, ticks: 0 }, 1))
 
     for (change, is_second) in changes {
       edit twin = twins[Int(is_second)]
@@ -2698,6 +2716,115 @@ test "the database won't lose a delivery's first figure, or change who reported 
     expect is_refused("update delivery set at = at - interval '1 second'")
     expect is_refused("update delivery set run_id = null")
     expect is_refused("update delivery set reported_by = 2")
+  })
+}
+
+// A delivery's site and present figure, and the positions of the stops that had been made after it.
+data Visit { site_id: Int, liters: Int, made: List<Int> }
+
+// What each stop would be owed if those figures had been reported.
+fn owed_after(loaded: Manifest, visits: [Visit]) -> List<Int> {
+  var manifest = copy loaded
+  for visit in visits {
+    manifest = Manifest(manifest.aboard - visit.liters, List.filled_by(manifest.stops.size, at => {
+      Stop { ..manifest.stops[at], is_done: visit.made.has(at) }
+    }))
+  }
+
+  manifest.stops.map(stop => Int(stop.liters))
+}
+
+type ShuttleSite = Int where 1 <= it <= 2
+type RunEvent = pump(ShuttleSite, Tenths) | mend(Entry, Tenths)
+
+test "whatever is delivered and mended, a mend only changes the liters of the stops that are left" (
+  events: [(Pause, RunEvent); 10],
+) {
+  set_time_limit(2m)
+  with_server(() => {
+    load_shuttle()
+    loaded = Manifest(runs_where("")[0].run.value.loaded_liters, stops_of(1))
+    var visits = List<Visit>()
+    for (hours, event) in events {
+      wait(1h * hours)
+      aboard = loaded.aboard - visits.sum(visit => visit.liters)
+      match event {
+        :pump(site_id, tenths) => {
+          liters = 10 * tenths
+          expect pump(1, site_id, liters).status() == if liters > aboard { 409 } else { 201 }
+          if liters <= aboard { visits.push(Visit { site_id, liters, made: stops_made(1) }) }
+        }
+        :mend(entry, tenths) => if not visits.is_empty() {
+          (index, liters, before) = (entry % visits.size, 10 * tenths, runs_where(""))
+          fits = liters <= aboard + visits[index].liters
+          expect mend(visits[index].site_id, index + 1, liters).status()
+            == if fits { 200 } else { 409 }
+          if fits { visits[index].liters = liters }
+
+          var expected = copy before
+          for at, owed in owed_after(loaded, visits) {
+            edit stop = expected[0].stops[at]
+            if not stop.is_done { stop.liters = owed }
+          }
+
+          expect runs_where("") == expected
+        }
+      }
+    }
+  })
+}
+
+test "a mend and a delivery at once can't take the same fuel" {
+  with_server(() => {
+    plan_two_stops()
+    _ = (load(1, 1000), pump(1, 1, 90))
+    statuses = simulate(
+      only: [],
+      () => tasks.map_index(
+        2,
+        i => (if i == 0 { mend(1, 1, 900) } else { pump(1, 2, 500) }).status(),
+      ),
+    )
+    expect statuses == [200, 409] or statuses == [409, 201]
+    expect scheduled(1) == [500, if statuses[0] == 200 { 100 } else { 500 }]
+  })
+}
+
+test "of two mends at once, the site and the run follow the one that stands, and the first figure stays" {
+  with_server(() => {
+    plan_two_stops()
+    _ = (load(1, 1000), pump(1, 1, 900, start_plus(0) + 1ms))
+    operators = [admin(), add_account("olu", :operator)]
+    statuses = simulate(
+      only: [],
+      () => tasks.map_index(2, i => mend(1, 1, 600 + 100 * i, operators[i]).status()),
+    )
+    expect statuses == [200, 200]
+
+    shown = admin().get("/sites/1/deliveries")
+    liters = shown.int_at("items.0.liters")
+    expect liters == 500 + 100 * shown.int_at("items.0.mended_by")
+    expect shown.int_at("items.0.reported_liters") == 900 and scheduled(1) == [500, 1000 - liters]
+    expect site(1).text_at("earliest_dry_at") == "{start_plus(10 + liters / 10)}"
+  })
+}
+
+test "whatever fails, a mend reaches the delivery, the site and the run, or none of them" {
+  with_server(() => {
+    plan_two_stops()
+    _ = (load(1, 1000), pump(1, 1, 900, start_plus(0) + 1ms))
+    olu = add_account("olu", :operator).with_header("idempotency-key", "k")
+    reply = simulate(() => mend(1, 1, 90, olu))
+    wait(1m)
+    liters = admin().get("/sites/1/deliveries").int_at("items.0.liters")
+    expect liters == 90 or (liters == 900 and reply.end is not :status(200))
+    expect scheduled(1) == [500, min(500, 1000 - liters)]
+    expect site(1).text_at("earliest_dry_at") == "{start_plus(10 + liters / 10)}"
+
+    // A retry that comes after another mend doesn't undo it.
+    expect mend(1, 1, 90, olu).status() == 200 and mend(1, 1, 95).status() == 200
+    expect mend(1, 1, 90, olu).int_at("liters") == 90
+    expect admin().get("/sites/1/deliveries").int_at("items.0.liters") == 95
   })
 }
 
