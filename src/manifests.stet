@@ -46,6 +46,12 @@ pub fn Manifest.new(aboard: Liters, stops: [Stop]) -> Manifest {
   // A stop is only ever cut: none gains what another loses, or changes in any other way.
   claim every at, stop in result.stops { stop.is_cut_from(stops[at]) }
 
+  // A stop that's been made isn't cut, and nor is any if there's enough for all.
+  spec is_enough = stops.sum(stop => stop.owed()) <= aboard
+  claim every at, stop in result.stops {
+    if stop.is_done or is_enough { stop == stops[at] }
+  }
+
   var owed = stops.sum(stop => stop.owed())
   var left = min(owed, aboard), shared = List<Stop>()
   for at, stop in stops {
@@ -53,6 +59,11 @@ pub fn Manifest.new(aboard: Liters, stops: [Stop]) -> Manifest {
     invariant shared.sum(each => each.owed()) + left == min(stops.sum(each => each.owed()), aboard)
 
     invariant shared.size == at and every i, each in shared { each.is_cut_from(stops[i]) }
+    invariant every i, each in shared {
+      if each.is_done or is_enough { each == stops[i] }
+    }
+
+    invariant if is_enough { left == owed }
 
     if stop.owed() == 0 {
       shared.push(stop)
@@ -137,16 +148,69 @@ fn Manifest.after(self, pumped: Pumped) -> Manifest? {
 pub data Promise { stop: Stop, uncut_liters: Liters }
 pub Promise is Row
 
+// The stops fitted the load, and each delivery ticked off one of its own and took no more than that
+// stop's liters.
+spec fn kept_to_schedule(loaded: Liters, promises: [Promise], deliveries: [Pumped]) -> Bool {
+  promises.sum(promise => promise.uncut_liters) <= loaded and every count, pumped in deliveries {
+    pumped.stop_position is some(at)
+      and 0 <= at < promises.size
+      and promises[at].stop.is_done
+      and pumped.liters <= promises[at].uncut_liters
+      and every earlier in 0..count { deliveries[earlier].stop_position != at }
+  }
+}
+
 // Makes a run's deliveries again, in order and with their present figures. So the stops that are
 // left get back just what a wrong figure took. Returns none if that much wasn't loaded.
 pub fn after_mend(loaded: Liters, promises: [Promise], deliveries: [Pumped]) -> Manifest? {
+  spec delivered = deliveries.sum(pumped => pumped.liters)
+  claim (result is none) == (delivered > loaded)
+  claim if result is some(after) { after.aboard == loaded - delivered }
+
+  // No stop is moved, ticked or unticked. One that was made stays as it is, and no other gets more
+  // than it had before any delivery.
+  claim if result is some(after) {
+    after.stops.size == promises.size and every at, promise in promises {
+      if promise.stop.is_done {
+        after.stops[at] == promise.stop
+      } else {
+        after.stops[at].is_cut_from(Stop { ..promise.stop, liters: promise.uncut_liters })
+      }
+    }
+  }
+
+  // A figure that's been put right leaves no stop short.
+  spec is_on_schedule = kept_to_schedule(loaded, promises, deliveries)
+  claim if is_on_schedule and result is some(after) {
+    every at, promise in promises {
+      promise.stop.is_done or after.stops[at].liters == promise.uncut_liters
+    }
+  }
+
   ticked = deliveries.filter_map(pumped => pumped.stop_position)
   var replayed = Manifest(loaded, List.filled_by(promises.size, position => {
     Promise { stop, uncut_liters } = promises[position]
     Stop { ..stop, liters: uncut_liters, is_done: stop.is_done and not ticked.has(position) }
   }))
 
-  for pumped in deliveries { replayed = try replayed.after(pumped) }
+  for count, pumped in deliveries {
+    invariant replayed.aboard == loaded - deliveries[..count].sum(each => each.liters)
+    invariant replayed.stops.size == promises.size
+      and every at, stop in replayed.stops { stop.liters <= promises[at].uncut_liters }
+    invariant if is_on_schedule {
+      every at, stop in replayed.stops {
+        stop.liters == promises[at].uncut_liters and (promises[at].stop.is_done or not stop.is_done)
+      }
+    }
+
+    invariant if is_on_schedule {
+      every later in count..deliveries.size {
+        deliveries[later].stop_position is some(at) and not replayed.stops[at].is_done
+      }
+    }
+
+    replayed = try replayed.after(pumped)
+  }
 
   Manifest(replayed.aboard, List.filled_by(promises.size, position => {
     stop = promises[position].stop
