@@ -14,7 +14,12 @@ import ./units { PositiveLiters }
 pub fn add_routes(edit router: http.Router<Text>) {
   router.change("POST /sites/:site_id/deliveries", add_delivery)
   router.query("GET /sites/:site_id/deliveries", list_deliveries)
-  router.change("PATCH /sites/:site_id/deliveries/:id", mend_delivery)
+
+  // A mend goes over its run's deliveries again, which takes half a second for the largest run.
+  router.with(
+    http.Options { cpu: 5s },
+    group => group.change("PATCH /sites/:site_id/deliveries/:id", mend_delivery),
+  )
 }
 
 // Fuel that didn't come on one of the plans' runs has no `run_id`.

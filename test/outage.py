@@ -70,13 +70,25 @@ def check_plan(plan, capacities):
             assert site["id"] in unreached, site
 
 
+# The driver types as much as the site and the tanker allow, and an operator puts it right.
+def mistype_and_mend(run, stop):
+    path = f"/sites/{stop['site_id']}"
+    typo = min(call("GET", path)["tank_liters"], run["loaded_liters"])
+    delivery = call("POST", f"{path}/deliveries", {"liters": typo, "run_id": run["id"]})
+    mended = call("PATCH", f"{path}/deliveries/{delivery['id']}", {"liters": stop["liters"]})
+    assert mended == {**delivery, "liters": stop["liters"], "mended_by": 1}, mended
+    stops = call("GET", f"/runs/{run['id']}")["stops"]
+    assert [each["liters"] for each in stops] == [each["liters"] for each in run["stops"]], stops
+
+
 def drive_short_loaded(run):
     loaded = call("POST", f"/runs/{run['id']}/load", {"liters": run["loaded_liters"] // 2 + 1})
     assert sum(stop["liters"] for stop in loaded["stops"]) == loaded["loaded_liters"]
-    for stop in loaded["stops"]:
-        if stop["liters"] > 0:
-            delivery = {"liters": stop["liters"], "run_id": run["id"]}
-            call("POST", f"/sites/{stop['site_id']}/deliveries", delivery)
+    first, *others = [stop for stop in loaded["stops"] if stop["liters"] > 0]
+    mistype_and_mend(loaded, first)
+    for stop in others:
+        delivery = {"liters": stop["liters"], "run_id": run["id"]}
+        call("POST", f"/sites/{stop['site_id']}/deliveries", delivery)
     call("POST", f"/runs/{run['id']}/finish")
 
 
