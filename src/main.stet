@@ -53,6 +53,10 @@ fn main() {
   // Transactions behave as if they ran one at a time, across all copies of the server. So what a
   // handler has checked is still true when it commits.
   var opened = db.open_from_settings(db.all_serializable())
+
+  // While the tables are small, reports on different sites share index pages, so half of a busy
+  // minute's tries may conflict. With the usual 10, about one report in a thousand would get 503.
+  opened.max_attempts = 40
   opened.migrate<database.Migrations>()
 
   // Up to four cores serve requests. They share what's created above, and the database's
