@@ -81,3 +81,85 @@ These refuse a true report, or waste a tanker:
     its first. A new plan takes the tanker to be out until T+17h50m, and its site to be dark for 14 hours.
 11. **Should a stop move to an idle tanker?** A hub (longitude 0.1, one dependent) reads 30, and a lone site (-0.4)
     reads 21. The lone site is 54 minutes late, while a second tanker at 0.4, which could serve the hub, has no run.
+
+## 2027-01-07, at 969d269
+This looked where the review above didn't. The code is the same, so its bugs and questions stand. These held up:
+- Upgrades from three older builds (a3f7ebb, 1f62e4c and c86f6f7), each with five drawn fleets in mid-run, and then
+  about 2,800 loads, deliveries, mends, finishes, plans and changes of service.
+- Two servers on one database, taking about 40,000 racing writes while their connections to it were cut every 5
+  seconds. No delivery was lost or doubled, and no forecast was left stale.
+- Plans of 24,000 stops, planning again until 38,000 runs were saved, and 10,000 sites in one chain or ring.
+- One site with 525,600 logs, and nulls in a `PATCH`. I inserted those logs and the chain by SQL.
+
+Small cases where two rules meet found three more bugs. T, the sites and the tanker are as above, and the numbers
+go on from there.
+
+### Bug 3: fuel that appears from nowhere can halve the learned burn rate
+Give a site a tank of 5,000, and log it at a load of 100 from T-192h to T. It's read every 24 hours in that time:
+1,000, 808, **1,000**, 808, 616, 424, **616**, 424 and 232. So it burns its rated 8 liters an hour, and was twice
+topped up with no report.
+
+**Right:** rates of about 7.20 to 8.80, and an earliest dry time no later than T+29h. NOTES.md says that "a sample
+in which fuel appears from nowhere" is left out, and the program sees that fuel, since it records differences of
++384 and +341. It gives T+26h if the top-ups are reported, or if the two bold readings are one liter higher.
+
+**It did:** rates of 3.60 to 4.40, from 2 samples, and an earliest dry time of T+52h44m. A 48-hour plan neither
+serves nor lists the site, which is dark for the last 19 hours of it.
+
+### Bug 4: after a depot is moved, a new plan has its tanker in two places
+A (longitude 0.1) reads 20. Make a 24-hour plan, and load its run. Then `PATCH /tankers/1 {"depot_longitude":2}`,
+add B (longitude 2.1), which reads 40 and so may be dry at T+4h, and plan again.
+
+**Right:** B is unreached. The tanker is due at A at T+52m, and the new depot is almost 7 hours from there. Rule 6
+in NOTES.md says that no plan has a tanker in two places at once.
+
+**It did:** the new run loads at the new depot at T+1h33m, and is at B at T+2h25m. That's 222 km from A, 73 minutes
+after leaving it. Nothing is listed, though B may be dark for about 5 hours. Planning once more after A's delivery
+gives the same.
+
+Likewise, if A's longitude is corrected to 1 after the load, a new plan counts on its stop at T+52m, and lists
+nothing. It's now a drive of over 3 hours, and A may be dry in 2. Question 3 above has this for a change of speed.
+
+### Bug 5: a tanker with fuel to spare passes by a tower a mile away
+A (longitude 2.21) reads 360, and B (2.20) reads 400. Each has a tank of 2,000 and a rating of 32. Make a 24-hour plan.
+
+**Right:** the run stops at both. A needs 840 liters to last 6 hours past the plan's end, and the other 160 would
+keep B up for 4 more hours. NOTES.md says that "a tanker is still sent if one can get there within the plan's
+hours", and names no smallest delivery. A tanker of 1,050 liters does stop at both.
+
+**It did:** A gets all 1,000. B, which may be dry at T+10h, gets nothing, and is listed with a null `arrives_at`.
+
+It can also list a site that could have been saved. Put two sites at longitudes 1.11 and 1.10, each rated 10 and
+reading 100. A 72-hour plan's first run takes 956 liters to one, which needs 875. The other may be dark from T+8h
+until the second run comes at T+13h20m, though the spare 125 would have lasted it until T+18h.
+
+### For the owner to decide
+Each of these follows README.md or NOTES.md, or isn't ruled out by them. I saw each, and each could hurt.
+
+These make a site look safer than it is, with no warning:
+
+12. **Should a dip of a few liters count as a dry tank?** A site is rated 10, burns that, and is logged at a load of
+    100 throughout. Twice it gets 200 liters, stalls, and is dipped at 5 liters 40 hours later, before pumping. Its
+    fastest rate becomes 5.50, so 204 liters seem to last 37 hours and not 20, and a 24-hour plan doesn't list it.
+    With dips of 0, or none, the rate is 12.50. So the dip that README.md suggests is what does the harm.
+13. **Should the last ten logs set the load, however short they are?** A site with 120 liters is logged at a load of
+    90 by day and 30 by night. At dawn its earliest dry time is T+13h if each log is 12 hours long. With the same
+    time logged by the hour, it's T+25h, and a 24-hour plan doesn't list it. This is question 1, with no test run.
+14. **Should a larger tank undo old samples?** Two samples of 200 liters give a fastest rate of 22. Changing the tank
+    from 1,000 to 10,000 takes that back to 10, and the earliest dry time from T+9h to T+20h.
+15. **Should `unreached` show a second dark spell?** An empty site at longitude 2 is listed with an `arrives_at` of
+    T+7h44m. Its tanker holds 100 liters, so it may be dark again from T+17h44m to T+23h, which no list shows.
+
+These lose service that the tanker could have kept:
+
+16. **Should one far tower come before ten near ones?** One site (longitude 1.66) is empty, and ten (0.01 to 0.10)
+    read 50. A tanker of 8,000 liters goes to the far one first, and all ten may be dark for 8 to 11 hours, or 95 in
+    all. Serving them on the way would have cost the far one under 4.
+17. **Should a tower be sent fuel while its only uplink stays dark?** An empty hub (longitude 9) is out of reach. Its
+    empty dependent (1.5) is still served first, which restores no service, and a lone site (-1.5) that reads 70
+    may be dark for 10 hours.
+
+This one misleads an audit:
+
+18. **Should a first reading have a difference?** A new site's first dip, of 150, is recorded for good as -350 liters,
+    which looks like missing fuel.
