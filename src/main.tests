@@ -272,12 +272,14 @@ test "a forecast over many readings starts from the fiftieth last" {
 
 // ## Generator logs
 
-fn log_hours(site_id: Int, from: Int, until: Int, load_percent: Int) -> Reply {
-  body = json.object()
-    .put("started_at", start_plus(from))
-    .put("ended_at", start_plus(until))
-    .put("load_percent", load_percent)
+fn log_period(site_id: Int, from: Moment, until: Moment, load_percent: Int) -> Reply {
+  body =
+    json.object().put("started_at", from).put("ended_at", until).put("load_percent", load_percent)
   admin().post("/sites/{site_id}/logs", body.finish())
+}
+
+fn log_hours(site_id: Int, from: Int, until: Int, load_percent: Int) -> Reply {
+  log_period(site_id, start_plus(from), start_plus(until), load_percent)
 }
 
 test "logs and readings teach the burn rate, which narrows the dry times" {
@@ -323,6 +325,61 @@ test "no hour is logged twice, even by two operators at once" {
     expect log_hours(id, -5, -4, 0).status() == 201 and log_hours(other, -9, -4, 50).status() == 201
     expect log_hours(id, -2, -2, 50).status() == 400 and log_hours(id, -2, 1, 50).status() == 400
     expect admin().get("/sites/{id}/logs").int_at("items.size") == 2
+  })
+}
+
+// ## The load that nobody logged
+
+// How long after the scene's start the site may run dry, in whole minutes.
+fn lasts(id: Int) -> Duration {
+  1m * ((json.decode<Moment>(site(id).json_at("earliest_dry_at")) - start_plus(0)).seconds() / 60)
+}
+
+test "light test runs don't hide a site in a blackout" {
+  (weeks, length) = each((1, 15m), (52, 30m))
+  with_server(() => {
+    id = dipped_site("Ridge", 0.0, 100)
+    power_on(id, -9000)
+    power_off(id, 0)
+    for week in 0..weeks {
+      from = start_plus(-96 - 168 * week)
+      expect log_period(id, from, from + length, 10).status() == 201
+    }
+
+    expect lasts(id) == 10h
+      and make_plan().json_at("unreached") == unreached_json(id, start_plus(10))
+  })
+}
+
+test "a light night doesn't hide the day's load, even if it's logged by the hour" {
+  hours = each(12, 1)
+  with_server(() => {
+    id = dipped_site("Ridge", 0.0, 120)
+    for from in 0..48 by hours {
+      load_percent = if from % 24 < 12 { 90 } else { 30 }
+      expect log_hours(id, from - 48, from - 48 + hours, load_percent).status() == 201
+    }
+
+    expect lasts(id) == 12h + 58m
+  })
+}
+
+test "it takes six hours of running to tell the load" {
+  (short_by, expected) = each((0s, 25h + 15m), (1s, 12h))
+  with_server(() => {
+    id = dipped_site("Ridge", 0.0, 120)
+    _ = log_period(id, start_plus(-6) + short_by, start_plus(0), 30)
+    expect lasts(id) == expected
+  })
+}
+
+test "a load counts if it ran in the seven days up to the end of the last run" {
+  (overlap, expected) = each((0s, 25h + 15m), (1s, 12h + 58m))
+  with_server(() => {
+    id = dipped_site("Ridge", 0.0, 120)
+    _ = log_period(id, start_plus(-370), start_plus(-368) + overlap, 90)
+    _ = log_hours(id, -206, -200, 30)
+    expect lasts(id) == expected
   })
 }
 
