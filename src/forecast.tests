@@ -141,6 +141,14 @@ fn drawn_site(seed: u64) -> plain_fuel.Site {
     hours += rng.between(1, 15)
   }
 
+  // Some have runs from about a week before their last.
+  hours = rng.between(-100, -70)
+  for _ in 0..rng.below(4) {
+    until = hours + rng.between(1, 8)
+    site.logs.push(logged(hours, until, rng.between(1, 100)))
+    hours = until
+  }
+
   rng.shuffle(edit site.logs)
   rng.shuffle(edit site.grid)
   site
@@ -179,4 +187,49 @@ test "unlogged time on the grid is just as if it were logged at a load of 0" (se
   as_logged = of(logs, site.reports, site.tank, rated, now)
   expect followed.rates == as_logged.rates
   expect followed.estimate.liters_at(now) == as_logged.estimate.liters_at(now)
+}
+
+test "however its logs are split, a site has the same forecast" (seed: u64) {
+  site = drawn_site(seed)
+  var rng = random.new(seed), pieces = copy site.logs
+  for _ in 0..40 {
+    edit log = pieces[rng.below(pieces.size)]
+    cut = log.started_at + 1us * rng.below((log.ended_at - log.started_at).micros())
+    if cut == log.started_at { continue }
+    rest = Period { ..log, started_at: cut }
+    log.ended_at = cut
+    pieces.push(rest)
+  }
+
+  rated = units.LitersPerHour.units(site.rated)
+  expect of(pieces, site.reports, site.tank, rated, 110 * hour, site.grid)
+    == of(site.logs, site.reports, site.tank, rated, 110 * hour, site.grid)
+}
+
+type Minutes = Int where 1 <= it <= 240
+data Spell { after: Minutes, length: Minutes, load: units.Load }
+
+// The spells all come within a week. At full load, 100 liters last 10 hours.
+test "a tank lasts to its earliest dry time at any load that the week's logs don't rule out" (
+  spells: List<Spell>,
+) {
+  var periods = List<Period>(), at = at_hour(0)
+  for spell in spells.first_items(20) {
+    started_at = at + 1m * spell.after
+    at = started_at + 1m * spell.length
+    periods.push(Period { started_at, ended_at: at, load_percent: spell.load })
+  }
+
+  runs = spells.first_items(20).filter(spell => spell.load > 0)
+  loads: List<Int> = if runs.sum(run => run.length) < 360 {
+    [1, 100]
+  } else {
+    runs.map(run => Int(run.load))
+  }
+
+  estimate = of(periods, [dipped(168, 100)], 1000, 8, 0).estimate
+  for load in loads {
+    expect estimate.earliest_dry <= 168 * hour + 10 * hour * 400 / (100 + 3 * load)
+    expect estimate.latest_dry >= 168 * hour + 10 * hour * 400 * 10 / (6 * (100 + 3 * load))
+  }
 }

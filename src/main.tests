@@ -1230,17 +1230,19 @@ test "a reading and a delivery that are sent at once can't share an instant" {
   })
 }
 
-test "a long history has the last ten runs, however many readings came after them" {
-  recent_runs = each(0, 1, 9, 10)
+test "a long history has its last week of runs, however many readings came after them" {
+  (recent_runs, first_ends) = (each(0, 1, 11), each(-70, -167, -168))
   with_server(() => {
     var twin = Twin("Ridge")
-    twin.log(-90, -80, 90)
-    twin.log(-80, -70, 0)
+    twin.log(first_ends - 10, first_ends, 90)
+    twin.log(-70, -60, 0)
     for hours in -recent_runs..0 { twin.log(hours, hours + 1, 20) }
     for hours in -52..0 {
       twin.report(Report { at: start_plus(hours), fuel: :reading(500) })
     }
 
+    // A late reading goes by the week before it, and not by the runs that followed.
+    twin.report(Report { at: start_plus(-6) + 30m, fuel: :reading(500) })
     twin.check_forecast()
   })
 }

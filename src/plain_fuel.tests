@@ -144,13 +144,29 @@ pub fn Site.rates(self) -> Rates {
 
 // ## The level
 
+// The lightest and the heaviest that the load may be when nobody logs it.
+fn Site.usual_loads(self) -> (Int, Int) {
+  runs = @logs.filter(log => log.load_percent > 0)
+  end = runs.map(log => log.ended_at).max() else return (1, 100)
+  var ticks = List<Int>()
+  for run in runs {
+    var at = run.started_at
+    while at < run.ended_at {
+      if end - at <= 7 * 24h { ticks.push(run.load_percent) }
+      at += tick
+    }
+  }
+
+  if tick * ticks.size < 6h { return (1, 100) }
+  (ticks.sorted()[0], ticks.sorted()[ticks.size - 1])
+}
+
 // One end of the range: the fuel at `until`, and when it runs dry, or last did.
 fn Site.follow(self, until: Moment, is_worst: Bool) -> (Int, Moment) {
   rates = @rates()
   rate = if is_worst { rates.fastest } else { rates.slowest }
-  runs = @logs.filter(log => log.load_percent > 0).sorted_by(log => log.started_at)
-  loads = runs.last_items(10).map(log => Int(log.load_percent))
-  usual_load = if is_worst { loads.max() else 100 } else { loads.min() else 1 }
+  (lightest, heaviest) = @usual_loads()
+  usual_load = if is_worst { heaviest } else { lightest }
 
   var at = @first_known() else until
   var level = if is_worst { 0 } else { @tank * liter }, emptied_at = at
