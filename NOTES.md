@@ -28,6 +28,7 @@
 14. A site's levels and burn rates are those that it would have if each mended delivery had been reported
     with its present figure.
 15. The figure that was first reported for a delivery is never lost.
+16. Splitting a log in two, at the same load, changes no estimate.
 
 ## Other rules
 ### Reports
@@ -66,8 +67,9 @@
 - A generator burns a quarter of its full rate just to turn, and the rest in proportion to its load.
 - A generator is taken to have run while nobody logged it, unless its site was on the grid, which counts
   as a logged load of 0. A log always wins. Operators log any other stop as a load of 0.
-- Other unlogged time, and the future, are between the lightest and heaviest loads of the last ten logged
-  runs. With no runs logged, the load may be anything.
+- Other unlogged time, and the future, are between the lightest and heaviest loads that ran in the 7 days
+  up to the end of the site's last logged run, if those days have at least 6 hours of logged running.
+  Otherwise the load may be anything. A log at a load of 0 isn't a run.
 - A burn sample is the time between two readings, with at least 6 hours of running, at least 5% of the
   tank burned, and no more unlogged time than a tenth of the running time.
 - The burn rate spans the last three samples, give or take 10%. With one sample it spans the rated burn
@@ -79,8 +81,8 @@
   the delivery, and the usual rule judges it.
 - A sample in which fuel appears from nowhere, or whose rate is outside 0.1 to 1,000 liters an hour, is
   left out.
-- A forecast that an older build saved may count corrected readings or a tank's dry time, or miss runs
-  from before the last 50 readings, until the site's next report, log or `PATCH`, which may be empty.
+- A forecast that an older build saved goes by that build's rules until the site's next report, log or
+  `PATCH`, which may be empty.
 - A site on the grid has null dry times, and is listed after all the others, by id. It's left out of plans,
   but still counts as a dependent.
 - For any other site, neither dry time is before its grid last went from on to off. Dry times are whole

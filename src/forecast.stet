@@ -8,8 +8,10 @@ import ./units { BurnRate, PositiveLiters, RunningLoad, Seconds, drops_per_liter
 pub data Forecast { rates: Rates, estimate: Estimate }
 pub Forecast is Row
 
-// Unlogged time, which includes the future, is taken to be like this many of the last runs.
-pub const runs_remembered = 10
+// Unlogged time, which includes the future, is taken to be like the runs in this much time, up to
+// the end of the last. Less running than the minimum may be no more than a test.
+pub const load_window = 7 * 24h
+const min_running = 6h
 
 // With no history at all, the forecast starts at `now`.
 pub fn of(
@@ -50,11 +52,14 @@ fn flows(rates: Rates, lightest: RunningLoad, heaviest: RunningLoad) -> Flows {
 }
 
 fn unlogged_flows(periods: [Period], rates: Rates) -> Flows {
-  runs = periods.filter(period => period.load_percent > 0).sorted_by(period => period.started_at)
-  loads = runs.last_items(runs_remembered).map(period => period.load_percent)
+  any_load = flows(rates, 1, 100)
+  runs = periods.filter(period => period.load_percent > 0)
+  from = (runs.map(run => run.ended_at).max() else return any_load) - load_window
+  recent = runs.filter(run => run.ended_at > from)
+  if recent.sum(run => run.ended_at - max(run.started_at, from)) < min_running { return any_load }
 
-  // If no run has been logged, the load could be anything.
-  flows(rates, loads.min() else 1, loads.max() else 100)
+  loads = recent.map(run => run.load_percent).sorted()
+  flows(rates, loads[0], loads[loads.size - 1])
 }
 
 fn replay(

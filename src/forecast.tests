@@ -14,19 +14,20 @@ test "with no logs, the load could be anything" {
 }
 
 test "unlogged time is like the last runs, and a stop isn't one of those" {
-  expect dry_hours([logged(0, 1, 100)], [dipped(0, 120)]) == (12, 20)
-  expect dry_hours([logged(0, 1, 20), logged(1, 2, 100)], [dipped(2, 120)]) == (14, 52)
-  expect dry_hours([logged(0, 1, 100), logged(1, 31, 0)], [dipped(0, 120)]) == (42, 50)
+  expect dry_hours([logged(-5, 1, 100)], [dipped(0, 120)]) == (12, 20)
+  expect dry_hours([logged(-4, 1, 20), logged(1, 2, 100)], [dipped(2, 120)]) == (14, 52)
+  expect dry_hours([logged(-5, 1, 100), logged(1, 31, 0)], [dipped(0, 120)]) == (42, 50)
 }
 
-test "a heavy load is forgotten after ten lighter runs" {
-  periods = List.filled_by(11, i => logged(i, i + 1, if i == 0 { 100 } else { 20 }))
-  expect dry_hours(periods[..10], [dipped(11, 120)]) == (23, 61)
-  expect dry_hours(periods, [dipped(11, 120)]) == (41, 61)
+test "a heavy load is forgotten a week later, and only the running in that week counts" {
+  expect dry_hours([logged(-170, -167, 100), logged(-6, 0, 20)], [dipped(0, 120)]) == (12, 50)
+  expect dry_hours([logged(-170, -168, 100), logged(-6, 0, 20)], [dipped(0, 120)]) == (30, 50)
+  expect dry_hours([logged(-200, -163, 20), logged(-1, 0, 20)], [dipped(0, 120)]) == (30, 50)
+  expect dry_hours([logged(-200, -164, 20), logged(-1, 0, 20)], [dipped(0, 120)]) == (12, 77)
 }
 
 test "a delivery to a tank that was never dipped is the least that it has" {
-  expect dry_hours([logged(0, 1, 100)], [delivered(1, 120)]) == (13, 167)
+  expect dry_hours([logged(-5, 1, 100)], [delivered(1, 120)]) == (13, 167)
 }
 
 test "a tank that was empty on the grid is dry from when that went from on to off" {

@@ -110,7 +110,9 @@ fn read_histories(edit tx: Tx, ids: [Int], until: Moment) -> Map<Int, History> {
       union all (
         select site_id, started_at, ended_at, load_percent from {access.logs()}
         where site_id = wanted.id and ended_at <= wanted.since and load_percent > 0
-        order by ended_at desc limit {forecast.runs_remembered})
+          and ended_at > (
+            select least(max(ended_at), {until}) - {forecast.load_window} from {access.logs()}
+            where site_id = wanted.id and started_at < {until} and load_percent > 0))
     ) logged
     """) {
     found[each.site_id].periods.push(each.period)

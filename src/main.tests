@@ -1231,7 +1231,7 @@ test "a reading and a delivery that are sent at once can't share an instant" {
 }
 
 test "a long history has its last week of runs, however many readings came after them" {
-  (recent_runs, first_ends) = (each(0, 1, 11), each(-70, -167, -168))
+  (recent_runs, first_ends) = (each(0, 1, 11), each(-70, -167, -168, -173))
   with_server(() => {
     var twin = Twin("Ridge")
     twin.log(first_ends - 10, first_ends, 90)

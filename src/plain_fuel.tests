@@ -199,6 +199,7 @@ pub fn Site.liters_at(self, now: Moment) -> (Int, Int) {
 pub fn Site.dry_times(self, now: Moment) -> (Moment, Moment)? {
   if @is_on_grid(now) { return none }
   losses = @grid.filter(change => not change.has_grid_power and @is_on_grid(change.at - tick))
-  lost_at = losses.map(change => change.at).max() else Moment.epoch()
-  (max(@follow(now, true).1, lost_at), max(@follow(now, false).1, lost_at))
+  (earliest, latest) = (@follow(now, true).1, @follow(now, false).1)
+  lost_at = losses.map(change => change.at).max() else return (earliest, latest)
+  (max(earliest, lost_at), max(latest, lost_at))
 }
