@@ -1411,6 +1411,43 @@ test "of plans that are made at once, only the last one's runs stand" {
   })
 }
 
+// ## Waits between stops
+
+// Hub is full, and towers with grid power relay through it. A has 20 liters, and B is next to it.
+fn add_hub_and_neighbors(hub_tank: Int, hub_rating: Int, dependents: Int, b_liters: Int) {
+  hub = dipped_site("Hub", 0.10, hub_tank)
+  details = json.object().put("tank_liters", hub_tank).put("rated_liters_per_hour", hub_rating)
+  expect admin().patch("/sites/{hub}", details.finish()).status() == 200
+  expect admin().patch("/sites/{dipped_site("A", 0.11, 20)}", `{"tank_liters":500}`).status() == 200
+  _ = dipped_site("B", 0.12, b_liters)
+  for number in 0..dependents {
+    id = add_site("Leaf {number}")
+    expect patch_grid(id, true).status() == 200 and relay(id, [hub]).status() == 204
+  }
+}
+
+test "the only tanker isn't parked for a day while a tower goes dark" {
+  with_server(() => {
+    add_hub_and_neighbors(hub_tank: 1000, hub_rating: 16, dependents: 3, b_liters: 100)
+    _ = add_tanker(1000)
+    expect admin().post("/plans", `{"hours":72}`).json_at("unreached") == "[]"
+
+    first = runs_where("")[0]
+    at_a = first.stops.first_where(stop => stop.site_id == 2) else panic("A is served first")
+    expect load(1, first.run.value.loaded_liters).status() == 200
+    expect pump(1, 2, at_a.liters).status() == 201
+    expect make_plan().json_at("unreached") == "[]"
+  })
+}
+
+test "nor is it parked for hours in a plan of a day" {
+  with_server(() => {
+    add_hub_and_neighbors(hub_tank: 200, hub_rating: 8, dependents: 5, b_liters: 50)
+    _ = add_tanker(400)
+    expect make_plan().json_at("unreached") == "[]"
+  })
+}
+
 // ## Plans that count on the grid
 
 fn expect_back(id: Int, at: Moment) { power_off(id, -1, at) }
