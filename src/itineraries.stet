@@ -20,6 +20,9 @@ pub type Itinerary {
   claim can_keep_in_turn(@tanker, @trips, @latest)
   claim every trip in @trips { trip.run.capacity == @tanker.capacity }
 
+  // It never waits on the road for long enough to have gone back and loaded.
+  claim every trip in @trips { @tanker.is_never_parked(trip.run.stops, trip.soonest) }
+
   // No stop is ever dropped, or given a later due time.
   claim every method {
     identical(@tanker, old @tanker) and every site_id: Int, due_at: Int {

@@ -234,6 +234,21 @@ test "a tanker can drive its runs once it's free, with the fuel that it holds" (
   }
 }
 
+test "no run waits between stops for long enough to have gone back and loaded" (drawn: Drawn) {
+  outage = drawn.outage()
+  for id, itinerary in outage.plan_for(outage.ids()).itineraries {
+    depot = minutes_away(outage.tankers[id].minutes)
+    for trip in itinerary.trips {
+      places = trip.run.stops.map(stop => minutes_away(outage.sites[stop.site_id].minutes))
+      for next in 1..places.size {
+        left_at = trip.soonest.arrivals[next - 1] + 20 * minute
+        loaded_at = left_at + places[next - 1].drive_to(depot, 60) + 30 * minute
+        expect trip.soonest.arrivals[next] < loaded_at + depot.drive_to(places[next], 60)
+      }
+    }
+  }
+}
+
 test "exactly the sites that run dry are listed, with their times, and no tank overflows" (
   drawn: Drawn,
 ) {

@@ -71,6 +71,15 @@ pub spec fn Tanker.can_keep(self, stops: [Stop], times: Timetable) -> Bool {
     and every at, stop in stops { stop.opens_at <= times.arrivals[at] <= stop.due_at }
 }
 
+// From leaving one stop to reaching the next takes less than going back to the depot and loading.
+pub spec fn Tanker.is_never_parked(self, stops: [Stop], times: Timetable) -> Bool {
+  every leg in 1..stops.size {
+    times.ends_leg(leg) - times.starts_leg(leg) < stops[leg - 1].place.drive_to(@depot, @speed)
+      + loading_time
+      + @depot.drive_to(stops[leg].place, @speed)
+  }
+}
+
 // The soonest times for a tanker that's at its depot from `ready_at`. It waits there, and not at
 // its first stop, where a later plan couldn't use it.
 pub fn Run.soonest(self, tanker: Tanker, ready_at: Seconds) -> Timetable {
