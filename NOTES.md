@@ -29,6 +29,7 @@
     with its present figure.
 15. The figure that was first reported for a delivery is never lost.
 16. Splitting a log in two, at the same load, changes no estimate.
+17. No run is planned to wait between stops for long enough to have gone back and loaded.
 
 ## Other rules
 ### Reports
@@ -107,6 +108,8 @@
   than its trip takes. So a lone tower may wait for up to the length of that trip.
 - A drive is 1.3 times the straight line, at the tanker's speed. Loading takes 30 minutes and a stop
   20. Depots never run out, and drivers never rest.
+- The time from leaving a stop to reaching the run's next is less than going by way of the depot and loading
+  there. Otherwise the run is planned as two, and other sites may be booked between them.
 - A site is sent enough to last 6 hours past the plan's end, if that fits, and a run's spare room then
   fills tanks further. Amounts assume the least fuel, so a tank may take less than was scheduled.
 - A new plan cancels every run that hasn't been loaded. It gets 409 if a run was loaded or finished

@@ -31,7 +31,11 @@ pub type Itinerary {
   }
 
 pub spec fn Itinerary.is_due(self, site_id: Int, due_at: Int) -> Bool {
-  any trip in @trips, stop in trip.run.stops { stop.site_id == site_id and stop.due_at == due_at }
+  is_due_in(@trips, site_id, due_at)
+}
+
+spec fn is_due_in(trips: [Trip], site_id: Int, due_at: Int) -> Bool {
+  any trip in trips, stop in trip.run.stops { stop.site_id == site_id and stop.due_at == due_at }
 }
 
 // Each trip can keep to its timetable, which begins once the tanker is free and back from the last.
@@ -86,6 +90,12 @@ fn Itinerary.try_gap(self, gap: Gap, request: Request) -> Slot? {
 
   onward = need.place.drive_to(gap.to, speed)
   if arrives_at + stop_time + onward > gap.due_at { return none }
+
+  // A stop that would only be split off the front of a trip is offered as a trip of its own.
+  if gap.position is :in_trip(index, 0) {
+    wait = @trips[index].soonest.arrivals[0] - (arrives_at + stop_time)
+    if wait >= @tanker.reload_time(need.place, gap.to) { return none }
+  }
 
   would_take = min(min(request.wanted, need.room_at(arrives_at)), @tanker.capacity)
   if gap.spare * 100 < would_take * min_share_percent { return none }
@@ -230,6 +240,7 @@ pub fn Itinerary.book(edit self, slot: Slot) {
   }
 
   time_soonest(edit @trips, @tanker, proof_only(times))
+  split_at_long_waits(edit @trips, @tanker)
   @latest = latest_times(@trips, @tanker)
 }
 
@@ -253,6 +264,74 @@ fn time_soonest(edit trips: List<Trip>, tanker: Tanker, known: ProofOnly<List<Ti
     prove tanker.can_keep(trips[index].run.stops, known[index])
     trips[index].soonest = trips[index].run.soonest(tanker, ready_at)
     ready_at = trips[index].soonest.returns_at
+  }
+}
+
+// The first stop that comes so long after the last that the tanker could go back and load.
+fn Trip.first_long_wait(self, tanker: Tanker) -> Size? {
+  (stops, arrivals) = (@run.stops, @soonest.arrivals)
+  for next in 1..stops.size {
+    between = arrivals[next] - (arrivals[next - 1] + stop_time)
+    if between >= tanker.reload_time(stops[next - 1].place, stops[next].place) { return next }
+  }
+
+  none
+}
+
+// Sends the tanker home before this stop, and returns the rest as a trip of its own. No stop moves.
+fn Trip.split_off(edit self, position: Size, tanker: Tanker) -> Trip {
+  proved require tanker.can_keep(@run.stops, @soonest) and @first_long_wait(tanker) == position
+
+  claim tanker.can_keep(@run.stops, @soonest) and tanker.can_keep(result.run.stops, result.soonest)
+  claim tanker.is_never_parked(@run.stops, @soonest)
+  claim @soonest.loads_at == old @soonest.loads_at
+    and @soonest.returns_at <= result.soonest.loads_at
+    and result.soonest.returns_at == old @soonest.returns_at
+  claim identical(@run.stops + result.run.stops, old @run.stops)
+  claim @run.capacity == result.run.capacity == old @run.capacity
+
+  (last, next) = (@run.stops[position - 1].place, @run.stops[position].place)
+  rest = Timetable {
+    loads_at: @soonest.arrivals[position]
+      - tanker.depot.drive_to(next, tanker.speed)
+      - loading_time,
+    arrivals: @soonest.arrivals.split_off(position),
+    returns_at: @soonest.returns_at,
+  }
+
+  @soonest.returns_at =
+    @soonest.arrivals[position - 1] + stop_time + last.drive_to(tanker.depot, tanker.speed)
+  Trip { run: @run.split_off(position), soonest: rest }
+}
+
+// This is done at each booking, so that the next can use the time and the room that it frees.
+fn split_at_long_waits(edit trips: List<Trip>, tanker: Tanker) {
+  proved require can_keep_in_turn(tanker, trips, trips.map(trip => trip.soonest))
+  proved require every trip in trips { trip.run.capacity == tanker.capacity }
+
+  claim can_keep_in_turn(tanker, trips, trips.map(trip => trip.soonest))
+  claim every trip in trips { trip.run.capacity == tanker.capacity }
+  claim every trip in trips { tanker.is_never_parked(trip.run.stops, trip.soonest) }
+  claim every site_id: Int, due_at: Int {
+    if is_due_in(old trips, site_id, due_at) { is_due_in(trips, site_id, due_at) }
+  }
+
+  var index = 0
+  while index < trips.size {
+    invariant can_keep_in_turn(tanker, trips, trips.map(trip => trip.soonest))
+    invariant every trip in trips { trip.run.capacity == tanker.capacity }
+    invariant 0 <= index <= trips.size
+      and every i in 0..index { tanker.is_never_parked(trips[i].run.stops, trips[i].soonest) }
+    invariant every site_id: Int, due_at: Int {
+      if is_due_in(old trips, site_id, due_at) { is_due_in(trips, site_id, due_at) }
+    }
+
+    if trips[index].first_long_wait(tanker) is some(position) {
+      rest = trips[index].split_off(position, tanker)
+      trips.insert(index + 1, rest)
+    }
+
+    index += 1
   }
 }
 

@@ -37,3 +37,24 @@ test "a short delivery in time is better than a whole one that's late" {
 test "a site that's beyond the horizon has no slot" {
   expect booked(1000, [need(1, 10, minutes: 1500)]).is_empty()
 }
+
+// A full tank of 200 isn't worth a visit until minute 600.
+test "a stop that's long before a run's first gets a run, and a whole load, of its own" {
+  expect booked(200, [need(1, 200, tank: 200), need(2, 0)]) == [[(2, 90, 200)], [(1, 600, 100)]]
+}
+
+test "a tanker waits between stops, unless it has time to go back and load" {
+  // Site 1 is left at minute 50, and site 2 is worth a visit once its tank is half empty.
+  (liters, trips) = each((113, 1), (114, 2))
+  sites = [need(2, liters, minutes: 0, tank: 200), need(1, 0, minutes: 0)]
+  expect booked(1000, sites).size == trips
+}
+
+test "a run is split for a stop that only fits between two of its others" {
+  sites = [
+    need(1, 10, minutes: 10),
+    need(2, 200, minutes: -400),
+    need(3, 80, minutes: 10, tank: 80),
+  ]
+  expect booked(1000, sites) == [[(1, 40, 290)], [(3, 240, 40), (2, 669, 100)]]
+}

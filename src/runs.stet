@@ -8,6 +8,11 @@ pub const stop_time: Seconds = 20 * minute
 
 pub data Tanker { id: Int, capacity: PositiveLiters, depot: Place, speed: Speed, free_at: Seconds }
 
+// How long it takes to get from one place to another by way of the depot, and load there.
+pub fn Tanker.reload_time(self, from: Place, to: Place) -> Seconds {
+  from.drive_to(@depot, @speed) + loading_time + @depot.drive_to(to, @speed)
+}
+
 // The tanker is to arrive between `opens_at` and `due_at`.
 pub data Stop {
   site_id: Int,
@@ -36,6 +41,16 @@ pub fn Run.insert(edit self, position: Size, stop: Stop) {
   liters = min(stop.liters, @spare())
   @stops.insert(position, Stop { ..stop, liters })
   @loaded += liters
+}
+
+// Takes off the stops from `position` on, as a run of their own.
+pub fn Run.split_off(edit self, position: Size) -> Run {
+  require position <= @stops.size
+
+  stops = @stops.split_off(position)
+  loaded = stops.sum(stop => stop.liters)
+  @loaded -= loaded
+  Run { capacity: @capacity, loaded, stops }
 }
 
 // Adds up to `wanted` liters to a stop, and returns how many.
@@ -74,9 +89,10 @@ pub spec fn Tanker.can_keep(self, stops: [Stop], times: Timetable) -> Bool {
 // From leaving one stop to reaching the next takes less than going back to the depot and loading.
 pub spec fn Tanker.is_never_parked(self, stops: [Stop], times: Timetable) -> Bool {
   every leg in 1..stops.size {
-    times.ends_leg(leg) - times.starts_leg(leg) < stops[leg - 1].place.drive_to(@depot, @speed)
-      + loading_time
-      + @depot.drive_to(stops[leg].place, @speed)
+    times.ends_leg(leg) - times.starts_leg(leg)
+      < stops[leg - 1].place.drive_to(@depot, @speed)
+        + loading_time
+        + @depot.drive_to(stops[leg].place, @speed)
   }
 }
 
