@@ -583,6 +583,48 @@ test "a tank that may have run dry can still show a faster burn" {
   })
 }
 
+// ## Fuel from nowhere
+
+// Its tank holds 5,000 liters, and it's logged at full load from its first reading on.
+fn large_site(readings: [(Int, Int)]) -> Int {
+  id = admin().post("/sites", site_json("Ridge").replace("1000", "5000")).int_at("id")
+  expect log_hours(id, readings[0].0, 0, 100).status() == 201
+  for (hours, liters) in readings { expect dip(id, liters, start_plus(hours)).status() == 201 }
+  id
+}
+
+test "top-ups that nobody reported don't halve the burn rate" {
+  with_server(() => {
+    levels = [1000, 808, 1000, 808, 616, 424, 616, 424, 232]
+    id = large_site(List.filled_by(9, day => (24 * day - 192, levels[day])))
+    expect burn_rates(id) == "7.20 to 8.80 from 2" and lasts(id) == 26h + 21m
+  })
+}
+
+test "a reading may rise by 1% of the tank" {
+  (liters, rates) = each((858, "6.25 to 8.80 from 1"), (859, "6.00 to 10.00 from 0"))
+  with_server(() => {
+    expect burn_rates(large_site([(-48, 1000), (-24, 808), (-23, liters), (0, 666)])) == rates
+  })
+}
+
+test "a corrected reading makes no rise" {
+  typo = each(80, 1808)
+  with_server(() => {
+    id = large_site([(-48, 1000), (-24, 808), (0, 616)])
+    expect dip(id, typo, start_plus(-24) - 1m).status() == 201
+    expect burn_rates(id) == "7.20 to 8.80 from 1"
+  })
+}
+
+test "a rise spoils a sample until its delivery is reported" {
+  with_server(() => {
+    id = large_site([(-48, 1000), (-24, 808), (-23, 900), (0, 716)])
+    expect burn_rates(id) == "6.00 to 10.00 from 0"
+    expect rates_with_delivery(id, 100, start_plus(-23) - 1m) == "7.20 to 8.80 from 1"
+  })
+}
+
 // ## The grid
 
 fn patch_grid(site_id: Int, has_grid_power: Bool) -> Reply {
