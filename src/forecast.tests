@@ -109,6 +109,27 @@ test "at a steady load, no dry spell makes the fastest rate over 1% too low" (
   }
 }
 
+// The tank holds 5,000 liters, so a sample often goes on past several readings. Whoever tops it up
+// with no report leaves it over 50 liters higher than the last reading and the deliveries explain.
+test "no top-up that shows as a rise takes the rates away from the truth" (seed: u64) {
+  var rng = random.new(seed), level = 2500, now = 0, reports = [dipped(0, 2500)] + List<Report>()
+  for _ in 0..10 {
+    hours = rng.between(2, 24)
+    if rng.chance(0.2) {
+      liters = rng.between(1, 100)
+      reports.push(delivered(now + 1, liters))
+      level += liters
+    }
+
+    now += hours
+    level += if rng.chance(0.3) { rng.between(51, 100) } else { -10 * hours }
+    reports.push(dipped(now, level))
+
+    rates = of([logged(0, now, 100)], reports, 5000, 10, 0).rates
+    expect rates.samples == 0 or (rates.slowest == 9 and rates.fastest == 11)
+  }
+}
+
 // Four days of logs with a few gaps, and of reports that are mostly true.
 fn drawn_site(seed: u64) -> plain_fuel.Site {
   var rng = random.new(seed)
@@ -130,6 +151,13 @@ fn drawn_site(seed: u64) -> plain_fuel.Site {
       // A reading is above the brim if the tank's size has been lowered since.
       level = if rng.chance(0.1) { rng.below(tank + 50) } else { max(level - rng.below(120), 0) }
       site.reports.push(Report { at, fuel: :reading(level) })
+
+      // Some are soon followed by one that's about 1% of the tank higher.
+      if rng.chance(0.3) {
+        at += 15m
+        level += tank / 100 + rng.below(2)
+        site.reports.push(Report { at, fuel: :reading(level) })
+      }
     }
 
     at += if rng.chance(0.2) { 5m * rng.between(1, 3) } else { 1h * rng.between(1, 9) }

@@ -120,10 +120,11 @@ pub fn Site.rates(self) -> Rates {
 
   used = dips.last_items(50)
   var samples = List<(Int, Int)>(), start = used.first() else return @rates_from([])
-  for (at, left) in used[1..] {
+  for index, (at, left) in used[1..] {
+    rise = left - used[index].1 - @delivered_between(used[index].0, at)
     burned = start.1 - left + @delivered_between(start.0, at)
     (work, running, unlogged) = @work_between(start.0, at)
-    is_sound = burned >= 0 and unlogged * 10 <= running
+    is_sound = burned >= 0 and rise * 100 <= @tank and unlogged * 10 <= running
     is_long = running >= 6 * 3600 and burned * 20 >= @tank
 
     // A stretch that's only too short goes on to the next reading.
