@@ -81,7 +81,10 @@
 - A dip before pumping only keeps a true sample if the dip ends a sample. Otherwise the sample goes on past
   the delivery, and the usual rule judges it.
 - A sample in which fuel appears from nowhere, or whose rate is outside 0.1 to 1,000 liters an hour, is
-  left out.
+  left out, and the next begins at the reading that showed it.
+- Fuel has appeared from nowhere if a reading exceeds the sample's first, plus the deliveries between them.
+  So it has if a reading exceeds the one before it, plus the deliveries between them, by more than 1% of
+  the tank. Corrected readings take no part.
 - A forecast that an older build saved goes by that build's rules until the site's next report, log or
   `PATCH`, which may be empty.
 - A site on the grid has null dry times, and is listed after all the others, by id. It's left out of plans,

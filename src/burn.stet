@@ -22,6 +22,10 @@ const min_percent_of_tank = 5
 // With more unlogged time than this, beside the time that it ran, a stretch says too little.
 const max_percent_unlogged = 10
 
+// A reading that's higher than the last, and the deliveries since, by more than this shows fuel
+// that nobody reported. Less may be the dipstick's own error.
+const max_rise_percent_of_tank = 1
+
 // A tank may have run dry if it seems to have been lower than this before a delivery. That's let
 // pass if the delivery came so early in the running that a stop before it would hardly change the
 // rate.
@@ -39,8 +43,10 @@ type Refill { supplied: Int, work: Int, running: Seconds }
 
 // The time since an earlier reading.
 type Stretch {
-  supplied: Int,  // The liters at that reading, and those delivered since.
-  work: Int = 0,  // Effort times seconds.
+  supplied: Int,         // The liters at that reading, and those delivered since.
+  supplied_lately: Int,  // The same, from the latest reading.
+  rise: Int = 0,         // How far the latest reading was above what had lately been supplied.
+  work: Int = 0,         // Effort times seconds.
   running: Seconds = 0,
   unlogged: Seconds = 0,
   refills: List<Refill> = [],
@@ -62,9 +68,16 @@ fn Stretch.add(edit self, span: Span) {
     :off => {}
   }
 
-  if span.report is some(:delivery(liters)) {
-    @refills.push(Refill { supplied: @supplied, work: @work, running: @running })
-    @supplied += liters
+  match span.report else return {
+    :delivery(liters) => {
+      @refills.push(Refill { supplied: @supplied, work: @work, running: @running })
+      @supplied += liters
+      @supplied_lately += liters
+    }
+    :reading(liters) => {
+      @rise = liters - @supplied_lately
+      @supplied_lately = liters
+    }
   }
 }
 
@@ -81,7 +94,8 @@ fn Stretch.may_have_run_dry(self, left: Liters, tank: PositiveLiters) -> Bool {
 
 fn Stretch.measure(self, left: Liters, tank: PositiveLiters) -> Finding {
   burned = @supplied - left
-  if burned < 0 or @unlogged * 100 > @running * max_percent_unlogged { return :unusable }
+  if burned < 0 or @rise * 100 > tank * max_rise_percent_of_tank { return :unusable }
+  if @unlogged * 100 > @running * max_percent_unlogged { return :unusable }
   if @running < min_running or burned * 100 < tank * min_percent_of_tank { return :too_short }
 
   // In the unlogged time, it may have been at full load or off. A rate that no generator has comes
@@ -148,7 +162,7 @@ pub fn learn(spans: [Span], tank: PositiveLiters, rated: BurnRate) -> Rates {
       }
     }
 
-    open = Stretch { supplied: left }
+    open = Stretch { supplied: left, supplied_lately: left }
   }
 
   rates_from(samples, rated)
