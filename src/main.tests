@@ -2624,6 +2624,98 @@ test "wherever a driver delivers, the run has time to drive on from there" (
   })
 }
 
+// ## Positions and speeds that change during a run
+
+// Plans run 1, which takes site 1 its fuel 52 minutes from now. That may run dry in two hours.
+fn plan_one_stop() {
+  _ = (dipped_site("A", 0.1, 20), add_tanker(1000))
+  expect make_plan().int_at("runs.0.loaded_liters") == 988
+}
+
+fn patch_number(path: Str, field: Str, value: F64) {
+  expect admin().patch(path, "\{\"{field}\":{value}}").status() == 200
+}
+
+fn move_site(id: Int, longitude: F64) { patch_number("/sites/{id}", "longitude", longitude) }
+
+fn move_depot(id: Int, longitude: F64) {
+  patch_number("/tankers/{id}", "depot_longitude", longitude)
+}
+
+fn set_speed(id: Int, speed: Int) { patch_number("/tankers/{id}", "speed_kmh", F64(speed)) }
+
+// A time in a reply, to the nearest minute from the scene's start.
+fn time_at(reply: Reply, path: Str) -> Duration {
+  1m * ((json.decode<Moment>(reply.json_at(path)) + 30s - start_plus(0)).seconds() / 60)
+}
+
+// The only site that the plan lists, with its `dry_at` and `arrives_at`.
+fn only_unreached(plan: Reply) -> (Int, Duration, Duration) {
+  expect plan.int_at("unreached.size") == 1
+  (
+    plan.int_at("unreached.0.site_id"),
+    time_at(plan, "unreached.0.dry_at"),
+    time_at(plan, "unreached.0.arrives_at"),
+  )
+}
+
+test "a run leaves from where it loaded, and has to get back to where its depot now is" {
+  is_delivered = each(false, true)
+  with_server(() => {
+    plan_one_stop()
+    _ = load(1, 988)
+    if is_delivered { expect pump(1, 1, 988).status() == 201 }
+    move_depot(1, 2.0)
+    b = dipped_site("B", 2.1, 40)
+    plan = make_plan()
+    expect time_at(plan, "runs.0.loads_at") == 8h + 4m and only_unreached(plan) == (b, 4h, 8h + 55m)
+    expect time_at(admin().get("/runs/1"), "returns_at") == 1h + 33m
+  })
+}
+
+test "a site that's further than was thought is listed, whether that's found before or after the load" {
+  is_before = each(false, true)
+  with_server(() => {
+    plan_one_stop()
+    if is_before { move_site(1, 1.0) }
+    _ = load(1, 988)
+    if not is_before { move_site(1, 1.0) }
+    expect only_unreached(make_plan()) == (1, 2h, 4h + 7m)
+  })
+}
+
+test "a site is listed if its tanker is slower than was thought" {
+  with_server(() => {
+    plan_one_stop()
+    _ = load(1, 988)
+    set_speed(1, 5)
+    expect only_unreached(make_plan()) == (1, 2h, 3h + 23m)
+  })
+}
+
+test "a run that loads late, at a depot that has moved, leaves from there and then" {
+  with_server(() => {
+    plan_one_stop()
+    move_depot(1, 1.1)
+    wait_until(start_plus(1))
+    _ = load(1, 988)
+    move_depot(1, 0.0)
+    expect only_unreached(make_plan()) == (1, 2h, 4h + 37m)
+  })
+}
+
+test "a run with longer drives is only behind once it's late for those" {
+  with_server(() => {
+    plan_one_stop()
+    _ = load(1, 988)
+    set_speed(1, 5)
+    wait_until(start_plus(4) + 20m)
+    expect only_unreached(make_plan()) == (1, 2h, 4h + 20m)
+    wait(5m)
+    expect make_plan().json_at("unreached") == unreached_json(1, start_plus(2))
+  })
+}
+
 // ## Mended deliveries
 
 // A delivery on no run, as it's shown.
