@@ -2491,14 +2491,16 @@ fn runs_dry_at(site_id: Int, stops: [Stop]) -> Moment {
   dry_at
 }
 
-fn plan_and_check(site_ids: [Int], is_in_service: [Bool]) {
+// `retimed` has the runs that are underway, if they can't keep the times that they show.
+fn plan_and_check(site_ids: [Int], is_in_service: [Bool], retimed: List<RunView>? = none) {
+  underway = retimed else runs_where("status=underway")
   plan = make_plan()
   now = json.decode<Moment>(plan.json_at("made_at"))
   planned = json.decode<List<RunView>>(plan.json_at("runs"))
   var stops = planned.flat_map(run => run.stops)
   for at, is_usable in is_in_service {
     var free_at: Moment? = if is_usable { now } else { none }
-    if is_usable and runs_where("tanker_id={at + 1}&status=underway") is [out] {
+    if is_usable and underway.filter(out => out.run.value.tanker_id == at + 1) is [out] {
       free_at = still_to_come(out, now)?.1
       stops.append(still_to_come(out, now)?.0 else [])
     }
@@ -2713,6 +2715,125 @@ test "a run with longer drives is only behind once it's late for those" {
     expect only_unreached(make_plan()) == (1, 2h, 4h + 20m)
     wait(5m)
     expect make_plan().json_at("unreached") == unreached_json(1, start_plus(2))
+  })
+}
+
+// Where a tanker was. A depot stays where it was then, and a site is wherever it's now said to be.
+type Spot = depot(longitude: F64) | site(id: Int)
+
+// What the test has told the server of tanker 1 and the sites, and where that tanker has been.
+type Journey {
+  longitudes: List<F64>,
+  depot: F64 = 0.0,
+  speed: units.Speed = 40,
+  on_timetable: (Spot, Moment)? = none,
+  detour: (Spot, Moment)? = none,
+}
+
+fn Journey.drive(self, from: Spot, to: Spot) -> Duration {
+  [start, end] = [from, to].map(spot => Place(0.0, match spot {
+    :depot(longitude) => longitude
+    :site(id) => @longitudes[id - 1]
+  })) else panic("there are two")
+
+  1s * start.drive_to(end, @speed)
+}
+
+// The run with each stop that's ahead, and its return, no sooner than the tanker can get there.
+fn Journey.timed(self, out: RunView) -> RunView {
+  var left = [@on_timetable, @detour].filter_map(each => each)
+  var stops = copy out.stops, run = copy out.run.value
+  for position, was in out.stops {
+    if was.liters == 0 or out.stops[position..].any(stop => stop.is_done) { continue }
+    edit stop = stops[position]
+    for (spot, at) in left {
+      stop.arrives_at = max(stop.arrives_at, at + @drive(spot, :site(stop.site_id)))
+    }
+
+    left = [(:site(stop.site_id), stop.arrives_at + 20m)]
+  }
+
+  for (spot, at) in left {
+    run.returns_at = max(run.returns_at, at + @drive(spot, :depot(@depot)))
+  }
+
+  RunView { run: format.Flat(run), stops }
+}
+
+fn whole_seconds(at: Moment) -> Moment { Moment.from_seconds(at.seconds()) }
+
+fn Journey.load_next(edit self) {
+  run = (runs_where("status=planned").first() else return).run.value
+  expect load(run.id, run.loaded_liters).status() == 200
+  @on_timetable = (:depot(@depot), max(run.loads_at + 30m, whole_seconds(Clock.now())))
+  @detour = none
+}
+
+fn Journey.call_at(edit self, before: RunView, site_id: Int) {
+  at = whole_seconds(Clock.now())
+  expect pump(before.run.value.id, site_id, 1, at).status() == 201
+  after = stops_of(before.run.value.id)
+  last_made = after.find_last_where(stop => stop.is_done)
+  if last_made is some(position) and not before.stops[position].is_done {
+    @on_timetable = (:site(site_id), max(at, after[position].arrives_at + 20m))
+    @detour = none
+  } else {
+    @detour = (:site(site_id), at)
+    if @on_timetable is some((_, left_at)) and left_at < at { @on_timetable = none }
+  }
+}
+
+type HoursEast = Int where -3 <= it <= 3
+
+type Turnout =
+  | call_at(Call)
+  | next_run
+  | move_site(Call, HoursEast)
+  | move_depot(HoursEast)
+  | set_speed(Tenths)
+
+fn Journey.apply(edit self, event: Turnout) {
+  out = runs_where("status=underway")
+  match event {
+    :call_at(index) => if out is [run] { @call_at(run, index + 1) }
+    :next_run => {
+      if out is [run] {
+        expect admin().post("/runs/{run.run.value.id}/finish", "").status() == 200
+      }
+
+      @load_next()
+    }
+    :move_site(index, hours) => {
+      @longitudes[index] = an_hour_east * F64(hours)
+      move_site(index + 1, @longitudes[index])
+    }
+    :move_depot(hours) => {
+      @depot = an_hour_east * F64(hours)
+      move_depot(1, @depot)
+    }
+    :set_speed(tenths) => {
+      @speed = 8 * tenths
+      set_speed(1, @speed)
+    }
+  }
+}
+
+test "whatever is moved or slowed, a new plan counts on just the drives that can be made" (
+  first: Turnout,
+  events: [(HalfHours, Turnout); 5],
+) {
+  set_time_limit(2m)
+  with_server(() => {
+    var journey = Journey { longitudes: [1.0, 2.0, 2.0, -1.0].map(hours => an_hour_east * hours) }
+    site_ids = List.filled_by(4, at => dipped_site("{at}", journey.longitudes[at], 20 + 25 * at))
+    _ = (add_tanker(700), make_plan())
+    journey.apply(first)
+    journey.apply(:next_run)
+    for (half_hours, event) in events {
+      wait_until(whole_seconds(Clock.now()) + 30m * half_hours + 1s)
+      journey.apply(event)
+      plan_and_check(site_ids, [true], runs_where("status=underway").map(out => journey.timed(out)))
+    }
   })
 }
 
