@@ -30,6 +30,7 @@
 15. The figure that was first reported for a delivery is never lost.
 16. Splitting a log in two, at the same load, changes no estimate.
 17. No run is planned to wait between stops for long enough to have gone back and loaded.
+18. A new plan never counts on a drive being quicker than the present positions and speed allow.
 
 ## Other rules
 ### Reports
@@ -121,6 +122,13 @@
   that it has no run for. The code is `fleet_changed`, as for a load or a finish.
 - A new plan counts on the stops ahead of a run that's underway, unless the run is over an hour behind
   or its tanker is out of service. Then it uses neither those stops nor that tanker.
+- It times those stops, and the return, by the positions and speed as they are when planning begins, and
+  never earlier than the run shows. The run is behind only once it's late for those times. Its own times stay.
+- Such a run drives on from its latest delivery, at that delivery's time. Unless that's after it was due to
+  leave the last stop that's ticked off, it also needs time to drive on from that stop. Before any is ticked
+  off, that's from where its depot was at the load, once loading was due to end or was reported, if later.
+- A run that an older build loaded is taken to have loaded on time, where its depot was when this build first
+  started.
 - A short load, or a delivery that leaves too little, cuts the run's remaining stops in proportion. A
   late one puts them off. The `unreached` list is as of planning, so plan again after either.
 - A run that's put off puts off its tanker's later planned runs in turn, also a newer plan's, even one

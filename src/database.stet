@@ -329,5 +329,21 @@ pub Migrations is db.Schema {
     // Older builds leave these null. So a mend takes the cuts and ticks that they made as given.
     db.step("keep_uncut_liters", "alter table stop add uncut_liters bigint"),
     db.step("keep_ticked_stops", "alter table delivery add stop_position bigint"),
+    // Where a run loaded, and how long after its `loads_at`. Older builds kept neither, so their
+    // runs are taken to have loaded on time, where their depots are now.
+    db.step(
+      "track_loads",
+      """
+        alter table run add loaded_latitude float8, add loaded_longitude float8,
+          add load_delay interval not null default '0'
+        """,
+    ),
+    db.step(
+      "place_runs_underway",
+      """
+        update run set loaded_latitude = depot_latitude, loaded_longitude = depot_longitude
+        from tanker where tanker.id = tanker_id and status = 'underway'
+        """,
+    ),
   ]
 }

@@ -9,10 +9,12 @@ import server/row
 import server/verbs { Verbs }
 import ./access { Driver, Paging }
 import ./manifests { Manifest, Promise, Pumped, Stop }
+import ./places { Place }
 import ./runs { loading_time, stop_time }
 import ./sites
 import ./tankers
-import ./units { PositiveLiters }
+import ./underway { Departure, Route }
+import ./units { Latitude, Longitude, PositiveLiters }
 
 pub fn add_routes(edit router: http.Router<Text>) {
   router.query("GET /runs", list_runs)
@@ -63,6 +65,54 @@ pub fn runs_of_plan(edit tx: Tx, plan_id: Int) -> List<RunView> {
 pub fn runs_underway(edit tx: Tx) -> List<RunView> {
   rows = tx.all<RunRow>("select * from {access.runs()} where status = 'underway' order by id")
   with_stops(edit tx, rows)
+}
+
+// A run's load, and its latest delivery if it has one.
+data Trail is Row {
+  id: Int,
+  latitude: Latitude,
+  longitude: Longitude,
+  delayed_load_at: Moment,
+  site_id: Int?,
+  at: Moment?,
+}
+
+fn Trail.route(self, stops: [Stop], places: Map<Int, Place>) -> Route {
+  Route {
+    loaded: Departure {
+      place: Place(@latitude, @longitude),
+      at: @delayed_load_at.seconds() + loading_time,
+    },
+    last_delivery: if @site_id is some(site_id) and @at is some(at) {
+      Departure { place: places[site_id], at: at.seconds() }
+    } else {
+      none
+    },
+    places: Map.of(stops, stop => (stop.site_id, places[stop.site_id])),
+  }
+}
+
+// The route of each of these runs, by its id.
+pub fn routes(edit tx: Tx, views: [RunView]) -> Map<Int, Route> {
+  stops = Map.of(views, view => (view.run.value.id, view.stops))
+
+  // An older build that's still serving doesn't record where a run loaded.
+  trails = tx.all<Trail>("""
+    select run.id, coalesce(loaded_latitude, depot_latitude) as latitude,
+      coalesce(loaded_longitude, depot_longitude) as longitude,
+      loads_at + load_delay as delayed_load_at, latest.site_id, latest.at
+    from {access.runs()} join {access.tankers()} on tanker.id = tanker_id left join lateral (
+      select site_id, at from {access.deliveries()} where run_id = run.id order by at desc, id desc limit 1
+    ) latest on true
+    where run.id = any({stops.keys()})
+    """)
+  places = sites.places_of(
+    edit tx,
+    views.flat_map(view => view.stops.map(stop => stop.site_id))
+      + trails.filter_map(trail => trail.site_id),
+  )
+
+  Map.of(trails, trail => (trail.id, trail.route(stops[trail.id], places)))
 }
 
 fn find(edit tx: Tx, id: Int) -> RunView {
@@ -159,10 +209,8 @@ data Loaded is Json { liters: PositiveLiters }
 fn load(driver: Driver, edit tx: Tx, id: Int, loaded: Loaded) -> RunView {
   before = find_with_status(edit tx, id, :planned)
   run = before.run.value
-  capacity = row.required(
-    tx.one<Int>("select capacity_liters from {access.tankers()} where id = {run.tanker_id}")
-  )
-  if loaded.liters > capacity {
+  tanker = row.required(tx.find<tankers.Tanker>(access.tankers(), run.tanker_id))
+  if loaded.liters > tanker.capacity_liters {
     fail error.with_field(error.bad_request("is more than the tanker holds"), "liters")
   }
 
@@ -173,11 +221,13 @@ fn load(driver: Driver, edit tx: Tx, id: Int, loaded: Loaded) -> RunView {
     fail error.conflict("the tanker hasn't finished run {other_id}", code: "tanker_busy")
   }
 
+  delay = overrun(run.loads_at, loading_time, Clock.now())
   tx.must_change("""
-    update {access.runs_to_drive(driver)} set status = 'underway', loaded_liters = {loaded.liters}
+    update {access.runs_to_drive(driver)}
+    set status = 'underway', loaded_liters = {loaded.liters}, load_delay = {delay},
+      loaded_latitude = {tanker.details.depot_latitude}, loaded_longitude = {tanker.details.depot_longitude}
     where id = {id}
     """)
-  delay = overrun(run.loads_at, loading_time, Clock.now())
   save_progress(driver, edit tx, before, Manifest(loaded.liters, before.stops), delay)
   find(edit tx, id)
 }

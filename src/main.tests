@@ -1853,7 +1853,7 @@ test "a plan is refused if a whole run was reported while it was being made" {
   })
 }
 
-type Calls = Int where 0 <= it <= 20  // A plan makes about that many.
+type Calls = Int where 0 <= it <= 22  // A plan makes about that many.
 type Act = fill_ridge | fill_ford | plan | drive_a_run
 
 // Does it, and returns the id of the plan that it made or drove from, if any. `low` has the sites
@@ -2715,6 +2715,42 @@ test "a run with longer drives is only behind once it's late for those" {
     expect only_unreached(make_plan()) == (1, 2h, 4h + 20m)
     wait(5m)
     expect make_plan().json_at("unreached") == unreached_json(1, start_plus(2))
+  })
+}
+
+// Run 1 was loaded on time, and is on its way to a site that was never dipped.
+const older_run: Sql = """
+  insert into site values (1, 'A', 0, 0.1, 1000, 8, false);
+  insert into forecast values (1, 6, 10, 0, 0, 0, 144000000000, 61800, 400000, 0, 2330097);
+  insert into tanker values (1, 'Tanker', 1000, 0, 0, 40, true);
+  insert into plan values (default, '2027-03-01 09:00Z', '2027-03-02 09:00Z');
+  insert into run values (default, 1, 1, 'underway', 1000, '2027-03-01 09:00Z', '2027-03-01 10:34Z');
+  insert into stop values (1, 0, 1, '2027-03-01 09:52Z', 1000)
+  """
+
+test "a run that an older build loaded left from where its depot was at the first start" {
+  test_db.run(main, database.Migrations.steps[..37], inserts: [older_run], () => {
+    move_depot(1, 2.0)
+    expect time_at(make_plan(), "unreached.0.arrives_at") == 52m
+    move_site(1, 1.0)
+    expect time_at(make_plan(), "unreached.0.arrives_at") == 4h + 7m
+  })
+}
+
+test "a stop at a site that has the grid back still takes its drive" {
+  with_server(() => {
+    plan_one_stop()
+    _ = (load(1, 988), patch_grid(1, true), dipped_site("B", 0.0, 100))
+    move_site(1, 1.0)
+    expect time_at(make_plan(), "runs.0.loads_at") == 8h + 4m
+
+    // So a plan that knows where it is knows more than one that doesn't.
+    (slow, _) = held_plan(while_reading, () => {
+      move_site(1, 2.0)
+      expect make_plan().status() == 201
+    })
+
+    expect slow.status() == 409 and slow.text_at("code") == "plan_overtaken"
   })
 }
 

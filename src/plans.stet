@@ -17,7 +17,7 @@ import ./planner { Plan }
 import ./runs
 import ./sites { Site }
 import ./tankers
-import ./underway
+import ./underway { Route }
 import ./units { hour }
 
 pub fn add_routes(edit router: http.Router<Text>) {
@@ -39,16 +39,19 @@ type Situation {
   network: Network,
   tankers: List<tankers.Tanker>,
   underway: List<RunView>,
+  routes: Map<Int, Route>,  // Of the runs that are underway.
 }
 
 fn read_situation(edit tx: Tx) -> Situation {
+  out = dispatch.runs_underway(edit tx)
   Situation {
     sites: tx.all<Site>("select * from {sites.rows()} where not has_grid_power order by id"),
     network: links.load(edit tx),
     tankers: tx.all<tankers.Tanker>(
       "select * from {access.tankers()} where is_in_service order by id"
     ),
-    underway: dispatch.runs_underway(edit tx),
+    routes: dispatch.routes(edit tx, out),
+    underway: out,
   }
 }
 
@@ -57,6 +60,7 @@ fn Situation.is_same_as(self, other: Situation) -> Bool {
     and @network.is_same_as(other.network)
     and @tankers == other.tankers
     and @underway == other.underway
+    and @routes == other.routes
 }
 
 fn need_of(site: Site, network: Network, now: Moment) -> Need {
@@ -94,9 +98,18 @@ fn Situation.plan(self, horizon: Horizon, now: Moment) -> Plan {
 
   var fleet = List<runs.Tanker>(), promised = List<Arrival>()
   for tanker in @tankers {
+    (depot, speed) = (tanker.details.depot(), tanker.details.speed_kmh)
     var free_at = horizon.now
     if @underway.first_where(each => each.run.value.tanker_id == tanker.id) is some(out) {
-      outlook = underway.outlook(out.stops, out.run.value.returns_at, horizon.now) else continue
+      run = out.run.value
+      outlook = underway.outlook(
+        out.stops,
+        run.returns_at,
+        @routes[run.id],
+        depot,
+        speed,
+        horizon.now,
+      ) else continue
       promised.extend(outlook.arrivals)
       free_at = outlook.back_at
     }
@@ -104,8 +117,8 @@ fn Situation.plan(self, horizon: Horizon, now: Moment) -> Plan {
     fleet.push(runs.Tanker {
       id: tanker.id,
       capacity: tanker.capacity_liters,
-      depot: tanker.details.depot(),
-      speed: tanker.details.speed_kmh,
+      depot,
+      speed,
       free_at,
     })
   }

@@ -48,6 +48,12 @@ pub fn place_of(edit tx: Tx, id: Int) -> Place {
   row.required(tx.find<Editable>(access.sites(), id)).details.place()
 }
 
+// Where each of these sites is, by its id.
+pub fn places_of(edit tx: Tx, ids: [Int]) -> Map<Int, Place> {
+  found = tx.all<Editable>("select * from {access.sites()} where id = any({ids})")
+  Map.of(found, site => (site.id, site.details.place()))
+}
+
 data SiteView {
   id: Id<Sites>,
   details: Flat<Details>,

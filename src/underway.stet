@@ -1,26 +1,66 @@
 // What a new plan can count on from a run that's on the road.
 import ./manifests { Stop }
 import ./needs { Arrival }
-import ./units { Seconds, hour }
+import ./places { Place }
+import ./runs { stop_time }
+import ./units { Seconds, Speed, hour }
 
 // A run that's further behind than this may have broken down.
 const max_delay: Seconds = hour
 
+// The tanker left this place no sooner than `at`.
+pub data Departure { place: Place, at: Seconds }
+
+// Where a run has been and is going. `places` has where each stop's site now is, by the site's id.
+pub data Route { loaded: Departure, last_delivery: Departure?, places: Map<Int, Place> }
+
+// Where the tanker is driving on from. That's its last delivery, and also the last place that it
+// has got to on its timetable, unless it was to have left there by the time of that delivery.
+fn Route.departures(self, stops: [Stop]) -> List<Departure> {
+  timetabled = match stops.last_where(stop => stop.is_done) {
+    some(made) => Departure {
+      place: @places[made.site_id],
+      at: made.arrives_at.seconds() + stop_time,
+    }
+    none => @loaded
+  }
+
+  delivery = @last_delivery else return [timetabled]
+  if delivery.at > timetabled.at { [delivery] } else { [timetabled, delivery] }
+}
+
+fn reaches(from: [Departure], to: Place, speed: Speed, shown: Moment) -> Seconds {
+  var at = shown.seconds()
+  for each in from { at = max(at, each.at + each.place.drive_to(to, speed)) }
+  at
+}
+
 pub data Outlook { arrivals: List<Arrival>, back_at: Seconds }
 
-// Returns none if the run is too far behind to count on.
-pub fn outlook(stops: [Stop], returns_at: Moment, now: Seconds) -> Outlook? {
-  ahead = manifests.ahead(stops)
-  due_at = ahead.first()?.arrives_at else returns_at
-  delay = max(now - due_at.seconds(), 0)
+// The run's own times may come from other positions and another speed, so they're only the soonest
+// that's counted on. Returns none if the run is too far behind to count on.
+pub fn outlook(
+  stops: [Stop],
+  returns_at: Moment,
+  route: Route,
+  depot: Place,
+  speed: Speed,
+  now: Seconds,
+) -> Outlook? {
+  var arrivals = List<Arrival>(), from = route.departures(stops)
+  for stop in manifests.ahead(stops) {
+    place = route.places[stop.site_id]
+    at = reaches(from, place, speed, stop.arrives_at)
+    arrivals.push(Arrival { site_id: stop.site_id, at, liters: stop.liters })
+    from = [Departure { place, at: at + stop_time }]
+  }
+
+  back_at = reaches(from, depot, speed, returns_at)
+  delay = max(now - (arrivals.first()?.at else back_at), 0)
   if delay > max_delay { return none }
 
   Outlook {
-    arrivals: ahead.map(stop => Arrival {
-      site_id: stop.site_id,
-      at: stop.arrives_at.seconds() + delay,
-      liters: stop.liters,
-    }),
-    back_at: returns_at.seconds() + delay,
+    arrivals: arrivals.map(each => Arrival { ..each, at: each.at + delay }),
+    back_at: back_at + delay,
   }
 }
