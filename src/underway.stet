@@ -30,12 +30,30 @@ fn Route.departures(self, stops: [Stop]) -> List<Departure> {
 }
 
 fn reaches(from: [Departure], to: Place, speed: Speed, shown: Moment) -> Seconds {
+  claim result >= shown.seconds()
+  claim every each in from { each.at + each.place.drive_to(to, speed) <= result }
+
   var at = shown.seconds()
   for each in from { at = max(at, each.at + each.place.drive_to(to, speed)) }
   at
 }
 
 pub data Outlook { arrivals: List<Arrival>, back_at: Seconds }
+
+// Whether there's time to drive to `to` by `at`, after pumping at the last of `made`, or else from
+// each of `departures`.
+spec fn Route.has_time(
+  self,
+  departures: [Departure],
+  made: [Arrival],
+  to: Place,
+  speed: Speed,
+  at: Int,
+) -> Bool {
+  last = made.last()
+    else return every from in departures { from.at + from.place.drive_to(to, speed) <= at }
+  @places.get(last.site_id) is some(place) and last.at + stop_time + place.drive_to(to, speed) <= at
+}
 
 // The run's own times may come from other positions and another speed, so they're only the soonest
 // that's counted on. Returns none if the run is too far behind to count on.
@@ -47,8 +65,43 @@ pub fn outlook(
   speed: Speed,
   now: Seconds,
 ) -> Outlook? {
+  // It counts on just the stops that are ahead, and on nothing sooner than the run shows.
+  spec ahead = manifests.ahead(stops)
+  claim if result is some(found) {
+    found.back_at >= returns_at.seconds()
+      and found.arrivals.size == ahead.size
+      and every at, stop in ahead {
+        found.arrivals[at].site_id == stop.site_id
+          and found.arrivals[at].liters == stop.liters
+          and found.arrivals[at].at >= stop.arrives_at.seconds()
+      }
+  }
+
+  // No drive is quicker than the places and the speed allow.
+  spec departures = route.departures(stops)
+  claim if result is some(found) {
+    route.has_time(departures, found.arrivals, depot, speed, found.back_at)
+      and every leg, next in found.arrivals {
+        route.places.get(next.site_id) is some(place)
+          and route.has_time(departures, found.arrivals[..leg], place, speed, next.at)
+      }
+  }
+
   var arrivals = List<Arrival>(), from = route.departures(stops)
   for stop in manifests.ahead(stops) {
+    invariant match arrivals.last() {
+      some(last) => from.size == 1
+        and from[0].at == last.at + stop_time
+        and route.places.get(last.site_id) is some(left)
+        and identical(from[0].place, left)
+      none => identical(from, departures)
+    }
+
+    invariant every leg, next in arrivals {
+      route.places.get(next.site_id) is some(to)
+        and route.has_time(departures, arrivals[..leg], to, speed, next.at)
+    }
+
     place = route.places[stop.site_id]
     at = reaches(from, place, speed, stop.arrives_at)
     arrivals.push(Arrival { site_id: stop.site_id, at, liters: stop.liters })
