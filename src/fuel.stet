@@ -74,73 +74,123 @@ fn standing_readings(edit tx: Tx, ids: [Int], until: Moment) -> List<Amount> {
     """)
 }
 
-// What one site's forecast is made from.
-type History { reports: List<Report> = [], periods: List<Period> = [], grid: List<GridChange> = [] }
+// Each of the next three takes `site_id` from these rows, so that Postgres knows that it's in order
+// and can stop at a limit.
+data Wanted is Row { id: Int, since: Moment }
 
-// The history of each of these sites, by its id, leaving out all that happened after `until`.
-fn read_histories(edit tx: Tx, ids: [Int], until: Moment) -> Map<Int, History> {
-  var found = Map.of(ids, id => (id, History {}))
-  for each in standing_readings(edit tx, ids, until) {
+// The order keeps the subquery from becoming a join, which may scan the whole table.
+fn pumped(sites: sql.Rows<Wanted>, until: Moment) -> sql.Rows<Amount> {
+  """
+    select wanted.id as site_id, pumped.* from {sites} wanted, lateral (
+      select at, liters from {access.deliveries()}
+      where site_id = wanted.id and at between wanted.since and {until} order by at
+    ) pumped
+    """
+}
+
+// Runs from before `since` don't bear on the level, but their last week may set the usual load.
+fn logged(sites: sql.Rows<Wanted>, until: Moment) -> sql.Rows<Logged> {
+  """
+    select wanted.id as site_id, logged.* from {sites} wanted, lateral (
+      select started_at, least(ended_at, {until}) as ended_at, load_percent from {access.logs()}
+      where site_id = wanted.id and ended_at > wanted.since and started_at < {until}
+      union all (
+        select started_at, ended_at, load_percent from {access.logs()}
+        where site_id = wanted.id and ended_at <= wanted.since and load_percent > 0
+          and ended_at > (
+            select max(ended_at) - {forecast.load_window} from {access.logs()}
+            where site_id = wanted.id and ended_at <= wanted.since and load_percent > 0))
+    ) logged
+    """
+}
+
+// The last change from before `since` says whether the site was on the grid then.
+fn switched(sites: sql.Rows<Wanted>, until: Moment) -> sql.Rows<Switched> {
+  """
+    select wanted.id as site_id, switched.* from {sites} wanted, lateral (
+      select at, has_grid_power from {access.grid_changes()}
+      where site_id = wanted.id and at between wanted.since and {until}
+      union all (
+        select at, has_grid_power from {access.grid_changes()}
+        where site_id = wanted.id and at < wanted.since order by at desc limit 1)
+    ) switched
+    """
+}
+
+// What one site's forecast is made from. Nothing from before `since` bears on its level.
+type History {
+  tank: Tank,
+  since: Moment = oldest,
+  reports: List<Report> = [],
+  periods: List<Period> = [],
+  grid: List<GridChange> = [],
+}
+
+// Only this many sites' histories are in memory at once, and only this many rows of each kind,
+// unless one site has more.
+const sites_per_batch = 200
+const rows_per_batch = 100_000
+
+// Reads one kind of row for the sites, which are in the order of their ids. If there are too many,
+// it drops sites from the end, but never the first. So each site that's left has all of its rows.
+fn read_rows<R: Row + Owned + sql.Named>(
+  edit tx: Tx,
+  edit sites: Map<Int, History>,
+  rows_for: fn(sql.Rows<Wanted>) -> sql.Rows<R>,
+  site_of: fn(R) -> Int,
+) -> List<R> {
+  loop {
+    (ids, starts) = (sites.keys(), sites.map((_, site) => site.since))
+    rows = rows_for("""
+      select * from unnest((select {ids}::int8[]), (select {starts}::timestamptz[])) given (id, since)
+      order by id
+      """)
+    limit: Int? = if ids.size > 1 { rows_per_batch } else { none }
+    var found = tx.all<R>("select * from {rows} order by site_id limit {limit}")
+    if found.size != limit { return found }
+
+    cut_short = site_of(found[found.size - 1])
+    sites.retain((id, _) => id < cut_short or id == ids[0])
+    if cut_short == ids[0] { continue }
+    found.retain(each => site_of(each) < cut_short)
+    return found
+  }
+}
+
+// The histories of as many of the first sites as fit in a batch, leaving out all that happened
+// after `until`. The tanks have to be in the order of their ids.
+fn read_histories(edit tx: Tx, tanks: [Tank], until: Moment) -> Map<Int, History> {
+  var found = Map.of(tanks.first_items(sites_per_batch), tank => (tank.id, History { tank }))
+  for each in standing_readings(edit tx, found.keys(), until) {
     found[each.site_id].reports.push(Report { at: each.at, fuel: :reading(each.liters) })
   }
 
-  starts = ids.map(id => {
-    times = found[id].reports.map(reading => reading.at)
-    if times.size == readings_used { times.sorted()[0] } else { oldest }
-  })
+  for _, edit site in found {
+    times = site.reports.map(reading => reading.at)
+    if times.size == readings_used { site.since = times.sorted()[0] }
+  }
 
-  // The order keeps the subquery from becoming a join, which may scan the whole table.
-  for each in tx.all<Amount>("""
-    select pumped.* from unnest((select {ids}::int8[]), (select {starts}::timestamptz[])) wanted (id, since),
-    lateral (
-      select site_id, at, liters from {access.deliveries()}
-      where site_id = wanted.id and at between wanted.since and {until} order by at
-    ) pumped
-    """) {
+  for each in read_rows(edit tx, edit found, sites => pumped(sites, until), row => row.site_id) {
     found[each.site_id].reports.push(Report { at: each.at, fuel: :delivery(each.liters) })
   }
 
-  // Runs from before `since` don't bear on the level, but may be among those that set the usual
-  // load.
-  for each in tx.all<Logged>("""
-    select logged.* from unnest((select {ids}::int8[]), (select {starts}::timestamptz[])) wanted (id, since),
-    lateral (
-      select site_id, started_at, least(ended_at, {until}) as ended_at, load_percent from {access.logs()}
-      where site_id = wanted.id and ended_at > wanted.since and started_at < {until}
-      union all (
-        select site_id, started_at, ended_at, load_percent from {access.logs()}
-        where site_id = wanted.id and ended_at <= wanted.since and load_percent > 0
-          and ended_at > (
-            select least(max(ended_at), {until}) - {forecast.load_window} from {access.logs()}
-            where site_id = wanted.id and started_at < {until} and load_percent > 0))
-    ) logged
-    """) {
+  for each in read_rows(edit tx, edit found, sites => logged(sites, until), row => row.site_id) {
     found[each.site_id].periods.push(each.period)
   }
 
-  // The last change from before `since` says whether the site was on the grid then.
-  for each in tx.all<Switched>("""
-    select switched.* from unnest((select {ids}::int8[]), (select {starts}::timestamptz[])) wanted (id, since),
-    lateral (
-      select site_id, at, has_grid_power from {access.grid_changes()}
-      where site_id = wanted.id and at between wanted.since and {until}
-      union all (
-        select site_id, at, has_grid_power from {access.grid_changes()}
-        where site_id = wanted.id and at < wanted.since order by at desc limit 1)
-    ) switched
-    """) {
+  for each in read_rows(edit tx, edit found, sites => switched(sites, until), row => row.site_id) {
     found[each.site_id].grid.push(each.change)
   }
 
   found
 }
 
-fn History.forecast(self, tank: Tank, now: Moment) -> Forecast {
+fn History.forecast(self, now: Moment) -> Forecast {
   forecast.of(
     @periods,
     @reports,
-    tank.tank_liters,
-    tank.rated_liters_per_hour,
+    @tank.tank_liters,
+    @tank.rated_liters_per_hour,
     now.seconds(),
     @grid,
   )
@@ -148,27 +198,24 @@ fn History.forecast(self, tank: Tank, now: Moment) -> Forecast {
 
 // The forecast that the site's history gives, leaving out all that happened after `until`.
 pub fn forecast_at(edit tx: Tx, tank: Tank, until: Moment) -> Forecast {
-  read_histories(edit tx, [tank.id], until)[tank.id].forecast(tank, min(until, Clock.now()))
+  read_histories(edit tx, [tank], until)[tank.id].forecast(min(until, Clock.now()))
 }
 
 data Saved is Row { site_id: Int, forecast: Forecast }
 
-// Only this many sites' histories are in memory at once.
-const sites_per_batch = 200
-
 // What the sites' forecasts are, or would be after a grid change that hasn't been saved.
 fn forecasts(edit tx: Tx, tanks: [Tank], unsaved: GridChange? = none) -> List<Saved> {
+  in_order = tanks.sorted_by(tank => tank.id)
   var found = List<Saved>()
-  for batch in tanks.chunks(sites_per_batch) {
-    var histories = read_histories(edit tx, batch.map(tank => tank.id), end_of_history)
-    for tank in batch {
-      edit known = histories[tank.id]
+  while found.size < in_order.size {
+    var histories = read_histories(edit tx, in_order[found.size..], end_of_history)
+    for site_id, edit known in histories {
       if unsaved is some(change) {
         known.grid.retain(other => other.at != change.at)
         known.grid.push(change)
       }
 
-      found.push(Saved { site_id: tank.id, forecast: known.forecast(tank, Clock.now()) })
+      found.push(Saved { site_id, forecast: known.forecast(Clock.now()) })
     }
   }
 

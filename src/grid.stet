@@ -11,9 +11,10 @@ import ./fuel { Drafts, Tank }
 import ./history { GridChange }
 
 pub fn add_routes(edit router: http.Router<Text>) {
-  // The body has room for the most sites, with the longest ids.
+  // The body has room for the most sites, with the longest ids. With a year of hourly logs each,
+  // they take minutes to read.
   router.with(
-    http.Options { max_body: 1 << 20, time_limit: 120s, cpu: 60s },
+    http.Options { max_body: 1 << 20, time_limit: 10m, cpu: 60s },
     group => group.write("POST /grid", add_change),
   )
   router.query("GET /sites/:site_id/grid", list_changes)

@@ -13,7 +13,7 @@ local = threading.local()
 
 def call(method, path, body=None, refused_with=None):
     if not hasattr(local, "connection"):
-        local.connection = http.client.HTTPConnection("127.0.0.1", os.environ["PORT"], timeout=150)
+        local.connection = http.client.HTTPConnection("127.0.0.1", os.environ["PORT"], timeout=630)
     headers = {"authorization": f"Bearer {TOKEN}", "content-type": "application/json"}
     local.connection.request(method, path, None if body is None else json.dumps(body), headers)
     reply = local.connection.getresponse()
