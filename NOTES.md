@@ -1,9 +1,7 @@
 # Notes
 
 ## Open questions about the spec
-- May a mend have a run deliver more than it loaded? The ticket allows any figure that the tank holds, but
-  that would break rule 1. So it gets 409 `not_aboard`, even once the run is finished. If it's the load that
-  was mistyped, nothing can mend that yet.
+None. REVIEWS.md has the reviews' findings that the owner has let stand.
 
 ## Rules that must always hold
 1. A tanker is never scheduled to deliver more liters than it loaded, or to load more than it holds.
@@ -45,6 +43,8 @@
 ### Mended deliveries
 - A mend is limited by what the tank holds now. One that repeats the present figure, or goes back to the first,
   still sets `mended_by`. Figures between the first and the present one aren't kept.
+- A mend that would have a run deliver more than it loaded gets 409 `not_aboard`, even once the run is finished.
+  A mistyped load can't be mended.
 - On a run that's underway, each stop that isn't ticked off, even a missed one, gets the liters that it would
   have if the run's deliveries had been reported with their present figures, in the order that they were sent,
   and had ticked off the same stops. So a larger figure may cut it, and what a short load or another delivery
@@ -107,7 +107,7 @@
   a second site, which is then listed, while one that could have saved the hub stays idle.
 - A tower with several uplinks counts toward each of them.
 - A site that can't be reached in time is listed, and a tanker is still sent if one can get there
-  within the plan's hours, and before any fuel that's on the road.
+  within the plan's hours, with a quarter of what the site would take, and before any fuel that's on the road.
 - But where other fuel is coming, an idle tanker needn't go unless it's in time, or saves more tower time
   than its trip takes. So a lone tower may wait for up to the length of that trip.
 - A drive is 1.3 times the straight line, at the tanker's speed. Loading takes 30 minutes and a stop
