@@ -222,7 +222,7 @@ pub fn Itinerary.book(edit self, slot: Slot) {
       spec times = soonest[..index] + [spliced] + @latest[index + 1..]
       @trips[index].run.insert(before, slot.stop)
       prove @tanker.can_keep(@trips[index].run.stops, spliced)
-      prove can_keep_in_turn(@tanker, @trips, times)
+      prove can_keep_in_turn(@tanker, @trips, times)  // `time_soonest` relies on this.
     }
     :new_trip(index) => {
       var run = Run(@tanker)
@@ -235,7 +235,7 @@ pub fn Itinerary.book(edit self, slot: Slot) {
 
       spec times = soonest[..index] + [alone] + @latest[index..]
       @trips.insert(index, Trip { soonest: run.soonest(@tanker, @ready_at(index)), run })
-      prove can_keep_in_turn(@tanker, @trips, times)
+      prove can_keep_in_turn(@tanker, @trips, times)  // `time_soonest` relies on this.
     }
   }
 
