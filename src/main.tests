@@ -55,6 +55,15 @@ test "only admins hand out tokens, and a new token ends the last one" {
   })
 }
 
+test "a repeat under one idempotency key makes another token, and ADMIN_TOKEN outlasts both" {
+  with_server(() => {
+    keyed = admin().with_header("idempotency-key", "k")
+    first = with_token("first", keyed.post("/accounts/1/token", "").text_at("token"))
+    second = with_token("second", keyed.post("/accounts/1/token", "").text_at("token"))
+    expect [first, second, admin()].map(client => client.get("/sites").status()) == [401, 200, 200]
+  })
+}
+
 test "a driver can't do an operator's work" {
   with_server(() => {
     dee = add_account("dee", :driver)
@@ -325,6 +334,47 @@ test "no hour is logged twice, even by two operators at once" {
     expect log_hours(id, -5, -4, 0).status() == 201 and log_hours(other, -9, -4, 50).status() == 201
     expect log_hours(id, -2, -2, 50).status() == 400 and log_hours(id, -2, 1, 50).status() == 400
     expect admin().get("/sites/{id}/logs").int_at("items.size") == 2
+  })
+}
+
+test "a learned rate doesn't outlast the last fifty readings" {
+  with_server(() => {
+    id = add_site("Ridge")
+    _ = (log_hours(id, -100, -90, 100), dip(id, 1000, start_plus(-100)))
+    for hours in -90..=-42 { _ = dip(id, 800, start_plus(hours)) }
+    expect burn_rates(id) == "7.20 to 22.00 from 1"
+    _ = dip(id, 800, start_plus(-41))
+    expect burn_rates(id) == "6.00 to 10.00 from 0"
+  })
+}
+
+// ## A site's lists
+
+test "each of a site's lists is paged from the latest back, in whatever order it was sent" {
+  (list, field) =
+    each(("readings", "at"), ("deliveries", "at"), ("logs", "ended_at"), ("grid", "at"))
+  with_server(() => {
+    id = add_site("Ridge")
+    for hours in [-20, -10, -30] {
+      added = match list {
+        "readings" => dip(id, 500, start_plus(hours))
+        "deliveries" => deliver(id, 100, start_plus(hours))
+        "logs" => log_hours(id, hours - 1, hours, 50)
+        else => report_grid([id], false, start_plus(hours))
+      }
+
+      expect added.status() == 201
+    }
+
+    first = admin().get("/sites/{id}/{list}?limit=2")
+    expect first.int_at("items.size") == 2
+    expect first.text_at("items.0.{field}") == "{start_plus(-10)}"
+    expect first.text_at("items.1.{field}") == "{start_plus(-20)}"
+
+    last = admin().get("/sites/{id}/{list}?limit=2&after={first.text_at("next")}")
+    expect last.int_at("items.size") == 1 and last.text_at("items.0.{field}") == "{start_plus(-30)}"
+    expect json.parse(last.body).at("next").opt_text() is none
+    expect admin().get("/sites/{id + 1}/{list}").status() == 404
   })
 }
 
@@ -867,6 +917,17 @@ test "a grid change treats an idempotency key as other writes do" {
       expect replies[1].body == replies[0].body and replies[2].text_at("code") == "key_reused"
       expect grid_changes(id) == "on 0"
     }
+  })
+}
+
+test "a grid change's idempotency key is only compared with those of other grid changes" {
+  with_server(() => {
+    (id, keyed) = (add_site("Ridge"), admin().with_header("idempotency-key", "k"))
+    expect keyed.post("/sites/{id}/readings", `{"liters":500}`).status() == 201
+    expect keyed.post("/grid", grid_json([id], false, none)).status() == 201
+    refused = keyed.post("/sites/{id}/deliveries", `{"liters":500}`)
+    expect refused.status() == 409 and refused.text_at("code") == "key_reused"
+    expect deliveries_of(id) == "[]"
   })
 }
 
@@ -1579,6 +1640,24 @@ test "a site is only brought enough for its own end, and its run stays when the 
     expect run_statuses() == "canceled canceled canceled planned"
     after = make_plan()
     for list in ["runs", "unreached", "awaiting_grid"] { expect after.json_at(list) == "[]" }
+  })
+}
+
+test "a site whose fuel comes after its own end awaits the grid, beside one that's unreached" {
+  with_server(() => {
+    a = dipped_site("A", 2.0, 70)
+    _ = add_tanker(1000)
+    expect load(1, make_plan().int_at("runs.0.loaded_liters")).status() == 200
+    power_off(a, 0, start_plus(0) + 30m)
+    b = dipped_site("B", 9.0, 50)
+
+    plan = make_plan()
+    expect plan.json_at("runs") == "[]"
+    expect plan.int_at("awaiting_grid.size") == 1 and plan.int_at("awaiting_grid.0.site_id") == a
+    expect time_at(plan, "awaiting_grid.0.dry_at") == 7h
+    expect time_at(plan, "awaiting_grid.0.arrives_at") == 7h + 44m
+    expect plan.json_at("unreached") == unreached_json(b, start_plus(5))
+    expect admin().get("/plans/latest").body == plan.body
   })
 }
 
@@ -2695,6 +2774,18 @@ test "a site is listed if its tanker is slower than was thought" {
   })
 }
 
+test "a tanker that's faster than was thought is free no sooner than its run shows" {
+  with_server(() => {
+    plan_one_stop()
+    _ = load(1, 988)
+    set_speed(1, 80)
+    b = dipped_site("B", 0.1, 20)
+    plan = make_plan()
+    expect time_at(plan, "runs.0.loads_at") == 1h + 33m
+    expect only_unreached(plan) == (b, 2h, 2h + 14m)
+  })
+}
+
 test "a run that loads late, at a depot that has moved, leaves from there and then" {
   with_server(() => {
     plan_one_stop()
@@ -2957,6 +3048,20 @@ test "a mend takes only liters that the tank holds, for that site's delivery, fr
   })
 }
 
+test "a mend to the same figure is signed, and is limited by what the tank holds now" {
+  with_server(() => {
+    id = add_site("Ridge")
+    _ = deliver(id, 300)
+    same = mend(id, 1, 300)
+    expect same.int_at("reported_liters") == 300 and same.int_at("mended_by") == 1
+
+    expect admin().patch("/sites/{id}", `{"tank_liters":200}`).status() == 200
+    refused = mend(id, 1, 300)
+    expect refused.status() == 400 and refused.text_at("field") == "liters"
+    expect mend(id, 1, 200).status() == 200
+  })
+}
+
 test "a mend puts the burn rate right, and leaves a reading's record as it was" {
   with_server(() => {
     id = add_site("Ridge")
@@ -3006,6 +3111,18 @@ test "a stop gets back no more than a short load left it, even if it was missed 
     _ = (load(1, 600), pump(1, 2, 600))
     expect scheduled(1) == [0, 300]
     expect mend(2, 1, 60).status() == 200 and scheduled(1) == [300, 300] and stops_made(1) == [1]
+  })
+}
+
+test "spare fuel goes before a stop is cut, and a mend gives the stop no more than it had" {
+  with_server(() => {
+    (a, b) = (dipped_site("A", 0.1, 20), dipped_site("B", 0.1, 900))
+    _ = (add_tanker(1000), make_plan())
+    expect stops_of(1).map(stop => stop.site_id) == [a] and scheduled(1) == [988]
+    expect load(1, 1000).status() == 200 and scheduled(1) == [988]
+    expect pump(1, b, 12).status() == 201 and scheduled(1) == [988] and stops_made(1).is_empty()
+    expect mend(b, 1, 13).status() == 200 and scheduled(1) == [987] and stops_made(1).is_empty()
+    expect mend(b, 1, 1).status() == 200 and scheduled(1) == [988] and stops_made(1).is_empty()
   })
 }
 
