@@ -48,10 +48,10 @@ test "only admins hand out tokens, and a new token ends the last one" {
     olu = add_account("olu", :operator)
     expect olu.post("/accounts", `{"name":"eve","role":"admin"}`).status() == 403
     expect olu.post("/accounts/1/token", "").status() == 403
-    expect olu.post("/sites", site_json("Ridge")).status() == 201
+    expect post_site("Ridge", client: olu).status() == 201
 
     expect admin().post("/accounts/2/token", "").status() == 201
-    expect olu.post("/sites", site_json("Ford")).status() == 401
+    expect post_site("Ford", client: olu).status() == 401
   })
 }
 
@@ -67,7 +67,7 @@ test "a repeat under one idempotency key makes another token, and ADMIN_TOKEN ou
 test "a driver can't do an operator's work" {
   with_server(() => {
     dee = add_account("dee", :driver)
-    expect dee.post("/sites", site_json("Ridge")).status() == 403
+    expect post_site("Ridge", client: dee).status() == 403
     expect dee.patch("/sites/1", "\{}").status() == 403
     expect dee.put("/sites/1/relays", "\{}").status() == 403
     expect dee.post("/tankers", "\{}").status() == 403
@@ -81,30 +81,36 @@ test "a driver can't do an operator's work" {
 
 // ## Sites
 
-// A site on the equator whose tank holds 1,000 liters, and whose generator is rated at 8 an hour.
-fn site_json(name: Str, longitude: F64 = 0.0) -> Text {
-  json.object()
+// Every site is on the equator.
+fn post_site(
+  name: Str,
+  longitude: F64 = 0.0,
+  tank: Int = 1000,
+  rated: Int = 8,
+  has_grid_power: Bool = false,
+  client: TestClient = admin(),
+) -> Reply {
+  var body = json.object()
     .put("name", name)
     .put("latitude", 0.0)
     .put("longitude", longitude)
-    .put("tank_liters", 1000)
-    .put("rated_liters_per_hour", 8)
-    .finish()
+    .put("tank_liters", tank)
+    .put("rated_liters_per_hour", rated)
+  if has_grid_power { body = body.put("has_grid_power", true) }
+  client.post("/sites", body.finish())
 }
 
 test "a site needs a token, a name of its own and numbers in range" {
   with_server(() => {
-    expect anonymous().post("/sites", site_json("Ridge")).status() == 401
-    expect admin().post("/sites", site_json("Ridge")).text_at("name") == "Ridge"
-    expect admin().post("/sites", site_json("Ridge")).text_at("code") == "name_taken"
-    expect admin().post("/sites", site_json("Far", 181.0)).text_at("field") == "longitude"
-    expect admin().post("/sites", site_json("Dry").replace("1000", "0")).status() == 400
+    expect post_site("Ridge", client: anonymous()).status() == 401
+    expect post_site("Ridge").text_at("name") == "Ridge"
+    expect post_site("Ridge").text_at("code") == "name_taken"
+    expect post_site("Far", 181.0).text_at("field") == "longitude"
+    expect post_site("Dry", tank: 0).status() == 400
   })
 }
 
-fn add_site(name: Str, longitude: F64 = 0.0) -> Int {
-  admin().post("/sites", site_json(name, longitude)).int_at("id")
-}
+fn add_site(name: Str, longitude: F64 = 0.0) -> Int { post_site(name, longitude).int_at("id") }
 
 fn site(id: Int) -> Reply { admin().get("/sites/{id}") }
 
@@ -435,15 +441,23 @@ test "a load counts if it ran in the seven days up to the end of the last run" {
 
 // ## Corrected readings
 
-// Its generator has burned 10 liters an hour at full load for two days, and it's due to read 700.
-fn steady_site() -> Int {
-  id = admin().post("/sites", site_json("Ridge").replace(":8", ":10")).int_at("id")
-  _ = log_hours(id, -48, 0, 50)
-  for (hours, liters) in [(-48, 1000), (-36, 925), (-24, 850), (-12, 775)] {
-    _ = dip(id, liters, start_plus(hours))
-  }
-
+// Each log is (from, until, load), and each reading is (time, liters). Times are in hours from the
+// scene's start.
+fn site_with_history(
+  logs: [(Int, Int, Int)],
+  readings: [(Int, Int)],
+  tank: Int = 1000,
+  rated: Int = 8,
+) -> Int {
+  id = post_site("Ridge", tank: tank, rated: rated).int_at("id")
+  for (from, until, percent) in logs { expect log_hours(id, from, until, percent).status() == 201 }
+  for (hours, liters) in readings { expect dip(id, liters, start_plus(hours)).status() == 201 }
   id
+}
+
+// It has burned just as it's rated for two days, at half load, and it's due to read 700.
+fn steady_site() -> Int {
+  site_with_history([(-48, 0, 50)], [(-48, 1000), (-36, 925), (-24, 850), (-12, 775)], rated: 10)
 }
 
 fn burn_rates(id: Int) -> Text {
@@ -573,28 +587,17 @@ test "a site's forecast is that of its history without the corrected readings" (
 
 // ## Tanks that ran dry
 
-// It's rated at 10 liters an hour. Each time is in hours from the scene's start.
-fn site_with(
-  name: Str,
-  readings: [(Int, Int)],
-  loads: [(Int, Int, Int)] = [(-160, 0, 100)],
-) -> Int {
-  id = admin().post("/sites", site_json(name).replace(":8", ":10")).int_at("id")
-  for (from, until, load) in loads { expect log_hours(id, from, until, load).status() == 201 }
-  for (hours, liters) in readings { expect dip(id, liters, start_plus(hours)).status() == 201 }
-  id
-}
-
 fn rates_with_delivery(id: Int, liters: Int, at: Moment) -> Text {
   expect deliver(id, liters, at).status() == 201
   burn_rates(id)
 }
 
+// The burn rates of a site that's rated 10, and has no sample.
 const as_rated: Str = "7.50 to 12.50 from 0"
 
 test "a generator that ran dry isn't taken to burn less, and its differences stay on record" {
   with_server(() => {
-    id = site_with("Ridge", [(-160, 200), (-80, 200), (0, 200)])
+    id = site_with_history([(-160, 0, 100)], [(-160, 200), (-80, 200), (0, 200)], rated: 10)
     recorded = readings_of(id)
     _ = deliver(id, 400, start_plus(-100))
     expect rates_with_delivery(id, 400, start_plus(-20)) == as_rated
@@ -606,7 +609,7 @@ test "a generator that ran dry isn't taken to burn less, and its differences sta
 test "a tank didn't run dry if 5% was left at the delivery" {
   (left, rates) = each((250, "9.00 to 11.00 from 1"), (249, as_rated))
   with_server(() => {
-    id = site_with("Ridge", [(-80, 650), (0, left)])
+    id = site_with_history([(-160, 0, 100)], [(-80, 650), (0, left)], rated: 10)
     expect rates_with_delivery(id, 400, start_plus(-20)) == rates
   })
 }
@@ -614,39 +617,32 @@ test "a tank didn't run dry if 5% was left at the delivery" {
 test "a sample stands if its tank was refilled in the first tenth of its running" {
   (late, rates) = each((0s, "8.10 to 11.00 from 1"), (1s, as_rated))
   with_server(() => {
-    id = site_with("Ridge", [(-80, 0), (0, 280)])
+    id = site_with_history([(-160, 0, 100)], [(-80, 0), (0, 280)], rated: 10)
     expect rates_with_delivery(id, 1000, start_plus(-72) + late) == rates
   })
 }
 
 test "what was left at a delivery goes by the loads" {
   with_server(() => {
-    id = site_with("Ridge", [(-80, 300), (0, 260)], loads: [(-80, -20, 20), (-20, 0, 100)])
+    id = site_with_history([(-80, -20, 20), (-20, 0, 100)], [(-80, 300), (0, 260)], rated: 10)
     expect rates_with_delivery(id, 400, start_plus(-20)) == "9.00 to 11.00 from 1"
   })
 }
 
 test "a tank that may have run dry can still show a faster burn" {
   with_server(() => {
-    id = site_with("Ridge", [(-80, 900), (0, 700)])
+    id = site_with_history([(-160, 0, 100)], [(-80, 900), (0, 700)], rated: 10)
     expect rates_with_delivery(id, 1000, start_plus(-20)) == "9.00 to 16.50 from 1"
   })
 }
 
 // ## Fuel from nowhere
 
-// Its tank holds 5,000 liters, and it's logged at full load from its first reading on.
-fn large_site(readings: [(Int, Int)]) -> Int {
-  id = admin().post("/sites", site_json("Ridge").replace("1000", "5000")).int_at("id")
-  expect log_hours(id, readings[0].0, 0, 100).status() == 201
-  for (hours, liters) in readings { expect dip(id, liters, start_plus(hours)).status() == 201 }
-  id
-}
-
 test "top-ups that nobody reported don't halve the burn rate" {
   with_server(() => {
     levels = [1000, 808, 1000, 808, 616, 424, 616, 424, 232]
-    id = large_site(List.filled_by(9, day => (24 * day - 192, levels[day])))
+    daily = List.filled_by(9, day => (24 * day - 192, levels[day]))
+    id = site_with_history([(-192, 0, 100)], daily, tank: 5000)
     expect burn_rates(id) == "7.20 to 8.80 from 2" and lasts(id) == 26h + 21m
   })
 }
@@ -654,14 +650,19 @@ test "top-ups that nobody reported don't halve the burn rate" {
 test "a reading may rise by 1% of the tank" {
   (liters, rates) = each((858, "6.25 to 8.80 from 1"), (859, "6.00 to 10.00 from 0"))
   with_server(() => {
-    expect burn_rates(large_site([(-48, 1000), (-24, 808), (-23, liters), (0, 666)])) == rates
+    id = site_with_history(
+      [(-48, 0, 100)],
+      [(-48, 1000), (-24, 808), (-23, liters), (0, 666)],
+      tank: 5000,
+    )
+    expect burn_rates(id) == rates
   })
 }
 
 test "a corrected reading makes no rise" {
   typo = each(80, 1808)
   with_server(() => {
-    id = large_site([(-48, 1000), (-24, 808), (0, 616)])
+    id = site_with_history([(-48, 0, 100)], [(-48, 1000), (-24, 808), (0, 616)], tank: 5000)
     expect dip(id, typo, start_plus(-24) - 1m).status() == 201
     expect burn_rates(id) == "7.20 to 8.80 from 1"
   })
@@ -669,7 +670,11 @@ test "a corrected reading makes no rise" {
 
 test "a rise spoils a sample until its delivery is reported" {
   with_server(() => {
-    id = large_site([(-48, 1000), (-24, 808), (-23, 900), (0, 716)])
+    id = site_with_history(
+      [(-48, 0, 100)],
+      [(-48, 1000), (-24, 808), (-23, 900), (0, 716)],
+      tank: 5000,
+    )
     expect burn_rates(id) == "6.00 to 10.00 from 0"
     expect rates_with_delivery(id, 100, start_plus(-23) - 1m) == "7.20 to 8.80 from 1"
   })
@@ -705,9 +710,7 @@ fn is_on_grid(id: Int) -> Bool {
 
 test "a site burns nothing from when it's added with grid power until a PATCH takes that away" {
   with_server(() => {
-    id = admin()
-      .post("/sites", site_json("Ridge").replace("}", `,"has_grid_power":true}`))
-      .int_at("id")
+    id = post_site("Ridge", has_grid_power: true).int_at("id")
     _ = dip(id, 500)
     wait(100h)
     expect is_on_grid(id) and liters_left(id) == (500, 500)
@@ -938,8 +941,9 @@ test "an expectation may be as far off as a time can be" {
   )
   with_server(() => {
     id = add_site("Ridge")
-    body = grid_json([id], false, none, start_plus(1)).replace("{start_plus(1)}", far)
-    expect admin().post("/grid", body).status() == 201
+    body =
+      json.object().put("site_ids", [id]).put("has_grid_power", false).put("expected_back_at", far)
+    expect admin().post("/grid", body.finish()).status() == 201
     expect site(id).text_at("expected_back_at") == shown
     expect make_plan().int_at("unreached.size") == 1
   })
@@ -1391,7 +1395,7 @@ test "plans and replies count the towers that an outage spreads to" (
     // A site that's refused uses up an id, so that no id is its site's position.
     ids = List.filled_by(5, tower => {
       id = add_site("Tower {tower}")
-      expect admin().post("/sites", site_json("Tower {tower}")).status() == 409
+      expect post_site("Tower {tower}").status() == 409
       id
     })
 
@@ -1572,8 +1576,7 @@ fn unreached_json(site_id: Int, dry_at: Moment, importance: Int = 1) -> Text {
 test "a hub that expects the grid back soon gives way to a lone tower that doesn't" {
   with_server(() => {
     (east, west) = (dipped_site("East", 0.8301, 40), dipped_site("West", -0.8301, 40))
-    leaf =
-      admin().post("/sites", site_json("Leaf").replace("}", `,"has_grid_power":true}`)).int_at("id")
+    leaf = post_site("Leaf", has_grid_power: true).int_at("id")
     _ = (relay(leaf, [east]), add_tanker(1000))
     first = make_plan()
     expect planned_stops(first).map(((id, at, _)) => "{id} {at}") == ["1 12:30:00", "2 18:49:59"]
@@ -1606,8 +1609,10 @@ test "a site is sent fuel if it may run dry before its own end, or its expectati
   })
 }
 
+// The same, as it's shown in `awaiting_grid`.
 fn awaiting_json(site_id: Int, dry_at: Moment, expected_back_at: Moment) -> Text {
-  unreached_json(site_id, dry_at).replace("}", ",\"expected_back_at\":\"{expected_back_at}\"}")
+  "[\{\"site_id\":{site_id},\"importance\":1,\"dry_at\":\"{dry_at}\",\"arrives_at\":null,"
+    + "\"expected_back_at\":\"{expected_back_at}\"}]"
 }
 
 test "a site that lasts to its own end is left to await the grid, and that's saved with the plan" {
