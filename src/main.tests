@@ -28,6 +28,20 @@ with Keys, KeyChecks =
 
 fn with_server(scene: fn()) { test_db.run(main, database.Migrations.steps, scene) }
 
+// A migration that an older build didn't have, and its position among src/database.stet's steps.
+table Migration           | position: Size {
+  new_run_follows_in_turn | 16
+  new_run_is_in_service   | 21
+  create_grid_change      | 25
+  track_mends             | 31
+  track_loads             | 37
+}
+
+// Starts the server on the rows that an older build left, whose migrations stopped before that one.
+fn with_older_database(before: Migration, rows: Sql, scene: fn()) {
+  test_db.run(main, database.Migrations.steps[..before.position], inserts: [rows], scene)
+}
+
 fn with_token(name: Str, token: Str) -> TestClient {
   as_user(name).with_header("authorization", "Bearer {token}")
 }
@@ -535,16 +549,20 @@ table Gap    | length: Duration {
 }
 
 type Slip = Int where -3 <= it <= 3  // In hundreds of liters.
-type Kind = reading(Slip) | delivery
+type ReportKind = reading(Slip) | delivery
 type Turn = Int where 0 <= it <= 3
-data Sent { after: Gap, kind: Kind, turn: Turn }  // A report with a lower turn is sent sooner.
+
+// A report with a lower turn is sent sooner.
+data DrawnReport { after: Gap, kind: ReportKind, turn: Turn }
 
 fn is_corrected(report: Report, next: Report?) -> Bool {
   following = next else return false
   report.fuel is :reading(_) and following.fuel is :reading(_) and following.at <= report.at + 10m
 }
 
-test "a site's forecast is that of its history without the corrected readings" (sent: [Sent; 8]) {
+test "a site's forecast is that of its history without the corrected readings" (
+  sent: [DrawnReport; 8],
+) {
   set_time_limit(2m)
 
   // The generator burns 3 liters an hour, and a delivery is of 10.
@@ -975,7 +993,7 @@ const flagged_sites: Sql = """
   """
 
 test "a site that an older build saved with grid power has it from the first start" {
-  test_db.run(main, database.Migrations.steps[..25], inserts: [flagged_sites], () => {
+  with_older_database(before: :create_grid_change, rows: flagged_sites, () => {
     wait_until(start_plus(10))
     kill()
     start([])
@@ -1094,18 +1112,18 @@ data Ago { shifts: Shifts, ticks: Ticks }
 fn Ago.at(self) -> Moment { start_plus(-8 * @shifts) - 5m * @ticks }
 
 type Tenths = Int where 1 <= it <= 10
-type Entry = Int where 0 <= it <= 3
+type EntryIndex = Int where 0 <= it <= 3  // Which log or delivery.
 
-type Edit =
+type HistoryEdit =
   | dip(Ago, Slip)
   | deliver(Ago, Tenths)
-  | mend(Entry, Tenths)
+  | mend(EntryIndex, Tenths)
   | log(ended: Shifts, load: units.Load)
-  | remove_log(Entry)
+  | remove_log(EntryIndex)
   | resize(Tenths)
   | rerate(Tenths)
 
-fn Twin.apply(edit self, change: Edit) {
+fn Twin.apply(edit self, change: HistoryEdit) {
   match change {
     :dip(ago, slip) =>
       @report(Report { at: ago.at(), fuel: :reading(300 + 40 * ago.shifts + 100 * slip) })
@@ -1129,7 +1147,7 @@ fn Twin.apply(edit self, change: Edit) {
 }
 
 test "every change reaches the forecast, and each reading keeps what was expected for its time" (
-  changes: [(Edit, Bool); 12],
+  changes: [(HistoryEdit, Bool); 12],
 ) {
   set_time_limit(2m)
   with_server(() => {
@@ -1151,9 +1169,9 @@ test "every change reaches the forecast, and each reading keeps what was expecte
   })
 }
 
-type Named = first | second | both
+type NamedTwins = first | second | both
 type GridNews = power_on | loss | loss_until(Tenths)
-data GridStep { named: Named, ago: Ago, news: GridNews, then: (Edit, Bool) }
+data GridStep { named: NamedTwins, ago: Ago, news: GridNews, then: (HistoryEdit, Bool) }
 
 test "grid changes in any order, among other changes, count as logs of a load of 0" (
   steps: [GridStep; 8],
@@ -1686,7 +1704,7 @@ const older_plan: Sql = """
   """
 
 test "an older build's plan has no site awaiting the grid" {
-  test_db.run(main, database.Migrations.steps[..25], inserts: [older_plan], () => {
+  with_older_database(before: :create_grid_change, rows: older_plan, () => {
     plan = admin().get("/plans/1")
     expect plan.json_at("unreached") == unreached_json(1, start_plus(10))
     expect plan.json_at("awaiting_grid") == "[]"
@@ -1937,12 +1955,12 @@ test "a plan is refused if a whole run was reported while it was being made" {
   })
 }
 
-type Calls = Int where 0 <= it <= 22  // A plan makes about that many.
-type Act = fill_ridge | fill_ford | plan | drive_a_run
+type DatabaseCalls = Int where 0 <= it <= 22  // A plan makes about that many.
+type ActDuringPlanning = fill_ridge | fill_ford | plan | drive_a_run
 
 // Does it, and returns the id of the plan that it made or drove from, if any. `low` has the sites
 // that need fuel.
-fn Act.perform(self, edit low: List<Int>) -> Int? {
+fn ActDuringPlanning.perform(self, edit low: List<Int>) -> Int? {
   match self {
     :fill_ridge | :fill_ford => {
       site_id = if self is :fill_ridge { 1 } else { 2 }
@@ -1973,7 +1991,7 @@ fn Act.perform(self, edit low: List<Int>) -> Int? {
 data AfterAct { plan_id: Int?, low: List<Int> }
 
 // The first is from before any of them.
-fn perform_all(acts: [Act]) -> List<AfterAct> {
+fn perform_all(acts: [ActDuringPlanning]) -> List<AfterAct> {
   var low: List<Int> = [1, 2]
   var states: List<AfterAct> = [AfterAct { plan_id: none, low }]
   for act in acts {
@@ -1985,8 +2003,8 @@ fn perform_all(acts: [Act]) -> List<AfterAct> {
 }
 
 test "wherever a plan is held up, it knows all that the plans and runs before it did" (
-  calls: Calls,
-  acts: [Act; 3],
+  calls: DatabaseCalls,
+  acts: [ActDuringPlanning; 3],
 ) {
   set_time_limit(2m)
   with_server(() => {
@@ -2179,7 +2197,7 @@ const overlapping_runs: Sql = """
   """
 
 test "runs that an older build left overlapping are put off at startup" {
-  test_db.run(main, database.Migrations.steps[..16], inserts: [overlapping_runs], () => {
+  with_older_database(before: :new_run_follows_in_turn, rows: overlapping_runs, () => {
     expect [1, 2, 3, 4, 5, 6].map(timetable) == [
       "09:00 10:00 13:30",
       "11:00 12:00 13:00",
@@ -2231,11 +2249,10 @@ fn put_off(view: RunView, delay: Duration) -> RunView {
 
 type TankerId = Int where 1 <= it <= 2
 type Pause = Int where 0 <= it <= 6  // In hours.
-type Move = drive(TankerId) | skip(TankerId) | plan_again
-type Moves = [(Pause, Move); 10]
+type DriveOrPlan = drive(TankerId) | skip(TankerId) | plan_again
 
 // Returns the run that was loaded or delivered from, if any.
-fn Move.make(self) -> Int? {
+fn DriveOrPlan.make(self) -> Int? {
   match self {
     :drive(tanker_id) => drive_on(tanker_id, false)
     :skip(tanker_id) => drive_on(tanker_id, true)
@@ -2256,7 +2273,7 @@ fn plan_four_sites() {
 }
 
 test "however runs are driven, each follows the last, and moves no more than that takes" (
-  moves: Moves,
+  moves: [(Pause, DriveOrPlan); 10],
 ) {
   set_time_limit(2m)
   with_server(() => {
@@ -2343,11 +2360,17 @@ test "a stop that was cut to nothing hasn't been missed, so all of its lateness 
 }
 
 type HoursOut = Int where 1 <= it <= 3  // It's also the site's id.
-data Drop { after: HalfHours, site_id: HoursOut, reported_late_by: HalfHours, is_large: Bool }
+
+data DrawnDelivery {
+  after: HalfHours,
+  site_id: HoursOut,
+  reported_late_by: HalfHours,
+  is_large: Bool,
+}
 
 test "a missed stop leaves time to drive on from there, and puts off no run further" (
   misses_two: Bool,
-  drops: [Drop; 4],
+  drops: [DrawnDelivery; 4],
 ) {
   set_time_limit(2m)
   with_server(() => {
@@ -2469,7 +2492,7 @@ fn canceled(view: RunView) -> RunView {
 }
 
 test "whatever the fleet is doing, a change of service cancels just that tanker's planned runs" (
-  changes: [(Move, TankerId, Bool); 5],
+  changes: [(DriveOrPlan, TankerId, Bool); 5],
 ) {
   set_time_limit(2m)
   with_server(() => {
@@ -2496,7 +2519,7 @@ test "whatever the fleet is doing, a change of service cancels just that tanker'
 }
 
 test "wherever a plan is held up, it leaves no run for a tanker that's taken out of service" (
-  calls: Calls,
+  calls: DatabaseCalls,
 ) {
   set_time_limit(2m)
   with_server(() => {
@@ -2540,7 +2563,7 @@ const stranded_runs: Sql = """
   """
 
 test "runs that an older build left with a tanker that's out of service are canceled at startup" {
-  test_db.run(main, database.Migrations.steps[..21], inserts: [stranded_runs], () => {
+  with_older_database(before: :new_run_is_in_service, rows: stranded_runs, () => {
     expect run_statuses() == "finished underway canceled canceled planned"
   })
 }
@@ -2617,10 +2640,10 @@ fn dry_sites(plan: Reply, list: Str) -> List<(Int, Moment)> {
 }
 
 type HalfHours = Int where 0 <= it <= 5
-type Event = drive(TankerId) | skip(TankerId) | change_service(TankerId)
+type DriveOrChangeService = drive(TankerId) | skip(TankerId) | change_service(TankerId)
 
 test "a new plan lists just the sites that run dry, whatever is on the road" (
-  events: [(HalfHours, Event); 5],
+  events: [(HalfHours, DriveOrChangeService); 5],
 ) {
   set_time_limit(2m)
   with_server(() => {
@@ -2676,10 +2699,10 @@ test "as the grid comes and goes, each site that may run dry is in just the righ
   })
 }
 
-type Call = Int where 0 <= it <= 3
+type SiteIndex = Int where 0 <= it <= 3  // One of a scene's four sites.
 
 test "wherever a driver delivers, the run has time to drive on from there" (
-  calls: [(HalfHours, Call); 5],
+  visits: [(HalfHours, SiteIndex); 5],
 ) {
   set_time_limit(2m)
   with_server(() => {
@@ -2690,9 +2713,9 @@ test "wherever a driver delivers, the run has time to drive on from there" (
     })
 
     _ = (add_tanker(1000), make_plan(), load(1, 1000))
-    for (half_hours, call) in calls {
+    for (half_hours, index) in visits {
       wait(30m * half_hours)
-      (site_id, place) = spots[call]
+      (site_id, place) = spots[index]
       before = runs_where("")[0]
       at = Moment.from_seconds(json.decode<Moment>(pump(1, site_id, 10).json_at("at")).seconds())
 
@@ -2702,7 +2725,7 @@ test "wherever a driver delivers, the run has time to drive on from there" (
       to_spare = (ahead.first()?.arrives_at else back_at) - at - 1s * place.drive_to(next, 40)
       expect to_spare >= 0s
 
-      // Nor does a call that's none of its stops put it off any more than that.
+      // Nor does a visit that's none of its stops put it off any more than that.
       if before.stops.all(stop => stop.is_done or stop.site_id != site_id) {
         expect to_spare == 0s or back_at == before.run.value.returns_at
       }
@@ -2825,7 +2848,7 @@ const older_run: Sql = """
   """
 
 test "a run that an older build loaded left from where its depot was at the first start" {
-  test_db.run(main, database.Migrations.steps[..37], inserts: [older_run], () => {
+  with_older_database(before: :track_loads, rows: older_run, () => {
     move_depot(1, 2.0)
     expect time_at(make_plan(), "unreached.0.arrives_at") == 52m
     move_site(1, 1.0)
@@ -2901,7 +2924,7 @@ fn Journey.load_next(edit self) {
   @detour = none
 }
 
-fn Journey.call_at(edit self, before: RunView, site_id: Int) {
+fn Journey.deliver_at(edit self, before: RunView, site_id: Int) {
   at = whole_seconds(Clock.now())
   expect pump(before.run.value.id, site_id, 1, at).status() == 201
   after = stops_of(before.run.value.id)
@@ -2917,17 +2940,17 @@ fn Journey.call_at(edit self, before: RunView, site_id: Int) {
 
 type HoursEast = Int where -3 <= it <= 3
 
-type Turnout =
-  | call_at(Call)
+type JourneyStep =
+  | deliver_at(SiteIndex)
   | next_run
-  | move_site(Call, HoursEast)
+  | move_site(SiteIndex, HoursEast)
   | move_depot(HoursEast)
   | set_speed(Tenths)
 
-fn Journey.apply(edit self, event: Turnout) {
+fn Journey.apply(edit self, step: JourneyStep) {
   out = runs_where("status=underway")
-  match event {
-    :call_at(index) => if out is [run] { @call_at(run, index + 1) }
+  match step {
+    :deliver_at(index) => if out is [run] { @deliver_at(run, index + 1) }
     :next_run => {
       if out is [run] {
         expect admin().post("/runs/{run.run.value.id}/finish", "").status() == 200
@@ -2951,8 +2974,8 @@ fn Journey.apply(edit self, event: Turnout) {
 }
 
 test "whatever is moved or slowed, a new plan counts on just the drives that can be made" (
-  first: Turnout,
-  events: [(HalfHours, Turnout); 5],
+  first: JourneyStep,
+  steps: [(HalfHours, JourneyStep); 5],
 ) {
   set_time_limit(2m)
   with_server(() => {
@@ -2961,9 +2984,9 @@ test "whatever is moved or slowed, a new plan counts on just the drives that can
     _ = (add_tanker(700), make_plan())
     journey.apply(first)
     journey.apply(:next_run)
-    for (half_hours, event) in events {
+    for (half_hours, step) in steps {
       wait_until(whole_seconds(Clock.now()) + 30m * half_hours + 1s)
-      journey.apply(event)
+      journey.apply(step)
       plan_and_check(site_ids, [true], runs_where("status=underway").map(out => journey.timed(out)))
     }
   })
@@ -3154,7 +3177,7 @@ const older_cut: Sql = """
   """
 
 test "a run that an older build cut gets back what this one has taken since" {
-  test_db.run(main, database.Migrations.steps[..31], inserts: [older_cut], () => {
+  with_older_database(before: :track_mends, rows: older_cut, () => {
     if each(true, false) {
       expect mend(1, 1, 800).status() == 200 and scheduled(1) == [200, 100, 100]
       expect mend(1, 1, 60).status() == 200 and stops_made(1) == [0]
@@ -3202,7 +3225,7 @@ const older_delivery: Sql = """
   """
 
 test "an older build's delivery has its reported figure too" {
-  test_db.run(main, database.Migrations.steps[..31], inserts: [older_delivery], () => {
+  with_older_database(before: :track_mends, rows: older_delivery, () => {
     expect deliveries_of(1) == "[{delivery_json(start_plus(-1), 900, reported: (900, 1))}]"
     expect mend(1, 1, 90).body
       == delivery_json(start_plus(-1), 90, reported: (900, 1), mended_by: 1)
@@ -3244,10 +3267,10 @@ fn owed_after(loaded: Manifest, visits: [Visit]) -> List<Int> {
 }
 
 type ShuttleSite = Int where 1 <= it <= 2
-type RunEvent = pump(ShuttleSite, Tenths) | mend(Entry, Tenths)
+type PumpOrMend = pump(ShuttleSite, Tenths) | mend(EntryIndex, Tenths)
 
 test "whatever is delivered and mended, a mend only changes the liters of the stops that are left" (
-  events: [(Pause, RunEvent); 10],
+  events: [(Pause, PumpOrMend); 10],
 ) {
   set_time_limit(2m)
   with_server(() => {
