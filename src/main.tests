@@ -1,61 +1,41 @@
 // These tests run the real server beside an empty database, on a simulated network and clock.
 import format
 import json
-import keys { FakeKeys }
 import sql
 import tasks
 import time
 import server/access_test { Customer }
-import server/db { Schema }
 import server/request_search
-import server/scenarios { Reply, TestClient, anonymous, as_user, kill, set_peer, start, wait }
-import server/test_db
+import server/scenarios { Reply, TestClient, anonymous, kill, start, wait }
 import ./dispatch { RunRow, RunView }
 import ./forecast { Forecast }
 import ./history { GridChange, Period, Report }
 import ./manifests { Manifest, Stop }
 import ./places { Place }
 import ./plain_fuel
+import ./scenes/helpers/drawn {
+  DatabaseCalls, DriveOrPlan, EntryIndex, GridNews, HalfHours, Pause, SiteIndex, Slip, TankerId,
+  Tenths, Tower, drive_on,
+}
+import ./scenes/helpers/fleet_api {
+  add_tanker, an_hour_east, finish, held_plan, load, make_plan, pump, run_statuses, runs_where,
+  scheduled, set_in_service, stops_made, stops_of, timetable, unreached_json, while_reading,
+}
+import ./scenes/helpers/plain_plans { plan_and_check, put_off, still_to_come }
+import ./scenes/helpers/sample_plans {
+  load_near_mid_and_far, load_shuttle, plan_east_and_west, plan_four_sites, plan_two_stops, shuttle,
+}
+import ./scenes/helpers/site_api {
+  add_site, burn_rates, deliver, deliveries_of, dip, dipped_site, dry_times, grid_changes,
+  grid_json, is_on_grid, liters_left, log_hours, log_period, mend, patch_grid, post_site, power_off,
+  power_on, readings_of, relay, report_grid, site,
+}
+import ./scenes/helpers/timing { held_up, start_plus, time_at, wait_until }
 import ./units
 
-with scenarios
-
-const admin_token: Str = "the admin's token for tests"
-
-// The test database accepts any client, so its password is empty.
-with Keys, KeyChecks =
-  FakeKeys.with_keys([("DATABASE_URL", "".bytes), ("ADMIN_TOKEN", admin_token.bytes)])
-
-fn with_server(scene: fn()) { test_db.run(main, database.Migrations.steps, scene) }
-
-// A migration that an older build didn't have, and its position among src/database.stet's steps.
-table Migration           | position: Size {
-  new_run_follows_in_turn | 16
-  new_run_is_in_service   | 21
-  create_grid_change      | 25
-  track_mends             | 31
-  track_loads             | 37
-}
-
-// Starts the server on the rows that an older build left, whose migrations stopped before that one.
-fn with_older_database(before: Migration, rows: Sql, scene: fn()) {
-  test_db.run(main, database.Migrations.steps[..before.position], inserts: [rows], scene)
-}
-
-fn with_token(name: Str, token: Str) -> TestClient {
-  as_user(name).with_header("authorization", "Bearer {token}")
-}
-
-fn admin() -> TestClient { with_token("admin", admin_token) }
+with main
 
 // ## Accounts
-
-fn add_account(name: Str, role: Role) -> TestClient {
-  id = admin()
-    .post("/accounts", json.object().put("name", name).put("role", role).finish())
-    .int_at("id")
-  with_token(name, admin().post("/accounts/{id}/token", "").text_at("token"))
-}
 
 test "only admins hand out tokens, and a new token ends the last one" {
   with_server(() => {
@@ -95,25 +75,6 @@ test "a driver can't do an operator's work" {
 
 // ## Sites
 
-// Every site is on the equator.
-fn post_site(
-  name: Str,
-  longitude: F64 = 0.0,
-  tank: Int = 1000,
-  rated: Int = 8,
-  has_grid_power: Bool = false,
-  client: TestClient = admin(),
-) -> Reply {
-  var body = json.object()
-    .put("name", name)
-    .put("latitude", 0.0)
-    .put("longitude", longitude)
-    .put("tank_liters", tank)
-    .put("rated_liters_per_hour", rated)
-  if has_grid_power { body = body.put("has_grid_power", true) }
-  client.post("/sites", body.finish())
-}
-
 test "a site needs a token, a name of its own and numbers in range" {
   with_server(() => {
     expect post_site("Ridge", client: anonymous()).status() == 401
@@ -124,26 +85,7 @@ test "a site needs a token, a name of its own and numbers in range" {
   })
 }
 
-fn add_site(name: Str, longitude: F64 = 0.0) -> Int { post_site(name, longitude).int_at("id") }
-
-fn site(id: Int) -> Reply { admin().get("/sites/{id}") }
-
-fn liters_left(id: Int) -> (Int, Int) {
-  found = site(id)
-  (found.int_at("least_liters"), found.int_at("most_liters"))
-}
-
 // ## Readings
-
-// A scene starts just after this.
-fn start_plus(hours: Int) -> Moment {
-  (time.parse("2027-03-01T09:00:00Z") else panic("that's a time")) + 1h * hours
-}
-
-fn dip(site_id: Int, liters: Int, at: Moment? = none) -> Reply {
-  admin()
-    .post("/sites/{site_id}/readings", json.object().put("liters", liters).put("at", at).finish())
-}
 
 test "a reading resets the estimate, and the difference stays on record" {
   with_server(() => {
@@ -178,15 +120,6 @@ test "a reading that can't be true is refused" {
     expect dip(id, 5, start_plus(0)).status() == 201
     expect dip(id, 6, start_plus(0)).text_at("code") == "time_taken"
   })
-}
-
-// Sends a statement past the server, straight to its database.
-fn is_refused(statement: Sql) -> Bool {
-  with db.Pool = db.new_pool(), db.Db = test_db.of_scene() {
-    _ = db.execute(db.unchecked(statement)) catch _ { return true }
-  }
-
-  false
 }
 
 test "the database won't change or delete a reading" {
@@ -242,11 +175,6 @@ test "sites are listed by their earliest dry time" {
 
 // ## Deliveries
 
-fn deliver(site_id: Int, liters: Int, at: Moment? = none) -> Reply {
-  admin()
-    .post("/sites/{site_id}/deliveries", json.object().put("liters", liters).put("at", at).finish())
-}
-
 test "a delivery adds to the estimate, unless a later reading has seen it" {
   with_server(() => {
     id = add_site("Ridge")
@@ -300,16 +228,6 @@ test "a forecast over many readings starts from the fiftieth last" {
 }
 
 // ## Generator logs
-
-fn log_period(site_id: Int, from: Moment, until: Moment, load_percent: Int) -> Reply {
-  body =
-    json.object().put("started_at", from).put("ended_at", until).put("load_percent", load_percent)
-  admin().post("/sites/{site_id}/logs", body.finish())
-}
-
-fn log_hours(site_id: Int, from: Int, until: Int, load_percent: Int) -> Reply {
-  log_period(site_id, start_plus(from), start_plus(until), load_percent)
-}
 
 test "logs and readings teach the burn rate, which narrows the dry times" {
   with_server(() => {
@@ -474,12 +392,6 @@ fn steady_site() -> Int {
   site_with_history([(-48, 0, 50)], [(-48, 1000), (-36, 925), (-24, 850), (-12, 775)], rated: 10)
 }
 
-fn burn_rates(id: Int) -> Text {
-  found = site(id)
-  slowest = found.json_at("slowest_liters_per_hour")
-  "{slowest} to {found.json_at("fastest_liters_per_hour")} from {found.int_at("burn_samples")}"
-}
-
 test "a corrected reading teaches nothing, but stays on record and sets the level until the next" {
   with_server(() => {
     id = steady_site()
@@ -548,7 +460,6 @@ table Gap    | length: Duration {
   just_out   | 10m + 1ms
 }
 
-type Slip = Int where -3 <= it <= 3  // In hundreds of liters.
 type ReportKind = reading(Slip) | delivery
 type Turn = Int where 0 <= it <= 3
 
@@ -700,32 +611,6 @@ test "a rise spoils a sample until its delivery is reported" {
 
 // ## The grid
 
-fn patch_grid(site_id: Int, has_grid_power: Bool) -> Reply {
-  admin().patch("/sites/{site_id}", json.object().put("has_grid_power", has_grid_power).finish())
-}
-
-// Latest first, each with its time to the nearest hour from the scene's start.
-fn grid_changes(site_id: Int) -> Text {
-  listed = admin().get("/sites/{site_id}/grid")
-  List
-    .filled_by(listed.int_at("items.size"), index => {
-      at = json.decode<Moment>(listed.json_at("items.{index}.at"))
-      state = if listed.json_at("items.{index}.has_grid_power") == "true" { "on" } else { "off" }
-      "{state} {(at + 30m - start_plus(0)).seconds().floor_div(3600)}"
-    })
-    .join(", ")
-}
-
-fn is_on_grid(id: Int) -> Bool {
-  shown = site(id)
-  has_power = shown.json_at("has_grid_power") == "true"
-  for field in ["earliest_dry_at", "latest_dry_at"] {
-    expect (shown.json_at(field) == "null") == has_power
-  }
-
-  has_power
-}
-
 test "a site burns nothing from when it's added with grid power until a PATCH takes that away" {
   with_server(() => {
     id = post_site("Ridge", has_grid_power: true).int_at("id")
@@ -769,37 +654,6 @@ test "the database won't have a site show anything but its latest grid change" {
     expect is_refused("insert into site values (3, 'Mill', 0, 0, 1000, 8, true)")
     expect not is_refused("insert into site values (3, 'Mill', 0, 0, 1000, 8, false)")
   })
-}
-
-fn grid_json(
-  ids: [Int],
-  has_grid_power: Bool,
-  at: Moment?,
-  expected_back_at: Moment? = none,
-) -> Text {
-  json.object()
-    .put("site_ids", ids)
-    .put("has_grid_power", has_grid_power)
-    .put("at", at)
-    .put("expected_back_at", expected_back_at)
-    .finish()
-}
-
-fn report_grid(
-  ids: [Int],
-  has_grid_power: Bool,
-  at: Moment?,
-  expected_back_at: Moment? = none,
-) -> Reply {
-  admin().post("/grid", grid_json(ids, has_grid_power, at, expected_back_at))
-}
-
-fn power_on(id: Int, hours: Int) {
-  expect report_grid([id], true, start_plus(hours)).status() == 201
-}
-
-fn power_off(id: Int, hours: Int, expected_back_at: Moment? = none) {
-  expect report_grid([id], false, start_plus(hours), expected_back_at).status() == 201
 }
 
 // It got the grid a month ago, and read 1,000 at that same instant.
@@ -852,11 +706,6 @@ test "a burn sample can span time on the grid, with its test runs" {
     power_off(id, -50)
     expect burn_rates(id) == "6.00 to 10.00 from 0" and readings_of(id)[0] == reading.body
   })
-}
-
-fn dry_times(id: Int) -> List<Text> {
-  shown = site(id)
-  [shown.text_at("earliest_dry_at"), shown.text_at("latest_dry_at")]
 }
 
 test "an empty tank is dry from when the grid is lost, and a site shows its latest expectation" {
@@ -1111,9 +960,6 @@ data Ago { shifts: Shifts, ticks: Ticks }
 
 fn Ago.at(self) -> Moment { start_plus(-8 * @shifts) - 5m * @ticks }
 
-type Tenths = Int where 1 <= it <= 10
-type EntryIndex = Int where 0 <= it <= 3  // Which log or delivery.
-
 type HistoryEdit =
   | dip(Ago, Slip)
   | deliver(Ago, Tenths)
@@ -1170,7 +1016,6 @@ test "every change reaches the forecast, and each reading keeps what was expecte
 }
 
 type NamedTwins = first | second | both
-type GridNews = power_on | loss | loss_until(Tenths)
 data GridStep { named: NamedTwins, ago: Ago, news: GridNews, then: (HistoryEdit, Bool) }
 
 test "grid changes in any order, among other changes, count as logs of a load of 0" (
@@ -1372,16 +1217,7 @@ test "a long history has its last week of runs, however many readings came after
   })
 }
 
-fn readings_of(site_id: Int) -> List<Text> {
-  listed = admin().get("/sites/{site_id}/readings")
-  List.filled_by(listed.int_at("items.size"), at => listed.json_at("items.{at}"))
-}
-
 // ## Relays
-
-fn relay(site_id: Int, uplink_ids: [Int]) -> Reply {
-  admin().put("/sites/{site_id}/relays", json.object().put("relays_through", uplink_ids).finish())
-}
 
 test "a tower with two ways to a hub is counted once in its importance" {
   with_server(() => {
@@ -1401,7 +1237,6 @@ test "a tower with two ways to a hub is counted once in its importance" {
   })
 }
 
-type Tower = Int where 0 <= it < 5
 type Uplinks = List<Tower> where it.size <= 3
 
 test "plans and replies count the towers that an outage spreads to" (
@@ -1452,16 +1287,6 @@ test "plans and replies count the towers that an outage spreads to" (
 
 // ## Tankers
 
-// Its depot is on the equator.
-fn add_tanker(capacity_liters: Int, longitude: F64 = 0.0) -> Int {
-  body = json.object()
-    .put("name", "Tanker")
-    .put("capacity_liters", capacity_liters)
-    .put("depot_latitude", 0.0)
-    .put("depot_longitude", longitude)
-  admin().post("/tankers", body.finish()).int_at("id")
-}
-
 test "a tanker's details can change, but not its capacity" {
   with_server(() => {
     id = add_tanker(2000)
@@ -1476,17 +1301,6 @@ test "a tanker's details can change, but not its capacity" {
 }
 
 // ## Plans
-
-// A tanker takes just under an hour to drive this far along the equator.
-const an_hour_east = 0.2767
-
-fn dipped_site(name: Str, longitude: F64, liters: Int) -> Int {
-  id = add_site(name, longitude)
-  expect dip(id, liters, start_plus(0)).status() == 201
-  id
-}
-
-fn make_plan() -> Reply { admin().post("/plans", "\{}") }
 
 test "the only tanker goes to the hub first, and the site that it's late for is listed" {
   with_server(() => {
@@ -1584,11 +1398,6 @@ fn planned_stops(plan: Reply) -> List<(Int, Text, Int)> {
   json.decode<List<RunView>>(plan.json_at("runs")).flat_map(run => run.stops.map(stop => {
     (stop.site_id, copy "{stop.arrives_at - lag}"[11..19], Int(stop.liters))
   }))
-}
-
-// A site with no fuel to come, as it's shown in `unreached`.
-fn unreached_json(site_id: Int, dry_at: Moment, importance: Int = 1) -> Text {
-  "[\{\"site_id\":{site_id},\"importance\":{importance},\"dry_at\":\"{dry_at}\",\"arrives_at\":null}]"
 }
 
 test "a hub that expects the grid back soon gives way to a lone tower that doesn't" {
@@ -1713,30 +1522,6 @@ test "an older build's plan has no site awaiting the grid" {
 
 // ## Runs
 
-// Plans run 1, which takes 500 liters each to sites 1 and 2, at 10:30 and 10:50.
-fn plan_two_stops() {
-  for name in ["Ridge", "Ford"] { _ = dipped_site(name, an_hour_east, 100) }
-  _ = add_tanker(1000)
-  _ = make_plan()
-  expect scheduled(1) == [500, 500]
-}
-
-fn scheduled(run_id: Int) -> List<Int> {
-  run = admin().get("/runs/{run_id}")
-  List.filled_by(run.int_at("stops.size"), at => run.int_at("stops.{at}.liters"))
-}
-
-fn load(run_id: Int, liters: Int) -> Reply {
-  admin().post("/runs/{run_id}/load", json.object().put("liters", liters).finish())
-}
-
-fn pump(run_id: Int, site_id: Int, liters: Int, at: Moment? = none) -> Reply {
-  admin().post(
-    "/sites/{site_id}/deliveries",
-    json.object().put("liters", liters).put("run_id", run_id).put("at", at).finish(),
-  )
-}
-
 test "a run is never scheduled for more than it loaded, or has left" {
   with_server(() => {
     plan_two_stops()
@@ -1751,7 +1536,7 @@ test "a run is never scheduled for more than it loaded, or has left" {
     expect is_refused("update delivery set liters = 451, reported_liters = 450, mended_by = 1")
     expect is_refused("update run set loaded_liters = 599")
 
-    expect admin().post("/runs/1/finish", "").text_at("status") == "finished"
+    expect finish(1).text_at("status") == "finished"
     expect pump(1, 2, 100).text_at("code") == "wrong_status" and pump(9, 2, 100).status() == 404
   })
 }
@@ -1789,30 +1574,6 @@ test "a tanker is on one run at a time" {
 }
 
 // ## Runs that come back to a site
-
-const shuttle: Str = "09:30 14:00 14:20 19:00 19:20 00:00 00:20 04:40"
-
-// Loads run 1, which stays out all day and goes to and fro between two small tanks, at sites 1 and
-// 2.
-fn load_shuttle() {
-  for name in ["Ridge", "Ford"] {
-    id = dipped_site(name, 4.0 * an_hour_east, 100)
-    _ = admin().patch("/sites/{id}", `{"tank_liters":100}`)
-  }
-
-  _ = add_tanker(1000)
-  expect load(1, make_plan().int_at("runs.0.loaded_liters")).status() == 200
-  expect timetable(1) == shuttle
-}
-
-fn stops_of(run_id: Int) -> List<Stop> {
-  json.decode<List<Stop>>(admin().get("/runs/{run_id}").json_at("stops"))
-}
-
-fn stops_made(run_id: Int) -> List<Int> {
-  stops = stops_of(run_id)
-  List.filled_by(stops.size, at => at).filter(at => stops[at].is_done)
-}
 
 test "a driver who missed a site's first visit is on time for its second" {
   with_server(() => {
@@ -1900,29 +1661,6 @@ test "a tanker that's loaded during planning isn't booked twice" {
   })
 }
 
-// Sends a request whose calls to the database take a second each. After `delay`, `meanwhile` runs
-// at full speed, while the call that's under way is still held up.
-fn held_up<T: Owned>(
-  delay: Duration,
-  send: concurrent fn() -> Reply,
-  meanwhile: concurrent fn() -> T,
-) -> (Reply, T) {
-  set_peer("sql", :slow(1s))
-  tasks.all(send, () => {
-    wait(delay)
-    set_peer("sql", :ok)
-    meanwhile()
-  })
-}
-
-// Makes a plan, which is held up after this many calls to the database while `meanwhile` runs.
-fn held_plan<T: Owned>(calls: Int, meanwhile: concurrent fn() -> T) -> (Reply, T) {
-  held_up(1s * calls + 100ms, make_plan, meanwhile)
-}
-
-// By then a plan has begun to read, and hasn't begun to save.
-const while_reading = 4
-
 test "a slow plan doesn't replace one that knew more" {
   news = each("reading", "link", "expectation", "tanker")
   with_server(() => {
@@ -1948,14 +1686,13 @@ test "a plan is refused if a whole run was reported while it was being made" {
     plan_two_stops()
     (slow, _) = held_plan(while_reading, () => {
       _ = (load(1, 1000), pump(1, 1, 500), pump(1, 2, 500))
-      expect admin().post("/runs/1/finish", "").status() == 200
+      expect finish(1).status() == 200
     })
 
     expect slow.status() == 409 and slow.text_at("code") == "fleet_changed"
   })
 }
 
-type DatabaseCalls = Int where 0 <= it <= 22  // A plan makes about that many.
 type ActDuringPlanning = fill_ridge | fill_ford | plan | drive_a_run
 
 // Does it, and returns the id of the plan that it made or drove from, if any. `low` has the sites
@@ -1982,7 +1719,7 @@ fn ActDuringPlanning.perform(self, edit low: List<Int>) -> Int? {
         low.retain(id => id != stop.site_id)
       }
 
-      expect admin().post("/runs/{run.id}/finish", "").status() == 200
+      expect finish(run.id).status() == 200
       run.plan_id
     }
   }
@@ -2028,26 +1765,6 @@ test "wherever a plan is held up, it knows all that the plans and runs before it
 
 // ## Late runs
 
-fn wait_until(at: Moment) { wait(at - Clock.now()) }
-
-// A run's times of day, as it loads, stops and returns.
-fn timetable(run_id: Int) -> Text {
-  run = admin().get("/runs/{run_id}")
-  stops = List.filled_by(run.int_at("stops.size"), at => run.text_at("stops.{at}.arrives_at"))
-  ([run.text_at("loads_at")] + stops + [run.text_at("returns_at")])
-    .map(at => copy at[11..].trim_suffix(":00.000Z"))
-    .join(" ")
-}
-
-// Plans runs 1 and 3 to site 1, and run 2 to site 2, which is on the other side of the depot.
-fn plan_east_and_west() {
-  _ = dipped_site("East", an_hour_east, 20)
-  _ = dipped_site("West", -an_hour_east, 60)
-  _ = add_tanker(200)
-  _ = make_plan()
-  expect [1, 2, 3].map(timetable) == ["09:00 10:30 11:50", "11:50 13:20 14:40", "14:40 16:10 17:30"]
-}
-
 test "a late load or delivery puts off the tanker's later runs, which are then on time" {
   with_server(() => {
     plan_east_and_west()
@@ -2062,7 +1779,7 @@ test "a late load or delivery puts off the tanker's later runs, which are then o
     put_off: List<Text> = ["09:00 12:30 14:20", "14:20 15:50 17:10", "17:10 18:40 20:00"]
     expect [1, 2, 3].map(timetable) == put_off
 
-    _ = admin().post("/runs/1/finish", "")
+    _ = finish(1)
     wait_until(start_plus(5) + 50m)
     expect load(2, 200).status() == 200
     expect [1, 2, 3].map(timetable) == put_off
@@ -2209,69 +1926,6 @@ test "runs that an older build left overlapping are put off at startup" {
   })
 }
 
-fn runs_where(query: Str) -> List<RunView> {
-  json.decode<List<RunView>>(admin().get("/runs?{query}").json_at("items"))
-}
-
-// Delivers at the next stop of the tanker's run, or finishes that, or loads one. A driver who skips
-// takes the last stop or run in place of the next. Returns the run, if it was loaded or delivered
-// from.
-fn drive_on(tanker_id: Int, skips: Bool) -> Int? {
-  if runs_where("tanker_id={tanker_id}&status=underway") is [out] {
-    id = out.run.value.id
-    left = out.stops.filter(stop => not stop.is_done)
-    if (if skips { left.last() } else { left.first() }) is some(stop) {
-      expect pump(id, stop.site_id, stop.liters).status() == 201
-      return id
-    }
-
-    expect admin().post("/runs/{id}/finish", "").status() == 200
-    return none
-  }
-
-  planned = runs_where("tanker_id={tanker_id}&status=planned")
-  run = (try if skips { planned.last() } else { planned.first() }).run.value
-  expect load(run.id, run.loaded_liters).status() == 200
-  run.id
-}
-
-fn put_off(view: RunView, delay: Duration) -> RunView {
-  run = view.run.value
-  RunView {
-    run: format.Flat(RunRow {
-      ..run,
-      loads_at: run.loads_at + delay,
-      returns_at: run.returns_at + delay,
-    }),
-    stops: view.stops.map(stop => Stop { ..stop, arrives_at: stop.arrives_at + delay }),
-  }
-}
-
-type TankerId = Int where 1 <= it <= 2
-type Pause = Int where 0 <= it <= 6  // In hours.
-type DriveOrPlan = drive(TankerId) | skip(TankerId) | plan_again
-
-// Returns the run that was loaded or delivered from, if any.
-fn DriveOrPlan.make(self) -> Int? {
-  match self {
-    :drive(tanker_id) => drive_on(tanker_id, false)
-    :skip(tanker_id) => drive_on(tanker_id, true)
-    :plan_again => {
-      expect make_plan().status() == 201
-      none
-    }
-  }
-}
-
-// Tankers 1 and 2 each get several runs.
-fn plan_four_sites() {
-  for (name, hours_east, liters) in [("A", 1, 20), ("B", 1, 90), ("C", -1, 60), ("D", -2, 0)] {
-    _ = dipped_site(name, an_hour_east * F64(hours_east), liters)
-  }
-
-  _ = (add_tanker(200), add_tanker(400), make_plan())
-}
-
 test "however runs are driven, each follows the last, and moves no more than that takes" (
   moves: [(Pause, DriveOrPlan); 10],
 ) {
@@ -2304,13 +1958,6 @@ test "however runs are driven, each follows the last, and moves no more than tha
 }
 
 // ## Missed stops
-
-// Loads run 1, for sites 1, 2 and 3, which are that many hours from the depot.
-fn load_near_mid_and_far() {
-  for at, name in ["Near", "Mid", "Far"] { _ = dipped_site(name, an_hour_east * F64(at + 1), 100) }
-  _ = (add_tanker(3000), make_plan())
-  expect load(1, 2784).status() == 200 and timetable(1) == "09:00 10:30 11:50 13:10 16:30"
-}
 
 // Delivers 500 liters from run 1 at this time of day, or reports later that it did.
 fn pump_at(site_id: Int, time_of_day: Str) {
@@ -2410,16 +2057,6 @@ test "a missed stop leaves time to drive on from there, and puts off no run furt
 
 // ## Tankers that are out of service
 
-fn set_in_service(tanker_id: Int, is_in_service: Bool) {
-  body = json.object().put("is_in_service", is_in_service).finish()
-  expect admin().patch("/tankers/{tanker_id}", body).status() == 200
-}
-
-// That of every run, in the order of their ids.
-fn run_statuses() -> Text {
-  runs_where("").map(view => "{view.run.value.status}").join(" ")
-}
-
 test "taking a tanker out of service cancels its planned runs for good" {
   with_server(() => {
     plan_east_and_west()
@@ -2448,7 +2085,7 @@ test "a run that's underway goes on when its tanker is taken out of service" {
     set_in_service(1, false)
     expect run_statuses() == "underway canceled canceled"
     expect pump(1, 1, 200).status() == 201
-    expect admin().post("/runs/1/finish", "").status() == 200
+    expect finish(1).status() == 200
   })
 }
 
@@ -2570,76 +2207,6 @@ test "runs that an older build left with a tanker that's out of service are canc
 
 // ## Planning in the middle of an outage
 
-// The stops that NOTES.md says a plan counts on, and when the tanker is back. It's none if the run
-// is too far behind.
-fn still_to_come(out: RunView, now: Moment) -> (List<Stop>, Moment)? {
-  var ahead = List<Stop>()
-  for stop in out.stops {
-    if stop.is_done { ahead.clear() } else if stop.liters > 0 { ahead.push(stop) }
-  }
-
-  behind = max(now - (ahead.first()?.arrives_at else out.run.value.returns_at), 0s)
-  if behind > 1h { return none }
-  (
-    ahead.map(stop => Stop { ..stop, arrives_at: stop.arrives_at + behind }),
-    out.run.value.returns_at + behind,
-  )
-}
-
-// When a site that burns a liter in six minutes first runs dry, with these stops to come.
-fn runs_dry_at(site_id: Int, stops: [Stop]) -> Moment {
-  shown = site(site_id)
-  var dry_at = json.decode<Moment>(shown.json_at("earliest_dry_at"))
-  for stop in stops.filter(each => each.site_id == site_id).sorted_by(each => each.arrives_at) {
-    if stop.arrives_at > dry_at { break }
-    dry_at = min(dry_at + 6m * stop.liters, stop.arrives_at + 6m * shown.int_at("tank_liters"))
-  }
-
-  dry_at
-}
-
-// `retimed` has the runs that are underway, if they can't keep the times that they show.
-fn plan_and_check(site_ids: [Int], is_in_service: [Bool], retimed: List<RunView>? = none) {
-  underway = retimed else runs_where("status=underway")
-  plan = make_plan()
-  now = json.decode<Moment>(plan.json_at("made_at"))
-  planned = json.decode<List<RunView>>(plan.json_at("runs"))
-  var stops = planned.flat_map(run => run.stops)
-  for at, is_usable in is_in_service {
-    var free_at: Moment? = if is_usable { now } else { none }
-    if is_usable and underway.filter(out => out.run.value.tanker_id == at + 1) is [out] {
-      free_at = still_to_come(out, now)?.1
-      stops.append(still_to_come(out, now)?.0 else [])
-    }
-
-    for run in planned.filter(each => each.run.value.tanker_id == at + 1) {
-      expect free_at is some(ready_at) and ready_at <= run.run.value.loads_at
-    }
-  }
-
-  off_grid = site_ids.filter(id => not is_on_grid(id))
-  expect planned.all(run => run.stops.all(stop => off_grid.has(stop.site_id)))
-  short =
-    off_grid.map(id => (id, runs_dry_at(id, stops))).filter(((_, dry_at)) => dry_at < now + 24h)
-  awaiting = short.filter(((id, dry_at)) => {
-    back_at = json.decode<Moment?>(site(id).json_at("expected_back_at")) else return false
-    back_at > now and dry_at >= back_at + 6h
-  })
-
-  expect dry_sites(plan, "awaiting_grid") == awaiting
-  expect dry_sites(plan, "unreached") == short.filter(each => not awaiting.has(each))
-}
-
-// Each site in one of a plan's lists, with its `dry_at`, by id.
-fn dry_sites(plan: Reply, list: Str) -> List<(Int, Moment)> {
-  List
-    .filled_by(plan.int_at("{list}.size"), at => {
-      (plan.int_at("{list}.{at}.site_id"), json.decode<Moment>(plan.json_at("{list}.{at}.dry_at")))
-    })
-    .sorted_by(((id, _)) => id)
-}
-
-type HalfHours = Int where 0 <= it <= 5
 type DriveOrChangeService = drive(TankerId) | skip(TankerId) | change_service(TankerId)
 
 test "a new plan lists just the sites that run dry, whatever is on the road" (
@@ -2699,8 +2266,6 @@ test "as the grid comes and goes, each site that may run dry is in just the righ
   })
 }
 
-type SiteIndex = Int where 0 <= it <= 3  // One of a scene's four sites.
-
 test "wherever a driver delivers, the run has time to drive on from there" (
   visits: [(HalfHours, SiteIndex); 5],
 ) {
@@ -2752,11 +2317,6 @@ fn move_depot(id: Int, longitude: F64) {
 }
 
 fn set_speed(id: Int, speed: Int) { patch_number("/tankers/{id}", "speed_kmh", F64(speed)) }
-
-// A time in a reply, to the nearest minute from the scene's start.
-fn time_at(reply: Reply, path: Str) -> Duration {
-  1m * ((json.decode<Moment>(reply.json_at(path)) + 30s - start_plus(0)).seconds() / 60)
-}
 
 // The only site that the plan lists, with its `dry_at` and `arrives_at`.
 fn only_unreached(plan: Reply) -> (Int, Duration, Duration) {
@@ -2952,9 +2512,7 @@ fn Journey.apply(edit self, step: JourneyStep) {
   match step {
     :deliver_at(index) => if out is [run] { @deliver_at(run, index + 1) }
     :next_run => {
-      if out is [run] {
-        expect admin().post("/runs/{run.run.value.id}/finish", "").status() == 200
-      }
+      if out is [run] { expect finish(run.run.value.id).status() == 200 }
 
       @load_next()
     }
@@ -3001,20 +2559,12 @@ fn delivery_json(at: Moment, liters: Int, reported: (Int, Int), mended_by: Int? 
     + "\"reported_liters\":{reported_liters},\"mended_by\":{json.encode(mended_by)}}"
 }
 
-fn deliveries_of(site_id: Int) -> Text {
-  admin().get("/sites/{site_id}/deliveries").json_at("items")
-}
-
 test "a delivery shows the figure that was reported, and that nobody has mended it" {
   with_server(() => {
     id = add_site("Ridge")
     shown = delivery_json(start_plus(0), 900, reported: (900, 1))
     expect deliver(id, 900, start_plus(0)).body == shown and deliveries_of(id) == "[{shown}]"
   })
-}
-
-fn mend(site_id: Int, id: Int, liters: Int, client: TestClient = admin()) -> Reply {
-  client.patch("/sites/{site_id}/deliveries/{id}", json.object().put("liters", liters).finish())
 }
 
 // Site 1 read 50 an hour ago, and account 2 has just typed 900 for 90. Returns that driver.
@@ -3126,7 +2676,7 @@ test "a mend gives the next stop back its liters, and leaves a finished run as i
     wait_until(start_plus(3))
     expect pump(1, 2, 450).status() == 201
 
-    finished = admin().post("/runs/1/finish", "")
+    finished = finish(1)
     (least, most) = liters_left(2)
     expect mend(2, 2, 405).status() == 200 and liters_left(2) == (least - 45, most - 45)
     expect finished.text_at("status") == "finished" and admin().get("/runs/1").body == finished.body
@@ -3196,7 +2746,7 @@ test "a driver carries on from a larger figure, which can't be more than the run
     _ = (load(1, 800), pump(1, 1, 70))
     expect mend(1, 1, 700).status() == 200 and scheduled(1) == [400, 100]
     expect pump(1, 2, 101).text_at("code") == "not_aboard" and pump(1, 2, 60).status() == 201
-    if each(true, false) { expect admin().post("/runs/1/finish", "").status() == 200 }
+    if each(true, false) { expect finish(1).status() == 200 }
 
     before = (deliveries_of(1), dry_times(1), runs_where(""))
     refused = mend(1, 1, 741)
@@ -3210,7 +2760,7 @@ test "the stops that a finished run gave up don't limit a mend, and stay as they
   with_server(() => {
     plan_two_stops()
     _ = (load(1, 1000), pump(1, 1, 90))
-    finished = admin().post("/runs/1/finish", "").body
+    finished = finish(1).body
     expect mend(1, 1, 900).status() == 200 and admin().get("/runs/1").body == finished
 
     expect is_refused("update delivery set liters = 1001")
