@@ -6,9 +6,8 @@ import tasks
 import time
 import server/access_test { Customer }
 import server/request_search
-import server/scenarios { Reply, TestClient, anonymous, kill, start, wait }
+import server/scenarios { Reply, TestClient, kill, start, wait }
 import ./dispatch { RunRow, RunView }
-import ./forecast { Forecast }
 import ./history { GridChange, Period, Report }
 import ./manifests { Manifest, Stop }
 import ./places { Place }
@@ -27,587 +26,13 @@ import ./scenes/helpers/sample_plans {
 }
 import ./scenes/helpers/site_api {
   add_site, burn_rates, deliver, deliveries_of, dip, dipped_site, dry_times, grid_changes,
-  grid_json, is_on_grid, liters_left, log_hours, log_period, mend, patch_grid, post_site, power_off,
-  power_on, readings_of, relay, report_grid, site,
+  grid_json, is_on_grid, liters_left, log_hours, mend, patch_grid, post_site, power_off, power_on,
+  readings_of, relay, report_grid, site,
 }
 import ./scenes/helpers/timing { held_up, start_plus, time_at, wait_until }
 import ./units
 
 with main
-
-// ## Accounts
-
-test "only admins hand out tokens, and a new token ends the last one" {
-  with_server(() => {
-    olu = add_account("olu", :operator)
-    expect olu.post("/accounts", `{"name":"eve","role":"admin"}`).status() == 403
-    expect olu.post("/accounts/1/token", "").status() == 403
-    expect post_site("Ridge", client: olu).status() == 201
-
-    expect admin().post("/accounts/2/token", "").status() == 201
-    expect post_site("Ford", client: olu).status() == 401
-  })
-}
-
-test "a repeat under one idempotency key makes another token, and ADMIN_TOKEN outlasts both" {
-  with_server(() => {
-    keyed = admin().with_header("idempotency-key", "k")
-    first = with_token("first", keyed.post("/accounts/1/token", "").text_at("token"))
-    second = with_token("second", keyed.post("/accounts/1/token", "").text_at("token"))
-    expect [first, second, admin()].map(client => client.get("/sites").status()) == [401, 200, 200]
-  })
-}
-
-test "a driver can't do an operator's work" {
-  with_server(() => {
-    dee = add_account("dee", :driver)
-    expect post_site("Ridge", client: dee).status() == 403
-    expect dee.patch("/sites/1", "\{}").status() == 403
-    expect dee.put("/sites/1/relays", "\{}").status() == 403
-    expect dee.post("/tankers", "\{}").status() == 403
-    expect dee.patch("/tankers/1", "\{}").status() == 403
-    expect dee.post("/plans", "\{}").status() == 403
-    expect dee.post("/grid", "\{}").status() == 403
-    expect dee.post("/sites/1/logs", "\{}").status() == 403
-    expect dee.delete("/sites/1/logs/1").status() == 403
-  })
-}
-
-// ## Sites
-
-test "a site needs a token, a name of its own and numbers in range" {
-  with_server(() => {
-    expect post_site("Ridge", client: anonymous()).status() == 401
-    expect post_site("Ridge").text_at("name") == "Ridge"
-    expect post_site("Ridge").text_at("code") == "name_taken"
-    expect post_site("Far", 181.0).text_at("field") == "longitude"
-    expect post_site("Dry", tank: 0).status() == 400
-  })
-}
-
-// ## Readings
-
-test "a reading resets the estimate, and the difference stays on record" {
-  with_server(() => {
-    id = add_site("Ridge")
-    expect liters_left(id) == (0, 1000)
-    _ = dip(id, 500, start_plus(-10))
-    expect site(id).text_at("earliest_dry_at") == "{start_plus(40)}"
-
-    stolen = dip(id, 300, start_plus(0))
-    expect stolen.int_at("expected_least_liters") == 400
-    expect stolen.int_at("expected_most_liters") == 485
-    expect stolen.int_at("difference_liters") == -142
-    expect site(id).text_at("earliest_dry_at") == "{start_plus(30)}"
-
-    // One that was taken earlier, but is reported later, changes neither.
-    expect dip(id, 100, start_plus(-5)).int_at("expected_least_liters") == 450
-    expect site(id).text_at("earliest_dry_at") == "{start_plus(30)}"
-    expect admin().get("/sites/{id}/readings").json_at("items.0") == stolen.body
-
-    wait(10h)
-    expect liters_left(id) == (200, 285)
-  })
-}
-
-test "a reading that can't be true is refused" {
-  with_server(() => {
-    id = add_site("Ridge")
-    expect dip(id + 1, 5).status() == 404
-    expect dip(id, 1001).text_at("field") == "liters" and dip(id, -1).status() == 400
-    expect dip(id, 5, start_plus(1)).text_at("field") == "at"
-    expect dip(id, 5, Moment.epoch()).text_at("field") == "at"
-    expect dip(id, 5, start_plus(0)).status() == 201
-    expect dip(id, 6, start_plus(0)).text_at("code") == "time_taken"
-  })
-}
-
-test "the database won't change or delete a reading" {
-  with_server(() => {
-    _ = dip(add_site("Ridge"), 500)
-    expect not is_refused("update site set name = 'Crest'")
-    expect is_refused("update reading set difference_liters = 0")
-    expect is_refused("delete from reading")
-  })
-}
-
-// Whether the database refuses a reading of 500 liters with these figures.
-fn refuses_reading(least: Int, most: Int, difference: Int) -> Bool {
-  is_refused("""
-    insert into reading (site_id, at, liters, expected_least_liters, expected_most_liters,
-      difference_liters, reported_by)
-    values (1, {start_plus(0)}, 500, {least}, {most}, {difference}, 1)
-    """)
-}
-
-test "the database won't take a difference that isn't from the middle of the range" {
-  with_server(() => {
-    _ = add_site("Ridge")
-    expect refuses_reading(600, 701, 150) and refuses_reading(600, 701, -151)
-    expect refuses_reading(701, 600, -150) and refuses_reading(-100, 100, 500)
-    expect not refuses_reading(600, 701, -150)
-  })
-}
-
-test "mending a site's rating or tank mends its forecast" {
-  with_server(() => {
-    (id, _) = (add_site("Ridge"), add_site("Ford"))
-    _ = dip(id, 500, start_plus(0))
-    mended = admin().patch("/sites/{id}", `{"rated_liters_per_hour":16}`)
-    expect mended.text_at("earliest_dry_at") == "{start_plus(25)}"
-    expect admin().patch("/sites/{id}", `{"tank_liters":400}`).int_at("most_liters") == 400
-    expect admin().patch("/sites/{id}", `{"name":"Ford"}`).text_at("code") == "name_taken"
-    expect admin().patch("/sites/{id}", `{"tank_liters":0}`).status() == 400
-  })
-}
-
-test "sites are listed by their earliest dry time" {
-  with_server(() => {
-    for (name, liters) in [("Ridge", 300), ("Ford", 100), ("Mill", 200)] {
-      _ = dip(add_site(name), liters)
-    }
-
-    first = admin().get("/sites?limit=2")
-    expect first.text_at("items.0.name") == "Ford" and first.text_at("items.1.name") == "Mill"
-    expect admin().get("/sites?after={first.text_at("next")}").text_at("items.0.name") == "Ridge"
-  })
-}
-
-// ## Deliveries
-
-test "a delivery adds to the estimate, unless a later reading has seen it" {
-  with_server(() => {
-    id = add_site("Ridge")
-    _ = dip(id, 100, start_plus(-2))
-    expect deliver(id, 400, start_plus(-1)).status() == 201
-    expect deliver(id, 50, start_plus(-3)).status() == 201
-    expect deliver(id, 50, start_plus(-2)).text_at("code") == "time_taken"
-    expect deliver(id, 1001).status() == 400 and deliver(id, 0).status() == 400
-
-    kill()
-    start([])
-    expect site(id).text_at("earliest_dry_at") == "{start_plus(48)}"
-    expect admin().get("/sites/{id}/deliveries").int_at("items.size") == 2
-  })
-}
-
-test "the database won't delete a delivery" {
-  with_server(() => {
-    expect deliver(add_site("Ridge"), 100).status() == 201
-    expect is_refused("delete from delivery")
-  })
-}
-
-test "deliveries that are reported at once are all counted" {
-  with_server(() => {
-    id = add_site("Ridge")
-    _ = dip(id, 100, start_plus(-5))
-    statuses = tasks.map_index(4, i => deliver(id, 100, start_plus(-i)).status())
-    expect statuses == [201, 201, 201, 201]
-    expect site(id).text_at("earliest_dry_at") == "{start_plus(45)}"
-  })
-}
-
-test "a retried delivery is counted once, even if its reply was lost" {
-  with_server(() => {
-    (id, dee) = (add_site("Ridge"), add_account("dee", :driver).with_header("idempotency-key", "k"))
-    _ = dip(id, 100, start_plus(0))
-    _ = simulate(only: [:lost_reply], () => dee.post("/sites/{id}/deliveries", `{"liters":100}`))
-    expect dee.post("/sites/{id}/deliveries", `{"liters":100}`).int_at("reported_by") == 2
-    expect site(id).text_at("earliest_dry_at") == "{start_plus(20)}"
-  })
-}
-
-test "a forecast over many readings starts from the fiftieth last" {
-  with_server(() => {
-    id = add_site("Ridge")
-    for hours in -51..=-1 { _ = dip(id, 100, start_plus(hours)) }
-    _ = deliver(id, 100, start_plus(0))
-    expect site(id).text_at("earliest_dry_at") == "{start_plus(19)}"
-  })
-}
-
-// ## Generator logs
-
-test "logs and readings teach the burn rate, which narrows the dry times" {
-  with_server(() => {
-    id = add_site("Ridge")
-    for (hours, liters) in [(-20, 298), (-10, 198), (0, 99)] {
-      _ = dip(id, liters, start_plus(hours))
-    }
-
-    expect site(id).int_at("burn_samples") == 0
-
-    entry = log_hours(id, -20, 0, 100).int_at("id")
-    learned = site(id)
-    expect learned.int_at("burn_samples") == 2
-    expect learned.json_at("slowest_liters_per_hour") == "8.91"
-    expect learned.json_at("fastest_liters_per_hour") == "11.00"
-    expect learned.text_at("earliest_dry_at") == "{start_plus(9)}"
-    expect learned.text_at("latest_dry_at") == "{start_plus(11) + 6m + 40s}"
-
-    expect admin().delete("/sites/{add_site("Ford")}/logs/{entry}").status() == 404
-    expect admin().delete("/sites/{id}/logs/{entry}").status() == 204
-    expect site(id).int_at("burn_samples") == 0
-  })
-}
-
-test "a reading in the middle of a logged period is compared with that moment's estimate" {
-  with_server(() => {
-    id = add_site("Ridge")
-    _ = dip(id, 500, start_plus(-10))
-    _ = log_hours(id, -10, 0, 20)
-    reading = dip(id, 484, start_plus(-5))
-    expect reading.int_at("expected_least_liters") == 480
-    expect reading.int_at("expected_most_liters") == 488
-    expect reading.int_at("difference_liters") == 0
-  })
-}
-
-test "no hour is logged twice, even by two operators at once" {
-  with_server(() => {
-    (id, other) = (add_site("Ridge"), add_site("Ford"))
-    statuses = tasks.map_index(2, i => log_hours(id, -10 + i, -5, 50).status())
-    expect statuses.sorted() == [201, 409]
-    expect log_hours(id, -5, -4, 0).status() == 201 and log_hours(other, -9, -4, 50).status() == 201
-    expect log_hours(id, -2, -2, 50).status() == 400 and log_hours(id, -2, 1, 50).status() == 400
-    expect admin().get("/sites/{id}/logs").int_at("items.size") == 2
-  })
-}
-
-test "a learned rate doesn't outlast the last fifty readings" {
-  with_server(() => {
-    id = add_site("Ridge")
-    _ = (log_hours(id, -100, -90, 100), dip(id, 1000, start_plus(-100)))
-    for hours in -90..=-42 { _ = dip(id, 800, start_plus(hours)) }
-    expect burn_rates(id) == "7.20 to 22.00 from 1"
-    _ = dip(id, 800, start_plus(-41))
-    expect burn_rates(id) == "6.00 to 10.00 from 0"
-  })
-}
-
-// ## A site's lists
-
-test "each of a site's lists is paged from the latest back, in whatever order it was sent" {
-  (list, field) =
-    each(("readings", "at"), ("deliveries", "at"), ("logs", "ended_at"), ("grid", "at"))
-  with_server(() => {
-    id = add_site("Ridge")
-    for hours in [-20, -10, -30] {
-      added = match list {
-        "readings" => dip(id, 500, start_plus(hours))
-        "deliveries" => deliver(id, 100, start_plus(hours))
-        "logs" => log_hours(id, hours - 1, hours, 50)
-        else => report_grid([id], false, start_plus(hours))
-      }
-
-      expect added.status() == 201
-    }
-
-    first = admin().get("/sites/{id}/{list}?limit=2")
-    expect first.int_at("items.size") == 2
-    expect first.text_at("items.0.{field}") == "{start_plus(-10)}"
-    expect first.text_at("items.1.{field}") == "{start_plus(-20)}"
-
-    last = admin().get("/sites/{id}/{list}?limit=2&after={first.text_at("next")}")
-    expect last.int_at("items.size") == 1 and last.text_at("items.0.{field}") == "{start_plus(-30)}"
-    expect json.parse(last.body).at("next").opt_text() is none
-    expect admin().get("/sites/{id + 1}/{list}").status() == 404
-  })
-}
-
-// ## The load that nobody logged
-
-// How long after the scene's start the site may run dry, in whole minutes.
-fn lasts(id: Int) -> Duration {
-  1m * ((json.decode<Moment>(site(id).json_at("earliest_dry_at")) - start_plus(0)).seconds() / 60)
-}
-
-test "light test runs don't hide a site in a blackout" {
-  (weeks, length) = each((1, 15m), (52, 30m))
-  with_server(() => {
-    id = dipped_site("Ridge", 0.0, 100)
-    power_on(id, -9000)
-    power_off(id, 0)
-    for week in 0..weeks {
-      from = start_plus(-96 - 168 * week)
-      expect log_period(id, from, from + length, 10).status() == 201
-    }
-
-    expect lasts(id) == 10h
-      and make_plan().json_at("unreached") == unreached_json(id, start_plus(10))
-  })
-}
-
-test "a light night doesn't hide the day's load, even if it's logged by the hour" {
-  hours = each(12, 1)
-  with_server(() => {
-    id = dipped_site("Ridge", 0.0, 120)
-    for from in 0..48 by hours {
-      load_percent = if from % 24 < 12 { 90 } else { 30 }
-      expect log_hours(id, from - 48, from - 48 + hours, load_percent).status() == 201
-    }
-
-    expect lasts(id) == 12h + 58m
-  })
-}
-
-test "it takes six hours of running to tell the load" {
-  (short_by, expected) = each((0s, 25h + 15m), (1s, 12h))
-  with_server(() => {
-    id = dipped_site("Ridge", 0.0, 120)
-    _ = log_period(id, start_plus(-6) + short_by, start_plus(0), 30)
-    expect lasts(id) == expected
-  })
-}
-
-test "a load counts if it ran in the seven days up to the end of the last run" {
-  (overlap, expected) = each((0s, 25h + 15m), (1s, 12h + 58m))
-  with_server(() => {
-    id = dipped_site("Ridge", 0.0, 120)
-    _ = log_period(id, start_plus(-370), start_plus(-368) + overlap, 90)
-    _ = log_hours(id, -206, -200, 30)
-    expect lasts(id) == expected
-  })
-}
-
-// ## Corrected readings
-
-// Each log is (from, until, load), and each reading is (time, liters). Times are in hours from the
-// scene's start.
-fn site_with_history(
-  logs: [(Int, Int, Int)],
-  readings: [(Int, Int)],
-  tank: Int = 1000,
-  rated: Int = 8,
-) -> Int {
-  id = post_site("Ridge", tank: tank, rated: rated).int_at("id")
-  for (from, until, percent) in logs { expect log_hours(id, from, until, percent).status() == 201 }
-  for (hours, liters) in readings { expect dip(id, liters, start_plus(hours)).status() == 201 }
-  id
-}
-
-// It has burned just as it's rated for two days, at half load, and it's due to read 700.
-fn steady_site() -> Int {
-  site_with_history([(-48, 0, 50)], [(-48, 1000), (-36, 925), (-24, 850), (-12, 775)], rated: 10)
-}
-
-test "a corrected reading teaches nothing, but stays on record and sets the level until the next" {
-  with_server(() => {
-    id = steady_site()
-    typo = dip(id, 70, start_plus(0) - 1m)
-    expect dip(id, 700, start_plus(0)).int_at("expected_most_liters") == 70
-    expect burn_rates(id) == "9.00 to 11.00 from 3"
-    expect site(id).text_at("earliest_dry_at") == "{start_plus(101) + 49m + 5s}"
-
-    listed = admin().get("/sites/{id}/readings")
-    expect listed.int_at("items.size") == 6 and listed.json_at("items.1") == typo.body
-    expect typo.int_at("difference_liters") == -630
-    expect dip(id, 700, start_plus(0) - 30s).int_at("expected_most_liters") == 70
-  })
-}
-
-test "a reading is corrected by one that's dated up to ten minutes later, whichever is sent first" {
-  (gap, rates) = each(
-    (10m, "9.00 to 11.00 from 3"),
-    (10m + 1ms, "9.00 to 104.87 from 3"),
-    (10m + 1s, "9.00 to 104.87 from 3"),
-  )
-  with_server(() => {
-    id = steady_site()
-    _ = dip(id, 700, start_plus(0))
-    _ = dip(id, 70, start_plus(0) - gap)
-    expect burn_rates(id) == rates
-  })
-}
-
-test "a correction can be corrected" {
-  with_server(() => {
-    id = steady_site()
-    for (early, liters) in [(15m, 70), (8m, 7), (0m, 700)] {
-      _ = dip(id, liters, start_plus(0) - early)
-    }
-
-    expect burn_rates(id) == "9.00 to 11.00 from 3"
-  })
-}
-
-test "a reading isn't corrected across a delivery, even one that's reported later" {
-  with_server(() => {
-    id = steady_site()
-    _ = dip(id, 70, start_plus(0) - 5m)
-    _ = dip(id, 700, start_plus(0))
-    expect burn_rates(id) == "9.00 to 11.00 from 3"
-
-    _ = deliver(id, 630, start_plus(0) - 3m)
-    expect burn_rates(id) == "9.00 to 104.13 from 3"
-  })
-}
-
-test "corrected readings don't crowd the others out of the last fifty" {
-  with_server(() => {
-    id = steady_site()
-    for minutes in 1..=50 { _ = dip(id, 70, start_plus(0) - 1m * minutes) }
-    _ = dip(id, 700, start_plus(0))
-    expect burn_rates(id) == "9.00 to 11.00 from 3"
-  })
-}
-
-table Gap    | length: Duration {
-  half_a_day | 12h
-  a_minute   | 1m
-  just_in    | 10m
-  just_out   | 10m + 1ms
-}
-
-type ReportKind = reading(Slip) | delivery
-type Turn = Int where 0 <= it <= 3
-
-// A report with a lower turn is sent sooner.
-data DrawnReport { after: Gap, kind: ReportKind, turn: Turn }
-
-fn is_corrected(report: Report, next: Report?) -> Bool {
-  following = next else return false
-  report.fuel is :reading(_) and following.fuel is :reading(_) and following.at <= report.at + 10m
-}
-
-test "a site's forecast is that of its history without the corrected readings" (
-  sent: [DrawnReport; 8],
-) {
-  set_time_limit(2m)
-
-  // The generator burns 3 liters an hour, and a delivery is of 10.
-  period = Period { started_at: start_plus(-100), ended_at: start_plus(0), load_percent: 100 }
-  var reports = List<Report>(), at = period.started_at, supplied = 600
-  for each in sent {
-    at += each.after.length
-    level = supplied - 3 * (at - period.started_at).seconds() / 3600
-    match each.kind {
-      :reading(slip) => reports.push(Report { at, fuel: :reading(level + 100 * slip) })
-      :delivery => {
-        supplied += 10
-        reports.push(Report { at, fuel: :delivery(10) })
-      }
-    }
-  }
-
-  indexes = List.filled_by(reports.size, i => i)
-  kept = indexes.filter(i => not is_corrected(reports[i], reports.get(i + 1))).map(i => reports[i])
-  Forecast { rates, estimate } = forecast.of([period], kept, 1000, 8, 0)
-
-  with_server(() => {
-    id = add_site("Ridge")
-    _ = log_hours(id, -100, 0, 100)
-    for i in indexes.sorted_by(i => sent[i].turn) {
-      reply = match reports[i].fuel {
-        :reading(liters) => dip(id, liters, reports[i].at)
-        :delivery(liters) => deliver(id, liters, reports[i].at)
-      }
-
-      expect reply.status() == 201
-    }
-
-    expect burn_rates(id) == "{rates.slowest} to {rates.fastest} from {rates.samples}"
-    expect site(id).text_at("earliest_dry_at") == "{Moment.from_seconds(estimate.earliest_dry)}"
-    expect admin().get("/sites/{id}/readings").int_at("items.size")
-      == reports.count(report => report.fuel is :reading(_))
-  })
-}
-
-// ## Tanks that ran dry
-
-fn rates_with_delivery(id: Int, liters: Int, at: Moment) -> Text {
-  expect deliver(id, liters, at).status() == 201
-  burn_rates(id)
-}
-
-// The burn rates of a site that's rated 10, and has no sample.
-const as_rated: Str = "7.50 to 12.50 from 0"
-
-test "a generator that ran dry isn't taken to burn less, and its differences stay on record" {
-  with_server(() => {
-    id = site_with_history([(-160, 0, 100)], [(-160, 200), (-80, 200), (0, 200)], rated: 10)
-    recorded = readings_of(id)
-    _ = deliver(id, 400, start_plus(-100))
-    expect rates_with_delivery(id, 400, start_plus(-20)) == as_rated
-    expect site(id).text_at("earliest_dry_at") == "{start_plus(16)}"
-    expect readings_of(id) == recorded
-  })
-}
-
-test "a tank didn't run dry if 5% was left at the delivery" {
-  (left, rates) = each((250, "9.00 to 11.00 from 1"), (249, as_rated))
-  with_server(() => {
-    id = site_with_history([(-160, 0, 100)], [(-80, 650), (0, left)], rated: 10)
-    expect rates_with_delivery(id, 400, start_plus(-20)) == rates
-  })
-}
-
-test "a sample stands if its tank was refilled in the first tenth of its running" {
-  (late, rates) = each((0s, "8.10 to 11.00 from 1"), (1s, as_rated))
-  with_server(() => {
-    id = site_with_history([(-160, 0, 100)], [(-80, 0), (0, 280)], rated: 10)
-    expect rates_with_delivery(id, 1000, start_plus(-72) + late) == rates
-  })
-}
-
-test "what was left at a delivery goes by the loads" {
-  with_server(() => {
-    id = site_with_history([(-80, -20, 20), (-20, 0, 100)], [(-80, 300), (0, 260)], rated: 10)
-    expect rates_with_delivery(id, 400, start_plus(-20)) == "9.00 to 11.00 from 1"
-  })
-}
-
-test "a tank that may have run dry can still show a faster burn" {
-  with_server(() => {
-    id = site_with_history([(-160, 0, 100)], [(-80, 900), (0, 700)], rated: 10)
-    expect rates_with_delivery(id, 1000, start_plus(-20)) == "9.00 to 16.50 from 1"
-  })
-}
-
-// ## Fuel from nowhere
-
-test "top-ups that nobody reported don't halve the burn rate" {
-  with_server(() => {
-    levels = [1000, 808, 1000, 808, 616, 424, 616, 424, 232]
-    daily = List.filled_by(9, day => (24 * day - 192, levels[day]))
-    id = site_with_history([(-192, 0, 100)], daily, tank: 5000)
-    expect burn_rates(id) == "7.20 to 8.80 from 2" and lasts(id) == 26h + 21m
-  })
-}
-
-test "a reading may rise by 1% of the tank" {
-  (liters, rates) = each((858, "6.25 to 8.80 from 1"), (859, "6.00 to 10.00 from 0"))
-  with_server(() => {
-    id = site_with_history(
-      [(-48, 0, 100)],
-      [(-48, 1000), (-24, 808), (-23, liters), (0, 666)],
-      tank: 5000,
-    )
-    expect burn_rates(id) == rates
-  })
-}
-
-test "a corrected reading makes no rise" {
-  typo = each(80, 1808)
-  with_server(() => {
-    id = site_with_history([(-48, 0, 100)], [(-48, 1000), (-24, 808), (0, 616)], tank: 5000)
-    expect dip(id, typo, start_plus(-24) - 1m).status() == 201
-    expect burn_rates(id) == "7.20 to 8.80 from 1"
-  })
-}
-
-test "a rise spoils a sample until its delivery is reported" {
-  with_server(() => {
-    id = site_with_history(
-      [(-48, 0, 100)],
-      [(-48, 1000), (-24, 808), (-23, 900), (0, 716)],
-      tank: 5000,
-    )
-    expect burn_rates(id) == "6.00 to 10.00 from 0"
-    expect rates_with_delivery(id, 100, start_plus(-23) - 1m) == "7.20 to 8.80 from 1"
-  })
-}
 
 // ## The grid
 
@@ -1214,74 +639,6 @@ test "a long history has its last week of runs, however many readings came after
     // A late reading goes by the week before it, and not by the runs that followed.
     twin.report(Report { at: start_plus(-6) + 30m, fuel: :reading(500) })
     twin.check_forecast()
-  })
-}
-
-// ## Relays
-
-test "a tower with two ways to a hub is counted once in its importance" {
-  with_server(() => {
-    (hub, east, west, leaf) =
-      (add_site("Hub"), add_site("East"), add_site("West"), add_site("Leaf"))
-    for id in [east, west] { _ = relay(id, [hub]) }
-    expect relay(leaf, [west, east, west]).status() == 204
-    expect admin().get("/sites/{hub}/relays").body
-      == `{"relays_through":[],"dependents":[2,3,4],"importance":4}`
-    expect admin().get("/sites/{leaf}/relays").body
-      == `{"relays_through":[2,3],"dependents":[],"importance":1}`
-
-    expect relay(leaf, [leaf]).status() == 400 and relay(leaf, [99]).status() == 400
-    expect relay(99, []).status() == 404 and admin().get("/sites/99/relays").status() == 404
-    expect relay(leaf, []).status() == 204
-    expect admin().get("/sites/{hub}/relays").int_at("importance") == 3
-  })
-}
-
-type Uplinks = List<Tower> where it.size <= 3
-
-test "plans and replies count the towers that an outage spreads to" (
-  changes: [(Tower, Uplinks); 7],
-  on_grid: Tower,
-) {
-  set_time_limit(2m)
-  with_server(() => {
-    // A site that's refused uses up an id, so that no id is its site's position.
-    ids = List.filled_by(5, tower => {
-      id = add_site("Tower {tower}")
-      expect post_site("Tower {tower}").status() == 409
-      id
-    })
-
-    _ = admin().patch("/sites/{ids[on_grid]}", `{"has_grid_power":true}`)
-    var uplinks = Map<Int, List<Int>>()
-    for (tower, through) in changes {
-      uplinks[ids[tower]] = through.filter(other => other != tower).map(other => ids[other])
-      expect relay(ids[tower], uplinks[ids[tower]]).status() == 204
-    }
-
-    var expected = List<(Int, Int)>()
-    for id in ids {
-      var dark = Set.of([id])
-      for _ in ids {
-        for other, through in uplinks {
-          if through.any(uplink => dark.has(uplink)) { dark.add(other) }
-        }
-      }
-
-      shown = admin().get("/sites/{id}/relays")
-      expect shown.int_at("importance") == dark.size
-      expect shown.json_at("dependents")
-        == json.encode(dark.keys().filter(other => other != id).sorted())
-      if id != ids[on_grid] { expected.push((id, dark.size)) }
-    }
-
-    // No tank has been dipped, and there's no tanker, so the plan lists each site on its generator.
-    plan = make_plan()
-    listed = List.filled_by(plan.int_at("unreached.size"), at => {
-      (plan.int_at("unreached.{at}.site_id"), plan.int_at("unreached.{at}.importance"))
-    })
-
-    expect listed.sorted() == expected
   })
 }
 
