@@ -18,7 +18,7 @@ with Keys, KeyChecks =
 pub fn with_server(scene: fn()) { test_db.run(main, database.Migrations.steps, scene) }
 
 // A migration that an older build didn't have, and its position among src/database.stet's steps.
-table Migration           | position: Size {
+pub table Migration       | position: Size {
   new_run_follows_in_turn | 16
   new_run_is_in_service   | 21
   create_grid_change      | 25

@@ -6,15 +6,13 @@ import tasks
 import time
 import server/access_test { Customer }
 import server/request_search
-import server/scenarios { Reply, TestClient, kill, start, wait }
+import server/scenarios { Reply, TestClient, wait }
 import ./dispatch { RunRow, RunView }
-import ./history { GridChange, Period, Report }
 import ./manifests { Manifest, Stop }
 import ./places { Place }
-import ./plain_fuel
 import ./scenes/helpers/drawn {
-  DatabaseCalls, DriveOrPlan, EntryIndex, GridNews, HalfHours, Pause, SiteIndex, Slip, TankerId,
-  Tenths, Tower, drive_on,
+  DatabaseCalls, DriveOrPlan, EntryIndex, GridNews, HalfHours, Pause, SiteIndex, TankerId, Tenths,
+  Tower, drive_on,
 }
 import ./scenes/helpers/fleet_api {
   add_tanker, an_hour_east, finish, held_plan, load, make_plan, pump, run_statuses, runs_where,
@@ -25,622 +23,13 @@ import ./scenes/helpers/sample_plans {
   load_near_mid_and_far, load_shuttle, plan_east_and_west, plan_four_sites, plan_two_stops, shuttle,
 }
 import ./scenes/helpers/site_api {
-  add_site, burn_rates, deliver, deliveries_of, dip, dipped_site, dry_times, grid_changes,
-  grid_json, is_on_grid, liters_left, log_hours, mend, patch_grid, post_site, power_off, power_on,
-  readings_of, relay, report_grid, site,
+  add_site, burn_rates, deliver, deliveries_of, dip, dipped_site, dry_times, liters_left, log_hours,
+  mend, patch_grid, post_site, power_off, readings_of, relay, report_grid, site,
 }
-import ./scenes/helpers/timing { held_up, start_plus, time_at, wait_until }
+import ./scenes/helpers/timing { start_plus, time_at, wait_until }
 import ./units
 
 with main
-
-// ## The grid
-
-test "a site burns nothing from when it's added with grid power until a PATCH takes that away" {
-  with_server(() => {
-    id = post_site("Ridge", has_grid_power: true).int_at("id")
-    _ = dip(id, 500)
-    wait(100h)
-    expect is_on_grid(id) and liters_left(id) == (500, 500)
-    expect dip(id, 490).int_at("difference_liters") == -10
-    expect patch_grid(id, true).json_at("expected_back_at") == "null" and grid_changes(id) == "on 0"
-
-    wait_until(start_plus(200))
-    expect patch_grid(id, false).text_at("earliest_dry_at") == "{start_plus(249)}"
-    expect not is_on_grid(id) and grid_changes(id) == "off 200, on 0"
-    expect grid_changes(add_site("Ford")) == "" and admin().get("/sites/9/grid").status() == 404
-  })
-}
-
-test "sites on the grid are listed after the others, by id" {
-  limit = each(1, 3)
-  with_server(() => {
-    for liters in [300, 400, 100, 200, 0] { _ = dip(add_site("{liters}"), liters) }
-    for id in [5, 1, 3] { _ = patch_grid(id, true) }
-    expect listed_ids(limit) == [4, 2, 1, 3, 5]
-  })
-}
-
-fn listed_ids(limit: Int) -> List<Int> {
-  var ids = List<Int>(), after = ""
-  loop {
-    page = admin().get("/sites?limit={limit}&after={after}")
-    for at in 0..page.int_at("items.size") { ids.push(page.int_at("items.{at}.id")) }
-    after = json.parse(page.body).at("next").opt_text() else return ids
-  }
-}
-
-test "the database won't have a site show anything but its latest grid change" {
-  with_server(() => {
-    _ = (add_site("Ridge"), patch_grid(add_site("Ford"), true))
-    expect is_refused("update site set has_grid_power = true")
-    expect is_refused("update site set has_grid_power = false")
-    expect is_refused("update site set expected_back_at = now() where id = 1")
-    expect is_refused("insert into site values (3, 'Mill', 0, 0, 1000, 8, true)")
-    expect not is_refused("insert into site values (3, 'Mill', 0, 0, 1000, 8, false)")
-  })
-}
-
-// It got the grid a month ago, and read 1,000 at that same instant.
-fn full_site_on_grid() -> Int {
-  id = add_site("Ridge")
-  power_on(id, -720)
-  expect dip(id, 1000, start_plus(-720)).status() == 201
-  id
-}
-
-test "a tank only burns from when the grid is lost" {
-  with_server(() => {
-    (ridge, ford) = (full_site_on_grid(), dipped_site("Ford", 0.0, 500))
-    expect is_on_grid(ridge) and liters_left(ridge) == (1000, 1000)
-    expect listed_ids(100) == [ford, ridge] and listed_ids(1) == [ford, ridge]
-
-    power_off(ridge, -10)
-    expect liters_left(ridge) == (900, 985)
-    expect site(ridge).text_at("earliest_dry_at") == "{start_plus(90)}"
-    expect make_plan().json_at("unreached") == "[]"
-  })
-}
-
-test "grid changes may come in any order, and one for the same instant replaces the earlier" {
-  with_server(() => {
-    ridge = full_site_on_grid()
-    power_off(ridge, -10)
-    power_on(ridge, -4)
-    expect is_on_grid(ridge) and liters_left(ridge) == (940, 991)
-    power_off(ridge, -20)
-    expect is_on_grid(ridge) and liters_left(ridge) == (840, 976)
-    power_off(ridge, -4)
-    expect not is_on_grid(ridge) and liters_left(ridge) == (800, 970)
-    expect site(ridge).text_at("earliest_dry_at") == "{start_plus(80)}"
-    expect grid_changes(ridge) == "off -4, off -10, off -20, on -720"
-  })
-}
-
-test "a burn sample can span time on the grid, with its test runs" {
-  with_server(() => {
-    id = full_site_on_grid()
-    power_off(id, -35)
-    _ = (log_hours(id, -300, -295, 100), log_hours(id, -35, 0, 100))
-    reading = dip(id, 640, start_plus(0))
-    expect reading.int_at("expected_least_liters") == 600
-    expect reading.int_at("expected_most_liters") == 760
-    expect reading.int_at("difference_liters") == -40
-    expect burn_rates(id) == "7.20 to 9.90 from 1"
-
-    power_off(id, -50)
-    expect burn_rates(id) == "6.00 to 10.00 from 0" and readings_of(id)[0] == reading.body
-  })
-}
-
-test "an empty tank is dry from when the grid is lost, and a site shows its latest expectation" {
-  with_server(() => {
-    id = add_site("Ridge")
-    power_on(id, -100)
-    _ = dip(id, 0, start_plus(-50))
-    power_off(id, -2)
-    expect dry_times(id) == ["{start_plus(-2)}", "{start_plus(-2)}"]
-
-    power_off(id, -1, start_plus(5))
-    expect dry_times(id) == ["{start_plus(-2)}", "{start_plus(-2)}"]
-    expect site(id).text_at("expected_back_at") == "{start_plus(5)}"
-    expect patch_grid(id, false).text_at("expected_back_at") == "{start_plus(5)}"
-    expect grid_changes(id) == "off -1, off -2, on -100"
-    expect admin().get("/sites/{id}/grid").json_at("items.0")
-      == "\{\"at\":\"{start_plus(-1)}\",\"has_grid_power\":false,\"expected_back_at\":\"{start_plus(5)}\"}"
-
-    expect patch_grid(id, true).json_at("expected_back_at") == "null"
-    expect is_on_grid(id) and grid_changes(id) == "on 0, off -1, off -2, on -100"
-  })
-}
-
-test "an expected return changes no estimate, even of a site with no history" {
-  with_server(() => {
-    id = add_site("Ridge")
-    wait(10h)
-    before = (dry_times(id), liters_left(id))
-    power_off(id, 9, start_plus(20))
-    expect (dry_times(id), liters_left(id)) == before
-  })
-}
-
-test "a grid change is saved for all of its sites or for none" {
-  with_server(() => {
-    _ = (add_site("Ridge"), add_site("Ford"))
-    saved = report_grid([1, 2, 1], false, none)
-    expect saved.status() == 201 and saved.body == `{"sites":2}`
-
-    before = admin().get("/sites").body
-    for (field, refused) in [
-      ("site_ids", report_grid([1, 2, 99], true, none)),
-      ("site_ids", report_grid([], true, none)),
-      ("at", report_grid([1, 2], true, start_plus(1))),
-      ("at", report_grid([1, 2], true, Moment.epoch())),
-      ("expected_back_at", report_grid([1, 2], true, none, start_plus(5))),
-      ("expected_back_at", report_grid([1, 2], false, start_plus(-1), start_plus(-1))),
-    ] {
-      expect refused.status() == 400 and refused.text_at("field") == field
-    }
-
-    dee = add_account("dee", :driver)
-    expect dee.post("/grid", grid_json([1, 2], true, none)).status() == 403
-    expect dee.get("/sites/1/grid").int_at("items.size") == 1
-    expect [1, 2].map(grid_changes) == ["off 0", "off 0"] and admin().get("/sites").body == before
-  })
-}
-
-test "a grid change treats an idempotency key as other writes do" {
-  key = each("k", "", "k".repeat(300), "a b")
-  with_server(() => {
-    (id, keyed) = (add_site("Ridge"), admin().with_header("idempotency-key", key))
-    replies = [
-      keyed.post("/grid", grid_json([id], true, none)),
-      keyed.post("/grid", grid_json([id], true, none)),
-      keyed.post("/grid", grid_json([id], false, none)),
-    ]
-
-    olu = add_account("olu", :operator).with_header("idempotency-key", key)
-    usual = [
-      olu.post("/sites/{id}/readings", `{"liters":1}`),
-      olu.post("/sites/{id}/readings", `{"liters":1}`),
-      olu.post("/sites/{id}/readings", `{"liters":2}`),
-    ]
-
-    expect replies.map(reply => reply.status()) == usual.map(reply => reply.status())
-    if key == "k" {
-      expect replies.map(reply => reply.status()) == [201, 201, 409]
-      expect replies[1].body == replies[0].body and replies[2].text_at("code") == "key_reused"
-      expect grid_changes(id) == "on 0"
-    }
-  })
-}
-
-test "a grid change's idempotency key is only compared with those of other grid changes" {
-  with_server(() => {
-    (id, keyed) = (add_site("Ridge"), admin().with_header("idempotency-key", "k"))
-    expect keyed.post("/sites/{id}/readings", `{"liters":500}`).status() == 201
-    expect keyed.post("/grid", grid_json([id], false, none)).status() == 201
-    refused = keyed.post("/sites/{id}/deliveries", `{"liters":500}`)
-    expect refused.status() == 409 and refused.text_at("code") == "key_reused"
-    expect deliveries_of(id) == "[]"
-  })
-}
-
-test "an expectation may be as far off as a time can be" {
-  (far, shown) = each(
-    ("9999-12-31T23:59:59.999999Z", "9999-12-31T23:59:59.999999Z"),
-    ("9999-12-31T23:59:59-23:59", "+010000-01-01T23:58:59.000Z"),
-  )
-  with_server(() => {
-    id = add_site("Ridge")
-    body =
-      json.object().put("site_ids", [id]).put("has_grid_power", false).put("expected_back_at", far)
-    expect admin().post("/grid", body.finish()).status() == 201
-    expect site(id).text_at("expected_back_at") == shown
-    expect make_plan().int_at("unreached.size") == 1
-  })
-}
-
-test "a change that was dated by the server can be mended at the time that it shows" {
-  with_server(() => {
-    id = add_site("Ridge")
-    wait(1234567us)
-    _ = report_grid([id], true, none)
-    at = json.decode<Moment>(admin().get("/sites/{id}/grid").json_at("items.0.at"))
-    _ = report_grid([id], false, at)
-    expect grid_changes(id) == "off 0"
-  })
-}
-
-// Ten hours before the scene, sites 1 and 2 read 500, site 3 read 10, and site 4 was added with no
-// history. Only site 2 is on its generator.
-const flagged_sites: Sql = """
-  insert into site select id, id::text, 0, 0, 1000, 8, id <> 2 from generate_series(1, 4) id;
-  insert into reading
-    select id, id, '2027-02-28 23:00Z', liters, 0, 1000, liters - 500, 1
-    from (values (1, 500), (2, 500), (3, 10)) given (id, liters);
-  insert into forecast
-    select id, 6, 10, 0, as_of, low * 144000000, high * 144000000, 61800, 400000,
-      as_of + low * 360, as_of + high * 144000000 / 61800
-    from (values (1, 500::bigint, 500::bigint), (2, 500, 500), (3, 10, 10), (4, 0, 1000)) given (id, low, high),
-      (select extract(epoch from timestamptz '2027-02-28 23:00Z')::bigint as as_of) clock
-  """
-
-test "a site that an older build saved with grid power has it from the first start" {
-  with_older_database(before: :create_grid_change, rows: flagged_sites, () => {
-    wait_until(start_plus(10))
-    kill()
-    start([])
-    expect [1, 2, 3, 4].map(grid_changes) == ["on 0", "", "on 0", "on 0"]
-    expect [1, 2, 3, 4].map(is_on_grid) == [true, false, true, true]
-
-    // A forecast that's made afresh says the same.
-    levels = [1, 3, 4].map(liters_left)
-    expect levels == [(400, 485), (0, 0), (0, 1000)] and liters_left(2).1 == 470
-    for id in [1, 3, 4] { expect admin().patch("/sites/{id}", "\{}").status() == 200 }
-    expect [1, 3, 4].map(liters_left) == levels
-  })
-}
-
-// ## Every change to a site's history
-// Each is made to the server and to the plain version, and the two have to go on agreeing.
-
-// `log_ids` has the id of each of the plain site's logs, `deliveries` has each delivery's id and
-// first report, and `expected` has what each of its grid changes expected, by its time.
-type Twin {
-  id: Int,
-  plain: plain_fuel.Site,
-  log_ids: List<Int> = [],
-  deliveries: List<(Int, Report)> = [],
-  expected: Map<Moment, Moment?> = Map(),
-}
-
-fn Twin.new(name: Str) -> Twin {
-  Twin { id: add_site(name), plain: plain_fuel.Site { tank: 1000, rated: 800 } }
-}
-
-fn Twin.report(edit self, report: Report) {
-  (reply, liters) = match report.fuel {
-    :reading(liters) => (dip(@id, liters, report.at), Int(liters))
-    :delivery(liters) => (deliver(@id, liters, report.at), Int(liters))
-  }
-
-  is_taken = @plain.reports.any(other => other.at == report.at)
-  expect reply.status() == if liters > @plain.tank { 400 } else if is_taken { 409 } else { 201 }
-  if reply.status() != 201 { return }
-
-  if report.fuel is :reading(_) {
-    (least, most) = @plain.before(report.at).liters_at(report.at)
-    expect reply.int_at("expected_least_liters") == least
-    expect reply.int_at("expected_most_liters") == most
-    expect reply.int_at("difference_liters") == liters - (least + most) / 2
-  } else {
-    @deliveries.push((reply.int_at("id"), report))
-  }
-
-  @plain.reports.push(report)
-}
-
-// The plain version knows nothing of mends. It's as if the driver had sent this figure.
-fn Twin.mend(edit self, index: Size, liters: units.PositiveLiters) {
-  (id, first) = @deliveries[index]
-  reply = mend(@id, id, liters)
-  expect reply.status() == if liters > @plain.tank { 400 } else { 200 }
-  if reply.status() != 200 { return }
-
-  expect first.fuel == :delivery(reply.int_at("reported_liters"))
-  @plain.reports.retain(report => report.at != first.at)
-  @plain.reports.push(Report { at: first.at, fuel: :delivery(liters) })
-}
-
-fn Twin.log(edit self, from: Int, until: Int, load_percent: units.Load) {
-  new = Period { started_at: start_plus(from), ended_at: start_plus(until), load_percent }
-  reply = log_hours(@id, from, until, load_percent)
-  overlaps = @plain.logs.any(log => log.started_at < new.ended_at and new.started_at < log.ended_at)
-  expect reply.status() == if overlaps { 409 } else { 201 }
-  if overlaps { return }
-  @plain.logs.push(new)
-  @log_ids.push(reply.int_at("id"))
-}
-
-// This is only for the plain version, since one request may be for several twins.
-fn Twin.note_grid(edit self, change: GridChange, expected_back_at: Moment? = none) {
-  @plain.grid.retain(other => other.at != change.at)
-  @plain.grid.push(change)
-  @expected[change.at] = expected_back_at
-}
-
-fn Twin.check_forecast(self) {
-  // Requests take time, so this waits for one of the plain version's ticks.
-  now = Moment.from_seconds((Clock.now().seconds() / 300 + 1) * 300)
-  wait_until(now)
-  shown = site(@id)
-  rates = @plain.rates()
-  expect shown.int_at("burn_samples") == rates.samples
-  expect shown.json_at("slowest_liters_per_hour") == "{units.LitersPerHour.units(rates.slowest)}"
-  expect shown.json_at("fastest_liters_per_hour") == "{units.LitersPerHour.units(rates.fastest)}"
-
-  latest_change = @plain.grid.map(change => change.at).max()
-  expect shown.json_at("has_grid_power") == "{@plain.is_on_grid(now)}"
-  expect json.decode<Moment?>(shown.json_at("expected_back_at"))
-    == if latest_change is some(at) { @expected[at] } else { none }
-
-  if @plain.first_known() is none {
-    expect shown.int_at("least_liters") == 0
-      and time.parse(shown.text_at("earliest_dry_at")) is some(at)
-      and at <= now
-    return
-  }
-
-  dry_at = @plain.dry_times(now)
-  expect json.decode<Moment?>(shown.json_at("earliest_dry_at")) == dry_at?.0
-  expect json.decode<Moment?>(shown.json_at("latest_dry_at")) == dry_at?.1
-  expect (shown.int_at("least_liters"), shown.int_at("most_liters")) == @plain.liters_at(now)
-}
-
-// A time in the last three days, which may be a few minutes from another.
-type Shifts = Int where 0 <= it <= 8
-type Ticks = Int where 0 <= it <= 3
-data Ago { shifts: Shifts, ticks: Ticks }
-
-fn Ago.at(self) -> Moment { start_plus(-8 * @shifts) - 5m * @ticks }
-
-type HistoryEdit =
-  | dip(Ago, Slip)
-  | deliver(Ago, Tenths)
-  | mend(EntryIndex, Tenths)
-  | log(ended: Shifts, load: units.Load)
-  | remove_log(EntryIndex)
-  | resize(Tenths)
-  | rerate(Tenths)
-
-fn Twin.apply(edit self, change: HistoryEdit) {
-  match change {
-    :dip(ago, slip) =>
-      @report(Report { at: ago.at(), fuel: :reading(300 + 40 * ago.shifts + 100 * slip) })
-    :deliver(ago, tenths) => @report(Report { at: ago.at(), fuel: :delivery(30 * tenths) })
-    :mend(at, tenths) => if not @deliveries.is_empty() { @mend(at % @deliveries.size, 45 * tenths) }
-    :log(ended, load) => @log(-8 * (ended + 1), -8 * ended, load)
-    :remove_log(at) => if at < @log_ids.size {
-      expect admin().delete("/sites/{@id}/logs/{@log_ids.remove(at)}").status() == 204
-      _ = @plain.logs.remove(at)
-    }
-    :resize(tenths) => {
-      @plain.tank = 200 * tenths
-      expect admin().patch("/sites/{@id}", "\{\"tank_liters\":{@plain.tank}}").status() == 200
-    }
-    :rerate(tenths) => {
-      @plain.rated = 200 * tenths
-      expect admin().patch("/sites/{@id}", "\{\"rated_liters_per_hour\":{2 * tenths}}").status()
-        == 200
-    }
-  }
-}
-
-test "every change reaches the forecast, and each reading keeps what was expected for its time" (
-  changes: [(HistoryEdit, Bool); 12],
-) {
-  set_time_limit(2m)
-  with_server(() => {
-    // One site has learned its burn rate already, and the other has no history.
-    var twins = [Twin("Ridge"), Twin("Ford")]
-    for (from, load) in [(-64, 50), (-48, 100), (-32, 20)] { twins[0].log(from, from + 16, load) }
-    for shifts in [8, 6, 4, 2] { twins[0].apply(:dip(Ago { shifts, ticks: 0 }, 0)) }
-    twins[0].apply(:deliver(Ago { shifts: 5, ticks: 0 }, 1))
-
-    for (change, is_second) in changes {
-      edit twin = twins[Int(is_second)]
-      before = readings_of(twin.id)
-      twin.apply(change)
-      after = readings_of(twin.id)
-      expect before.all(reading => after.has(reading))
-      expect after.size == twin.plain.reports.count(report => report.fuel is :reading(_))
-      for each in twins { each.check_forecast() }
-    }
-  })
-}
-
-type NamedTwins = first | second | both
-data GridStep { named: NamedTwins, ago: Ago, news: GridNews, then: (HistoryEdit, Bool) }
-
-test "grid changes in any order, among other changes, count as logs of a load of 0" (
-  steps: [GridStep; 8],
-) {
-  set_time_limit(2m)
-  with_server(() => {
-    // The first has a gap in its logs, which spoils a sample unless it was on the grid.
-    var twins = [Twin("Ridge"), Twin("Ford")]
-    for (from, load) in [(-64, 50), (-40, 100), (-32, 20)] { twins[0].log(from, from + 8, load) }
-    for shifts in [8, 6, 4, 2] { twins[0].apply(:dip(Ago { shifts, ticks: 0 }, 0)) }
-
-    for step in steps {
-      change = GridChange { at: step.ago.at(), has_grid_power: step.news is :power_on }
-      back_at: Moment? = if step.news is :loss_until(hours) { change.at + 1h * hours } else { none }
-      named: List<Int> = match step.named {
-        :first => [0]
-        :second => [1]
-        :both => [1, 0]
-      }
-
-      recorded = twins.map(twin => readings_of(twin.id))
-      expect report_grid(named.map(at => twins[at].id), change.has_grid_power, change.at, back_at)
-          .status()
-        == 201
-      for at in named { twins[at].note_grid(change, back_at) }
-      expect twins.map(twin => readings_of(twin.id)) == recorded
-      for each in twins { each.check_forecast() }
-
-      edit twin = twins[Int(step.then.1)]
-      twin.apply(step.then.0)
-      twin.check_forecast()
-    }
-  })
-}
-
-test "a long history knows the grid's state from before its last fifty readings" {
-  (is_last_on, is_lost_since) = (each(true, false), each(true, false))
-  with_server(() => {
-    var twin = Twin("Ridge")
-    for hours in -60..-8 {
-      twin.report(Report { at: start_plus(hours), fuel: :reading(500) })
-    }
-
-    for (hours, has_grid_power) in [
-      (-90, not is_last_on),
-      (-80, is_last_on),
-      (-4, not is_lost_since),
-    ] {
-      expect report_grid([twin.id], has_grid_power, start_plus(hours)).status() == 201
-      twin.note_grid(GridChange { at: start_plus(hours), has_grid_power })
-      twin.check_forecast()
-    }
-  })
-}
-
-test "grid changes that are made at once with reports all reach the forecasts" {
-  with_server(() => {
-    var twins = [Twin("Ridge"), Twin("Ford")]
-    statuses = simulate(
-      only: [],
-      () => tasks.map_index(
-        5,
-        i => (match i {
-          0 => report_grid([1, 2], true, start_plus(-8))
-          1 => report_grid([2, 1], false, start_plus(-3), start_plus(4))
-          2 => dip(1, 500, start_plus(-10))
-          3 => deliver(2, 200, start_plus(-10))
-          else => log_hours(2, -6, -5, 40)
-        }).status(),
-      ),
-    )
-    expect statuses == [201, 201, 201, 201, 201]
-
-    twins[0].plain.reports = [Report { at: start_plus(-10), fuel: :reading(500) }]
-    twins[1].plain.reports = [Report { at: start_plus(-10), fuel: :delivery(200) }]
-    twins[1].plain.logs = [
-      Period { started_at: start_plus(-6), ended_at: start_plus(-5), load_percent: 40 },
-    ]
-    for edit twin in twins {
-      twin.note_grid(GridChange { at: start_plus(-8), has_grid_power: true })
-      twin.note_grid(GridChange { at: start_plus(-3), has_grid_power: false }, start_plus(4))
-      twin.check_forecast()
-    }
-  })
-}
-
-test "wherever a grid change is held up, no forecast misses it or what's sent meanwhile" {
-  (calls, sent) = (each(0..24), each("reading", "tank", "loss"))
-  with_server(() => {
-    var twins = [Twin("Ridge"), Twin("Ford")]
-    for edit twin in twins {
-      twin.report(Report { at: start_plus(-20), fuel: :reading(900) })
-    }
-
-    // The network's own delays add up, so this aims for the middle of a call.
-    (held, meanwhile) = held_up(
-      1s * calls + 500ms,
-      () => report_grid([1, 2], true, start_plus(-8)),
-      () => match sent {
-        "reading" => dip(2, 500, start_plus(-10))
-        "tank" => admin().patch("/sites/2", `{"tank_liters":600}`)
-        else => report_grid([2], false, start_plus(-3))
-      },
-    )
-
-    expect held.status() == 201 and meanwhile.status() < 300
-    match sent {
-      "reading" => twins[1].plain.reports.push(Report { at: start_plus(-10), fuel: :reading(500) })
-      "tank" => twins[1].plain.tank = 600
-      else => twins[1].note_grid(GridChange { at: start_plus(-3), has_grid_power: false })
-    }
-
-    for edit twin in twins {
-      twin.note_grid(GridChange { at: start_plus(-8), has_grid_power: true })
-      twin.check_forecast()
-    }
-  })
-}
-
-test "whatever fails, a grid change reaches all of its sites or none, and a retry is saved once" {
-  with_server(() => {
-    ids = ["Ridge", "Ford", "Mill"].map(name => dipped_site(name, 0.0, 500))
-    olu = add_account("olu", :operator).with_header("idempotency-key", "k")
-    reply = simulate(() => olu.post("/grid", grid_json(ids, true, none)))
-    wait(1m)
-    saved = ids.count(is_on_grid)
-    expect saved == 3 or (saved == 0 and reply.end is not :status(201))
-    expect ids.count(id => grid_changes(id) != "") == saved
-
-    expect olu.post("/grid", grid_json(ids, true, none)).int_at("sites") == 3
-    expect ids.all(
-      id => is_on_grid(id) and admin().get("/sites/{id}/grid").int_at("items.size") == 1
-    )
-  })
-}
-
-test "changes of every kind that are made at once all reach the forecast" {
-  with_server(() => {
-    var twin = Twin("Ridge")
-    twin.log(-9, -8, 100)
-    statuses = simulate(
-      only: [],
-      () => tasks.map_index(
-        5,
-        i => (match i {
-          0 => dip(twin.id, 500, start_plus(-10))
-          1 => deliver(twin.id, 200, start_plus(-5))
-          2 => log_hours(twin.id, -8, 0, 40)
-          3 => admin().delete("/sites/{twin.id}/logs/{twin.log_ids[0]}")
-          else => admin().patch("/sites/{twin.id}", `{"tank_liters":600}`)
-        }).status(),
-      ),
-    )
-    expect statuses == [201, 201, 201, 204, 200]
-
-    twin.plain = plain_fuel.Site {
-      ..twin.plain,
-      tank: 600,
-      logs: [Period { started_at: start_plus(-8), ended_at: start_plus(0), load_percent: 40 }],
-      reports: [
-        Report { at: start_plus(-10), fuel: :reading(500) },
-        Report { at: start_plus(-5), fuel: :delivery(200) },
-      ],
-    }
-
-    twin.check_forecast()
-  })
-}
-
-test "a reading and a delivery that are sent at once can't share an instant" {
-  with_server(() => {
-    (id, at) = (add_site("Ridge"), start_plus(0))
-    statuses = simulate(
-      only: [],
-      () => tasks.map_index(
-        2,
-        i => (if i == 0 { dip(id, 5, at) } else { deliver(id, 5, at) }).status(),
-      ),
-    )
-    expect statuses.sorted() == [201, 409]
-  })
-}
-
-test "a long history has its last week of runs, however many readings came after them" {
-  (recent_runs, first_ends) = (each(0, 1, 11), each(-70, -167, -168, -173))
-  with_server(() => {
-    var twin = Twin("Ridge")
-    twin.log(first_ends - 10, first_ends, 90)
-    twin.log(-70, -60, 0)
-    for hours in -recent_runs..0 { twin.log(hours, hours + 1, 20) }
-    for hours in -52..0 {
-      twin.report(Report { at: start_plus(hours), fuel: :reading(500) })
-    }
-
-    // A late reading goes by the week before it, and not by the runs that followed.
-    twin.report(Report { at: start_plus(-6) + 30m, fuel: :reading(500) })
-    twin.check_forecast()
-  })
-}
 
 // ## Tankers
 
@@ -793,7 +182,7 @@ test "a site is sent fuel if it may run dry before its own end, or its expectati
   })
 }
 
-// The same, as it's shown in `awaiting_grid`.
+// A site with no fuel to come, as it's shown in `awaiting_grid`.
 fn awaiting_json(site_id: Int, dry_at: Moment, expected_back_at: Moment) -> Text {
   "[\{\"site_id\":{site_id},\"importance\":1,\"dry_at\":\"{dry_at}\",\"arrives_at\":null,"
     + "\"expected_back_at\":\"{expected_back_at}\"}]"

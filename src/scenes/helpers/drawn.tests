@@ -6,8 +6,8 @@ pub type Slip = Int where -3 <= it <= 3  // In hundreds of liters.
 pub type Pause = Int where 0 <= it <= 6  // In hours.
 pub type HalfHours = Int where 0 <= it <= 5
 pub type DatabaseCalls = Int where 0 <= it <= 22  // A plan makes about that many.
-pub type Tower = Int where 0 <= it < 5
-pub type SiteIndex = Int where 0 <= it <= 3  // One of a scene's four sites.
+pub type Tower = Int where 0 <= it < 5            // One of a scene's five sites.
+pub type SiteIndex = Int where 0 <= it <= 3       // One of a scene's four sites.
 pub type TankerId = Int where 1 <= it <= 2
 pub type EntryIndex = Int where 0 <= it <= 3  // Which log or delivery.
 pub type GridNews = power_on | loss | loss_until(Tenths)
