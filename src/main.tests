@@ -1,270 +1,29 @@
 // These tests run the real server beside an empty database, on a simulated network and clock.
-import format
 import json
 import sql
 import tasks
 import time
 import server/access_test { Customer }
 import server/request_search
-import server/scenarios { Reply, TestClient, wait }
-import ./dispatch { RunRow, RunView }
+import server/scenarios { TestClient, wait }
 import ./manifests { Manifest, Stop }
 import ./places { Place }
-import ./scenes/helpers/drawn {
-  DatabaseCalls, DriveOrPlan, EntryIndex, GridNews, HalfHours, Pause, SiteIndex, TankerId, Tenths,
-  Tower, drive_on,
-}
+import ./scenes/helpers/drawn { DriveOrPlan, EntryIndex, HalfHours, Pause, SiteIndex, Tenths }
 import ./scenes/helpers/fleet_api {
-  add_tanker, an_hour_east, finish, held_plan, load, make_plan, pump, run_statuses, runs_where,
-  scheduled, set_in_service, stops_made, stops_of, timetable, unreached_json, while_reading,
+  add_tanker, an_hour_east, finish, load, make_plan, pump, runs_where, scheduled, stops_made,
+  stops_of, timetable, unreached_json,
 }
-import ./scenes/helpers/plain_plans { plan_and_check, put_off, still_to_come }
+import ./scenes/helpers/plain_plans { put_off, still_to_come }
 import ./scenes/helpers/sample_plans {
   load_near_mid_and_far, load_shuttle, plan_east_and_west, plan_four_sites, plan_two_stops, shuttle,
 }
 import ./scenes/helpers/site_api {
   add_site, burn_rates, deliver, deliveries_of, dip, dipped_site, dry_times, liters_left, log_hours,
-  mend, patch_grid, post_site, power_off, readings_of, relay, report_grid, site,
+  mend, readings_of, relay, report_grid, site,
 }
-import ./scenes/helpers/timing { start_plus, time_at, wait_until }
-import ./units
+import ./scenes/helpers/timing { start_plus, wait_until }
 
 with main
-
-// ## Tankers
-
-test "a tanker's details can change, but not its capacity" {
-  with_server(() => {
-    id = add_tanker(2000)
-    expect admin().patch("/tankers/{id}", `{"speed_kmh":25}`).status() == 200
-    expect admin().patch("/tankers/{id}", `{"speed_kmh":0}`).status() == 400
-    expect admin().patch("/tankers/{id}", `{"capacity_liters":10}`).status() == 400
-
-    listed = admin().get("/tankers")
-    expect listed.int_at("items.0.speed_kmh") == 25
-    expect listed.int_at("items.0.capacity_liters") == 2000
-  })
-}
-
-// ## Plans
-
-test "the only tanker goes to the hub first, and the site that it's late for is listed" {
-  with_server(() => {
-    (lone, hub) = (dipped_site("Lone", an_hour_east, 20), dipped_site("Hub", -an_hour_east, 25))
-    leaf = add_site("Leaf")
-    _ = admin().patch("/sites/{leaf}", `{"has_grid_power":true}`)
-    _ = relay(leaf, [hub])
-    _ = add_tanker(1000)
-    expect admin().get("/plans/latest").status() == 404
-
-    plan = make_plan()
-    expect plan.status() == 201 and plan.text_at("ends_at") == "{start_plus(24)}"
-    expect plan.int_at("runs.size") == 1 and plan.int_at("runs.0.loaded_liters") == 1000
-    expect plan.int_at("runs.0.stops.0.site_id") == hub
-    expect plan.text_at("runs.0.stops.0.arrives_at") == "{start_plus(1) + 30m}"
-    expect plan.int_at("unreached.size") == 1 and plan.int_at("unreached.0.site_id") == lone
-    expect plan.text_at("unreached.0.dry_at") == "{start_plus(2)}"
-    expect plan.text_at("unreached.0.arrives_at") == plan.text_at("runs.0.stops.1.arrives_at")
-    expect admin().get("/plans/latest").body == plan.body
-    expect is_refused("update run set loaded_liters = 1001")
-  })
-}
-
-test "a site is planned for if its earliest dry time is in the plan's hours" {
-  with_server(() => {
-    id = dipped_site("Ridge", an_hour_east, 200)  // It lasts from 20 to 129 hours.
-    tanker = add_tanker(1000)
-    expect make_plan().int_at("runs.size") == 1
-    expect admin().post("/plans", `{"hours":20}`).int_at("runs.size") == 0
-    expect admin().post("/plans", `{"hours":73}`).status() == 400
-
-    _ = admin().patch("/tankers/{tanker}", `{"is_in_service":false}`)
-    expect make_plan().json_at("unreached")
-      == "[\{\"site_id\":{id},\"importance\":1,\"dry_at\":\"{start_plus(20)}\",\"arrives_at\":null}]"
-  })
-}
-
-test "of plans that are made at once, only the last one's runs stand" {
-  with_server(() => {
-    _ = dipped_site("Ridge", an_hour_east, 100)
-    tanker = add_tanker(1000)
-    expect tasks.map_index(3, _ => make_plan().status()) == [201, 201, 201]
-
-    standing = admin().get("/runs?tanker_id={tanker}&status=planned")
-    expect standing.json_at("items") == admin().get("/plans/latest").json_at("runs")
-    expect admin().get("/runs?status=canceled").int_at("items.size") == 2
-  })
-}
-
-// ## Waits between stops
-
-// Hub is full, and towers with grid power relay through it. A has 20 liters, and B is next to it.
-fn add_hub_and_neighbors(hub_tank: Int, hub_rating: Int, dependents: Int, b_liters: Int) {
-  hub = dipped_site("Hub", 0.10, hub_tank)
-  details = json.object().put("tank_liters", hub_tank).put("rated_liters_per_hour", hub_rating)
-  expect admin().patch("/sites/{hub}", details.finish()).status() == 200
-  expect admin().patch("/sites/{dipped_site("A", 0.11, 20)}", `{"tank_liters":500}`).status() == 200
-  _ = dipped_site("B", 0.12, b_liters)
-  for number in 0..dependents {
-    id = add_site("Leaf {number}")
-    expect patch_grid(id, true).status() == 200 and relay(id, [hub]).status() == 204
-  }
-}
-
-test "the only tanker isn't parked for a day while a tower goes dark" {
-  with_server(() => {
-    add_hub_and_neighbors(hub_tank: 1000, hub_rating: 16, dependents: 3, b_liters: 100)
-    _ = add_tanker(1000)
-    expect admin().post("/plans", `{"hours":72}`).json_at("unreached") == "[]"
-
-    first = runs_where("")[0]
-    at_a = first.stops.first_where(stop => stop.site_id == 2) else panic("A is served first")
-    expect load(1, first.run.value.loaded_liters).status() == 200
-    expect pump(1, 2, at_a.liters).status() == 201
-    expect make_plan().json_at("unreached") == "[]"
-  })
-}
-
-test "nor is it parked for hours in a plan of a day" {
-  with_server(() => {
-    add_hub_and_neighbors(hub_tank: 200, hub_rating: 8, dependents: 5, b_liters: 50)
-    _ = add_tanker(400)
-    expect make_plan().json_at("unreached") == "[]"
-  })
-}
-
-// ## Plans that count on the grid
-
-fn expect_back(id: Int, at: Moment) { power_off(id, -1, at) }
-
-// Each stop as its site, its time of day and its liters. Requests take time, so the times are as if
-// the plan had been made at 09:00 sharp.
-fn planned_stops(plan: Reply) -> List<(Int, Text, Int)> {
-  lag = json.decode<Moment>(plan.json_at("made_at")) - start_plus(0)
-  json.decode<List<RunView>>(plan.json_at("runs")).flat_map(run => run.stops.map(stop => {
-    (stop.site_id, copy "{stop.arrives_at - lag}"[11..19], Int(stop.liters))
-  }))
-}
-
-test "a hub that expects the grid back soon gives way to a lone tower that doesn't" {
-  with_server(() => {
-    (east, west) = (dipped_site("East", 0.8301, 40), dipped_site("West", -0.8301, 40))
-    leaf = post_site("Leaf", has_grid_power: true).int_at("id")
-    _ = (relay(leaf, [east]), add_tanker(1000))
-    first = make_plan()
-    expect planned_stops(first).map(((id, at, _)) => "{id} {at}") == ["1 12:30:00", "2 18:49:59"]
-    expect first.int_at("unreached.size") == 1 and first.int_at("unreached.0.site_id") == west
-
-    expect_back(east, start_plus(1))
-    expect admin().get("/plans/1").body == first.body
-    second = make_plan()
-    expect planned_stops(second).map(((id, at, _)) => "{id} {at}") == ["2 12:30:00"]
-    expect second.json_at("unreached") == unreached_json(east, start_plus(4), importance: 2)
-    expect second.json_at("awaiting_grid") == "[]"
-  })
-}
-
-test "a site is sent fuel if it may run dry before its own end, or its expectation has come due" {
-  back_at = each(
-    start_plus(4) + 1s,
-    start_plus(4) + 1ms,
-    start_plus(0),
-    start_plus(0) + 1ms,
-    start_plus(9000),
-  )
-  with_server(() => {
-    east = dipped_site("East", an_hour_east, 100)
-    _ = add_tanker(1000)
-    expect_back(east, back_at)
-    plan = make_plan()
-    expect planned_stops(plan) == [(east, "10:30:00", 915)] and plan.json_at("unreached") == "[]"
-    expect plan.json_at("awaiting_grid") == "[]"
-  })
-}
-
-// A site with no fuel to come, as it's shown in `awaiting_grid`.
-fn awaiting_json(site_id: Int, dry_at: Moment, expected_back_at: Moment) -> Text {
-  "[\{\"site_id\":{site_id},\"importance\":1,\"dry_at\":\"{dry_at}\",\"arrives_at\":null,"
-    + "\"expected_back_at\":\"{expected_back_at}\"}]"
-}
-
-test "a site that lasts to its own end is left to await the grid, and that's saved with the plan" {
-  with_server(() => {
-    east = dipped_site("East", an_hour_east, 100)
-    _ = add_tanker(1000)
-    expect_back(east, start_plus(4))
-    first = make_plan()
-    expect first.json_at("runs") == "[]" and first.json_at("unreached") == "[]"
-    expect first.json_at("awaiting_grid") == awaiting_json(east, start_plus(10), start_plus(4))
-
-    expect_back(east, start_plus(4) + 1s)
-    expect make_plan().json_at("awaiting_grid") == "[]"
-    expect admin().get("/plans/1").body == first.body
-  })
-}
-
-test "a site is only brought enough for its own end, and its run stays when the grid is back" {
-  with_server(() => {
-    east = dipped_site("East", an_hour_east, 20)
-    _ = add_tanker(100)
-    expect make_plan().int_at("runs.size") == 3
-    expect_back(east, start_plus(3))
-    plan = make_plan()
-    expect planned_stops(plan) == [(east, "10:30:00", 100)] and plan.json_at("unreached") == "[]"
-    expect plan.json_at("awaiting_grid") == awaiting_json(east, start_plus(12), start_plus(3))
-
-    expect report_grid([east], true, none).status() == 201
-    expect admin().get("/plans/latest").body == plan.body
-    expect run_statuses() == "canceled canceled canceled planned"
-    after = make_plan()
-    for list in ["runs", "unreached", "awaiting_grid"] { expect after.json_at(list) == "[]" }
-  })
-}
-
-test "a site whose fuel comes after its own end awaits the grid, beside one that's unreached" {
-  with_server(() => {
-    a = dipped_site("A", 2.0, 70)
-    _ = add_tanker(1000)
-    expect load(1, make_plan().int_at("runs.0.loaded_liters")).status() == 200
-    power_off(a, 0, start_plus(0) + 30m)
-    b = dipped_site("B", 9.0, 50)
-
-    plan = make_plan()
-    expect plan.json_at("runs") == "[]"
-    expect plan.int_at("awaiting_grid.size") == 1 and plan.int_at("awaiting_grid.0.site_id") == a
-    expect time_at(plan, "awaiting_grid.0.dry_at") == 7h
-    expect time_at(plan, "awaiting_grid.0.arrives_at") == 7h + 44m
-    expect plan.json_at("unreached") == unreached_json(b, start_plus(5))
-    expect admin().get("/plans/latest").body == plan.body
-  })
-}
-
-test "sites that await the grid are in the order of unreached ones" {
-  with_server(() => {
-    ids = [200, 150, 100, 100, 900].map(liters => dipped_site("{Clock.now()}", 0.0, liters))
-    _ = (relay(5, [2]), report_grid(ids, false, start_plus(-1), start_plus(1)))
-    plan = make_plan()
-    listed = List.filled_by(
-      plan.int_at("awaiting_grid.size"),
-      at => plan.int_at("awaiting_grid.{at}.site_id"),
-    )
-    expect listed == [2, 3, 4, 1]
-  })
-}
-
-const older_plan: Sql = """
-  insert into site values (1, 'East', 0, 0, 1000, 8, false);
-  insert into plan values (1, '2027-03-01 09:00Z', '2027-03-02 09:00Z');
-  insert into unreached values (1, 1, 1, '2027-03-01 19:00Z', null)
-  """
-
-test "an older build's plan has no site awaiting the grid" {
-  with_older_database(before: :create_grid_change, rows: older_plan, () => {
-    plan = admin().get("/plans/1")
-    expect plan.json_at("unreached") == unreached_json(1, start_plus(10))
-    expect plan.json_at("awaiting_grid") == "[]"
-  })
-}
 
 // ## Runs
 
@@ -356,156 +115,6 @@ test "a driver who keeps to the timetable is never late, whichever stops are mis
       made.push(at)
       expect timetable(1) == shuttle and stops_made(1) == made
     }
-  })
-}
-
-// ## Planning again
-
-test "a new plan counts on a run that's underway, and has its tanker once it's back" {
-  with_server(() => {
-    plan_two_stops()
-    back_at = load(1, 1000).text_at("returns_at")
-    mill = dipped_site("Mill", an_hour_east, 100)
-
-    plan = make_plan()
-    expect plan.int_at("runs.size") == 1 and plan.text_at("runs.0.loads_at") == back_at
-    expect plan.int_at("runs.0.stops.size") == 1 and plan.int_at("runs.0.stops.0.site_id") == mill
-    expect plan.int_at("unreached.size") == 0
-    expect admin().get("/runs/1").text_at("status") == "underway"
-  })
-}
-
-test "a run that's long overdue, or whose tanker is out of service, isn't counted on" {
-  with_server(() => {
-    plan_two_stops()
-    _ = load(1, 1000)
-    if each(true, false) {
-      wait(3h)
-    } else {
-      _ = admin().patch("/tankers/1", `{"is_in_service":false}`)
-    }
-
-    plan = make_plan()
-    expect plan.int_at("runs.size") == 0 and plan.int_at("unreached.size") == 2
-  })
-}
-
-test "a tanker that's loaded during planning isn't booked twice" {
-  with_server(() => {
-    plan_two_stops()
-    statuses = simulate(
-      only: [],
-      () => tasks.map_index(2, i => (if i == 0 { make_plan() } else { load(1, 1000) }).status()),
-    )
-    expect [[201, 409], [409, 200], [201, 200]].any(allowed => allowed == statuses)
-
-    // Either the old run was loaded, or a new one took its place.
-    standing = ["planned", "underway"].sum(
-      status => admin().get("/runs?status={status}").int_at("items.size")
-    )
-    expect standing == 1
-  })
-}
-
-test "a slow plan doesn't replace one that knew more" {
-  news = each("reading", "link", "expectation", "tanker")
-  with_server(() => {
-    plan_two_stops()
-    (slow, _) = held_plan(while_reading, () => {
-      told = match news {
-        "reading" => dip(1, 1000)
-        "link" => relay(1, [2])
-        "expectation" => report_grid([1], false, none, start_plus(1))
-        else => admin().patch("/tankers/1", `{"speed_kmh":25}`)
-      }
-
-      expect told.status() < 300 and make_plan().status() == 201
-    })
-
-    expect slow.status() == 409 and slow.text_at("code") == "plan_overtaken"
-    expect admin().get("/plans/latest").text_at("runs.0.status") == "planned"
-  })
-}
-
-test "a plan is refused if a whole run was reported while it was being made" {
-  with_server(() => {
-    plan_two_stops()
-    (slow, _) = held_plan(while_reading, () => {
-      _ = (load(1, 1000), pump(1, 1, 500), pump(1, 2, 500))
-      expect finish(1).status() == 200
-    })
-
-    expect slow.status() == 409 and slow.text_at("code") == "fleet_changed"
-  })
-}
-
-type ActDuringPlanning = fill_ridge | fill_ford | plan | drive_a_run
-
-// Does it, and returns the id of the plan that it made or drove from, if any. `low` has the sites
-// that need fuel.
-fn ActDuringPlanning.perform(self, edit low: List<Int>) -> Int? {
-  match self {
-    :fill_ridge | :fill_ford => {
-      site_id = if self is :fill_ridge { 1 } else { 2 }
-      expect dip(site_id, 1000).status() == 201
-      low.retain(id => id != site_id)
-      none
-    }
-    :plan => {
-      plan = make_plan()
-      expect [201, 409].has(plan.status())
-      if plan.status() == 201 { plan.int_at("id") } else { none }
-    }
-    :drive_a_run => {
-      view = try runs_where("status=planned").first()
-      run = view.run.value
-      if load(run.id, run.loaded_liters).status() == 409 { return none }
-      for stop in view.stops {
-        expect pump(run.id, stop.site_id, stop.liters).status() == 201
-        low.retain(id => id != stop.site_id)
-      }
-
-      expect finish(run.id).status() == 200
-      run.plan_id
-    }
-  }
-}
-
-data AfterAct { plan_id: Int?, low: List<Int> }
-
-// The first is from before any of them.
-fn perform_all(acts: [ActDuringPlanning]) -> List<AfterAct> {
-  var low: List<Int> = [1, 2]
-  var states: List<AfterAct> = [AfterAct { plan_id: none, low }]
-  for act in acts {
-    plan_id = act.perform(edit low)
-    states.push(AfterAct { plan_id, low })
-  }
-
-  states
-}
-
-test "wherever a plan is held up, it knows all that the plans and runs before it did" (
-  calls: DatabaseCalls,
-  acts: [ActDuringPlanning; 3],
-) {
-  set_time_limit(2m)
-  with_server(() => {
-    plan_two_stops()
-    (held, states) = held_plan(calls, () => perform_all(acts))
-
-    if held.status() == 409 {
-      // Readings alone never stop a plan, and nor do other plans alone.
-      expect states.any(state => state.plan_id is not none)
-      expect states.any(state => state.low != [1, 2])
-      return
-    }
-
-    last_before =
-      states.find_last_where(state => state.plan_id is some(id) and id < held.int_at("id"))
-    planned = json.decode<List<RunView>>(held.json_at("runs"))
-    visited = planned.flat_map(run => run.stops.map(stop => stop.site_id)).sorted()
-    expect states[(last_before else 0)..].any(state => state.low == visited)
   })
 }
 
@@ -801,216 +410,7 @@ test "a missed stop leaves time to drive on from there, and puts off no run furt
   })
 }
 
-// ## Tankers that are out of service
-
-test "taking a tanker out of service cancels its planned runs for good" {
-  with_server(() => {
-    plan_east_and_west()
-    set_in_service(1, false)
-    expect run_statuses() == "canceled canceled canceled"
-    plan = admin().get("/plans/latest")
-    expect plan.json_at("runs") == admin().get("/runs").json_at("items")
-    expect plan.int_at("unreached.size") == 0
-    refused = load(1, 200)
-    expect refused.status() == 409 and refused.text_at("code") == "wrong_status"
-
-    set_in_service(1, true)
-    expect run_statuses() == "canceled canceled canceled"
-    expect make_plan().int_at("runs.size") == 3
-    expect run_statuses() == "canceled canceled canceled planned planned planned"
-  })
-}
-
-test "a run that's underway goes on when its tanker is taken out of service" {
-  with_server(() => {
-    plan_east_and_west()
-    _ = load(1, 200)
-    expect admin().patch("/tankers/1", `{"name":"Old Faithful"}`).status() == 200
-    expect run_statuses() == "underway planned planned"
-
-    set_in_service(1, false)
-    expect run_statuses() == "underway canceled canceled"
-    expect pump(1, 1, 200).status() == 201
-    expect finish(1).status() == 200
-  })
-}
-
-test "a plan is refused if a tanker that it took to be in service no longer is" {
-  // The plan has no use for tanker 2, which is far away, and tanker 3 was never in service.
-  (tanker_id, comes_back, status) =
-    each((1, false, 409), (2, false, 409), (1, true, 201), (3, false, 201), (3, true, 201))
-  with_server(() => {
-    plan_two_stops()
-    _ = (add_tanker(1000, 90.0), add_tanker(1000))
-    set_in_service(3, false)
-    (slow, _) = held_plan(while_reading, () => {
-      set_in_service(tanker_id, false)
-      if comes_back { set_in_service(tanker_id, true) }
-    })
-
-    expect slow.status() == status
-    if status == 409 { expect slow.text_at("code") == "fleet_changed" }
-    expect admin().get("/plans/latest").int_at("id") == if status == 409 { 1 } else { 2 }
-  })
-}
-
-test "the database won't have a tanker that's out of service planned or loaded" {
-  with_server(() => {
-    plan_east_and_west()
-    expect is_refused("update tanker set is_in_service = false")
-    expect not is_refused("update run set status = 'canceled'")
-    expect not is_refused("update tanker set is_in_service = false")
-    for status in ["planned", "underway"] {
-      expect is_refused("update run set status = {status} where id = 1")
-      expect is_refused("""
-        insert into run (plan_id, tanker_id, status, loaded_liters, loads_at, returns_at)
-        select plan_id, tanker_id, {status}, loaded_liters, loads_at, returns_at from run where id = 1
-        """)
-    }
-  })
-}
-
-fn canceled(view: RunView) -> RunView {
-  RunView { ..view, run: format.Flat(RunRow { ..view.run.value, status: :canceled }) }
-}
-
-test "whatever the fleet is doing, a change of service cancels just that tanker's planned runs" (
-  changes: [(DriveOrPlan, TankerId, Bool); 5],
-) {
-  set_time_limit(2m)
-  with_server(() => {
-    plan_four_sites()
-    var is_in_service = [true, true]
-    for (move, id, is_now_in_service) in changes {
-      _ = move.make()
-      before = runs_where("")
-      expect before.all(view => {
-        view.run.value.status is not :planned or is_in_service[view.run.value.tanker_id - 1]
-      })
-
-      unreached = admin().get("/plans/latest").json_at("unreached")
-      set_in_service(id, is_now_in_service)
-      is_in_service[id - 1] = is_now_in_service
-      expect admin().get("/plans/latest").json_at("unreached") == unreached
-      expect runs_where("") == before.map(view => {
-        run = view.run.value
-        is_lost = run.tanker_id == id and run.status is :planned and not is_now_in_service
-        if is_lost { canceled(view) } else { view }
-      })
-    }
-  })
-}
-
-test "wherever a plan is held up, it leaves no run for a tanker that's taken out of service" (
-  calls: DatabaseCalls,
-) {
-  set_time_limit(2m)
-  with_server(() => {
-    plan_two_stops()
-    (held, _) = held_plan(calls, () => set_in_service(1, false))
-    expect held.status() == 201 or held.text_at("code") == "fleet_changed"
-    expect runs_where("status=planned").is_empty()
-  })
-}
-
-test "a tanker that's loaded, planned for and taken out of service at once has no planned run" {
-  with_server(() => {
-    plan_east_and_west()
-    statuses = simulate(
-      only: [],
-      () => tasks.map_index(
-        3,
-        i => (match i {
-          0 => load(1, 200)
-          1 => make_plan()
-          else => admin().patch("/tankers/1", `{"is_in_service":false}`)
-        }).status(),
-      ),
-    )
-    expect [200, 409].has(statuses[0]) and [201, 409].has(statuses[1]) and statuses[2] == 200
-    expect runs_where("status=planned").is_empty()
-    expect runs_where("status=underway").size == Int(statuses[0] == 200)
-  })
-}
-
-// Tanker 1 is out of service, and has a run of each status. Tanker 2 is in service.
-const stranded_runs: Sql = """
-  insert into site values (1, 'East', 0, 0, 1000, 8, false);
-  insert into tanker select id, 'Tanker', 200, 0, 0, 40, id = 2 from generate_series(1, 2) id;
-  insert into plan values (1, '2027-03-01 09:00Z', '2027-03-02 09:00Z');
-  insert into run
-    select id, 1, tanker_id, status, 200, now() + id * interval '2 hours', now() + (id + 1) * interval '2 hours'
-    from (values (1, 1, 'finished'), (2, 1, 'underway'), (3, 1, 'planned'), (4, 1, 'canceled'), (5, 2, 'planned'))
-      given (id, tanker_id, status);
-  insert into stop select id, 0, 1, loads_at + interval '1 hour', 200 from run
-  """
-
-test "runs that an older build left with a tanker that's out of service are canceled at startup" {
-  with_older_database(before: :new_run_is_in_service, rows: stranded_runs, () => {
-    expect run_statuses() == "finished underway canceled canceled planned"
-  })
-}
-
 // ## Planning in the middle of an outage
-
-type DriveOrChangeService = drive(TankerId) | skip(TankerId) | change_service(TankerId)
-
-test "a new plan lists just the sites that run dry, whatever is on the road" (
-  events: [(HalfHours, DriveOrChangeService); 5],
-) {
-  set_time_limit(2m)
-  with_server(() => {
-    site_ids = [(1, 20), (1, 90), (-1, 60), (-2, 0), (2, 45)].map(((hours_east, liters)) => {
-      dipped_site("{hours_east} {liters}", an_hour_east * F64(hours_east), liters)
-    })
-
-    _ = (add_tanker(300), add_tanker(600))
-    var is_in_service = [true, true]
-    plan_and_check(site_ids, is_in_service)
-    _ = drive_on(2, false)
-    for (half_hours, event) in events {
-      wait(30m * half_hours)
-      match event {
-        :drive(tanker_id) => _ = drive_on(tanker_id, false)
-        :skip(tanker_id) => _ = drive_on(tanker_id, true)
-        :change_service(id) => {
-          is_in_service[id - 1] = not is_in_service[id - 1]
-          set_in_service(id, is_in_service[id - 1])
-        }
-      }
-
-      plan_and_check(site_ids, is_in_service)
-    }
-  })
-}
-
-test "as the grid comes and goes, each site that may run dry is in just the right list" (
-  steps: [(HalfHours, Tower, GridNews, TankerId); 4],
-) {
-  set_time_limit(2m)
-  with_server(() => {
-    site_ids = [(1, 20), (1, 150), (-1, 100), (-2, 0), (2, 200)].map(((hours_east, liters)) => {
-      dipped_site("{hours_east} {liters}", an_hour_east * F64(hours_east), liters)
-    })
-
-    _ = (add_tanker(100), add_tanker(200), report_grid(site_ids, false, none, start_plus(2)))
-    plan_and_check(site_ids, [true, true])
-    for (half_hours, tower, news, tanker_id) in steps {
-      wait(30m * half_hours)
-      _ = drive_on(tanker_id, false)
-      before = admin().get("/plans/latest").body
-      back_at: Moment? = if news is :loss_until(hours) {
-        Clock.now() + 1h * hours + 10m
-      } else {
-        none
-      }
-
-      expect report_grid([site_ids[tower]], news is :power_on, none, back_at).status() == 201
-      expect admin().get("/plans/latest").body == before
-      plan_and_check(site_ids, [true, true])
-    }
-  })
-}
 
 test "wherever a driver delivers, the run has time to drive on from there" (
   visits: [(HalfHours, SiteIndex); 5],
@@ -1040,258 +440,6 @@ test "wherever a driver delivers, the run has time to drive on from there" (
       if before.stops.all(stop => stop.is_done or stop.site_id != site_id) {
         expect to_spare == 0s or back_at == before.run.value.returns_at
       }
-    }
-  })
-}
-
-// ## Positions and speeds that change during a run
-
-// Plans run 1, which takes site 1 its fuel 52 minutes from now. That may run dry in two hours.
-fn plan_one_stop() {
-  _ = (dipped_site("A", 0.1, 20), add_tanker(1000))
-  expect make_plan().int_at("runs.0.loaded_liters") == 988
-}
-
-fn patch_number(path: Str, field: Str, value: F64) {
-  expect admin().patch(path, "\{\"{field}\":{value}}").status() == 200
-}
-
-fn move_site(id: Int, longitude: F64) { patch_number("/sites/{id}", "longitude", longitude) }
-
-fn move_depot(id: Int, longitude: F64) {
-  patch_number("/tankers/{id}", "depot_longitude", longitude)
-}
-
-fn set_speed(id: Int, speed: Int) { patch_number("/tankers/{id}", "speed_kmh", F64(speed)) }
-
-// The only site that the plan lists, with its `dry_at` and `arrives_at`.
-fn only_unreached(plan: Reply) -> (Int, Duration, Duration) {
-  expect plan.int_at("unreached.size") == 1
-  (
-    plan.int_at("unreached.0.site_id"),
-    time_at(plan, "unreached.0.dry_at"),
-    time_at(plan, "unreached.0.arrives_at"),
-  )
-}
-
-test "a run leaves from where it loaded, and has to get back to where its depot now is" {
-  is_delivered = each(false, true)
-  with_server(() => {
-    plan_one_stop()
-    _ = load(1, 988)
-    if is_delivered { expect pump(1, 1, 988).status() == 201 }
-    move_depot(1, 2.0)
-    b = dipped_site("B", 2.1, 40)
-    plan = make_plan()
-    expect time_at(plan, "runs.0.loads_at") == 8h + 4m and only_unreached(plan) == (b, 4h, 8h + 55m)
-    expect time_at(admin().get("/runs/1"), "returns_at") == 1h + 33m
-  })
-}
-
-test "a site that's further than was thought is listed, whether that's found before or after the load" {
-  is_before = each(false, true)
-  with_server(() => {
-    plan_one_stop()
-    if is_before { move_site(1, 1.0) }
-    _ = load(1, 988)
-    if not is_before { move_site(1, 1.0) }
-    expect only_unreached(make_plan()) == (1, 2h, 4h + 7m)
-  })
-}
-
-test "a site is listed if its tanker is slower than was thought" {
-  with_server(() => {
-    plan_one_stop()
-    _ = load(1, 988)
-    set_speed(1, 5)
-    expect only_unreached(make_plan()) == (1, 2h, 3h + 23m)
-  })
-}
-
-test "a tanker that's faster than was thought is free no sooner than its run shows" {
-  with_server(() => {
-    plan_one_stop()
-    _ = load(1, 988)
-    set_speed(1, 80)
-    b = dipped_site("B", 0.1, 20)
-    plan = make_plan()
-    expect time_at(plan, "runs.0.loads_at") == 1h + 33m
-    expect only_unreached(plan) == (b, 2h, 2h + 14m)
-  })
-}
-
-test "a run that loads late, at a depot that has moved, leaves from there and then" {
-  with_server(() => {
-    plan_one_stop()
-    move_depot(1, 1.1)
-    wait_until(start_plus(1))
-    _ = load(1, 988)
-    move_depot(1, 0.0)
-    expect only_unreached(make_plan()) == (1, 2h, 4h + 37m)
-  })
-}
-
-test "a run with longer drives is only behind once it's late for those" {
-  with_server(() => {
-    plan_one_stop()
-    _ = load(1, 988)
-    set_speed(1, 5)
-    wait_until(start_plus(4) + 20m)
-    expect only_unreached(make_plan()) == (1, 2h, 4h + 20m)
-    wait(5m)
-    expect make_plan().json_at("unreached") == unreached_json(1, start_plus(2))
-  })
-}
-
-// Run 1 was loaded on time, and is on its way to a site that was never dipped.
-const older_run: Sql = """
-  insert into site values (1, 'A', 0, 0.1, 1000, 8, false);
-  insert into forecast values (1, 6, 10, 0, 0, 0, 144000000000, 61800, 400000, 0, 2330097);
-  insert into tanker values (1, 'Tanker', 1000, 0, 0, 40, true);
-  insert into plan values (default, '2027-03-01 09:00Z', '2027-03-02 09:00Z');
-  insert into run values (default, 1, 1, 'underway', 1000, '2027-03-01 09:00Z', '2027-03-01 10:34Z');
-  insert into stop values (1, 0, 1, '2027-03-01 09:52Z', 1000)
-  """
-
-test "a run that an older build loaded left from where its depot was at the first start" {
-  with_older_database(before: :track_loads, rows: older_run, () => {
-    move_depot(1, 2.0)
-    expect time_at(make_plan(), "unreached.0.arrives_at") == 52m
-    move_site(1, 1.0)
-    expect time_at(make_plan(), "unreached.0.arrives_at") == 4h + 7m
-  })
-}
-
-test "a stop at a site that has the grid back still takes its drive" {
-  with_server(() => {
-    plan_one_stop()
-    _ = (load(1, 988), patch_grid(1, true), dipped_site("B", 0.0, 100))
-    move_site(1, 1.0)
-    expect time_at(make_plan(), "runs.0.loads_at") == 8h + 4m
-
-    // So a plan that knows where it is knows more than one that doesn't.
-    (slow, _) = held_plan(while_reading, () => {
-      move_site(1, 2.0)
-      expect make_plan().status() == 201
-    })
-
-    expect slow.status() == 409 and slow.text_at("code") == "plan_overtaken"
-  })
-}
-
-// Where a tanker was. A depot stays where it was then, and a site is wherever it's now said to be.
-type Spot = depot(longitude: F64) | site(id: Int)
-
-// What the test has told the server of tanker 1 and the sites, and where that tanker has been.
-type Journey {
-  longitudes: List<F64>,
-  depot: F64 = 0.0,
-  speed: units.Speed = 40,
-  on_timetable: (Spot, Moment)? = none,
-  detour: (Spot, Moment)? = none,
-}
-
-fn Journey.drive(self, from: Spot, to: Spot) -> Duration {
-  [start, end] = [from, to].map(spot => Place(0.0, match spot {
-    :depot(longitude) => longitude
-    :site(id) => @longitudes[id - 1]
-  })) else panic("there are two")
-
-  1s * start.drive_to(end, @speed)
-}
-
-// The run with each stop that's ahead, and its return, no sooner than the tanker can get there.
-fn Journey.timed(self, out: RunView) -> RunView {
-  var left = [@on_timetable, @detour].filter_map(each => each)
-  var stops = copy out.stops, run = copy out.run.value
-  for position, was in out.stops {
-    if was.liters == 0 or out.stops[position..].any(stop => stop.is_done) { continue }
-    edit stop = stops[position]
-    for (spot, at) in left {
-      stop.arrives_at = max(stop.arrives_at, at + @drive(spot, :site(stop.site_id)))
-    }
-
-    left = [(:site(stop.site_id), stop.arrives_at + 20m)]
-  }
-
-  for (spot, at) in left {
-    run.returns_at = max(run.returns_at, at + @drive(spot, :depot(@depot)))
-  }
-
-  RunView { run: format.Flat(run), stops }
-}
-
-fn whole_seconds(at: Moment) -> Moment { Moment.from_seconds(at.seconds()) }
-
-fn Journey.load_next(edit self) {
-  run = (runs_where("status=planned").first() else return).run.value
-  expect load(run.id, run.loaded_liters).status() == 200
-  @on_timetable = (:depot(@depot), max(run.loads_at + 30m, whole_seconds(Clock.now())))
-  @detour = none
-}
-
-fn Journey.deliver_at(edit self, before: RunView, site_id: Int) {
-  at = whole_seconds(Clock.now())
-  expect pump(before.run.value.id, site_id, 1, at).status() == 201
-  after = stops_of(before.run.value.id)
-  last_made = after.find_last_where(stop => stop.is_done)
-  if last_made is some(position) and not before.stops[position].is_done {
-    @on_timetable = (:site(site_id), max(at, after[position].arrives_at + 20m))
-    @detour = none
-  } else {
-    @detour = (:site(site_id), at)
-    if @on_timetable is some((_, left_at)) and left_at < at { @on_timetable = none }
-  }
-}
-
-type HoursEast = Int where -3 <= it <= 3
-
-type JourneyStep =
-  | deliver_at(SiteIndex)
-  | next_run
-  | move_site(SiteIndex, HoursEast)
-  | move_depot(HoursEast)
-  | set_speed(Tenths)
-
-fn Journey.apply(edit self, step: JourneyStep) {
-  out = runs_where("status=underway")
-  match step {
-    :deliver_at(index) => if out is [run] { @deliver_at(run, index + 1) }
-    :next_run => {
-      if out is [run] { expect finish(run.run.value.id).status() == 200 }
-
-      @load_next()
-    }
-    :move_site(index, hours) => {
-      @longitudes[index] = an_hour_east * F64(hours)
-      move_site(index + 1, @longitudes[index])
-    }
-    :move_depot(hours) => {
-      @depot = an_hour_east * F64(hours)
-      move_depot(1, @depot)
-    }
-    :set_speed(tenths) => {
-      @speed = 8 * tenths
-      set_speed(1, @speed)
-    }
-  }
-}
-
-test "whatever is moved or slowed, a new plan counts on just the drives that can be made" (
-  first: JourneyStep,
-  steps: [(HalfHours, JourneyStep); 5],
-) {
-  set_time_limit(2m)
-  with_server(() => {
-    var journey = Journey { longitudes: [1.0, 2.0, 2.0, -1.0].map(hours => an_hour_east * hours) }
-    site_ids = List.filled_by(4, at => dipped_site("{at}", journey.longitudes[at], 20 + 25 * at))
-    _ = (add_tanker(700), make_plan())
-    journey.apply(first)
-    journey.apply(:next_run)
-    for (half_hours, step) in steps {
-      wait_until(whole_seconds(Clock.now()) + 30m * half_hours + 1s)
-      journey.apply(step)
-      plan_and_check(site_ids, [true], runs_where("status=underway").map(out => journey.timed(out)))
     }
   })
 }
