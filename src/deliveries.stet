@@ -7,8 +7,10 @@ import server/http { Created }
 import server/row
 import server/verbs { Verbs }
 import ./access { Driver, Operator, Paging }
+import ./checks { check_fits, report_time }
 import ./dispatch
 import ./fuel
+import ./tanks
 import ./units { PositiveLiters }
 
 pub fn add_routes(edit router: http.Router<Text>) {
@@ -71,8 +73,8 @@ fn add_delivery(
 
 fn save_delivery(driver: Driver, edit tx: Tx, change: fuel.Change, new: NewDelivery) -> Delivery {
   tank = change.tank
-  tank.check_holds(new.liters)
-  at = fuel.report_time(edit tx, tank, new.at)
+  check_fits(tank, new.liters)
+  at = report_time(edit tx, tank, new.at)
   stop_position: Int? = match new.run_id {
     some(run_id) => dispatch.take_from_run(driver, edit tx, run_id, tank.id, new.liters, at)
     none => none
@@ -87,7 +89,7 @@ fn save_delivery(driver: Driver, edit tx: Tx, change: fuel.Change, new: NewDeliv
 }
 
 fn list_deliveries(_: Driver, edit tx: Tx, site_id: Int, paging: Paging) -> Page<DeliveryView> {
-  tank = fuel.find_tank(edit tx, site_id)
+  tank = tanks.find(edit tx, site_id)
   page =
     tx.page<Delivery>(access.deliveries().where("site_id = {tank.id}"), "at desc", paging.page())
   Page { items: page.items.map(delivery => delivery.view()), next: page.next }
@@ -122,7 +124,7 @@ fn save_mend(
     """))
 
   // Either of these may refuse the mend, which rolls it back.
-  change.tank.check_holds(liters)
+  check_fits(change.tank, liters)
   if mended.run_id is some(run_id) { dispatch.follow_mend(operator.caller, edit tx, run_id) }
   mended
 }

@@ -8,6 +8,7 @@ import server/http
 import server/row
 import server/verbs { Verbs }
 import ./access { Driver, Paging }
+import ./checks { bad_field }
 import ./manifests { Manifest, Promise, Pumped, Stop }
 import ./places { Place }
 import ./runs { loading_time, stop_time }
@@ -211,7 +212,7 @@ fn load(driver: Driver, edit tx: Tx, id: Int, loaded: Loaded) -> RunView {
   run = before.run.value
   tanker = row.required(tx.find<tankers.Tanker>(access.tankers(), run.tanker_id))
   if loaded.liters > tanker.capacity_liters {
-    fail error.with_field(error.bad_request("is more than the tanker holds"), "liters")
+    fail bad_field("liters", "is more than the tanker holds")
   }
 
   other = tx.one<Int>(

@@ -3,49 +3,13 @@ import error
 import sql { Row }
 import server/db { Tx }
 import ./access
+import ./checks
 import ./forecast { Forecast }
 import ./history { GridChange, Period, Report }
-import ./units { BurnRate, Liters, PositiveLiters }
+import ./tanks { Tank }
+import ./units { Liters }
 
-// What a forecast needs to know about a site.
-pub data Tank is Row { id: Int, tank_liters: PositiveLiters, rated_liters_per_hour: BurnRate }
-
-pub fn find_tank(edit tx: Tx, site_id: Int) -> Tank {
-  error.found(tx.find<Tank>(access.sites(), site_id))
-}
-
-pub fn Tank.check_holds(self, liters: Liters) {
-  if liters > @tank_liters {
-    fail error.with_field(error.bad_request("is more than the tank holds"), "liters")
-  }
-}
-
-// Times before 2000 are taken for a device whose clock was never set.
-const oldest = Moment.from_seconds(946_684_800)
 const end_of_history = Moment.from_seconds(253_402_300_799)
-
-pub fn check_past(field: Str, at: Moment) {
-  if not (oldest <= at <= Clock.now()) {
-    fail error.with_field(error.bad_request("must be between the year 2000 and now"), field)
-  }
-}
-
-// Returns the time of a new reading or delivery. Two at one instant would have no order, and are
-// most likely one that was sent twice.
-pub fn report_time(edit tx: Tx, tank: Tank, given: Moment?) -> Moment {
-  at = given else Clock.now()
-  check_past("at", at)
-  twins = tx.all<Int>("""
-    select id from {access.readings()} where site_id = {tank.id} and at = {at}
-    union all
-    select id from {access.deliveries()} where site_id = {tank.id} and at = {at}
-    """)
-  if not twins.is_empty() {
-    fail error.conflict("this site has another report at that instant", code: "time_taken")
-  }
-
-  at
-}
 
 // A forecast starts from this many readings ago, so that it doesn't slow as the years go by.
 const readings_used = 50
@@ -120,7 +84,7 @@ fn switched(sites: sql.Rows<Wanted>, until: Moment) -> sql.Rows<Switched> {
 // What one site's forecast is made from. Nothing from before `since` bears on its level.
 type History {
   tank: Tank,
-  since: Moment = oldest,
+  since: Moment = checks.oldest,
   reports: List<Report> = [],
   periods: List<Period> = [],
   grid: List<GridChange> = [],
@@ -292,9 +256,9 @@ pub fn change_site<T: Owned>(
   site_id: Int,
   write: fn(edit Tx, Change) -> T fails error.Error,
 ) -> T {
-  written = write(edit tx, Change { tank: find_tank(edit tx, site_id) })
+  written = write(edit tx, Change { tank: tanks.find(edit tx, site_id) })
 
   // The write may have been to the tank or the rating, so they're read again.
-  refresh(edit tx, [find_tank(edit tx, site_id)])
+  refresh(edit tx, [tanks.find(edit tx, site_id)])
   written
 }

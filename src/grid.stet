@@ -7,8 +7,10 @@ import server/http { Created }
 import server/repeats
 import server/verbs { Verbs }
 import ./access { Driver, Operator, Paging }
-import ./fuel { Drafts, Tank }
+import ./checks { bad_field, check_past }
+import ./fuel { Drafts }
 import ./history { GridChange }
+import ./tanks { Tank }
 
 pub fn add_routes(edit router: http.Router<Text>) {
   // The body has room for the most sites, with the longest ids. With a year of hourly logs each,
@@ -39,7 +41,7 @@ fn save(operator: Operator, edit tx: Tx, ids: [Int], change: Change, drafts: Dra
   found = tx.all<Int>(
     "select id from {access.sites_to_switch(operator)} where id = any({ids}) order by id for no key update"
   )
-  if found.size != ids.size { fail refusal("site_ids", "must be the ids of sites") }
+  if found.size != ids.size { fail bad_field("site_ids", "must be the ids of sites") }
 
   fuel.change_grid(edit tx, ids, drafts, within => {
     switched = switched_by(edit within, ids, change)
@@ -78,20 +80,19 @@ data NewChange is Json {
 data Saved { sites: Int }
 Saved is Json { is_saved = true }
 
-fn refusal(field: Str, why: error.Sentence) -> error.Error {
-  error.with_field(error.bad_request(why), field)
-}
-
 // Returns its sites, each once, and the change.
 fn NewChange.checked(self, now: Moment) -> (List<Int>, Change) {
   ids = Set.of(@site_ids).keys()
-  if not (1 <= ids.size <= max_sites) { fail refusal("site_ids", "must name 1 to 10,000 sites") }
+  if not (1 <= ids.size <= max_sites) { fail bad_field("site_ids", "must name 1 to 10,000 sites") }
 
   at = @at else now
-  fuel.check_past("at", at)
+  check_past("at", at)
   if @expected_back_at is some(back_at) {
-    if @has_grid_power { fail refusal("expected_back_at", "can't come with power on") }
-    if back_at <= at { fail refusal("expected_back_at", "must be after at") }
+    if @has_grid_power {
+      fail bad_field("expected_back_at", "can't come with power on")
+    }
+
+    if back_at <= at { fail bad_field("expected_back_at", "must be after at") }
   }
 
   (ids, Change { at, has_grid_power: @has_grid_power, expected_back_at: @expected_back_at })
@@ -128,6 +129,6 @@ fn add_change(operator: Operator, request: http.Request, new: NewChange) -> Crea
 }
 
 fn list_changes(_: Driver, edit tx: Tx, site_id: Int, paging: Paging) -> Page<Change> {
-  tank = fuel.find_tank(edit tx, site_id)
+  tank = tanks.find(edit tx, site_id)
   tx.page<Change>(access.grid_changes().where("site_id = {tank.id}"), "at desc", paging.page())
 }

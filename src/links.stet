@@ -6,6 +6,7 @@ import server/db { Tx }
 import server/http
 import server/verbs { Verbs }
 import ./access { Driver, Operator }
+import ./checks { bad_field }
 import ./relays { Relays }
 
 pub fn add_routes(edit router: http.Router<Text>) {
@@ -131,7 +132,7 @@ fn set_uplinks(operator: Operator, edit tx: Tx, id: Int, new: Uplinks) {
   wanted = Set.of(new.relays_through).keys()
   found = tx.all<Int>("select id from {access.sites()} where id = any({wanted}) and id <> {id}")
   if found.size != wanted.size {
-    fail error.with_field(error.bad_request("must be the ids of other sites"), "relays_through")
+    fail bad_field("relays_through", "must be the ids of other sites")
   }
 
   tx.execute("delete from {access.links_for(operator)} where site_id = {id}")

@@ -6,8 +6,10 @@ import server/db { Page, Tx }
 import server/http { Created }
 import server/verbs { Verbs }
 import ./access { Driver, Operator, Paging }
+import ./checks { bad_field, check_past }
 import ./fuel
 import ./history { Period }
+import ./tanks
 
 pub fn add_routes(edit router: http.Router<Text>) {
   router.change("POST /sites/:site_id/logs", add_entry)
@@ -24,11 +26,9 @@ fn add_entry(operator: Operator, edit tx: Tx, site_id: Int, new: Period) -> Crea
 }
 
 fn save_entry(operator: Operator, edit tx: Tx, change: fuel.Change, new: Period) -> Entry {
-  fuel.check_past("started_at", new.started_at)
-  fuel.check_past("ended_at", new.ended_at)
-  if new.ended_at <= new.started_at {
-    fail error.with_field(error.bad_request("must be after started_at"), "ended_at")
-  }
+  check_past("started_at", new.started_at)
+  check_past("ended_at", new.ended_at)
+  if new.ended_at <= new.started_at { fail bad_field("ended_at", "must be after started_at") }
 
   tx.execute_one<Entry>("""
     insert into {access.logs_for(operator, change)} (site_id, started_at, ended_at, load_percent)
@@ -39,7 +39,7 @@ fn save_entry(operator: Operator, edit tx: Tx, change: fuel.Change, new: Period)
 }
 
 fn list_entries(_: Driver, edit tx: Tx, site_id: Int, paging: Paging) -> Page<Entry> {
-  tank = fuel.find_tank(edit tx, site_id)
+  tank = tanks.find(edit tx, site_id)
   tx.page<Entry>(
     access.logs().where("site_id = {tank.id}"),
     "ended_at desc, id desc",

@@ -6,8 +6,10 @@ import server/http { Created }
 import server/row
 import server/verbs { Verbs }
 import ./access { Driver, Paging }
+import ./checks { check_fits, report_time }
 import ./fuel
 import ./gauge { Comparison }
+import ./tanks
 import ./units { Liters }
 
 pub fn add_routes(edit router: http.Router<Text>) {
@@ -35,8 +37,8 @@ fn add_reading(driver: Driver, edit tx: Tx, site_id: Int, new: NewReading) -> Cr
 
 fn save_reading(driver: Driver, edit tx: Tx, change: fuel.Change, new: NewReading) -> Reading {
   tank = change.tank
-  tank.check_holds(new.liters)
-  at = fuel.report_time(edit tx, tank, new.at)
+  check_fits(tank, new.liters)
+  at = report_time(edit tx, tank, new.at)
   estimate = fuel.forecast_at(edit tx, tank, at).estimate
   Comparison { least, most, difference } = estimate.compare(new.liters, at.seconds())
 
@@ -49,6 +51,6 @@ fn save_reading(driver: Driver, edit tx: Tx, change: fuel.Change, new: NewReadin
 }
 
 fn list_readings(_: Driver, edit tx: Tx, site_id: Int, paging: Paging) -> Page<Reading> {
-  tank = fuel.find_tank(edit tx, site_id)
+  tank = tanks.find(edit tx, site_id)
   tx.page<Reading>(access.readings().where("site_id = {tank.id}"), "at desc", paging.page())
 }

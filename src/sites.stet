@@ -13,6 +13,7 @@ import ./forecast { Forecast }
 import ./fuel
 import ./grid
 import ./places { Place }
+import ./tanks { Tank }
 import ./units { BurnRate, Latitude, Liters, LitersPerHour, Longitude, Name, PositiveLiters }
 
 pub fn add_routes(edit router: http.Router<Text>) {
@@ -102,7 +103,7 @@ fn name_taken() -> error.Error {
 }
 
 fn add_site(operator: Operator, edit tx: Tx, new: Details) -> Created<SiteView> {
-  tank = tx.execute_one<fuel.Tank>("""
+  tank = tx.execute_one<Tank>("""
     insert into {access.new_sites_for(operator)}
       (name, latitude, longitude, tank_liters, rated_liters_per_hour, has_grid_power)
     values ({new.name}, {new.latitude}, {new.longitude}, {new.tank_liters},
