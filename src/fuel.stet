@@ -3,166 +3,16 @@ import error
 import sql { Row }
 import server/db { Tx }
 import ./access
-import ./checks
 import ./forecast { Forecast }
-import ./history { GridChange, Period, Report }
+import ./history { GridChange }
+import ./stored_history
 import ./tanks { Tank }
-import ./units { Liters }
 
 const end_of_history = Moment.from_seconds(253_402_300_799)
 
-// A forecast starts from this many readings ago, so that it doesn't slow as the years go by.
-const readings_used = 50
-
-// A reading is corrected if the next is at most this long after it, with no delivery between them.
-const correction_time = 10m
-
-data Amount is Row { site_id: Int, at: Moment, liters: Liters }
-data Logged is Row { site_id: Int, period: Period }
-data Switched is Row { site_id: Int, change: GridChange }
-
-// Each site's last readings up to `until` that hadn't been corrected by then. The level loses
-// nothing by the others, since the reading that corrects one also resets it.
-fn standing_readings(edit tx: Tx, ids: [Int], until: Moment) -> List<Amount> {
-  tx.all<Amount>("""
-    select standing.* from unnest((select {ids}::int8[])) wanted (id), lateral (
-      select site_id, at, liters from (
-        select site_id, at, liters, lag(at) over (order by at desc) as next_at
-        from {access.readings()} where site_id = wanted.id and at <= {until}
-      ) dip
-      where next_at is null or next_at > at + {correction_time} or exists (
-        select 1 from {access.deliveries()}
-        where delivery.site_id = wanted.id and delivery.at between dip.at and dip.next_at)
-      order by at desc limit {readings_used}
-    ) standing
-    """)
-}
-
-// Each of the next three takes `site_id` from these rows, so that Postgres knows that it's in order
-// and can stop at a limit.
-data Wanted is Row { id: Int, since: Moment }
-
-// The order keeps the subquery from becoming a join, which may scan the whole table.
-fn pumped(sites: sql.Rows<Wanted>, until: Moment) -> sql.Rows<Amount> {
-  """
-    select wanted.id as site_id, pumped.* from {sites} wanted, lateral (
-      select at, liters from {access.deliveries()}
-      where site_id = wanted.id and at between wanted.since and {until} order by at
-    ) pumped
-    """
-}
-
-// Runs from before `since` don't bear on the level, but their last week may set the usual load.
-fn logged(sites: sql.Rows<Wanted>, until: Moment) -> sql.Rows<Logged> {
-  """
-    select wanted.id as site_id, logged.* from {sites} wanted, lateral (
-      select started_at, least(ended_at, {until}) as ended_at, load_percent from {access.logs()}
-      where site_id = wanted.id and ended_at > wanted.since and started_at < {until}
-      union all (
-        select started_at, ended_at, load_percent from {access.logs()}
-        where site_id = wanted.id and ended_at <= wanted.since and load_percent > 0
-          and ended_at > (
-            select max(ended_at) - {forecast.load_window} from {access.logs()}
-            where site_id = wanted.id and ended_at <= wanted.since and load_percent > 0))
-    ) logged
-    """
-}
-
-// The last change from before `since` says whether the site was on the grid then.
-fn switched(sites: sql.Rows<Wanted>, until: Moment) -> sql.Rows<Switched> {
-  """
-    select wanted.id as site_id, switched.* from {sites} wanted, lateral (
-      select at, has_grid_power from {access.grid_changes()}
-      where site_id = wanted.id and at between wanted.since and {until}
-      union all (
-        select at, has_grid_power from {access.grid_changes()}
-        where site_id = wanted.id and at < wanted.since order by at desc limit 1)
-    ) switched
-    """
-}
-
-// What one site's forecast is made from. Nothing from before `since` bears on its level.
-type History {
-  tank: Tank,
-  since: Moment = checks.oldest,
-  reports: List<Report> = [],
-  periods: List<Period> = [],
-  grid: List<GridChange> = [],
-}
-
-// Only this many sites' histories are in memory at once, and only this many rows of each kind,
-// unless one site has more.
-const sites_per_batch = 200
-const rows_per_batch = 100_000
-
-// Reads one kind of row for the sites, which are in the order of their ids. If there are too many,
-// it drops sites from the end, but never the first. So each site that's left has all of its rows.
-fn read_rows<R: Row + Owned + sql.Named>(
-  edit tx: Tx,
-  edit sites: Map<Int, History>,
-  rows_for: fn(sql.Rows<Wanted>) -> sql.Rows<R>,
-  site_of: fn(R) -> Int,
-) -> List<R> {
-  loop {
-    (ids, starts) = (sites.keys(), sites.map((_, site) => site.since))
-    rows = rows_for("""
-      select * from unnest((select {ids}::int8[]), (select {starts}::timestamptz[])) given (id, since)
-      order by id
-      """)
-    limit: Int? = if ids.size > 1 { rows_per_batch } else { none }
-    var found = tx.all<R>("select * from {rows} order by site_id limit {limit}")
-    if found.size != limit { return found }
-
-    cut_short = site_of(found[found.size - 1])
-    sites.retain((id, _) => id < cut_short or id == ids[0])
-    if cut_short == ids[0] { continue }
-    found.retain(each => site_of(each) < cut_short)
-    return found
-  }
-}
-
-// The histories of as many of the first sites as fit in a batch, leaving out all that happened
-// after `until`. The tanks have to be in the order of their ids.
-fn read_histories(edit tx: Tx, tanks: [Tank], until: Moment) -> Map<Int, History> {
-  var found = Map.of(tanks.first_items(sites_per_batch), tank => (tank.id, History { tank }))
-  for each in standing_readings(edit tx, found.keys(), until) {
-    found[each.site_id].reports.push(Report { at: each.at, fuel: :reading(each.liters) })
-  }
-
-  for _, edit site in found {
-    times = site.reports.map(reading => reading.at)
-    if times.size == readings_used { site.since = times.sorted()[0] }
-  }
-
-  for each in read_rows(edit tx, edit found, sites => pumped(sites, until), row => row.site_id) {
-    found[each.site_id].reports.push(Report { at: each.at, fuel: :delivery(each.liters) })
-  }
-
-  for each in read_rows(edit tx, edit found, sites => logged(sites, until), row => row.site_id) {
-    found[each.site_id].periods.push(each.period)
-  }
-
-  for each in read_rows(edit tx, edit found, sites => switched(sites, until), row => row.site_id) {
-    found[each.site_id].grid.push(each.change)
-  }
-
-  found
-}
-
-fn History.forecast(self, now: Moment) -> Forecast {
-  forecast.of(
-    @periods,
-    @reports,
-    @tank.tank_liters,
-    @tank.rated_liters_per_hour,
-    now.seconds(),
-    @grid,
-  )
-}
-
 // The forecast that the site's history gives, leaving out all that happened after `until`.
 pub fn forecast_at(edit tx: Tx, tank: Tank, until: Moment) -> Forecast {
-  read_histories(edit tx, [tank], until)[tank.id].forecast(min(until, Clock.now()))
+  stored_history.read_batch(edit tx, [tank], until)[tank.id].forecast(min(until, Clock.now()))
 }
 
 data Saved is Row { site_id: Int, forecast: Forecast }
@@ -172,13 +22,9 @@ fn forecasts(edit tx: Tx, tanks: [Tank], unsaved: GridChange? = none) -> List<Sa
   in_order = tanks.sorted_by(tank => tank.id)
   var found = List<Saved>()
   while found.size < in_order.size {
-    var histories = read_histories(edit tx, in_order[found.size..], end_of_history)
+    var histories = stored_history.read_batch(edit tx, in_order[found.size..], end_of_history)
     for site_id, edit known in histories {
-      if unsaved is some(change) {
-        known.grid.retain(other => other.at != change.at)
-        known.grid.push(change)
-      }
-
+      if unsaved is some(change) { known.assume(change) }
       found.push(Saved { site_id, forecast: known.forecast(Clock.now()) })
     }
   }
@@ -217,6 +63,11 @@ pub fn draft(edit tx: Tx, tanks: [Tank], change: GridChange) -> Drafts {
   }
 }
 
+// Until a grid change commits, Postgres can't free the predicate locks of reports that commit
+// meanwhile, and may run out of room for them. So a change for more sites than this locks every
+// forecast, which has the other sites' reports wait too.
+const max_sites_locked_by_id = 200
+
 // Saves a grid change by `write`, which returns the sites whose forecasts it alters. A draft is
 // only used if nothing has been written to its site since.
 //
@@ -228,10 +79,8 @@ pub fn change_grid(
   drafts: Drafts,
   write: fn(edit Tx) -> List<Tank> fails error.Error,
 ) {
-  // Until this commits, Postgres can't free the predicate locks of reports that commit meanwhile,
-  // and may run out of room for them. So a large change has the other sites' reports wait too.
   var held = access.forecasts_to_refresh()
-  if ids.size <= sites_per_batch { held = held.where("site_id = any({ids})") }
+  if ids.size <= max_sites_locked_by_id { held = held.where("site_id = any({ids})") }
   locked = tx.all<Revision>("select * from {held} order by site_id for no key update")
   unchanged = Set.of(locked).intersection(Set.of(drafts.revisions))
   drafted = Set.of(unchanged.keys().map(each => each.site_id))
