@@ -1,71 +1,25 @@
 // The runs that plans have saved, as drivers load them, deliver from them and finish them.
 import error
-import format
 import json { Json }
 import sql { Row }
-import server/db { Page, Tx }
+import server/db { Tx }
 import server/http
 import server/row
 import server/verbs { Verbs }
-import ./access { Driver, Paging }
+import ./access { Driver }
 import ./checks { bad_field }
 import ./manifests { Manifest, Promise, Pumped, Stop }
 import ./places { Place }
 import ./runs { loading_time, stop_time }
+import ./saved_runs { RunRow, RunView, SavedRun, Status, StopRow }
 import ./sites
 import ./tankers
 import ./underway { Departure, Route }
 import ./units { Latitude, Longitude, PositiveLiters }
 
 pub fn add_routes(edit router: http.Router<Text>) {
-  router.query("GET /runs", list_runs)
-  router.query("GET /runs/:id", show_run)
   router.change("POST /runs/:id/load", load)
   router.change("POST /runs/:id/finish", finish)
-}
-
-pub type Status = planned | underway | finished | canceled
-pub Status is Row
-
-pub data RunRow is Row {
-  id: Int,
-  plan_id: Int,
-  tanker_id: Int,
-  status: Status,
-  loaded_liters: PositiveLiters,
-  loads_at: Moment,
-  returns_at: Moment,
-}
-
-pub data StopRow { run_id: Int, position: Int, stop: Stop }
-pub StopRow is Row { keyed_by = ["run_id", "position"] }
-
-pub data RunView { run: format.Flat<RunRow>, stops: List<Stop> }
-pub RunView is Json
-
-fn with_stops(edit tx: Tx, rows: [RunRow]) -> List<RunView> {
-  var stops = Map<Int, List<Stop>>()
-  ids = rows.map(run => run.id)
-  for found in tx.all<StopRow>(
-    "select * from {access.stops()} where run_id = any({ids}) order by run_id, position"
-  ) {
-    stops.get_or_insert(found.run_id, []).push(found.stop)
-  }
-
-  rows.map(run => RunView {
-    run: format.Flat(run),
-    stops: stops.get(run.id) else panic("every run has a stop"),
-  })
-}
-
-pub fn runs_of_plan(edit tx: Tx, plan_id: Int) -> List<RunView> {
-  rows = tx.all<RunRow>("select * from {access.runs()} where plan_id = {plan_id} order by id")
-  with_stops(edit tx, rows)
-}
-
-pub fn runs_underway(edit tx: Tx) -> List<RunView> {
-  rows = tx.all<RunRow>("select * from {access.runs()} where status = 'underway' order by id")
-  with_stops(edit tx, rows)
 }
 
 // A run's load, and its latest delivery if it has one.
@@ -94,8 +48,8 @@ fn Trail.route(self, stops: [Stop], places: Map<Int, Place>) -> Route {
 }
 
 // The route of each of these runs, by its id.
-pub fn routes(edit tx: Tx, views: [RunView]) -> Map<Int, Route> {
-  stops = Map.of(views, view => (view.run.value.id, view.stops))
+pub fn routes(edit tx: Tx, out: [SavedRun]) -> Map<Int, Route> {
+  stops = Map.of(out, run => (run.row.id, run.stops))
 
   // An older build that's still serving doesn't record where a run loaded.
   trails = tx.all<Trail>("""
@@ -109,36 +63,16 @@ pub fn routes(edit tx: Tx, views: [RunView]) -> Map<Int, Route> {
     """)
   places = sites.places_of(
     edit tx,
-    views.flat_map(view => view.stops.map(stop => stop.site_id))
+    out.flat_map(run => run.stops.map(stop => stop.site_id))
       + trails.filter_map(trail => trail.site_id),
   )
 
   Map.of(trails, trail => (trail.id, trail.route(stops[trail.id], places)))
 }
 
-fn find(edit tx: Tx, id: Int) -> RunView {
-  run = error.found(tx.find<RunRow>(access.runs(), id))
-  with_stops(edit tx, [run])[0]
-}
-
-fn show_run(_: Driver, edit tx: Tx, id: Int) -> RunView { find(edit tx, id) }
-
-data Filter is http.Query { tanker_id: Int? = none, status: Status? = none }
-
-// A tanker's runs in one plan are numbered in the order that it's to make them.
-fn list_runs(_: Driver, edit tx: Tx, filter: Filter, paging: Paging) -> Page<RunView> {
-  var rows = access.runs()
-  if filter.tanker_id is some(tanker_id) { rows = rows.where("tanker_id = {tanker_id}") }
-  if filter.status is some(status) { rows = rows.where("status = {status}") }
-  page = tx.page<RunRow>(rows, "id", paging.page())
-  Page { items: with_stops(edit tx, page.items), next: page.next }
-}
-
-// ## On the road
-
-fn find_with_status(edit tx: Tx, id: Int, status: Status) -> RunView {
-  found = find(edit tx, id)
-  actual = found.run.value.status
+fn find_with_status(edit tx: Tx, id: Int, status: Status) -> SavedRun {
+  found = saved_runs.find(edit tx, id)
+  actual = found.row.status
   if actual != status {
     fail error.conflict("the run is {actual}, and not {status}", code: "wrong_status")
   }
@@ -177,11 +111,11 @@ pub fn put_off_runs_after(driver: Driver, edit tx: Tx, ahead: RunRow) {
 fn save_progress(
   driver: Driver,
   edit tx: Tx,
-  before: RunView,
+  before: SavedRun,
   manifest: Manifest,
   delay: Duration,
 ) {
-  run_id = before.run.value.id
+  run_id = before.row.id
   if delay > 0s {
     run = row.required(tx.execute_one<RunRow>("""
       update {access.runs_to_drive(driver)} set returns_at = returns_at + {delay} where id = {run_id}
@@ -209,7 +143,7 @@ data Loaded is Json { liters: PositiveLiters }
 
 fn load(driver: Driver, edit tx: Tx, id: Int, loaded: Loaded) -> RunView {
   before = find_with_status(edit tx, id, :planned)
-  run = before.run.value
+  run = before.row
   tanker = row.required(tx.find<tankers.Tanker>(access.tankers(), run.tanker_id))
   if loaded.liters > tanker.capacity_liters {
     fail bad_field("liters", "is more than the tanker holds")
@@ -230,7 +164,7 @@ fn load(driver: Driver, edit tx: Tx, id: Int, loaded: Loaded) -> RunView {
     where id = {id}
     """)
   save_progress(driver, edit tx, before, Manifest(loaded.liters, before.stops), delay)
-  find(edit tx, id)
+  saved_runs.find(edit tx, id).view()
 }
 
 // How late a tanker is for its next stop, or back at its depot, if it leaves this site at `at`.
@@ -270,7 +204,7 @@ pub fn take_from_run(
       "select coalesce(sum(liters), 0)::bigint from {access.deliveries()} where run_id = {id}"
     )
   )
-  manifest = Manifest(before.run.value.loaded_liters - delivered, before.stops)
+  manifest = Manifest(before.row.loaded_liters - delivered, before.stops)
   after = manifest.after_delivery(site_id, liters, at) else fail error.conflict(
     "the tanker has only {manifest.aboard} liters left",
     code: "not_aboard",
@@ -281,7 +215,7 @@ pub fn take_from_run(
   delay = match made {
     some(position) if not manifests.is_missed(manifest.stops, position) =>
       overrun(manifest.stops[position].arrives_at, stop_time, at)
-    else => detour_delay(edit tx, before.run.value, after, site_id, at)
+    else => detour_delay(edit tx, before.row, after, site_id, at)
   }
 
   keep_uncut_liters(driver, edit tx, id)
@@ -291,8 +225,8 @@ pub fn take_from_run(
 
 // Call this once one of the run's deliveries has its new figure.
 pub fn follow_mend(driver: Driver, edit tx: Tx, id: Int) {
-  before = find(edit tx, id)
-  run = before.run.value
+  before = saved_runs.find(edit tx, id)
+  run = before.row
   deliveries = tx.all<Pumped>(
     "select liters, stop_position from {access.deliveries()} where run_id = {id} order by id"
   )
@@ -314,5 +248,5 @@ pub fn follow_mend(driver: Driver, edit tx: Tx, id: Int) {
 fn finish(driver: Driver, edit tx: Tx, id: Int) -> RunView {
   _ = find_with_status(edit tx, id, :underway)
   tx.must_change("update {access.runs_to_drive(driver)} set status = 'finished' where id = {id}")
-  find(edit tx, id)
+  saved_runs.find(edit tx, id).view()
 }

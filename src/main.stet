@@ -18,6 +18,7 @@ import ./links
 import ./logs
 import ./plans
 import ./readings
+import ./saved_runs
 import ./sites
 import ./tankers
 
@@ -31,6 +32,7 @@ fn add_routes(edit router: http.Router<Text>) {
   logs.add_routes(edit router)
   tankers.add_routes(edit router)
   plans.add_routes(edit router)
+  saved_runs.add_routes(edit router)
   dispatch.add_routes(edit router)
   router.health("/healthz", () => true)
 }

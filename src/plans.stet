@@ -8,13 +8,14 @@ import server/http { Created }
 import server/row
 import server/verbs { Verbs }
 import ./access { Driver, Operator }
-import ./dispatch { RunView, StopRow }
+import ./dispatch
 import ./itineraries { Trip }
 import ./links { Network }
 import ./manifests
 import ./needs { Arrival, Horizon, Need, Shortfall }
 import ./planner { Plan }
 import ./runs
+import ./saved_runs { RunView, SavedRun, StopRow }
 import ./sites { Site }
 import ./tankers
 import ./underway { Route }
@@ -38,12 +39,12 @@ type Situation {
   sites: List<Site>,
   network: Network,
   tankers: List<tankers.Tanker>,
-  underway: List<RunView>,
+  underway: List<SavedRun>,
   routes: Map<Int, Route>,  // Of the runs that are underway.
 }
 
 fn read_situation(edit tx: Tx) -> Situation {
-  out = dispatch.runs_underway(edit tx)
+  out = saved_runs.underway(edit tx)
   Situation {
     sites: tx.all<Site>("select * from {sites.rows()} where not has_grid_power order by id"),
     network: links.load(edit tx),
@@ -100,12 +101,11 @@ fn Situation.plan(self, horizon: Horizon, now: Moment) -> Plan {
   for tanker in @tankers {
     (depot, speed) = (tanker.details.depot(), tanker.details.speed_kmh)
     var free_at = horizon.now
-    if @underway.first_where(each => each.run.value.tanker_id == tanker.id) is some(out) {
-      run = out.run.value
+    if @underway.first_where(each => each.row.tanker_id == tanker.id) is some(out) {
       outlook = underway.outlook(
         out.stops,
-        run.returns_at,
-        @routes[run.id],
+        out.row.returns_at,
+        @routes[out.row.id],
         depot,
         speed,
         horizon.now,
@@ -214,8 +214,8 @@ fn save_plan(operator: Operator, edit tx: Tx, draft: Draft) -> Created<PlanView>
   }
 
   // A late delivery may have put off a tanker's return since the draft was begun.
-  for out in dispatch.runs_underway(edit tx) {
-    dispatch.put_off_runs_after(operator.caller, edit tx, out.run.value)
+  for out in saved_runs.underway(edit tx) {
+    dispatch.put_off_runs_after(operator.caller, edit tx, out.row)
   }
 
   listed = draft.plan.unreached.map(each => UnreachedRow(plan.id, each, none))
@@ -265,7 +265,7 @@ fn view(edit tx: Tx, plan: PlanRow) -> PlanView {
     """)
   PlanView {
     plan: Flat(plan),
-    runs: dispatch.runs_of_plan(edit tx, plan.id),
+    runs: saved_runs.of_plan(edit tx, plan.id).map(run => run.view()),
     unreached: listed.filter(each => each.expected_back_at is none).map(each => each.site),
     awaiting_grid: listed.filter_map(each => AwaitingView {
       site: Flat(each.site),

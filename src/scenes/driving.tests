@@ -189,7 +189,7 @@ test "a missed stop leaves time to drive on from there, and puts off no run furt
       [before, next_run] = runs_where("") else panic("there are two runs")
       expect pump(1, drop.site_id, liters, at).status() == 201
       [after, put_off_run] = runs_where("") else panic("there are two runs")
-      delay = after.run.value.returns_at - before.run.value.returns_at
+      delay = after.returns_at - before.returns_at
       expect delay >= 0s and put_off_run == put_off(next_run, delay)
       for position, stop in after.stops {
         was = before.stops[position]
@@ -234,7 +234,7 @@ test "wherever a driver delivers, the run has time to drive on from there" (
 
       // Nor does a visit that's none of its stops put it off any more than that.
       if before.stops.all(stop => stop.is_done or stop.site_id != site_id) {
-        expect to_spare == 0s or back_at == before.run.value.returns_at
+        expect to_spare == 0s or back_at == before.returns_at
       }
     }
   })

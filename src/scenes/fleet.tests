@@ -1,9 +1,8 @@
 // Changing a tanker, and taking it out of service.
-import format
 import sql
 import tasks
-import /src/dispatch { RunRow, RunView }
 import /src/main { admin, is_refused, with_older_database, with_server }
+import /src/saved_runs { RunView }
 import ./helpers/drawn { DatabaseCalls, DriveOrPlan, TankerId }
 import ./helpers/fleet_api {
   add_tanker, finish, held_plan, load, make_plan, pump, run_statuses, runs_where, set_in_service,
@@ -97,10 +96,6 @@ test "the database won't have a tanker that's out of service planned or loaded" 
   })
 }
 
-fn canceled(view: RunView) -> RunView {
-  RunView { ..view, run: format.Flat(RunRow { ..view.run.value, status: :canceled }) }
-}
-
 test "whatever the fleet is doing, a change of service cancels just that tanker's planned runs" (
   changes: [(DriveOrPlan, TankerId, Bool); 5],
 ) {
@@ -111,18 +106,15 @@ test "whatever the fleet is doing, a change of service cancels just that tanker'
     for (move, id, is_now_in_service) in changes {
       _ = move.make()
       before = runs_where("")
-      expect before.all(view => {
-        view.run.value.status is not :planned or is_in_service[view.run.value.tanker_id - 1]
-      })
+      expect before.all(run => run.status is not :planned or is_in_service[run.tanker_id - 1])
 
       unreached = admin().get("/plans/latest").json_at("unreached")
       set_in_service(id, is_now_in_service)
       is_in_service[id - 1] = is_now_in_service
       expect admin().get("/plans/latest").json_at("unreached") == unreached
-      expect runs_where("") == before.map(view => {
-        run = view.run.value
+      expect runs_where("") == before.map(run => {
         is_lost = run.tanker_id == id and run.status is :planned and not is_now_in_service
-        if is_lost { canceled(view) } else { view }
+        if is_lost { RunView { ..run, status: :canceled } } else { run }
       })
     }
   })

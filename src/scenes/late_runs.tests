@@ -187,20 +187,19 @@ test "however runs are driven, each follows the last, and moves no more than tha
       driven_id = move.make()
       after = runs_where("")
       var back_at = Map<Int, Moment>()
-      for at, view in after {
-        run = view.run.value
+      for at, run in after {
         if run.status is :finished | :canceled { continue }
         ready_at = back_at.get(run.tanker_id) else Moment.epoch()
         expect run.loads_at >= ready_at
         back_at[run.tanker_id] = run.returns_at
 
         if at < before.size and driven_id != run.id {
-          expect view == put_off(before[at], max(ready_at - before[at].run.value.loads_at, 0s))
+          expect run == put_off(before[at], max(ready_at - before[at].loads_at, 0s))
         }
       }
 
-      for at, view in before {
-        if view.run.value.status is :finished | :canceled { expect after[at] == view }
+      for at, run in before {
+        if run.status is :finished | :canceled { expect after[at] == run }
       }
     }
   })

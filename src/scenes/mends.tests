@@ -296,7 +296,7 @@ test "whatever is delivered and mended, a mend only changes the liters of the st
   set_time_limit(2m)
   with_server(() => {
     load_shuttle()
-    loaded = Manifest(runs_where("")[0].run.value.loaded_liters, stops_of(1))
+    loaded = Manifest(runs_where("")[0].loaded_liters, stops_of(1))
     var visits = List<Visit>()
     for (hours, event) in events {
       wait(1h * hours)

@@ -3,8 +3,8 @@ import json
 import sql
 import tasks
 import server/scenarios { Reply }
-import /src/dispatch { RunView }
 import /src/main { admin, is_refused, with_older_database, with_server }
+import /src/saved_runs { RunView }
 import ./helpers/fleet_api {
   add_tanker, an_hour_east, load, make_plan, pump, run_statuses, runs_where, unreached_json,
 }
@@ -88,7 +88,7 @@ test "the only tanker isn't parked for a day while a tower goes dark" {
 
     first = runs_where("")[0]
     at_a = first.stops.first_where(stop => stop.site_id == 2) else panic("A is served first")
-    expect load(1, first.run.value.loaded_liters).status() == 200
+    expect load(1, first.loaded_liters).status() == 200
     expect pump(1, 2, at_a.liters).status() == 201
     expect make_plan().json_at("unreached") == "[]"
   })

@@ -2,8 +2,8 @@
 import json
 import tasks
 import server/scenarios { wait }
-import /src/dispatch { RunView }
 import /src/main { admin, with_server }
+import /src/saved_runs { RunView }
 import ./helpers/drawn { DatabaseCalls, GridNews, HalfHours, TankerId, Tower, drive_on }
 import ./helpers/fleet_api {
   add_tanker, an_hour_east, finish, held_plan, load, make_plan, pump, runs_where, set_in_service,
@@ -114,10 +114,9 @@ fn ActDuringPlanning.perform(self, edit low: List<Int>) -> Int? {
       if plan.status() == 201 { plan.int_at("id") } else { none }
     }
     :drive_a_run => {
-      view = try runs_where("status=planned").first()
-      run = view.run.value
+      run = try runs_where("status=planned").first()
       if load(run.id, run.loaded_liters).status() == 409 { return none }
-      for stop in view.stops {
+      for stop in run.stops {
         expect pump(run.id, stop.site_id, stop.liters).status() == 201
         low.retain(id => id != stop.site_id)
       }

@@ -1,10 +1,9 @@
 // Plans that are made after a site or a depot has moved, or a speed has changed, during a run.
-import format
 import sql
 import server/scenarios { Reply, wait }
-import /src/dispatch { RunView }
 import /src/main { admin, with_older_database, with_server }
 import /src/places { Place }
+import /src/saved_runs { RunView }
 import /src/units
 import ./helpers/drawn { HalfHours, SiteIndex, Tenths }
 import ./helpers/fleet_api {
@@ -174,10 +173,10 @@ fn Journey.drive(self, from: Spot, to: Spot) -> Duration {
 // The run with each stop that's ahead, and its return, no sooner than the tanker can get there.
 fn Journey.timed(self, out: RunView) -> RunView {
   var left = [@on_timetable, @detour].filter_map(each => each)
-  var stops = copy out.stops, run = copy out.run.value
+  var run = copy out
   for position, was in out.stops {
     if was.liters == 0 or out.stops[position..].any(stop => stop.is_done) { continue }
-    edit stop = stops[position]
+    edit stop = run.stops[position]
     for (spot, at) in left {
       stop.arrives_at = max(stop.arrives_at, at + @drive(spot, :site(stop.site_id)))
     }
@@ -189,13 +188,13 @@ fn Journey.timed(self, out: RunView) -> RunView {
     run.returns_at = max(run.returns_at, at + @drive(spot, :depot(@depot)))
   }
 
-  RunView { run: format.Flat(run), stops }
+  run
 }
 
 fn whole_seconds(at: Moment) -> Moment { Moment.from_seconds(at.seconds()) }
 
 fn Journey.load_next(edit self) {
-  run = (runs_where("status=planned").first() else return).run.value
+  run = runs_where("status=planned").first() else return
   expect load(run.id, run.loaded_liters).status() == 200
   @on_timetable = (:depot(@depot), max(run.loads_at + 30m, whole_seconds(Clock.now())))
   @detour = none
@@ -203,8 +202,8 @@ fn Journey.load_next(edit self) {
 
 fn Journey.deliver_at(edit self, before: RunView, site_id: Int) {
   at = whole_seconds(Clock.now())
-  expect pump(before.run.value.id, site_id, 1, at).status() == 201
-  after = stops_of(before.run.value.id)
+  expect pump(before.id, site_id, 1, at).status() == 201
+  after = stops_of(before.id)
   last_made = after.find_last_where(stop => stop.is_done)
   if last_made is some(position) and not before.stops[position].is_done {
     @on_timetable = (:site(site_id), max(at, after[position].arrives_at + 20m))
@@ -229,7 +228,7 @@ fn Journey.apply(edit self, step: JourneyStep) {
   match step {
     :deliver_at(index) => if out is [run] { @deliver_at(run, index + 1) }
     :next_run => {
-      if out is [run] { expect finish(run.run.value.id).status() == 200 }
+      if out is [run] { expect finish(run.id).status() == 200 }
 
       @load_next()
     }

@@ -17,7 +17,7 @@ pub type GridNews = power_on | loss | loss_until(Tenths)
 // from.
 pub fn drive_on(tanker_id: Int, skips: Bool) -> Int? {
   if runs_where("tanker_id={tanker_id}&status=underway") is [out] {
-    id = out.run.value.id
+    id = out.id
     left = out.stops.filter(stop => not stop.is_done)
     if (if skips { left.last() } else { left.first() }) is some(stop) {
       expect pump(id, stop.site_id, stop.liters).status() == 201
@@ -29,7 +29,7 @@ pub fn drive_on(tanker_id: Int, skips: Bool) -> Int? {
   }
 
   planned = runs_where("tanker_id={tanker_id}&status=planned")
-  run = (try if skips { planned.last() } else { planned.first() }).run.value
+  run = (try if skips { planned.last() } else { planned.first() })
   expect load(run.id, run.loaded_liters).status() == 200
   run.id
 }

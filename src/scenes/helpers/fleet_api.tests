@@ -1,9 +1,9 @@
 // The first admin's requests about tankers, plans and runs, and what their replies say.
 import json
 import server/scenarios { Reply }
-import /src/dispatch { RunView }
 import /src/main { admin }
 import /src/manifests { Stop }
+import /src/saved_runs { RunView }
 import ./timing { held_up }
 
 // ## Tankers
@@ -63,9 +63,7 @@ pub fn runs_where(query: Str) -> List<RunView> {
 }
 
 // That of every run, in the order of their ids.
-pub fn run_statuses() -> Text {
-  runs_where("").map(view => "{view.run.value.status}").join(" ")
-}
+pub fn run_statuses() -> Text { runs_where("").map(run => "{run.status}").join(" ") }
 
 pub fn stops_of(run_id: Int) -> List<Stop> {
   json.decode<List<Stop>>(admin().get("/runs/{run_id}").json_at("stops"))

@@ -1,22 +1,18 @@
 // The scenes' own reckoning of runs and plans, written from NOTES.md. It uses none of the logic
 // that it checks, so keep the two apart.
-import format
 import json
 import server/scenarios { Reply }
-import /src/dispatch { RunRow, RunView }
 import /src/manifests { Stop }
+import /src/saved_runs { RunView }
 import ./fleet_api { make_plan, runs_where }
 import ./site_api { is_on_grid, site }
 
-pub fn put_off(view: RunView, delay: Duration) -> RunView {
-  run = view.run.value
+pub fn put_off(run: RunView, delay: Duration) -> RunView {
   RunView {
-    run: format.Flat(RunRow {
-      ..run,
-      loads_at: run.loads_at + delay,
-      returns_at: run.returns_at + delay,
-    }),
-    stops: view.stops.map(stop => Stop { ..stop, arrives_at: stop.arrives_at + delay }),
+    ..run,
+    loads_at: run.loads_at + delay,
+    returns_at: run.returns_at + delay,
+    stops: run.stops.map(stop => Stop { ..stop, arrives_at: stop.arrives_at + delay }),
   }
 }
 
@@ -28,11 +24,11 @@ pub fn still_to_come(out: RunView, now: Moment) -> (List<Stop>, Moment)? {
     if stop.is_done { ahead.clear() } else if stop.liters > 0 { ahead.push(stop) }
   }
 
-  behind = max(now - (ahead.first()?.arrives_at else out.run.value.returns_at), 0s)
+  behind = max(now - (ahead.first()?.arrives_at else out.returns_at), 0s)
   if behind > 1h { return none }
   (
     ahead.map(stop => Stop { ..stop, arrives_at: stop.arrives_at + behind }),
-    out.run.value.returns_at + behind,
+    out.returns_at + behind,
   )
 }
 
@@ -66,13 +62,13 @@ pub fn plan_and_check(site_ids: [Int], is_in_service: [Bool], retimed: List<RunV
   var stops = planned.flat_map(run => run.stops)
   for at, is_usable in is_in_service {
     var free_at: Moment? = if is_usable { now } else { none }
-    if is_usable and underway.filter(out => out.run.value.tanker_id == at + 1) is [out] {
+    if is_usable and underway.filter(out => out.tanker_id == at + 1) is [out] {
       free_at = still_to_come(out, now)?.1
       stops.append(still_to_come(out, now)?.0 else [])
     }
 
-    for run in planned.filter(each => each.run.value.tanker_id == at + 1) {
-      expect free_at is some(ready_at) and ready_at <= run.run.value.loads_at
+    for run in planned.filter(each => each.tanker_id == at + 1) {
+      expect free_at is some(ready_at) and ready_at <= run.loads_at
     }
   }
 
