@@ -1,7 +1,6 @@
 // The runs that plans have saved, as drivers load them, deliver from them and finish them.
 import error
 import json { Json }
-import sql { Row }
 import server/db { Tx }
 import server/http
 import server/row
@@ -9,65 +8,15 @@ import server/verbs { Verbs }
 import ./access { Driver }
 import ./checks { bad_field }
 import ./manifests { Manifest, Promise, Pumped, Stop }
-import ./places { Place }
 import ./runs { loading_time, stop_time }
 import ./saved_runs { RunRow, RunView, SavedRun, Status, StopRow }
 import ./sites
 import ./tankers
-import ./underway { Departure, Route }
-import ./units { Latitude, Longitude, PositiveLiters }
+import ./units { PositiveLiters }
 
 pub fn add_routes(edit router: http.Router<Text>) {
   router.change("POST /runs/:id/load", load)
   router.change("POST /runs/:id/finish", finish)
-}
-
-// A run's load, and its latest delivery if it has one.
-data Trail is Row {
-  id: Int,
-  latitude: Latitude,
-  longitude: Longitude,
-  delayed_load_at: Moment,
-  site_id: Int?,
-  at: Moment?,
-}
-
-fn Trail.route(self, stops: [Stop], places: Map<Int, Place>) -> Route {
-  Route {
-    loaded: Departure {
-      place: Place(@latitude, @longitude),
-      at: @delayed_load_at.seconds() + loading_time,
-    },
-    last_delivery: if @site_id is some(site_id) and @at is some(at) {
-      Departure { place: places[site_id], at: at.seconds() }
-    } else {
-      none
-    },
-    places: Map.of(stops, stop => (stop.site_id, places[stop.site_id])),
-  }
-}
-
-// The route of each of these runs, by its id.
-pub fn routes(edit tx: Tx, out: [SavedRun]) -> Map<Int, Route> {
-  stops = Map.of(out, run => (run.row.id, run.stops))
-
-  // An older build that's still serving doesn't record where a run loaded.
-  trails = tx.all<Trail>("""
-    select run.id, coalesce(loaded_latitude, depot_latitude) as latitude,
-      coalesce(loaded_longitude, depot_longitude) as longitude,
-      loads_at + load_delay as delayed_load_at, latest.site_id, latest.at
-    from {access.runs()} join {access.tankers()} on tanker.id = tanker_id left join lateral (
-      select site_id, at from {access.deliveries()} where run_id = run.id order by at desc, id desc limit 1
-    ) latest on true
-    where run.id = any({stops.keys()})
-    """)
-  places = sites.places_of(
-    edit tx,
-    out.flat_map(run => run.stops.map(stop => stop.site_id))
-      + trails.filter_map(trail => trail.site_id),
-  )
-
-  Map.of(trails, trail => (trail.id, trail.route(stops[trail.id], places)))
 }
 
 fn find_with_status(edit tx: Tx, id: Int, status: Status) -> SavedRun {

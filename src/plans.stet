@@ -18,7 +18,8 @@ import ./runs
 import ./saved_runs { RunView, SavedRun, StopRow }
 import ./sites { Site }
 import ./tankers
-import ./underway { Route }
+import ./trails
+import ./underway { Trail }
 import ./units { hour }
 
 pub fn add_routes(edit router: http.Router<Text>) {
@@ -40,7 +41,7 @@ type Situation {
   network: Network,
   tankers: List<tankers.Tanker>,
   underway: List<SavedRun>,
-  routes: Map<Int, Route>,  // Of the runs that are underway.
+  trails: Map<Int, Trail>,  // Of the runs that are underway.
 }
 
 fn read_situation(edit tx: Tx) -> Situation {
@@ -51,7 +52,7 @@ fn read_situation(edit tx: Tx) -> Situation {
     tankers: tx.all<tankers.Tanker>(
       "select * from {access.tankers()} where is_in_service order by id"
     ),
-    routes: dispatch.routes(edit tx, out),
+    trails: trails.of_runs(edit tx, out),
     underway: out,
   }
 }
@@ -61,7 +62,7 @@ fn Situation.is_same_as(self, other: Situation) -> Bool {
     and @network.is_same_as(other.network)
     and @tankers == other.tankers
     and @underway == other.underway
-    and @routes == other.routes
+    and @trails == other.trails
 }
 
 fn need_of(site: Site, network: Network, now: Moment) -> Need {
@@ -105,7 +106,7 @@ fn Situation.plan(self, horizon: Horizon, now: Moment) -> Plan {
       outlook = underway.outlook(
         out.stops,
         out.row.returns_at,
-        @routes[out.row.id],
+        @trails[out.row.id],
         depot,
         speed,
         horizon.now,

@@ -12,11 +12,11 @@ const max_delay: Seconds = hour
 pub data Departure { place: Place, at: Seconds }
 
 // Where a run has been and is going. `places` has where each stop's site now is, by the site's id.
-pub data Route { loaded: Departure, last_delivery: Departure?, places: Map<Int, Place> }
+pub data Trail { loaded: Departure, last_delivery: Departure?, places: Map<Int, Place> }
 
 // Where the tanker is driving on from. That's its last delivery, and also the last place that it
 // has got to on its timetable, unless it was to have left there by the time of that delivery.
-fn Route.departures(self, stops: [Stop]) -> List<Departure> {
+fn Trail.departures(self, stops: [Stop]) -> List<Departure> {
   timetabled = match stops.last_where(stop => stop.is_done) {
     some(made) => Departure {
       place: @places[made.site_id],
@@ -42,7 +42,7 @@ pub data Outlook { arrivals: List<Arrival>, back_at: Seconds }
 
 // Whether there's time to drive to `to` by `at`, after pumping at the last of `made`, or else from
 // each of `departures`.
-spec fn Route.has_time(
+spec fn Trail.has_time(
   self,
   departures: [Departure],
   made: [Arrival],
@@ -60,7 +60,7 @@ spec fn Route.has_time(
 pub fn outlook(
   stops: [Stop],
   returns_at: Moment,
-  route: Route,
+  trail: Trail,
   depot: Place,
   speed: Speed,
   now: Seconds,
@@ -78,31 +78,31 @@ pub fn outlook(
   }
 
   // No drive is quicker than the places and the speed allow.
-  spec departures = route.departures(stops)
+  spec departures = trail.departures(stops)
   claim if result is some(found) {
-    route.has_time(departures, found.arrivals, depot, speed, found.back_at)
+    trail.has_time(departures, found.arrivals, depot, speed, found.back_at)
       and every leg, next in found.arrivals {
-        route.places.get(next.site_id) is some(place)
-          and route.has_time(departures, found.arrivals[..leg], place, speed, next.at)
+        trail.places.get(next.site_id) is some(place)
+          and trail.has_time(departures, found.arrivals[..leg], place, speed, next.at)
       }
   }
 
-  var arrivals = List<Arrival>(), from = route.departures(stops)
+  var arrivals = List<Arrival>(), from = trail.departures(stops)
   for stop in manifests.ahead(stops) {
     invariant match arrivals.last() {
       some(last) => from.size == 1
         and from[0].at == last.at + stop_time
-        and route.places.get(last.site_id) is some(left)
+        and trail.places.get(last.site_id) is some(left)
         and identical(from[0].place, left)
       none => identical(from, departures)
     }
 
     invariant every leg, next in arrivals {
-      route.places.get(next.site_id) is some(to)
-        and route.has_time(departures, arrivals[..leg], to, speed, next.at)
+      trail.places.get(next.site_id) is some(to)
+        and trail.has_time(departures, arrivals[..leg], to, speed, next.at)
     }
 
-    place = route.places[stop.site_id]
+    place = trail.places[stop.site_id]
     at = reaches(from, place, speed, stop.arrives_at)
     arrivals.push(Arrival { site_id: stop.site_id, at, liters: stop.liters })
     from = [Departure { place, at: at + stop_time }]

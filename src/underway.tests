@@ -12,13 +12,13 @@ fn outlook_of(done: [Int], now: Seconds, minutes: [Int], last_delivery: Departur
     is_done: done.has(n),
   })
 
-  route = Route {
+  trail = Trail {
     loaded: Departure { place: minutes_away(0), at: 0 },
     last_delivery,
     places: Map.of([1, 2, 3, 4], n => (n, minutes_away(minutes[n - 1]))),
   }
 
-  outlook(stops, at_hour(10), route, minutes_away(0), 60, now)
+  outlook(stops, at_hour(10), trail, minutes_away(0), 60, now)
 }
 
 // The hours of the arrivals, and of the return.
