@@ -1,5 +1,4 @@
-// The fuel that drivers report having put in a site's tank, and operators' mends to those figures.
-import error
+// The fuel that drivers report having put in a site's tank.
 import json { Json }
 import sql { Row }
 import server/db { Page, Tx }
@@ -16,19 +15,13 @@ import ./units { PositiveLiters }
 pub fn add_routes(edit router: http.Router<Text>) {
   router.change("POST /sites/:site_id/deliveries", add_delivery)
   router.query("GET /sites/:site_id/deliveries", list_deliveries)
-
-  // A mend goes over its run's deliveries again, which takes half a second for the largest run.
-  router.with(
-    http.Options { cpu: 5s },
-    group => group.change("PATCH /sites/:site_id/deliveries/:id", mend_delivery),
-  )
 }
 
 // Fuel that didn't come on one of the plans' runs has no `run_id`.
 data NewDelivery is Json { liters: PositiveLiters, at: Moment?, run_id: Int? }
 
 // The last two are none until it's mended.
-data Delivery is Row {
+pub data Delivery is Row {
   id: Int,
   at: Moment,
   liters: Int,
@@ -38,7 +31,7 @@ data Delivery is Row {
   mended_by: Int?,
 }
 
-data DeliveryView is Json {
+pub data DeliveryView is Json {
   id: Int,
   at: Moment,
   liters: Int,
@@ -48,7 +41,7 @@ data DeliveryView is Json {
   mended_by: Int??,  // This is shown as null, where a missing `run_id` is left out.
 }
 
-fn Delivery.view(self) -> DeliveryView {
+pub fn Delivery.view(self) -> DeliveryView {
   DeliveryView {
     id: @id,
     at: @at,
@@ -93,38 +86,4 @@ fn list_deliveries(_: Driver, edit tx: Tx, site_id: Int, paging: Paging) -> Page
   page =
     tx.page<Delivery>(access.deliveries().where("site_id = {tank.id}"), "at desc", paging.page())
   Page { items: page.items.map(delivery => delivery.view()), next: page.next }
-}
-
-data Mend is Json { liters: PositiveLiters }
-
-fn mend_delivery(
-  operator: Operator,
-  edit tx: Tx,
-  site_id: Int,
-  id: Int,
-  mend: Mend,
-) -> DeliveryView {
-  fuel.change_site(edit tx, site_id, (edit within, change) => {
-    save_mend(operator, edit within, change, id, mend.liters).view()
-  })
-}
-
-fn save_mend(
-  operator: Operator,
-  edit tx: Tx,
-  change: fuel.Change,
-  id: Int,
-  liters: PositiveLiters,
-) -> Delivery {
-  mended = error.found(tx.execute_one<Delivery>("""
-    update {access.deliveries_to_mend(operator, change)}
-    set liters = {liters}, reported_liters = coalesce(reported_liters, liters),
-      mended_by = {access.account_id(operator.caller)}
-    where id = {id} returning *
-    """))
-
-  // Either of these may refuse the mend, which rolls it back.
-  check_fits(change.tank, liters)
-  if mended.run_id is some(run_id) { dispatch.follow_mend(operator.caller, edit tx, run_id) }
-  mended
 }

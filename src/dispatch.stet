@@ -7,7 +7,7 @@ import server/row
 import server/verbs { Verbs }
 import ./access { Driver }
 import ./checks { bad_field }
-import ./manifests { Manifest, Promise, Pumped, Stop }
+import ./manifests { Manifest, Stop }
 import ./runs { loading_time, stop_time }
 import ./saved_runs { RunRow, RunView, SavedRun, Status, StopRow }
 import ./sites
@@ -57,7 +57,7 @@ pub fn put_off_runs_after(driver: Driver, edit tx: Tx, ahead: RunRow) {
 
 // Saves the manifest's stops. Those that are still to come, and the return, are put off by `delay`,
 // and the tanker's later runs make way.
-fn save_progress(
+fn save_manifest(
   driver: Driver,
   edit tx: Tx,
   before: SavedRun,
@@ -81,6 +81,22 @@ fn save_progress(
       StopRow { run_id, position, stop: Stop { ..stop, arrives_at } },
     )
   }
+}
+
+// Saves a manifest that comes after the run's load. It may cut the stops, so their liters at
+// loading are kept first, for a later mend to start from.
+pub fn save_progress(
+  driver: Driver,
+  edit tx: Tx,
+  before: SavedRun,
+  manifest: Manifest,
+  delay: Duration,
+) {
+  tx.execute("""
+    update {access.stops_to_drive(driver)} set uncut_liters = liters
+    where run_id = {before.row.id} and uncut_liters is null
+    """)
+  save_manifest(driver, edit tx, before, manifest, delay)
 }
 
 // How far `at` is past the end of a job that was to begin at `start`.
@@ -112,7 +128,7 @@ fn load(driver: Driver, edit tx: Tx, id: Int, loaded: Loaded) -> RunView {
       loaded_latitude = {tanker.details.depot_latitude}, loaded_longitude = {tanker.details.depot_longitude}
     where id = {id}
     """)
-  save_progress(driver, edit tx, before, Manifest(loaded.liters, before.stops), delay)
+  save_manifest(driver, edit tx, before, Manifest(loaded.liters, before.stops), delay)
   saved_runs.find(edit tx, id).view()
 }
 
@@ -126,15 +142,6 @@ fn detour_delay(edit tx: Tx, run: RunRow, left: Manifest, site_id: Int, at: Mome
 
   drive = sites.place_of(edit tx, site_id).drive_to(next, tanker.speed_kmh)
   overrun(due_at, 0, at + Duration.from_seconds(drive))
-}
-
-// Call this before a delivery or a mend may cut the run's stops, so that a later mend can undo
-// that.
-fn keep_uncut_liters(driver: Driver, edit tx: Tx, run_id: Int) {
-  tx.execute("""
-    update {access.stops_to_drive(driver)} set uncut_liters = liters
-    where run_id = {run_id} and uncut_liters is null
-    """)
 }
 
 // Call this before the delivery itself is saved. Returns the position of the stop that it ticks
@@ -167,30 +174,8 @@ pub fn take_from_run(
     else => detour_delay(edit tx, before.row, after, site_id, at)
   }
 
-  keep_uncut_liters(driver, edit tx, id)
   save_progress(driver, edit tx, before, after, delay)
   made
-}
-
-// Call this once one of the run's deliveries has its new figure.
-pub fn follow_mend(driver: Driver, edit tx: Tx, id: Int) {
-  before = saved_runs.find(edit tx, id)
-  run = before.row
-  deliveries = tx.all<Pumped>(
-    "select liters, stop_position from {access.deliveries()} where run_id = {id} order by id"
-  )
-  promises = tx.all<Promise>("""
-    select site_id, arrives_at, liters, is_done, coalesce(uncut_liters, liters) as uncut_liters
-    from {access.stops()} where run_id = {id} order by position
-    """)
-  after = manifests.after_mend(run.loaded_liters, promises, deliveries) else fail error.conflict(
-    "the run would have delivered more than the {run.loaded_liters} liters that it loaded",
-    code: "not_aboard",
-  )
-
-  if run.status is not :underway { return }
-  keep_uncut_liters(driver, edit tx, id)
-  save_progress(driver, edit tx, before, after, 0s)
 }
 
 // Any stops that weren't made are given up, and the next plan sees to their sites.

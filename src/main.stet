@@ -16,6 +16,7 @@ import ./dispatch
 import ./grid
 import ./links
 import ./logs
+import ./mends
 import ./plans
 import ./readings
 import ./saved_runs
@@ -29,6 +30,7 @@ fn add_routes(edit router: http.Router<Text>) {
   links.add_routes(edit router)
   readings.add_routes(edit router)
   deliveries.add_routes(edit router)
+  mends.add_routes(edit router)
   logs.add_routes(edit router)
   tankers.add_routes(edit router)
   plans.add_routes(edit router)
