@@ -74,7 +74,7 @@ pub data RunView {
 
 pub RunView is Json
 
-pub fn SavedRun.view(take self) -> RunView {
+pub fn SavedRun.view(self) -> RunView {
   RunRow { id, plan_id, tanker_id, status, loaded_liters, loads_at, returns_at } = @row
   RunView { id, plan_id, tanker_id, status, loaded_liters, loads_at, returns_at, stops: @stops }
 }
