@@ -10,7 +10,7 @@ import server/owned
 import server/row_ids
 import server/tables
 import server/verbs
-import ./fuel { Change }
+import ./fuel { Permit }
 
 // ## Callers
 
@@ -76,8 +76,8 @@ pub fn sites() -> sql.Rows<Sites> { Sites.rows().read_only() }
 // This is for adding a site, so it reaches none that's there already.
 pub fn new_sites_for(_: Operator) -> Editable<Sites> { Sites.rows().where("false") }
 
-pub fn site_for(_: Operator, change: Change) -> Editable<Sites> {
-  Sites.rows().where("id = {change.tank.id}")
+pub fn site_for(_: Operator, permit: Permit) -> Editable<Sites> {
+  Sites.rows().where("id = {permit.tank.id}")
 }
 
 pub type Forecasts {}
@@ -93,8 +93,8 @@ Readings is tables.Shared { name = "reading" }
 
 pub fn readings() -> sql.Rows<Readings> { Readings.rows().read_only() }
 
-pub fn readings_for(_: Driver, change: Change) -> Editable<Readings> {
-  Readings.rows().restrict_to("site_id = {change.tank.id}")
+pub fn readings_for(_: Driver, permit: Permit) -> Editable<Readings> {
+  Readings.rows().restrict_to("site_id = {permit.tank.id}")
 }
 
 pub type Deliveries {}
@@ -102,12 +102,12 @@ Deliveries is tables.Shared { name = "delivery" }
 
 pub fn deliveries() -> sql.Rows<Deliveries> { Deliveries.rows().read_only() }
 
-pub fn deliveries_for(_: Driver, change: Change) -> Editable<Deliveries> {
-  Deliveries.rows().restrict_to("site_id = {change.tank.id}")
+pub fn deliveries_for(_: Driver, permit: Permit) -> Editable<Deliveries> {
+  Deliveries.rows().restrict_to("site_id = {permit.tank.id}")
 }
 
-pub fn deliveries_to_mend(_: Operator, change: Change) -> Editable<Deliveries> {
-  Deliveries.rows().restrict_to("site_id = {change.tank.id}")
+pub fn deliveries_to_mend(_: Operator, permit: Permit) -> Editable<Deliveries> {
+  Deliveries.rows().restrict_to("site_id = {permit.tank.id}")
 }
 
 pub type Logs {}
@@ -115,8 +115,8 @@ Logs is tables.Shared { name = "generator_log" }
 
 pub fn logs() -> sql.Rows<Logs> { Logs.rows().read_only() }
 
-pub fn logs_for(_: Operator, change: Change) -> Editable<Logs> {
-  Logs.rows().restrict_to("site_id = {change.tank.id}")
+pub fn logs_for(_: Operator, permit: Permit) -> Editable<Logs> {
+  Logs.rows().restrict_to("site_id = {permit.tank.id}")
 }
 
 pub type GridChanges {}

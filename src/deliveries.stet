@@ -59,13 +59,13 @@ fn add_delivery(
   site_id: Int,
   new: NewDelivery,
 ) -> Created<DeliveryView> {
-  Created(fuel.change_site(edit tx, site_id, (edit within, change) => {
-    save_delivery(driver, edit within, change, new).view()
+  Created(fuel.write_and_refresh(edit tx, site_id, (edit within, permit) => {
+    save_delivery(driver, edit within, permit, new).view()
   }))
 }
 
-fn save_delivery(driver: Driver, edit tx: Tx, change: fuel.Change, new: NewDelivery) -> Delivery {
-  tank = change.tank
+fn save_delivery(driver: Driver, edit tx: Tx, permit: fuel.Permit, new: NewDelivery) -> Delivery {
+  tank = permit.tank
   check_fits(tank, new.liters)
   at = report_time(edit tx, tank, new.at)
   stop_position: Int? = match new.run_id {
@@ -74,7 +74,7 @@ fn save_delivery(driver: Driver, edit tx: Tx, change: fuel.Change, new: NewDeliv
   }
 
   row.required(tx.execute_one<Delivery>("""
-    insert into {access.deliveries_for(driver, change)}
+    insert into {access.deliveries_for(driver, permit)}
       (site_id, at, liters, run_id, stop_position, reported_by)
     values ({tank.id}, {at}, {new.liters}, {new.run_id}, {stop_position}, {access.account_id(driver)})
     returning *

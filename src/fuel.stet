@@ -17,25 +17,25 @@ pub fn forecast_at(edit tx: Tx, tank: Tank, until: Moment) -> Forecast {
   stored_history.read_batch(edit tx, [tank], until)[tank.id].forecast(min(until, Clock.now()))
 }
 
-data Saved is Row { site_id: Int, forecast: Forecast }
+data ForecastRow is Row { site_id: Int, forecast: Forecast }
 
 // What the sites' forecasts are, or would be after a grid change that hasn't been saved.
-fn forecasts(edit tx: Tx, tanks: [Tank], unsaved: GridChange? = none) -> List<Saved> {
+fn forecasts(edit tx: Tx, tanks: [Tank], unsaved: GridChange? = none) -> List<ForecastRow> {
   in_order = tanks.sorted_by(tank => tank.id)
-  var found = List<Saved>()
+  var found = List<ForecastRow>()
   while found.size < in_order.size {
     var histories = stored_history.read_batch(edit tx, in_order[found.size..], end_of_history)
     for site_id, edit known in histories {
       if unsaved is some(change) { known.assume(change) }
-      found.push(Saved { site_id, forecast: known.forecast(Clock.now()) })
+      found.push(ForecastRow { site_id, forecast: known.forecast(Clock.now()) })
     }
   }
 
   found
 }
 
-fn save(edit tx: Tx, saved: [Saved]) {
-  _ = tx.insert_all(access.forecasts_to_refresh(), saved, on_conflict: """
+fn save(edit tx: Tx, rows: [ForecastRow]) {
+  _ = tx.insert_all(access.forecasts_to_refresh(), rows, on_conflict: """
     (site_id) do update set revision = forecast.revision + 1,
       slowest_rate = excluded.slowest_rate, fastest_rate = excluded.fastest_rate, samples = excluded.samples,
       as_of = excluded.as_of, least_drops = excluded.least_drops, most_drops = excluded.most_drops,
@@ -48,15 +48,16 @@ fn save(edit tx: Tx, saved: [Saved]) {
 pub fn refresh(edit tx: Tx, tanks: [Tank]) { save(edit tx, forecasts(edit tx, tanks)) }
 
 // Permission to write one site's rows. access.stet asks for it before it gives out a table that a
-// forecast is made from, and only `change_site` can lend one. So no write can forget to refresh.
-pub unique type Change { pub readonly tank: Tank }
+// forecast is made from, and only `write_and_refresh` can lend one. So no write can forget to
+// refresh.
+pub unique type Permit { pub readonly tank: Tank }
 
-pub fn change_site<T: Owned>(
+pub fn write_and_refresh<T: Owned>(
   edit tx: Tx,
   site_id: Int,
-  write: fn(edit Tx, Change) -> T fails error.Error,
+  write: fn(edit Tx, Permit) -> T fails error.Error,
 ) -> T {
-  written = write(edit tx, Change { tank: tanks.find(edit tx, site_id) })
+  written = write(edit tx, Permit { tank: tanks.find(edit tx, site_id) })
 
   // The write may have been to the tank or the rating, so they're read again.
   refresh(edit tx, [tanks.find(edit tx, site_id)])

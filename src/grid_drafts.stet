@@ -7,7 +7,7 @@ data Revision is Row { site_id: Int, revision: Int }
 
 // Forecasts that were worked out ahead of a grid change, each with the revision that it's to
 // follow.
-pub type Drafts { forecasts: List<Saved> = [], revisions: List<Revision> = [] }
+pub type Drafts { forecasts: List<ForecastRow> = [], revisions: List<Revision> = [] }
 
 pub fn Drafts.new() -> Drafts { Drafts {} }
 

@@ -32,32 +32,32 @@ pub type Activity = unlogged | off | running(RunningLoad)
 // A generator did one thing from `from` to `until`, and at the end someone may have made a report.
 pub data Span { from: Seconds, until: Seconds, activity: Activity, report: Fuel? }
 
-type Change = switch_to(Activity) | grid(has_power: Bool) | report(Fuel)
+type Event = switch_to(Activity) | grid(has_power: Bool) | report(Fuel)
 
 // The periods mustn't overlap. Each span begins where the last one ended.
 pub fn spans(periods: [Period], reports: [Report], grid: [GridChange] = []) -> List<Span> {
-  var changes = List<(Moment, Change)>()
+  var events = List<(Moment, Event)>()
 
   // The sort is stable, so a period's end stays before the start of one that follows at once.
   for period in periods.sorted_by(each => each.started_at) {
     activity: Activity = if period.load_percent == 0 { :off } else { :running(period.load_percent) }
-    changes.push((period.started_at, :switch_to(activity)))
-    changes.push((period.ended_at, :switch_to(:unlogged)))
+    events.push((period.started_at, :switch_to(activity)))
+    events.push((period.ended_at, :switch_to(:unlogged)))
   }
 
-  for switch in grid_switches(grid) { changes.push((switch.at, :grid(switch.has_grid_power))) }
-  for report in reports { changes.push((report.at, :report(report.fuel))) }
-  changes.sort_by(((at, _)) => at)
+  for switch in grid_switches(grid) { events.push((switch.at, :grid(switch.has_grid_power))) }
+  for report in reports { events.push((report.at, :report(report.fuel))) }
+  events.sort_by(((at, _)) => at)
 
-  (start, _) = changes.first() else return []
+  (start, _) = events.first() else return []
   var found = List<Span>(), from = start.seconds(), current = Activity.unlogged
   var is_on_grid = false
-  for (at, change) in changes {
+  for (at, event) in events {
     var span = Span { from, until: at.seconds(), activity: current, report: none }
 
     // A log wins over the grid, since generators have test runs.
     if is_on_grid and current is :unlogged { span.activity = :off }
-    match change {
+    match event {
       :switch_to(activity) => current = activity
       :grid(has_power) => is_on_grid = has_power
       :report(fuel) => span.report = fuel

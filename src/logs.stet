@@ -20,19 +20,19 @@ pub fn add_routes(edit router: http.Router<Text>) {
 data Entry is Json, Row { id: Int, started_at: Moment, ended_at: Moment, load_percent: Int }
 
 fn add_entry(operator: Operator, edit tx: Tx, site_id: Int, new: Period) -> Created<Entry> {
-  Created(fuel.change_site(edit tx, site_id, (edit within, change) => {
-    save_entry(operator, edit within, change, new)
+  Created(fuel.write_and_refresh(edit tx, site_id, (edit within, permit) => {
+    save_entry(operator, edit within, permit, new)
   }))
 }
 
-fn save_entry(operator: Operator, edit tx: Tx, change: fuel.Change, new: Period) -> Entry {
+fn save_entry(operator: Operator, edit tx: Tx, permit: fuel.Permit, new: Period) -> Entry {
   check_past("started_at", new.started_at)
   check_past("ended_at", new.ended_at)
   if new.ended_at <= new.started_at { fail bad_field("ended_at", "must be after started_at") }
 
   tx.execute_one<Entry>("""
-    insert into {access.logs_for(operator, change)} (site_id, started_at, ended_at, load_percent)
-    values ({change.tank.id}, {new.started_at}, {new.ended_at}, {new.load_percent})
+    insert into {access.logs_for(operator, permit)} (site_id, started_at, ended_at, load_percent)
+    values ({permit.tank.id}, {new.started_at}, {new.ended_at}, {new.load_percent})
     on conflict do nothing returning *
     """)
     else fail error.conflict("some of that time is already logged", code: "overlap")
@@ -49,7 +49,7 @@ fn list_entries(_: Driver, edit tx: Tx, site_id: Int, paging: Paging) -> Page<En
 
 // A wrong entry is mended by removing it and logging that time again.
 fn remove_entry(operator: Operator, edit tx: Tx, site_id: Int, id: Int) {
-  fuel.change_site(edit tx, site_id, (edit within, change) => {
-    within.must_change("delete from {access.logs_for(operator, change)} where id = {id}")
+  fuel.write_and_refresh(edit tx, site_id, (edit within, permit) => {
+    within.must_change("delete from {access.logs_for(operator, permit)} where id = {id}")
   })
 }

@@ -1,4 +1,4 @@
-// A run once it has left the plan: what's really aboard, and what its stops can still be promised.
+// A run once it has left the plan: what's really aboard, and what its stops can still be given.
 import json { Json }
 import sql { Row }
 import ./units { Liters, PositiveLiters }
@@ -32,7 +32,7 @@ pub fn ahead(stops: [Stop]) -> List<Stop> {
 }
 
 pub type Manifest { pub readonly aboard: Liters, pub readonly stops: List<Stop> }
-  // The stops that are still to come are never promised more than is aboard.
+  // The stops that are still to come are never owed more than is aboard.
   claim @stops.sum(stop => if stop.is_done { 0 } else { stop.liters }) <= @aboard
 
 // If there's too little aboard, each stop loses the same share, so that none is left with nothing
@@ -113,7 +113,7 @@ pub fn Manifest.after_delivery(
   claim (result is none) == (liters > @aboard)
   claim if result is some(after) { after.aboard == @aboard - liters }
 
-  // The other stops keep all that they were promised, as far as the rest of the fuel goes.
+  // The other stops keep all that they were owed, as far as the rest of the fuel goes.
   spec made = if @stop_for(site_id, at) is some(position) { @stops[position].liters } else { 0 }
   claim if result is some(after) {
     after.stops.sum(stop => stop.owed())
@@ -145,24 +145,24 @@ fn Manifest.after(self, pumped: Pumped) -> Manifest? {
 }
 
 // A stop as it now stands, and its liters before any delivery cut it.
-pub data Promise { stop: Stop, uncut_liters: Liters }
-pub Promise is Row
+pub data LoadedStop { stop: Stop, uncut_liters: Liters }
+pub LoadedStop is Row
 
 // The stops fitted the load, and each delivery ticked off one of its own and took no more than that
 // stop's liters.
-spec fn kept_to_schedule(loaded: Liters, promises: [Promise], deliveries: [Pumped]) -> Bool {
-  promises.sum(promise => promise.uncut_liters) <= loaded and every count, pumped in deliveries {
+spec fn kept_to_schedule(loaded: Liters, stops: [LoadedStop], deliveries: [Pumped]) -> Bool {
+  stops.sum(given => given.uncut_liters) <= loaded and every count, pumped in deliveries {
     pumped.stop_position is some(at)
-      and 0 <= at < promises.size
-      and promises[at].stop.is_done
-      and pumped.liters <= promises[at].uncut_liters
+      and 0 <= at < stops.size
+      and stops[at].stop.is_done
+      and pumped.liters <= stops[at].uncut_liters
       and every earlier in 0..count { deliveries[earlier].stop_position != at }
   }
 }
 
 // Makes a run's deliveries again, in order and with their present figures. So the stops that are
 // left get back just what a wrong figure took. Returns none if that much wasn't loaded.
-pub fn after_mend(loaded: Liters, promises: [Promise], deliveries: [Pumped]) -> Manifest? {
+pub fn after_mend(loaded: Liters, stops: [LoadedStop], deliveries: [Pumped]) -> Manifest? {
   spec delivered = deliveries.sum(pumped => pumped.liters)
   claim (result is none) == (delivered > loaded)
   claim if result is some(after) { after.aboard == loaded - delivered }
@@ -170,36 +170,36 @@ pub fn after_mend(loaded: Liters, promises: [Promise], deliveries: [Pumped]) -> 
   // No stop is moved, ticked or unticked. One that was made stays as it is, and no other gets more
   // than it had before any delivery.
   claim if result is some(after) {
-    after.stops.size == promises.size and every at, promise in promises {
-      if promise.stop.is_done {
-        after.stops[at] == promise.stop
+    after.stops.size == stops.size and every at, given in stops {
+      if given.stop.is_done {
+        after.stops[at] == given.stop
       } else {
-        after.stops[at].is_cut_from(Stop { ..promise.stop, liters: promise.uncut_liters })
+        after.stops[at].is_cut_from(Stop { ..given.stop, liters: given.uncut_liters })
       }
     }
   }
 
   // A figure that's been put right leaves no stop short.
-  spec is_on_schedule = kept_to_schedule(loaded, promises, deliveries)
+  spec is_on_schedule = kept_to_schedule(loaded, stops, deliveries)
   claim if is_on_schedule and result is some(after) {
-    every at, promise in promises {
-      promise.stop.is_done or after.stops[at].liters == promise.uncut_liters
+    every at, given in stops {
+      given.stop.is_done or after.stops[at].liters == given.uncut_liters
     }
   }
 
   ticked = deliveries.filter_map(pumped => pumped.stop_position)
-  var replayed = Manifest(loaded, List.filled_by(promises.size, position => {
-    Promise { stop, uncut_liters } = promises[position]
+  var replayed = Manifest(loaded, List.filled_by(stops.size, position => {
+    LoadedStop { stop, uncut_liters } = stops[position]
     Stop { ..stop, liters: uncut_liters, is_done: stop.is_done and not ticked.has(position) }
   }))
 
   for count, pumped in deliveries {
     invariant replayed.aboard == loaded - deliveries[..count].sum(each => each.liters)
-    invariant replayed.stops.size == promises.size
-      and every at, stop in replayed.stops { stop.liters <= promises[at].uncut_liters }
+    invariant replayed.stops.size == stops.size
+      and every at, stop in replayed.stops { stop.liters <= stops[at].uncut_liters }
     invariant if is_on_schedule {
       every at, stop in replayed.stops {
-        stop.liters == promises[at].uncut_liters and (promises[at].stop.is_done or not stop.is_done)
+        stop.liters == stops[at].uncut_liters and (stops[at].stop.is_done or not stop.is_done)
       }
     }
 
@@ -212,8 +212,8 @@ pub fn after_mend(loaded: Liters, promises: [Promise], deliveries: [Pumped]) -> 
     replayed = try replayed.after(pumped)
   }
 
-  Manifest(replayed.aboard, List.filled_by(promises.size, position => {
-    stop = promises[position].stop
+  Manifest(replayed.aboard, List.filled_by(stops.size, position => {
+    stop = stops[position].stop
     if stop.is_done { stop } else { Stop { ..stop, liters: replayed.stops[position].liters } }
   }))
 }

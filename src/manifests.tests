@@ -67,12 +67,12 @@ fn mended(
   (now, sent) = driven(start, reports) else panic("those were aboard")
   var deliveries = sent
   deliveries[index].liters = liters
-  promises = List.filled_by(now.stops.size, at => Promise {
+  stops = List.filled_by(now.stops.size, at => LoadedStop {
     stop: now.stops[at],
     uncut_liters: start.stops[at].liters,
   })
 
-  after_mend(start.aboard, promises, deliveries)
+  after_mend(start.aboard, stops, deliveries)
 }
 
 test "a mend gives back what the wrong figure took, and not what a short load or another delivery did" {

@@ -9,7 +9,7 @@ import ./checks { check_fits }
 import ./deliveries { Delivery, DeliveryView }
 import ./dispatch
 import ./fuel
-import ./manifests { Promise, Pumped }
+import ./manifests { LoadedStop, Pumped }
 import ./saved_runs
 import ./units { PositiveLiters }
 
@@ -30,27 +30,27 @@ fn mend_delivery(
   id: Int,
   mend: Mend,
 ) -> DeliveryView {
-  fuel.change_site(edit tx, site_id, (edit within, change) => {
-    save_mend(operator, edit within, change, id, mend.liters).view()
+  fuel.write_and_refresh(edit tx, site_id, (edit within, permit) => {
+    save_mend(operator, edit within, permit, id, mend.liters).view()
   })
 }
 
 fn save_mend(
   operator: Operator,
   edit tx: Tx,
-  change: fuel.Change,
+  permit: fuel.Permit,
   id: Int,
   liters: PositiveLiters,
 ) -> Delivery {
   mended = error.found(tx.execute_one<Delivery>("""
-    update {access.deliveries_to_mend(operator, change)}
+    update {access.deliveries_to_mend(operator, permit)}
     set liters = {liters}, reported_liters = coalesce(reported_liters, liters),
       mended_by = {access.account_id(operator.caller)}
     where id = {id} returning *
     """))
 
   // Either of these may refuse the mend, which rolls it back.
-  check_fits(change.tank, liters)
+  check_fits(permit.tank, liters)
   if mended.run_id is some(run_id) { follow_mend(operator.caller, edit tx, run_id) }
   mended
 }
@@ -62,11 +62,11 @@ fn follow_mend(driver: Driver, edit tx: Tx, id: Int) {
   pumped = tx.all<Pumped>(
     "select liters, stop_position from {access.deliveries()} where run_id = {id} order by id"
   )
-  promises = tx.all<Promise>("""
+  stops = tx.all<LoadedStop>("""
     select site_id, arrives_at, liters, is_done, coalesce(uncut_liters, liters) as uncut_liters
     from {access.stops()} where run_id = {id} order by position
     """)
-  after = manifests.after_mend(run.loaded_liters, promises, pumped) else fail error.conflict(
+  after = manifests.after_mend(run.loaded_liters, stops, pumped) else fail error.conflict(
     "the run would have delivered more than the {run.loaded_liters} liters that it loaded",
     code: "not_aboard",
   )

@@ -21,13 +21,13 @@ spec fn Plan.is_awaiting(self, site_id: Int) -> Bool {
   any each in @awaiting_grid { each.shortfall.site_id == site_id }
 }
 
-// `promised` is the fuel that's on the road already.
-pub fn plan(sites: [Need], tankers: [Tanker], promised: [Arrival], horizon: Horizon) -> Plan {
+// `on_the_road` is the fuel that runs which are underway will bring.
+pub fn plan(sites: [Need], tankers: [Tanker], on_the_road: [Arrival], horizon: Horizon) -> Plan {
   // Each site lasts by itself, or gets fuel by its earliest dry time, or is listed. It's listed
   // as unreached unless it lasts to its own end.
   claim every site in sites {
     site.dry_at >= horizon.end
-      or all_arrivals(result.itineraries, promised)
+      or all_arrivals(result.itineraries, on_the_road)
         .any(each => each.site_id == site.site_id and each.at <= site.dry_at)
       or result.is_unreached(site.site_id)
       or (site.dry_at >= site.end(horizon) and result.is_awaiting(site.site_id))
@@ -36,7 +36,7 @@ pub fn plan(sites: [Need], tankers: [Tanker], promised: [Arrival], horizon: Hori
   // A site that isn't listed stays supplied from then until the plan ends, and one that's awaiting
   // the grid does until its own end.
   claim every site in sites, time in site.dry_at..horizon.end {
-    site.is_supplied_at(all_arrivals(result.itineraries, promised), time)
+    site.is_supplied_at(all_arrivals(result.itineraries, on_the_road), time)
       or result.is_unreached(site.site_id)
       or (time >= site.end(horizon) and result.is_awaiting(site.site_id))
   }
@@ -54,10 +54,10 @@ pub fn plan(sites: [Need], tankers: [Tanker], promised: [Arrival], horizon: Hori
   claim result.itineraries.size == tankers.size
     and every index, tanker in tankers { identical(result.itineraries[index].tanker, tanker) }
 
-  booked = book_all(sites, tankers, promised, horizon)
+  booked = book_all(sites, tankers, on_the_road, horizon)
 
   // This goes by the finished runs, and not by what the booking believed as it went.
-  arrivals = all_arrivals(booked, promised)
+  arrivals = all_arrivals(booked, on_the_road)
   Plan {
     itineraries: booked,
     unreached: sites.filter_map(site => unreached(site, arrivals, horizon)),
@@ -76,30 +76,30 @@ fn awaiting(site: Need, arrivals: [Arrival], horizon: Horizon) -> Awaiting? {
   if shortfall.dry_at < site.end(horizon) { none } else { Awaiting { shortfall, expected_back_at } }
 }
 
-fn all_arrivals(booked: [Itinerary], promised: [Arrival]) -> List<Arrival> {
+fn all_arrivals(booked: [Itinerary], on_the_road: [Arrival]) -> List<Arrival> {
   // No fuel is counted on but a booked stop's, and what's on the road.
   claim every arrival in result {
-    promised.has(arrival)
+    on_the_road.has(arrival)
       or any itinerary in booked, trip in itinerary.trips, position in 0..trip.run.stops.size {
         trip.makes(position, arrival)
       }
   }
 
   claim result.size
-    == promised.size + booked.sum(itinerary => itinerary.trips.sum(trip => trip.run.stops.size))
+    == on_the_road.size + booked.sum(itinerary => itinerary.trips.sum(trip => trip.run.stops.size))
 
   // Nor is any of it counted twice.
   claim every site_id: Int {
     liters_to(site_id, result)
-      == liters_to(site_id, promised) + booked.sum(itinerary => itinerary.liters_to(site_id))
+      == liters_to(site_id, on_the_road) + booked.sum(itinerary => itinerary.liters_to(site_id))
   }
 
-  promised + booked.flat_map(itinerary => itinerary.arrivals())
+  on_the_road + booked.flat_map(itinerary => itinerary.arrivals())
 }
 
-// A site as it will be with the fuel that's been counted so far. `promised` hasn't been counted
+// A site as it will be with the fuel that's been counted so far. `on_the_road` hasn't been counted
 // yet, and has the soonest last.
-type Waiting { need: Need, promised: List<Arrival> }
+type Waiting { need: Need, on_the_road: List<Arrival> }
 
 fn is_more_urgent(a: Need, b: Need, horizon: Horizon) -> Bool {
   (-a.urgency(horizon), a.dry_at, a.site_id) < (-b.urgency(horizon), b.dry_at, b.site_id)
@@ -108,14 +108,17 @@ fn is_more_urgent(a: Need, b: Need, horizon: Horizon) -> Bool {
 fn book_all(
   sites: [Need],
   tankers: [Tanker],
-  promised: [Arrival],
+  on_the_road: [Arrival],
   horizon: Horizon,
 ) -> List<Itinerary> {
   var fleet = tankers.map(tanker => Itinerary(tanker))
   var queue = Heap<Waiting>(), settled = Map<Int, Need>()
   for need in sites {
-    own = promised.filter(each => each.site_id == need.site_id).sorted_by(each => -each.at)
-    queue.push(Waiting { need, promised: own }, (a, b) => is_more_urgent(a.need, b.need, horizon))
+    own = on_the_road.filter(each => each.site_id == need.site_id).sorted_by(each => -each.at)
+    queue.push(
+      Waiting { need, on_the_road: own },
+      (a, b) => is_more_urgent(a.need, b.need, horizon),
+    )
   }
 
   // A site with a small tank comes round again, for another visit.
@@ -136,7 +139,7 @@ fn book_all(
 // came and the other is sooner. Returns false if no more fuel is needed, or none can be had.
 fn Waiting.add_fuel(edit self, edit fleet: List<Itinerary>, horizon: Horizon) -> Bool {
   end = @need.end(horizon)
-  promised_at = @promised.last()?.at else end
+  promised_at = @on_the_road.last()?.at else end
   if @need.dry_at < min(promised_at, end)
       and best_offer(fleet, @need, horizon) is some((index, slot))
       and slot.arrives_at < promised_at {
@@ -145,7 +148,7 @@ fn Waiting.add_fuel(edit self, edit fleet: List<Itinerary>, horizon: Horizon) ->
     return true
   }
 
-  arrival = @promised.pop() else return false
+  arrival = @on_the_road.pop() else return false
   @need.receive(arrival.at, arrival.liters)
   true
 }

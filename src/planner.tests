@@ -52,11 +52,11 @@ test "with no tankers, every site that won't last is listed" {
 }
 
 test "fuel that's on its way is only sent again if it would be late and another tanker is sooner" {
-  promised = [Arrival { site_id: 1, at: 5 * hour, liters: 500 }]
-  expect plan([need(1, 50)], [tanker(1, 400)], promised, one_day).stops().is_empty()
-  expect plan([need(1, 49)], [tanker(1, 400)], promised, one_day).stops() == [(1, 90, 400)]
+  on_the_road = [Arrival { site_id: 1, at: 5 * hour, liters: 500 }]
+  expect plan([need(1, 50)], [tanker(1, 400)], on_the_road, one_day).stops().is_empty()
+  expect plan([need(1, 49)], [tanker(1, 400)], on_the_road, one_day).stops() == [(1, 90, 400)]
 
-  too_far = plan([need(1, 49)], [tanker(1, 400, minutes: 400)], promised, one_day)
+  too_far = plan([need(1, 49)], [tanker(1, 400, minutes: 400)], on_the_road, one_day)
   expect too_far.stops().is_empty() and too_far.unreached[0].arrives_at == 5 * hour
 }
 
@@ -145,7 +145,7 @@ fn SampleSite.end(self) -> Seconds { min((@grid_back_in else 1440) + 360, 1440) 
 
 fn SampleTanker.free_at(self) -> Seconds { (@free_in else 0) * minute }
 
-fn Outage.promised(self, id: Int) -> List<Arrival> {
+fn Outage.on_the_road(self, id: Int) -> List<Arrival> {
   @sites[id].on_the_road.filter_map(each => each.map(((minutes, liters)) => Arrival {
     site_id: id,
     at: minutes * minute,
@@ -166,7 +166,7 @@ fn Outage.plan_for(self, ids: [Int]) -> Plan {
     free_at: @tankers[id].free_at(),
   })
 
-  plan(needs, fleet, ids.flat_map(id => @promised(id)), one_day)
+  plan(needs, fleet, ids.flat_map(id => @on_the_road(id)), one_day)
 }
 
 fn Plan.visits_to(self, id: Int) -> List<Arrival> {
@@ -192,7 +192,7 @@ const liter: Seconds = 360
 // stops fits in the tank. Fuel that was on the road already may not.
 fn Outage.first_dark(self, id: Int, visits: [Arrival]) -> (Seconds, Seconds?) {
   site = @sites[id]
-  arrivals = @promised(id).map(each => (each, false)) + visits.map(each => (each, true))
+  arrivals = @on_the_road(id).map(each => (each, false)) + visits.map(each => (each, true))
   var level = site.liters() * liter, clock = 0, dark: (Seconds, Seconds?)? = none
   for (arrival, is_planned) in arrivals.sorted_by(((each, _)) => each.at) {
     if dark is none and clock + level < arrival.at { dark = (clock + level, some(arrival.at)) }
@@ -295,7 +295,7 @@ test "the most urgent site gets fuel in time if any tanker could bring it" (draw
   ) else return
   dry_at = outage.sites[id].liters() * liter
   if dry_at < outage.sites[id].end() and outage.direct_arrivals(id).any(at => at <= dry_at) {
-    arrivals = outage.promised(id) + outage.plan_for(outage.ids()).visits_to(id)
+    arrivals = outage.on_the_road(id) + outage.plan_for(outage.ids()).visits_to(id)
     expect arrivals.any(each => each.at <= dry_at)
   }
 }
@@ -371,7 +371,7 @@ test "a less urgent site never makes a more urgent one late" (drawn: Drawn) {
     load = min(min((site.end() + 6 * hour) / liter - site.liters(), site.tank), largest_load)
     alone = outage.plan_for(ranked[..=rank]).visits_to(id)
     if alone.any(each => each.at <= dry_at and each.liters * 4 >= load) {
-      expect (outage.promised(id) + whole.visits_to(id)).any(each => each.at <= dry_at)
+      expect (outage.on_the_road(id) + whole.visits_to(id)).any(each => each.at <= dry_at)
     }
   }
 }

@@ -98,7 +98,7 @@ fn Situation.plan(self, horizon: Horizon, now: Moment) -> Plan {
     }
   }
 
-  var fleet = List<runs.Tanker>(), promised = List<Arrival>()
+  var fleet = List<runs.Tanker>(), on_the_road = List<Arrival>()
   for tanker in @tankers {
     (depot, speed) = (tanker.details.depot(), tanker.details.speed_kmh)
     var free_at = horizon.now
@@ -111,7 +111,7 @@ fn Situation.plan(self, horizon: Horizon, now: Moment) -> Plan {
         speed,
         horizon.now,
       ) else continue
-      promised.extend(outlook.arrivals)
+      on_the_road.extend(outlook.arrivals)
       free_at = outlook.back_at
     }
 
@@ -124,7 +124,7 @@ fn Situation.plan(self, horizon: Horizon, now: Moment) -> Plan {
     })
   }
 
-  planner.plan(@sites.map(site => need_of(site, @network, now)), fleet, promised, horizon)
+  planner.plan(@sites.map(site => need_of(site, @network, now)), fleet, on_the_road, horizon)
 }
 
 // How far the plans and runs have got. Each count only ever goes up.

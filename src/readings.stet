@@ -30,20 +30,20 @@ data Reading is Json, Row {
 }
 
 fn add_reading(driver: Driver, edit tx: Tx, site_id: Int, new: NewReading) -> Created<Reading> {
-  Created(fuel.change_site(edit tx, site_id, (edit within, change) => {
-    save_reading(driver, edit within, change, new)
+  Created(fuel.write_and_refresh(edit tx, site_id, (edit within, permit) => {
+    save_reading(driver, edit within, permit, new)
   }))
 }
 
-fn save_reading(driver: Driver, edit tx: Tx, change: fuel.Change, new: NewReading) -> Reading {
-  tank = change.tank
+fn save_reading(driver: Driver, edit tx: Tx, permit: fuel.Permit, new: NewReading) -> Reading {
+  tank = permit.tank
   check_fits(tank, new.liters)
   at = report_time(edit tx, tank, new.at)
   estimate = fuel.forecast_at(edit tx, tank, at).estimate
   Comparison { least, most, difference } = estimate.compare(new.liters, at.seconds())
 
   row.required(tx.execute_one<Reading>("""
-    insert into {access.readings_for(driver, change)} (site_id, at, liters, expected_least_liters,
+    insert into {access.readings_for(driver, permit)} (site_id, at, liters, expected_least_liters,
       expected_most_liters, difference_liters, reported_by)
     values ({tank.id}, {at}, {new.liters}, {least}, {most}, {difference}, {access.account_id(driver)})
     returning *

@@ -126,8 +126,8 @@ fn change_site(operator: Operator, edit tx: Tx, id: Int, patch: http.Patch<Detai
     tx.one<Int>("select id from {access.sites()} where name = {details.name} and id <> {id}")
   if namesake is not none { fail name_taken() }
 
-  fuel.change_site(edit tx, id, (edit within, change) => {
-    within.save(access.site_for(operator, change), before, Editable { id, details })
+  fuel.write_and_refresh(edit tx, id, (edit within, permit) => {
+    within.save(access.site_for(operator, permit), before, Editable { id, details })
   })
 
   if details.has_grid_power != before.details.has_grid_power {
