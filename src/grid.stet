@@ -1,5 +1,6 @@
 // When each site lost the grid and got it back, and when the utility expects it back.
 import error
+import format { Flat }
 import json { Json }
 import sql { Row }
 import server/db { Page, Tx }
@@ -22,11 +23,11 @@ pub fn add_routes(edit router: http.Router<Text>) {
   router.query("GET /sites/:site_id/grid", list_changes)
 }
 
-data Change is Row { at: Moment, has_grid_power: Bool, expected_back_at: Moment? }
-Change is Json { writes_null = true }
+// A change as it was reported. The utility's expectation bears on plans, but on no estimate.
+data Notice is Row { change: GridChange, expected_back_at: Moment? }
 
 // For the other sites, the change only repeats what was known, and so alters no estimate.
-fn switched_by(edit tx: Tx, ids: [Int], change: Change) -> List<Tank> {
+fn switched_by(edit tx: Tx, ids: [Int], change: GridChange) -> List<Tank> {
   tx.all<Tank>("""
     select * from {access.sites()} where id = any({ids}) and {change.has_grid_power} <> coalesce((
       select known.has_grid_power from {access.grid_changes()} known
@@ -36,7 +37,9 @@ fn switched_by(edit tx: Tx, ids: [Int], change: Change) -> List<Tank> {
 }
 
 // This is the only way to write a grid change, so that each site's row and forecast follow it.
-fn save(operator: Operator, edit tx: Tx, ids: [Int], change: Change, drafts: Drafts) {
+fn save(operator: Operator, edit tx: Tx, ids: [Int], notice: Notice, drafts: Drafts) {
+  Notice { change, expected_back_at } = notice
+
   // Sites are locked before their forecasts, as they are by a PATCH.
   found = tx.all<Int>(
     "select id from {access.sites_to_switch(operator)} where id = any({ids}) order by id for no key update"
@@ -47,14 +50,14 @@ fn save(operator: Operator, edit tx: Tx, ids: [Int], change: Change, drafts: Dra
     switched = switched_by(edit within, ids, change)
     within.execute("""
       insert into {access.grid_changes_for(operator)} (site_id, at, has_grid_power, expected_back_at)
-      select unnest({ids}::int8[]), {change.at}, {change.has_grid_power}, {change.expected_back_at}
+      select unnest({ids}::int8[]), {change.at}, {change.has_grid_power}, {expected_back_at}
       on conflict (site_id, at) do update
       set has_grid_power = excluded.has_grid_power, expected_back_at = excluded.expected_back_at
       """)
 
     within.execute("""
       update {access.sites_to_switch(operator)}
-      set has_grid_power = {change.has_grid_power}, expected_back_at = {change.expected_back_at}
+      set has_grid_power = {change.has_grid_power}, expected_back_at = {expected_back_at}
       where id = any({ids}) and not exists (
         select 1 from {access.grid_changes()} later where later.site_id = site.id and later.at > {change.at})
       """)
@@ -64,8 +67,8 @@ fn save(operator: Operator, edit tx: Tx, ids: [Int], change: Change, drafts: Dra
 }
 
 pub fn switch_now(operator: Operator, edit tx: Tx, site_id: Int, has_grid_power: Bool) {
-  change = Change { at: Clock.now(), has_grid_power, expected_back_at: none }
-  save(operator, edit tx, [site_id], change, Drafts())
+  change = GridChange { at: Clock.now(), has_grid_power }
+  save(operator, edit tx, [site_id], Notice { change, expected_back_at: none }, Drafts())
 }
 
 const max_sites = 10_000
@@ -77,11 +80,11 @@ data NewChange is Json {
   expected_back_at: Moment?,
 }
 
-data Saved { sites: Int }
-Saved is Json { is_saved = true }
+data SiteCount { sites: Int }
+SiteCount is Json { is_saved = true }
 
-// Returns its sites, each once, and the change.
-fn NewChange.checked(self, now: Moment) -> (List<Int>, Change) {
+// Returns its sites, each once, and the notice.
+fn NewChange.checked(self, now: Moment) -> (List<Int>, Notice) {
   ids = Set.of(@site_ids).keys()
   if not (1 <= ids.size <= max_sites) { fail bad_field("site_ids", "must name 1 to 10,000 sites") }
 
@@ -95,40 +98,49 @@ fn NewChange.checked(self, now: Moment) -> (List<Int>, Change) {
     if back_at <= at { fail bad_field("expected_back_at", "must be after at") }
   }
 
-  (ids, Change { at, has_grid_power: @has_grid_power, expected_back_at: @expected_back_at })
+  change = GridChange { at, has_grid_power: @has_grid_power }
+  (ids, Notice { change, expected_back_at: @expected_back_at })
 }
 
 // This comes before the transaction that saves it, since 10,000 forecasts take seconds, and drivers
 // go on reporting meanwhile.
 fn draft(new: NewChange, now: Moment) -> Drafts {
   // It's refused later, unless it's a repeat of one that was valid at the time.
-  (ids, change) = new.checked(now) catch _ { return Drafts() }
-  switch = GridChange { at: change.at, has_grid_power: change.has_grid_power }
-  db.snapshot(tx => fuel.draft(edit tx, switched_by(edit tx, ids, change), switch))
+  (ids, notice) = new.checked(now) catch _ { return Drafts() }
+  db.snapshot(tx => fuel.draft(edit tx, switched_by(edit tx, ids, notice.change), notice.change))
 }
 
 // Over thousands of sites, a serializable transaction keeps conflicting with drivers' reports. So
 // this one runs at read committed, and relies on its locks. `router.change` can't do that, so it
 // also sees to its own idempotency key.
-fn add_change(operator: Operator, request: http.Request, new: NewChange) -> Created<Saved> {
+fn add_change(operator: Operator, request: http.Request, new: NewChange) -> Created<SiteCount> {
   now = Clock.now()
   drafts = draft(new, now)
   key = request.header("idempotency-key")
     .map(text => repeats.key(request, operator.caller.id, text, new))
   outcome = db.read_committed(tx => tx.once(key, same => {
-    (ids, change) = new.checked(now)
-    save(operator, edit same, ids, change, drafts)
-    Saved { sites: ids.size }
+    (ids, notice) = new.checked(now)
+    save(operator, edit same, ids, notice, drafts)
+    SiteCount { sites: ids.size }
   }))
 
   match outcome {
-    :first(saved) | :repeat(saved) => Created(saved)
+    :first(count) | :repeat(count) => Created(count)
     :different => fail error.conflict("that key was used for another request", code: "key_reused")
     :running => fail repeats.still_running()
   }
 }
 
-fn list_changes(_: Driver, edit tx: Tx, site_id: Int, paging: Paging) -> Page<Change> {
+data NoticeView { change: Flat<GridChange>, expected_back_at: Moment? }
+NoticeView is Json { writes_null = true }
+
+fn Notice.view(self) -> NoticeView {
+  NoticeView { change: Flat(@change), expected_back_at: @expected_back_at }
+}
+
+fn list_changes(_: Driver, edit tx: Tx, site_id: Int, paging: Paging) -> Page<NoticeView> {
   tank = tanks.find(edit tx, site_id)
-  tx.page<Change>(access.grid_changes().where("site_id = {tank.id}"), "at desc", paging.page())
+  page =
+    tx.page<Notice>(access.grid_changes().where("site_id = {tank.id}"), "at desc", paging.page())
+  Page { items: page.items.map(notice => notice.view()), next: page.next }
 }
