@@ -155,11 +155,12 @@ Plans is tables.Shared { name = "plan" }
 pub fn plans() -> sql.Rows<Plans> { Plans.rows().read_only() }
 pub fn plans_for(_: Operator) -> Editable<Plans> { Plans.rows() }
 
-pub type Unreached {}
-Unreached is tables.Shared { name = "unreached" }
+// Despite its name, this table has both of a plan's lists.
+pub type Listings {}
+Listings is tables.Shared { name = "unreached" }
 
-pub fn unreached() -> sql.Rows<Unreached> { Unreached.rows().read_only() }
-pub fn unreached_for(_: Operator) -> Editable<Unreached> { Unreached.rows() }
+pub fn listings() -> sql.Rows<Listings> { Listings.rows().read_only() }
+pub fn listings_for(_: Operator) -> Editable<Listings> { Listings.rows() }
 
 pub type Runs {}
 Runs is tables.Shared { name = "run" }

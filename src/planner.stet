@@ -4,21 +4,25 @@ import ./itineraries { Itinerary, Slot, liters_to }
 import ./needs { Arrival, Horizon, Need, Shortfall }
 import ./runs { Tanker }
 
-// A site that only falls short if the utility is later than has been allowed for.
-pub data Awaiting { shortfall: Shortfall, expected_back_at: Moment }
+// A site awaits the grid if it only falls short should the utility be later than has been allowed
+// for.
+pub type ListedAs = unreached | awaiting_grid(expected_back_at: Moment)
 
-pub data Plan {
-  itineraries: List<Itinerary>,
-  unreached: List<Shortfall>,
-  awaiting_grid: List<Awaiting>,
-}
+// A site that may run dry within the plan's hours, and which of the plan's two lists it's in.
+pub data Listing { shortfall: Shortfall, listed_as: ListedAs }
+
+pub data Plan { itineraries: List<Itinerary>, listings: List<Listing> }
 
 spec fn Plan.is_unreached(self, site_id: Int) -> Bool {
-  any each in @unreached { each.site_id == site_id }
+  any each in @listings {
+    each.shortfall.site_id == site_id and each.listed_as is :unreached
+  }
 }
 
 spec fn Plan.is_awaiting(self, site_id: Int) -> Bool {
-  any each in @awaiting_grid { each.shortfall.site_id == site_id }
+  any each in @listings {
+    each.shortfall.site_id == site_id and each.listed_as is :awaiting_grid(_)
+  }
 }
 
 // `on_the_road` is the fuel that runs which are underway will bring.
@@ -58,22 +62,17 @@ pub fn plan(sites: [Need], tankers: [Tanker], on_the_road: [Arrival], horizon: H
 
   // This goes by the finished runs, and not by what the booking believed as it went.
   arrivals = all_arrivals(booked, on_the_road)
-  Plan {
-    itineraries: booked,
-    unreached: sites.filter_map(site => unreached(site, arrivals, horizon)),
-    awaiting_grid: sites.filter_map(site => awaiting(site, arrivals, horizon)),
+  Plan { itineraries: booked, listings: sites.filter_map(site => listing(site, arrivals, horizon)) }
+}
+
+fn listing(site: Need, arrivals: [Arrival], horizon: Horizon) -> Listing? {
+  shortfall = try site.shortfall(arrivals, horizon)
+  listed_as: ListedAs = match site.expected_back_at {
+    some(back_at) if shortfall.dry_at >= site.end(horizon) => :awaiting_grid(back_at)
+    else => :unreached
   }
-}
 
-fn unreached(site: Need, arrivals: [Arrival], horizon: Horizon) -> Shortfall? {
-  shortfall = try site.shortfall(arrivals, horizon)
-  if shortfall.dry_at < site.end(horizon) { shortfall } else { none }
-}
-
-fn awaiting(site: Need, arrivals: [Arrival], horizon: Horizon) -> Awaiting? {
-  expected_back_at = try site.expected_back_at
-  shortfall = try site.shortfall(arrivals, horizon)
-  if shortfall.dry_at < site.end(horizon) { none } else { Awaiting { shortfall, expected_back_at } }
+  Listing { shortfall, listed_as }
 }
 
 fn all_arrivals(booked: [Itinerary], on_the_road: [Arrival]) -> List<Arrival> {
@@ -99,7 +98,7 @@ fn all_arrivals(booked: [Itinerary], on_the_road: [Arrival]) -> List<Arrival> {
 
 // A site as it will be with the fuel that's been counted so far. `on_the_road` hasn't been counted
 // yet, and has the soonest last.
-type Waiting { need: Need, on_the_road: List<Arrival> }
+type QueuedSite { need: Need, on_the_road: List<Arrival> }
 
 fn is_more_urgent(a: Need, b: Need, horizon: Horizon) -> Bool {
   (-a.urgency(horizon), a.dry_at, a.site_id) < (-b.urgency(horizon), b.dry_at, b.site_id)
@@ -112,11 +111,11 @@ fn book_all(
   horizon: Horizon,
 ) -> List<Itinerary> {
   var fleet = tankers.map(tanker => Itinerary(tanker))
-  var queue = Heap<Waiting>(), settled = Map<Int, Need>()
+  var queue = Heap<QueuedSite>(), settled = Map<Int, Need>()
   for need in sites {
     own = on_the_road.filter(each => each.site_id == need.site_id).sorted_by(each => -each.at)
     queue.push(
-      Waiting { need, on_the_road: own },
+      QueuedSite { need, on_the_road: own },
       (a, b) => is_more_urgent(a.need, b.need, horizon),
     )
   }
@@ -137,7 +136,7 @@ fn book_all(
 
 // Counts on a tanker that's on its way, or books another if the site would be dry before that one
 // came and the other is sooner. Returns false if no more fuel is needed, or none can be had.
-fn Waiting.add_fuel(edit self, edit fleet: List<Itinerary>, horizon: Horizon) -> Bool {
+fn QueuedSite.add_fuel(edit self, edit fleet: List<Itinerary>, horizon: Horizon) -> Bool {
   end = @need.end(horizon)
   promised_at = @on_the_road.last()?.at else end
   if @need.dry_at < min(promised_at, end)

@@ -7,14 +7,27 @@ fn Plan.stops(self) -> List<(Int, Int, Int)> {
   all_arrivals(@itineraries, []).map(each => (each.site_id, each.at / minute, Int(each.liters)))
 }
 
-fn Plan.unreached_ids(self) -> List<Int> { @unreached.map(each => each.site_id) }
+fn Plan.unreached(self) -> List<Shortfall> {
+  @listings.filter(each => each.listed_as is :unreached).map(each => each.shortfall)
+}
+
+// Each with the time that its grid is expected back.
+fn Plan.awaiting_grid(self) -> List<(Shortfall, Moment)> {
+  @listings.filter_map(each => if each.listed_as is :awaiting_grid(at) {
+    (each.shortfall, at)
+  } else {
+    none
+  })
+}
+
+fn Plan.unreached_ids(self) -> List<Int> { @unreached().map(each => each.site_id) }
 
 test "of two sites that can't both be saved, the one with more towers is" {
   sites = [need(1, 20), need(2, 25, minutes: -60, importance: 2)]
   found = plan(sites, [tanker(1, 1000)], [], one_day)
   expect found.stops() == [(2, 90, 497), (1, 230, 503)]
   expect found.unreached_ids() == [1]
-  expect plan(sites, [tanker(1, 1000), tanker(2, 1000)], [], one_day).unreached.is_empty()
+  expect plan(sites, [tanker(1, 1000), tanker(2, 1000)], [], one_day).unreached().is_empty()
 }
 
 test "of two sites with as many towers, the one that runs dry first is" {
@@ -43,7 +56,7 @@ test "a site that will last is left alone, and spare fuel fills the others to th
 test "a small tank is visited again and again" {
   found = plan([need(1, 100, tank: 100)], [tanker(1, 5000)], [], one_day)
   expect found.stops() == [(1, 300, 50), (1, 600, 50), (1, 900, 50)]
-  expect found.unreached.is_empty()
+  expect found.unreached().is_empty()
 }
 
 test "with no tankers, every site that won't last is listed" {
@@ -57,16 +70,16 @@ test "fuel that's on its way is only sent again if it would be late and another 
   expect plan([need(1, 49)], [tanker(1, 400)], on_the_road, one_day).stops() == [(1, 90, 400)]
 
   too_far = plan([need(1, 49)], [tanker(1, 400, minutes: 400)], on_the_road, one_day)
-  expect too_far.stops().is_empty() and too_far.unreached[0].arrives_at == 5 * hour
+  expect too_far.stops().is_empty() and too_far.unreached()[0].arrives_at == 5 * hour
 }
 
 test "a site's next visit is ranked by when it runs dry after the last" {
   // The hub's first visit lasts it to hour 23, and the tanker can't be back from site 2 by then.
   (hub, lone) = (need(1, 20, importance: 5, tank: 215), need(2, 150, minutes: -600))
-  expect plan([hub], [tanker(1, 1000)], [], one_day).unreached.is_empty()
+  expect plan([hub], [tanker(1, 1000)], [], one_day).unreached().is_empty()
 
   found = plan([hub, lone], [tanker(1, 1000)], [], one_day)
-  expect found.unreached_ids() == [1] and found.unreached[0].dry_at == 23 * hour
+  expect found.unreached_ids() == [1] and found.unreached()[0].dry_at == 23 * hour
 }
 
 test "a site is only sent what it takes to last past its own end, if fuel is short" {
@@ -260,11 +273,11 @@ test "exactly the sites that run dry are listed, with their times, and no tank o
     Shortfall { site_id: id, importance: outage.sites[id].towers, dry_at, arrives_at }
   })
 
-  expect found.unreached == short.filter(each => each.dry_at < outage.sites[each.site_id].end())
-  expect found.awaiting_grid.map(each => each.shortfall)
-    == short.filter(each => not found.unreached.has(each))
-  for each in found.awaiting_grid {
-    expect each.expected_back_at.seconds() == outage.sites[each.shortfall.site_id].back_at()
+  expect found.unreached() == short.filter(each => each.dry_at < outage.sites[each.site_id].end())
+  expect found.awaiting_grid().map(((shortfall, _)) => shortfall)
+    == short.filter(each => not found.unreached().has(each))
+  for (shortfall, expected_back_at) in found.awaiting_grid() {
+    expect expected_back_at.seconds() == outage.sites[shortfall.site_id].back_at()
   }
 }
 

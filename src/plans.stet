@@ -12,8 +12,8 @@ import ./dispatch
 import ./itineraries { Trip }
 import ./links { Network }
 import ./manifests
-import ./needs { Arrival, Horizon, Need, Shortfall }
-import ./planner { Plan }
+import ./needs { Arrival, Horizon, Need }
+import ./planner { Listing, Plan }
 import ./runs
 import ./saved_runs { RunView, SavedRun, StopRow }
 import ./sites { Site }
@@ -153,22 +153,28 @@ fn draft_plan(_: Operator, take _key: http.CallKey, request: http.Request, new: 
 
 data PlanRow is Row { id: Int, made_at: Moment, ends_at: Moment }
 
-data Unreached { site_id: Int, importance: Int, dry_at: Moment, arrives_at: Moment? }
-Unreached is Json { writes_null = true }
+data ListedSite { site_id: Int, importance: Int, dry_at: Moment, arrives_at: Moment? }
+ListedSite is Json { writes_null = true }
 
 // Both of a plan's lists are kept in one table, whose key keeps a site from being in both. A row
 // with `expected_back_at` is one of `awaiting_grid`.
-data UnreachedRow is Row { plan_id: Int, site: Unreached, expected_back_at: Moment? }
+data ListingRow is Row { plan_id: Int, site: ListedSite, expected_back_at: Moment? }
 
-fn UnreachedRow.new(plan_id: Int, shortfall: Shortfall, expected_back_at: Moment?) -> UnreachedRow {
-  site = Unreached {
+fn ListingRow.new(plan_id: Int, listing: Listing) -> ListingRow {
+  shortfall = listing.shortfall
+  site = ListedSite {
     site_id: shortfall.site_id,
     importance: shortfall.importance,
     dry_at: Moment.from_seconds(shortfall.dry_at),
     arrives_at: shortfall.arrives_at.map(at => Moment.from_seconds(at)),
   }
 
-  UnreachedRow { plan_id, site, expected_back_at }
+  expected_back_at: Moment? = match listing.listed_as {
+    :unreached => none
+    :awaiting_grid(at) => at
+  }
+
+  ListingRow { plan_id, site, expected_back_at }
 }
 
 fn Draft.check_not_overtaken(self, edit tx: Tx) {
@@ -219,11 +225,8 @@ fn save_plan(operator: Operator, edit tx: Tx, draft: Draft) -> Created<PlanView>
     dispatch.put_off_runs_after(operator.caller, edit tx, out.row)
   }
 
-  listed = draft.plan.unreached.map(each => UnreachedRow(plan.id, each, none))
-    + draft.plan.awaiting_grid.map(
-      each => UnreachedRow(plan.id, each.shortfall, each.expected_back_at)
-    )
-  _ = tx.insert_all(access.unreached_for(operator), listed)
+  listed = draft.plan.listings.map(listing => ListingRow(plan.id, listing))
+  _ = tx.insert_all(access.listings_for(operator), listed)
   Created(view(edit tx, plan))
 }
 
@@ -250,25 +253,25 @@ fn save_run(operator: Operator, edit tx: Tx, plan_id: Int, tanker_id: Int, trip:
 
 // ## Showing
 
-data AwaitingView is Json { site: Flat<Unreached>, expected_back_at: Moment }
+data SiteAwaitingGrid is Json { site: Flat<ListedSite>, expected_back_at: Moment }
 
 data PlanView is Json {
   plan: Flat<PlanRow>,
   runs: List<RunView>,
-  unreached: List<Unreached>,
-  awaiting_grid: List<AwaitingView>,
+  unreached: List<ListedSite>,
+  awaiting_grid: List<SiteAwaitingGrid>,
 }
 
 fn view(edit tx: Tx, plan: PlanRow) -> PlanView {
-  listed = tx.all<UnreachedRow>("""
-    select * from {access.unreached()} where plan_id = {plan.id}
+  listed = tx.all<ListingRow>("""
+    select * from {access.listings()} where plan_id = {plan.id}
     order by importance desc, dry_at, site_id
     """)
   PlanView {
     plan: Flat(plan),
     runs: saved_runs.of_plan(edit tx, plan.id).map(run => run.view()),
     unreached: listed.filter(each => each.expected_back_at is none).map(each => each.site),
-    awaiting_grid: listed.filter_map(each => AwaitingView {
+    awaiting_grid: listed.filter_map(each => SiteAwaitingGrid {
       site: Flat(each.site),
       expected_back_at: try each.expected_back_at,
     }),
