@@ -7,7 +7,8 @@ import sys
 from pathlib import Path
 
 sys.path.insert(0, str(Path(__file__).parent.parent / "test"))
-from histories import DELIVERIES, LOGS, add_rows, add_sites, ago, lose_and_regain, with_long_histories
+from histories import DELIVERIES, LOGS, add_rows, add_sites, lose_and_regain, with_long_histories
+from service import ago
 
 READINGS = """reading (site_id, at, liters, expected_least_liters, expected_most_liters, difference_liters,
     reported_by)"""

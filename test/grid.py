@@ -4,17 +4,12 @@ import itertools
 import threading
 import time
 from concurrent.futures import ThreadPoolExecutor
-from datetime import datetime, timedelta, timezone
+from datetime import timedelta
 
-from service import call, every_site, with_server
+from service import START, ago, call, change_grid, every_site, with_server
 
 SITES = 10_000
 DRIVERS = 8
-START = datetime.now(timezone.utc).replace(microsecond=0)
-
-
-def ago(hours):
-    return (START - timedelta(hours=hours)).isoformat()
 
 
 # It burns 10 liters an hour at most.
@@ -36,12 +31,6 @@ def keep_reporting(ids, done):
         slowest = max(slowest, time.monotonic() - started)
 
 
-def report(ids, **change):
-    started = time.monotonic()
-    assert call("POST", "/grid", {"site_ids": ids, **change}) == {"sites": SITES}
-    print(f"{change} took {time.monotonic() - started:.1f} s")
-
-
 def main():
     with ThreadPoolExecutor(DRIVERS + 2) as pool:
         ids = list(pool.map(add_site, range(SITES + 100)))
@@ -54,10 +43,10 @@ def main():
         drivers = [pool.submit(keep_reporting, sites, done) for sites in rounds]
         try:
             time.sleep(0.5)
-            report(named + named, has_grid_power=True, at=ago(28))
-            report(named[::-1], has_grid_power=False, at=ago(10))
-            report(named, has_grid_power=False, at=ago(9), expected_back_at=ago(-5))
-            report(named, has_grid_power=True, at=ago(4))
+            change_grid(named + named, has_grid_power=True, at=ago(28))
+            change_grid(named[::-1], has_grid_power=False, at=ago(10))
+            change_grid(named, has_grid_power=False, at=ago(9), expected_back_at=ago(-5))
+            change_grid(named, has_grid_power=True, at=ago(4))
         finally:
             done.set()
         results = [driver.result() for driver in drivers]
@@ -73,7 +62,7 @@ def main():
         assert site["least_liters"] == read.get(site["id"], 80) - 80, site
 
     # With no tankers, a site that was dipped has fuel for 42 hours or more, and any other has none.
-    report(named, has_grid_power=False, expected_back_at=ago(-5))
+    change_grid(named, has_grid_power=False, expected_back_at=ago(-5))
     plan = call("POST", "/plans", {"hours": 72})
     short = {site["id"] for site in every_site() if site["earliest_dry_at"] < plan["ends_at"]}
     awaiting = short & set(named) & set(read)

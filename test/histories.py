@@ -1,19 +1,8 @@
 """What the scripts on long histories share: adding them, and changing their sites' grid."""
-import os
-import shutil
-import subprocess
-import time
-from datetime import datetime, timedelta, timezone
+from service import ago, call, change_grid, every_site, run_sql, skip_without_psql, with_server
 
-from service import call, every_site, with_server
-
-START = datetime.now(timezone.utc).replace(microsecond=0)
 LOGS = "generator_log (site_id, started_at, ended_at, load_percent)"
 DELIVERIES = "delivery (site_id, at, liters, reported_by)"
-
-
-def ago(hours):
-    return (START - timedelta(hours=hours)).isoformat()
 
 
 # They have had the grid for over a year.
@@ -26,10 +15,6 @@ def add_sites(kind, count, tank=1000, liters=100, read_at=ago(1)):
     return ids
 
 
-def run_sql(statement):
-    subprocess.run(["psql", os.environ["DATABASE_URL"], "-qc", statement], check=True)
-
-
 # Gives each site `count` rows, which are a `step` apart. Sending them one by one would take days.
 def add_rows(ids, table, values, count, step="1 hour", until=ago(2)):
     run_sql(f"""
@@ -40,13 +25,6 @@ def add_rows(ids, table, values, count, step="1 hour", until=ago(2)):
     """)
 
 
-def report(ids, has_grid_power):
-    started = time.monotonic()
-    change = {"site_ids": ids, "has_grid_power": has_grid_power, "at": ago(0)}
-    assert call("POST", "/grid", change) == {"sites": len(ids)}
-    print(f"has_grid_power: {has_grid_power} for {len(ids)} sites took {time.monotonic() - started:.1f} s")
-
-
 # The sites have to have 100 liters.
 def lose_and_regain(ids):
     named = set(ids)
@@ -54,9 +32,9 @@ def lose_and_regain(ids):
     def dry_times():
         return [site["earliest_dry_at"] for site in every_site() if site["id"] in named]
 
-    report(ids, False)
+    change_grid(ids, has_grid_power=False, at=ago(0))
     assert dry_times() == [ago(-10).replace("+00:00", ".000Z")] * len(ids)
-    report(ids, True)
+    change_grid(ids, has_grid_power=True, at=ago(0))
     assert dry_times() == [None] * len(ids)
 
 
@@ -71,8 +49,5 @@ def with_long_histories(main):
         """)
         main()
 
-    if shutil.which("psql"):
-        with_server(unchecked)
-    else:
-        with open(os.environ["SKIP_FILE"], "w") as reason:
-            reason.write("it needs psql")
+    skip_without_psql()
+    with_server(unchecked)

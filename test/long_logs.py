@@ -5,8 +5,8 @@ SITES sets how many have a year of hourly logs.
 """
 import os
 
-from histories import DELIVERIES, LOGS, add_rows, add_sites, ago, lose_and_regain, report, with_long_histories
-from service import call
+from histories import DELIVERIES, LOGS, add_rows, add_sites, lose_and_regain, with_long_histories
+from service import ago, call, change_grid
 
 SITES = int(os.environ.get("SITES", 300))
 
@@ -31,7 +31,7 @@ def uneven_histories():
         add_rows([site], DELIVERIES, "site, at, 1, 1", deliveries, "1 minute")
         add_rows([site], "grid_change", "site, at, back % 2 = 0", changes, "1 minute", ago(3000))
 
-    report(ids[::-1], False)
+    change_grid(ids[::-1], has_grid_power=False, at=ago(0))
     for site in ids:
         together, alone = call("GET", f"/sites/{site}"), call("PATCH", f"/sites/{site}", {})
         for field in ["earliest_dry_at", "latest_dry_at"]:

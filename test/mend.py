@@ -1,11 +1,8 @@
 #!/usr/bin/env python3
 """Mends a delivery on the largest run: 72 hours of stops, and a delivery for nearly every liter."""
-import os
-import shutil
-import subprocess
 import time
 
-from service import call, with_server
+from service import call, run_sql, skip_without_psql, with_server
 
 LOADED = 100_000
 STOPS = 215
@@ -30,7 +27,7 @@ def main():
             "name": name, "latitude": 0, "longitude": 0, "tank_liters": LOADED, "rated_liters_per_hour": 8,
         })
     call("POST", "/tankers", {"name": "T1", "capacity_liters": LOADED, "depot_latitude": 0, "depot_longitude": 0})
-    subprocess.run(["psql", os.environ["DATABASE_URL"], "-qc", LONG_RUN], check=True)
+    run_sql(LONG_RUN)
 
     others = DELIVERIES - 1
     for liters in [LOADED - others, 2]:
@@ -41,8 +38,5 @@ def main():
     call("PATCH", "/sites/2/deliveries/1", {"liters": LOADED - others + 1}, refused_with=409)
 
 
-if shutil.which("psql"):
-    with_server(main)
-else:
-    with open(os.environ["SKIP_FILE"], "w") as reason:
-        reason.write("it needs psql")
+skip_without_psql()
+with_server(main)

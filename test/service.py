@@ -1,14 +1,21 @@
-"""What the scripts share: starting the built server, and calling it."""
+"""What the scripts share: starting the built server, calling it, and reaching its database."""
 import http.client
 import json
 import os
+import shutil
 import subprocess
 import threading
 import time
+from datetime import datetime, timedelta, timezone
 
 TOKEN = "the-admin-token-for-this-script"
+START = datetime.now(timezone.utc).replace(microsecond=0)
 
 local = threading.local()
+
+
+def ago(hours):
+    return (START - timedelta(hours=hours)).isoformat()
 
 
 def call(method, path, body=None, refused_with=None):
@@ -39,6 +46,25 @@ def every_site():
     while page.get("next"):
         page = call("GET", f"/sites?after={page['next']}")
         yield from page["items"]
+
+
+# Prints how long it took.
+def change_grid(ids, **change):
+    count, started = len(set(ids)), time.monotonic()
+    assert call("POST", "/grid", {"site_ids": ids, **change}) == {"sites": count}
+    print(f"{change} for {count} sites took {time.monotonic() - started:.1f} s")
+
+
+# A script that calls run_sql begins with this.
+def skip_without_psql():
+    if not shutil.which("psql"):
+        with open(os.environ["SKIP_FILE"], "w") as reason:
+            reason.write("it needs psql")
+        raise SystemExit(0)
+
+
+def run_sql(statement):
+    subprocess.run(["psql", os.environ["DATABASE_URL"], "-qc", statement], check=True)
 
 
 def with_server(main):
