@@ -1,5 +1,6 @@
-// A slow, plain version of the estimates, written from NOTES.md. It uses none of the code that it
-// checks, so keep the two apart. Every time in a history has to be a whole number of ticks.
+// A slow, plain version of the estimates, written from the rules in README.md and NOTES.md. It uses
+// none of the code that it checks, so keep the two apart. Every time in a history has to be a whole
+// number of ticks.
 import ./history { GridChange, Period, Report }
 
 const tick = 5m
